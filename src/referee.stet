@@ -1,0 +1,242 @@
+// The game's rules, written plainly. The search has a packed version of its own, and the referee
+// replays what that finds. The two share no logic, so that a slip in one shows.
+import ./puzzle { Action, Aim, Effect, Event, Puzzle, Side, Target, Who, Zone }
+
+pub type Foul = game_over | not_available | too_costly | bad_target | too_many_triggers
+
+// Only a unit on the board has an attack or a health.
+pub data Status { zone: Zone, attack: Int = 0, health: Int = 0, is_ready: Bool = false }
+
+pub type Referee {
+  puzzle: read Puzzle,
+  max_triggers: Int,
+  pub readonly mana: Int,
+  pub readonly life: Int,
+  pub readonly pieces: List<Status>,
+  // The pieces that have acted, been aimed at, or had a trigger fire.
+  pub readonly used: Set<Size> = Set(),
+  waiting: Deque<(Size, Event)> = Deque(),
+}
+
+// Says whether every action of a line is legal, and its last one beats the foe.
+pub fn is_win(puzzle: Puzzle, line: [Action], max_triggers: Int) -> Bool {
+  var referee = Referee.new(puzzle, max_triggers)
+  for action in line {
+    referee.act(action) catch _ { return false }
+  }
+
+  referee.has_won()
+}
+
+pub fn Referee.new(puzzle: Puzzle, max_triggers: Int) -> Referee {
+  pieces = puzzle.pieces.map(piece => {
+    card = puzzle.cards[piece.card]
+    if piece.zone != :board { return Status { zone: piece.zone } }
+    is_ready = piece.side == :player
+    Status { zone: :board, attack: card.attack, health: card.health, is_ready }
+  })
+
+  Referee { puzzle, max_triggers, mana: puzzle.mana, life: puzzle.life, pieces }
+}
+
+pub fn Referee.has_won(self) -> Bool { @life <= 0 }
+
+// Returns why an action isn't allowed, or none if it is.
+pub fn Referee.foul(self, action: Action) -> Foul? {
+  if @has_won() { return :game_over }
+  if @puzzle.pieces[action.source].side != :player or not @is_available(action) {
+    return :not_available
+  }
+
+  if cost(@puzzle, action) > @mana { return :too_costly }
+  if @is_good_target(action) { none } else { :bad_target }
+}
+
+pub fn Referee.act(edit self, action: Action) {
+  // No action is taken without the mana to pay for it.
+  claim if succeeds { cost(old @puzzle, action) <= old @mana }
+
+  if @foul(action) is some(foul) { fail foul }
+  @mana -= cost(@puzzle, action)
+  @used.add(action.source)
+  if action.target is :unit(piece) { @used.add(piece) }
+  match action.verb {
+    :play => @play(action.source, action.target)
+    :power => @use_power(action.source, action.target)
+    :attack => @attack(action.source, action.target)
+  }
+
+  @fire_triggers()
+}
+
+fn cost(puzzle: Puzzle, action: Action) -> Int {
+  card = puzzle.card_of(action.source)
+  match action.verb {
+    :play => card.play.cost
+    :power => card.power?.cost else 0
+    :attack => 0
+  }
+}
+
+fn Referee.is_available(self, action: Action) -> Bool {
+  status = @pieces[action.source]
+  match action.verb {
+    :play => @first_in(:hand, @puzzle.copies_of(action.source)) == action.source
+    :power => status.is_ready and @puzzle.card_of(action.source).power is not none
+    :attack => status.is_ready and status.attack > 0
+  }
+}
+
+fn Referee.is_good_target(self, action: Action) -> Bool {
+  card = @puzzle.card_of(action.source)
+  match action.verb {
+    :play => @fits(card.play.aim, action.target)
+    :power => card.power is some(power) and @fits(power.aim, action.target)
+    :attack => {
+      guards = @on_board(:enemy).filter(piece => @puzzle.card_of(piece).is_guard)
+      if guards.is_empty() { return action.target == :foe or @fits(:enemy, action.target) }
+      action.target is :unit(piece) and guards.has(piece)
+    }
+  }
+}
+
+fn Referee.fits(self, aim: Aim, target: Target) -> Bool {
+  match target {
+    :nothing => aim == :nothing
+    :foe => aim == :anything
+    :unit(piece) => match aim {
+      :nothing => false
+      :anything | :unit => @pieces[piece].zone == :board
+      :ally => @on_board(:player).has(piece)
+      :enemy => @on_board(:enemy).has(piece)
+    }
+  }
+}
+
+fn Referee.play(edit self, piece: Size, target: Target) {
+  card = @puzzle.card_of(piece)
+  if card.is_unit {
+    @enter(piece)
+  } else {
+    @pieces[piece] = Status { zone: :away }
+    for listener in @whole_board() { @set_off(listener, :spell) }
+  }
+
+  for effect in card.play.effects { @apply(effect, piece, target) }
+}
+
+fn Referee.use_power(edit self, piece: Size, target: Target) {
+  power = @puzzle.card_of(piece).power else panic("only a unit with a power can use one")
+  @pieces[piece].is_ready = false
+  for effect in power.effects { @apply(effect, piece, target) }
+}
+
+fn Referee.attack(edit self, attacker: Size, target: Target) {
+  @pieces[attacker].is_ready = false
+  @set_off(attacker, :attacks)
+  blow = @pieces[attacker].attack
+  if target is :unit(defender) {
+    reply = @pieces[defender].attack
+    @damage([defender], blow)
+    if reply > 0 { @damage([attacker], reply) }
+  } else {
+    @life -= blow
+  }
+}
+
+fn Referee.fire_triggers(edit self) {
+  var fired = 0
+  while not @has_won() and @waiting.pop_front() is some((piece, event)) {
+    if fired == @max_triggers { fail Foul.too_many_triggers }
+    fired += 1
+    @used.add(piece)
+    for effect in @puzzle.card_of(piece).triggers[event] { @apply(effect, piece, :nothing) }
+  }
+}
+
+fn Referee.apply(edit self, effect: Effect, owner: Size, target: Target) {
+  match effect {
+    :damage(who, amount) => {
+      if who == :foe or (who == :target and target == :foe) { @life -= amount }
+      @damage(@units(who, owner, target), amount)
+    }
+    :boost(who, attack, health) => for piece in @units(who, owner, target) {
+      edit status = @pieces[piece]
+      status.attack = min(status.attack + attack, puzzle.max_stat)
+      status.health = min(status.health + health, puzzle.max_stat)
+    }
+    :ready(who) => for piece in @units(who, owner, target) {
+      @pieces[piece].is_ready = @side(piece) == :player
+    }
+    :recall(:itself) => @recall(owner)
+    :recall(who) => for piece in @units(who, owner, target) { @recall(piece) }
+    :summon(card) => if @first_in(:away, @puzzle.pieces_of(card, @side(owner))) is some(piece) {
+      @enter(piece)
+    }
+    :mana(amount) => @mana = min(@mana + amount, puzzle.max_stat)
+  }
+}
+
+// The units are all hit at once, so those that die don't see each other's deaths.
+fn Referee.damage(edit self, units: [Size], amount: Int) {
+  for piece in units {
+    @pieces[piece].health -= amount
+    if @pieces[piece].health <= 0 { @pieces[piece] = Status { zone: :away } }
+  }
+
+  for piece in units {
+    if @pieces[piece].zone == :board {
+      @set_off(piece, :hurt)
+    } else {
+      @set_off(piece, :dies)
+      for ally in @on_board(@side(piece)) { @set_off(ally, :ally_dies) }
+    }
+  }
+}
+
+fn Referee.enter(edit self, piece: Size) {
+  for ally in @on_board(@side(piece)) { @set_off(ally, :ally_enters) }
+  card = @puzzle.card_of(piece)
+  is_ready = card.is_swift and @side(piece) == :player
+  @pieces[piece] = Status { zone: :board, attack: card.attack, health: card.health, is_ready }
+}
+
+// The enemy has no hand.
+fn Referee.recall(edit self, piece: Size) {
+  @pieces[piece] = Status { zone: if @side(piece) == :player { :hand } else { :away } }
+}
+
+fn Referee.set_off(edit self, piece: Size, event: Event) {
+  if @puzzle.card_of(piece).triggers.has(event) { @waiting.push_back((piece, event)) }
+}
+
+// Returns the units on the board that an effect is for.
+fn Referee.units(self, who: Who, owner: Size, target: Target) -> List<Size> {
+  @whole_board().filter(piece => match who {
+    :target => target == :unit(piece)
+    :itself => piece == owner
+    :foe => false
+    :allies => @side(piece) == @side(owner)
+    :enemies => @side(piece) != @side(owner)
+    :everyone => true
+  })
+}
+
+fn Referee.side(self, piece: Size) -> Side { @puzzle.pieces[piece].side }
+
+fn Referee.first_in(self, zone: Zone, pieces: [Size]) -> Size? {
+  pieces.first_where(piece => @pieces[piece].zone == zone)
+}
+
+fn Referee.on_board(self, side: Side) -> List<Size> {
+  @whole_board().filter(piece => @side(piece) == side)
+}
+
+fn Referee.whole_board(self) -> List<Size> {
+  var units = List<Size>()
+  for piece, status in @pieces {
+    if status.zone == :board { units.push(piece) }
+  }
+
+  units
+}

@@ -1,0 +1,109 @@
+import ./parse { parse }
+
+const cards = """
+  unit Scout: cost 1, 2/1, swift
+  unit Ogre: cost 2, 3/4
+  unit Wall: cost 1, 1/3, guard
+  unit Witch: cost 1, 0/2
+    power 1 at ally: boost target 20/1, ready target
+    when ally dies: mana 1
+  unit Egg: cost 0, 0/1
+    when dies: summon Scout
+  unit Drummer: cost 1, 1/5
+    when hurt: boost self 2/0
+    when attacks: damage foe 1
+    when spell played: boost allies 0/1
+    when ally enters: damage enemies 1
+  unit Phoenix: cost 1, 1/1
+    when dies: damage foe 1, summon Phoenix
+    when ally enters: damage all 1
+  spell Zap: cost 1
+    play at any: damage target 1
+  spell Quake: cost 1
+    play: damage all 2
+  spell Gust: cost 0
+    play at unit: return target, return self
+  """
+
+fn setting(lines: Str) -> Puzzle { parse("mana: 3\nlife: 9\n{cards}\n{lines}") }
+
+fn play(source: Size, target: Target = :nothing) -> Action {
+  Action { verb: :play, source, target }
+}
+
+fn attack(source: Size, target: Target) -> Action { Action { verb: :attack, source, target } }
+fn power(source: Size, target: Target) -> Action { Action { verb: :power, source, target } }
+
+fn Referee.summary(self) -> Text {
+  statuses = @pieces.map(status => {
+    if status.zone != :board { return "{status.zone.name}" }
+    "{status.attack}/{status.health}{if status.is_ready { " ready" } else { "" }}"
+  })
+
+  "mana {@mana}, life {@life}: {statuses.join(", ")}"
+}
+
+// Returns the table after a line. Pieces are numbered in the order of the cards above.
+fn after(lines: Str, line: [Action]) -> Text {
+  start = setting(lines)
+  var referee = Referee.new(start, 100)
+  for action in line { referee.act(action) }
+  referee.summary()
+}
+
+test "a card has to be paid for, and a unit can act at once only if it's swift" {
+  expect after("hand: Scout, Ogre", [play(0), play(1), attack(0, :foe)])
+    == "mana 0, life 7: 2/1, 3/4"
+  expect after("hand: Ogre", [play(0), attack(0, :foe)]) fails :not_available
+  expect after("hand: Ogre, Ogre", [play(0), play(1)]) fails :too_costly
+  expect after("hand: Zap", [play(0, :foe), play(0, :foe)]) fails :not_available
+  expect after("hand: Zap", [play(0)]) fails :bad_target
+}
+
+test "a guard has to be attacked first, and hits back" {
+  board = "board: Scout, Ogre\nenemy board: Wall"
+  expect after(board, [attack(0, :foe)]) fails :bad_target
+  expect after(board, [attack(2, :foe)]) fails :not_available
+  expect after(board, [attack(0, :unit(2))]) == "mana 3, life 9: away, 3/4 ready, 1/1"
+  expect after(board, [attack(1, :unit(2)), attack(0, :foe)]) == "mana 3, life 7: 2/1, 3/3, away"
+}
+
+test "a power tires its unit, and boosts stop at 30" {
+  expect after("board: Ogre, Witch", [power(1, :unit(0)), power(1, :unit(0))]) fails :not_available
+  expect after("board: Witch", [power(0, :unit(0)), power(0, :unit(0))])
+    == "mana 1, life 9: 30/4 ready"
+}
+
+test "a death sets off triggers, but not those of allies that die with it" {
+  board = "board: Witch, Egg\nreserve: Scout\nhand: Zap, Quake"
+  expect after(board, [play(3, :unit(2))])
+    == "mana 3, life 9: 2/1 ready, 0/2 ready, away, away, hand"
+  expect after(board, [play(4)]) == "mana 2, life 9: 2/1 ready, away, away, hand, away"
+}
+
+test "each kind of event sets off its trigger" {
+  board = "board: Drummer\nhand: Ogre, Zap\nenemy board: Ogre"
+  expect after(board, [play(3, :unit(2)), attack(2, :foe), play(0)])
+    == "mana 0, life 5: 3/4, 3/3, 3/5, away"
+}
+
+test "a returned card goes to the hand, and an enemy's leaves without dying" {
+  board = "board: Ogre\nenemy board: Egg\nenemy reserve: Scout\nhand: Gust"
+  expect after(board, [play(3, :unit(1)), play(3, :unit(2))])
+    == "mana 3, life 9: away, hand, away, hand"
+}
+
+test "a chain of triggers ends when the foe is beaten, or at the limit" {
+  start = setting("board: Phoenix, Phoenix\nhand: Quake")
+  expect is_win(start, [play(2)], 100)
+  expect not is_win(start, [play(2)], 5)
+}
+
+test "a line is a win only if it's legal and ends as the foe is beaten" {
+  start = setting("board: Ogre, Ogre, Ogre\nhand: Zap")
+  line = [attack(0, :foe), attack(1, :foe), attack(2, :foe)]
+  expect is_win(start, line, 100)
+  expect not is_win(start, line[..2], 100)
+  expect not is_win(start, [line[0], line[0], line[0]], 100)
+  expect not is_win(start, line + [play(3, :foe)], 100)
+}
