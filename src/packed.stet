@@ -95,7 +95,7 @@ pub inline fn each_piece(pieces: Pieces, visit: fn(Piece)) {
   }
 }
 
-pub fn set_of(pieces: [Size]) -> Pieces {
+pub fn set_of(pieces: [Int]) -> Pieces {
   var set: Pieces = 0
   for piece in pieces { set |= only(piece) }
   set

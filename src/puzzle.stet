@@ -72,12 +72,12 @@ pub fn Puzzle.card_of(self, piece: Size) -> read Card { @cards[@pieces[piece].ca
 pub fn Puzzle.unit_count(self) -> Size { @pieces.count(piece => @cards[piece.card].is_unit) }
 
 // Returns the pieces that are the same card on the same side as this one, including itself.
-pub fn Puzzle.copies_of(self, piece: Size) -> List<Size> {
+pub fn Puzzle.copies_of(self, piece: Size) -> List<Int> {
   @pieces_of(@pieces[piece].card, @pieces[piece].side)
 }
 
-pub fn Puzzle.pieces_of(self, card: Size, side: Side) -> List<Size> {
-  var found = List<Size>()
+pub fn Puzzle.pieces_of(self, card: Size, side: Side) -> List<Int> {
+  var found = List<Int>()
   for index, piece in @pieces {
     if piece.card == card and piece.side == side { found.push(index) }
   }

@@ -224,7 +224,7 @@ fn Referee.units(self, who: Who, owner: Size, target: Target) -> List<Size> {
 
 fn Referee.side(self, piece: Size) -> Side { @puzzle.pieces[piece].side }
 
-fn Referee.first_in(self, zone: Zone, pieces: [Size]) -> Size? {
+fn Referee.first_in(self, zone: Zone, pieces: [Int]) -> Size? {
   pieces.first_where(piece => @pieces[piece].zone == zone)
 }
 

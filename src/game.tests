@@ -1,0 +1,91 @@
+import random
+import ./parse { parse }
+import ./puzzle { Puzzle }
+import ./referee { Referee, Status }
+import ./samples { allowed_actions, max_triggers, sample }
+
+fn unpack(puzzle: Puzzle, now: Table) -> List<Status> {
+  List.filled_by(puzzle.pieces.size, piece => {
+    body = if piece < puzzle.unit_count() { now.body(piece) } else { packed.no_body }
+    Status {
+      zone: if has(now.board(), piece) {
+        :board
+      } else if has(now.hand(), piece) {
+        :hand
+      } else {
+        :away
+      },
+      attack: body.attack,
+      health: body.health,
+      is_ready: body.is_ready,
+    }
+  })
+}
+
+// Plays random moves in both versions of the game, and then takes them all back.
+fn play_beside_referee(start: Puzzle, seed: Int) {
+  compiled = Rules.new(start, max_triggers)
+  var game = Game.new(compiled.start), plain = Referee.new(start, max_triggers)
+  var rng = random.new(seed), history = List<(Size, Table)>()
+  for _ in 0..12 {
+    moves = legal_moves(compiled, game.now())
+    expect Set.of(moves.map(move => compiled.action(move))) == Set.of(allowed_actions(start, plain))
+    move = rng.choice(moves) else break
+    history.push((game.mark(), game.now()))
+    outcome = game.make(compiled, move)
+    if outcome is :endless(_) | :stopped {
+      expect plain.act(compiled.action(move)) fails :too_many_triggers
+      break
+    }
+
+    plain.act(compiled.action(move))
+    expect (outcome == :won) == plain.has_won()
+    expect (game.now().mana(), game.now().life()) == (plain.mana, max(plain.life, 0))
+    expect unpack(start, game.now()) == plain.pieces
+    if outcome == :won { break }
+  }
+
+  for (mark, then) in reverse history {
+    game.unmake(mark)
+    expect game.now() == then
+  }
+}
+
+test "the packed game agrees with the referee, and every move can be undone" {
+  for seed in 0..1500 { play_beside_referee(sample(seed, 3 + seed % 8), seed) }
+}
+
+test "the same holds on the fullest table" {
+  full = parse("""
+    mana: 30
+    life: 999
+    unit Imp: cost 1, 2/3
+      power 1 at any: damage target 2
+      when dies: summon Imp
+    spell Gust: cost 1
+      play at unit: return target, return self
+    spell Zap: cost 1
+      play at any: damage target 3, boost all 9/9
+    {"board: Imp\n".repeat(10)}{"enemy board: Imp\n".repeat(5)}
+    hand: Gust{", Zap".repeat(16)}
+    """)
+
+  for seed in 0..30 { play_beside_referee(full, seed) }
+}
+
+fn outcome_of_quake(unit: Str, limit: Int) -> Outcome {
+  quake = "spell Quake: cost 0\nplay: damage all 1\nhand: Quake"
+  compiled = Rules.new(parse("mana: 0\nlife: 99\n{quake}\n{unit}"), limit)
+  var game = Game.new(compiled.start)
+  game.make(compiled, legal_moves(compiled, game.now())[0])
+}
+
+test "a chain of triggers may win, repeat itself or reach the limit" {
+  troll = "board: Troll\nunit Troll: cost 0, 0/2\nwhen hurt: boost self 1/1, damage self 1"
+  expect outcome_of_quake(troll, 1000) == :endless(1)
+  expect outcome_of_quake("{troll}, damage foe 1", 99) == :won
+  expect outcome_of_quake("{troll}, damage foe 1", 98) == :stopped
+
+  // Each trigger sets off two more, so the queue never repeats.
+  expect outcome_of_quake("{troll}, boost self 0/1, damage self 1", 1000) == :stopped
+}

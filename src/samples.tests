@@ -1,0 +1,95 @@
+// Random puzzles for the tests. They're small and crowded, so that their cards get in each other's
+// way.
+import random { Rng }
+import ./parse { parse }
+import ./puzzle { Action, Event, Puzzle, Target, Verb }
+import ./referee { Referee }
+
+pub const max_triggers = 70
+
+const unit_names: List<Text> = ["Ant", "Bat", "Cat", "Dog"]
+const spell_names: List<Text> = ["Xi", "Yo", "Zap"]
+
+// The player starts with `size` cards.
+pub fn sample(seed: Int, size: Int = 4) -> Puzzle { parse(sample_text(seed, size)) }
+
+pub fn sample_text(seed: Int, size: Int) -> Text {
+  var rng = random.new(seed)
+  var text = "mana: {rng.below(6)}\nlife: {1 + rng.below(7)}\nreserve: Ant\nenemy reserve: Ant\n"
+  for _ in 0..size {
+    text += match rng.below(3) {
+      0 => "board: {pick(edit rng, unit_names)}\n"
+      1 => "hand: {pick(edit rng, unit_names)}\n"
+      else => "hand: {pick(edit rng, spell_names)}\n"
+    }
+  }
+
+  for _ in 0..rng.below(3) { text += "enemy board: {pick(edit rng, unit_names)}\n" }
+  for name in spell_names {
+    text += "spell {name}: cost {rng.below(3)}\n{ability(edit rng, "play", false)}"
+  }
+
+  for name in unit_names { text += unit(edit rng, name) }
+  text
+}
+
+fn unit(edit rng: Rng, name: Str) -> Text {
+  var text = "unit {name}: cost {rng.below(3)}, {rng.below(3)}/{1 + rng.below(3)}"
+  text += pick(edit rng, ["\n", "\n", ", guard\n", ", swift\n"])
+  if rng.chance(0.3) { text += ability(edit rng, "play", true) }
+  if rng.chance(0.3) { text += ability(edit rng, "power {rng.below(2)}", true) }
+  for event in Event.all {
+    if rng.chance(0.15) {
+      text += "when {event.words}: {effects(edit rng, "", true)}\n"
+    }
+  }
+
+  text
+}
+
+fn ability(edit rng: Rng, timing: Str, is_unit: Bool) -> Text {
+  aim = pick(edit rng, ["", "", " at any", " at unit", " at ally", " at enemy"])
+  "{timing}{aim}: {effects(edit rng, aim, is_unit)}\n"
+}
+
+fn effects(edit rng: Rng, aim: Str, is_unit: Bool) -> Text {
+  var units: List<Text> = ["allies", "enemies", "all"]
+  if is_unit { units += ["self", "self", "self"] }
+  if aim != "" and aim != " at any" { units += List.filled(6, "target") }
+
+  var chosen = List<Text>()
+  if aim == " at any" { chosen.push("damage target {1 + rng.below(2)}") }
+  for _ in chosen.size..1 + rng.below(2) {
+    who = pick(edit rng, units)
+    chosen.push(match rng.below(13) {
+      0..=2 => "damage {who} {1 + rng.below(2)}"
+      3..=4 => "damage foe {1 + rng.below(2)}"
+      5..=6 => "boost {who} {rng.below(3)}/{rng.below(2)}"
+      7 => "boost {who} 29/29"
+      8 => "ready {who}"
+      9 => "return {if rng.chance(0.3) { "self" } else { who }}"
+      10 => "summon Ant"
+      else => "mana {1 + rng.below(2)}"
+    })
+  }
+
+  chosen.join(", ")
+}
+
+fn pick(edit rng: Rng, words: [Text]) -> Text { words[rng.below(words.size)] }
+
+// Asks the referee about every action that could be named.
+pub fn allowed_actions(puzzle: Puzzle, referee: Referee) -> List<Action> {
+  var targets: List<Target> = [:nothing, :foe], actions = List<Action>()
+  for unit in 0..puzzle.unit_count() { targets.push(:unit(unit)) }
+  for source in 0..puzzle.pieces.size {
+    for verb in Verb.all {
+      for target in targets {
+        action = Action { verb, source, target }
+        if referee.foul(action) is none { actions.push(action) }
+      }
+    }
+  }
+
+  actions
+}
