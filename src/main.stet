@@ -4,9 +4,10 @@
 import cli
 import io
 import system
-import ./game
+import ./footprint { Independence }
 import ./parse { parse }
 import ./rules { Rules }
+import ./survey
 
 // Checks a puzzle in which the player has to win in one turn.
 data Options { file: cli.File? }
@@ -28,6 +29,9 @@ fn main() -> u8 {
   }
 
   rules = Rules.new(puzzle, 1000)
-  Console.print("{game.legal_moves(rules, rules.start).size} opening actions")
+  found = survey.survey(rules, Independence.of(rules), 20_000_000)
+  Console.print(
+    "{found.effort}, and the shortest win takes {found.distance(survey.start_id) else 0}"
+  )
   0
 }

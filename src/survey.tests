@@ -1,0 +1,83 @@
+import ./game { legal_moves }
+import ./packed { Table }
+import ./parse { parse }
+import ./samples { max_triggers, sample }
+
+fn survey_of(text: Str, max_states: MaxStates) -> Survey {
+  compiled = Rules.new(parse(text), max_triggers)
+  survey(compiled, Independence.of(compiled), max_states)
+}
+
+test "skipping changes nothing that a survey finds, even one that's stopped" {
+  var skipped = 0
+  for seed in 0..600 {
+    compiled = Rules.new(sample(seed, 4 + seed % 3), max_triggers)
+    quick = survey(compiled, Independence.of(compiled), 400)
+    full = survey(compiled, Independence.empty(compiled), 400)
+    expect quick.atlas == full.atlas and quick.distances == full.distances
+    expect quick.stops == full.stops
+    expect quick.effort.made + quick.effort.skipped == full.effort.made
+    skipped += quick.effort.skipped
+  }
+
+  expect skipped > 10_000
+}
+
+// Returns the exact length of the shortest win from every table that can be reached.
+fn plain_distances(compiled: Rules) -> Map<Table, Int?> {
+  var distances = Map<Table, Int?>(), edges = List<(Table, Table)>()
+  var waiting: List<Table> = [compiled.start]
+  while waiting.pop() is some(now) {
+    if distances.has(now) { continue }
+    distances[now] = none
+    for move in legal_moves(compiled, now) {
+      var playing = Game.new(now)
+      outcome = playing.make(compiled, move)
+      if outcome == :won { distances[now] = 1 }
+      if outcome == :done {
+        edges.push((now, playing.now()))
+        waiting.push(playing.now())
+      }
+    }
+  }
+
+  for length in 1..distances.size {
+    nearer = edges.filter(((from, to)) => distances[to] == length and distances[from] is none)
+    if nearer.is_empty() { break }
+    for (from, _) in nearer { distances[from] = length + 1 }
+  }
+
+  distances
+}
+
+test "a survey finds the same tables as a plain search, and which are dead" {
+  for seed in 0..500 {
+    compiled = Rules.new(sample(seed), max_triggers)
+    found = survey(compiled, Independence.of(compiled), 400)
+    if found.stops.states { continue }
+    expected = plain_distances(compiled)
+    expect found.atlas.size() == expected.size
+    for now, exact in expected {
+      distance = found.distance(found.atlas.find(now) else panic("a table was missed"))
+      expect (distance is none) == (exact is none)
+      if distance is some(bound) and exact is some(length) { expect 1 <= bound <= length }
+    }
+  }
+}
+
+// Four attacks that can't win, and can be made in any order.
+const skirmish = """
+  mana: 0
+  life: 99
+  unit Imp: cost 0, 1/1
+  board: Imp, Imp, Imp, Imp
+  """
+
+test "independent moves are made in only one order" {
+  expect survey_of(skirmish, 99).effort == Effort { states: 16, made: 15, skipped: 17 }
+}
+
+test "the limit on states stops a survey only if there are more" {
+  expect survey_of(skirmish, 16).stops == Stops {}
+  expect survey_of(skirmish, 15).stops == Stops { states: true }
+}
