@@ -29,6 +29,9 @@ pub inline fn Atlas.find(self, wanted: Table) -> TableId? {
   none
 }
 
+// Starts loading the slot that `find` would read first.
+pub inline fn Atlas.prefetch(self, wanted: Table) { @slots.prefetch(@home(tag_of(wanted))) }
+
 // The table mustn't be there already.
 pub fn Atlas.add(edit self, fresh: Table) -> TableId {
   if @tables.size == @slots.size / 2 { @grow() }

@@ -11,7 +11,7 @@
 import ./atlas { Atlas, TableId }
 import ./footprint { Independence }
 import ./game { Game, legal_targets }
-import ./packed { Pieces, only }
+import ./packed { Pieces, each_piece }
 import ./rules { Move, Rules, lanes }
 
 pub type MaxStates = Int where 1 <= it <= 1_000_000_000
@@ -51,8 +51,8 @@ data Frame {
   // The move that's being tried, and the mark that takes it back.
   move: Move = 0,
   mark: Size,
-  next_tactic: Size = 0,
-  targets_left: Pieces = 0,
+  // Where this table's moves begin in `untried`.
+  first_untried: Size,
 }
 
 type Walk {
@@ -60,6 +60,7 @@ type Walk {
   max_states: MaxStates,
   game: Game,
   frames: List<Frame> = [],
+  untried: List<u16> = [],
   // A row of sleeping moves for each frame.
   asleep: List<u64>,
   row_size: Size,
@@ -75,9 +76,9 @@ pub fn survey(rules: Rules, independence: Independence, max_states: MaxStates) -
     row_size: independence.row_size,
   }
 
-  walk.enter()
+  walk.enter(rules)
   while not walk.frames.is_empty() {
-    if walk.next_move(rules) is some(move) {
+    if walk.untried.size > walk.top().first_untried and walk.untried.pop() is some(move) {
       walk.try_move(rules, independence, move)
     } else {
       walk.leave()
@@ -89,34 +90,15 @@ pub fn survey(rules: Rules, independence: Independence, max_states: MaxStates) -
 
 inline fn Walk.top(self) -> edit Frame { @frames[@frames.size - 1] }
 
-inline fn Walk.next_move(edit self, rules: Rules) -> Move? {
-  row = (@frames.size - 1) * @row_size
-  edit frame = @frames[@frames.size - 1]
-  while frame.targets_left == 0 {
-    index = frame.next_tactic
-    if index == rules.tactics.size { return none }
-    frame.next_tactic += 1
-    legal = legal_targets(rules, @game.now(), rules.tactics[index])
-    if legal == 0 { continue }
-    sleeping = u16.wrap(@asleep[row + index * lanes / 64] >> (index * lanes % 64))
-    @found.effort.skipped += (legal & sleeping).count_ones()
-    frame.targets_left = legal & ~u32(sleeping)
-  }
-
-  lane = frame.targets_left.bit_width() - 1
-  frame.targets_left ^= only(lane)
-  frame.move = (frame.next_tactic - 1) * lanes + lane
-  frame.move
-}
-
 inline fn Walk.try_move(edit self, rules: Rules, independence: Independence, move: Move) {
   @found.effort.made += 1
+  @top().move = move
   match @game.make(rules, move) {
     :done => if @found.atlas.find(@game.now()) is some(id) {
       @note_arrival(id, id, dead)
     } else if @found.atlas.size() < @max_states {
       @pass_down_sleep(independence.row(move))
-      return @enter()
+      return @enter(rules)
     } else {
       @found.stops.states = true
     }
@@ -133,12 +115,38 @@ inline fn Walk.pass_down_sleep(edit self, independent: [u64]) {
   for i, word in independent { @asleep.push(@asleep[row + i] & word) }
 }
 
-inline fn Walk.enter(edit self) {
+inline fn Walk.enter(edit self, rules: Rules) {
   id = @found.atlas.add(@game.now())
   @found.distances.push(unsettled)
   @found.effort.states += 1
   @unsettled_ids.push(id)
-  @frames.push(Frame { id, earliest: id, mark: @game.mark() })
+  first_untried = @untried.size
+  @frames.push(Frame { id, earliest: id, mark: @game.mark(), first_untried })
+  for index, tactic in reverse rules.tactics {
+    legal = legal_targets(rules, @game.now(), tactic)
+    sleeping = @sleeping(index)
+    @found.effort.skipped += (legal & sleeping).count_ones()
+    each_piece(legal & ~sleeping, lane => @untried.push(u16(index * lanes + lane)))
+  }
+
+  @look_ahead(rules, first_untried)
+}
+
+// A lookup in a large atlas waits for memory far longer than a move takes. So it pays to make each
+// move twice, the first time only to start all of this table's lookups together.
+inline fn Walk.look_ahead(edit self, rules: Rules, first_untried: Size) {
+  mark = @game.mark()
+  for move in reverse @untried[first_untried..] {
+    _ = @game.make(rules, move)
+    @found.atlas.prefetch(@game.now())
+    @game.unmake(mark)
+  }
+}
+
+// Returns the targets of a tactic that are asleep at the current table.
+inline fn Walk.sleeping(self, tactic: Size) -> Pieces {
+  first_move = tactic * lanes
+  u16.wrap(@asleep[@asleep.size - @row_size + first_move / 64] >> (first_move % 64))
 }
 
 inline fn Walk.leave(edit self) {
