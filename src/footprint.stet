@@ -33,14 +33,7 @@ pub fn Independence.empty(rules: Rules) -> Independence {
 }
 
 pub fn Independence.of(rules: Rules) -> Independence {
-  var footprints = List<(Move, Footprint)>()
-  for index, tactic in rules.tactics {
-    each_piece(tactic.targets, lane => {
-      move = index * lanes + lane
-      footprints.push((move, footprint_of(rules, move)))
-    })
-  }
-
+  footprints = rules.moves().map(move => (move, footprint_of(rules, move)))
   var found = Independence.empty(rules)
   for (a, first) in footprints {
     for (b, second) in footprints {

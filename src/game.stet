@@ -41,6 +41,10 @@ pub inline fn legal_targets(rules: Rules, now: Table, tactic: Tactic) -> Pieces 
   tactic.targets & (now.board() | foe)
 }
 
+pub fn is_legal(rules: Rules, now: Table, move: Move) -> Bool {
+  has(legal_targets(rules, now, rules.tactics[move / lanes]), move % lanes)
+}
+
 // Within a tactic, the foe comes first.
 pub fn legal_moves(rules: Rules, now: Table) -> List<Move> {
   var moves = List<Move>()

@@ -98,3 +98,13 @@ pub type Target = nothing | foe | unit(Size)
 
 // The source is a piece, and so is a unit that's the target.
 pub data Action { verb: Verb, source: Size, target: Target }
+
+// Returns the same action with the first copy of each card, so that copies can't be told apart.
+pub fn Puzzle.deed(self, action: Action) -> Action {
+  target: Target = match action.target {
+    :unit(piece) => :unit(@copies_of(piece)[0])
+    :nothing | :foe => action.target
+  }
+
+  Action { verb: action.verb, source: @copies_of(action.source)[0], target }
+}

@@ -93,7 +93,18 @@ pub fn Rules.new(puzzle: Puzzle, max_triggers: Int) -> Rules {
 
 pub inline fn trigger(event: Event, unit: Piece) -> Trigger { u8(Int(event) * lanes + unit) }
 
+// Every move is less than this.
 pub fn Rules.move_count(self) -> Size { @tactics.size * lanes }
+
+// Returns the moves that could be legal on some table.
+pub fn Rules.moves(self) -> List<Move> {
+  var moves = List<Move>()
+  for index, tactic in @tactics {
+    packed.each_piece(tactic.targets, lane => moves.push(index * lanes + lane))
+  }
+
+  moves
+}
 
 pub fn Rules.action(self, move: Move) -> Action {
   tactic = @tactics[move / lanes]
