@@ -1,37 +1,52 @@
 // winturn [FILE]
 //
-// Reads a one-turn puzzle, and checks it.
+// Reads a one-turn puzzle, searches it and prints what it found. The exit code is the verdict.
 import cli
 import io
 import system
-import ./footprint { Independence }
+import ./check { Limits, MaxTriggers, MaxWins, check }
 import ./parse { parse }
-import ./rules { Rules }
-import ./survey
+import ./report { report }
+import ./survey { MaxStates }
 
-// Checks a puzzle in which the player has to win in one turn.
-data Options { file: cli.File? }
+// Checks a puzzle in which the player has to win in one turn. Exits with 0 if it has exactly one
+// win, 1 if it has none or several, 2 if it can't be read, and 3 if a limit left that unknown.
+data Options {
+  file: cli.File?,                     // the puzzle, or else standard input
+  max_wins: MaxWins = 10,              // list at most N wins
+  max_states: MaxStates = 20_000_000,  // stop a search at N tables
+  max_triggers: MaxTriggers = 10_000,  // stop an action that sets off more than N triggers
+  no_skip: Bool,                       // try independent actions in every order
+}
 
 Options is cli.Cli { file as "FILE" }
 
-fn read_input(file: cli.File?) -> Text {
+fn read_input(file: cli.File?) -> List<u8> {
   input = io.reader_or_stdin(file?.path())
-  input.read_all().utf8_lossy()
+  input.read_all()
 }
 
 fn refuse(message: Str) -> u8 { io.report(2, "winturn: {system.unquoted_line(message)}") }
 
 fn main() -> u8 {
   options = cli.read<Options>("winturn") catch e { return cli.report(e) }
-  text = read_input(options.file) catch e { return refuse("{e}") }
+  bytes = read_input(options.file) catch e { return refuse("{e}") }
+  text = bytes.utf8() else return refuse("the puzzle isn't UTF-8 text")
   puzzle = parse(text) catch e {
     return refuse(if e.line is some(line) { "line {line}: {e.message}" } else { e.message })
   }
 
-  rules = Rules.new(puzzle, 1000)
-  found = survey.survey(rules, Independence.of(rules), 20_000_000)
-  Console.print(
-    "{found.effort}, and the shortest win takes {found.distance(survey.start_id) else 0}"
-  )
-  0
+  limits = Limits {
+    max_states: options.max_states,
+    max_triggers: options.max_triggers,
+    max_wins: options.max_wins,
+    skips: not options.no_skip,
+  }
+
+  findings = check(puzzle, limits)
+  io.write_stdout(report(puzzle, limits, findings)) catch e {
+    return io.report(4, "winturn: the report was lost: {e}")
+  }
+
+  findings.verdict().exit_code
 }

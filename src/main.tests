@@ -1,7 +1,82 @@
 // These tests run the real main on a simulated machine.
 import server/scenarios { CommandResult, run_command }
 
-fn with_tool(scene: fn()) { scenarios.run(main, autostart: false, files: [], scene) }
+const egg: [u8] = embed "../puzzles/egg.txt"
+
+fn with_tool(scene: fn()) {
+  scenarios.run(main, autostart: false, files: [("egg", egg)], scene)
+}
+
+// Returns the exit code, and the last lines of the report.
+fn ending(arguments: Str, input: Str, line_count: Int = 1) -> Text {
+  ran = run_command(arguments, input: input)
+  "{ran.exit_code}: {ran.stdout.lines().last_items(line_count).join("\n")}"
+}
+
+test "a puzzle with two wins lists them both" with scenarios {
+  expected = """
+    Win 1, in 5 actions:
+      1. play Blood Pact at Egg          mana 3, life 7
+      2. play Fire Bolt at the foe       mana 0, life 4
+      3. attack enemy Wall with Knight   mana 0, life 4
+      4. attack enemy Wall with Egg      mana 0, life 4
+      5. attack the foe with Drake       mana 0, life 0
+
+    Win 2, in 5 actions:
+      1. play Blood Pact at Egg         mana 3, life 7
+      2. play Fire Bolt at enemy Wall   mana 0, life 7
+      3. attack enemy Wall with Egg     mana 0, life 7
+      4. attack the foe with Knight     mana 0, life 4
+      5. attack the foe with Drake      mana 0, life 0
+
+    Tables searched: 73. Actions made: 109. Reorderings skipped: 18.
+    Verdict: not unique. There are 2 wins.
+
+    """
+
+  with_tool(() => {
+    expect run_command("egg") == CommandResult { exit_code: 1, stdout: expected }
+    expect run_command("egg --no-skip").stdout
+      == expected.replace("109. Reorderings skipped: 18", "127. Reorderings skipped: 0")
+    expect ending("egg --max-wins 1", "") == "1: Verdict: not unique. There are at least 2 wins."
+    expect ending("egg --max-wins 2", "") == "1: Verdict: not unique. There are 2 wins."
+  })
+}
+
+const archers = """
+  mana: 1
+  board: Archer, Archer
+  unit Archer: cost 2, 0/1
+    power 1 at any: damage target 2
+  """
+
+test "one win is unique, and none is impossible" with scenarios {
+  with_tool(() => {
+    expect ending("", "life: 2\n{archers}") == "0: Verdict: unique. There is exactly one win."
+    expect ending("", "life: 3\n{archers}") == "1: Verdict: impossible. There is no win."
+    expect run_command("", input: "life: 2\n{archers}").stdout
+      .contains("1. use the power of Archer #1 at the foe   mana 0, life 0\n")
+  })
+}
+
+test "a limit that stops any branch leaves the verdict unknown" with scenarios {
+  cheering =
+    "life: 2\n{archers}\nwhen spell played: boost self 0/1\nspell Cheer: cost 1\nhand: Cheer"
+  with_tool(() => {
+    expect ending("--max-states 2", "life: 2\n{archers}", 2) == """
+      3: The search was stopped by --max-states 2.
+      Verdict: unknown. The search found one win, but didn't finish.
+      """
+
+    expect ending("--max-states 2", "life: 3\n{archers}")
+      == "3: Verdict: unknown. The search found no win, but didn't finish."
+    expect ending("--max-triggers 2", cheering) == "0: Verdict: unique. There is exactly one win."
+    expect ending("--max-triggers 1", cheering, 2) == """
+      3: A chain of triggers was stopped by --max-triggers 1.
+      Verdict: unknown. The search found one win, but didn't finish.
+      """
+  })
+}
 
 test "bad input is refused" with scenarios {
   with_tool(() => {
@@ -9,6 +84,10 @@ test "bad input is refused" with scenarios {
       == CommandResult { exit_code: 2, stderr: "winturn: \"x\": no such file or folder\n" }
     expect run_command("", input: "mana: 1\nhand: Ogre")
       == CommandResult { exit_code: 2, stderr: "winturn: line 2: no card is called Ogre\n" }
+    scenarios.write_file("binary", [u8(0xff)])
+    expect run_command("binary")
+      == CommandResult { exit_code: 2, stderr: "winturn: the puzzle isn't UTF-8 text\n" }
+    expect run_command("egg --max-states 0").exit_code == 2
     expect run_command("--help").stdout.contains("usage")
   })
 }

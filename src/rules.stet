@@ -120,6 +120,8 @@ pub fn Rules.action(self, move: Move) -> Action {
   Action { verb: tactic.verb, source: tactic.source, target }
 }
 
+pub fn Rules.actions(self, line: [Move]) -> List<Action> { line.map(move => @action(move)) }
+
 // Returns the units on the same side as a piece.
 pub inline fn Rules.allies_of(self, piece: Piece) -> Pieces {
   @units & if packed.has(@friendly, piece) { @friendly } else { ~@friendly }

@@ -11,7 +11,7 @@ fn wins_of(
   compiled = Rules.new(start, max_triggers)
   surveyed = survey.survey(compiled, Independence.of(compiled), max_states)
   wins = find_wins(start, compiled, surveyed, max_wins, max_states)
-  (surveyed, wins.lines.map(line => line.map(move => compiled.action(move))), wins.is_stopped)
+  (surveyed, wins.lines.map(line => compiled.actions(line)), wins.is_stopped)
 }
 
 // A line as a player would tell it, by the cards' names and in no order.

@@ -1,0 +1,61 @@
+// Runs the searches on a puzzle, and decides what can be said about it.
+import ./footprint { Independence }
+import ./puzzle { Action, Puzzle }
+import ./referee
+import ./rules { Rules }
+import ./survey { Effort, MaxStates, Stops, survey }
+import ./wins { find_wins }
+
+pub type MaxTriggers = Int where 1 <= it <= 1_000_000
+pub type MaxWins = Int where 1 <= it <= 1000
+
+pub data Limits { max_states: MaxStates, max_triggers: MaxTriggers, max_wins: MaxWins, skips: Bool }
+
+pub data Findings {
+  wins: List<List<Action>>,
+  // There are more wins than `max_wins` lets it list.
+  has_more_wins: Bool,
+  stops: Stops,
+  effort: Effort,
+}
+
+pub table Verdict | exit_code: u8 {
+  unique          | 0
+  several         | 1
+  impossible      | 1
+  unknown         | 3
+}
+
+pub fn Findings.verdict(self) -> Verdict {
+  // A branch that was stopped may hold any number of wins.
+  claim if @stops.states or @stops.triggers { result != :unique and result != :impossible }
+  claim (result == :unique)
+    == (@wins.size == 1 and not @has_more_wins and not @stops.states and not @stops.triggers)
+  claim if result == :impossible { @wins.is_empty() }
+
+  if @wins.size > 1 or @has_more_wins { return :several }
+  if @stops.any() { return :unknown }
+  if @wins.is_empty() { :impossible } else { :unique }
+}
+
+pub fn check(puzzle: Puzzle, limits: Limits) -> Findings {
+  claim every win in result.wins { referee.is_win(puzzle, win, limits.max_triggers) }
+
+  rules = Rules.new(puzzle, limits.max_triggers)
+  independence = if limits.skips { Independence.of(rules) } else { Independence.empty(rules) }
+  surveyed = survey(rules, independence, limits.max_states)
+
+  // Looking for one more than is listed tells whether the list is complete.
+  found = find_wins(puzzle, rules, surveyed, limits.max_wins + 1, limits.max_states)
+  wins = found.lines.first_items(limits.max_wins).map(line => rules.actions(line))
+  if not wins.all(win => referee.is_win(puzzle, win, limits.max_triggers)) {
+    panic("the referee refused a win that the search found")
+  }
+
+  Findings {
+    wins,
+    has_more_wins: found.lines.size > wins.size,
+    stops: Stops { ..surveyed.stops, states: surveyed.stops.states or found.is_stopped },
+    effort: surveyed.effort,
+  }
+}

@@ -1,0 +1,96 @@
+// Puts the findings into words.
+import ./check { Findings, Limits }
+import ./puzzle { Action, Puzzle }
+import ./referee { Referee }
+
+pub fn report(puzzle: Puzzle, limits: Limits, findings: Findings) -> Text {
+  var sections = List<Text>()
+  for index, win in findings.wins { sections.push(win_section(puzzle, limits, index + 1, win)) }
+  if findings.has_more_wins {
+    sections.push("There are more wins. To list them, raise --max-wins.\n")
+  }
+
+  sections.push(summary(limits, findings))
+  sections.join("\n")
+}
+
+fn win_section(puzzle: Puzzle, limits: Limits, number: Int, win: [Action]) -> Text {
+  steps = numbered(puzzle, win)
+  width = steps.map(step => step.char_count()).max() else 0
+  var text = "Win {number}, in {win.size.with_noun("action", "actions")}:\n"
+  var referee = Referee.new(puzzle, limits.max_triggers)
+  for index, action in win {
+    referee.act(action) catch _ { panic("the referee has already accepted this win") }
+    gap = " ".repeat(width - steps[index].char_count())
+    text += "{steps[index]}{gap}   mana {referee.mana}, life {max(referee.life, 0)}\n"
+  }
+
+  text
+}
+
+fn summary(limits: Limits, findings: Findings) -> Text {
+  effort = findings.effort
+  var text = "Tables searched: {effort.states.with_commas()}. "
+  text += "Actions made: {effort.made.with_commas()}. "
+  text += "Reorderings skipped: {effort.skipped.with_commas()}.\n"
+  if findings.stops.states {
+    text += "The search was stopped by --max-states {limits.max_states}.\n"
+  }
+
+  if findings.stops.triggers {
+    text += "A chain of triggers was stopped by --max-triggers {limits.max_triggers}.\n"
+  }
+
+  text + "Verdict: {verdict(findings)}\n"
+}
+
+fn verdict(findings: Findings) -> Text {
+  count = findings.wins.size
+  match findings.verdict() {
+    :unique => "unique. There is exactly one win."
+    :impossible => "impossible. There is no win."
+    :several if findings.has_more_wins => "not unique. There are at least {count + 1} wins."
+    :several if findings.stops.any() =>
+      "not unique. The search found {count} wins, but didn't finish."
+    :several => "not unique. There are {count} wins."
+    :unknown => {
+      "unknown. The search found {if count == 0 { "no" } else { "one" }} win, but didn't finish."
+    }
+  }
+}
+
+fn numbered(puzzle: Puzzle, line: [Action]) -> List<Text> {
+  width = "{line.size}".size + 2
+  List.filled_by(line.size, index => {
+    "{"{index + 1}".pad_start(width)}. {describe(puzzle, line[index])}"
+  })
+}
+
+fn describe(puzzle: Puzzle, action: Action) -> Text {
+  // Nobody needs to know which copy of a spell is played.
+  source = if puzzle.card_of(action.source).is_unit {
+    name(puzzle, action.source)
+  } else {
+    puzzle.card_of(action.source).name
+  }
+
+  target: Text? = match action.target {
+    :nothing => none
+    :foe => "the foe"
+    :unit(piece) => name(puzzle, piece)
+  }
+
+  aim = if target is some(words) { " at {words}" } else { "" }
+  match action.verb {
+    :play => "play {source}{aim}"
+    :power => "use the power of {source}{aim}"
+    :attack => "attack {target else panic("an attack has a target")} with {source}"
+  }
+}
+
+fn name(puzzle: Puzzle, piece: Size) -> Text {
+  side = if puzzle.pieces[piece].side == :enemy { "enemy " } else { "" }
+  copies = puzzle.copies_of(piece)
+  number = if copies.size > 1 { " #{copies.count(other => other <= piece)}" } else { "" }
+  "{side}{puzzle.card_of(piece).name}{number}"
+}
