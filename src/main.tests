@@ -21,6 +21,7 @@ test "a puzzle with two wins lists them both" with scenarios {
       3. attack enemy Wall with Knight   mana 0, life 4
       4. attack enemy Wall with Egg      mana 0, life 4
       5. attack the foe with Drake       mana 0, life 0
+      Unused: Rally
 
     Win 2, in 5 actions:
       1. play Blood Pact at Egg         mana 3, life 7
@@ -28,6 +29,9 @@ test "a puzzle with two wins lists them both" with scenarios {
       3. attack enemy Wall with Egg     mana 0, life 7
       4. attack the foe with Knight     mana 0, life 4
       5. attack the foe with Drake      mana 0, life 0
+      Unused: Rally
+
+    Unused by every win above: Rally
 
     Tables searched: 73. Actions made: 109. Reorderings skipped: 18.
     Verdict: not unique. There are 2 wins.
@@ -55,7 +59,7 @@ test "one win is unique, and none is impossible" with scenarios {
     expect ending("", "life: 2\n{archers}") == "0: Verdict: unique. There is exactly one win."
     expect ending("", "life: 3\n{archers}") == "1: Verdict: impossible. There is no win."
     expect run_command("", input: "life: 2\n{archers}").stdout
-      .contains("1. use the power of Archer #1 at the foe   mana 0, life 0\n")
+      .contains("1. use the power of Archer #1 at the foe   mana 0, life 0\n  Unused: Archer #2\n")
   })
 }
 

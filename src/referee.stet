@@ -13,8 +13,6 @@ pub type Referee {
   pub readonly mana: Int,
   pub readonly life: Int,
   pub readonly pieces: List<Status>,
-  // The pieces that have acted, been aimed at, or had a trigger fire.
-  pub readonly used: Set<Size> = Set(),
   waiting: Deque<(Size, Event)> = Deque(),
 }
 
@@ -58,8 +56,6 @@ pub fn Referee.act(edit self, action: Action) {
 
   if @foul(action) is some(foul) { fail foul }
   @mana -= cost(@puzzle, action)
-  @used.add(action.source)
-  if action.target is :unit(piece) { @used.add(piece) }
   match action.verb {
     :play => @play(action.source, action.target)
     :power => @use_power(action.source, action.target)
@@ -149,7 +145,6 @@ fn Referee.fire_triggers(edit self) {
   while not @has_won() and @waiting.pop_front() is some((piece, event)) {
     if fired == @max_triggers { fail Foul.too_many_triggers }
     fired += 1
-    @used.add(piece)
     for effect in @puzzle.card_of(piece).triggers[event] { @apply(effect, piece, :nothing) }
   }
 }

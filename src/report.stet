@@ -2,12 +2,17 @@
 import ./check { Findings, Limits }
 import ./puzzle { Action, Puzzle }
 import ./referee { Referee }
+import ./unused { unused_pieces }
 
 pub fn report(puzzle: Puzzle, limits: Limits, findings: Findings) -> Text {
   var sections = List<Text>()
   for index, win in findings.wins { sections.push(win_section(puzzle, limits, index + 1, win)) }
   if findings.has_more_wins {
     sections.push("There are more wins. To list them, raise --max-wins.\n")
+  }
+
+  if findings.wins.size > 1 {
+    sections.push("Unused by every win above: {unused_cards(puzzle, limits, findings.wins)}\n")
   }
 
   sections.push(summary(limits, findings))
@@ -25,7 +30,12 @@ fn win_section(puzzle: Puzzle, limits: Limits, number: Int, win: [Action]) -> Te
     text += "{steps[index]}{gap}   mana {referee.mana}, life {max(referee.life, 0)}\n"
   }
 
-  text
+  text + "  Unused: {unused_cards(puzzle, limits, [copy win])}\n"
+}
+
+fn unused_cards(puzzle: Puzzle, limits: Limits, wins: [List<Action>]) -> Text {
+  pieces = unused_pieces(puzzle, wins, limits.max_triggers)
+  if pieces.is_empty() { "none" } else { pieces.map(piece => name(puzzle, piece)).join(", ") }
 }
 
 fn summary(limits: Limits, findings: Findings) -> Text {

@@ -1,0 +1,37 @@
+import ./parse { parse }
+
+const cards = """
+  mana: 0
+  unit Toad: cost 0, 0/1
+  unit Witch: cost 0, 1/5
+    when ally dies: damage foe 1
+  spell Quake: cost 0
+    play: damage all 1
+  """
+
+fn play(source: Size) -> Action { Action { verb: :play, source, target: :nothing } }
+
+test "a card that's only there to die is needed" {
+  start = parse("{cards}\nlife: 1\nboard: Toad, Witch\nhand: Quake")
+  expect unused_pieces(start, [[play(2)]], 99).is_empty()
+}
+
+test "of two cards that can each be spared, one is needed" {
+  start = parse("{cards}\nlife: 1\nboard: Toad, Toad, Witch\nhand: Quake, Quake")
+  expect unused_pieces(start, [[play(3)]], 99) == [1, 4]
+}
+
+test "a card is needed if any of the wins needs it, and the enemy's and the reserve don't count" {
+  start = parse("""
+    {cards}
+    life: 1
+    board: Toad, Witch
+    hand: Witch, Quake
+    reserve: Witch
+    enemy board: Toad
+    """)
+
+  attack = Action { verb: :attack, source: 2, target: :foe }
+  expect unused_pieces(start, [[attack]], 99) == [0, 3, 5]
+  expect unused_pieces(start, [[attack], [play(5)]], 99) == [3]
+}
