@@ -4,7 +4,7 @@
 // finds the shortest win that includes none of the earlier ones. That can't be padded, since the
 // win inside it would be shorter. When a round finds nothing, the list is complete.
 import ./atlas { TableId }
-import ./game { Game, legal_moves }
+import ./game { Game, is_legal, legal_moves }
 import ./puzzle { Action, Puzzle }
 import ./rules { Move, Rules }
 import ./survey { MaxStates, Survey, start_id }
@@ -22,17 +22,55 @@ pub fn find_wins(
   max_wins: Int,
   max_states: MaxStates,
 ) -> Wins {
-  var wins = Wins { lines: [], is_stopped: false }
-  while wins.lines.size < max_wins {
-    var tallies = Tallies.new(puzzle, rules, wins.lines)
+  var lines = List<List<Move>>(), is_stopped = false
+  while lines.size < max_wins and not is_stopped {
+    var tallies = Tallies.new(puzzle, rules, lines)
     match next_win(rules, surveyed, edit tallies, max_states) {
-      :found(line) => wins.lines.push(line)
+      :found(line) if surveyed.stops.states => add_trimmed(puzzle, rules, edit lines, line)
+      :found(line) => lines.push(line)
       :exhausted => break
-      :stopped => return Wins { ..wins, is_stopped: true }
+      :stopped => is_stopped = true
     }
   }
 
-  wins
+  Wins { lines, is_stopped }
+}
+
+// A survey that was stopped knows only the lines that it tried first, which are full of needless
+// moves. A win that's been cut down may show that earlier ones were padded.
+fn add_trimmed(puzzle: Puzzle, rules: Rules, edit wins: List<List<Move>>, line: [Move]) {
+  var win = copy line
+  while shortened(rules, win) is some(shorter) { win = shorter }
+
+  var tallies = Tallies.new(puzzle, rules, [win])
+  wins.retain(earlier => not tallies.includes_a_win(earlier))
+  wins.push(win)
+  wins.sort_by_int(each => each.size)
+}
+
+// Returns a win that's left when one move is dropped from this one.
+fn shortened(rules: Rules, win: [Move]) -> List<Move>? {
+  var game = Game.new(rules.start)
+  for dropped, move in win {
+    mark = game.mark()
+    rest = win[dropped + 1..]
+    if moves_to_win(rules, edit game, rest) is some(count) { return win[..dropped] + rest[..count] }
+    game.unmake(mark)
+    _ = game.make(rules, move)
+  }
+
+  none
+}
+
+fn moves_to_win(rules: Rules, edit game: Game, line: [Move]) -> Size? {
+  for index, move in line {
+    if not is_legal(rules, game.now(), move) { break }
+    outcome = game.make(rules, move)
+    if outcome == :won { return index + 1 }
+    if outcome != :done { break }
+  }
+
+  none
 }
 
 // A node that's waiting its turn, and the least that a win through it could take.
@@ -110,6 +148,12 @@ fn Tallies.after(edit self, id: TallyId, move: Move) -> TallyId? {
   tally[place] += 1
   if @known_wins.any(win => includes(tally, win)) { return none }
   @ids.get_or_insert(tally, u32(@ids.size))
+}
+
+fn Tallies.includes_a_win(edit self, line: [Move]) -> Bool {
+  var tally = no_deeds
+  for move in line { tally = @after(tally, move) else return true }
+  false
 }
 
 fn includes(whole: [u32], part: [u32]) -> Bool {

@@ -100,3 +100,25 @@ test "a round that reaches the limit says so" {
   surveyed = survey.survey(compiled, Independence.of(compiled), 99)
   expect find_wins(start, compiled, surveyed, 9, 2) == Wins { lines: [], is_stopped: true }
 }
+
+test "a win from a stopped survey is cut down to the moves that it needs" {
+  start = parse("{darts}\nlife: 2\nhand: Wall, Wall, Wall, Dart, Sling")
+  (surveyed, lines, _) = wins_of(start, 9, 12)
+  expect surveyed.stops.states
+  expect lines.map(line => told(start, line)) == [["play Dart foe", "play Sling foe"]]
+}
+
+test "the wins from a stopped survey are legal, and none includes another" {
+  var checked = 0
+  for seed in 0..400 {
+    start = sample(seed, 7)
+    (surveyed, lines, _) = wins_of(start, 5, 40)
+    if surveyed.stops.states { checked += lines.size }
+    for line in lines {
+      expect referee.is_win(start, line, max_triggers)
+      expect lines.count(other => is_within(told(start, other), told(start, line))) == 1
+    }
+  }
+
+  expect checked > 100
+}
