@@ -1,4 +1,5 @@
 // Runs the searches on a puzzle, and decides what can be said about it.
+import ./endless { Loop }
 import ./footprint { Independence }
 import ./puzzle { Action, Puzzle }
 import ./referee
@@ -15,6 +16,7 @@ pub data Findings {
   wins: List<List<Action>>,
   // There are more wins than `max_wins` lets it list.
   has_more_wins: Bool,
+  loops: List<Loop> = [],
   stops: Stops,
   effort: Effort,
 }
@@ -43,19 +45,36 @@ pub fn check(puzzle: Puzzle, limits: Limits) -> Findings {
 
   rules = Rules.new(puzzle, limits.max_triggers)
   independence = if limits.skips { Independence.of(rules) } else { Independence.empty(rules) }
+  var findings = look_for_wins(puzzle, rules, independence, limits)
+  if not findings.wins.all(win => referee.is_win(puzzle, win, limits.max_triggers)) {
+    panic("the referee refused a win that the search found")
+  }
+
+  if endless.may_be_endless(puzzle) {
+    deathless = Rules { ..rules, can_win: false }
+    surveyed = survey(deathless, independence, limits.max_states)
+    findings.loops = endless.find_loops(puzzle, deathless, surveyed)
+    findings.stops = findings.stops.with_those_of(surveyed.stops)
+    findings.effort = findings.effort.plus(surveyed.effort)
+  }
+
+  findings
+}
+
+fn look_for_wins(
+  puzzle: Puzzle,
+  rules: Rules,
+  independence: Independence,
+  limits: Limits,
+) -> Findings {
   surveyed = survey(rules, independence, limits.max_states)
 
   // Looking for one more than is listed tells whether the list is complete.
   found = find_wins(puzzle, rules, surveyed, limits.max_wins + 1, limits.max_states)
-  wins = found.lines.first_items(limits.max_wins).map(line => rules.actions(line))
-  if not wins.all(win => referee.is_win(puzzle, win, limits.max_triggers)) {
-    panic("the referee refused a win that the search found")
-  }
-
   Findings {
-    wins,
-    has_more_wins: found.lines.size > wins.size,
-    stops: Stops { ..surveyed.stops, states: surveyed.stops.states or found.is_stopped },
+    wins: found.lines.first_items(limits.max_wins).map(line => rules.actions(line)),
+    has_more_wins: found.lines.size > limits.max_wins,
+    stops: surveyed.stops.with_those_of(Stops { states: found.is_stopped }),
     effort: surveyed.effort,
   }
 }

@@ -2,9 +2,10 @@
 import server/scenarios { CommandResult, run_command }
 
 const egg: [u8] = embed "../puzzles/egg.txt"
+const ferry: [u8] = embed "../puzzles/ferry.txt"
 
 fn with_tool(scene: fn()) {
-  scenarios.run(main, autostart: false, files: [("egg", egg)], scene)
+  scenarios.run(main, autostart: false, files: [("egg", egg), ("ferry", ferry)], scene)
 }
 
 // Returns the exit code, and the last lines of the report.
@@ -33,7 +34,7 @@ test "a puzzle with two wins lists them both" with scenarios {
 
     Unused by every win above: Rally
 
-    Tables searched: 73. Actions made: 109. Reorderings skipped: 18.
+    Tables searched: 146. Actions made: 204. Reorderings skipped: 50.
     Verdict: not unique. There are 2 wins.
 
     """
@@ -41,7 +42,7 @@ test "a puzzle with two wins lists them both" with scenarios {
   with_tool(() => {
     expect run_command("egg") == CommandResult { exit_code: 1, stdout: expected }
     expect run_command("egg --no-skip").stdout
-      == expected.replace("109. Reorderings skipped: 18", "127. Reorderings skipped: 0")
+      == expected.replace("204. Reorderings skipped: 50", "254. Reorderings skipped: 0")
     expect ending("egg --max-wins 1", "") == "1: Verdict: not unique. There are at least 2 wins."
     expect ending("egg --max-wins 2", "") == "1: Verdict: not unique. There are 2 wins."
   })
@@ -79,6 +80,34 @@ test "a limit that stops any branch leaves the verdict unknown" with scenarios {
       3: A chain of triggers was stopped by --max-triggers 1.
       Verdict: unknown. The search found one win, but didn't finish.
       """
+  })
+}
+
+test "loops are listed with their setup and what they gain" with scenarios {
+  expected = """
+    Endless combination:
+      1. play Tollkeeper
+      2. play Raider
+      3. attack the foe with Raider
+      4. play Ferry at Raider
+      5. play Raider
+      Steps 3 to 5 can be repeated forever. The first round deals 2 damage to the foe.
+    """
+
+  well = "mana: 0\nlife: 1\nboard: Well\nunit Well: cost 0, 0/1\npower 0: mana 1, boost self 0/1, ready self"
+  with_tool(() => {
+    expect run_command("ferry").stdout.contains(expected)
+    expect run_command("", input: well).stdout
+      .contains("Step 1 can be repeated forever. The first round gains 1 mana and makes Well 0/2.")
+  })
+}
+
+test "a limit on the search for loops also leaves the verdict unknown" with scenarios {
+  // The first attack wins. Only a foe that can't be beaten lets the Ogre grow.
+  ogre = "mana: 0\nlife: 1\nboard: Ogre\nunit Ogre: cost 0, 1/1\nwhen attacks: boost self 1/0, ready self"
+  with_tool(() => {
+    expect ending("--max-states 30", ogre) == "0: Verdict: unique. There is exactly one win."
+    expect ending("--max-states 29", ogre).starts_with("3: Verdict: unknown.")
   })
 }
 

@@ -10,6 +10,7 @@ pub data Status { zone: Zone, attack: Int = 0, health: Int = 0, is_ready: Bool =
 pub type Referee {
   puzzle: read Puzzle,
   max_triggers: Int,
+  can_win: Bool,
   pub readonly mana: Int,
   pub readonly life: Int,
   pub readonly pieces: List<Status>,
@@ -26,7 +27,8 @@ pub fn is_win(puzzle: Puzzle, line: [Action], max_triggers: Int) -> Bool {
   referee.has_won()
 }
 
-pub fn Referee.new(puzzle: Puzzle, max_triggers: Int) -> Referee {
+// If the player can't win, the game goes on as the foe's life falls below 0.
+pub fn Referee.new(puzzle: Puzzle, max_triggers: Int, can_win: Bool = true) -> Referee {
   pieces = puzzle.pieces.map(piece => {
     card = puzzle.cards[piece.card]
     if piece.zone != :board { return Status { zone: piece.zone } }
@@ -34,10 +36,10 @@ pub fn Referee.new(puzzle: Puzzle, max_triggers: Int) -> Referee {
     Status { zone: :board, attack: card.attack, health: card.health, is_ready }
   })
 
-  Referee { puzzle, max_triggers, mana: puzzle.mana, life: puzzle.life, pieces }
+  Referee { puzzle, max_triggers, can_win, mana: puzzle.mana, life: puzzle.life, pieces }
 }
 
-pub fn Referee.has_won(self) -> Bool { @life <= 0 }
+pub fn Referee.has_won(self) -> Bool { @can_win and @life <= 0 }
 
 // Returns why an action isn't allowed, or none if it is.
 pub fn Referee.foul(self, action: Action) -> Foul? {

@@ -1,5 +1,6 @@
 // Puts the findings into words.
 import ./check { Findings, Limits }
+import ./endless { Loop }
 import ./puzzle { Action, Puzzle }
 import ./referee { Referee }
 import ./unused { unused_pieces }
@@ -15,6 +16,7 @@ pub fn report(puzzle: Puzzle, limits: Limits, findings: Findings) -> Text {
     sections.push("Unused by every win above: {unused_cards(puzzle, limits, findings.wins)}\n")
   }
 
+  for found in findings.loops { sections.push(loop_section(puzzle, limits, found)) }
   sections.push(summary(limits, findings))
   sections.join("\n")
 }
@@ -25,7 +27,7 @@ fn win_section(puzzle: Puzzle, limits: Limits, number: Int, win: [Action]) -> Te
   var text = "Win {number}, in {win.size.with_noun("action", "actions")}:\n"
   var referee = Referee.new(puzzle, limits.max_triggers)
   for index, action in win {
-    referee.act(action) catch _ { panic("the referee has already accepted this win") }
+    replay(edit referee, [action])
     gap = " ".repeat(width - steps[index].char_count())
     text += "{steps[index]}{gap}   mana {referee.mana}, life {max(referee.life, 0)}\n"
   }
@@ -36,6 +38,42 @@ fn win_section(puzzle: Puzzle, limits: Limits, number: Int, win: [Action]) -> Te
 fn unused_cards(puzzle: Puzzle, limits: Limits, wins: [List<Action>]) -> Text {
   pieces = unused_pieces(puzzle, wins, limits.max_triggers)
   if pieces.is_empty() { "none" } else { pieces.map(piece => name(puzzle, piece)).join(", ") }
+}
+
+fn loop_section(puzzle: Puzzle, limits: Limits, found: Loop) -> Text {
+  var text = "Endless combination:\n"
+  for step in numbered(puzzle, found.setup + found.round) { text += "{step}\n" }
+  (first, last) = (found.setup.size + 1, found.setup.size + found.round.size)
+  steps = if first == last { "Step {first}" } else { "Steps {first} to {last}" }
+  text + "  {steps} can be repeated forever{first_round(puzzle, limits, found)}.\n"
+}
+
+fn first_round(puzzle: Puzzle, limits: Limits, found: Loop) -> Text {
+  var referee = Referee.new(puzzle, limits.max_triggers, can_win: false)
+  replay(edit referee, found.setup)
+  before = copy referee
+  replay(edit referee, found.round)
+
+  var gains = List<Text>()
+  if referee.life < before.life {
+    gains.push("deals {before.life - referee.life} damage to the foe")
+  }
+
+  if referee.mana > before.mana { gains.push("gains {referee.mana - before.mana} mana") }
+  for piece, now in referee.pieces {
+    then = before.pieces[piece]
+    if then.zone == :board and (now.attack > then.attack or now.health > then.health) {
+      gains.push("makes {name(puzzle, piece)} {now.attack}/{now.health}")
+    }
+  }
+
+  if gains.is_empty() { "" } else { ". The first round {gains.join(" and ")}" }
+}
+
+fn replay(edit referee: Referee, line: [Action]) {
+  for action in line {
+    referee.act(action) catch _ { panic("the referee refused a line that the search found") }
+  }
 }
 
 fn summary(limits: Limits, findings: Findings) -> Text {

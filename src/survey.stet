@@ -25,13 +25,27 @@ pub data Stops { states: Bool = false, triggers: Bool = false }
 
 pub fn Stops.any(self) -> Bool { @states or @triggers }
 
+pub fn Stops.with_those_of(self, other: Stops) -> Stops {
+  Stops { states: @states or other.states, triggers: @triggers or other.triggers }
+}
+
 pub data Effort { states: Int = 0, made: Int = 0, skipped: Int = 0 }
+
+pub fn Effort.plus(self, other: Effort) -> Effort {
+  Effort {
+    states: @states + other.states,
+    made: @made + other.made,
+    skipped: @skipped + other.skipped,
+  }
+}
 
 pub type Survey {
   pub readonly atlas: Atlas,
   distances: List<u32>,
   pub readonly stops: Stops,
   pub readonly effort: Effort,
+  // Each move that's part of a cycle of tables, and the first table where it was seen to be.
+  pub readonly cycle_moves: Map<Move, TableId> = Map(),
 }
 
 pub const start_id: TableId = 0
@@ -173,6 +187,7 @@ inline fn Walk.note_arrival(edit self, id: TableId, earliest: TableId, nearest_w
   if distance == dead {
     @asleep[row + frame.move / 64] |= u64(1) << (frame.move % 64)
   } else if distance == unsettled {
+    _ = @found.cycle_moves.get_or_insert(frame.move, frame.id)
     frame.earliest = min(frame.earliest, earliest)
     frame.distance = min(frame.distance, nearest_win)
   } else {

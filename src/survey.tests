@@ -15,7 +15,7 @@ test "skipping changes nothing that a survey finds, even one that's stopped" {
     quick = survey(compiled, Independence.of(compiled), 400)
     full = survey(compiled, Independence.empty(compiled), 400)
     expect quick.atlas == full.atlas and quick.distances == full.distances
-    expect quick.stops == full.stops
+    expect quick.stops == full.stops and quick.cycle_moves == full.cycle_moves
     expect quick.effort.made + quick.effort.skipped == full.effort.made
     skipped += quick.effort.skipped
   }

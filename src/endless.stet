@@ -1,0 +1,107 @@
+// Finds endless combinations. It needs a survey in which the foe can't be beaten, since otherwise a
+// loop that deals damage would end, and would never come back to the same table.
+import ./atlas { TableId }
+import ./game { Game, is_legal, legal_moves }
+import ./packed { Table }
+import ./puzzle { Action, Puzzle, Verb }
+import ./rules { Move, Rules, foe_lane, lanes }
+import ./survey { Survey, start_id }
+import ./trail { Trail, root }
+
+// After the setup, the round can be played again and again.
+pub data Loop { setup: List<Action>, round: List<Action> }
+
+// Returns false if nothing in the puzzle can be endless, which saves a second survey. Every action
+// uses up a card in the hand or a ready unit, so a loop has to give one back.
+pub fn may_be_endless(puzzle: Puzzle) -> Bool {
+  puzzle.pieces.any(piece => {
+    puzzle.cards[piece.card].effects().any(effect => match effect {
+      :ready(_) | :recall(_) => true
+      :summon(card) => puzzle.cards[card].is_swift
+      :damage(_, _) | :boost(_, _, _) | :mana(_) => false
+    })
+  })
+}
+
+// Every way of using a card that can go on forever is in one of the loops.
+pub fn find_loops(puzzle: Puzzle, rules: Rules, surveyed: Survey) -> List<Loop> {
+  var rounds = List<List<Move>>(), covered = Set<(Verb, Size)>()
+
+  // A loop at the foe is the one that a designer most needs to see.
+  for move in surveyed.cycle_moves.keys().sorted_by(move => (move % lanes != foe_lane, move)) {
+    if covered.has(card_use(puzzle, rules, move)) { continue }
+    round = shortest_cycle(rules, surveyed, surveyed.cycle_moves[move], move)
+    for each in round { covered.add(card_use(puzzle, rules, each)) }
+    rounds.push(round)
+  }
+
+  // A cycle is first seen deep in the survey, after moves that it doesn't need.
+  setups = shortest_lines(rules, surveyed, start_id, rounds.size, (index, now) => {
+    repeats_forever(rules, now, rounds[index])
+  })
+
+  List.filled_by(rounds.size, index => {
+    Loop { setup: rules.actions(setups[index]), round: rules.actions(rounds[index]) }
+  })
+}
+
+fn card_use(puzzle: Puzzle, rules: Rules, move: Move) -> (Verb, Size) {
+  action = rules.action(move)
+  (action.verb, puzzle.pieces[action.source].card)
+}
+
+fn shortest_cycle(rules: Rules, surveyed: Survey, from: TableId, first: Move) -> List<Move> {
+  home = surveyed.atlas.table_at(from)
+  var game = Game.new(home)
+  _ = game.make(rules, first)
+  next = surveyed.atlas.find(game.now()) else panic("the survey saw the whole cycle")
+  [first] + shortest_lines(rules, surveyed, next, 1, (_, now) => now == home)[0]
+}
+
+// A round that gains mana or boosts a unit only comes back to the same table once those stop
+// growing.
+fn repeats_forever(rules: Rules, start: Table, round: [Move]) -> Bool {
+  if not is_legal(rules, start, round[0]) { return false }
+  var game = Game.new(start), seen = Set<Table>()
+  while seen.add(game.now()) {
+    for move in round {
+      if not is_legal(rules, game.now(), move) or game.make(rules, move) != :done { return false }
+    }
+  }
+
+  true
+}
+
+// Returns the shortest line to each of several goals, which all have to be among the surveyed
+// tables.
+fn shortest_lines(
+  rules: Rules,
+  surveyed: Survey,
+  from: TableId,
+  goal_count: Size,
+  is_goal: fn(Int, Table) -> Bool,
+) -> List<List<Move>> {
+  var lines = List.filled(goal_count, List<Move>())
+  var goals = List.filled_by(goal_count, goal => goal)
+  var trail = Trail.new(from), is_seen = List.filled(surveyed.atlas.size(), false)
+  var game = Game.new(rules.start), node = root
+  is_seen[from] = true
+  while not goals.is_empty() {
+    now = surveyed.atlas.table_at(trail.table_id(node))
+    for goal in goals.filter(goal => is_goal(goal, now)) {
+      lines[goal] = trail.line_to(node)
+      goals.retain(other => other != goal)
+    }
+
+    for move in legal_moves(rules, now) {
+      game.reset(now)
+      if game.make(rules, move) == :done and surveyed.atlas.find(game.now()) is some(id) {
+        if not replace(edit is_seen[id], true) { _ = trail.extend(node, move, id) }
+      }
+    }
+
+    node += 1
+  }
+
+  lines
+}

@@ -1,0 +1,81 @@
+import ./footprint { Independence }
+import ./parse { parse }
+import ./referee { Referee, Status }
+import ./samples { max_triggers, sample }
+
+fn deathless(start: Puzzle) -> (Rules, Survey) {
+  compiled = Rules { ..Rules.new(start, max_triggers), can_win: false }
+  (compiled, survey.survey(compiled, Independence.of(compiled), 300))
+}
+
+// The referee fails if an action is illegal, and otherwise plays until the table repeats.
+fn play_until_it_repeats(start: Puzzle, found: Loop) {
+  var plain = Referee.new(start, max_triggers, can_win: false), seen = Set<(Int, List<Status>)>()
+  for action in found.setup { plain.act(action) }
+  while seen.add((plain.mana, plain.pieces)) {
+    for action in found.round { plain.act(action) }
+  }
+}
+
+test "the referee can play every loop forever" {
+  var count = 0
+  for seed in 0..1500 {
+    start = sample(seed, 4 + seed % 3)
+    (compiled, surveyed) = deathless(start)
+    for found in find_loops(start, compiled, surveyed) {
+      expect may_be_endless(start) and not found.round.is_empty()
+      play_until_it_repeats(start, found)
+      count += 1
+    }
+  }
+
+  expect count > 50
+}
+
+fn successors(compiled: Rules, now: Table) -> List<(Move, Table)> {
+  legal_moves(compiled, now).filter_map(move => {
+    var playing = Game.new(now)
+    if playing.make(compiled, move) == :done { (move, playing.now()) } else { none }
+  })
+}
+
+fn reachable(compiled: Rules, from: Table) -> Set<Table> {
+  var found = Set.of([from]), waiting: List<Table> = [from]
+  while waiting.pop() is some(now) {
+    for (_, next) in successors(compiled, now) {
+      if found.add(next) { waiting.push(next) }
+    }
+  }
+
+  found
+}
+
+test "the loops have every use of a card that can lead back to the same table" {
+  for seed in 0..1000 {
+    start = sample(seed)
+    (compiled, surveyed) = deathless(start)
+    if surveyed.effort.states > 80 { continue }
+
+    var expected = Set<(Verb, Size)>()
+    for now in reachable(compiled, compiled.start) {
+      for (move, next) in successors(compiled, now) {
+        if reachable(compiled, next).has(now) { expected.add(card_use(start, compiled, move)) }
+      }
+    }
+
+    actions = find_loops(start, compiled, surveyed).flat_map(found => found.round)
+    expect Set.of(actions.map(each => (each.verb, start.pieces[each.source].card))) == expected
+  }
+}
+
+fn loop_sizes(effects: Str) -> List<(Int, Int)> {
+  start = parse("mana: 5\nlife: 1\nhand: Echo\nspell Echo: cost 1\nplay: {effects}, return self")
+  (compiled, surveyed) = deathless(start)
+  find_loops(start, compiled, surveyed).map(found => (found.setup.size, found.round.size))
+}
+
+test "a loop has to pay for itself, and needs no setup to fill up on mana" {
+  expect loop_sizes("damage foe 1").is_empty()
+  expect loop_sizes("damage foe 1, mana 1") == [(0, 1)]
+  expect loop_sizes("mana 2") == [(0, 1)]
+}
