@@ -1,5 +1,5 @@
 // Runs the searches on a puzzle, and decides what can be said about it.
-import ./endless { Loop }
+import ./endless { Chain, Loop }
 import ./footprint { Independence }
 import ./puzzle { Action, Puzzle }
 import ./referee
@@ -17,6 +17,7 @@ pub data Findings {
   // There are more wins than `max_wins` lets it list.
   has_more_wins: Bool,
   loops: List<Loop> = [],
+  chains: List<Chain> = [],
   stops: Stops,
   effort: Effort,
 }
@@ -54,6 +55,7 @@ pub fn check(puzzle: Puzzle, limits: Limits) -> Findings {
     deathless = Rules { ..rules, can_win: false }
     surveyed = survey(deathless, independence, limits.max_states)
     findings.loops = endless.find_loops(puzzle, deathless, surveyed)
+    findings.chains = endless.find_chains(deathless, surveyed)
     findings.stops = findings.stops.with_those_of(surveyed.stops)
     findings.effort = findings.effort.plus(surveyed.effort)
   }

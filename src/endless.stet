@@ -2,8 +2,8 @@
 // loop that deals damage would end, and would never come back to the same table.
 import ./atlas { TableId }
 import ./game { Game, is_legal, legal_moves }
-import ./packed { Table }
-import ./puzzle { Action, Puzzle, Verb }
+import ./packed { Pieces, Table }
+import ./puzzle { Action, Effect, Event, Puzzle, Verb }
 import ./rules { Move, Rules, foe_lane, lanes }
 import ./survey { Survey, start_id }
 import ./trail { Trail, root }
@@ -11,15 +11,55 @@ import ./trail { Trail, root }
 // After the setup, the round can be played again and again.
 pub data Loop { setup: List<Action>, round: List<Action> }
 
-// Returns false if nothing in the puzzle can be endless, which saves a second survey. Every action
-// uses up a card in the hand or a ready unit, so a loop has to give one back.
+// A line whose last action sets off triggers that don't finish. `units` are the ones that set each
+// other off forever, or none if the chain was stopped by the limit before it was seen to repeat.
+pub data Chain { line: List<Action>, units: Pieces? }
+
+// Returns false if nothing in the puzzle can be endless, which saves a second survey.
 pub fn may_be_endless(puzzle: Puzzle) -> Bool {
   puzzle.pieces.any(piece => {
-    puzzle.cards[piece.card].effects().any(effect => match effect {
-      :ready(_) | :recall(_) => true
-      :summon(card) => puzzle.cards[card].is_swift
-      :damage(_, _) | :boost(_, _, _) | :mana(_) => false
-    })
+    card = puzzle.cards[piece.card]
+    card.effects().any(effect => renews_an_action(puzzle, effect))
+      or card.triggers.any((event, effects) => is_a_reaction(event) and effects.any(renews_health))
+  })
+}
+
+// Every action uses up a card in the hand or a ready unit, so a loop has to give one back.
+fn renews_an_action(puzzle: Puzzle, effect: Effect) -> Bool {
+  match effect {
+    :ready(_) | :recall(_) => true
+    :summon(card) => puzzle.cards[card].is_swift
+    :damage(_, _) | :boost(_, _, _) | :mana(_) => false
+  }
+}
+
+// Only these events can be caused by another trigger.
+table is_a_reaction(event: Event) -> Bool {
+  :hurt or :dies or :ally_enters or :ally_dies => true
+  :attacks or :spell                           => false
+}
+
+// Without these, a chain runs out of health to damage.
+fn renews_health(effect: Effect) -> Bool {
+  match effect {
+    :summon(_) => true
+    :boost(_, _, health) => health > 0
+    :damage(_, _) | :ready(_) | :recall(_) | :mana(_) => false
+  }
+}
+
+// Returns a chain for each set of units that can keep one going.
+pub fn find_chains(rules: Rules, surveyed: Survey) -> List<Chain> {
+  sightings = surveyed.unfinished.entry_list()
+  setups = shortest_lines(rules, surveyed, start_id, sightings.size, (index, now) => {
+    var game = Game.new(now)
+    move = sightings[index].value
+    is_legal(rules, now, move) and game.make(rules, move) == sightings[index].key
+  })
+
+  List.filled_by(sightings.size, index => Chain {
+    line: rules.actions(setups[index] + [sightings[index].value]),
+    units: if sightings[index].key is :endless(units) { units } else { none },
   })
 }
 

@@ -32,6 +32,24 @@ test "the referee can play every loop forever" {
   expect count > 50
 }
 
+test "the referee never gets to the end of a chain" {
+  var count = 0
+  for seed in 0..2500 {
+    start = sample(seed, 4 + seed % 3)
+    (compiled, surveyed) = deathless(start)
+    for chain in find_chains(compiled, surveyed) {
+      if chain.units is none { continue }
+      var plain = Referee.new(start, 10 * max_triggers, can_win: false)
+      for action in chain.line[..chain.line.size - 1] { plain.act(action) }
+      expect plain.act(chain.line[chain.line.size - 1]) fails :too_many_triggers
+      expect may_be_endless(start)
+      count += 1
+    }
+  }
+
+  expect count > 20
+}
+
 fn successors(compiled: Rules, now: Table) -> List<(Move, Table)> {
   legal_moves(compiled, now).filter_map(move => {
     var playing = Game.new(now)

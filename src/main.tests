@@ -102,6 +102,34 @@ test "loops are listed with their setup and what they gain" with scenarios {
   })
 }
 
+const troll = """
+  mana: 0
+  life: 5
+  hand: Quake
+  board: Troll
+  spell Quake: cost 0
+    play: damage all 1
+  unit Troll: cost 0, 0/2
+    when hurt: boost self 0/1, damage self 1
+  """
+
+test "an endless chain of triggers wins only if it beats the foe" with scenarios {
+  chain = "Endless combination:\n  1. play Quake\n  The triggers of Troll then fire forever.\n"
+  with_tool(() => {
+    harmless = run_command("", input: troll).stdout
+    expect harmless.contains(chain) and harmless.contains("Verdict: impossible.")
+    deadly = run_command("", input: "{troll}, damage foe 1").stdout
+    expect deadly.contains(chain) and deadly.contains("Verdict: unique.")
+  })
+}
+
+test "a chain that grows without repeating is stopped, and shown" with scenarios {
+  with_tool(() => {
+    ran = run_command("", input: "{troll}, boost self 0/1, damage self 1")
+    expect ran.exit_code == 3 and ran.stdout.starts_with("Perhaps endless:\n  1. play Quake\n")
+  })
+}
+
 test "a limit on the search for loops also leaves the verdict unknown" with scenarios {
   // The first attack wins. Only a foe that can't be beaten lets the Ogre grow.
   ogre = "mana: 0\nlife: 1\nboard: Ogre\nunit Ogre: cost 0, 1/1\nwhen attacks: boost self 1/0, ready self"

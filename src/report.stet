@@ -1,6 +1,7 @@
 // Puts the findings into words.
 import ./check { Findings, Limits }
-import ./endless { Loop }
+import ./endless { Chain, Loop }
+import ./packed
 import ./puzzle { Action, Puzzle }
 import ./referee { Referee }
 import ./unused { unused_pieces }
@@ -17,6 +18,7 @@ pub fn report(puzzle: Puzzle, limits: Limits, findings: Findings) -> Text {
   }
 
   for found in findings.loops { sections.push(loop_section(puzzle, limits, found)) }
+  for chain in findings.chains { sections.push(chain_section(puzzle, chain)) }
   sections.push(summary(limits, findings))
   sections.join("\n")
 }
@@ -41,8 +43,7 @@ fn unused_cards(puzzle: Puzzle, limits: Limits, wins: [List<Action>]) -> Text {
 }
 
 fn loop_section(puzzle: Puzzle, limits: Limits, found: Loop) -> Text {
-  var text = "Endless combination:\n"
-  for step in numbered(puzzle, found.setup + found.round) { text += "{step}\n" }
+  text = "Endless combination:\n{numbered(puzzle, found.setup + found.round).join("\n")}\n"
   (first, last) = (found.setup.size + 1, found.setup.size + found.round.size)
   steps = if first == last { "Step {first}" } else { "Steps {first} to {last}" }
   text + "  {steps} can be repeated forever{first_round(puzzle, limits, found)}.\n"
@@ -68,6 +69,16 @@ fn first_round(puzzle: Puzzle, limits: Limits, found: Loop) -> Text {
   }
 
   if gains.is_empty() { "" } else { ". The first round {gains.join(" and ")}" }
+}
+
+fn chain_section(puzzle: Puzzle, chain: Chain) -> Text {
+  steps = numbered(puzzle, chain.line).join("\n")
+  units = chain.units
+    else return "Perhaps endless:\n{steps}\n  The triggers were still firing at the limit.\n"
+
+  var names = List<Text>()
+  packed.each_piece(units, unit => names.push(name(puzzle, unit)))
+  "Endless combination:\n{steps}\n  The triggers of {names.join(" and ")} then fire forever.\n"
 }
 
 fn replay(edit referee: Referee, line: [Action]) {

@@ -10,7 +10,7 @@
 // Tarjan's algorithm. An id is also the order of a table's visit, which that algorithm needs.
 import ./atlas { Atlas, TableId }
 import ./footprint { Independence }
-import ./game { Game, legal_targets }
+import ./game { Game, Outcome, legal_targets }
 import ./packed { Pieces, each_piece }
 import ./rules { Move, Rules, lanes }
 
@@ -46,6 +46,8 @@ pub type Survey {
   pub readonly effort: Effort,
   // Each move that's part of a cycle of tables, and the first table where it was seen to be.
   pub readonly cycle_moves: Map<Move, TableId> = Map(),
+  // Each outcome that left a chain of triggers unfinished, and the first move that had it.
+  pub readonly unfinished: Map<Outcome, Move> = Map(),
 }
 
 pub const start_id: TableId = 0
@@ -107,7 +109,8 @@ inline fn Walk.top(self) -> edit Frame { @frames[@frames.size - 1] }
 inline fn Walk.try_move(edit self, rules: Rules, independence: Independence, move: Move) {
   @found.effort.made += 1
   @top().move = move
-  match @game.make(rules, move) {
+  outcome = @game.make(rules, move)
+  match outcome {
     :done => if @found.atlas.find(@game.now()) is some(id) {
       @note_arrival(id, id, dead)
     } else if @found.atlas.size() < @max_states {
@@ -117,8 +120,10 @@ inline fn Walk.try_move(edit self, rules: Rules, independence: Independence, mov
       @found.stops.states = true
     }
     :won => @top().distance = 1
-    :endless(_) => {}
-    :stopped => @found.stops.triggers = true
+    :endless(_) | :stopped => {
+      _ = @found.unfinished.get_or_insert(outcome, move)
+      if outcome == :stopped { @found.stops.triggers = true }
+    }
   }
 
   @game.unmake(@top().mark)

@@ -16,6 +16,7 @@ test "skipping changes nothing that a survey finds, even one that's stopped" {
     full = survey(compiled, Independence.empty(compiled), 400)
     expect quick.atlas == full.atlas and quick.distances == full.distances
     expect quick.stops == full.stops and quick.cycle_moves == full.cycle_moves
+    expect quick.unfinished == full.unfinished
     expect quick.effort.made + quick.effort.skipped == full.effort.made
     skipped += quick.effort.skipped
   }
