@@ -15,7 +15,7 @@ data Options {
   file: cli.File?,                     // the puzzle, or else standard input
   max_wins: MaxWins = 10,              // list at most N wins
   max_states: MaxStates = 20_000_000,  // stop a search at N tables
-  max_triggers: MaxTriggers = 10_000,  // stop an action that sets off more than N triggers
+  max_triggers: MaxTriggers = 1000,    // stop an action that sets off more than N triggers
   no_skip: Bool,                       // try independent actions in every order
 }
 
