@@ -13,6 +13,8 @@ pub type Outcome =
   | stopped          // There were more triggers than the limit allows.
 
 pub type Game { state: LoggedTable, queue: List<Trigger> = [] }
+  // Whatever a move and its triggers do, each earlier table can still be restored.
+  claim every method except [reset, unmake] { @state.continues(old @state) }
 
 pub fn Game.new(start: Table) -> Game { Game { state: LoggedTable.new(start) } }
 
@@ -205,4 +207,14 @@ inline fn Game.remove(edit self, units: Pieces) {
 
 inline fn Game.set_off(edit self, rules: Rules, event: Event, units: Pieces) {
   each_piece(units & rules.listeners[Int(event)], unit => @queue.push(trigger(event, unit)))
+}
+
+// The rule about undo, as one claim.
+pub fn is_undone_exactly(edit game: Game, rules: Rules, move: Move) -> Bool {
+  claim result
+
+  (before, mark) = (game.now(), game.mark())
+  _ = game.make(rules, move)
+  game.unmake(mark)
+  game.now() == before
 }

@@ -58,11 +58,36 @@ pub fn LoggedTable.reset(edit self, start: Table) {
 // Returns a point that `undo_to` can go back to.
 pub inline fn LoggedTable.mark(self) -> Size { @log.size }
 
+// The table that the log leads back to, at a mark.
+pub spec fn LoggedTable.at_mark(self, mark: Int) -> Table { rewound(@now, @log, mark) }
+
+spec fn rewound(now: Table, log: [Change], mark: Int) -> Table {
+  if log.size <= mark or log.is_empty() { return now }
+  change = log[log.size - 1]
+  var earlier = now
+  earlier.words[change.word] = change.before
+  rewound(earlier, log[..log.size - 1], mark)
+}
+
+// Says that every mark that could be undone to before still gives the same table.
+pub spec fn LoggedTable.continues(self, earlier: LoggedTable) -> Bool {
+  @log.size >= earlier.log.size
+    and every mark in 0..=earlier.log.size { @at_mark(mark) == earlier.at_mark(mark) }
+}
+
 pub inline fn LoggedTable.undo_to(edit self, mark: Size) {
-  while @log.size > mark and @log.pop() is some(change) { @now.words[change.word] = change.before }
+  claim @now == (old self).at_mark(mark)
+
+  while @log.size > mark and @log.pop() is some(change) {
+    invariant @at_mark(mark) == (old self).at_mark(mark)
+
+    @now.words[change.word] = change.before
+  }
 }
 
 inline fn LoggedTable.set(edit self, field: Field, value: u64) {
+  claim @continues(old self)
+
   before = @now.words[field.word]
   @log.push(Change { word: field.word, before })
   @now.words[field.word] = (before & ~(field.mask <<% field.shift)) | (value <<% field.shift)
