@@ -4,8 +4,8 @@ import ./footprint { Independence }
 import ./puzzle { Action, Puzzle }
 import ./referee
 import ./rules { Rules }
-import ./survey { Effort, MaxStates, Stops, survey }
-import ./wins { find_wins }
+import ./survey { Effort, MaxStates, Stops, Survey, survey }
+import ./wins { Wins, find_wins }
 
 pub type MaxTriggers = Int where 1 <= it <= 1_000_000
 pub type MaxWins = Int where 1 <= it <= 1000
@@ -43,6 +43,14 @@ pub fn Findings.verdict(self) -> Verdict {
 
 pub fn check(puzzle: Puzzle, limits: Limits) -> Findings {
   claim every win in result.wins { referee.is_win(puzzle, win, limits.max_triggers) }
+
+  // Whichever search was stopped, the verdict hears of it.
+  claim if survey returned Survey { stops: Stops { states: true, .. }, .. } { result.stops.states }
+  claim if survey returned Survey { stops: Stops { triggers: true, .. }, .. } {
+    result.stops.triggers
+  }
+
+  claim if find_wins returned Wins { is_stopped: true, .. } { result.stops.states }
 
   rules = Rules.new(puzzle, limits.max_triggers)
   independence = if limits.skips { Independence.of(rules) } else { Independence.empty(rules) }
