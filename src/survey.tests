@@ -66,6 +66,23 @@ test "a survey finds the same tables as a plain search, and which are dead" {
   }
 }
 
+// The Ferry and the Imp make a cycle of two tables, and only the second one has a way to win.
+test "a table is alive if another in its cycle is" {
+  found = survey_of(
+    """
+      mana: 0
+      life: 1
+      hand: Imp, Ferry
+      unit Imp: cost 0, 1/1, swift
+      spell Ferry: cost 0
+        play at ally: return target, return self
+      """,
+    99,
+  )
+
+  expect found.effort.states == 2 and found.distances == [1, 1]
+}
+
 // Four attacks that can't win, and can be made in any order.
 const skirmish = """
   mana: 0
