@@ -3,7 +3,7 @@
 import ./atlas { TableId }
 import ./game { Game, is_legal, legal_moves }
 import ./packed { Pieces, Table }
-import ./puzzle { Action, Effect, Event, Puzzle, Verb }
+import ./puzzle { Action, Card, Effect, Event, Puzzle, Verb }
 import ./rules { Move, Rules, foe_lane, lanes }
 import ./survey { Survey, start_id }
 import ./trail { Trail, root }
@@ -17,20 +17,31 @@ pub data Chain { line: List<Action>, units: Pieces? }
 
 // Returns false if nothing in the puzzle can be endless, which saves a second survey.
 pub fn may_be_endless(puzzle: Puzzle) -> Bool {
+  effects = puzzle.pieces.flat_map(piece => puzzle.cards[piece.card].effects())
+  is_any_returned = effects.any(effect => effect is :recall(_))
   puzzle.pieces.any(piece => {
-    card = puzzle.cards[piece.card]
-    card.effects().any(effect => renews_an_action(puzzle, effect))
-      or card.triggers.any((event, effects) => is_a_reaction(event) and effects.any(renews_health))
+    comes_back = is_any_returned or effects.has(:summon(piece.card))
+    may_keep_going(puzzle, puzzle.cards[piece.card], comes_back)
+  })
+}
+
+// A card that never comes back is played only once, and dies only once.
+fn may_keep_going(puzzle: Puzzle, card: Card, comes_back: Bool) -> Bool {
+  if comes_back and renews_an_action(puzzle, card.play.effects) { return true }
+  if card.power is some(power) and renews_an_action(puzzle, power.effects) { return true }
+  card.triggers.any((event, effects) => {
+    if event == :dies and not comes_back { return false }
+    renews_an_action(puzzle, effects) or (is_a_reaction(event) and effects.any(renews_health))
   })
 }
 
 // Every action uses up a card in the hand or a ready unit, so a loop has to give one back.
-fn renews_an_action(puzzle: Puzzle, effect: Effect) -> Bool {
-  match effect {
+fn renews_an_action(puzzle: Puzzle, effects: [Effect]) -> Bool {
+  effects.any(effect => match effect {
     :ready(_) | :recall(_) => true
     :summon(card) => puzzle.cards[card].is_swift
     :damage(_, _) | :boost(_, _, _) | :mana(_) => false
-  }
+  })
 }
 
 // Only these events can be caused by another trigger.

@@ -97,3 +97,28 @@ test "a loop has to pay for itself, and needs no setup to fill up on mana" {
   expect loop_sizes("damage foe 1, mana 1") == [(0, 1)]
   expect loop_sizes("mana 2") == [(0, 1)]
 }
+
+test "an effect that happens only once can't be endless, but a unit that's reborn can" {
+  once = "mana: 0\nlife: 1\nhand: Wind\nspell Wind: cost 0\nplay: ready all"
+  drake = "{once}\nboard: Drake\nenemy board: Statue\nunit Drake: cost 0, 1/1, swift"
+  statue = "unit Statue: cost 0, 1/9\nwhen spell played: boost self 0/1"
+  expect not may_be_endless(parse(once))
+  expect not may_be_endless(parse("{drake}\n{statue}\nwhen dies: ready all"))
+  expect may_be_endless(parse("{once}, return self"))
+  expect may_be_endless(parse("{drake}\nwhen dies: summon Drake\n{statue}"))
+}
+
+// No trigger here can set off another, so the loop is all that's endless.
+test "a swift unit that a power summons makes a loop" {
+  start = parse("""
+    mana: 0
+    life: 1
+    board: Moth
+    reserve: Moth
+    unit Moth: cost 0, 0/1, swift
+      power 0: damage self 1, summon Moth
+    """)
+
+  (compiled, surveyed) = deathless(start)
+  expect may_be_endless(start) and find_loops(start, compiled, surveyed).size == 1
+}

@@ -34,7 +34,7 @@ test "a puzzle with two wins lists them both" with scenarios {
 
     Unused by every win above: Rally
 
-    Tables searched: 146. Actions made: 204. Reorderings skipped: 50.
+    Tables searched: 73. Actions made: 109. Reorderings skipped: 18.
     Verdict: not unique. There are 2 wins.
 
     """
@@ -42,7 +42,7 @@ test "a puzzle with two wins lists them both" with scenarios {
   with_tool(() => {
     expect run_command("egg") == CommandResult { exit_code: 1, stdout: expected }
     expect run_command("egg --no-skip").stdout
-      == expected.replace("204. Reorderings skipped: 50", "254. Reorderings skipped: 0")
+      == expected.replace("109. Reorderings skipped: 18", "127. Reorderings skipped: 0")
     expect ending("egg --max-wins 1", "") == "1: Verdict: not unique. There are at least 2 wins."
     expect ending("egg --max-wins 2", "") == "1: Verdict: not unique. There are 2 wins."
   })
