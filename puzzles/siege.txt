@@ -1,7 +1,7 @@
-# A large puzzle, with millions of tables to search.
-mana: 12
-life: 40
-hand: Spark, Spark, Fire Bolt, Rally, Second Wind, Blood Pact, Whirlwind, Raider, Ritual
+# A large puzzle: 16 million tables hide just two wins.
+mana: 8
+life: 41
+hand: Fire Bolt, Rally, Second Wind, Blood Pact, Whirlwind, Ritual
 board: Knight, Berserker, Egg, Acolyte, Archer
 reserve: Drake
 enemy board: Wall, Sentry, Bomb
@@ -16,15 +16,12 @@ unit Acolyte: cost 2, 1/2
   when spell played: boost self +1/+0
 unit Archer: cost 2, 1/1
   power 1 at any: damage target 2
-unit Raider: cost 2, 3/1, swift
 
 unit Wall: cost 3, 1/5, guard
 unit Sentry: cost 2, 3/2, guard
 unit Bomb: cost 2, 0/2
   when dies: damage allies 2
 
-spell Spark: cost 1
-  play at any: damage target 1
 spell Fire Bolt: cost 2
   play at any: damage target 3
 spell Rally: cost 3

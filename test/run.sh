@@ -18,6 +18,37 @@ expect_text() {
   grep -qF -- "$2" "$1" || { echo "expected '$2' in $1, but got: $(cat "$1")"; exit 1; }
 }
 
+puzzles=$(dirname "$0")/../puzzles
+
+# Millions of tables, searched to the end.
+expect_exit 1 "$PROGRAM" "$puzzles/siege.txt"
+expect_text out 'Tables searched: 15,917,721.'
+expect_text out 'Verdict: not unique. There are 2 wins.'
+
+# The largest puzzle that fits: 15 units, 17 spells, and the most mana and life. Its loops make the
+# search very deep.
+{
+  echo 'mana: 30'
+  echo 'life: 999'
+  echo 'unit Imp: cost 0, 1/9'
+  echo '  power 1 at any: damage target 1'
+  for _ in $(seq 10); do echo 'board: Imp'; done
+  for _ in $(seq 5); do echo 'enemy board: Imp'; done
+  for n in $(seq 17); do
+    echo "spell Charm $n: cost 0"
+    echo "  play at unit: boost target 0/1, damage target $((n % 2 + 1)), return self"
+    echo "hand: Charm $n"
+  done
+} > largest
+expect_exit 3 "$PROGRAM" largest --max-states 50000
+expect_text out 'Endless combination:'
+expect_text out 'The search was stopped by --max-states 50000.'
+
+# The longest win.
+printf 'mana: 0\nlife: 999\nhand: Drip\nspell Drip: cost 0\nplay: damage foe 1, return self\n' > drip
+expect_exit 0 "$PROGRAM" < drip
+expect_text out 'Win 1, in 999 actions:'
+
 expect_exit 2 "$PROGRAM" missing
 expect_text err 'no such file or folder'
 
