@@ -20,3 +20,22 @@ SPEC.md leaves these to the programmer. The owner may want other answers.
 4. My puzzle is never called unique, or impossible, if a limit stopped any branch of the search.
 5. If nothing stopped the search and my puzzle has a second win, I'm told.
 6. A combination that's called endless really can go on forever.
+
+## Other rules
+- A card or a power that asks for a target can't be used without one. A unit can't be the target of
+  its own `play`, and a unit with no attack can't attack.
+- Of several copies in the hand, the first is the one that's played. A report numbers a card's
+  copies from the board, then the hand, then the reserve.
+- An effect on several units hits them all at once, so units that die together don't set off each
+  other's `when ally dies`.
+- A trigger that's waiting still fires if its unit has left the board. Effects do nothing to a unit
+  that's off the board, except that `return self` also brings back a spent spell or a dead unit.
+- A unit that enters again has its printed attack and health.
+- An action whose triggers repeat forever without beating the foe ends nothing and wins nothing. It
+  doesn't count as a stopped branch. One whose triggers pass `--max-triggers` does.
+- `--max-states` applies to each search separately. A puzzle that may have an endless combination is
+  surveyed twice, and the report's counts add up both. A limit on either rules out "unique".
+- A stopped search that has found two wins still says "not unique". Its wins may not be the
+  shortest, and it may miss endless combinations.
+- Each way of using a card is shown in a loop at least once, but not with each of its targets. A loop
+  is listed even if it gains nothing, or if the foe would be beaten before it starts.
