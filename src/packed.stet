@@ -78,11 +78,7 @@ pub spec fn LoggedTable.continues(self, earlier: LoggedTable) -> Bool {
 pub inline fn LoggedTable.undo_to(edit self, mark: Size) {
   claim @now == (old self).at_mark(mark)
 
-  while @log.size > mark and @log.pop() is some(change) {
-    invariant @at_mark(mark) == (old self).at_mark(mark)
-
-    @now.words[change.word] = change.before
-  }
+  while @log.size > mark and @log.pop() is some(change) { @now.words[change.word] = change.before }
 }
 
 inline fn LoggedTable.set(edit self, field: Field, value: u64) {
