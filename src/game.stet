@@ -1,5 +1,6 @@
 // Makes and unmakes moves on the packed table.
-import ./packed { Body, LoggedTable, Piece, Pieces, Table, Unit, each_piece, has, only }
+import ./layout { life_field }
+import ./packed { Body, Field, LoggedTable, Piece, Pieces, Table, Unit, each_piece, has, only }
 import ./puzzle { Event, max_stat }
 import ./rules { Move, Reach, Rules, Step, Tactic, Trigger, aimed, foe, foe_lane, lanes, trigger }
 
@@ -27,20 +28,21 @@ pub inline fn Game.unmake(edit self, mark: Size) { @state.undo_to(mark) }
 
 // Returns the lanes that a tactic can be aimed at. There are none if it can't be used now.
 pub inline fn legal_targets(rules: Rules, now: Table, tactic: Tactic) -> Pieces {
-  if tactic.cost > now.mana() { return 0 }
+  if tactic.cost > now.get(rules.layout.mana) { return 0 }
   source = only(tactic.source)
+  board = rules.layout.board_of(now)
   match tactic.verb {
-    :play => if now.hand() & (source | tactic.earlier_copies) != source { return 0 }
-    :power => if not now.body(tactic.source).is_ready { return 0 }
+    :play => if rules.layout.in_hand(now, source | tactic.earlier_copies) != source { return 0 }
+    :power => if not rules.layout.body(now, tactic.source).is_ready { return 0 }
     :attack => {
-      body = now.body(tactic.source)
+      body = rules.layout.body(now, tactic.source)
       if not body.is_ready or body.attack == 0 { return 0 }
-      guards = now.board() & rules.guards & tactic.targets
+      guards = board & rules.guards & tactic.targets
       if guards != 0 { return guards }
     }
   }
 
-  tactic.targets & (now.board() | foe)
+  tactic.targets & (board | foe)
 }
 
 pub fn is_legal(rules: Rules, now: Table, move: Move) -> Bool {
@@ -67,34 +69,34 @@ pub fn Game.make(edit self, rules: Rules, move: Move) -> Outcome {
   tactic = rules.tactics[move / lanes]
   lane = move % lanes
   @queue.clear()
-  if tactic.cost > 0 { @state.set_mana(@now().mana() - tactic.cost) }
+  @add_mana(rules, -tactic.cost)
   match tactic.verb {
     :play => @play(rules, tactic.source)
-    :power => @set_ready(tactic.source, false)
+    :power => @set_ready(rules, tactic.source, false)
     :attack => @attack(rules, tactic.source, lane)
   }
 
   @run(rules, tactic.steps, only(lane))
-  if @now().life() == 0 { return :won }
+  if @has_won() { return :won }
   if @queue.is_empty() { :done } else { @fire_triggers(rules) }
 }
 
 inline fn Game.play(edit self, rules: Rules, piece: Piece) {
-  @state.set_hand(@now().hand() & ~only(piece))
+  @state.set(rules.layout.hand[piece], 0)
   if has(rules.units, piece) {
     @enter(rules, piece)
   } else {
-    @set_off(rules, :spell, @now().board())
+    @set_off(rules, :spell, @board(rules))
   }
 }
 
 inline fn Game.attack(edit self, rules: Rules, attacker: Unit, lane: Int) {
-  @set_ready(attacker, false)
+  @set_ready(rules, attacker, false)
   @set_off(rules, :attacks, only(attacker))
-  blow = @now().body(attacker).attack
+  blow = @now().get(rules.layout.units[attacker].attack)
   if lane == foe_lane { return @damage_foe(rules, blow) }
 
-  reply = @now().body(lane).attack
+  reply = @now().get(rules.layout.units[lane].attack)
   @damage(rules, only(lane), blow)
   if reply > 0 { @damage(rules, only(attacker), reply) }
 }
@@ -116,7 +118,7 @@ fn Game.fire_triggers(edit self, rules: Rules) -> Outcome {
     }
 
     @run(rules, rules.triggers[@queue[fired]], 0)
-    if @now().life() == 0 { return :won }
+    if @has_won() { return :won }
     fired += 1
   }
 
@@ -128,81 +130,96 @@ fn Game.run(edit self, rules: Rules, steps: [Step], target: Pieces) {
     match step {
       :damage(reach, amount) => {
         if aimed(reach, target) & foe != 0 { @damage_foe(rules, amount) }
-        units = @present(reach, target)
+        units = @present(rules, reach, target)
         if units != 0 { @damage(rules, units, amount) }
       }
       :boost(reach, attack, health) => {
-        each_piece(@present(reach, target), unit => @boost(unit, attack, health))
+        each_piece(@present(rules, reach, target), unit => @boost(rules, unit, attack, health))
       }
       :ready(reach) => {
-        each_piece(@present(reach, target) & rules.friendly, unit => @set_ready(unit, true))
+        each_piece(
+          @present(rules, reach, target) & rules.friendly,
+          unit => @set_ready(rules, unit, true),
+        )
       }
-      :recall(reach) => @recall(rules, @present(reach, target))
+      :recall(reach) => @recall(rules, @present(rules, reach, target))
       :recall_self(piece) => @recall(rules, only(piece))
       :summon(copies) => {
-        away = copies & ~(@now().board() | @now().hand())
+        away = copies & ~(@board(rules) | rules.layout.in_hand(@now(), copies))
         if away != 0 { @enter(rules, away.trailing_zeros()) }
       }
-      :mana(amount) => @state.set_mana(min(@now().mana() + amount, max_stat))
+      :mana(amount) => @add_mana(rules, amount)
     }
   }
 }
 
-inline fn Game.present(self, reach: Reach, target: Pieces) -> Pieces {
-  aimed(reach, target) & @now().board()
+inline fn Game.board(self, rules: Rules) -> Pieces { rules.layout.board_of(@now()) }
+inline fn Game.has_won(self) -> Bool { @now().get(life_field) == 0 }
+
+inline fn Game.present(self, rules: Rules, reach: Reach, target: Pieces) -> Pieces {
+  aimed(reach, target) & @board(rules)
 }
 
 inline fn Game.damage_foe(edit self, rules: Rules, amount: Int) {
-  if rules.can_win { @state.set_life(max(@now().life() - amount, 0)) }
+  if rules.can_win {
+    @state.set(life_field, max(@now().get(life_field) - amount, 0))
+  }
 }
 
 fn Game.damage(edit self, rules: Rules, units: Pieces, amount: Int) {
   var dead: Pieces = 0
   each_piece(units, unit => {
-    body = @now().body(unit)
-    if body.health > amount {
-      @state.set_body(unit, Body { ..body, health: body.health - amount })
-    } else {
-      dead |= only(unit)
-    }
+    health = rules.layout.units[unit].health
+    left = @now().get(health) - amount
+    if left > 0 { @state.set(health, left) } else { dead |= only(unit) }
   })
 
-  if dead != 0 { @remove(dead) }
+  if dead != 0 { @remove(rules, dead) }
   each_piece(units, unit => {
     if has(dead, unit) {
       @set_off(rules, :dies, only(unit))
-      @set_off(rules, :ally_dies, @now().board() & rules.allies_of(unit))
+      @set_off(rules, :ally_dies, @board(rules) & rules.allies_of(unit))
     } else {
       @set_off(rules, :hurt, only(unit))
     }
   })
 }
 
-inline fn Game.boost(edit self, unit: Unit, attack: Int, health: Int) {
-  var body = @now().body(unit)
-  body.attack = min(body.attack + attack, max_stat)
-  body.health = min(body.health + health, max_stat)
-  @state.set_body(unit, body)
+inline fn Game.add_mana(edit self, rules: Rules, amount: Int) { @add(rules.layout.mana, amount) }
+
+inline fn Game.boost(edit self, rules: Rules, unit: Unit, attack: Int, health: Int) {
+  @add(rules.layout.units[unit].attack, attack)
+  @add(rules.layout.units[unit].health, health)
 }
 
-inline fn Game.set_ready(edit self, unit: Unit, is_ready: Bool) {
-  @state.set_body(unit, Body { ..@now().body(unit), is_ready })
+inline fn Game.add(edit self, stat: Field, amount: Int) {
+  if amount != 0 { @state.set(stat, min(@now().get(stat) + amount, max_stat)) }
+}
+
+inline fn Game.set_ready(edit self, rules: Rules, unit: Unit, is_ready: Bool) {
+  @state.set(rules.layout.units[unit].ready, Int(is_ready))
+}
+
+inline fn Game.set_body(edit self, rules: Rules, unit: Unit, body: Body) {
+  @state.set(rules.layout.units[unit].attack, body.attack)
+  @state.set(rules.layout.units[unit].health, body.health)
+  @set_ready(rules, unit, body.is_ready)
 }
 
 inline fn Game.enter(edit self, rules: Rules, unit: Unit) {
-  @set_off(rules, :ally_enters, @now().board() & rules.allies_of(unit))
-  @state.set_board(@now().board() | only(unit))
-  @state.set_body(unit, rules.bodies[unit])
+  @set_off(rules, :ally_enters, @board(rules) & rules.allies_of(unit))
+  @state.set(rules.layout.board, @board(rules) | only(unit))
+  @set_body(rules, unit, rules.bodies[unit])
 }
 
 inline fn Game.recall(edit self, rules: Rules, pieces: Pieces) {
-  @remove(pieces & @now().board())
-  @state.set_hand(@now().hand() | (pieces & rules.friendly))
+  @remove(rules, pieces & @board(rules))
+  each_piece(pieces & rules.friendly, piece => @state.set(rules.layout.hand[piece], 1))
 }
 
-inline fn Game.remove(edit self, units: Pieces) {
-  each_piece(units, unit => @state.set_body(unit, packed.no_body))
-  @state.set_board(@now().board() & ~units)
+inline fn Game.remove(edit self, rules: Rules, units: Pieces) {
+  each_piece(units, unit => @set_body(rules, unit, packed.no_body))
+  @state.set(rules.layout.board, @board(rules) & ~units)
 }
 
 inline fn Game.set_off(edit self, rules: Rules, event: Event, units: Pieces) {
@@ -211,7 +228,7 @@ inline fn Game.set_off(edit self, rules: Rules, event: Event, units: Pieces) {
 
 // The rule about undo, as one claim.
 pub fn is_undone_exactly(edit game: Game, rules: Rules, move: Move) -> Bool {
-  claim result
+  tested claim result
 
   (before, mark) = (game.now(), game.mark())
   _ = game.make(rules, move)

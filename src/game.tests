@@ -4,13 +4,13 @@ import ./puzzle { Puzzle }
 import ./referee { Referee, Status }
 import ./samples { allowed_actions, max_triggers, sample }
 
-fn unpack(puzzle: Puzzle, now: Table) -> List<Status> {
+fn unpack(puzzle: Puzzle, fields: layout.Layout, now: Table) -> List<Status> {
   List.filled_by(puzzle.pieces.size, piece => {
-    body = if piece < puzzle.unit_count() { now.body(piece) } else { packed.no_body }
+    body = if piece < puzzle.unit_count() { fields.body(now, piece) } else { packed.no_body }
     Status {
-      zone: if has(now.board(), piece) {
+      zone: if has(fields.board_of(now), piece) {
         :board
-      } else if has(now.hand(), piece) {
+      } else if now.get(fields.hand[piece]) == 1 {
         :hand
       } else {
         :away
@@ -40,8 +40,9 @@ fn play_beside_referee(start: Puzzle, seed: Int) {
 
     plain.act(compiled.action(move))
     expect (outcome == :won) == plain.has_won()
-    expect (game.now().mana(), game.now().life()) == (plain.mana, max(plain.life, 0))
-    expect unpack(start, game.now()) == plain.pieces
+    expect game.now().get(compiled.layout.mana) == plain.mana
+    expect game.now().get(life_field) == max(plain.life, 0)
+    expect unpack(start, compiled.layout, game.now()) == plain.pieces
     if outcome == :won { break }
   }
 

@@ -1,5 +1,5 @@
 // The whole table in four words, and a log of changes that lets an action be undone.
-import ./puzzle { Life, Stat }
+import ./puzzle
 
 pub type Piece = Int where 0 <= it < puzzle.max_pieces
 pub type Unit = Int where 0 <= it < puzzle.max_units
@@ -7,38 +7,28 @@ pub type Unit = Int where 0 <= it < puzzle.max_units
 // Bit i stands for piece i.
 pub type Pieces = u32
 
-// Word 0 has the hand in bits 0 to 31, the board in 32 to 46, the mana in 47 to 51 and the foe's
-// life in 52 to 61. The other words have five units each, of 12 bits: attack in 5, health in 5, and
-// whether it's ready. A unit that's off the board is all zeros, so equal tables have equal words.
+// A puzzle's layout says which bits mean what.
 pub data Table { words: [u64; 4] = [0; 4] }
 
 // A number that's stored in some of the bits of one word.
-data Field { word: Int, shift: Int, mask: u64 } where 0 <= word < 4 and 0 <= shift < 64
+pub data Field { word: Int, shift: Int, mask: u64 } where 0 <= word < 4 and 0 <= shift < 64
 
-const hand_field = Field { word: 0, shift: 0, mask: 0xffff_ffff }
-const board_field = Field { word: 0, shift: 32, mask: 0x7fff }
-const mana_field = Field { word: 0, shift: 47, mask: 0x1f }
-const life_field = Field { word: 0, shift: 52, mask: 0x3ff }
-
-inline fn body_field(unit: Unit) -> Field {
-  Field { word: 1 + unit / 5, shift: 12 * (unit % 5), mask: 0x7ff }
-}
+// A number that's always 0 needs no bits.
+pub const no_field = Field { word: 0, shift: 0, mask: 0 }
 
 pub data Body { attack: Int, health: Int, is_ready: Bool }
-  where 0 <= attack < 32 and 0 <= health < 32
 
 pub const no_body = Body { attack: 0, health: 0, is_ready: false }
 
-inline fn Table.get(self, field: Field) -> u64 { (@words[field.word] >> field.shift) & field.mask }
+pub inline fn Table.get(self, field: Field) -> Int {
+  Int((@words[field.word] >> field.shift) & field.mask)
+}
 
-pub inline fn Table.hand(self) -> Pieces { u32(@get(hand_field)) }
-pub inline fn Table.board(self) -> Pieces { u32(@get(board_field)) }
-pub inline fn Table.mana(self) -> Int { Int(@get(mana_field)) }
-pub inline fn Table.life(self) -> Int { Int(@get(life_field)) }
+pub inline fn Table.put(edit self, field: Field, value: Int) {
+  require u64(value) <= field.mask
 
-pub inline fn Table.body(self, unit: Unit) -> Body {
-  bits = @get(body_field(unit))
-  Body { attack: Int(bits & 31), health: Int((bits >> 5) & 31), is_ready: bits >> 10 == 1 }
+  others = @words[field.word] & ~(field.mask <<% field.shift)
+  @words[field.word] = others | (u64(value) <<% field.shift)
 }
 
 // A word, and what it held before it was changed.
@@ -81,26 +71,11 @@ pub inline fn LoggedTable.undo_to(edit self, mark: Size) {
   while @log.size > mark and @log.pop() is some(change) { @now.words[change.word] = change.before }
 }
 
-inline fn LoggedTable.set(edit self, field: Field, value: u64) {
-  claim @continues(old self)
+pub inline fn LoggedTable.set(edit self, field: Field, value: Int) {
+  tested claim @continues(old self)
 
-  before = @now.words[field.word]
-  @log.push(Change { word: field.word, before })
-  @now.words[field.word] = (before & ~(field.mask <<% field.shift)) | (value <<% field.shift)
-}
-
-pub inline fn LoggedTable.set_hand(edit self, hand: Pieces) { @set(hand_field, hand) }
-pub inline fn LoggedTable.set_mana(edit self, mana: Stat) { @set(mana_field, u64(mana)) }
-pub inline fn LoggedTable.set_life(edit self, life: Life) { @set(life_field, u64(life)) }
-
-pub inline fn LoggedTable.set_board(edit self, board: Pieces) {
-  require board < 1 << puzzle.max_units
-
-  @set(board_field, board)
-}
-
-pub inline fn LoggedTable.set_body(edit self, unit: Unit, body: Body) {
-  @set(body_field(unit), u64(body.attack) | u64(body.health) << 5 | u64(body.is_ready) << 10)
+  @log.push(Change { word: field.word, before: @now.words[field.word] })
+  @now.put(field, value)
 }
 
 pub inline fn only(piece: Piece) -> Pieces { u32(1) << piece }

@@ -1,32 +1,25 @@
-type Board = u32 where it < 1 << 15
-type Write = hand(Pieces) | board(Board) | mana(Stat) | life(Life) | body(Unit, Body)
+// Some of these touch each other, or the end of a word.
+const fields = [
+  Field { word: 0, shift: 0, mask: 0xffff_ffff },
+  Field { word: 0, shift: 32, mask: 0x7fff_ffff },
+  Field { word: 0, shift: 63, mask: 1 },
+  Field { word: 1, shift: 5, mask: 0x1f },
+  Field { word: 1, shift: 10, mask: 0x3ff },
+  Field { word: 3, shift: 32, mask: 0xffff_ffff },
+  no_field,
+]
 
-fn LoggedTable.write(edit self, write: Write) {
-  match write {
-    :hand(pieces) => @set_hand(pieces)
-    :board(pieces) => @set_board(pieces)
-    :mana(amount) => @set_mana(amount)
-    :life(amount) => @set_life(amount)
-    :body(unit, body) => @set_body(unit, body)
-  }
-}
+data Write { place: Int, bits: u32 } where 0 <= place < fields.size
+
+fn Write.value(self) -> Int { Int(u64(@bits) & fields[@place].mask) }
+fn LoggedTable.write(edit self, write: Write) { @set(fields[write.place], write.value()) }
 
 test "each field holds what was last written to it" (writes: List<Write>) {
-  var logged = LoggedTable.new(Table {})
-  var hand: Pieces = 0, board: Pieces = 0, mana = 0, life = 0, bodies = [no_body; 15]
+  var logged = LoggedTable.new(Table {}), values = List.filled(fields.size, 0)
   for write in writes {
     logged.write(write)
-    match write {
-      :hand(pieces) => hand = pieces
-      :board(pieces) => board = pieces
-      :mana(amount) => mana = amount
-      :life(amount) => life = amount
-      :body(unit, body) => bodies[unit] = body
-    }
-
-    now = logged.now
-    expect (now.hand(), now.board(), now.mana(), now.life()) == (hand, board, mana, life)
-    for unit in 0..15 { expect now.body(unit) == bodies[unit] }
+    values[write.place] = write.value()
+    expect fields.map(field => logged.now.get(field)) == values
   }
 }
 

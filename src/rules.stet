@@ -1,4 +1,5 @@
 // A puzzle's cards, compiled into bit masks and numbered moves for the packed game.
+import ./layout { Layout, life_field }
 import ./packed { Body, Piece, Pieces, only, set_of }
 import ./puzzle { Ability, Action, Aim, Effect, Event, Life, Puzzle, Side, Stat, Target, Verb, Who }
 
@@ -45,6 +46,7 @@ pub type Move = Int where 0 <= it < (puzzle.max_pieces + 2 * puzzle.max_units) *
 pub type Trigger = u8
 
 pub data Rules {
+  layout: Layout,
   start: packed.Table,
   // If it's false, damage to the foe is ignored.
   can_win: Bool = true,
@@ -61,8 +63,10 @@ pub data Rules {
 }
 
 pub fn Rules.new(puzzle: Puzzle, max_triggers: Int) -> Rules {
+  fields = Layout.of(puzzle)
   var rules = Rules {
-    start: start_of(puzzle),
+    layout: fields,
+    start: start_of(puzzle, fields),
     max_triggers,
     units: pieces_where(puzzle, piece => puzzle.card_of(piece).is_unit),
     friendly: pieces_where(puzzle, piece => puzzle.pieces[piece].side == :player),
@@ -186,14 +190,22 @@ fn Rules.reach(self, who: Who, owner: Piece) -> Reach {
   }
 }
 
-fn start_of(puzzle: Puzzle) -> packed.Table {
-  var start = packed.LoggedTable.new(packed.Table {})
-  start.set_mana(puzzle.mana)
-  start.set_life(puzzle.life)
-  start.set_hand(pieces_where(puzzle, piece => puzzle.pieces[piece].zone == :hand))
-  start.set_board(pieces_where(puzzle, piece => puzzle.pieces[piece].zone == :board))
-  packed.each_piece(start.now.board(), unit => start.set_body(unit, body_of(puzzle, unit, true)))
-  start.now
+fn start_of(puzzle: Puzzle, fields: Layout) -> packed.Table {
+  var start = packed.Table {}
+  start.put(fields.mana, puzzle.mana)
+  start.put(life_field, puzzle.life)
+  for piece, each in puzzle.pieces { start.put(fields.hand[piece], Int(each.zone == :hand)) }
+
+  board = pieces_where(puzzle, piece => puzzle.pieces[piece].zone == :board)
+  start.put(fields.board, board)
+  packed.each_piece(board, unit => {
+    body = body_of(puzzle, unit, true)
+    start.put(fields.units[unit].attack, body.attack)
+    start.put(fields.units[unit].health, body.health)
+    start.put(fields.units[unit].ready, Int(body.is_ready))
+  })
+
+  start
 }
 
 // An enemy is never ready.

@@ -1,0 +1,136 @@
+// Decides where a puzzle keeps each number of its table. Each gets only the bits that it needs, so
+// most puzzles use just the first two words.
+import ./packed { Body, Field, Piece, Pieces, Table, Unit, no_field, only }
+import ./puzzle { Aim, Effect, Puzzle, Side, Who, max_stat }
+
+// Above the life is one spare bit, so taking too much from it makes the first word negative.
+pub const life_field = Field { word: 0, shift: 53, mask: 0x3ff }
+
+// A unit that's off the board is all zeros, so equal tables have equal words.
+pub data UnitFields { attack: Field = no_field, health: Field = no_field, ready: Field = no_field }
+
+pub type Layout {
+  // The later words of a table are always 0.
+  pub readonly word_count: Int,
+  pub readonly mana: Field,
+  pub readonly board: Field,
+  // For each piece, whether it's in the hand.
+  pub readonly hand: [Field; puzzle.max_pieces],
+  pub readonly units: [UnitFields; puzzle.max_units],
+}
+
+// The ready bits come right below the life, and then the rest of what makes a move legal.
+pub fn Layout.of(puzzle: Puzzle) -> Layout {
+  var space = Space {}, hand = [no_field; 32], units = [UnitFields {}; 15]
+  for unit in allies_by_toughness(puzzle) { units[unit].ready = space.claim_bits(1) }
+  board = space.claim_bits(puzzle.unit_count())
+  for piece in 0..puzzle.pieces.size {
+    if may_be_in_hand(puzzle, piece) { hand[piece] = space.claim_bits(1) }
+  }
+
+  mana = space.field_for(max_stat)
+  for unit in 0..puzzle.unit_count() {
+    (attack, health) = largest_stats(puzzle, unit)
+    units[unit].attack = space.field_for(attack)
+    units[unit].health = space.field_for(health)
+  }
+
+  Layout { word_count: space.free.count(bits => bits < 64), mana, board, hand, units }
+}
+
+pub inline fn Layout.board_of(self, now: Table) -> Pieces { u32(now.get(@board)) }
+
+// Returns those of some pieces that are in the hand.
+pub inline fn Layout.in_hand(self, now: Table, pieces: Pieces) -> Pieces {
+  var found: Pieces = 0
+  packed.each_piece(pieces, piece => if now.get(@hand[piece]) == 1 { found |= only(piece) })
+  found
+}
+
+pub inline fn Layout.body(self, now: Table, unit: Unit) -> Body {
+  fields = @units[unit]
+  is_ready = now.get(fields.ready) == 1
+  Body { attack: now.get(fields.attack), health: now.get(fields.health), is_ready }
+}
+
+// How many bits are left at the bottom of each word.
+type Space { free: [Int; 4] = [life_field.shift, 64, 64, 64] }
+
+fn Space.field_for(edit self, largest: Int) -> Field { @claim_bits(u64(largest).bit_width()) }
+
+fn Space.claim_bits(edit self, width: Int) -> Field {
+  if width == 0 { return no_field }
+  word = @free.find_where(bits => bits >= width) else panic("the fullest table needs 228 bits")
+  @free[word] -= width
+  Field { word, shift: @free[word], mask: (u64(1) << width) - 1 }
+}
+
+// The first of these are the likeliest to stay on the board and attack.
+fn allies_by_toughness(puzzle: Puzzle) -> List<Int> {
+  allies = List
+    .filled_by(puzzle.unit_count(), unit => unit)
+    .filter(unit => puzzle.pieces[unit].side == Side.player)
+
+  allies.sorted_by(unit => {
+    card = puzzle.card_of(unit)
+    (puzzle.pieces[unit].zone != :board, card.attack == 0, -card.health)
+  })
+}
+
+fn may_be_in_hand(puzzle: Puzzle, piece: Piece) -> Bool {
+  puzzle.pieces[piece].zone == :hand or may_be_returned(puzzle, piece)
+}
+
+fn may_be_returned(puzzle: Puzzle, piece: Piece) -> Bool {
+  card = puzzle.card_of(piece)
+  if puzzle.pieces[piece].side == :enemy { return false }
+  if card.effects().has(:recall(:itself)) { return true }
+  card.is_unit and puzzle.cards.any(other => {
+    other.effects().any(effect => effect is :recall(who) and who != :itself)
+  })
+}
+
+// Returns an attack and a health that a unit can never go above.
+fn largest_stats(puzzle: Puzzle, unit: Unit) -> (Int, Int) {
+  var attack: Int = puzzle.card_of(unit).attack, health: Int = puzzle.card_of(unit).health
+  for owner in 0..puzzle.pieces.size {
+    for (aim, effect, times) in uses(puzzle, owner) {
+      if effect is :boost(who, more_attack, more_health)
+          and may_reach(puzzle, owner, who, aim, unit) {
+        attack += times * more_attack
+        health += times * more_health
+      }
+    }
+  }
+
+  (min(attack, max_stat), min(health, max_stat))
+}
+
+// Returns each of a piece's effects, what it's aimed at, and how often it can happen. Any boost
+// reaches the limit in `max_stat` times, so that stands for no end.
+fn uses(puzzle: Puzzle, piece: Piece) -> List<(Aim, Effect, Int)> {
+  card = puzzle.card_of(piece)
+  plays = if may_be_returned(puzzle, piece) { max_stat } else { Int(may_be_in_hand(puzzle, piece)) }
+  var found = card.play.effects.map(effect => (card.play.aim, effect, plays))
+  if card.power is some(power) {
+    for effect in power.effects { found.push((power.aim, effect, max_stat)) }
+  }
+
+  for _, effects in card.triggers {
+    for effect in effects { found.push((Aim.nothing, effect, max_stat)) }
+  }
+
+  found
+}
+
+fn may_reach(puzzle: Puzzle, owner: Piece, who: Who, aim: Aim, unit: Unit) -> Bool {
+  side = puzzle.pieces[unit].side
+  match who {
+    :target => aim != if side == :player { Aim.enemy } else { Aim.ally }
+    :itself => unit == owner
+    :foe => false
+    :allies => side == puzzle.pieces[owner].side
+    :enemies => side != puzzle.pieces[owner].side
+    :everyone => true
+  }
+}
