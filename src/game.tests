@@ -2,7 +2,7 @@ import random
 import ./parse { parse }
 import ./puzzle { Puzzle }
 import ./referee { Referee, Status }
-import ./samples { allowed_actions, max_triggers, sample }
+import ./samples { allowed_actions, fullest, max_triggers, sample }
 
 fn unpack(puzzle: Puzzle, fields: layout.Layout, now: Table) -> List<Status> {
   List.filled_by(puzzle.pieces.size, piece => {
@@ -57,20 +57,7 @@ test "the packed game agrees with the referee, and every move can be undone" {
 }
 
 test "the same holds on the fullest table" {
-  full = parse("""
-    mana: 30
-    life: 999
-    unit Imp: cost 1, 2/3
-      power 1 at any: damage target 2
-      when dies: summon Imp
-    spell Gust: cost 1
-      play at unit: return target, return self
-    spell Zap: cost 1
-      play at any: damage target 3, boost all 9/9
-    {"board: Imp\n".repeat(10)}{"enemy board: Imp\n".repeat(5)}
-    hand: Gust{", Zap".repeat(16)}
-    """)
-
+  full = parse(fullest)
   for seed in 0..30 { play_beside_referee(full, seed) }
 }
 

@@ -19,7 +19,8 @@ pub type Layout {
   pub readonly units: [UnitFields; puzzle.max_units],
 }
 
-// The ready bits come right below the life, and then the rest of what makes a move legal.
+// The ready bits come right below the life, and then the rest of what makes a move legal, which
+// ends with the attacks that may be 0.
 pub fn Layout.of(puzzle: Puzzle) -> Layout {
   var space = Space {}, hand = [no_field; 32], units = [UnitFields {}; 15]
   for unit in allies_by_toughness(puzzle) { units[unit].ready = space.claim_bits(1) }
@@ -29,10 +30,13 @@ pub fn Layout.of(puzzle: Puzzle) -> Layout {
   }
 
   mana = space.field_for(max_stat)
-  for unit in 0..puzzle.unit_count() {
-    (attack, health) = largest_stats(puzzle, unit)
-    units[unit].attack = space.field_for(attack)
-    units[unit].health = space.field_for(health)
+  every_unit = List.filled_by(puzzle.unit_count(), unit => unit)
+  for unit in every_unit.sorted_by(unit => puzzle.card_of(unit).attack) {
+    units[unit].attack = space.field_for(largest_stats(puzzle, unit).0)
+  }
+
+  for unit in every_unit {
+    units[unit].health = space.field_for(largest_stats(puzzle, unit).1)
   }
 
   Layout { word_count: space.free.count(bits => bits < 64), mana, board, hand, units }

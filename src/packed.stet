@@ -72,7 +72,7 @@ pub inline fn LoggedTable.undo_to(edit self, mark: Size) {
 }
 
 pub inline fn LoggedTable.set(edit self, field: Field, value: Int) {
-  tested claim @continues(old self)
+  claim @continues(old self)
 
   @log.push(Change { word: field.word, before: @now.words[field.word] })
   @now.put(field, value)

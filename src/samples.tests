@@ -10,6 +10,21 @@ pub const max_triggers = 70
 const unit_names: List<Text> = ["Ant", "Bat", "Cat", "Dog"]
 const spell_names: List<Text> = ["Xi", "Yo", "Zap"]
 
+// It has as many units and cards as a puzzle can.
+pub const fullest: Text = """
+  mana: 30
+  life: 999
+  unit Imp: cost 1, 2/3
+    power 1 at any: damage target 2
+    when dies: summon Imp
+  spell Gust: cost 1
+    play at unit: return target, return self
+  spell Zap: cost 1
+    play at any: damage target 3, boost all 9/9
+  {"board: Imp\n".repeat(10)}{"enemy board: Imp\n".repeat(5)}
+  hand: Gust{", Zap".repeat(16)}
+  """
+
 // The player starts with `size` cards.
 pub fn sample(seed: Int, size: Int = 4) -> Puzzle { parse(sample_text(seed, size)) }
 
