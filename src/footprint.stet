@@ -2,7 +2,7 @@
 //
 // If two moves are independent and can be made one after the other, then they can be made in the
 // other order too, and lead to the same table, unless the foe is beaten on the way.
-import ./packed { Pieces, each_piece, has, only }
+import ./packed { Pieces, Table, each_piece, has, only }
 import ./puzzle { Event }
 import ./rules { Move, Rules, Step, Trigger, aimed, foe, lanes, trigger }
 
@@ -49,6 +49,31 @@ pub fn Independence.of(rules: Rules) -> Independence {
 // Returns the moves that are independent of this one.
 pub inline fn Independence.row(self, move: Move) -> [u64] {
   @words[move * @row_size..(move + 1) * @row_size]
+}
+
+// Returns a mask of the table's bits that can decide what a move changes. Outside those, it can
+// only pay its cost, take life from the foe and clear ready bits.
+pub fn deciding_bits(rules: Rules, move: Move) -> Table {
+  touched = footprint_of(rules, move)
+  cells = touched.reads | touched.writes | touched.boosts
+  fields = rules.layout
+  var mask = Table {}
+  if touched.writes & mana != 0 { mask.fill(fields.mana) }
+  each_piece(u32.wrap(cells), piece => mask.fill(fields.hand[piece]))
+  mask.put(fields.board, u32.wrap(cells) & rules.units)
+  each_piece(rules.units, unit => {
+    may_move = touched.writes & places(only(unit)) != 0
+    if may_move or cells & stats(only(unit)) != 0 {
+      mask.fill(fields.units[unit].attack)
+      mask.fill(fields.units[unit].health)
+    }
+
+    if cells & readiness(only(unit)) != 0 or (may_move and rules.bodies[unit].is_ready) {
+      mask.fill(fields.units[unit].ready)
+    }
+  })
+
+  mask
 }
 
 // Follows all that a move could do on any table, through every trigger that it could set off.

@@ -23,6 +23,9 @@ pub inline fn Game.now(self) -> Table { @state.now }
 pub fn Game.reset(edit self, start: Table) { @state.reset(start) }
 pub inline fn Game.mark(self) -> Size { @state.mark() }
 
+// Writes a word of the table, in a way that `unmake` takes back.
+pub inline fn Game.suppose(edit self, word: Int, value: u64) { @state.set_word(word, value) }
+
 // Undoes all that has happened since a mark, including triggers.
 pub inline fn Game.unmake(edit self, mark: Size) { @state.undo_to(mark) }
 

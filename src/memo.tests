@@ -1,0 +1,57 @@
+import random
+import ./game { legal_moves }
+import ./parse { parse }
+import ./samples { fullest, max_triggers, sample }
+
+const siege: [u8] = embed "../puzzles/siege.txt"
+
+// Plays several games with one memo, and tries every legal move on the way. Returns how many there
+// were.
+fn compare_with_the_game<n>(compiled: Rules, seed: Int, game_count: Int) -> Int {
+  var memo = Memo<n>.new(compiled), rng = random.new(seed), count = 0
+  for _ in 0..game_count {
+    var now = compiled.start
+    for _ in 0..8 {
+      var choices = List<Table>()
+      for move in legal_moves(compiled, now) {
+        pick = memo.moves.find(move) else panic("a legal move has a pick")
+        next = memo.after(now.first_words<n>(), u16(pick))
+        var playing = Game.new(now)
+        outcome = playing.make(compiled, move)
+        if outcome == :done {
+          expect Table.of(next) == playing.now() and not is_won(next)
+          choices.push(playing.now())
+        } else {
+          expect (is_won(next) and outcome == :won) or Table.of(next) == now
+        }
+
+        count += 1
+      }
+
+      now = rng.choice(choices) else break
+    }
+  }
+
+  count
+}
+
+test "a remembered move does what the game does, on any table that shares its key" {
+  var count = 0
+  for seed in 0..300 {
+    compiled = Rules {
+      ..Rules.new(sample(seed, 4 + seed % 7), max_triggers),
+      can_win: seed % 2 == 0,
+    }
+
+    count += compare_with_the_game<4>(compiled, seed, 6)
+  }
+
+  expect count > 30_000
+}
+
+test "the same holds on the fullest table, and on a real one in two words" {
+  late_game = Rules.new(parse(siege.utf8_lossy()), max_triggers)
+  expect late_game.layout.word_count == 2
+  expect compare_with_the_game<2>(late_game, 0, 100) > 10_000
+  expect compare_with_the_game<4>(Rules.new(parse(fullest), max_triggers), 0, 10) > 10_000
+}
