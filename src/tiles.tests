@@ -1,0 +1,46 @@
+const shift = life_field.shift - 1
+
+// Four numbers in a row share a tile.
+fn numbered(number: Int) -> Words<2> {
+  [u64(number % 4) << shift | u64(number / 4 % 3), u64(number / 12)]
+}
+
+fn Tiles.has<n>(self, now: Words<n>) -> Bool {
+  spot = @spot(now)
+  at = @locate(spot)
+  (@slot(at).bits[0] >> spot.cell) & 1 == 1 and @table_at(at, spot.cell) == now
+}
+
+fn Tiles.add<n>(edit self, now: Words<n>, is_flagged: Bool) {
+  spot = @spot(now)
+  at = @occupy(spot)
+  @slot(at).bits[0] |= u64(1) << spot.cell
+  if is_flagged { @slot(at).key[0] |= flag }
+}
+
+test "it holds what a plain set does" (steps: List<(u8, Bool, Bool)>) {
+  var tiles = Tiles<2>.new(shift, 2), model = Set<u8>()
+  for (number, is_added, is_flagged) in steps {
+    wanted = numbered(number)
+    expect tiles.bring_home(tiles.spot(wanted)) == tiles.locate(tiles.spot(wanted))
+    expect tiles.has(wanted) == model.has(number)
+    if is_added {
+      tiles.add(wanted, is_flagged)
+      model.add(number)
+    }
+  }
+
+  for number in model { expect tiles.has(numbered(number)) }
+}
+
+test "growing loses nothing, and stores no tile twice" {
+  var tiles = Tiles<2>.new(shift, 2)
+  count = 300_000
+  for number in 0..count {
+    expect not tiles.has(numbered(number))
+    tiles.add(numbered(number), number % 5 == 0)
+  }
+
+  expect tiles.slots.count(slot => not slot.is_empty()) == count / 4
+  for number in 0..count { expect tiles.has(numbered(number)) }
+}
