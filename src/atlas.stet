@@ -1,72 +1,115 @@
-// Numbers the tables that a search meets, in the order that it meets them.
-import ./packed { Table }
+// The tables that a survey has settled, and how far each is from a win.
+import ./layout { life_field }
+import ./packed { Table, Words }
+import ./tiles { Spot, Tiles, flag }
 
-pub type TableId = u32
+// How many moves a win needs, or else one of the two values below.
+pub type Distance = u32
+pub const dead: Distance = 0xffff_ffff
+pub const unsettled: Distance = 0
 
-const first_slot_bits = 6
+// A distance of this or more doesn't fit in its byte.
+const far: Distance = 255
 
-// A slot has the top half of a table's hash above its id plus one, or is 0 if it's empty. So a
-// lookup seldom reads a table that isn't the one it wants, and growing reads none. At least half of
-// the slots are empty.
-pub type Atlas { tables: List<Table>, slots: List<u64>, slot_bits: Int } where 1 <= slot_bits <= 32
-
-pub fn Atlas.new() -> Atlas {
-  Atlas { tables: [], slots: List.filled(1 << first_slot_bits, u64(0)), slot_bits: first_slot_bits }
+pub type Ledger<n> {
+  // A bit for each table. A tile is flagged once any of its tables is alive.
+  settled: Tiles<n>,
+  // A byte for each table that's alive.
+  distances: Tiles<n>,
+  far_distances: Map<Words<n>, Distance> = Map(),
 }
 
-pub inline fn Atlas.size(self) -> Size { @tables.size }
-pub inline fn Atlas.table_at(self, id: TableId) -> Table { @tables[id] }
-
-pub inline fn Atlas.find(self, wanted: Table) -> TableId? {
-  tag = tag_of(wanted)
-  var at = @home(tag)
-  while @slots[at] != 0 {
-    slot = @slots[at]
-    if slot & tag_bits == tag and @tables[id_in(slot)] == wanted { return id_in(slot) }
-    at = (at + 1) & (@slots.size - 1)
-  }
-
-  none
-}
-
-// Starts loading the slot that `find` would read first.
-pub inline fn Atlas.prefetch(self, wanted: Table) { @slots.prefetch(@home(tag_of(wanted))) }
-
-// The table mustn't be there already.
-pub fn Atlas.add(edit self, fresh: Table) -> TableId {
-  if @tables.size == @slots.size / 2 { @grow() }
-  id = u32(@tables.size)
-  @tables.push(fresh)
-  @place(tag_of(fresh) | u64(id + 1))
-  id
-}
-
-fn Atlas.grow(edit self) {
-  before = replace(edit @slots, List.filled(2 * @slots.size, u64(0)))
-  @slot_bits += 1
-  for slot in before {
-    if slot != 0 { @place(slot) }
+// If the life can't change, a tile spans more ready bits in its place.
+pub fn Ledger.new<n>(can_win: Bool) -> Ledger<n> {
+  Ledger {
+    settled: Tiles<n>.new(life_field.shift - if can_win { 3 } else { 7 }, 7),
+    distances: Tiles<n>.new(life_field.shift - 1, 4),
   }
 }
 
-inline fn Atlas.place(edit self, slot: u64) {
-  var at = @home(slot)
-  while @slots[at] != 0 { at = (at + 1) & (@slots.size - 1) }
-  @slots[at] = slot
+pub inline fn Ledger.spot<n>(self, now: Words<n>) -> Spot<n> { @settled.spot(now) }
+
+// Starts loading what `is_surely_dead` will read.
+pub inline fn Ledger.prefetch<n>(self, spot: Spot<n>) {
+  @settled.prefetch(@settled.home(spot.hash))
 }
 
-// Taking the top bits keeps the slots in order of their hashes, so growing goes straight through
-// them.
-inline fn Atlas.home(self, slot: u64) -> Int { Int(slot >> (64 - @slot_bits)) }
-
-const tag_bits: u64 = 0xffff_ffff_0000_0000
-
-inline fn id_in(slot: u64) -> TableId { u32.wrap(slot) - 1 }
-
-inline fn tag_of(state: Table) -> u64 {
-  low = mix(state.words[0] ^ 0xa076_1d64_78bd_642f, state.words[1] ^ 0xe703_7ed1_a0b4_28db)
-  high = mix(state.words[2] ^ 0x8ebc_6af0_9c88_c6e3, state.words[3] ^ 0x5899_65cc_7537_4cc3)
-  mix(low ^ high, 0x9e37_79b9_7f4a_7c15) & tag_bits
+// This takes no branch. It misses a table whose tile is flagged, or is away from its home.
+pub inline fn Ledger.is_surely_dead<n>(self, spot: Spot<n>) -> Bool {
+  slot = @settled.slot(@settled.home(spot.hash))
+  packed.is_same(slot.key, spot.key) & has_bit(slot.bits, spot.cell)
 }
 
-inline fn mix(a: u64, b: u64) -> u64 { (a *% b) ^ a.mul_high(b) }
+pub inline fn Ledger.look_up<n>(edit self, now: Words<n>, spot: Spot<n>) -> Distance {
+  at = @settled.bring_home(spot)
+  @distance_in(at, now, spot.cell)
+}
+
+pub inline fn Ledger.settle<n>(edit self, now: Words<n>, spot: Spot<n>, distance: Distance) {
+  at = @settled.occupy(spot)
+  @settled.slot(at).bits[spot.cell / 64] |= u64(1) << (spot.cell % 64)
+  if distance != dead {
+    @settled.slot(at).key[0] |= flag
+    @keep_distance(now, distance)
+  }
+}
+
+inline fn has_bit(bits: [u64; 2], cell: u8) -> Bool { (bits[cell / 64] >> (cell % 64)) & 1 == 1 }
+
+inline fn Ledger.distance_in<n>(self, at: Int, now: Words<n>, cell: u8) -> Distance {
+  if not has_bit(@settled.slot(at).bits, cell) { return unsettled }
+  if @settled.slot(at).key[0] & flag == 0 { dead } else { @kept_distance(now) }
+}
+
+fn Ledger.keep_distance<n>(edit self, now: Words<n>, distance: Distance) {
+  spot = @distances.spot(now)
+  at = @distances.occupy(spot)
+  @distances.slot(at).bits[spot.cell / 8] |= u64(min(distance, far)) << (8 * (spot.cell % 8))
+  if distance >= far { @far_distances[now] = distance }
+}
+
+fn Ledger.kept_distance<n>(self, now: Words<n>) -> Distance {
+  spot = @distances.spot(now)
+  bytes = @distances.slot(@distances.locate(spot)).bits[spot.cell / 8]
+  distance: Distance = u8.wrap(bytes >> (8 * (spot.cell % 8)))
+  if distance == 0 { dead } else if distance == far { @far_distances[now] } else { distance }
+}
+
+// A finished ledger, of either width. It gives each of its tables a number.
+pub type Atlas = narrow(Ledger<2>) | wide(Ledger<4>)
+
+pub type TableId = Size
+
+const cells = 128
+
+pub fn Atlas.find(self, wanted: Table) -> TableId? {
+  match self {
+    :narrow(ledger) => ledger.find(wanted.first_words<2>())
+    :wide(ledger) => ledger.find(wanted.words)
+  }
+}
+
+pub fn Atlas.table_at(self, id: TableId) -> Table {
+  match self {
+    :narrow(ledger) => Table.of(ledger.settled.table_at(id / cells, id % cells))
+    :wide(ledger) => Table.of(ledger.settled.table_at(id / cells, id % cells))
+  }
+}
+
+// Returns none if a table is dead, or else how many moves a win needs from there. That's exact,
+// except that moves between tables which lead back to each other aren't counted.
+pub fn Atlas.distance(self, id: TableId) -> Int? {
+  now = @table_at(id)
+  distance = match self {
+    :narrow(ledger) => ledger.distance_in(id / cells, now.first_words<2>(), u8(id % cells))
+    :wide(ledger) => ledger.distance_in(id / cells, now.words, u8(id % cells))
+  }
+
+  if distance == dead { none } else { Int(distance) }
+}
+
+fn Ledger.find<n>(self, wanted: Words<n>) -> TableId? {
+  spot = @spot(wanted)
+  at = @settled.locate(spot)
+  if has_bit(@settled.slot(at).bits, spot.cell) { at * cells + spot.cell } else { none }
+}

@@ -1,30 +1,44 @@
-fn numbered(n: Int) -> Table {
-  var made = Table {}
-  made.words[n % 4] = u64(n / 4)
-  made
+// Neighboring numbers share a tile.
+fn numbered(number: Int) -> Words<2> {
+  [u64(number % 256) << (life_field.shift - 4), u64(number / 256)]
 }
 
-test "it numbers tables as a plain list does" (picks: List<u8>) {
-  var atlas = Atlas.new(), model = List<Table>()
-  for pick in picks {
-    wanted = numbered(pick)
-    expect atlas.find(wanted).map(id => Int(id)) == model.find(wanted)
-    if not model.has(wanted) {
-      expect atlas.add(wanted) == model.size
-      model.push(wanted)
+test "it keeps each table's distance as a plain map does" (
+  steps: List<(u16, u32?)>,
+  can_win: Bool,
+) {
+  var ledger = Ledger<2>.new(can_win), model = Map<Words<2>, Distance>()
+  for (number, drawn) in steps {
+    now = numbered(number % 1024)
+    expected = model.get(now) else unsettled
+    expect expected == dead or not ledger.is_surely_dead(ledger.spot(now))
+    expect ledger.look_up(now, ledger.spot(now)) == expected
+    if expected == unsettled {
+      model[now] = max(drawn else dead, 1)
+      ledger.settle(now, ledger.spot(now), model[now])
     }
   }
+
+  atlas = Atlas.narrow(ledger)
+  for now, distance in model {
+    id = atlas.find(Table.of(now)) else panic("a table was lost")
+    expect atlas.table_at(id) == Table.of(now)
+    expect (atlas.distance(id) else dead) == distance
+  }
 }
 
-test "growing loses nothing, and tables with the same tag are kept apart" {
-  var atlas = Atlas.new(), tags = Set<u64>()
-  count = 300_000
-  for n in 4..count {
-    expect atlas.find(numbered(n)) is none
-    _ = atlas.add(numbered(n))
-    tags.add(tag_of(numbered(n)))
+test "growing loses nothing, and distances on both sides of a byte are kept" {
+  var ledger = Ledger<2>.new(true)
+  count = 100_000
+  for number in 0..count {
+    now = numbered(3 * number)
+    ledger.settle(now, ledger.spot(now), u32(1 + number % 300))
   }
 
-  expect tags.size < atlas.size()
-  for n in 4..count { expect atlas.find(numbered(n)) == u32(n - 4) }
+  atlas = Atlas.narrow(ledger)
+  for number in 0..count {
+    id = atlas.find(Table.of(numbered(3 * number))) else panic("a table was lost")
+    expect atlas.distance(id) == 1 + number % 300
+    expect atlas.find(Table.of(numbered(3 * number + 1))) is none
+  }
 }

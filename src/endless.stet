@@ -1,11 +1,12 @@
 // Finds endless combinations. It needs a survey in which the foe can't be beaten, since otherwise a
 // loop that deals damage would end, and would never come back to the same table.
+import bitset { BitSet }
 import ./atlas { TableId }
 import ./game { Game, is_legal, legal_moves }
 import ./packed { Pieces, Table }
 import ./puzzle { Action, Card, Effect, Event, Puzzle, Verb }
 import ./rules { Move, Rules, foe_lane, lanes }
-import ./survey { Survey, start_id }
+import ./survey { Survey }
 import ./trail { Trail, root }
 
 // After the setup, the round can be played again and again.
@@ -62,7 +63,7 @@ fn renews_health(effect: Effect) -> Bool {
 // Returns a chain for each set of units that can keep one going.
 pub fn find_chains(rules: Rules, surveyed: Survey) -> List<Chain> {
   sightings = surveyed.unfinished.entry_list()
-  setups = shortest_lines(rules, surveyed, start_id, sightings.size, (index, now) => {
+  setups = shortest_lines(rules, surveyed, surveyed.start_id, sightings.size, (index, now) => {
     var game = Game.new(now)
     move = sightings[index].value
     is_legal(rules, now, move) and game.make(rules, move) == sightings[index].key
@@ -87,7 +88,7 @@ pub fn find_loops(puzzle: Puzzle, rules: Rules, surveyed: Survey) -> List<Loop> 
   }
 
   // A cycle is first seen deep in the survey, after moves that it doesn't need.
-  setups = shortest_lines(rules, surveyed, start_id, rounds.size, (index, now) => {
+  setups = shortest_lines(rules, surveyed, surveyed.start_id, rounds.size, (index, now) => {
     repeats_forever(rules, now, rounds[index])
   })
 
@@ -101,8 +102,7 @@ fn card_use(puzzle: Puzzle, rules: Rules, move: Move) -> (Verb, Size) {
   (action.verb, puzzle.pieces[action.source].card)
 }
 
-fn shortest_cycle(rules: Rules, surveyed: Survey, from: TableId, first: Move) -> List<Move> {
-  home = surveyed.atlas.table_at(from)
+fn shortest_cycle(rules: Rules, surveyed: Survey, home: Table, first: Move) -> List<Move> {
   var game = Game.new(home)
   _ = game.make(rules, first)
   next = surveyed.atlas.find(game.now()) else panic("the survey saw the whole cycle")
@@ -134,9 +134,9 @@ fn shortest_lines(
 ) -> List<List<Move>> {
   var lines = List.filled(goal_count, List<Move>())
   var goals = List.filled_by(goal_count, goal => goal)
-  var trail = Trail.new(from), is_seen = List.filled(surveyed.atlas.size(), false)
+  var trail = Trail.new(from), seen = BitSet.new()
   var game = Game.new(rules.start), node = root
-  is_seen[from] = true
+  seen.add(from)
   while not goals.is_empty() {
     now = surveyed.atlas.table_at(trail.table_id(node))
     for goal in goals.filter(goal => is_goal(goal, now)) {
@@ -147,7 +147,7 @@ fn shortest_lines(
     for move in legal_moves(rules, now) {
       game.reset(now)
       if game.make(rules, move) == :done and surveyed.atlas.find(game.now()) is some(id) {
-        if not replace(edit is_seen[id], true) { _ = trail.extend(node, move, id) }
+        if seen.add(id) { _ = trail.extend(node, move, id) }
       }
     }
 

@@ -24,7 +24,7 @@ fn disturbs(a: Footprint, b: Footprint) -> Bool {
 }
 
 // A set of moves is a row of words, with a bit for each move.
-pub type Independence { pub readonly row_size: Size, words: List<u64> }
+pub type Independence { row_size: Size, words: List<u64> }
 
 // With this, no two moves are independent, so a search skips nothing.
 pub fn Independence.empty(rules: Rules) -> Independence {
@@ -46,9 +46,8 @@ pub fn Independence.of(rules: Rules) -> Independence {
   found
 }
 
-// Returns the moves that are independent of this one.
-pub inline fn Independence.row(self, move: Move) -> [u64] {
-  @words[move * @row_size..(move + 1) * @row_size]
+pub fn Independence.has(self, a: Move, b: Move) -> Bool {
+  (@words[a * @row_size + b / 64] >> (b % 64)) & 1 == 1
 }
 
 // Returns a mask of the table's bits that can decide what a move changes. Outside those, it can

@@ -4,8 +4,6 @@ import ./packed { Table }
 import ./parse { parse }
 import ./samples { max_triggers, sample }
 
-fn Independence.has(self, a: Move, b: Move) -> Bool { (@row(a)[b / 64] >> (b % 64)) & 1 == 1 }
-
 // Returns none if a move is illegal, or doesn't finish.
 fn table_after(compiled: Rules, start: Table, line: [Move]) -> Table? {
   var playing = Game.new(start)

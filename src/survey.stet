@@ -7,18 +7,19 @@
 // comes out exactly as it would without skipping.
 //
 // Tables that lead back to each other are dead or alive together, so they're settled together, by
-// Tarjan's algorithm. An id is also the order of a table's visit, which that algorithm needs.
-import ./atlas { Atlas, TableId }
+// Tarjan's algorithm.
+import ./atlas { Atlas, Distance, Ledger, TableId, dead, unsettled }
 import ./footprint { Independence }
-import ./game { Game, Outcome, legal_targets }
-import ./packed { Pieces, each_piece }
-import ./rules { Move, Rules, lanes }
+import ./game { Game, Outcome }
+import ./memo { Memo, is_won }
+import ./menu { Menu }
+import ./move_set { MoveSet, Pick }
+import ./packed { Table, Words }
+import ./pending { Pending }
+import ./rules { Move, Rules }
+import ./tiles { Spot }
 
 pub type MaxStates = Int where 1 <= it <= 1_000_000_000
-
-// These two take the place of a distance.
-const dead: u32 = 0xffff_ffff
-const unsettled: u32 = 0
 
 // The limits that have stopped a branch.
 pub data Stops { states: Bool = false, triggers: Bool = false }
@@ -41,161 +42,203 @@ pub fn Effort.plus(self, other: Effort) -> Effort {
 
 pub type Survey {
   pub readonly atlas: Atlas,
-  distances: List<u32>,
+  pub readonly start_id: TableId,
   pub readonly stops: Stops,
   pub readonly effort: Effort,
   // Each move that's part of a cycle of tables, and the first table where it was seen to be.
-  pub readonly cycle_moves: Map<Move, TableId> = Map(),
+  pub readonly cycle_moves: Map<Move, Table>,
   // Each outcome that left a chain of triggers unfinished, and the first move that had it.
-  pub readonly unfinished: Map<Outcome, Move> = Map(),
+  pub readonly unfinished: Map<Outcome, Move>,
 }
 
-pub const start_id: TableId = 0
-
-// Returns none if a table is dead, or else how many moves a win needs from there. That's exact,
-// except that moves between tables which lead back to each other aren't counted.
-pub fn Survey.distance(self, id: TableId) -> Int? {
-  if @distances[id] == dead { none } else { Int(@distances[id]) }
-}
-
-// A table on the current line.
-data Frame {
-  id: TableId,
-  // The earliest unsettled table that this one is known to lead to.
-  earliest: TableId,
-  distance: u32 = dead,
-  // The move that's being tried, and the mark that takes it back.
-  move: Move = 0,
-  mark: Size,
-  // Where this table's moves begin in `untried`.
-  first_untried: Size,
-}
-
-type Walk {
-  found: Survey,
-  max_states: MaxStates,
-  game: Game,
-  frames: List<Frame> = [],
-  untried: List<u16> = [],
-  // A row of sleeping moves for each frame.
-  asleep: List<u64>,
-  row_size: Size,
-  unsettled_ids: List<TableId> = [],
-}
-
+// The walk is built for a few sizes: tables of `n` words, and sets of moves of `m`.
 pub fn survey(rules: Rules, independence: Independence, max_states: MaxStates) -> Survey {
-  var walk = Walk {
-    found: Survey { atlas: Atlas.new(), distances: [], stops: Stops {}, effort: Effort {} },
-    max_states,
-    game: Game.new(rules.start),
-    asleep: List.filled(independence.row_size, u64(0)),
-    row_size: independence.row_size,
-  }
-
-  walk.enter(rules)
-  while not walk.frames.is_empty() {
-    if walk.untried.size > walk.top().first_untried and walk.untried.pop() is some(move) {
-      walk.try_move(rules, independence, move)
-    } else {
-      walk.leave()
-    }
-  }
-
-  walk.found
-}
-
-inline fn Walk.top(self) -> edit Frame { @frames[@frames.size - 1] }
-
-inline fn Walk.try_move(edit self, rules: Rules, independence: Independence, move: Move) {
-  @found.effort.made += 1
-  @top().move = move
-  outcome = @game.make(rules, move)
-  match outcome {
-    :done => if @found.atlas.find(@game.now()) is some(id) {
-      @note_arrival(id, id, dead)
-    } else if @found.atlas.size() < @max_states {
-      @pass_down_sleep(independence.row(move))
-      return @enter(rules)
-    } else {
-      @found.stops.states = true
-    }
-    :won => @top().distance = 1
-    :endless(_) | :stopped => {
-      _ = @found.unfinished.get_or_insert(outcome, move)
-      if outcome == :stopped { @found.stops.triggers = true }
-    }
-  }
-
-  @game.unmake(@top().mark)
-}
-
-inline fn Walk.pass_down_sleep(edit self, independent: [u64]) {
-  row = @asleep.size - @row_size
-  for i, word in independent { @asleep.push(@asleep[row + i] & word) }
-}
-
-inline fn Walk.enter(edit self, rules: Rules) {
-  id = @found.atlas.add(@game.now())
-  @found.distances.push(unsettled)
-  @found.effort.states += 1
-  @unsettled_ids.push(id)
-  first_untried = @untried.size
-  @frames.push(Frame { id, earliest: id, mark: @game.mark(), first_untried })
-  for index, tactic in reverse rules.tactics {
-    legal = legal_targets(rules, @game.now(), tactic)
-    sleeping = @sleeping(index)
-    @found.effort.skipped += (legal & sleeping).count_ones()
-    each_piece(legal & ~sleeping, lane => @untried.push(u16(index * lanes + lane)))
-  }
-
-  @look_ahead(rules, first_untried)
-}
-
-// A lookup in a large atlas waits for memory far longer than a move takes. So it pays to make each
-// move twice, the first time only to start all of this table's lookups together.
-inline fn Walk.look_ahead(edit self, rules: Rules, first_untried: Size) {
-  mark = @game.mark()
-  for move in reverse @untried[first_untried..] {
-    _ = @game.make(rules, move)
-    @found.atlas.prefetch(@game.now())
-    @game.unmake(mark)
-  }
-}
-
-// Returns the targets of a tactic that are asleep at the current table.
-inline fn Walk.sleeping(self, tactic: Size) -> Pieces {
-  first_move = tactic * lanes
-  u16.wrap(@asleep[@asleep.size - @row_size + first_move / 64] >> (first_move % 64))
-}
-
-inline fn Walk.leave(edit self) {
-  frame = @frames.pop() else panic("the walk ends with its last frame")
-  @asleep.truncate(@frames.size * @row_size)
-  if frame.earliest == frame.id {
-    while @unsettled_ids.last() is some(id) and id >= frame.id {
-      @found.distances[id] = frame.distance
-      _ = @unsettled_ids.pop()
-    }
-  }
-
-  if @frames.is_empty() { return }
-  @note_arrival(frame.id, frame.earliest, frame.distance)
-  @game.unmake(@top().mark)
-}
-
-// Learns from the table that the current move leads to. If that's unsettled, it leads back to this
-// one, and `earliest` and `nearest_win` are what its own visit found.
-inline fn Walk.note_arrival(edit self, id: TableId, earliest: TableId, nearest_win: u32) {
-  distance = @found.distances[id]
-  row = @asleep.size - @row_size
-  edit frame = @frames[@frames.size - 1]
-  if distance == dead {
-    @asleep[row + frame.move / 64] |= u64(1) << (frame.move % 64)
-  } else if distance == unsettled {
-    _ = @found.cycle_moves.get_or_insert(frame.move, frame.id)
-    frame.earliest = min(frame.earliest, earliest)
-    frame.distance = min(frame.distance, nearest_win)
+  move_count = menu.picks(rules).size
+  if rules.layout.word_count <= 2 and move_count <= 64 {
+    survey_in<2, 1>(rules, independence, max_states, ledger => Atlas.narrow(ledger))
+  } else if rules.layout.word_count <= 2 and move_count <= 128 {
+    survey_in<2, 2>(rules, independence, max_states, ledger => Atlas.narrow(ledger))
+  } else if move_count <= 256 {
+    survey_in<4, 4>(rules, independence, max_states, ledger => Atlas.wide(ledger))
   } else {
-    frame.distance = min(frame.distance, distance + 1)
+    survey_in<4, 16>(rules, independence, max_states, ledger => Atlas.wide(ledger))
   }
+}
+
+fn survey_in<n, m>(
+  rules: Rules,
+  independence: Independence,
+  max_states: MaxStates,
+  to_atlas: fn(take Ledger<n>) -> Atlas,
+) -> Survey {
+  moves = menu.picks(rules)
+  var walk = Walk<n, m> {
+    rules,
+    max_states,
+    moves,
+    neighbors: moves.map(move => Neighbors<m>.of(move, moves, independence)),
+    menu: Menu<m>.new(rules),
+    memo: Memo<n>.new(rules),
+    ledger: Ledger<n>.new(rules.can_win),
+    pending: Pending<n>.new(),
+    edges: List.filled(64 * m, Edge<n> { spot: Spot { key: [0; n], hash: 0, cell: 0 }, pick: 0 }),
+  }
+
+  walk.run()
+  Walk { ledger, stops, effort, cycle_moves, unfinished, .. } = take walk
+  atlas = to_atlas(ledger)
+  start_id = atlas.find(rules.start) else panic("a survey visits its start")
+  Survey { atlas, start_id, stops, effort, cycle_moves, unfinished }
+}
+
+// The moves that are independent of one, and those of them that are tried before it.
+data Neighbors<m> { independent: MoveSet<m> = MoveSet {}, earlier: MoveSet<m> = MoveSet {} }
+
+fn Neighbors.of<m>(move: Move, moves: [Move], independence: Independence) -> Neighbors<m> {
+  var found = Neighbors<m> {}
+  for pick, other in moves {
+    if other == move { found.earlier = found.independent }
+    found.independent.add_if(u16(pick), independence.has(move, other))
+  }
+
+  found
+}
+
+// A table on the current line. The frames are the line's change log too: each holds the words that
+// the next move changed, so dropping the top one unmakes that move.
+data Frame<n, m> {
+  now: Words<n>,
+  asleep: MoveSet<m>,
+  // The legal moves, less those that have turned out not to lead to a dead table.
+  doomed: MoveSet<m>,
+  // The moves that are still to be looked into.
+  untried: MoveSet<m>,
+  // Its place among the pending tables, and the earliest of those that it's known to lead to.
+  place: u32,
+  earliest: u32,
+  distance: Distance = dead,
+  // The move that led here.
+  pick: Pick,
+}
+
+// A move whose table is being loaded.
+data Edge<n> { spot: Spot<n>, pick: Pick }
+
+type Walk<n, m> {
+  rules: read Rules,
+  max_states: MaxStates,
+  moves: List<Move>,
+  neighbors: List<Neighbors<m>>,
+  menu: Menu<m>,
+  memo: Memo<n>,
+  ledger: Ledger<n>,
+  pending: Pending<n>,
+  edges: List<Edge<n>>,
+  frames: List<Frame<n, m>> = [],
+  stops: Stops = Stops {},
+  effort: Effort = Effort {},
+  cycle_moves: Map<Move, Table> = Map(),
+  unfinished: Map<Outcome, Move> = Map(),
+}
+
+inline fn Walk.top<n, m>(self) -> edit Frame<n, m> { @frames[@frames.size - 1] }
+
+simd fn Walk.run<n, m>(edit self) {
+  @enter(@rules.start.first_words<n>(), 0, MoveSet<m> {})
+  while not @frames.is_empty() {
+    if @top().untried.is_empty() { @leave() } else { @try_move(@top().untried.first()) }
+  }
+}
+
+inline fn Walk.try_move<n, m>(edit self, pick: Pick) {
+  @top().untried.remove(pick)
+  next = @memo.after(@top().now, pick)
+  if is_won(next) { return @note_win(pick, 1) }
+
+  spot = @ledger.spot(next)
+  distance = @ledger.look_up(next, spot)
+  if distance == dead { return }
+  if distance != unsettled { return @note_win(pick, distance + 1) }
+  if @pending.find(next, spot) is some(place) { return @note_return(pick, next, place) }
+  if @effort.states == @max_states {
+    @stops.states = true
+    return @top().doomed.remove(pick)
+  }
+
+  near = @neighbors[pick]
+  @enter(next, pick, @top().asleep.both(near.independent).either(@top().doomed.both(near.earlier)))
+}
+
+inline fn Walk.enter<n, m>(edit self, now: Words<n>, pick: Pick, asleep: MoveSet<m>) {
+  legal = @menu.legal(now)
+  awake = legal.without(asleep)
+  @effort.states += 1
+  @effort.made += awake.size()
+  @effort.skipped += legal.both(asleep).size()
+
+  // Most moves lead to a table that's known to be dead. Those lookups wait for memory together.
+  var count = 0, untried = MoveSet<m> {}
+  awake.each(move => {
+    spot = @ledger.spot(@memo.after(now, move))
+    @ledger.prefetch(spot)
+    @edges[count] = Edge { spot, pick: move }
+    count += 1
+  })
+
+  for edge in @edges[..count] {
+    untried.add_if(edge.pick, not @ledger.is_surely_dead(edge.spot))
+  }
+
+  place = u32(@pending.size())
+  @pending.push(now, @ledger.spot(now))
+  @frames.push(Frame { now, asleep, doomed: legal, untried, place, earliest: place, pick })
+}
+
+inline fn Walk.leave<n, m>(edit self) {
+  frame = @frames.pop() else panic("the walk ends with its last frame")
+  if frame.earliest < frame.place {
+    return @note_cycle(frame.pick, frame.earliest, frame.distance)
+  }
+
+  while @pending.size() > frame.place {
+    now = @pending.last()
+    spot = @ledger.spot(now)
+    @pending.pop(spot)
+    @ledger.settle(now, spot, frame.distance)
+  }
+
+  if frame.distance != dead and not @frames.is_empty() { @note_win(frame.pick, frame.distance + 1) }
+}
+
+inline fn Walk.note_win<n, m>(edit self, pick: Pick, distance: Distance) {
+  @top().doomed.remove(pick)
+  @top().distance = min(@top().distance, distance)
+}
+
+// The memo has said that a move leads to a pending table. If that's the current one, the move's
+// triggers may not have finished.
+fn Walk.note_return<n, m>(edit self, pick: Pick, next: Words<n>, place: u32) {
+  outcome: Outcome = if next == @top().now { @outcome_of(@moves[pick]) } else { :done }
+  match outcome {
+    :done => @note_cycle(pick, place, dead)
+    :won => @note_win(pick, 1)
+    :endless(_) | :stopped => {
+      @top().doomed.remove(pick)
+      _ = @unfinished.get_or_insert(outcome, @moves[pick])
+      if outcome == :stopped { @stops.triggers = true }
+    }
+  }
+}
+
+fn Walk.outcome_of<n, m>(self, move: Move) -> Outcome {
+  var game = Game.new(Table.of(@top().now))
+  game.make(@rules, move)
+}
+
+// A move leads to a table that leads back to this one, and `earliest` and `nearest_win` are what
+// that table's own visit found.
+fn Walk.note_cycle<n, m>(edit self, pick: Pick, earliest: u32, nearest_win: Distance) {
+  _ = @cycle_moves.get_or_insert(@moves[pick], Table.of(@top().now))
+  @top().earliest = min(@top().earliest, earliest)
+  @note_win(pick, nearest_win)
 }

@@ -1,22 +1,56 @@
 import ./game { legal_moves }
-import ./packed { Table }
 import ./parse { parse }
-import ./samples { max_triggers, sample }
+import ./plain { Fate, PlainSurvey, plain_survey }
+import ./samples { fullest, max_triggers, sample }
+
+const siege: [u8] = embed "../puzzles/siege.txt"
 
 fn survey_of(text: Str, max_states: MaxStates) -> Survey {
   compiled = Rules.new(parse(text), max_triggers)
   survey(compiled, Independence.of(compiled), max_states)
 }
 
+fn Survey.fate(self, now: Table) -> Fate? {
+  if @atlas.distance(try @atlas.find(now)) is some(distance) { :alive(distance) } else { :dead }
+}
+
+// Checks all that a survey finds, apart from its effort.
+fn expect_same_findings(found: Survey, expected: PlainSurvey) {
+  expect found.effort.states == expected.fates.size and found.stops == expected.stops
+  for now, fate in expected.fates { expect found.fate(now) == fate }
+  expect found.cycle_moves.entry_list() == expected.cycle_moves.entry_list()
+  expect found.unfinished.entry_list() == expected.unfinished.entry_list()
+}
+
+fn compare_with_plain(compiled: Rules, max_states: MaxStates) -> Survey {
+  independence = Independence.of(compiled)
+  found = survey(compiled, independence, max_states)
+  expected = plain_survey(compiled, independence, max_states)
+  expect_same_findings(found, expected)
+  expect found.effort == expected.effort
+  found
+}
+
+test "a survey agrees with the plain one" (seed: u32, size: u8, limit: u8, can_win: Bool) {
+  compiled = Rules { ..Rules.new(sample(seed, 3 + size % 8), max_triggers), can_win }
+  _ = compare_with_plain(compiled, 1 + 4 * Int(limit))
+}
+
+test "it does so at every width, and on a real puzzle" {
+  _ = compare_with_plain(Rules.new(parse(fullest), max_triggers), 100)
+  for (life, hand) in [(41, ""), (12, "hand: Fire Bolt"), (20, "hand: Knight, Archer, Archer")] {
+    text = siege.utf8_lossy().replace("life: 41", "life: {life}\n{hand}")
+    _ = compare_with_plain(Rules.new(parse(text), max_triggers), 10_000)
+  }
+}
+
 test "skipping changes nothing that a survey finds, even one that's stopped" {
   var skipped = 0
   for seed in 0..600 {
     compiled = Rules.new(sample(seed, 4 + seed % 3), max_triggers)
-    quick = survey(compiled, Independence.of(compiled), 400)
+    quick = compare_with_plain(compiled, 400)
     full = survey(compiled, Independence.empty(compiled), 400)
-    expect quick.atlas == full.atlas and quick.distances == full.distances
-    expect quick.stops == full.stops and quick.cycle_moves == full.cycle_moves
-    expect quick.unfinished == full.unfinished
+    expect_same_findings(full, plain_survey(compiled, Independence.of(compiled), 400))
     expect quick.effort.made + quick.effort.skipped == full.effort.made
     skipped += quick.effort.skipped
   }
@@ -57,9 +91,9 @@ test "a survey finds the same tables as a plain search, and which are dead" {
     found = survey(compiled, Independence.of(compiled), 400)
     if found.stops.states { continue }
     expected = plain_distances(compiled)
-    expect found.atlas.size() == expected.size
+    expect found.effort.states == expected.size
     for now, exact in expected {
-      distance = found.distance(found.atlas.find(now) else panic("a table was missed"))
+      distance = found.atlas.distance(found.atlas.find(now) else panic("a table was missed"))
       expect (distance is none) == (exact is none)
       if distance is some(bound) and exact is some(length) { expect 1 <= bound <= length }
     }
@@ -80,7 +114,8 @@ test "a table is alive if another in its cycle is" {
     99,
   )
 
-  expect found.effort.states == 2 and found.distances == [1, 1]
+  expect found.effort.states == 2 and found.cycle_moves.size == 2
+  for _, now in found.cycle_moves { expect found.fate(now) == :alive(1) }
 }
 
 // Four attacks that can't win, and can be made in any order.

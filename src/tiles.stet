@@ -34,7 +34,6 @@ pub fn Tiles.new<n>(shift: Int, width: Int) -> Tiles<n> {
   Tiles { shift, cell_mask: (u64(1) << width) - 1, slots: List.filled(first_size, Slot<n> {}) }
 }
 
-pub inline fn Tiles.slot_count<n>(self) -> Size { @slots.size }
 pub inline fn Tiles.slot<n>(self, at: Int) -> edit Slot<n> { @slots[at] }
 
 pub inline fn Tiles.spot<n>(self, now: Words<n>) -> Spot<n> {

@@ -7,7 +7,7 @@ import ./atlas { TableId }
 import ./game { Game, is_legal, legal_moves }
 import ./puzzle { Action, Puzzle }
 import ./rules { Move, Rules }
-import ./survey { MaxStates, Survey, start_id }
+import ./survey { MaxStates, Survey }
 import ./trail { Node, Trail, root }
 
 // The lines are shortest first. `is_stopped` says that a round reached the limit on states.
@@ -81,9 +81,9 @@ fn is_better(a: Lead, b: Lead) -> Bool { (a.bound, b.length, a.node) < (b.bound,
 
 // An A* search, whose states are a table and a tally.
 fn next_win(rules: Rules, surveyed: Survey, edit tallies: Tallies, max_states: MaxStates) -> Round {
-  var game = Game.new(rules.start), trail = Trail.new(start_id), leads = Heap<Lead>()
+  var game = Game.new(rules.start), trail = Trail.new(surveyed.start_id), leads = Heap<Lead>()
   var shortest = Map<(TableId, TallyId), u32>()
-  shortest[(start_id, no_deeds)] = 0
+  shortest[(surveyed.start_id, no_deeds)] = 0
   leads.push(Lead { bound: 0, length: 0, node: root, tally: no_deeds }, is_better)
   while leads.pop(is_better) is some(lead) {
     from = trail.table_id(lead.node)
@@ -97,7 +97,7 @@ fn next_win(rules: Rules, surveyed: Survey, edit tallies: Tallies, max_states: M
 
       if outcome != :done { continue }
       id = surveyed.atlas.find(game.now()) else continue  // The survey was stopped short of it.
-      distance = surveyed.distance(id) else continue
+      distance = surveyed.atlas.distance(id) else continue
       tally = tallies.after(lead.tally, move) else continue
       length = lead.length + 1
       if shortest.get((id, tally)) is some(best) and best <= length { continue }
