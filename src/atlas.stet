@@ -1,7 +1,8 @@
 // The tables that a survey has settled, and how far each is from a win.
 import ./layout { life_field }
-import ./packed { Table, Words }
+import ./packed { Table }
 import ./tiles { Spot, Tiles, flag }
+import ./words { Words }
 
 // How many moves a win needs, or else one of the two values below.
 pub type Distance = u32
@@ -37,7 +38,7 @@ pub inline fn Ledger.prefetch<n>(self, spot: Spot<n>) {
 // This takes no branch. It misses a table whose tile is flagged, or is away from its home.
 pub inline fn Ledger.is_surely_dead<n>(self, spot: Spot<n>) -> Bool {
   slot = @settled.slot(@settled.home(spot.hash))
-  packed.is_same(slot.key, spot.key) & has_bit(slot.bits, spot.cell)
+  slot.key.is_same(spot.key) & has_bit(slot.bits, spot.cell)
 }
 
 pub inline fn Ledger.look_up<n>(edit self, now: Words<n>, spot: Spot<n>) -> Distance {
@@ -49,7 +50,7 @@ pub inline fn Ledger.settle<n>(edit self, now: Words<n>, spot: Spot<n>, distance
   at = @settled.occupy(spot)
   @settled.slot(at).bits[spot.cell / 64] |= u64(1) << (spot.cell % 64)
   if distance != dead {
-    @settled.slot(at).key[0] |= flag
+    @settled.slot(at).key.first |= flag
     @keep_distance(now, distance)
   }
 }
@@ -58,7 +59,7 @@ inline fn has_bit(bits: [u64; 2], cell: u8) -> Bool { (bits[cell / 64] >> (cell 
 
 inline fn Ledger.distance_in<n>(self, at: Int, now: Words<n>, cell: u8) -> Distance {
   if not has_bit(@settled.slot(at).bits, cell) { return unsettled }
-  if @settled.slot(at).key[0] & flag == 0 { dead } else { @kept_distance(now) }
+  if @settled.slot(at).key.first & flag == 0 { dead } else { @kept_distance(now) }
 }
 
 fn Ledger.keep_distance<n>(edit self, now: Words<n>, distance: Distance) {
@@ -76,7 +77,7 @@ fn Ledger.kept_distance<n>(self, now: Words<n>) -> Distance {
 }
 
 // A finished ledger, of either width. It gives each of its tables a number.
-pub type Atlas = narrow(Ledger<2>) | wide(Ledger<4>)
+pub type Atlas = narrow(Ledger<0>) | wide(Ledger<2>)
 
 pub type TableId = Size
 
@@ -84,15 +85,15 @@ const cells = 128
 
 pub fn Atlas.find(self, wanted: Table) -> TableId? {
   match self {
-    :narrow(ledger) => ledger.find(wanted.first_words<2>())
-    :wide(ledger) => ledger.find(wanted.words)
+    :narrow(ledger) => ledger.find(Words<0>.of(wanted))
+    :wide(ledger) => ledger.find(Words<2>.of(wanted))
   }
 }
 
 pub fn Atlas.table_at(self, id: TableId) -> Table {
   match self {
-    :narrow(ledger) => Table.of(ledger.settled.table_at(id / cells, id % cells))
-    :wide(ledger) => Table.of(ledger.settled.table_at(id / cells, id % cells))
+    :narrow(ledger) => ledger.settled.table_at(id / cells, id % cells).whole()
+    :wide(ledger) => ledger.settled.table_at(id / cells, id % cells).whole()
   }
 }
 
@@ -101,8 +102,8 @@ pub fn Atlas.table_at(self, id: TableId) -> Table {
 pub fn Atlas.distance(self, id: TableId) -> Int? {
   now = @table_at(id)
   distance = match self {
-    :narrow(ledger) => ledger.distance_in(id / cells, now.first_words<2>(), u8(id % cells))
-    :wide(ledger) => ledger.distance_in(id / cells, now.words, u8(id % cells))
+    :narrow(ledger) => ledger.distance_in(id / cells, Words<0>.of(now), u8(id % cells))
+    :wide(ledger) => ledger.distance_in(id / cells, Words<2>.of(now), u8(id % cells))
   }
 
   if distance == dead { none } else { Int(distance) }

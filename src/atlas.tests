@@ -1,13 +1,13 @@
 // Neighboring numbers share a tile.
-fn numbered(number: Int) -> Words<2> {
-  [u64(number % 256) << (life_field.shift - 4), u64(number / 256)]
+fn numbered(number: Int) -> Words<0> {
+  Words { first: u64(number % 256) << (life_field.shift - 4), second: u64(number / 256) }
 }
 
 test "it keeps each table's distance as a plain map does" (
   steps: List<(u16, u32?)>,
   can_win: Bool,
 ) {
-  var ledger = Ledger<2>.new(can_win), model = Map<Words<2>, Distance>()
+  var ledger = Ledger<0>.new(can_win), model = Map<Words<0>, Distance>()
   for (number, drawn) in steps {
     now = numbered(number % 1024)
     expected = model.get(now) else unsettled
@@ -21,14 +21,14 @@ test "it keeps each table's distance as a plain map does" (
 
   atlas = Atlas.narrow(ledger)
   for now, distance in model {
-    id = atlas.find(Table.of(now)) else panic("a table was lost")
-    expect atlas.table_at(id) == Table.of(now)
+    id = atlas.find(now.whole()) else panic("a table was lost")
+    expect atlas.table_at(id) == now.whole()
     expect (atlas.distance(id) else dead) == distance
   }
 }
 
 test "growing loses nothing, and distances on both sides of a byte are kept" {
-  var ledger = Ledger<2>.new(true)
+  var ledger = Ledger<0>.new(true)
   count = 100_000
   for number in 0..count {
     now = numbered(3 * number)
@@ -37,8 +37,8 @@ test "growing loses nothing, and distances on both sides of a byte are kept" {
 
   atlas = Atlas.narrow(ledger)
   for number in 0..count {
-    id = atlas.find(Table.of(numbered(3 * number))) else panic("a table was lost")
+    id = atlas.find(numbered(3 * number).whole()) else panic("a table was lost")
     expect atlas.distance(id) == 1 + number % 300
-    expect atlas.find(Table.of(numbered(3 * number + 1))) is none
+    expect atlas.find(numbered(3 * number + 1).whole()) is none
   }
 }

@@ -7,19 +7,20 @@ import ./footprint { deciding_bits }
 import ./game { Game }
 import ./layout { life_field }
 import ./move_set { Pick }
-import ./packed { Table, Words }
+import ./packed { Table }
 import ./puzzle { max_stat }
 import ./rules { Move, Rules }
+import ./words { Words }
 import ./menu
 
 const entry_bits = 14
 
 data Entry<n> {
   // The bits that decided what the move did, with its pick plus one in place of the life.
-  key: Words<n> = [0; n],
+  key: Words<n> = Words {},
   // The first word loses its other bits, and then each word has its change added.
   kept: u64 = 0,
-  change: Words<n> = [0; n],
+  change: Words<n> = Words {},
 }
 
 pub type Memo<n> {
@@ -43,7 +44,7 @@ pub fn Memo.new<n>(rules: Rules) -> Memo<n> {
   Memo {
     rules,
     moves,
-    masks: moves.map(move => deciding_bits(rules, move).first_words<n>()),
+    masks: moves.map(move => Words<n>.of(deciding_bits(rules, move))),
     entries: List.filled(1 << entry_bits, Entry<n> {}),
     ready_bits,
     game: Game.new(plenty),
@@ -51,45 +52,45 @@ pub fn Memo.new<n>(rules: Rules) -> Memo<n> {
 }
 
 // Says whether the result of `after` has beaten the foe. If so, it's no longer a table.
-pub inline fn is_won<n>(now: Words<n>) -> Bool { Int.wrap(now[0]) < 1 << life_field.shift }
+pub inline fn is_won<n>(now: Words<n>) -> Bool { Int.wrap(now.first) < 1 << life_field.shift }
 
 // Returns the table after a legal move. If the move's triggers may not finish, that's the same
 // table again, and only the game can say what happens.
 pub inline fn Memo.after<n>(edit self, now: Words<n>, pick: Pick) -> Words<n> {
-  var key = now
-  for i in 0..n { key[i] &= @masks[pick][i] }
-  key[0] |= u64(pick + 1) <<% life_field.shift
-  at = Int(packed.hash(key) >> (64 - entry_bits))
-  if not packed.is_same(@entries[at].key, key) { @recall(at, key, pick) }
-
-  var next = now
-  next[0] &= @entries[at].kept
-  for i in 0..n { next[i] = next[i] +% @entries[at].change[i] }
-  next
-}
-
-// Puts a key's entry in its first place.
-fn Memo.recall<n>(edit self, at: Int, key: Words<n>, pick: Pick) {
-  hint.no_inline()
-  @entries.swap(at, at ^ 1)
-  if @entries[at].key != key { @entries[at] = @learn(key, pick) }
-}
-
-fn Memo.learn<n>(edit self, key: Words<n>, pick: Pick) -> Entry<n> {
-  mask = @masks[pick]
-  mark = @game.mark()
-  for i in 0..n {
-    @game.suppose(i, (@game.now().words[i] & ~mask[i]) | (key[i] & mask[i]))
+  key = @key(now, pick)
+  at = Int(key.hash() >> (64 - entry_bits))
+  if not @entries[at].key.is_same(key) {
+    hint.cold_path()
+    @recall(at, now, pick)
   }
 
-  var before = @game.now()
+  now.with_first(now.first & @entries[at].kept).zip(@entries[at].change, (a, b) => a +% b)
+}
+
+inline fn Memo.key<n>(self, now: Words<n>, pick: Pick) -> Words<n> {
+  bits = now.zip(@masks[pick], (a, b) => a & b)
+  bits.with_first(bits.first | (u64(pick) + 1) <<% life_field.shift)
+}
+
+// Puts a move's entry in its first place.
+fn Memo.recall<n>(edit self, at: Int, now: Words<n>, pick: Pick) {
+  hint.no_inline()
+  @entries.swap(at, at ^ 1)
+  if @entries[at].key != @key(now, pick) { @entries[at] = @learn(now, pick) }
+}
+
+fn Memo.learn<n>(edit self, now: Words<n>, pick: Pick) -> Entry<n> {
+  (key, mask, mark) = (@key(now, pick), @masks[pick].whole(), @game.mark())
+  for i, word in now.whole().words[..2 + n] {
+    @game.suppose(i, (@game.now().words[i] & ~mask.words[i]) | (word & mask.words[i]))
+  }
+
+  before = Words<n>.of(@game.now())
   outcome = @game.make(@rules, @moves[pick])
-  after = @game.now()
+  after = Words<n>.of(@game.now())
   @game.unmake(mark)
   if outcome is :endless(_) | :stopped { return Entry { key, kept: u64.max_value() } }
 
-  var entry = Entry { key, kept: ~(@ready_bits & ~mask[0] & ~after.words[0]) }
-  before.words[0] &= entry.kept
-  for i in 0..n { entry.change[i] = after.words[i] -% before.words[i] }
-  entry
+  kept = ~(@ready_bits & ~mask.words[0] & ~after.first)
+  Entry { key, kept, change: after.zip(before.with_first(before.first & kept), (a, b) => a -% b) }
 }

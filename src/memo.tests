@@ -15,14 +15,14 @@ fn compare_with_the_game<n>(compiled: Rules, seed: Int, game_count: Int) -> Int 
       var choices = List<Table>()
       for move in legal_moves(compiled, now) {
         pick = memo.moves.find(move) else panic("a legal move has a pick")
-        next = memo.after(now.first_words<n>(), u16(pick))
+        next = memo.after(Words<n>.of(now), u16(pick))
         var playing = Game.new(now)
         outcome = playing.make(compiled, move)
         if outcome == :done {
-          expect Table.of(next) == playing.now() and not is_won(next)
+          expect next.whole() == playing.now() and not is_won(next)
           choices.push(playing.now())
         } else {
-          expect (is_won(next) and outcome == :won) or Table.of(next) == now
+          expect (is_won(next) and outcome == :won) or next.whole() == now
         }
 
         count += 1
@@ -43,7 +43,7 @@ test "a remembered move does what the game does, on any table that shares its ke
       can_win: seed % 2 == 0,
     }
 
-    count += compare_with_the_game<4>(compiled, seed, 6)
+    count += compare_with_the_game<2>(compiled, seed, 6)
   }
 
   expect count > 30_000
@@ -52,6 +52,6 @@ test "a remembered move does what the game does, on any table that shares its ke
 test "the same holds on the fullest table, and on a real one in two words" {
   late_game = Rules.new(parse(siege.utf8_lossy()), max_triggers)
   expect late_game.layout.word_count == 2
-  expect compare_with_the_game<2>(late_game, 0, 100) > 10_000
-  expect compare_with_the_game<4>(Rules.new(parse(fullest), max_triggers), 0, 10) > 10_000
+  expect compare_with_the_game<0>(late_game, 0, 100) > 10_000
+  expect compare_with_the_game<2>(Rules.new(parse(fullest), max_triggers), 0, 10) > 10_000
 }

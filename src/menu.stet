@@ -2,6 +2,7 @@
 import ./move_set { MoveSet }
 import ./packed { Field, has, only }
 import ./rules { Move, Rules, Tactic, lanes }
+import ./words { Words }
 
 // Neighboring fields share a lookup, up to this many bits.
 const max_gate_bits = 11
@@ -60,13 +61,9 @@ pub fn Menu.new<m>(rules: Rules) -> Menu<m> {
   Menu { gates: merged(gates) }
 }
 
-pub inline fn Menu.legal<m, n>(self, now: [u64; n]) -> MoveSet<m> {
+pub inline fn Menu.legal<m, n>(self, now: Words<n>) -> MoveSet<m> {
   var legal = MoveSet<m> { words: [u64.max_value(); m] }
-  for each in @gates {
-    field = each.field
-    legal = legal.both(each.allowed[Int((now[field.word] >> field.shift) & field.mask)])
-  }
-
+  for each in @gates { legal = legal.both(each.allowed[now.get(each.field)]) }
   legal
 }
 

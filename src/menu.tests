@@ -10,7 +10,7 @@ fn compare_along_a_game<m>(start: Puzzle, seed: Int) {
   var playing = Game.new(compiled.start), rng = random.new(seed)
   for _ in 0..12 {
     expected = legal_moves(compiled, playing.now())
-    legal = menu.legal(playing.now().words)
+    legal = menu.legal(Words<2>.of(playing.now()))
     var listed = List<Move>()
     legal.each(pick => listed.push(moves[pick]))
     expect listed == expected and legal.size() == expected.size

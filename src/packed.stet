@@ -31,39 +31,6 @@ pub inline fn Table.put(edit self, field: Field, value: Int) {
   @words[field.word] = others | (u64(value) <<% field.shift)
 }
 
-// The first `n` words of a table, whose others are 0.
-pub type Words<n> = [u64; n]
-
-pub inline fn Table.first_words<n>(self) -> Words<n> {
-  var words = [u64(0); n]
-  for i in 0..n { words[i] = @words[i] }
-  words
-}
-
-pub inline fn Table.of<n>(words: Words<n>) -> Table {
-  var whole = Table {}
-  for i in 0..n { whole.words[i] = words[i] }
-  whole
-}
-
-// Unlike `==`, this takes one branch.
-pub inline fn is_same<n>(a: Words<n>, b: Words<n>) -> Bool {
-  var differences: u64 = 0
-  for i in 0..n { differences |= a[i] ^ b[i] }
-  differences == 0
-}
-
-// There have to be an even number of words.
-pub inline fn hash<n>(words: Words<n>) -> u64 {
-  var sum: u64 = 0
-  for i in 0..n by 2 {
-    (a, b) = (words[i] ^ 0xa076_1d64_78bd_642f, words[i + 1] ^ sum ^ 0xe703_7ed1_a0b4_28db)
-    sum = (a *% b) ^ a.mul_high(b)
-  }
-
-  sum
-}
-
 // Sets all the bits of a field.
 pub fn Table.fill(edit self, field: Field) { @put(field, Int(field.mask)) }
 

@@ -1,8 +1,8 @@
 // The tables that a survey has entered and not yet settled, oldest first. It meets one of them
 // again only by going around a cycle, so the common answer, that a table isn't here, is the quick
 // one.
-import ./packed { Words }
 import ./tiles { Spot }
+import ./words { Words }
 
 const bucket_count = 4096
 

@@ -15,10 +15,11 @@ import ./game { Game, Outcome }
 import ./memo { Memo, is_won }
 import ./menu { Menu }
 import ./move_set { MoveSet, Pick }
-import ./packed { Table, Words }
+import ./packed { Table }
 import ./pending { Pending }
 import ./rules { Move, Rules }
 import ./tiles { Spot }
+import ./words { Words }
 
 pub type MaxStates = Int where 1 <= it <= 1_000_000_000
 
@@ -58,17 +59,17 @@ pub type Survey {
   pub readonly unfinished: Map<Outcome, Move>,
 }
 
-// The walk is built for a few sizes: tables of `n` words, and sets of moves of `m`.
+// The walk is built for a few sizes: tables of `2 + n` words, and sets of moves of `m`.
 pub fn survey(rules: Rules, independence: Independence, max_states: MaxStates) -> Survey {
   move_count = menu.picks(rules).size
   if rules.layout.word_count <= 2 and move_count <= 64 {
-    survey_in<2, 1>(rules, independence, max_states, ledger => Atlas.narrow(ledger))
+    survey_in<0, 1>(rules, independence, max_states, ledger => Atlas.narrow(ledger))
   } else if rules.layout.word_count <= 2 and move_count <= 128 {
-    survey_in<2, 2>(rules, independence, max_states, ledger => Atlas.narrow(ledger))
+    survey_in<0, 2>(rules, independence, max_states, ledger => Atlas.narrow(ledger))
   } else if move_count <= 256 {
-    survey_in<4, 4>(rules, independence, max_states, ledger => Atlas.wide(ledger))
+    survey_in<2, 4>(rules, independence, max_states, ledger => Atlas.wide(ledger))
   } else {
-    survey_in<4, 16>(rules, independence, max_states, ledger => Atlas.wide(ledger))
+    survey_in<2, 16>(rules, independence, max_states, ledger => Atlas.wide(ledger))
   }
 }
 
@@ -89,7 +90,7 @@ fn survey_in<n, m>(
     ledger: Ledger<n>.new(rules.can_win),
     pending: Pending<n>.new(),
     edges: List.filled(max_group_moves + 64 * m, Edge<n> {
-      spot: Spot { key: [0; n], hash: 0, cell: 0 },
+      spot: Spot { key: Words {}, hash: 0, cell: 0 },
       pick: 0,
       node: 0,
     }),
@@ -164,7 +165,7 @@ inline fn Walk.top<n, m>(self) -> edit Frame { @frames[@frames.size - 1] }
 inline fn Walk.current<n, m>(self) -> edit Node<n, m> { @nodes[@frames[@frames.size - 1].node] }
 
 fn Walk.run<n, m>(edit self) {
-  start = @rules.start.first_words<n>()
+  start = Words<n>.of(@rules.start)
   legal = @menu.legal(start)
   @nodes.push(Node { now: start, asleep: MoveSet {}, doomed: legal, untried: legal, pick: 0 })
   @count(0)
@@ -317,14 +318,14 @@ fn Walk.note_return<n, m>(edit self, pick: Pick, next: Words<n>, place: u32) {
 }
 
 fn Walk.outcome_of<n, m>(self, move: Move) -> Outcome {
-  var game = Game.new(Table.of(@current().now))
+  var game = Game.new(@current().now.whole())
   game.make(@rules, move)
 }
 
 // A move leads to a table that leads back to this one, and `earliest` and `nearest_win` are what
 // that table's own visit found.
 fn Walk.note_cycle<n, m>(edit self, pick: Pick, earliest: u32, nearest_win: Distance) {
-  _ = @cycle_moves.get_or_insert(@moves[pick], Table.of(@current().now))
+  _ = @cycle_moves.get_or_insert(@moves[pick], @current().now.whole())
   @top().earliest = min(@top().earliest, earliest)
   @note_win(pick, nearest_win)
 }

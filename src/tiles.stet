@@ -2,7 +2,7 @@
 // ready bits and the low bits of the life, so a search tends to meet them together.
 import hint
 import ./layout { life_field }
-import ./packed { Words }
+import ./words { Words }
 
 const first_size = 64
 
@@ -10,15 +10,11 @@ const first_size = 64
 pub const flag: u64 = 1 << (life_field.shift - 1)
 
 // A slot is empty if it has no bits.
-pub data Slot<n> { key: Words<n> = [0; n], bits: [u64; 2] = [0; 2] }
+pub data Slot<n> { key: Words<n> = Words {}, bits: [u64; 2] = [0; 2] }
 
 inline fn Slot.is_empty<n>(self) -> Bool { @bits[0] | @bits[1] == 0 }
 
-inline fn Slot.plain_key<n>(self) -> Words<n> {
-  var key = @key
-  key[0] &= ~flag
-  key
-}
+inline fn Slot.plain_key<n>(self) -> Words<n> { @key.with_first(@key.first & ~flag) }
 
 // Where a table belongs: its tile, and which of the tile's cells it is.
 pub data Spot<n> { key: Words<n>, hash: u64, cell: u8 }
@@ -37,16 +33,14 @@ pub fn Tiles.new<n>(shift: Int, width: Int) -> Tiles<n> {
 pub inline fn Tiles.slot<n>(self, at: Int) -> edit Slot<n> { @slots[at] }
 
 pub inline fn Tiles.spot<n>(self, now: Words<n>) -> Spot<n> {
-  var key = now
-  key[0] &= ~(@cell_mask <<% @shift)
-  Spot { key, hash: packed.hash(key), cell: u8((now[0] >> @shift) & @cell_mask) }
+  key = now.with_first(now.first & ~(@cell_mask <<% @shift))
+  Spot { key, hash: key.hash(), cell: u8((now.first >> @shift) & @cell_mask) }
 }
 
 // Returns the table in one of a slot's cells.
 pub fn Tiles.table_at<n>(self, at: Int, cell: Int) -> Words<n> {
-  var now = @slots[at].plain_key()
-  now[0] |= u64(cell) << @shift
-  now
+  key = @slots[at].plain_key()
+  key.with_first(key.first | u64(cell) << @shift)
 }
 
 // The first place to look. Homes are in the order of their hashes, which growing relies on.
@@ -60,7 +54,7 @@ pub inline fn Tiles.prefetch<n>(self, home: Int) {
 // Returns a tile's slot, or else the empty slot that it would take.
 pub inline fn Tiles.locate<n>(self, spot: Spot<n>) -> Int {
   var at = @home(spot.hash)
-  while not packed.is_same(@slots[at].plain_key(), spot.key) and not @slots[at].is_empty() {
+  while not @slots[at].plain_key().is_same(spot.key) and not @slots[at].is_empty() {
     at = if at + 1 == @slots.size { 0 } else { at + 1 }
   }
 
@@ -100,13 +94,13 @@ fn Tiles.grow<n>(edit self) {
   for from in reverse 0..before {
     if @slots[from].is_empty() { continue }
     slot = replace(edit @slots[from], Slot<n> {})
-    var at = @home(packed.hash(slot.plain_key()))
+    var at = @home(slot.plain_key().hash())
     while from <= at < @slots.size and not @slots[at].is_empty() { at += 1 }
     if from <= at < @slots.size { @slots[at] = slot } else { waiting.push(slot) }
   }
 
   for slot in waiting {
     key = slot.plain_key()
-    @slots[@locate(Spot { key, hash: packed.hash(key), cell: 0 })] = slot
+    @slots[@locate(Spot { key, hash: key.hash(), cell: 0 })] = slot
   }
 }

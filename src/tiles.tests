@@ -1,8 +1,8 @@
 const shift = life_field.shift - 1
 
 // Four numbers in a row share a tile.
-fn numbered(number: Int) -> Words<2> {
-  [u64(number % 4) << shift | u64(number / 4 % 3), u64(number / 12)]
+fn numbered(number: Int) -> Words<0> {
+  Words { first: u64(number % 4) << shift | u64(number / 4 % 3), second: u64(number / 12) }
 }
 
 fn Tiles.has<n>(self, now: Words<n>) -> Bool {
@@ -15,11 +15,11 @@ fn Tiles.add<n>(edit self, now: Words<n>, is_flagged: Bool) {
   spot = @spot(now)
   at = @occupy(spot)
   @slot(at).bits[0] |= u64(1) << spot.cell
-  if is_flagged { @slot(at).key[0] |= flag }
+  if is_flagged { @slot(at).key.first |= flag }
 }
 
 test "it holds what a plain set does" (steps: List<(u8, Bool, Bool)>) {
-  var tiles = Tiles<2>.new(shift, 2), model = Set<u8>()
+  var tiles = Tiles<0>.new(shift, 2), model = Set<u8>()
   for (number, is_added, is_flagged) in steps {
     wanted = numbered(number)
     expect tiles.bring_home(tiles.spot(wanted)) == tiles.locate(tiles.spot(wanted))
@@ -34,7 +34,7 @@ test "it holds what a plain set does" (steps: List<(u8, Bool, Bool)>) {
 }
 
 test "growing loses nothing, and stores no tile twice" {
-  var tiles = Tiles<2>.new(shift, 2)
+  var tiles = Tiles<0>.new(shift, 2)
   count = 300_000
   for number in 0..count {
     expect not tiles.has(numbered(number))
