@@ -1,13 +1,15 @@
 // The tables that a survey has settled, and how far each is from a win.
+import hint
 import ./layout { life_field }
+import ./memo { is_won }
 import ./packed { Table }
-import ./tiles { Spot, Tiles, flag }
+import ./tiles { Tiles }
 import ./words { Words }
 
 // How many moves a win needs, or else one of the two values below.
 pub type Distance = u32
 pub const dead: Distance = 0xffff_ffff
-pub const unsettled: Distance = 0
+pub const unsettled: Distance = 0xffff_fffe
 
 // A distance of this or more doesn't fit in its byte.
 const far: Distance = 255
@@ -28,51 +30,71 @@ pub fn Ledger.new<n>(can_win: Bool) -> Ledger<n> {
   }
 }
 
-pub inline fn Ledger.spot<n>(self, now: Words<n>) -> Spot<n> { @settled.spot(now) }
-
-// Starts loading what `is_surely_dead` will read.
-pub inline fn Ledger.prefetch<n>(self, spot: Spot<n>) {
-  @settled.prefetch(@settled.home(spot.hash))
+// Returns the hash that goes with a table, and starts loading what a lookup will read.
+pub inline fn Ledger.prepare<n>(self, now: Words<n>) -> u64 {
+  hash = @settled.hash(now)
+  @settled.prefetch(hash)
+  hash
 }
 
-// This takes no branch. It misses a table whose tile is flagged, or is away from its home.
-pub inline fn Ledger.is_surely_dead<n>(self, spot: Spot<n>) -> Bool {
-  slot = @settled.slot(@settled.home(spot.hash))
-  slot.key.is_same(spot.key) & has_bit(slot.bits, spot.cell)
+// Returns 0 for a move's result that has beaten the foe.
+pub inline fn Ledger.look_up<n>(edit self, now: Words<n>, hash: u64) -> Distance {
+  slot = @settled.slot(@settled.home(hash))
+  if slot.key.is_same(@settled.key(now)) and not is_won(now) {
+    return unsettled + u32(has_bit(slot.bits, @settled.cell(now)))
+  }
+
+  hint.cold_path()
+  @search(now, hash)
 }
 
-pub inline fn Ledger.look_up<n>(edit self, now: Words<n>, spot: Spot<n>) -> Distance {
-  at = @settled.bring_home(spot)
-  @distance_in(at, now, spot.cell)
+pub inline fn Ledger.settle<n>(edit self, now: Words<n>, hash: u64, distance: Distance) {
+  var at = @settled.home(hash)
+  if distance != dead or not @settled.slot(at).key.is_same(@settled.key(now)) {
+    hint.cold_path()
+    at = @make_place(now, hash, distance)
+  }
+
+  cell = @settled.cell(now)
+  @settled.slot(at).bits[cell / 64] |= u64(1) << (cell % 64)
 }
 
-pub inline fn Ledger.settle<n>(edit self, now: Words<n>, spot: Spot<n>, distance: Distance) {
-  at = @settled.occupy(spot)
-  @settled.slot(at).bits[spot.cell / 64] |= u64(1) << (spot.cell % 64)
+inline fn has_bit(bits: [u64; 2], cell: Int) -> Bool { (bits[cell / 64] >> (cell % 64)) & 1 == 1 }
+
+// A table that isn't settled soon will be, so its tile is given a slot at once.
+fn Ledger.search<n>(edit self, now: Words<n>, hash: u64) -> Distance {
+  hint.no_inline()
+  if is_won(now) { return 0 }
+  at = @settled.occupy(now, hash)
+  @distance_in(at, now, @settled.cell(now))
+}
+
+fn Ledger.make_place<n>(edit self, now: Words<n>, hash: u64, distance: Distance) -> Int {
+  hint.no_inline()
+  at = @settled.occupy(now, hash)
   if distance != dead {
-    @settled.slot(at).key.first |= flag
+    @settled.slot(at).set_flag()
     @keep_distance(now, distance)
   }
+
+  at
 }
 
-inline fn has_bit(bits: [u64; 2], cell: u8) -> Bool { (bits[cell / 64] >> (cell % 64)) & 1 == 1 }
-
-inline fn Ledger.distance_in<n>(self, at: Int, now: Words<n>, cell: u8) -> Distance {
-  if not has_bit(@settled.slot(at).bits, cell) { return unsettled }
-  if @settled.slot(at).key.first & flag == 0 { dead } else { @kept_distance(now) }
+inline fn Ledger.distance_in<n>(self, at: Int, now: Words<n>, cell: Int) -> Distance {
+  is_settled = has_bit(@settled.slot(at).bits, cell)
+  if is_settled & @settled.slot(at).is_flagged() { return @kept_distance(now) }
+  unsettled + u32(is_settled)
 }
 
 fn Ledger.keep_distance<n>(edit self, now: Words<n>, distance: Distance) {
-  spot = @distances.spot(now)
-  at = @distances.occupy(spot)
-  @distances.slot(at).bits[spot.cell / 8] |= u64(min(distance, far)) << (8 * (spot.cell % 8))
+  (at, cell) = (@distances.occupy(now, @distances.hash(now)), @distances.cell(now))
+  @distances.slot(at).bits[cell / 8] |= u64(min(distance, far)) << (8 * (cell % 8))
   if distance >= far { @far_distances[now] = distance }
 }
 
 fn Ledger.kept_distance<n>(self, now: Words<n>) -> Distance {
-  spot = @distances.spot(now)
-  bytes = @distances.slot(@distances.locate(spot)).bits[spot.cell / 8]
-  distance: Distance = u8.wrap(bytes >> (8 * (spot.cell % 8)))
+  (at, cell) = (@distances.locate(now, @distances.hash(now)), @distances.cell(now))
+  distance: Distance = u8.wrap(@distances.slot(at).bits[cell / 8] >> (8 * (cell % 8)))
   if distance == 0 { dead } else if distance == far { @far_distances[now] } else { distance }
 }
 
@@ -102,15 +124,14 @@ pub fn Atlas.table_at(self, id: TableId) -> Table {
 pub fn Atlas.distance(self, id: TableId) -> Int? {
   now = @table_at(id)
   distance = match self {
-    :narrow(ledger) => ledger.distance_in(id / cells, Words<0>.of(now), u8(id % cells))
-    :wide(ledger) => ledger.distance_in(id / cells, Words<2>.of(now), u8(id % cells))
+    :narrow(ledger) => ledger.distance_in(id / cells, Words<0>.of(now), id % cells)
+    :wide(ledger) => ledger.distance_in(id / cells, Words<2>.of(now), id % cells)
   }
 
   if distance == dead { none } else { Int(distance) }
 }
 
 fn Ledger.find<n>(self, wanted: Words<n>) -> TableId? {
-  spot = @spot(wanted)
-  at = @settled.locate(spot)
-  if has_bit(@settled.slot(at).bits, spot.cell) { at * cells + spot.cell } else { none }
+  (at, cell) = (@settled.locate(wanted, @settled.hash(wanted)), @settled.cell(wanted))
+  if has_bit(@settled.slot(at).bits, cell) { at * cells + cell } else { none }
 }

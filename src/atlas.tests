@@ -1,6 +1,6 @@
 // Neighboring numbers share a tile.
 fn numbered(number: Int) -> Words<0> {
-  Words { first: u64(number % 256) << (life_field.shift - 4), second: u64(number / 256) }
+  Words { first: u64(16 + number % 256) << (life_field.shift - 4), second: u64(number / 256) }
 }
 
 test "it keeps each table's distance as a plain map does" (
@@ -11,11 +11,10 @@ test "it keeps each table's distance as a plain map does" (
   for (number, drawn) in steps {
     now = numbered(number % 1024)
     expected = model.get(now) else unsettled
-    expect expected == dead or not ledger.is_surely_dead(ledger.spot(now))
-    expect ledger.look_up(now, ledger.spot(now)) == expected
+    expect ledger.look_up(now, ledger.prepare(now)) == expected
     if expected == unsettled {
-      model[now] = max(drawn else dead, 1)
-      ledger.settle(now, ledger.spot(now), model[now])
+      model[now] = drawn.map(distance => distance.clamp(1, unsettled - 1)) else dead
+      ledger.settle(now, ledger.prepare(now), model[now])
     }
   }
 
@@ -32,7 +31,7 @@ test "growing loses nothing, and distances on both sides of a byte are kept" {
   count = 100_000
   for number in 0..count {
     now = numbered(3 * number)
-    ledger.settle(now, ledger.spot(now), u32(1 + number % 300))
+    ledger.settle(now, ledger.prepare(now), u32(1 + number % 300))
   }
 
   atlas = Atlas.narrow(ledger)

@@ -1,16 +1,29 @@
-// Finds all of a table's legal moves at once, by looking up a few of its fields.
-import ./move_set { MoveSet }
+// Finds all of a table's legal moves at once, by looking up a few of its fields, and which of them
+// sleep.
+import ./footprint { Independence }
+import ./layout { life_field }
+import ./move_set { MoveSet, Pick }
 import ./packed { Field, has, only }
 import ./rules { Move, Rules, Tactic, lanes }
 import ./words { Words }
 
-// Neighboring fields share a lookup, up to this many bits.
-const max_gate_bits = 11
+// The bits just below the life are looked up in this many windows.
+const window_count = 3
+const window_bits = 11
 
 // For each value of a field, the moves that it doesn't rule out.
 data Gate<m> { field: Field, allowed: List<MoveSet<m>> }
 
-pub type Menu<m> { gates: List<Gate<m>> }
+// The moves that are independent of one, and those of them that are tried before it.
+data Neighbors<m> { independent: MoveSet<m> = MoveSet {}, earlier: MoveSet<m> = MoveSet {} }
+
+pub type Menu<m> {
+  pub readonly moves: List<Move>,
+  windows: Box<[[MoveSet<m>; 1 << window_bits]; window_count]>,
+  // The gates that aren't inside a window. Most puzzles have one or none.
+  other_gates: List<Gate<m>>,
+  neighbors: List<Neighbors<m>>,
+}
 
 // Returns the moves in the order that they're tried, without those of cards that never reach the
 // hand. A `Pick` is a place in this list.
@@ -23,8 +36,72 @@ pub fn picks(rules: Rules) -> List<Move> {
     .sorted_by(move => (move / lanes, -move))
 }
 
-pub fn Menu.new<m>(rules: Rules) -> Menu<m> {
+pub fn Menu.new<m>(rules: Rules, independence: Independence) -> Menu<m> {
   moves = picks(rules)
+  var every_move = MoveSet<m> {}
+  for pick in 0..moves.size { every_move.add_if(u16(pick), true) }
+
+  var menu = Menu {
+    moves,
+    windows: Box.of([[every_move; 1 << window_bits]; window_count]),
+    other_gates: [],
+    neighbors: moves.map(move => Neighbors<m>.of(move, moves, independence)),
+  }
+
+  for each in take gates_of<m>(rules, moves) { menu.add(each) }
+  menu
+}
+
+pub inline fn Menu.legal<m, n>(self, now: Words<n>) -> MoveSet<m> {
+  var legal = @windows[0][Int((now.first >> window_shift(0)) % (1 << window_bits))]
+  for i in 1..window_count {
+    legal = legal.both(@windows[i][Int((now.first >> window_shift(i)) % (1 << window_bits))])
+  }
+
+  for each in @other_gates { legal = legal.both(each.allowed[now.get(each.field)]) }
+  legal
+}
+
+// Returns what sleeps below a move. `doomed` has the table's legal moves, less the earlier ones
+// that didn't lead to a dead table.
+pub inline fn Menu.asleep_after<m>(
+  self,
+  pick: Pick,
+  asleep: MoveSet<m>,
+  doomed: MoveSet<m>,
+) -> MoveSet<m> {
+  asleep.both(@neighbors[pick].independent).either(doomed.both(@neighbors[pick].earlier))
+}
+
+inline fn window_shift(window: Int) -> Int { life_field.shift - window_bits * (window + 1) }
+
+fn Menu.add<m>(edit self, take added: Gate<m>) {
+  field = added.field
+  for i in 0..window_count {
+    offset = if field.mask == 0 { 0 } else { field.shift - window_shift(i) }
+    if field.word == 0 and 0 <= offset <= window_bits - field.mask.bit_width() {
+      for bits, edit allowed in @windows[i] {
+        allowed = allowed.both(added.allowed[(bits >> offset) & Int(field.mask)])
+      }
+
+      return
+    }
+  }
+
+  @other_gates.push(added)
+}
+
+fn Neighbors.of<m>(move: Move, moves: [Move], independence: Independence) -> Neighbors<m> {
+  var found = Neighbors<m> {}
+  for pick, other in moves {
+    if other == move { found.earlier = found.independent }
+    found.independent.add_if(u16(pick), independence.has(move, other))
+  }
+
+  found
+}
+
+fn gates_of<m>(rules: Rules, moves: [Move]) -> List<Gate<m>> {
   var gates = List<Gate<m>>()
   fields = rules.layout
   gates.push(gate(rules, moves, fields.mana, (mana, tactic, _) => tactic.cost <= mana))
@@ -58,13 +135,7 @@ pub fn Menu.new<m>(rules: Rules) -> Menu<m> {
     }
   })
 
-  Menu { gates: merged(gates) }
-}
-
-pub inline fn Menu.legal<m, n>(self, now: Words<n>) -> MoveSet<m> {
-  var legal = MoveSet<m> { words: [u64.max_value(); m] }
-  for each in @gates { legal = legal.both(each.allowed[now.get(each.field)]) }
-  legal
+  gates
 }
 
 // `allows` is given a value of the field, and a move's tactic and lane.
@@ -84,33 +155,4 @@ fn gate<m>(
   })
 
   Gate { field, allowed }
-}
-
-fn merged<m>(take gates: List<Gate<m>>) -> List<Gate<m>> {
-  var wide = List<Gate<m>>()
-  for low in take gates.sorted_by(
-    each => (each.field.word, each.field.mask == 0, -each.field.shift)
-  ) {
-    if edit wide.last() is some(high) and joined(high, low) is some(both) {
-      high = both
-    } else {
-      wide.push(low)
-    }
-  }
-
-  wide
-}
-
-// Returns none if the fields don't touch, or would be too wide together.
-fn joined<m>(high: Gate<m>, low: Gate<m>) -> Gate<m>? {
-  width = low.field.mask.bit_width()
-  touches = high.field.word == low.field.word and high.field.shift == low.field.shift + width
-  if width > 0 and not touches { return none }
-  if high.field.mask.bit_width() + width > max_gate_bits { return none }
-
-  mask = (high.field.mask << width) | low.field.mask
-  Gate {
-    field: Field { word: high.field.word, shift: high.field.shift - width, mask },
-    allowed: high.allowed.flat_map(first => low.allowed.map(second => first.both(second))),
-  }
 }

@@ -6,7 +6,7 @@ import ./samples { fullest, max_triggers, sample }
 
 fn compare_along_a_game<m>(start: Puzzle, seed: Int) {
   compiled = Rules.new(start, max_triggers)
-  (moves, menu) = (picks(compiled), Menu<m>.new(compiled))
+  (moves, menu) = (picks(compiled), Menu<m>.new(compiled, Independence.empty(compiled)))
   var playing = Game.new(compiled.start), rng = random.new(seed)
   for _ in 0..12 {
     expected = legal_moves(compiled, playing.now())

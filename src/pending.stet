@@ -1,7 +1,6 @@
 // The tables that a survey has entered and not yet settled, oldest first. It meets one of them
 // again only by going around a cycle, so the common answer, that a table isn't here, is the quick
 // one.
-import ./tiles { Spot }
 import ./words { Words }
 
 const bucket_count = 4096
@@ -16,26 +15,25 @@ pub type Pending<n> {
 
 pub fn Pending.new<n>() -> Pending<n> { Pending {} }
 
-inline fn bucket<n>(spot: Spot<n>) -> Int { Int((spot.hash +% u64(spot.cell)) % bucket_count) }
+inline fn bucket<n>(now: Words<n>) -> Int { Int(now.hash() % bucket_count) }
 
 pub inline fn Pending.size<n>(self) -> Size { @tables.size }
-pub inline fn Pending.last<n>(self) -> Words<n> { @tables[@tables.size - 1] }
 
-pub inline fn Pending.push<n>(edit self, now: Words<n>, spot: Spot<n>) {
+pub inline fn Pending.push<n>(edit self, now: Words<n>) {
   @tables.push(now)
-  @counts[bucket(spot)] += 1
+  @counts[bucket(now)] += 1
 }
 
-// The spot is that of the last table.
-pub inline fn Pending.pop<n>(edit self, spot: Spot<n>) {
-  if @index.size == @tables.size { @index.swap_remove(@last()) }
-  @tables.pop()
-  @counts[bucket(spot)] -= 1
+pub inline fn Pending.pop<n>(edit self) -> Words<n> {
+  now = @tables.pop() else panic("only a table that was pushed is popped")
+  if @index.size > @tables.size { @index.swap_remove(now) }
+  @counts[bucket(now)] -= 1
+  now
 }
 
 // Returns how many tables are older than this one, or none if it isn't here.
-pub inline fn Pending.find<n>(edit self, now: Words<n>, spot: Spot<n>) -> u32? {
-  if @counts[bucket(spot)] == 0 { none } else { @search(now) }
+pub inline fn Pending.find<n>(edit self, now: Words<n>) -> u32? {
+  if @counts[bucket(now)] == 0 { none } else { @search(now) }
 }
 
 fn Pending.search<n>(edit self, now: Words<n>) -> u32? {

@@ -6,79 +6,78 @@ import ./words { Words }
 
 const first_size = 64
 
-// Every tile spans this bit, so no key uses it. A slot keeps a flag there.
-pub const flag: u64 = 1 << (life_field.shift - 1)
+// A key has a tile's own bits all set. Every tile spans this one, and a slot clears it as a flag.
+const flag: u64 = 1 << (life_field.shift - 1)
 
-// A slot is empty if it has no bits.
 pub data Slot<n> { key: Words<n> = Words {}, bits: [u64; 2] = [0; 2] }
 
-inline fn Slot.is_empty<n>(self) -> Bool { @bits[0] | @bits[1] == 0 }
-
-inline fn Slot.plain_key<n>(self) -> Words<n> { @key.with_first(@key.first & ~flag) }
-
-// Where a table belongs: its tile, and which of the tile's cells it is.
-pub data Spot<n> { key: Words<n>, hash: u64, cell: u8 }
+inline fn Slot.is_empty<n>(self) -> Bool { @key.first == 0 }
+inline fn Slot.plain_key<n>(self) -> Words<n> { @key.with_first(@key.first | flag) }
+pub inline fn Slot.is_flagged<n>(self) -> Bool { @key.first & flag == 0 }
+pub inline fn Slot.set_flag<n>(edit self) { @key.first &= ~flag }
 
 // At least three slots in ten are empty.
-pub type Tiles<n> { shift: Int, cell_mask: u64, slots: List<Slot<n>>, count: Int = 0 }
-  where 0 <= shift < 64 and cell_mask < 128
+pub type Tiles<n> { shift: Int, span: u64, slots: List<Slot<n>>, count: Int = 0 }
+  where 0 <= shift < 64
 
 // A tile spans `width` bits of the first word, from `shift` up.
 pub fn Tiles.new<n>(shift: Int, width: Int) -> Tiles<n> {
-  require shift < life_field.shift <= shift + width
+  require 2 <= width <= 7, shift < life_field.shift <= shift + width
 
-  Tiles { shift, cell_mask: (u64(1) << width) - 1, slots: List.filled(first_size, Slot<n> {}) }
+  Tiles {
+    shift,
+    span: ((u64(1) << width) - 1) << shift,
+    slots: List.filled(first_size, Slot<n> {}),
+  }
 }
 
 pub inline fn Tiles.slot<n>(self, at: Int) -> edit Slot<n> { @slots[at] }
+pub inline fn Tiles.key<n>(self, now: Words<n>) -> Words<n> { now.with_first(now.first | @span) }
+pub inline fn Tiles.hash<n>(self, now: Words<n>) -> u64 { @key(now).hash() }
 
-pub inline fn Tiles.spot<n>(self, now: Words<n>) -> Spot<n> {
-  key = now.with_first(now.first & ~(@cell_mask <<% @shift))
-  Spot { key, hash: key.hash(), cell: u8((now.first >> @shift) & @cell_mask) }
+// Returns which of its tile's cells a table is.
+pub inline fn Tiles.cell<n>(self, now: Words<n>) -> Int {
+  Int(((now.first & @span) >> @shift) % 128)
 }
 
 // Returns the table in one of a slot's cells.
 pub fn Tiles.table_at<n>(self, at: Int, cell: Int) -> Words<n> {
-  key = @slots[at].plain_key()
-  key.with_first(key.first | u64(cell) << @shift)
+  key = @slots[at].key
+  key.with_first((key.first & ~@span) | u64(cell) << @shift)
 }
 
 // The first place to look. Homes are in the order of their hashes, which growing relies on.
-pub inline fn Tiles.home<n>(self, hash: u64) -> Int { Int(hash.mul_high(u64(@slots.size))) }
+pub inline fn Tiles.home<n>(self, hash: u64) -> Int { Int.wrap(hash.mul_high(u64(@slots.size))) }
 
-pub inline fn Tiles.prefetch<n>(self, home: Int) {
+pub inline fn Tiles.prefetch<n>(self, hash: u64) {
+  home = @home(hash)
   @slots.prefetch(home)
-  @slots.prefetch(home + 2)
+  @slots.prefetch(home +% 2)
 }
 
-// Returns a tile's slot, or else the empty slot that it would take.
-pub inline fn Tiles.locate<n>(self, spot: Spot<n>) -> Int {
-  var at = @home(spot.hash)
-  while not @slots[at].plain_key().is_same(spot.key) and not @slots[at].is_empty() {
+// Returns the slot of a table's tile, or else the empty slot that it would take.
+pub inline fn Tiles.locate<n>(self, now: Words<n>, hash: u64) -> Int {
+  var at = @home(hash)
+  while not @slots[at].plain_key().is_same(@key(now)) and not @slots[at].is_empty() {
     at = if at + 1 == @slots.size { 0 } else { at + 1 }
   }
 
   at
 }
 
-// Does the same, but first trades a tile's slot for its home, since it will soon be wanted again.
-pub inline fn Tiles.bring_home<n>(edit self, spot: Spot<n>) -> Int {
-  (home, at) = (@home(spot.hash), @locate(spot))
-  if at == home or @slots[at].is_empty() { return at }
-  @slots.swap(at, home)
-  home
-}
-
-// Returns a tile's slot, which is at its home. If it's new, the caller has to set one of its bits.
-pub inline fn Tiles.occupy<n>(edit self, spot: Spot<n>) -> Int {
+// Returns the slot of a table's tile, which is added if it's new. It trades places with the slot at
+// its home, since it will soon be wanted again.
+pub inline fn Tiles.occupy<n>(edit self, now: Words<n>, hash: u64) -> Int {
   if 10 * @count >= 7 * @slots.size { @grow() }
-  (home, at) = (@home(spot.hash), @locate(spot))
+  (home, at) = (@home(hash), @locate(now, hash))
   if @slots[at].is_empty() {
-    @slots[at].key = spot.key
+    @slots[at] = @slots[home]
+    @slots[home] = Slot { key: @key(now) }
     @count += 1
+  } else {
+    @slots.swap(at, home)
   }
 
-  if at != home { @slots.swap(at, home) }
   home
 }
 
@@ -99,8 +98,5 @@ fn Tiles.grow<n>(edit self) {
     if from <= at < @slots.size { @slots[at] = slot } else { waiting.push(slot) }
   }
 
-  for slot in waiting {
-    key = slot.plain_key()
-    @slots[@locate(Spot { key, hash: key.hash(), cell: 0 })] = slot
-  }
+  for slot in waiting { @slots[@locate(slot.key, slot.plain_key().hash())] = slot }
 }

@@ -6,23 +6,21 @@ fn numbered(number: Int) -> Words<0> {
 }
 
 fn Tiles.has<n>(self, now: Words<n>) -> Bool {
-  spot = @spot(now)
-  at = @locate(spot)
-  (@slot(at).bits[0] >> spot.cell) & 1 == 1 and @table_at(at, spot.cell) == now
+  at = @locate(now, @hash(now))
+  (@slot(at).bits[0] >> @cell(now)) & 1 == 1 and @table_at(at, @cell(now)) == now
 }
 
 fn Tiles.add<n>(edit self, now: Words<n>, is_flagged: Bool) {
-  spot = @spot(now)
-  at = @occupy(spot)
-  @slot(at).bits[0] |= u64(1) << spot.cell
-  if is_flagged { @slot(at).key.first |= flag }
+  at = @occupy(now, @hash(now))
+  @slot(at).bits[0] |= u64(1) << @cell(now)
+  if is_flagged { @slot(at).set_flag() }
 }
 
 test "it holds what a plain set does" (steps: List<(u8, Bool, Bool)>) {
   var tiles = Tiles<0>.new(shift, 2), model = Set<u8>()
   for (number, is_added, is_flagged) in steps {
     wanted = numbered(number)
-    expect tiles.bring_home(tiles.spot(wanted)) == tiles.locate(tiles.spot(wanted))
+    expect tiles.occupy(wanted, tiles.hash(wanted)) == tiles.locate(wanted, tiles.hash(wanted))
     expect tiles.has(wanted) == model.has(number)
     if is_added {
       tiles.add(wanted, is_flagged)
