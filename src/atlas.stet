@@ -59,6 +59,34 @@ pub inline fn Ledger.settle<n>(edit self, now: Words<n>, hash: u64, distance: Di
   @settled.slot(at).bits[cell / 64] |= u64(1) << (cell % 64)
 }
 
+// Looks up a table, and settles it as dead if it's unsettled and `is_marked` is true.
+pub inline fn Ledger.mark_if<n>(edit self, now: Words<n>, hash: u64, is_marked: Bool) -> Distance {
+  at = @settled.home(hash)
+  if not @settled.slot(at).key.is_same(@settled.key(now)) or is_won(now) {
+    hint.cold_path()
+    return @search_and_mark_if(now, hash, is_marked)
+  }
+
+  cell = @settled.cell(now)
+  bits = @settled.slot(at).bits[cell / 64]
+  @settled.slot(at).bits[cell / 64] = bits | u64(is_marked) << (cell % 64)
+  unsettled + u32((bits >> (cell % 64)) & 1)
+}
+
+fn Ledger.search_and_mark_if<n>(edit self, now: Words<n>, hash: u64, is_marked: Bool) -> Distance {
+  hint.no_inline()
+  if is_won(now) { return 0 }
+  (at, cell) = (@settled.occupy(now, hash), @settled.cell(now))
+  distance = @distance_in(at, now, cell)
+  @settled.slot(at).bits[cell / 64] |= u64(is_marked) << (cell % 64)
+  distance
+}
+
+pub fn Ledger.unmark<n>(edit self, now: Words<n>, hash: u64) {
+  (at, cell) = (@settled.locate(now, hash), @settled.cell(now))
+  @settled.slot(at).bits[cell / 64] &= ~(u64(1) << (cell % 64))
+}
+
 inline fn has_bit(bits: [u64; 2], cell: Int) -> Bool { (bits[cell / 64] >> (cell % 64)) & 1 == 1 }
 
 // A table that isn't settled soon will be, so its tile is given a slot at once.

@@ -44,6 +44,17 @@ pub fn Layout.of(puzzle: Puzzle) -> Layout {
 
 pub inline fn Layout.board_of(self, now: Table) -> Pieces { u32(now.get(@board)) }
 
+pub fn Layout.place_of(self, unit: Unit) -> Field {
+  Field { word: @board.word, shift: @board.shift + unit, mask: 1 }
+}
+
+// They're all in the first word.
+pub fn Layout.ready_bits(self) -> u64 {
+  var all = Table {}
+  for unit in @units { all.fill(unit.ready) }
+  all.words[0]
+}
+
 // Returns those of some pieces that are in the hand.
 pub inline fn Layout.in_hand(self, now: Table, pieces: Pieces) -> Pieces {
   var found: Pieces = 0

@@ -9,6 +9,7 @@ import ./layout { life_field }
 import ./move_set { Pick }
 import ./packed { Table }
 import ./puzzle { max_stat }
+import ./rank { Ranking }
 import ./rules { Move, Rules }
 import ./words { Words }
 import ./menu
@@ -21,6 +22,8 @@ data Entry<n> {
   // The first word loses its other bits, and then each word has its change added.
   kept: u64 = 0,
   change: Words<n> = Words {},
+  // How much the rank falls, apart from the bits that aren't kept.
+  drop: i16 = 0,
 }
 
 pub type Memo<n> {
@@ -30,6 +33,7 @@ pub type Memo<n> {
   // An entry's second place is next to its first, and holds the older of the two.
   entries: List<Entry<n>>,
   ready_bits: u64,
+  ranking: Ranking,
   // Between moves, its table has all the mana and every ready bit, to see what a move takes away.
   game: Game,
 }
@@ -37,8 +41,7 @@ pub type Memo<n> {
 pub fn Memo.new<n>(rules: Rules) -> Memo<n> {
   moves = menu.picks(rules)
   var plenty = Table {}
-  for unit in rules.layout.units { plenty.fill(unit.ready) }
-  ready_bits = plenty.words[0]
+  plenty.words[0] = rules.layout.ready_bits()
   plenty.put(rules.layout.mana, max_stat)
   plenty.put(life_field, rules.start.get(life_field))
   Memo {
@@ -46,7 +49,8 @@ pub fn Memo.new<n>(rules: Rules) -> Memo<n> {
     moves,
     masks: moves.map(move => Words<n>.of(deciding_bits(rules, move))),
     entries: List.filled(1 << entry_bits, Entry<n> {}),
-    ready_bits,
+    ready_bits: rules.layout.ready_bits(),
+    ranking: Ranking.new(rules.layout),
     game: Game.new(plenty),
   }
 }
@@ -57,6 +61,11 @@ pub inline fn is_won<n>(now: Words<n>) -> Bool { Int.wrap(now.first) < 1 << life
 // Returns the table after a legal move. If the move's triggers may not finish, that's the same
 // table again, and only the game can say what happens.
 pub inline fn Memo.after<n>(edit self, now: Words<n>, pick: Pick) -> Words<n> {
+  @after_and_drop(now, pick).0
+}
+
+// Also returns how much the move lowers the rank.
+pub inline fn Memo.after_and_drop<n>(edit self, now: Words<n>, pick: Pick) -> (Words<n>, i16) {
   key = @key(now, pick)
   at = Int(key.hash() >> (64 - entry_bits))
   if not @entries[at].key.is_same(key) {
@@ -64,7 +73,14 @@ pub inline fn Memo.after<n>(edit self, now: Words<n>, pick: Pick) -> Words<n> {
     @recall(at, now, pick)
   }
 
-  now.with_first(now.first & @entries[at].kept).zip(@entries[at].change, (a, b) => a +% b)
+  entry = @entries[at]
+  next = now.with_first(now.first & entry.kept).zip(entry.change, (a, b) => a +% b)
+  (next, entry.drop +% i16((now.first & ~entry.kept).count_ones()))
+}
+
+// Tries to change the ranking so that a move which didn't lower the rank will.
+pub fn Memo.rerank<n>(edit self, before: Words<n>, after: Words<n>) {
+  if @ranking.raise(before.whole(), after.whole()) { @entries.fill(Entry {}) }
 }
 
 inline fn Memo.key<n>(self, now: Words<n>, pick: Pick) -> Words<n> {
@@ -92,5 +108,7 @@ fn Memo.learn<n>(edit self, now: Words<n>, pick: Pick) -> Entry<n> {
   if outcome is :endless(_) | :stopped { return Entry { key, kept: u64.max_value() } }
 
   kept = ~(@ready_bits & ~mask.words[0] & ~after.first)
-  Entry { key, kept, change: after.zip(before.with_first(before.first & kept), (a, b) => a -% b) }
+  base = before.with_first(before.first & kept)
+  drop = i16(@ranking.drop(base.whole(), after.whole()))
+  Entry { key, kept, change: after.zip(base, (a, b) => a -% b), drop }
 }

@@ -48,9 +48,13 @@ pub fn Menu.new<m>(rules: Rules, independence: Independence) -> Menu<m> {
     neighbors: moves.map(move => Neighbors<m>.of(move, moves, independence)),
   }
 
+  menu.neighbors.push(Neighbors { independent: every_move })
   for each in take gates_of<m>(rules, moves) { menu.add(each) }
   menu
 }
+
+// A pick that's no move, and leaves the same moves asleep.
+pub inline fn Menu.stay<m>(self) -> Pick { u16(@moves.size) }
 
 pub inline fn Menu.legal<m, n>(self, now: Words<n>) -> MoveSet<m> {
   var legal = @windows[0][Int((now.first >> window_shift(0)) % (1 << window_bits))]
@@ -114,9 +118,8 @@ fn gates_of<m>(rules: Rules, moves: [Move]) -> List<Gate<m>> {
   })
 
   packed.each_piece(rules.units, unit => {
-    place = Field { ..fields.board, shift: fields.board.shift + unit, mask: 1 }
     guards = rules.guards & ~rules.friendly
-    gates.push(gate(rules, moves, place, (present, tactic, lane) => {
+    gates.push(gate(rules, moves, fields.place_of(unit), (present, tactic, lane) => {
       if present == 0 { return lane != unit }
       tactic.verb != :attack or only(unit) & guards == 0 or has(guards & rules.units, lane)
     }))

@@ -9,7 +9,7 @@
 // Tables that lead back to each other are dead or alive together, so they're settled together, by
 // Tarjan's algorithm.
 import ./atlas { Atlas, Distance, Ledger, TableId, dead, unsettled }
-import ./dash { Dash }
+import ./sweep { Sweep }
 import ./footprint { Independence }
 import ./game { Game, Outcome }
 import ./menu { Menu }
@@ -76,7 +76,7 @@ fn survey_in<n, m>(
     rules,
     max_states,
     menu: choices,
-    dash: Dash<n, m>.new(rules, choices),
+    sweep: Sweep<n, m>.new(rules, choices),
     pending: Pending<n>.new(),
   }
 
@@ -85,9 +85,9 @@ fn survey_in<n, m>(
     if walk.top().untried.is_empty() { walk.leave() } else { walk.try_move() }
   }
 
-  Walk { dash, stops, cycle_moves, unfinished, .. } = take walk
-  effort = dash.effort
-  atlas = to_atlas(take dash.ledger)
+  Walk { sweep, stops, cycle_moves, unfinished, .. } = take walk
+  effort = sweep.effort
+  atlas = to_atlas(take sweep.ledger)
   start_id = atlas.find(rules.start) else panic("a survey visits its start")
   Survey { atlas, start_id, stops, effort, cycle_moves, unfinished }
 }
@@ -112,8 +112,8 @@ type Walk<n, m> {
   rules: read Rules,
   max_states: MaxStates,
   menu: read Menu<m>,
-  dash: Dash<n, m>,
-  // How many tables to enter before the next dash. It keeps failed dashes to a part of the time.
+  sweep: Sweep<n, m>,
+  // How many tables to enter before the next sweep. It keeps failed sweepes to a part of the time.
   rest: Int = 0,
   pending: Pending<n>,
   frames: List<Frame<n, m>> = [],
@@ -127,38 +127,36 @@ inline fn Walk.top<n, m>(self) -> edit Frame<n, m> { @frames[@frames.size - 1] }
 fn Walk.try_move<n, m>(edit self) {
   pick = @top().untried.first()
   @top().untried.remove(pick)
-  next = @dash.memo.after(@top().now, pick)
-  distance = @dash.ledger.look_up(next, @dash.ledger.prepare(next))
+  next = @sweep.memo.after(@top().now, pick)
+  distance = @sweep.ledger.look_up(next, @sweep.ledger.prepare(next))
   if distance == dead { return }
   if distance != unsettled { return @note_win(pick, distance + 1) }
   if @pending.find(next) is some(place) { return @note_return(pick, next, place) }
 
-  room = @max_states - @dash.effort.states
+  room = @max_states - @sweep.effort.states
   if room == 0 {
     @stops.states = true
     return @top().doomed.remove(pick)
   }
 
-  (asleep, doomed) = (@top().asleep, @top().doomed)
+  asleep = @menu.asleep_after(pick, @top().asleep, @top().doomed)
   if @rest == 0 {
-    nearest_win = @dash.run(next, pick, asleep, doomed, room)
-    if nearest_win == dead { return }
-    if nearest_win != unsettled { return @note_win(pick, nearest_win) }
-    @rest = @dash.wasted
+    if @sweep.run(next, asleep, room) { return }
+    @rest = 1 + @sweep.wasted / 8
   }
 
   @rest -= 1
-  @enter(next, pick, @menu.asleep_after(pick, asleep, doomed))
+  @enter(next, pick, asleep)
 }
 
 fn Walk.enter<n, m>(edit self, now: Words<n>, pick: Pick, asleep: MoveSet<m>) {
   legal = @menu.legal(now)
   untried = legal.without(asleep)
   visit = Effort { states: 1, made: untried.size(), skipped: legal.both(asleep).size() }
-  @dash.effort = @dash.effort.plus(visit)
+  @sweep.effort = @sweep.effort.plus(visit)
 
   // This starts all of the table's lookups together.
-  untried.each(move => _ = @dash.ledger.prepare(@dash.memo.after(now, move)))
+  untried.each(move => _ = @sweep.ledger.prepare(@sweep.memo.after(now, move)))
   place = u32(@pending.size())
   @pending.push(now)
   @frames.push(Frame { now, asleep, doomed: legal, untried, place, earliest: place, pick })
@@ -172,7 +170,7 @@ fn Walk.leave<n, m>(edit self) {
 
   while @pending.size() > frame.place {
     now = @pending.pop()
-    @dash.ledger.settle(now, @dash.ledger.prepare(now), frame.distance)
+    @sweep.ledger.settle(now, @sweep.ledger.prepare(now), frame.distance)
   }
 
   if frame.distance != dead and not @frames.is_empty() { @note_win(frame.pick, frame.distance + 1) }
