@@ -1,3 +1,5 @@
+import ./layout { life_field }
+
 // Neighboring numbers share a tile.
 fn numbered(number: Int) -> Words<0> {
   Words { first: u64(16 + number % 256) << (life_field.shift - 4), second: u64(number / 256) }
@@ -11,10 +13,10 @@ test "it keeps each table's distance as a plain map does" (
   for (number, drawn) in steps {
     now = numbered(number % 1024)
     expected = model.get(now) else unsettled
-    expect ledger.look_up(now, ledger.prepare(now)) == expected
+    expect ledger.look_up(now) == expected
     if expected == unsettled {
       model[now] = drawn.map(distance => distance.clamp(1, unsettled - 1)) else dead
-      ledger.settle(now, ledger.prepare(now), model[now])
+      ledger.settle(now, model[now])
     }
   }
 
@@ -31,7 +33,7 @@ test "growing loses nothing, and distances on both sides of a byte are kept" {
   count = 100_000
   for number in 0..count {
     now = numbered(3 * number)
-    ledger.settle(now, ledger.prepare(now), u32(1 + number % 300))
+    ledger.settle(now, u32(1 + number % 300))
   }
 
   atlas = Atlas.narrow(ledger)

@@ -15,6 +15,7 @@ import ./words { Words }
 import ./menu
 
 const entry_bits = 14
+const life_bits: u64 = life_field.mask << life_field.shift
 
 data Entry<n> {
   // The bits that decided what the move did, with its pick plus one in place of the life.
@@ -23,12 +24,16 @@ data Entry<n> {
   kept: u64 = 0,
   change: Words<n> = Words {},
   // How much the rank falls, apart from the bits that aren't kept.
-  drop: i16 = 0,
+  drop: Int = 0,
 }
+
+// The table after a move, and how much lower its rank is.
+pub data Result<n> { now: Words<n>, drop: Int }
 
 pub type Memo<n> {
   rules: read Rules,
   moves: List<Move>,
+  // For each pick, a mask that makes its key from a table whose life bits are all set.
   masks: List<Words<n>>,
   // An entry's second place is next to its first, and holds the older of the two.
   entries: List<Entry<n>>,
@@ -36,18 +41,25 @@ pub type Memo<n> {
   ranking: Ranking,
   // Between moves, its table has all the mana and every ready bit, to see what a move takes away.
   game: Game,
-}
+} where entries.size == 1 << entry_bits
 
+// The pick after the last move's changes nothing.
 pub fn Memo.new<n>(rules: Rules) -> Memo<n> {
   moves = menu.picks(rules)
   var plenty = Table {}
   plenty.words[0] = rules.layout.ready_bits()
   plenty.put(rules.layout.mana, max_stat)
   plenty.put(life_field, rules.start.get(life_field))
+  masks = List.filled_by(moves.size + 1, pick => {
+    var mask = if pick < moves.size { deciding_bits(rules, moves[pick]) } else { Table {} }
+    mask.put(life_field, pick + 1)
+    Words<n>.of(mask)
+  })
+
   Memo {
     rules,
     moves,
-    masks: moves.map(move => Words<n>.of(deciding_bits(rules, move))),
+    masks,
     entries: List.filled(1 << entry_bits, Entry<n> {}),
     ready_bits: rules.layout.ready_bits(),
     ranking: Ranking.new(rules.layout),
@@ -61,21 +73,34 @@ pub inline fn is_won<n>(now: Words<n>) -> Bool { Int.wrap(now.first) < 1 << life
 // Returns the table after a legal move. If the move's triggers may not finish, that's the same
 // table again, and only the game can say what happens.
 pub inline fn Memo.after<n>(edit self, now: Words<n>, pick: Pick) -> Words<n> {
-  @after_and_drop(now, pick).0
+  @result(now, pick).now
 }
 
-// Also returns how much the move lowers the rank.
-pub inline fn Memo.after_and_drop<n>(edit self, now: Words<n>, pick: Pick) -> (Words<n>, i16) {
-  key = @key(now, pick)
-  at = Int(key.hash() >> (64 - entry_bits))
-  if not @entries[at].key.is_same(key) {
-    hint.cold_path()
-    @recall(at, now, pick)
+pub inline fn Memo.result<n>(edit self, now: Words<n>, pick: Pick) -> Result<n> {
+  loop {
+    if @recall(now, pick) is some(result) { return result }
+    @study(now, pick)
   }
+}
 
-  entry = @entries[at]
-  next = now.with_first(now.first & entry.kept).zip(entry.change, (a, b) => a +% b)
-  (next, entry.drop +% i16((now.first & ~entry.kept).count_ones()))
+// Returns none if the move has to be studied first.
+pub inline fn Memo.recall<n>(self, now: Words<n>, pick: Pick) -> Result<n>? {
+  key = @key(now, pick)
+  entry = @entries[place_of(key)]
+  if not entry.key.is_same(key) { return none }
+  Result {
+    now: now.with_first(now.first & entry.kept).zip(entry.change, (a, b) => a +% b),
+    drop: entry.drop +% (now.first & ~entry.kept).count_ones(),
+  }
+}
+
+// Puts a move's entry in its first place.
+pub fn Memo.study<n>(edit self, now: Words<n>, pick: Pick) {
+  hint.no_inline()
+  key = @key(now, pick)
+  at = place_of(key)
+  @entries.swap(at, at ^ 1)
+  if not @entries[at].key.is_same(key) { @entries[at] = @learn(now, pick) }
 }
 
 // Tries to change the ranking so that a move which didn't lower the rank will.
@@ -84,31 +109,27 @@ pub fn Memo.rerank<n>(edit self, before: Words<n>, after: Words<n>) {
 }
 
 inline fn Memo.key<n>(self, now: Words<n>, pick: Pick) -> Words<n> {
-  bits = now.zip(@masks[pick], (a, b) => a & b)
-  bits.with_first(bits.first | (u64(pick) + 1) <<% life_field.shift)
+  now.with_first(now.first | life_bits).zip(@masks[pick], (a, b) => a & b)
 }
 
-// Puts a move's entry in its first place.
-fn Memo.recall<n>(edit self, at: Int, now: Words<n>, pick: Pick) {
-  hint.no_inline()
-  @entries.swap(at, at ^ 1)
-  if @entries[at].key != @key(now, pick) { @entries[at] = @learn(now, pick) }
-}
+inline fn place_of<n>(key: Words<n>) -> Int { Int(key.hash() >> (64 - entry_bits)) }
 
 fn Memo.learn<n>(edit self, now: Words<n>, pick: Pick) -> Entry<n> {
-  (key, mask, mark) = (@key(now, pick), @masks[pick].whole(), @game.mark())
-  for i, word in now.whole().words[..2 + n] {
-    @game.suppose(i, (@game.now().words[i] & ~mask.words[i]) | (word & mask.words[i]))
-  }
+  unchanged = Entry { key: @key(now, pick), kept: u64.max_value() }
+  move = @moves.get(pick) else return unchanged
+  mask = @masks[pick].with_first(@masks[pick].first & ~life_bits)
+  others = Words<n>.of(@game.now()).zip(mask, (a, b) => a & ~b)
+  before = now.zip(mask, (a, b) => a & b).zip(others, (a, b) => a | b)
 
-  before = Words<n>.of(@game.now())
-  outcome = @game.make(@rules, @moves[pick])
+  mark = @game.mark()
+  for i, word in before.whole().words[..2 + n] { @game.suppose(i, word) }
+  outcome = @game.make(@rules, move)
   after = Words<n>.of(@game.now())
   @game.unmake(mark)
-  if outcome is :endless(_) | :stopped { return Entry { key, kept: u64.max_value() } }
+  if outcome is :endless(_) | :stopped { return unchanged }
 
-  kept = ~(@ready_bits & ~mask.words[0] & ~after.first)
+  kept = ~(@ready_bits & ~mask.first & ~after.first)
   base = before.with_first(before.first & kept)
-  drop = i16(@ranking.drop(base.whole(), after.whole()))
-  Entry { key, kept, change: after.zip(base, (a, b) => a -% b), drop }
+  drop = @ranking.drop(base.whole(), after.whole())
+  Entry { key: unchanged.key, kept, change: after.zip(base, (a, b) => a -% b), drop }
 }

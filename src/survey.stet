@@ -8,15 +8,17 @@
 //
 // Tables that lead back to each other are dead or alive together, so they're settled together, by
 // Tarjan's algorithm.
-import ./atlas { Atlas, Distance, Ledger, TableId, dead, unsettled }
-import ./sweep { Sweep }
+import ./atlas { Atlas, Ledger, TableId }
+import ./sweep { Pace, Sweep }
 import ./footprint { Independence }
 import ./game { Game, Outcome }
+import ./memo { is_won }
 import ./menu { Menu }
 import ./move_set { MoveSet, Pick }
 import ./packed { Table }
 import ./pending { Pending }
 import ./rules { Move, Rules }
+import ./shard { Distance, dead, unsettled }
 import ./words { Words }
 
 pub type MaxStates = Int where 1 <= it <= 1_000_000_000
@@ -52,16 +54,21 @@ pub type Survey {
 }
 
 // The walk is built for a few sizes: tables of `2 + n` words, and sets of moves of `m`.
-pub fn survey(rules: Rules, independence: Independence, max_states: MaxStates) -> Survey {
+pub fn survey(
+  rules: Rules,
+  independence: Independence,
+  max_states: MaxStates,
+  pace: Pace = Pace {},
+) -> Survey {
   move_count = menu.picks(rules).size
   if rules.layout.word_count <= 2 and move_count <= 64 {
-    survey_in<0, 1>(rules, independence, max_states, ledger => Atlas.narrow(ledger))
+    survey_in<0, 1>(rules, independence, max_states, pace, ledger => Atlas.narrow(ledger))
   } else if rules.layout.word_count <= 2 and move_count <= 128 {
-    survey_in<0, 2>(rules, independence, max_states, ledger => Atlas.narrow(ledger))
+    survey_in<0, 2>(rules, independence, max_states, pace, ledger => Atlas.narrow(ledger))
   } else if move_count <= 256 {
-    survey_in<2, 4>(rules, independence, max_states, ledger => Atlas.wide(ledger))
+    survey_in<2, 4>(rules, independence, max_states, pace, ledger => Atlas.wide(ledger))
   } else {
-    survey_in<2, 16>(rules, independence, max_states, ledger => Atlas.wide(ledger))
+    survey_in<2, 16>(rules, independence, max_states, pace, ledger => Atlas.wide(ledger))
   }
 }
 
@@ -69,6 +76,7 @@ fn survey_in<n, m>(
   rules: Rules,
   independence: Independence,
   max_states: MaxStates,
+  pace: Pace,
   to_atlas: fn(take Ledger<n>) -> Atlas,
 ) -> Survey {
   choices = Menu<m>.new(rules, independence)
@@ -76,7 +84,7 @@ fn survey_in<n, m>(
     rules,
     max_states,
     menu: choices,
-    sweep: Sweep<n, m>.new(rules, choices),
+    sweep: Sweep<n, m>.new(rules, choices, pace),
     pending: Pending<n>.new(),
   }
 
@@ -127,8 +135,9 @@ inline fn Walk.top<n, m>(self) -> edit Frame<n, m> { @frames[@frames.size - 1] }
 fn Walk.try_move<n, m>(edit self) {
   pick = @top().untried.first()
   @top().untried.remove(pick)
-  next = @sweep.memo.after(@top().now, pick)
-  distance = @sweep.ledger.look_up(next, @sweep.ledger.prepare(next))
+  next = @sweep.memo().after(@top().now, pick)
+  if is_won(next) { return @note_win(pick, 1) }
+  distance = @sweep.ledger.look_up(next)
   if distance == dead { return }
   if distance != unsettled { return @note_win(pick, distance + 1) }
   if @pending.find(next) is some(place) { return @note_return(pick, next, place) }
@@ -156,7 +165,7 @@ fn Walk.enter<n, m>(edit self, now: Words<n>, pick: Pick, asleep: MoveSet<m>) {
   @sweep.effort = @sweep.effort.plus(visit)
 
   // This starts all of the table's lookups together.
-  untried.each(move => _ = @sweep.ledger.prepare(@sweep.memo.after(now, move)))
+  untried.each(move => @sweep.ledger.prefetch(@sweep.memo().after(now, move)))
   place = u32(@pending.size())
   @pending.push(now)
   @frames.push(Frame { now, asleep, doomed: legal, untried, place, earliest: place, pick })
@@ -170,7 +179,7 @@ fn Walk.leave<n, m>(edit self) {
 
   while @pending.size() > frame.place {
     now = @pending.pop()
-    @sweep.ledger.settle(now, @sweep.ledger.prepare(now), frame.distance)
+    @sweep.ledger.settle(now, frame.distance)
   }
 
   if frame.distance != dead and not @frames.is_empty() { @note_win(frame.pick, frame.distance + 1) }

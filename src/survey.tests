@@ -22,9 +22,9 @@ fn expect_same_findings(found: Survey, expected: PlainSurvey) {
   expect found.unfinished.entry_list() == expected.unfinished.entry_list()
 }
 
-fn compare_with_plain(compiled: Rules, max_states: MaxStates) -> Survey {
+fn compare_with_plain(compiled: Rules, max_states: MaxStates, pace: Pace = Pace {}) -> Survey {
   independence = Independence.of(compiled)
-  found = survey(compiled, independence, max_states)
+  found = survey(compiled, independence, max_states, pace)
   expected = plain_survey(compiled, independence, max_states)
   expect_same_findings(found, expected)
   expect found.effort == expected.effort
@@ -34,6 +34,20 @@ fn compare_with_plain(compiled: Rules, max_states: MaxStates) -> Survey {
 test "a survey agrees with the plain one" (seed: u32, size: u8, limit: u8, can_win: Bool) {
   compiled = Rules { ..Rules.new(sample(seed, 3 + size % 8), max_triggers), can_win }
   _ = compare_with_plain(compiled, 1 + 4 * Int(limit))
+}
+
+// At this pace even a small puzzle is swept in parts, and its steps are shared.
+const hasty = Pace { least: 6, most: 24, shared: 4 }
+
+test "it does so when its steps are shared" {
+  for seed in 0..400 {
+    compiled = Rules {
+      ..Rules.new(sample(seed, 5 + seed % 4), max_triggers),
+      can_win: seed % 3 == 0,
+    }
+
+    _ = compare_with_plain(compiled, 500, hasty)
+  }
 }
 
 test "it does so at every width, and on a real puzzle" {

@@ -1,148 +1,189 @@
 // The survey's fast path. It settles all that follows from one table, if all of that is dead.
 //
-// A depth-first search waits for memory and guesses wrong at every table. A sweep takes hundreds of
-// tables a step further at once, yet comes to each by the same line as that search would. It keeps
-// its lines in the search's order, and moves them down one rank at a time. Every move lowers the
-// rank, so when a table's rank comes up, all of the lines to it are in the list, and the first one
-// has it.
+// A depth-first search waits for memory and guesses wrong at every table. A sweep takes thousands
+// of tables a step further at once, on all cores, yet comes to each by the same line as that search
+// would. It keeps its lines in the search's order, and moves them down one rank at a time. Every
+// move lowers the rank, so when a table's rank comes up, all of the lines to it are in the list,
+// and the first one has it. A list that's too long is taken a part at a time, each part to its end.
 //
 // It gives up at a win, at a move that doesn't lower the rank, and at the limit on tables. What it
 // has finished stands, and the survey takes over the rest.
-import hint
-import ./atlas { Ledger, unsettled }
-import ./memo { Memo }
+import parallel
+import ./atlas { Ledger, shard_count }
+import ./batch { Answer, Batch, Line }
+import ./memo { Memo, is_won }
 import ./menu { Menu }
 import ./move_set { MoveSet }
 import ./rules { Rules }
+import ./shard { dead }
 import ./survey { Effort }
 import ./words { Words }
 
-const min_batch = 32
-const max_batch = 1024
+const batch_count = 4
 
-// The end of a line. The steps are also the lines' change log: each holds the words that the next
-// move changed, so going back to it unmakes that move.
-data Step<n> {
-  now: Words<n> = Words {},
-  hash: u64 = 0,
-  parent: u32 = 0,
-  pick: u16 = 0,
-  // How many ranks the table is below the one that has come up.
-  wait: i16 = 0,
+// About how many moves a step makes. It never changes what's found.
+pub data Pace {
+  // Steps start small and grow with the sweep, so that little is lost if it gives up.
+  least: Int = 64,
+  most: Int = 32_768,
+  // A step of at least this many is shared among the cores.
+  shared: Int = 1024,
 }
-
-data Choices<m> { legal: MoveSet<m> = MoveSet {}, asleep: MoveSet<m> = MoveSet {} }
 
 pub type Sweep<n, m> {
   menu: read Menu<m>,
-  pub memo: Memo<n>,
+  pace: Pace,
   pub ledger: Ledger<n>,
   // This counts the tables that have been settled.
   pub effort: Effort = Effort {},
-  // How many tables it had to leave unfinished when it last gave up.
+  // How many lines it had to leave unfinished when it last gave up.
   pub readonly wasted: Int = 0,
   // How many more tables it may enter.
   room: Int = 0,
-  // How many steps it has made since it began.
-  step_count: Int = 0,
-  steps: List<Step<n>> = [Step {}, Step {}],
-  choices: List<Choices<m>> = [Choices {}, Choices {}],
+  // How many moves it has made since it began.
+  move_count: Int = 0,
+  // The lists of all the ranks that it's working on, one after another.
+  lines: List<Line<n, m>> = [Line {}],
+  batches: List<Batch<n, m>>,
+  // For each shard, its answer to each batch.
+  answers: List<List<Answer>>,
 }
 
-pub fn Sweep.new<n, m>(rules: Rules, menu: Menu<m>) -> Sweep<n, m> {
-  Sweep { menu, memo: Memo<n>.new(rules), ledger: Ledger<n>.new(rules.can_win) }
+// What came of a step. Its longer lines end at `top`, and have to be taken back unless it
+// `is_dead`.
+data Step { top: Int, is_dead: Bool, effort: Effort = Effort {} }
+
+pub fn Sweep.new<n, m>(rules: Rules, menu: Menu<m>, pace: Pace) -> Sweep<n, m> {
+  Sweep {
+    menu,
+    pace,
+    ledger: Ledger<n>.new(rules.can_win),
+    batches: [Batch<n, m>.new(Memo<n>.new(rules))],
+    answers: List.filled_by(shard_count, _ => List.filled_by(batch_count, _ => Answer.new())),
+  }
 }
+
+pub inline fn Sweep.memo<n, m>(self) -> edit Memo<n> { @batches[0].memo }
 
 // Returns false if it gave up. The table has to be new, and `room` at least 1.
 pub fn Sweep.run<n, m>(edit self, now: Words<n>, asleep: MoveSet<m>, room: Int) -> Bool {
-  (@room, @step_count, @wasted) = (room, 0, 0)
-  @choices[0].asleep = asleep
-  @steps[1] = Step { now, hash: @ledger.prepare(now), parent: 0, pick: @menu.stay() }
-  @descend(1, 2)
+  (@room, @move_count, @wasted) = (room - 1, 0, 0)
+  @lines[0] = Line { now, asleep }
+  @ledger.settle(now, dead)
+  @descend(0, 1, 1)
 }
 
-// Follows the steps of one rank to the end, or else takes back those that it couldn't.
-fn Sweep.descend<n, m>(edit self, first: Int, unsifted_end: Int) -> Bool {
-  (end, is_usual) = @sift(first, unsifted_end)
+// Follows the lines of one rank to their ends, or else takes back those that it couldn't.
+// `branching` is a guess at how many moves each has.
+fn Sweep.descend<n, m>(edit self, first: Int, end: Int, branching: Int) -> Bool {
   var done = first
-  while is_usual and done < end {
-    batch = (@step_count / 16).clamp(min_batch, max_batch)
-    @steps.grow_to(end + batch + 64 * m, Step {})
-    @choices.grow_to(@steps.size, Choices {})
-    (next, top, effort) = @expand(done, end, end + batch)
-    @step_count += top - end
-    if not @descend(end, top) { break }
-    @effort = @effort.plus(effort)
+  while done < end {
+    next = done + @part_size(end - done, branching)
+    step = if (next - done) * branching < @pace.shared {
+      @step_alone(done, next, end)
+    } else {
+      @step_together(done, next, end)
+    }
+
+    @move_count += step.effort.made
+    @room -= step.top - end
+    if not step.is_dead or @room < 0 {
+      @take_back(end, step.top)
+      break
+    }
+
+    if step.top > end and not @descend(end, step.top, 1 + step.effort.made / (next - done)) {
+      break
+    }
+
+    // The lines that only waited have entered no table.
+    @room += next - done - step.effort.states
+    @effort = @effort.plus(step.effort)
     done = next
   }
 
-  for step in @steps[done..end] {
-    if step.wait == 0 { @ledger.unmark(step.now, step.hash) }
-  }
-
-  @wasted += end - done
-  is_usual and done == end
+  if done < end { @take_back(done, end) }
+  done == end
 }
 
-// Makes the moves from some steps, as new steps from `end` on, until those reach `limit`. Returns
-// where it stopped, where the new steps end, and the effort.
-fn Sweep.expand<n, m>(edit self, first: Int, end: Int, limit: Int) -> (Int, Int, Effort) {
-  hint.no_inline()
-  var at = first, top = end, effort = Effort {}
-  while at < end and top < limit {
-    step = @steps[at]
-    before = @choices[step.parent]
-    asleep = @menu.asleep_after(step.pick, before.asleep, before.legal)
-    legal = @menu.legal(step.now)
-    @choices[at] = Choices { legal, asleep }
-    if step.wait > 0 {
-      @steps[top] = Step { ..step, parent: u32(at), pick: @menu.stay(), wait: step.wait - 1 }
-      top += 1
-    } else {
-      awake = legal.without(asleep)
-      effort.states += 1
-      effort.made += awake.size()
-      effort.skipped += legal.both(asleep).size()
-      awake.each(pick => {
-        (now, drop) = @memo.after_and_drop(step.now, pick)
-        @steps[top] = Step {
-          now,
-          hash: @ledger.prepare(now),
-          parent: u32.wrap(at),
-          pick,
-          wait: drop - 1,
-        }
-
-        top += 1
-      })
-    }
-
-    at += 1
-  }
-
-  (at, top, effort)
+// Cuts a list into equal parts, so that the last one isn't too small to share.
+inline fn Sweep.part_size<n, m>(self, line_count: Int, branching: Int) -> Int {
+  moves = (@move_count / 4).clamp(@pace.least, @pace.most)
+  if line_count * branching <= moves { return line_count }
+  line_count.ceil_div((line_count * branching).ceil_div(moves))
 }
 
-// Keeps just the steps to new tables, and marks those whose rank has come up. Returns where they
-// end, and false if the sweep has to give up.
-fn Sweep.sift<n, m>(edit self, first: Int, end: Int) -> (Int, Bool) {
-  hint.no_inline()
-  var kept = first, marked = 0
-  for at in first..end {
-    step = @steps[at]
-    if step.wait < 0 {
-      hint.cold_path()
-      @memo.rerank(@steps[step.parent].now, step.now)
-      return (kept, false)
-    }
+inline fn Sweep.step_alone<n, m>(edit self, first: Int, last: Int, end: Int) -> Step {
+  (top, is_dead) = @batches[0].step_alone(@menu, edit @ledger, edit @lines, first, last, end)
+  if @batches[0].obstacle is some((before, after)) { @rerank(before, after) }
+  Step { top, is_dead, effort: @batches[0].effort }
+}
 
-    distance = @ledger.mark_if(step.now, step.hash, step.wait == 0)
-    if distance < unsettled { return (kept, false) }
-    @steps[kept] = step
-    kept += Int(distance == unsettled)
-    marked += Int((distance == unsettled) & (step.wait == 0))
+fn Sweep.step_together<n, m>(edit self, first: Int, last: Int, end: Int) -> Step {
+  while @batches.size < batch_count { @batches.push(Batch<n, m>.new(copy @memo())) }
+  bounds = List.filled_by(batch_count + 1, i => first + (last - first) * i / batch_count)
+  (menu, ledger, lines) = (@menu, @ledger, @lines)
+  @batches.parallel_each((i, edit batch) => {
+    batch.make_moves(menu, ledger, lines[bounds[i]..bounds[i + 1]])
+  })
+
+  if @batches.first_where(batch => batch.obstacle is not none)?.obstacle is some((before, after)) {
+    @rerank(before, after)
+    return Step { top: end, is_dead: false }
   }
 
-  @room -= marked
-  (kept, @room >= 0)
+  @look_up()
+  var starts: List<Int> = [0], effort = Effort {}
+  for i, batch in @batches {
+    starts.push(starts[i] + @answers.sum(row => row[i].count))
+    effort = effort.plus(batch.effort)
+  }
+
+  top = end + starts[batch_count]
+  @lines.grow_to(top, Line {})
+  extend_lines(@menu, @batches, @answers, bounds, starts, @lines[..end], edit @lines[end..])
+  Step { top, is_dead: not @answers.any(row => row.any(answer => answer.is_any_alive)), effort }
+}
+
+// Each batch has the lines between two `bounds`, and writes between two `starts`.
+fn extend_lines<n, m>(
+  menu: Menu<m>,
+  batches: [Batch<n, m>],
+  answers: [List<Answer>],
+  bounds: [Int],
+  starts: [Int],
+  lines: [Line<n, m>],
+  edit longer: [Line<n, m>],
+) {
+  parallel.parts(edit longer, starts, (i, edit part) => {
+    batches[i].extend_lines(menu, lines[bounds[i]..], answers, i, edit part)
+  })
+}
+
+fn Sweep.look_up<n, m>(edit self) {
+  batches = @batches
+  edit shards = @ledger.shards
+  edit answers = @answers
+
+  // The shards grow together, or each would keep the others waiting.
+  is_crowded = shards.any(shard => shard.settled.is_crowded())
+  parallel.each_index(shard_count, i => {
+    edit shard = shards[i]
+    edit row = answers[i]
+    if is_crowded { shard.grow() }
+    for k, batch in batches { batch.put_to(i, edit shard, edit row[k]) }
+  })
+}
+
+fn Sweep.rerank<n, m>(edit self, before: Words<n>, after: Words<n>) {
+  if is_won(after) { return }
+  for edit batch in @batches { batch.memo.rerank(before, after) }
+}
+
+fn Sweep.take_back<n, m>(edit self, first: Int, end: Int) {
+  for line in @lines[first..end] {
+    if line.wait == 0 { @ledger.unsettle(line.now) }
+  }
+
+  @wasted += end - first
 }

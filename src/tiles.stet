@@ -16,7 +16,7 @@ inline fn Slot.plain_key<n>(self) -> Words<n> { @key.with_first(@key.first | fla
 pub inline fn Slot.is_flagged<n>(self) -> Bool { @key.first & flag == 0 }
 pub inline fn Slot.set_flag<n>(edit self) { @key.first &= ~flag }
 
-// At least three slots in ten are empty.
+// At least a quarter of the slots are empty.
 pub type Tiles<n> { shift: Int, span: u64, slots: List<Slot<n>>, count: Int = 0 }
   where 0 <= shift < 64
 
@@ -33,7 +33,8 @@ pub fn Tiles.new<n>(shift: Int, width: Int) -> Tiles<n> {
 
 pub inline fn Tiles.slot<n>(self, at: Int) -> edit Slot<n> { @slots[at] }
 pub inline fn Tiles.key<n>(self, now: Words<n>) -> Words<n> { now.with_first(now.first | @span) }
-pub inline fn Tiles.hash<n>(self, now: Words<n>) -> u64 { @key(now).hash() }
+pub inline fn Tiles.hash<n>(self, now: Words<n>) -> u32 { hash_of(@key(now)) }
+inline fn hash_of<n>(key: Words<n>) -> u32 { u32(key.hash() >> 32) }
 
 // Returns which of its tile's cells a table is.
 pub inline fn Tiles.cell<n>(self, now: Words<n>) -> Int {
@@ -47,16 +48,16 @@ pub fn Tiles.table_at<n>(self, at: Int, cell: Int) -> Words<n> {
 }
 
 // The first place to look. Homes are in the order of their hashes, which growing relies on.
-pub inline fn Tiles.home<n>(self, hash: u64) -> Int { Int.wrap(hash.mul_high(u64(@slots.size))) }
+pub inline fn Tiles.home<n>(self, hash: u32) -> Int { Int((u64(hash) *% u64(@slots.size)) >> 32) }
 
-pub inline fn Tiles.prefetch<n>(self, hash: u64) {
+pub inline fn Tiles.prefetch<n>(self, hash: u32) {
   home = @home(hash)
   @slots.prefetch(home)
-  @slots.prefetch(home +% 2)
+  @slots.prefetch(home + 2)
 }
 
 // Returns the slot of a table's tile, or else the empty slot that it would take.
-pub inline fn Tiles.locate<n>(self, now: Words<n>, hash: u64) -> Int {
+pub inline fn Tiles.locate<n>(self, now: Words<n>, hash: u32) -> Int {
   var at = @home(hash)
   while not @slots[at].plain_key().is_same(@key(now)) and not @slots[at].is_empty() {
     at = if at + 1 == @slots.size { 0 } else { at + 1 }
@@ -67,8 +68,8 @@ pub inline fn Tiles.locate<n>(self, now: Words<n>, hash: u64) -> Int {
 
 // Returns the slot of a table's tile, which is added if it's new. It trades places with the slot at
 // its home, since it will soon be wanted again.
-pub inline fn Tiles.occupy<n>(edit self, now: Words<n>, hash: u64) -> Int {
-  if 10 * @count >= 7 * @slots.size { @grow() }
+pub inline fn Tiles.occupy<n>(edit self, now: Words<n>, hash: u32) -> Int {
+  if @count >= @slots.size - @slots.size / 4 { @grow() }
   (home, at) = (@home(hash), @locate(now, hash))
   if @slots[at].is_empty() {
     @slots[at] = @slots[home]
@@ -81,8 +82,11 @@ pub inline fn Tiles.occupy<n>(edit self, now: Words<n>, hash: u64) -> Int {
   home
 }
 
+// Says that it will soon have to grow.
+pub inline fn Tiles.is_crowded<n>(self) -> Bool { 10 * @count >= 7 * @slots.size }
+
 // Every home moves up, so going from the top down needs no second list.
-fn Tiles.grow<n>(edit self) {
+pub fn Tiles.grow<n>(edit self) {
   hint.no_inline()
   before = @slots.size
   @slots.reserve_exact(before / 2)
@@ -93,10 +97,10 @@ fn Tiles.grow<n>(edit self) {
   for from in reverse 0..before {
     if @slots[from].is_empty() { continue }
     slot = replace(edit @slots[from], Slot<n> {})
-    var at = @home(slot.plain_key().hash())
+    var at = @home(hash_of(slot.plain_key()))
     while from <= at < @slots.size and not @slots[at].is_empty() { at += 1 }
     if from <= at < @slots.size { @slots[at] = slot } else { waiting.push(slot) }
   }
 
-  for slot in waiting { @slots[@locate(slot.key, slot.plain_key().hash())] = slot }
+  for slot in waiting { @slots[@locate(slot.key, hash_of(slot.plain_key()))] = slot }
 }

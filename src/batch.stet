@@ -1,0 +1,254 @@
+// One core's share of a sweep's step. It makes the moves from some lines, sorts the results by
+// shard, and then takes back those that the shards found new.
+import hint
+import ./atlas { Ledger, shard_count, shard_of }
+import ./memo { Memo, is_won }
+import ./menu { Menu }
+import ./move_set { MoveSet, Pick }
+import ./shard { Shard, unsettled }
+import ./survey { Effort }
+import ./words { Words }
+
+// How many lookups are started before the first is finished.
+const lookahead = 24
+
+// The end of a line of moves. The lines are also their own change log: each holds the words that
+// the next move changed, so going back to it unmakes that move.
+pub data Line<n, m> {
+  now: Words<n> = Words {},
+  asleep: MoveSet<m> = MoveSet {},
+  // How many ranks the table is below the one that has come up.
+  wait: i16 = 0,
+}
+
+// A move from one of the lines, and the `wait` after it.
+data Link { line: u32 = 0, pick: Pick = 0, wait: i16 = 0 }
+
+// A question for a shard. `link` is doubled, with 1 added if the table's rank has come up.
+data Query<n> { now: Words<n> = Words {}, hash: u32 = 0, link: u32 = 0 }
+
+pub type Batch<n, m> {
+  pub memo: Memo<n>,
+  pub readonly effort: Effort = Effort {},
+  // The first move that a sweep can't take, as the tables before and after it.
+  pub readonly obstacle: (Words<n>, Words<n>)? = none,
+  legal: List<MoveSet<m>> = [],
+  links: List<Link> = [],
+  link_count: Size = 0,
+  // Each shard has an equal part of this, and uses them up to its end.
+  queries: List<Query<n>> = [],
+  ends: [Int; shard_count] = [0; shard_count],
+}
+
+pub fn Batch.new<n, m>(take memo: Memo<n>) -> Batch<n, m> { Batch { memo } }
+
+// Does a whole step, for one that's too small to share. Returns how many longer lines it wrote, and
+// whether none of its moves led to a table that's alive. It may stop early, at an obstacle.
+pub fn Batch.step_alone<n, m>(
+  edit self,
+  menu: Menu<m>,
+  edit ledger: Ledger<n>,
+  edit lines: List<Line<n, m>>,
+  first: Size,
+  last: Size,
+  end: Size,
+) -> (Size, Bool) {
+  @list_moves(menu, lines[first..last])
+  @queries.grow_to(@link_count, Query {})
+  lines.grow_to(end + @link_count, Line {})
+  @obstacle = none
+  for i, edit link in @links[..@link_count] {
+    now = lines[first + link.line].now
+    result = @memo.result(now, link.pick)
+    wait = result.drop +% link.wait
+    if wait < 0 or is_won(result.now) {
+      @obstacle = (now, result.now)
+      return (end, false)
+    }
+
+    link.wait = i16.wrap(wait)
+    hash = ledger.hash(result.now)
+    ledger.shards[shard_of(hash)].settled.prefetch(hash)
+    @queries[i] = Query { now: result.now, hash }
+  }
+
+  var top = end
+  for i, link in @links[..@link_count] {
+    (now, hash) = (@queries[i].now, @queries[i].hash)
+    distance = ledger.shards[shard_of(hash)].mark(now, hash, link.wait == 0)
+    if distance < unsettled { return (top, false) }
+    asleep = menu.asleep_after(link.pick, lines[first + link.line].asleep, @legal[link.line])
+    lines[top] = Line { now, asleep, wait: link.wait }
+    top += Int(distance == unsettled)
+  }
+
+  (top, true)
+}
+
+pub fn Batch.make_moves<n, m>(edit self, menu: Menu<m>, ledger: Ledger<n>, lines: [Line<n, m>]) {
+  @list_moves(menu, lines)
+  @queries.grow_to(shard_count * @link_count, Query {})
+  for i in 0..shard_count { @ends[i] = @start(i) }
+  @obstacle = none
+
+  var done = 0
+  loop {
+    done = ask(@memo, ledger, lines, edit @links[..@link_count], done, edit @queries, edit @ends)
+    if done == @link_count { return }
+    (now, pick) = (lines[@links[done].line].now, @links[done].pick)
+    if @memo.recall(now, pick) is some(result) {
+      @obstacle = (now, result.now)
+      return
+    }
+
+    @memo.study(now, pick)
+  }
+}
+
+fn Batch.list_moves<n, m>(edit self, menu: Menu<m>, lines: [Line<n, m>]) {
+  hint.no_inline()
+  @legal.grow_to(lines.size, MoveSet {})
+  var count = 0, waiting = 0, skipped = 0
+  for i, line in lines {
+    if @links.size - count < 64 * m { @links.grow_by(@links.size + 64 * m, Link {}) }
+    legal = menu.legal(line.now)
+    @legal[i] = legal
+    if line.wait > 0 {
+      @links[count] = Link { line: u32.wrap(i), pick: menu.stay(), wait: line.wait - 1 }
+      count += 1
+      waiting += 1
+    } else {
+      skipped += legal.both(line.asleep).size()
+      legal.without(line.asleep).each(pick => {
+        @links[count] = Link { line: u32.wrap(i), pick, wait: -1 }
+        count += 1
+      })
+    }
+  }
+
+  @link_count = count
+  @effort = Effort { states: lines.size - waiting, made: count - waiting, skipped }
+}
+
+// Turns links into queries, from `first` up to one that the memo doesn't know or that's an
+// obstacle. Returns where it stopped.
+fn ask<n, m>(
+  memo: Memo<n>,
+  ledger: Ledger<n>,
+  lines: [Line<n, m>],
+  edit links: [Link],
+  first: Size,
+  edit queries: [Query<n>],
+  edit ends: [Int; shard_count],
+) -> Size {
+  hint.no_inline()
+  for i in first..links.size {
+    result = memo.recall(lines[links[i].line].now, links[i].pick) else return i
+    wait = result.drop +% links[i].wait
+    if wait < 0 or is_won(result.now) { return i }
+    links[i].wait = i16.wrap(wait)
+    hash = ledger.hash(result.now)
+    queries[ends[shard_of(hash)]] = Query {
+      now: result.now,
+      hash,
+      link: u32.wrap(2 * i + Int(wait == 0)),
+    }
+
+    ends[shard_of(hash)] += 1
+  }
+
+  links.size
+}
+
+inline fn Batch.start<n, m>(self, shard: Int) -> Int { @queries.size / shard_count * shard }
+
+inline fn Batch.queries_for<n, m>(self, shard: Int) -> [Query<n>] {
+  @queries[@start(shard)..@ends[shard]]
+}
+
+// What a shard found for one batch.
+pub type Answer {
+  // The places of the queries whose tables were new.
+  places: List<u32> = [],
+  pub readonly count: Size = 0,
+  pub readonly is_any_alive: Bool = false,
+}
+
+pub fn Answer.new() -> Answer { Answer {} }
+
+// Marks the new tables whose rank has come up.
+pub fn Batch.put_to<n, m>(self, index: Int, edit shard: Shard<n>, edit answer: Answer) {
+  queries = @queries_for(index)
+  for query in queries.first_items(lookahead) { shard.settled.prefetch(query.hash) }
+  answer.places.grow_to(queries.size, 0)
+  var done = 0, count = 0, is_any_alive = false
+  loop {
+    (done, count) = mark_quickly(edit shard, queries, done, edit answer.places, count)
+    query = queries.get(done) else break
+    distance = shard.search(query.now, query.hash, query.link % 2 == 1)
+    answer.places[count] = u32(done)
+    count += Int(distance == unsettled)
+    is_any_alive = is_any_alive or distance < unsettled
+    done += 1
+  }
+
+  (answer.count, answer.is_any_alive) = (count, is_any_alive)
+}
+
+// Answers queries from `first` up to one that needs a search. Returns where it stopped, and the
+// count.
+inline fn mark_quickly<n>(
+  edit shard: Shard<n>,
+  queries: [Query<n>],
+  first: Size,
+  edit places: [u32],
+  count_before: Size,
+) -> (Size, Size) {
+  var count = count_before
+  for i in first..queries.size {
+    if i + lookahead < queries.size { shard.settled.prefetch(queries[i + lookahead].hash) }
+    is_new = shard.mark_quickly(queries[i].now, queries[i].hash, queries[i].link % 2 == 1)
+      else return (i, count)
+
+    places[count] = u32.wrap(i)
+    count += Int(is_new)
+  }
+
+  (queries.size, count)
+}
+
+// Writes the lines to the new tables, in the order of their moves. `answers` has this batch's
+// answer at `own` for each shard.
+pub fn Batch.extend_lines<n, m>(
+  self,
+  menu: Menu<m>,
+  lines: [Line<n, m>],
+  answers: [List<Answer>],
+  own: Int,
+  edit longer: [Line<n, m>],
+) {
+  var is_new = List.filled(@link_count / 64 + 1, u64(0))
+  for index, row in answers {
+    queries = @queries_for(index)
+    for place in row[own].places[..row[own].count] {
+      link = queries[place].link / 2
+      is_new[link / 64] |= u64(1) << (link % 64)
+    }
+  }
+
+  var count = 0
+  new_before = is_new.map(word => replace(edit count, count + word.count_ones()))
+  for index, row in answers {
+    queries = @queries_for(index)
+    for place in row[own].places[..row[own].count] {
+      at = queries[place].link / 2
+      link = @links[at]
+      earlier = is_new[at / 64] & ((u64(1) << (at % 64)) - 1)
+      longer[new_before[at / 64] + earlier.count_ones()] = Line {
+        now: queries[place].now,
+        asleep: menu.asleep_after(link.pick, lines[link.line].asleep, @legal[link.line]),
+        wait: link.wait,
+      }
+    }
+  }
+}
