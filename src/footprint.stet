@@ -50,29 +50,30 @@ pub fn Independence.has(self, a: Move, b: Move) -> Bool {
   (@words[a * @row_size + b / 64] >> (b % 64)) & 1 == 1
 }
 
-// Returns a mask of the table's bits that can decide what a move changes. Outside those, it can
-// only pay its cost, take life from the foe and clear ready bits.
+// Returns a mask of the table's bits that a move may read. With the others it can only pay its
+// cost, take life from the foe, add a boost, and reset a unit that enters or leaves.
 pub fn deciding_bits(rules: Rules, move: Move) -> Table {
   touched = footprint_of(rules, move)
-  cells = touched.reads | touched.writes | touched.boosts
+  cells = touched.reads | touched.writes
+  tactic = rules.tactics[move / lanes]
+  fighters = if tactic.verb == :attack { only(tactic.source) | only(move % lanes) } else { 0 }
   fields = rules.layout
   var mask = Table {}
   if touched.writes & mana != 0 { mask.fill(fields.mana) }
   each_piece(u32.wrap(cells), piece => mask.fill(fields.hand[piece]))
   mask.put(fields.board, u32.wrap(cells) & rules.units)
   each_piece(rules.units, unit => {
-    may_move = touched.writes & places(only(unit)) != 0
-    if may_move or cells & stats(only(unit)) != 0 {
-      mask.fill(fields.units[unit].attack)
-      mask.fill(fields.units[unit].health)
-    }
-
-    if cells & readiness(only(unit)) != 0 or (may_move and rules.bodies[unit].is_ready) {
-      mask.fill(fields.units[unit].ready)
-    }
+    if has(fighters, unit) { mask.fill(fields.units[unit].attack) }
+    if touched.writes & places(only(unit)) != 0 { mask.fill(fields.units[unit].health) }
+    if cells & readiness(only(unit)) != 0 { mask.fill(fields.units[unit].ready) }
   })
 
   mask
+}
+
+// Returns the units that a move may boost.
+pub fn boosted_units(rules: Rules, move: Move) -> Pieces {
+  u32(footprint_of(rules, move).boosts >> 32)
 }
 
 // Follows all that a move could do on any table, through every trigger that it could set off.

@@ -13,7 +13,12 @@ pub type Outcome =
   | endless(Pieces)  // The triggers of these units set each other off forever.
   | stopped          // There were more triggers than the limit allows.
 
-pub type Game { state: LoggedTable, queue: List<Trigger> = [] }
+pub type Game {
+  state: LoggedTable,
+  queue: List<Trigger> = [],
+  // The units that entered or left the board in the latest move.
+  pub readonly moved: Pieces = 0,
+}
   // Whatever a move and its triggers do, each earlier table can still be restored.
   claim every method except [reset, unmake] { @state.continues(old @state) }
 
@@ -72,6 +77,7 @@ pub fn Game.make(edit self, rules: Rules, move: Move) -> Outcome {
   tactic = rules.tactics[move / lanes]
   lane = move % lanes
   @queue.clear()
+  @moved = 0
   @add_mana(rules, -tactic.cost)
   match tactic.verb {
     :play => @play(rules, tactic.source)
@@ -204,6 +210,7 @@ inline fn Game.set_ready(edit self, rules: Rules, unit: Unit, is_ready: Bool) {
 }
 
 inline fn Game.set_body(edit self, rules: Rules, unit: Unit, body: Body) {
+  @moved |= only(unit)
   @state.set(rules.layout.units[unit].attack, body.attack)
   @state.set(rules.layout.units[unit].health, body.health)
   @set_ready(rules, unit, body.is_ready)

@@ -9,6 +9,12 @@ pub const life_field = Field { word: 0, shift: 53, mask: 0x3ff }
 // A unit that's off the board is all zeros, so equal tables have equal words.
 pub data UnitFields { attack: Field = no_field, health: Field = no_field, ready: Field = no_field }
 
+pub fn UnitFields.bits(self) -> Table {
+  var all = Table {}
+  for field in [@attack, @health, @ready] { all.fill(field) }
+  all
+}
+
 pub type Layout {
   // The later words of a table are always 0.
   pub readonly word_count: Int,

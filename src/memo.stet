@@ -3,27 +3,32 @@
 // A move reads only a few fields, and those take few values. So it's made in the game, triggers and
 // all, just the first time that it meets those values, and is then unmade.
 import hint
-import ./footprint { deciding_bits }
+import ./footprint { boosted_units, deciding_bits }
 import ./game { Game }
 import ./layout { life_field }
 import ./move_set { Pick }
-import ./packed { Table }
+import ./packed { Field, Table, each_piece }
 import ./puzzle { max_stat }
 import ./rank { Ranking }
 import ./rules { Move, Rules }
 import ./words { Words }
 import ./menu
 
-const entry_bits = 14
+const entry_bits = 13
+
+// A key has just this bit of an attack or a health that's only boosted.
+const high_stat = 16
+
 const life_bits: u64 = life_field.mask << life_field.shift
 
 data Entry<n> {
   // The bits that decided what the move did, with its pick plus one in place of the life.
   key: Words<n> = Words {},
-  // The first word loses its other bits, and then each word has its change added.
-  kept: u64 = 0,
+  // A table loses its other bits, and then each word has its change added.
+  kept: Words<n> = Words {},
   change: Words<n> = Words {},
-  // How much the rank falls, apart from the bits that aren't kept.
+  // The ready bits that aren't kept, and how much the rank falls apart from those.
+  tired: u64 = 0,
   drop: Int = 0,
 }
 
@@ -37,21 +42,26 @@ pub type Memo<n> {
   masks: List<Words<n>>,
   // An entry's second place is next to its first, and holds the older of the two.
   entries: List<Entry<n>>,
-  ready_bits: u64,
+  // For each pick, the attacks and healths that it may boost to the limit, unless they're low.
+  capped: List<List<Field>>,
+  // For each unit, the bits of its attack, health and readiness.
+  unit_bits: List<Words<n>>,
   ranking: Ranking,
-  // Between moves, its table has all the mana and every ready bit, to see what a move takes away.
+  // Between moves, it has the puzzle's start.
   game: Game,
 } where entries.size == 1 << entry_bits
 
 // The pick after the last move's changes nothing.
 pub fn Memo.new<n>(rules: Rules) -> Memo<n> {
   moves = menu.picks(rules)
-  var plenty = Table {}
-  plenty.words[0] = rules.layout.ready_bits()
-  plenty.put(rules.layout.mana, max_stat)
-  plenty.put(life_field, rules.start.get(life_field))
+  capped = moves.map(move => capped_stats(rules, move))
   masks = List.filled_by(moves.size + 1, pick => {
-    var mask = if pick < moves.size { deciding_bits(rules, moves[pick]) } else { Table {} }
+    var mask = Table {}
+    if pick < moves.size {
+      mask = deciding_bits(rules, moves[pick])
+      for stat in capped[pick] { mask.put(stat, mask.get(stat) | high_stat) }
+    }
+
     mask.put(life_field, pick + 1)
     Words<n>.of(mask)
   })
@@ -61,10 +71,21 @@ pub fn Memo.new<n>(rules: Rules) -> Memo<n> {
     moves,
     masks,
     entries: List.filled(1 << entry_bits, Entry<n> {}),
-    ready_bits: rules.layout.ready_bits(),
+    capped,
+    unit_bits: rules.layout.units.map(unit => Words<n>.of(unit.bits())),
     ranking: Ranking.new(rules.layout),
-    game: Game.new(plenty),
+    game: Game.new(rules.start),
   }
+}
+
+// A narrower field never reaches the limit.
+fn capped_stats(rules: Rules, move: Move) -> List<Field> {
+  var stats = List<Field>()
+  each_piece(boosted_units(rules, move), unit => {
+    stats += [rules.layout.units[unit].attack, rules.layout.units[unit].health]
+  })
+
+  stats.filter(stat => stat.mask >= high_stat)
 }
 
 // Says whether the result of `after` has beaten the foe. If so, it's no longer a table.
@@ -89,18 +110,18 @@ pub inline fn Memo.recall<n>(self, now: Words<n>, pick: Pick) -> Result<n>? {
   entry = @entries[place_of(key)]
   if not entry.key.is_same(key) { return none }
   Result {
-    now: now.with_first(now.first & entry.kept).zip(entry.change, (a, b) => a +% b),
-    drop: entry.drop +% (now.first & ~entry.kept).count_ones(),
+    now: now.zip(entry.kept, (a, b) => a & b).zip(entry.change, (a, b) => a +% b),
+    drop: entry.drop +% (now.first & entry.tired).count_ones(),
   }
 }
 
-// Puts a move's entry in its first place.
+// Puts a move's entry in its first place, or else gives the move a longer key.
 pub fn Memo.study<n>(edit self, now: Words<n>, pick: Pick) {
   hint.no_inline()
   key = @key(now, pick)
   at = place_of(key)
   @entries.swap(at, at ^ 1)
-  if not @entries[at].key.is_same(key) { @entries[at] = @learn(now, pick) }
+  if not @entries[at].key.is_same(key) and @learn(now, pick) is some(entry) { @entries[at] = entry }
 }
 
 // Tries to change the ranking so that a move which didn't lower the rank will.
@@ -114,22 +135,42 @@ inline fn Memo.key<n>(self, now: Words<n>, pick: Pick) -> Words<n> {
 
 inline fn place_of<n>(key: Words<n>) -> Int { Int(key.hash() >> (64 - entry_bits)) }
 
-fn Memo.learn<n>(edit self, now: Words<n>, pick: Pick) -> Entry<n> {
-  unchanged = Entry { key: @key(now, pick), kept: u64.max_value() }
+// Returns none if it had to lengthen the key.
+fn Memo.learn<n>(edit self, now: Words<n>, pick: Pick) -> Entry<n>? {
+  all = Words<n>.of(Table { words: [u64.max_value(); 4] })
+  unchanged = Entry { key: @key(now, pick), kept: all }
   move = @moves.get(pick) else return unchanged
-  mask = @masks[pick].with_first(@masks[pick].first & ~life_bits)
-  others = Words<n>.of(@game.now()).zip(mask, (a, b) => a & ~b)
-  before = now.zip(mask, (a, b) => a & b).zip(others, (a, b) => a | b)
 
+  // With all of the foe's life, the move takes as much of it as it ever will.
+  var before = now.whole()
+  before.put(life_field, @rules.start.get(life_field))
   mark = @game.mark()
-  for i, word in before.whole().words[..2 + n] { @game.suppose(i, word) }
+  for i, word in before.words[..2 + n] { @game.suppose(i, word) }
   outcome = @game.make(@rules, move)
-  after = Words<n>.of(@game.now())
+  after = @game.now()
   @game.unmake(mark)
   if outcome is :endless(_) | :stopped { return unchanged }
 
-  kept = ~(@ready_bits & ~mask.first & ~after.first)
-  base = before.with_first(before.first & kept)
-  drop = @ranking.drop(base.whole(), after.whole())
-  Entry { key: unchanged.key, kept, change: after.zip(base, (a, b) => a -% b), drop }
+  var reset = Words<n> {}
+  each_piece(@game.moved, unit => reset = reset.zip(@unit_bits[unit], (a, b) => a | b))
+  for stat in @capped[pick] {
+    is_linear =
+      before.get(stat) < high_stat and high_stat + after.get(stat) - before.get(stat) <= max_stat
+    if not is_linear and reset.get(stat) == 0 and @masks[pick].get(stat) != stat.mask {
+      var mask = @masks[pick].whole()
+      mask.fill(stat)
+      @masks[pick] = Words<n>.of(mask)
+      return none
+    }
+  }
+
+  kept = all.zip(reset, (a, b) => a & ~b)
+  base = Words<n>.of(before).zip(kept, (a, b) => a & b)
+  Entry {
+    key: unchanged.key,
+    kept,
+    change: Words<n>.of(after).zip(base, (a, b) => a -% b),
+    tired: reset.first & @ranking.ready_bits,
+    drop: @ranking.drop(base.whole(), after),
+  }
 }

@@ -55,3 +55,23 @@ test "the same holds on the fullest table, and on a real one in two words" {
   expect compare_with_the_game<0>(late_game, 0, 100) > 10_000
   expect compare_with_the_game<2>(Rules.new(parse(fullest), max_triggers), 0, 10) > 10_000
 }
+
+test "a boost stops at the limit, whatever it was first seen to add to" {
+  for amount in [1, 7, 14, 15, 16] {
+    cheers = "hand: Cheer, Roar\nspell Roar: cost 0\nplay at ally: boost target 2/3, return self"
+    compiled = Rules.new(
+      parse("""
+        mana: 0
+        life: 9
+        board: Imp, Imp
+        unit Imp: cost 0, 0/1
+        {cheers}
+        spell Cheer: cost 0
+          play: boost allies {amount}/{amount}, return self
+        """),
+      max_triggers,
+    )
+
+    expect compare_with_the_game<0>(compiled, amount, 50) > 500
+  }
+}

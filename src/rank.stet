@@ -13,7 +13,7 @@ type Kind = card | mana | unit
 
 data Term { kind: Kind, field: Field, weight: Int }
 
-pub type Ranking { ready_bits: u64, terms: List<Term> }
+pub type Ranking { pub readonly ready_bits: u64, terms: List<Term> }
 
 pub fn Ranking.new(layout: Layout) -> Ranking {
   var terms = List<Term>()
