@@ -1,41 +1,62 @@
 // The tables that a survey has settled, and how far each is from a win.
+import ./distances { Distance, Distances, dead }
+import ./layout { life_field }
 import ./packed { Table }
-import ./shard { Distance, Shard, cells, dead, unsettled }
+import ./tiles { Tiles }
 import ./words { Words }
 
 pub const shard_count = 4
 
-// A table's hash says which shard has it, so that cores can work on the shards side by side.
-pub data Ledger<n> { shards: List<Shard<n>> }
+const tile_bits = 7
+const cells = 1 << tile_bits
 
+pub data Ledger<n> {
+  // A bit for each table. Its hash says which shard has it, so cores can work on them side by side.
+  shards: List<Tiles<n>>,
+  distances: Distances<n>,
+}
+
+// A tile spans three ready bits and four of the life. If the life can't change, it spans more ready
+// bits instead.
 pub fn Ledger.new<n>(can_win: Bool) -> Ledger<n> {
-  Ledger { shards: List.filled_by(shard_count, _ => Shard<n>.new(can_win)) }
+  shift = life_field.shift - if can_win { 3 } else { tile_bits }
+  Ledger {
+    shards: List.filled_by(shard_count, _ => Tiles<n>.new(shift, tile_bits)),
+    distances: Distances<n>.new(),
+  }
 }
 
 pub inline fn shard_of(hash: u32) -> Int { hash % shard_count }
 
-pub inline fn Ledger.hash<n>(self, now: Words<n>) -> u32 { @shards[0].settled.hash(now) }
+pub inline fn Ledger.hash<n>(self, now: Words<n>) -> u32 { @shards[0].hash(now) }
 
 // Starts loading what a lookup will read.
-pub inline fn Ledger.prefetch<n>(self, now: Words<n>) {
-  hash = @hash(now)
-  @shards[shard_of(hash)].settled.prefetch(hash)
-}
+pub inline fn Ledger.prefetch<n>(self, hash: u32) { @shards[shard_of(hash)].prefetch(hash) }
 
-pub inline fn Ledger.look_up<n>(edit self, now: Words<n>) -> Distance {
-  hash = @hash(now)
-  @shards[shard_of(hash)].mark(now, hash, false)
-}
-
-pub inline fn Ledger.settle<n>(edit self, now: Words<n>, distance: Distance) {
-  hash = @hash(now)
-  @shards[shard_of(hash)].settle(now, hash, distance)
+// Returns whether a table was unsettled, and settles it as dead if `is_marked` is true.
+pub inline fn Ledger.mark<n>(edit self, now: Words<n>, hash: u32, is_marked: Bool) -> Bool {
+  @shards[shard_of(hash)].mark(now, hash, is_marked)
 }
 
 // Takes back the settling of a dead table.
-pub inline fn Ledger.unsettle<n>(edit self, now: Words<n>) {
+pub inline fn Ledger.unmark<n>(edit self, now: Words<n>) {
   hash = @hash(now)
   @shards[shard_of(hash)].unmark(now, hash)
+}
+
+// Returns none if the table is unsettled.
+pub inline fn Ledger.look_up<n>(edit self, now: Words<n>) -> Distance? {
+  if @mark(now, @hash(now), false) { none } else { @distance(now) }
+}
+
+pub inline fn Ledger.settle<n>(edit self, now: Words<n>, distance: Distance) {
+  _ = @mark(now, @hash(now), true)
+  if distance != dead { @distances.put(now, distance) }
+}
+
+inline fn Ledger.distance<n>(self, now: Words<n>) -> Distance {
+  hash = @distances.hash(now)
+  if @distances.may_have(hash) { @distances.get(now, hash) } else { dead }
 }
 
 // A finished ledger, of either width. It gives each of its tables a number.
@@ -61,8 +82,8 @@ pub fn Atlas.table_at(self, id: TableId) -> Table {
 // except that moves between tables which lead back to each other aren't counted.
 pub fn Atlas.distance(self, id: TableId) -> Int? {
   distance = match self {
-    :narrow(ledger) => ledger.distance(id)
-    :wide(ledger) => ledger.distance(id)
+    :narrow(ledger) => ledger.distance(ledger.table_at(id))
+    :wide(ledger) => ledger.distance(ledger.table_at(id))
   }
 
   if distance == dead { none } else { Int(distance) }
@@ -72,15 +93,11 @@ pub fn Atlas.distance(self, id: TableId) -> Int? {
 fn Ledger.find<n>(self, wanted: Words<n>) -> TableId? {
   hash = @hash(wanted)
   owner = @shards[shard_of(hash)]
-  at = owner.settled.locate(wanted, hash)
-  if owner.distance_in(at, wanted) == unsettled { return none }
-  (at * cells + owner.settled.cell(wanted)) * shard_count + shard_of(hash)
+  at = owner.locate(wanted, hash)
+  if not owner.is_set(at, wanted) { return none }
+  (at * cells + owner.cell(wanted)) * shard_count + shard_of(hash)
 }
 
 fn Ledger.table_at<n>(self, id: TableId) -> Words<n> {
-  @shards[id % shard_count].settled.table_at(id / shard_count / cells, id / shard_count % cells)
-}
-
-fn Ledger.distance<n>(self, id: TableId) -> Distance {
-  @shards[id % shard_count].distance_in(id / shard_count / cells, @table_at(id))
+  @shards[id % shard_count].table_at(id / shard_count / cells, id / shard_count % cells)
 }

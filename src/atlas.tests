@@ -2,7 +2,7 @@ import ./layout { life_field }
 
 // Neighboring numbers share a tile.
 fn numbered(number: Int) -> Words<0> {
-  Words { first: u64(16 + number % 256) << (life_field.shift - 4), second: u64(number / 256) }
+  Words { first: u64(number % 256) << (life_field.shift - 4), second: u64(number / 256) }
 }
 
 test "it keeps each table's distance as a plain map does" (
@@ -12,10 +12,10 @@ test "it keeps each table's distance as a plain map does" (
   var ledger = Ledger<0>.new(can_win), model = Map<Words<0>, Distance>()
   for (number, drawn) in steps {
     now = numbered(number % 1024)
-    expected = model.get(now) else unsettled
+    expected = model.get(now)
     expect ledger.look_up(now) == expected
-    if expected == unsettled {
-      model[now] = drawn.map(distance => distance.clamp(1, unsettled - 1)) else dead
+    if expected is none {
+      model[now] = max(drawn else dead, 1)
       ledger.settle(now, model[now])
     }
   }

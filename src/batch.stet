@@ -5,8 +5,8 @@ import ./atlas { Ledger, shard_count, shard_of }
 import ./memo { Memo, is_won }
 import ./menu { Menu }
 import ./move_set { MoveSet, Pick }
-import ./shard { Shard, unsettled }
 import ./survey { Effort }
+import ./tiles { Tiles }
 import ./words { Words }
 
 // How many lookups are started before the first is finished.
@@ -17,6 +17,9 @@ const lookahead = 24
 pub data Line<n, m> {
   now: Words<n> = Words {},
   asleep: MoveSet<m> = MoveSet {},
+  // The line that this one goes on from, and the move that it adds.
+  parent: u32 = 0,
+  pick: Pick = 0,
   // How many ranks the table is below the one that has come up.
   wait: i16 = 0,
 }
@@ -32,6 +35,8 @@ pub type Batch<n, m> {
   pub readonly effort: Effort = Effort {},
   // The first move that a sweep can't take, as the tables before and after it.
   pub readonly obstacle: (Words<n>, Words<n>)? = none,
+  // It has seen a move that beats the foe.
+  pub readonly has_won: Bool = false,
   legal: List<MoveSet<m>> = [],
   links: List<Link> = [],
   link_count: Size = 0,
@@ -42,8 +47,8 @@ pub type Batch<n, m> {
 
 pub fn Batch.new<n, m>(take memo: Memo<n>) -> Batch<n, m> { Batch { memo } }
 
-// Does a whole step, for one that's too small to share. Returns how many longer lines it wrote, and
-// whether none of its moves led to a table that's alive. It may stop early, at an obstacle.
+// Does a whole step, for one that's too small to share, from the lines between `first` and `last`.
+// The longer lines start at `end`, and it returns where they stop.
 pub fn Batch.step_alone<n, m>(
   edit self,
   menu: Menu<m>,
@@ -52,37 +57,51 @@ pub fn Batch.step_alone<n, m>(
   first: Size,
   last: Size,
   end: Size,
-) -> (Size, Bool) {
+) -> Size {
   @list_moves(menu, lines[first..last])
   @queries.grow_to(@link_count, Query {})
   lines.grow_to(end + @link_count, Line {})
   @obstacle = none
+  var count = 0
   for i, edit link in @links[..@link_count] {
     now = lines[first + link.line].now
     result = @memo.result(now, link.pick)
     wait = result.drop +% link.wait
-    if wait < 0 or is_won(result.now) {
+    if is_won(result.now) {
+      @has_won = true
+    } else if wait < 0 {
       @obstacle = (now, result.now)
-      return (end, false)
+      return end
+    } else {
+      link.wait = i16.wrap(wait)
+      hash = ledger.hash(result.now)
+      ledger.prefetch(hash)
+      @queries[count] = Query { now: result.now, hash, link: u32.wrap(2 * i + Int(wait == 0)) }
+      count += 1
     }
-
-    link.wait = i16.wrap(wait)
-    hash = ledger.hash(result.now)
-    ledger.shards[shard_of(hash)].settled.prefetch(hash)
-    @queries[i] = Query { now: result.now, hash }
   }
 
   var top = end
-  for i, link in @links[..@link_count] {
-    (now, hash) = (@queries[i].now, @queries[i].hash)
-    distance = ledger.shards[shard_of(hash)].mark(now, hash, link.wait == 0)
-    if distance < unsettled { return (top, false) }
-    asleep = menu.asleep_after(link.pick, lines[first + link.line].asleep, @legal[link.line])
-    lines[top] = Line { now, asleep, wait: link.wait }
-    top += Int(distance == unsettled)
+  for query in @queries[..count] {
+    lines[top] = @longer_line(menu, lines, first, query)
+    top += Int(ledger.mark(query.now, query.hash, query.link % 2 == 1))
   }
 
-  (top, true)
+  top
+}
+
+// The batch's lines start at `first`.
+inline fn Batch.longer_line<n, m>(
+  self,
+  menu: Menu<m>,
+  lines: [Line<n, m>],
+  first: Size,
+  query: Query<n>,
+) -> Line<n, m> {
+  link = @links[query.link / 2]
+  parent = first + link.line
+  asleep = menu.asleep_after(link.pick, lines[parent].asleep, @legal[link.line])
+  Line { now: query.now, asleep, parent: u32.wrap(parent), pick: link.pick, wait: link.wait }
 }
 
 pub fn Batch.make_moves<n, m>(edit self, menu: Menu<m>, ledger: Ledger<n>, lines: [Line<n, m>]) {
@@ -96,16 +115,18 @@ pub fn Batch.make_moves<n, m>(edit self, menu: Menu<m>, ledger: Ledger<n>, lines
     done = ask(@memo, ledger, lines, edit @links[..@link_count], done, edit @queries, edit @ends)
     if done == @link_count { return }
     (now, pick) = (lines[@links[done].line].now, @links[done].pick)
-    if @memo.recall(now, pick) is some(result) {
-      @obstacle = (now, result.now)
-      return
+    match @memo.recall(now, pick) {
+      none => @memo.study(now, pick)
+      some(result) if is_won(result.now) => (@has_won, done) = (true, done + 1)
+      some(result) => {
+        @obstacle = (now, result.now)
+        return
+      }
     }
-
-    @memo.study(now, pick)
   }
 }
 
-fn Batch.list_moves<n, m>(edit self, menu: Menu<m>, lines: [Line<n, m>]) {
+pub fn Batch.list_moves<n, m>(edit self, menu: Menu<m>, lines: [Line<n, m>]) {
   hint.no_inline()
   @legal.grow_to(lines.size, MoveSet {})
   var count = 0, waiting = 0, skipped = 0
@@ -130,7 +151,7 @@ fn Batch.list_moves<n, m>(edit self, menu: Menu<m>, lines: [Line<n, m>]) {
   @effort = Effort { states: lines.size - waiting, made: count - waiting, skipped }
 }
 
-// Turns links into queries, from `first` up to one that the memo doesn't know or that's an
+// Turns links into queries, from `first` up to one that the memo doesn't know or that wins or is an
 // obstacle. Returns where it stopped.
 fn ask<n, m>(
   memo: Memo<n>,
@@ -171,50 +192,24 @@ pub type Answer {
   // The places of the queries whose tables were new.
   places: List<u32> = [],
   pub readonly count: Size = 0,
-  pub readonly is_any_alive: Bool = false,
 }
 
 pub fn Answer.new() -> Answer { Answer {} }
 
 // Marks the new tables whose rank has come up.
-pub fn Batch.put_to<n, m>(self, index: Int, edit shard: Shard<n>, edit answer: Answer) {
+pub fn Batch.put_to<n, m>(self, index: Int, edit shard: Tiles<n>, edit answer: Answer) {
+  hint.no_inline()
   queries = @queries_for(index)
-  for query in queries.first_items(lookahead) { shard.settled.prefetch(query.hash) }
+  for query in queries.first_items(lookahead) { shard.prefetch(query.hash) }
   answer.places.grow_to(queries.size, 0)
-  var done = 0, count = 0, is_any_alive = false
-  loop {
-    (done, count) = mark_quickly(edit shard, queries, done, edit answer.places, count)
-    query = queries.get(done) else break
-    distance = shard.search(query.now, query.hash, query.link % 2 == 1)
-    answer.places[count] = u32(done)
-    count += Int(distance == unsettled)
-    is_any_alive = is_any_alive or distance < unsettled
-    done += 1
+  var count = 0
+  for i, query in queries {
+    if i + lookahead < queries.size { shard.prefetch(queries[i + lookahead].hash) }
+    answer.places[count] = u32.wrap(i)
+    count += Int(shard.mark(query.now, query.hash, query.link % 2 == 1))
   }
 
-  (answer.count, answer.is_any_alive) = (count, is_any_alive)
-}
-
-// Answers queries from `first` up to one that needs a search. Returns where it stopped, and the
-// count.
-inline fn mark_quickly<n>(
-  edit shard: Shard<n>,
-  queries: [Query<n>],
-  first: Size,
-  edit places: [u32],
-  count_before: Size,
-) -> (Size, Size) {
-  var count = count_before
-  for i in first..queries.size {
-    if i + lookahead < queries.size { shard.settled.prefetch(queries[i + lookahead].hash) }
-    is_new = shard.mark_quickly(queries[i].now, queries[i].hash, queries[i].link % 2 == 1)
-      else return (i, count)
-
-    places[count] = u32.wrap(i)
-    count += Int(is_new)
-  }
-
-  (queries.size, count)
+  answer.count = count
 }
 
 // Writes the lines to the new tables, in the order of their moves. `answers` has this batch's
@@ -223,6 +218,7 @@ pub fn Batch.extend_lines<n, m>(
   self,
   menu: Menu<m>,
   lines: [Line<n, m>],
+  first: Size,
   answers: [List<Answer>],
   own: Int,
   edit longer: [Line<n, m>],
@@ -242,13 +238,9 @@ pub fn Batch.extend_lines<n, m>(
     queries = @queries_for(index)
     for place in row[own].places[..row[own].count] {
       at = queries[place].link / 2
-      link = @links[at]
       earlier = is_new[at / 64] & ((u64(1) << (at % 64)) - 1)
-      longer[new_before[at / 64] + earlier.count_ones()] = Line {
-        now: queries[place].now,
-        asleep: menu.asleep_after(link.pick, lines[link.line].asleep, @legal[link.line]),
-        wait: link.wait,
-      }
+      longer[new_before[at / 64] + earlier.count_ones()] =
+        @longer_line(menu, lines, first, queries[place])
     }
   }
 }

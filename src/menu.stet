@@ -77,6 +77,9 @@ pub inline fn Menu.asleep_after<m>(
   asleep.both(@neighbors[pick].independent).either(doomed.both(@neighbors[pick].earlier))
 }
 
+// Returns the moves that are independent of this one, and are tried before it.
+pub inline fn Menu.earlier<m>(self, pick: Pick) -> MoveSet<m> { @neighbors[pick].earlier }
+
 inline fn window_shift(window: Int) -> Int { life_field.shift - window_bits * (window + 1) }
 
 fn Menu.add<m>(edit self, take added: Gate<m>) {

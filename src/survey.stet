@@ -10,6 +10,7 @@
 // Tarjan's algorithm.
 import ./atlas { Atlas, Ledger, TableId }
 import ./sweep { Pace, Sweep }
+import ./distances { Distance, dead }
 import ./footprint { Independence }
 import ./game { Game, Outcome }
 import ./memo { is_won }
@@ -18,7 +19,6 @@ import ./move_set { MoveSet, Pick }
 import ./packed { Table }
 import ./pending { Pending }
 import ./rules { Move, Rules }
-import ./shard { Distance, dead, unsettled }
 import ./words { Words }
 
 pub type MaxStates = Int where 1 <= it <= 1_000_000_000
@@ -137,9 +137,7 @@ fn Walk.try_move<n, m>(edit self) {
   @top().untried.remove(pick)
   next = @sweep.memo().after(@top().now, pick)
   if is_won(next) { return @note_win(pick, 1) }
-  distance = @sweep.ledger.look_up(next)
-  if distance == dead { return }
-  if distance != unsettled { return @note_win(pick, distance + 1) }
+  if @sweep.ledger.look_up(next) is some(distance) { return @note_arrival(pick, distance) }
   if @pending.find(next) is some(place) { return @note_return(pick, next, place) }
 
   room = @max_states - @sweep.effort.states
@@ -150,7 +148,10 @@ fn Walk.try_move<n, m>(edit self) {
 
   asleep = @menu.asleep_after(pick, @top().asleep, @top().doomed)
   if @rest == 0 {
-    if @sweep.run(next, asleep, room) { return }
+    if @sweep.run(next, asleep, room) and @sweep.ledger.look_up(next) is some(distance) {
+      return @note_arrival(pick, distance)
+    }
+
     @rest = 1 + @sweep.wasted / 8
   }
 
@@ -165,7 +166,7 @@ fn Walk.enter<n, m>(edit self, now: Words<n>, pick: Pick, asleep: MoveSet<m>) {
   @sweep.effort = @sweep.effort.plus(visit)
 
   // This starts all of the table's lookups together.
-  untried.each(move => @sweep.ledger.prefetch(@sweep.memo().after(now, move)))
+  untried.each(move => @sweep.ledger.prefetch(@sweep.ledger.hash(@sweep.memo().after(now, move))))
   place = u32(@pending.size())
   @pending.push(now)
   @frames.push(Frame { now, asleep, doomed: legal, untried, place, earliest: place, pick })
@@ -183,6 +184,10 @@ fn Walk.leave<n, m>(edit self) {
   }
 
   if frame.distance != dead and not @frames.is_empty() { @note_win(frame.pick, frame.distance + 1) }
+}
+
+inline fn Walk.note_arrival<n, m>(edit self, pick: Pick, distance: Distance) {
+  if distance != dead { @note_win(pick, distance + 1) }
 }
 
 inline fn Walk.note_win<n, m>(edit self, pick: Pick, distance: Distance) {

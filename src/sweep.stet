@@ -1,4 +1,4 @@
-// The survey's fast path. It settles all that follows from one table, if all of that is dead.
+// The survey's fast path. It settles all that follows from one table.
 //
 // A depth-first search waits for memory and guesses wrong at every table. A sweep takes thousands
 // of tables a step further at once, on all cores, yet comes to each by the same line as that search
@@ -6,16 +6,18 @@
 // move lowers the rank, so when a table's rank comes up, all of the lines to it are in the list,
 // and the first one has it. A list that's too long is taken a part at a time, each part to its end.
 //
-// It gives up at a win, at a move that doesn't lower the rank, and at the limit on tables. What it
+// Tables are settled as dead on the way down, and a review finds those that are alive on the way
+// back. A sweep gives up at a move that doesn't lower the rank, and at the limit on tables. What it
 // has finished stands, and the survey takes over the rest.
 import parallel
 import ./atlas { Ledger, shard_count }
 import ./batch { Answer, Batch, Line }
-import ./memo { Memo, is_won }
+import ./distances { dead }
+import ./memo { Memo }
 import ./menu { Menu }
 import ./move_set { MoveSet }
+import ./review { Doubt, Review }
 import ./rules { Rules }
-import ./shard { dead }
 import ./survey { Effort }
 import ./words { Words }
 
@@ -25,7 +27,7 @@ const batch_count = 4
 pub data Pace {
   // Steps start small and grow with the sweep, so that little is lost if it gives up.
   least: Int = 64,
-  most: Int = 32_768,
+  most: Int = 131_072,
   // A step of at least this many is shared among the cores.
   shared: Int = 1024,
 }
@@ -47,11 +49,13 @@ pub type Sweep<n, m> {
   batches: List<Batch<n, m>>,
   // For each shard, its answer to each batch.
   answers: List<List<Answer>>,
+  reviews: List<Review<n, m>>,
+  // The doubts about each rank's lines, one rank after another.
+  doubts: List<Doubt<m>> = [],
 }
 
-// What came of a step. Its longer lines end at `top`, and have to be taken back unless it
-// `is_dead`.
-data Step { top: Int, is_dead: Bool, effort: Effort = Effort {} }
+// What came of a step. Its longer lines end at `top`, and have to be taken back if it `is_blocked`.
+data Step { top: Int, is_blocked: Bool, effort: Effort = Effort {} }
 
 pub fn Sweep.new<n, m>(rules: Rules, menu: Menu<m>, pace: Pace) -> Sweep<n, m> {
   Sweep {
@@ -59,6 +63,7 @@ pub fn Sweep.new<n, m>(rules: Rules, menu: Menu<m>, pace: Pace) -> Sweep<n, m> {
     pace,
     ledger: Ledger<n>.new(rules.can_win),
     batches: [Batch<n, m>.new(Memo<n>.new(rules))],
+    reviews: List.filled_by(batch_count, _ => Review<n, m>.new()),
     answers: List.filled_by(shard_count, _ => List.filled_by(batch_count, _ => Answer.new())),
   }
 }
@@ -70,40 +75,109 @@ pub fn Sweep.run<n, m>(edit self, now: Words<n>, asleep: MoveSet<m>, room: Int) 
   (@room, @move_count, @wasted) = (room - 1, 0, 0)
   @lines[0] = Line { now, asleep }
   @ledger.settle(now, dead)
-  @descend(0, 1, 1)
+  @doubts.clear()
+  @descend(0, 1, 1) == 1
 }
 
-// Follows the lines of one rank to their ends, or else takes back those that it couldn't.
-// `branching` is a guess at how many moves each has.
-fn Sweep.descend<n, m>(edit self, first: Int, end: Int, branching: Int) -> Bool {
+// Follows the lines of one rank to their ends. Returns the first that it couldn't finish, or else
+// `end`, and takes back those from there on. `branching` is a guess at how many moves each has.
+fn Sweep.descend<n, m>(edit self, first: Int, end: Int, branching: Int) -> Int {
   var done = first
   while done < end {
     next = done + @part_size(end - done, branching)
-    step = if (next - done) * branching < @pace.shared {
-      @step_alone(done, next, end)
-    } else {
-      @step_together(done, next, end)
-    }
-
+    is_shared = (next - done) * branching >= @pace.shared
+    step = if is_shared { @step_together(done, next, end) } else { @step_alone(done, next, end) }
     @move_count += step.effort.made
     @room -= step.top - end
-    if not step.is_dead or @room < 0 {
+    if step.is_blocked or @room < 0 {
       @take_back(end, step.top)
       break
     }
 
-    if step.top > end and not @descend(end, step.top, 1 + step.effort.made / (next - done)) {
+    first_doubt = @doubts.size
+    reached = @descend(end, step.top, 1 + step.effort.made / (next - done))
+    if reached < step.top {
+      // The lines before the parent of the first unfinished one are finished too.
+      stuck: Int = @lines[reached].parent
+      @batches[0].list_moves(@menu, @lines[done..stuck])
+      @effort = @effort.plus(@batches[0].effort)
+      @review(done, stuck, stuck + 1, first_doubt, is_shared)
+      done = stuck
       break
     }
 
     // The lines that only waited have entered no table.
     @room += next - done - step.effort.states
     @effort = @effort.plus(step.effort)
+    @review(done, next, next, first_doubt, is_shared)
     done = next
   }
 
   if done < end { @take_back(done, end) }
-  done == end
+  done
+}
+
+// Finds which of the lines from `first` to `finished` are alive. Those from there to `last` only
+// answer doubts.
+fn Sweep.review<n, m>(
+  edit self,
+  first: Int,
+  finished: Int,
+  last: Int,
+  first_doubt: Int,
+  is_shared: Bool,
+) {
+  if @ledger.distances.is_empty() and not @batches.any(batch => batch.has_won) { return }
+  count = if is_shared { batch_count } else { 1 }
+  if is_shared {
+    bounds = @share_out(first, last)
+    (menu, distances, lines, doubts) = (@menu, @ledger.distances, @lines, @doubts[first_doubt..])
+    edit batches = @batches
+    edit reviews = @reviews
+    parallel.each_index(batch_count, i => {
+      edit batch = batches[i]
+      edit own = reviews[i]
+      own.run(
+        edit batch.memo,
+        menu,
+        distances,
+        lines[bounds[i]..bounds[i + 1]],
+        bounds[i],
+        finished,
+        doubts,
+      )
+    })
+  } else {
+    @reviews[0].run(
+      edit @batches[0].memo,
+      @menu,
+      @ledger.distances,
+      @lines[first..last],
+      first,
+      finished,
+      @doubts[first_doubt..],
+    )
+  }
+
+  @doubts.truncate(first_doubt)
+  for each in @reviews[..count] {
+    @doubts.extend(each.passed_up())
+    @effort.made += each.woken
+    @effort.skipped -= each.woken
+    for i, (now, distance) in each.alive {
+      if each.alive.get(i + 8) is some((later, _)) {
+        @ledger.distances.prefetch(@ledger.distances.hash(later))
+      }
+
+      @ledger.distances.put(now, distance)
+    }
+  }
+}
+
+// Returns the bounds of each batch's lines.
+fn Sweep.share_out<n, m>(edit self, first: Int, last: Int) -> List<Int> {
+  while @batches.size < batch_count { @batches.push(Batch<n, m>.new(copy @memo())) }
+  List.filled_by(batch_count + 1, i => first + (last - first) * i / batch_count)
 }
 
 // Cuts a list into equal parts, so that the last one isn't too small to share.
@@ -114,14 +188,13 @@ inline fn Sweep.part_size<n, m>(self, line_count: Int, branching: Int) -> Int {
 }
 
 inline fn Sweep.step_alone<n, m>(edit self, first: Int, last: Int, end: Int) -> Step {
-  (top, is_dead) = @batches[0].step_alone(@menu, edit @ledger, edit @lines, first, last, end)
+  top = @batches[0].step_alone(@menu, edit @ledger, edit @lines, first, last, end)
   if @batches[0].obstacle is some((before, after)) { @rerank(before, after) }
-  Step { top, is_dead, effort: @batches[0].effort }
+  Step { top, is_blocked: @batches[0].obstacle is not none, effort: @batches[0].effort }
 }
 
 fn Sweep.step_together<n, m>(edit self, first: Int, last: Int, end: Int) -> Step {
-  while @batches.size < batch_count { @batches.push(Batch<n, m>.new(copy @memo())) }
-  bounds = List.filled_by(batch_count + 1, i => first + (last - first) * i / batch_count)
+  bounds = @share_out(first, last)
   (menu, ledger, lines) = (@menu, @ledger, @lines)
   @batches.parallel_each((i, edit batch) => {
     batch.make_moves(menu, ledger, lines[bounds[i]..bounds[i + 1]])
@@ -129,7 +202,7 @@ fn Sweep.step_together<n, m>(edit self, first: Int, last: Int, end: Int) -> Step
 
   if @batches.first_where(batch => batch.obstacle is not none)?.obstacle is some((before, after)) {
     @rerank(before, after)
-    return Step { top: end, is_dead: false }
+    return Step { top: end, is_blocked: true }
   }
 
   @look_up()
@@ -142,7 +215,7 @@ fn Sweep.step_together<n, m>(edit self, first: Int, last: Int, end: Int) -> Step
   top = end + starts[batch_count]
   @lines.grow_to(top, Line {})
   extend_lines(@menu, @batches, @answers, bounds, starts, @lines[..end], edit @lines[end..])
-  Step { top, is_dead: not @answers.any(row => row.any(answer => answer.is_any_alive)), effort }
+  Step { top, is_blocked: false, effort }
 }
 
 // Each batch has the lines between two `bounds`, and writes between two `starts`.
@@ -156,7 +229,7 @@ fn extend_lines<n, m>(
   edit longer: [Line<n, m>],
 ) {
   parallel.parts(edit longer, starts, (i, edit part) => {
-    batches[i].extend_lines(menu, lines[bounds[i]..], answers, i, edit part)
+    batches[i].extend_lines(menu, lines, bounds[i], answers, i, edit part)
   })
 }
 
@@ -166,7 +239,7 @@ fn Sweep.look_up<n, m>(edit self) {
   edit answers = @answers
 
   // The shards grow together, or each would keep the others waiting.
-  is_crowded = shards.any(shard => shard.settled.is_crowded())
+  is_crowded = shards.any(shard => shard.is_crowded())
   parallel.each_index(shard_count, i => {
     edit shard = shards[i]
     edit row = answers[i]
@@ -176,13 +249,12 @@ fn Sweep.look_up<n, m>(edit self) {
 }
 
 fn Sweep.rerank<n, m>(edit self, before: Words<n>, after: Words<n>) {
-  if is_won(after) { return }
   for edit batch in @batches { batch.memo.rerank(before, after) }
 }
 
 fn Sweep.take_back<n, m>(edit self, first: Int, end: Int) {
   for line in @lines[first..end] {
-    if line.wait == 0 { @ledger.unsettle(line.now) }
+    if line.wait == 0 { @ledger.unmark(line.now) }
   }
 
   @wasted += end - first

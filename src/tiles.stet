@@ -1,20 +1,14 @@
 // A hash table with 128 bits for each tile of tables. The tables of a tile differ only in a few
 // ready bits and the low bits of the life, so a search tends to meet them together.
 import hint
-import ./layout { life_field }
 import ./words { Words }
 
 const first_size = 64
 
-// A key has a tile's own bits all set. Every tile spans this one, and a slot clears it as a flag.
-const flag: u64 = 1 << (life_field.shift - 1)
-
+// A key has its tile's own bits all set, so it's never 0.
 pub data Slot<n> { key: Words<n> = Words {}, bits: [u64; 2] = [0; 2] }
 
-inline fn Slot.is_empty<n>(self) -> Bool { @key.first == 0 }
-inline fn Slot.plain_key<n>(self) -> Words<n> { @key.with_first(@key.first | flag) }
-pub inline fn Slot.is_flagged<n>(self) -> Bool { @key.first & flag == 0 }
-pub inline fn Slot.set_flag<n>(edit self) { @key.first &= ~flag }
+pub inline fn Slot.is_empty<n>(self) -> Bool { @key.first == 0 }
 
 // At least a quarter of the slots are empty.
 pub type Tiles<n> { shift: Int, span: u64, slots: List<Slot<n>>, count: Int = 0 }
@@ -22,7 +16,7 @@ pub type Tiles<n> { shift: Int, span: u64, slots: List<Slot<n>>, count: Int = 0 
 
 // A tile spans `width` bits of the first word, from `shift` up.
 pub fn Tiles.new<n>(shift: Int, width: Int) -> Tiles<n> {
-  require 2 <= width <= 7, shift < life_field.shift <= shift + width
+  require 1 <= width <= 7
 
   Tiles {
     shift,
@@ -32,6 +26,7 @@ pub fn Tiles.new<n>(shift: Int, width: Int) -> Tiles<n> {
 }
 
 pub inline fn Tiles.slot<n>(self, at: Int) -> edit Slot<n> { @slots[at] }
+pub inline fn Tiles.slot_count<n>(self) -> Size { @slots.size }
 pub inline fn Tiles.key<n>(self, now: Words<n>) -> Words<n> { now.with_first(now.first | @span) }
 pub inline fn Tiles.hash<n>(self, now: Words<n>) -> u32 { hash_of(@key(now)) }
 inline fn hash_of<n>(key: Words<n>) -> u32 { u32(key.hash() >> 32) }
@@ -59,7 +54,7 @@ pub inline fn Tiles.prefetch<n>(self, hash: u32) {
 // Returns the slot of a table's tile, or else the empty slot that it would take.
 pub inline fn Tiles.locate<n>(self, now: Words<n>, hash: u32) -> Int {
   var at = @home(hash)
-  while not @slots[at].plain_key().is_same(@key(now)) and not @slots[at].is_empty() {
+  while not @slots[at].key.is_same(@key(now)) and not @slots[at].is_empty() {
     at = if at + 1 == @slots.size { 0 } else { at + 1 }
   }
 
@@ -68,7 +63,8 @@ pub inline fn Tiles.locate<n>(self, now: Words<n>, hash: u32) -> Int {
 
 // Returns the slot of a table's tile, which is added if it's new. It trades places with the slot at
 // its home, since it will soon be wanted again.
-pub inline fn Tiles.occupy<n>(edit self, now: Words<n>, hash: u32) -> Int {
+pub fn Tiles.occupy<n>(edit self, now: Words<n>, hash: u32) -> Int {
+  hint.no_inline()
   if @count >= @slots.size - @slots.size / 4 { @grow() }
   (home, at) = (@home(hash), @locate(now, hash))
   if @slots[at].is_empty() {
@@ -80,6 +76,31 @@ pub inline fn Tiles.occupy<n>(edit self, now: Words<n>, hash: u32) -> Int {
   }
 
   home
+}
+
+// Says whether a table's bit is set, given the slot that `locate` found.
+pub inline fn Tiles.is_set<n>(self, at: Int, now: Words<n>) -> Bool {
+  (@slots[at].bits[@cell(now) / 64] >> (@cell(now) % 64)) & 1 == 1
+}
+
+// Returns whether a table's bit was clear, and sets it if `is_marked` is true. A table that's
+// looked up will soon be marked, so its tile is given a slot either way.
+pub inline fn Tiles.mark<n>(edit self, now: Words<n>, hash: u32, is_marked: Bool) -> Bool {
+  (key, cell, home) = (@key(now), @cell(now), @home(hash))
+  var at = home
+  if not @slots[home].key.is_same(key) {
+    hint.cold_path()
+    at = @occupy(now, hash)
+  }
+
+  bits = @slots[at].bits[cell / 64]
+  @slots[at].bits[cell / 64] = bits | u64(is_marked) << (cell % 64)
+  (bits >> (cell % 64)) & 1 == 0
+}
+
+pub fn Tiles.unmark<n>(edit self, now: Words<n>, hash: u32) {
+  (at, cell) = (@locate(now, hash), @cell(now))
+  @slots[at].bits[cell / 64] &= ~(u64(1) << (cell % 64))
 }
 
 // Says that it will soon have to grow.
@@ -97,10 +118,10 @@ pub fn Tiles.grow<n>(edit self) {
   for from in reverse 0..before {
     if @slots[from].is_empty() { continue }
     slot = replace(edit @slots[from], Slot<n> {})
-    var at = @home(hash_of(slot.plain_key()))
+    var at = @home(hash_of(slot.key))
     while from <= at < @slots.size and not @slots[at].is_empty() { at += 1 }
     if from <= at < @slots.size { @slots[at] = slot } else { waiting.push(slot) }
   }
 
-  for slot in waiting { @slots[@locate(slot.key, hash_of(slot.plain_key()))] = slot }
+  for slot in waiting { @slots[@locate(slot.key, hash_of(slot.key))] = slot }
 }

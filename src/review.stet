@@ -1,0 +1,164 @@
+// One core's share of the way back up from a sweep's step, once any table is known to be alive.
+//
+// On the way down, a sweep puts every earlier move to sleep, though the survey would do so only for
+// those that led to dead tables. That reaches the same tables by the same lines. But a sleeping
+// move may then be the way to a win, so a review looks at all of a table's moves to find its
+// distance. And some moves were counted as skipped that the survey would have made, so it counts
+// those.
+import hint
+import ./batch { Line }
+import ./distances { Distance, Distances, dead }
+import ./memo { Memo, is_won }
+import ./menu { Menu }
+import ./move_set { MoveSet, Pick }
+import ./words { Words }
+
+// Moves that one table skipped, somewhere below a line's move `pick`. Each was put to sleep at the
+// last table above it where it was an earlier move, and rightly so if it led to a dead table there.
+pub data Doubt<m> { line: u32 = 0, pick: Pick = 0, moves: MoveSet<m> = MoveSet {} }
+
+data Verdict<m> {
+  legal: MoveSet<m> = MoveSet {},
+  // The moves that win, or lead to a table that's alive.
+  hopeful: MoveSet<m> = MoveSet {},
+  distance: Distance = dead,
+}
+
+// A move whose table may be alive.
+data Lead<n> { now: Words<n> = Words {}, hash: u32 = 0, link: u32 = 0 }
+
+data Link { line: u32 = 0, pick: Pick = 0 }
+
+pub type Review<n, m> {
+  pub readonly alive: List<(Words<n>, Distance)> = [],
+  // How many skipped moves shouldn't have been asleep.
+  pub readonly woken: Int = 0,
+  doubts: List<Doubt<m>> = [],
+  doubt_count: Size = 0,
+  verdicts: List<Verdict<m>> = [],
+  links: List<Link> = [],
+  leads: List<Lead<n>> = [],
+}
+
+pub fn Review.new<n, m>() -> Review<n, m> { Review {} }
+
+// Returns the doubts for the parents of its lines.
+pub fn Review.passed_up<n, m>(self) -> [Doubt<m>] { @doubts[..@doubt_count] }
+
+// Reviews some lines, which start at `first`. The last may be unfinished, if it's past `finished`,
+// and then it only answers doubts.
+pub fn Review.run<n, m>(
+  edit self,
+  edit memo: Memo<n>,
+  menu: Menu<m>,
+  distances: Distances<n>,
+  lines: [Line<n, m>],
+  first: Size,
+  finished: Size,
+  doubts: [Doubt<m>],
+) {
+  link_count = @list_moves(menu, lines)
+  @leads.grow_to(link_count, Lead {})
+  var done = 0, lead_count = 0
+  loop {
+    (done, lead_count) =
+      find_leads(memo, distances, lines, @links[..link_count], done, edit @leads, lead_count)
+    if done == link_count { break }
+    memo.study(lines[@links[done].line].now, @links[done].pick)
+  }
+
+  @follow_leads(distances, lead_count)
+  @doubts.grow_to(doubts.size + lines.size, Doubt {})
+  @answer(menu, lines, first, doubts)
+  @conclude(lines.first_items(max(finished - first, 0)))
+}
+
+fn Review.list_moves<n, m>(edit self, menu: Menu<m>, lines: [Line<n, m>]) -> Size {
+  hint.no_inline()
+  @verdicts.grow_to(lines.size, Verdict {})
+  var count = 0
+  for i, line in lines {
+    if @links.size - count < 64 * m { @links.grow_by(@links.size + 64 * m, Link {}) }
+    legal = if line.wait > 0 { MoveSet<m> {} } else { menu.legal(line.now) }
+    @verdicts[i] = Verdict { legal }
+    legal.each(pick => {
+      @links[count] = Link { line: u32.wrap(i), pick }
+      count += 1
+    })
+  }
+
+  count
+}
+
+// Goes from `first` up to a link that the memo doesn't know. Returns where it stopped, and how many
+// leads there are by then.
+fn find_leads<n, m>(
+  memo: Memo<n>,
+  distances: Distances<n>,
+  lines: [Line<n, m>],
+  links: [Link],
+  first: Size,
+  edit leads: [Lead<n>],
+  count_before: Size,
+) -> (Size, Size) {
+  hint.no_inline()
+  var count = count_before
+  for i in first..links.size {
+    result = memo.recall(lines[links[i].line].now, links[i].pick) else return (i, count)
+    hash = distances.hash(result.now)
+    leads[count] = Lead { now: result.now, hash, link: u32.wrap(i) }
+    count += Int(distances.may_have(hash) | is_won(result.now))
+  }
+
+  (links.size, count)
+}
+
+fn Review.follow_leads<n, m>(edit self, distances: Distances<n>, count: Size) {
+  hint.no_inline()
+  for lead in @leads[..min(count, 16)] { distances.prefetch(lead.hash) }
+  for i, lead in @leads[..count] {
+    if i + 16 < count { distances.prefetch(@leads[i + 16].hash) }
+    distance = if is_won(lead.now) { 0 } else { distances.get(lead.now, lead.hash) }
+    link = @links[lead.link]
+    edit verdict = @verdicts[link.line]
+    verdict.hopeful.add_if(link.pick, distance != dead)
+    verdict.distance = min(verdict.distance, distance.saturating_add(1))
+  }
+}
+
+// Settles the doubts about moves that fell asleep at its lines, and passes up the others.
+fn Review.answer<n, m>(
+  edit self,
+  menu: Menu<m>,
+  lines: [Line<n, m>],
+  first: Size,
+  doubts: [Doubt<m>],
+) {
+  hint.no_inline()
+  var count = 0, woken = 0
+  for doubt in doubts {
+    i = doubt.line - first
+    if i < 0 or i >= lines.size { continue }
+    here = doubt.moves.both(menu.earlier(doubt.pick)).both(@verdicts[i].legal)
+    woken += here.both(@verdicts[i].hopeful).size()
+    moves = doubt.moves.without(here)
+    @doubts[count] = Doubt { line: lines[i].parent, pick: lines[i].pick, moves }
+    count += Int(not moves.is_empty())
+  }
+
+  (@doubt_count, @woken) = (count, woken)
+}
+
+fn Review.conclude<n, m>(edit self, lines: [Line<n, m>]) {
+  hint.no_inline()
+  @alive.clear()
+  var count = @doubt_count
+  for i, line in lines {
+    moves = line.asleep.both(@verdicts[i].legal)
+    @doubts[count] = Doubt { line: line.parent, pick: line.pick, moves }
+    count += Int(not moves.is_empty())
+    if @verdicts[i].distance != dead { @alive.push((line.now, @verdicts[i].distance)) }
+  }
+
+  @doubt_count = count
+}
