@@ -22,7 +22,7 @@ pub fn Ledger.new<n>(can_win: Bool) -> Ledger<n> {
   shift = life_field.shift - if can_win { 3 } else { tile_bits }
   Ledger {
     shards: List.filled_by(shard_count, _ => Tiles<n>.new(shift, tile_bits)),
-    distances: Distances<n>.new(),
+    distances: Distances<n>.new(shift, tile_bits),
   }
 }
 
@@ -46,7 +46,7 @@ pub inline fn Ledger.unmark<n>(edit self, now: Words<n>) {
 
 // Returns none if the table is unsettled.
 pub inline fn Ledger.look_up<n>(edit self, now: Words<n>) -> Distance? {
-  if @mark(now, @hash(now), false) { none } else { @distance(now) }
+  if @mark(now, @hash(now), false) { none } else { @distance(now, @hash(now)) }
 }
 
 pub inline fn Ledger.settle<n>(edit self, now: Words<n>, distance: Distance) {
@@ -54,9 +54,9 @@ pub inline fn Ledger.settle<n>(edit self, now: Words<n>, distance: Distance) {
   if distance != dead { @distances.put(now, distance) }
 }
 
-inline fn Ledger.distance<n>(self, now: Words<n>) -> Distance {
-  hash = @distances.hash(now)
-  if @distances.may_have(hash) { @distances.get(now, hash) } else { dead }
+// A table that's unsettled counts as dead here.
+pub inline fn Ledger.distance<n>(self, now: Words<n>, hash: u32) -> Distance {
+  if @distances.may_have(hash) { @distances.get(now, @distances.hash(now)) } else { dead }
 }
 
 // A finished ledger, of either width. It gives each of its tables a number.
@@ -82,8 +82,8 @@ pub fn Atlas.table_at(self, id: TableId) -> Table {
 // except that moves between tables which lead back to each other aren't counted.
 pub fn Atlas.distance(self, id: TableId) -> Int? {
   distance = match self {
-    :narrow(ledger) => ledger.distance(ledger.table_at(id))
-    :wide(ledger) => ledger.distance(ledger.table_at(id))
+    :narrow(ledger) => ledger.distance_at(id)
+    :wide(ledger) => ledger.distance_at(id)
   }
 
   if distance == dead { none } else { Int(distance) }
@@ -96,6 +96,11 @@ fn Ledger.find<n>(self, wanted: Words<n>) -> TableId? {
   at = owner.locate(wanted, hash)
   if not owner.is_set(at, wanted) { return none }
   (at * cells + owner.cell(wanted)) * shard_count + shard_of(hash)
+}
+
+fn Ledger.distance_at<n>(self, id: TableId) -> Distance {
+  now = @table_at(id)
+  @distance(now, @hash(now))
 }
 
 fn Ledger.table_at<n>(self, id: TableId) -> Words<n> {

@@ -2,6 +2,7 @@
 // shard, and then takes back those that the shards found new.
 import hint
 import ./atlas { Ledger, shard_count, shard_of }
+import ./distances { dead }
 import ./memo { Memo, is_won }
 import ./menu { Menu }
 import ./move_set { MoveSet, Pick }
@@ -30,13 +31,16 @@ data Link { line: u32 = 0, pick: Pick = 0, wait: i16 = 0 }
 // A question for a shard. `link` is doubled, with 1 added if the table's rank has come up.
 data Query<n> { now: Words<n> = Words {}, hash: u32 = 0, link: u32 = 0 }
 
+// A move that doesn't lower the rank, or one that wins or leads to a table that's alive.
+pub type Obstacle<n> = rise(before: Words<n>, after: Words<n>) | hope
+
 pub type Batch<n, m> {
   pub memo: Memo<n>,
   pub readonly effort: Effort = Effort {},
-  // The first move that a sweep can't take, as the tables before and after it.
-  pub readonly obstacle: (Words<n>, Words<n>)? = none,
-  // It has seen a move that beats the foe.
-  pub readonly has_won: Bool = false,
+  // The first move that it couldn't take.
+  pub readonly obstacle: Obstacle<n>? = none,
+  // A win, or a table that's alive, is an obstacle too.
+  pub is_wary: Bool,
   legal: List<MoveSet<m>> = [],
   links: List<Link> = [],
   link_count: Size = 0,
@@ -45,7 +49,7 @@ pub type Batch<n, m> {
   ends: [Int; shard_count] = [0; shard_count],
 }
 
-pub fn Batch.new<n, m>(take memo: Memo<n>) -> Batch<n, m> { Batch { memo } }
+pub fn Batch.new<n, m>(take memo: Memo<n>, is_wary: Bool) -> Batch<n, m> { Batch { memo, is_wary } }
 
 // Does a whole step, for one that's too small to share, from the lines between `first` and `last`.
 // The longer lines start at `end`, and it returns where they stop.
@@ -67,18 +71,19 @@ pub fn Batch.step_alone<n, m>(
     now = lines[first + link.line].now
     result = @memo.result(now, link.pick)
     wait = result.drop +% link.wait
-    if is_won(result.now) {
-      @has_won = true
+    hash = ledger.hash(result.now)
+    if is_won(result.now) and not @is_wary { continue }
+    if is_won(result.now) or (@is_wary and ledger.distance(result.now, hash) != dead) {
+      @obstacle = :hope
     } else if wait < 0 {
-      @obstacle = (now, result.now)
-      return end
-    } else {
-      link.wait = i16.wrap(wait)
-      hash = ledger.hash(result.now)
-      ledger.prefetch(hash)
-      @queries[count] = Query { now: result.now, hash, link: u32.wrap(2 * i + Int(wait == 0)) }
-      count += 1
+      @obstacle = :rise(now, result.now)
     }
+
+    if @obstacle is not none { return end }
+    link.wait = i16.wrap(wait)
+    ledger.prefetch(hash)
+    @queries[count] = Query { now: result.now, hash, link: u32.wrap(2 * i + Int(wait == 0)) }
+    count += 1
   }
 
   var top = end
@@ -113,17 +118,27 @@ pub fn Batch.make_moves<n, m>(edit self, menu: Menu<m>, ledger: Ledger<n>, lines
   var done = 0
   loop {
     done = ask(@memo, ledger, lines, edit @links[..@link_count], done, edit @queries, edit @ends)
-    if done == @link_count { return }
+    if done == @link_count { break }
     (now, pick) = (lines[@links[done].line].now, @links[done].pick)
     match @memo.recall(now, pick) {
       none => @memo.study(now, pick)
-      some(result) if is_won(result.now) => (@has_won, done) = (true, done + 1)
+      some(result) if is_won(result.now) and not @is_wary => done += 1
       some(result) => {
-        @obstacle = (now, result.now)
+        @obstacle = if is_won(result.now) { :hope } else { :rise(now, result.now) }
         return
       }
     }
   }
+
+  if @is_wary and (any shard in 0..shard_count { meets_alive(ledger, @queries_for(shard)) }) {
+    @obstacle = :hope
+  }
+}
+
+fn meets_alive<n>(ledger: Ledger<n>, queries: [Query<n>]) -> Bool {
+  hint.no_inline()
+  not ledger.distances.is_empty()
+    and queries.any(query => ledger.distance(query.now, query.hash) != dead)
 }
 
 pub fn Batch.list_moves<n, m>(edit self, menu: Menu<m>, lines: [Line<n, m>]) {
@@ -151,8 +166,8 @@ pub fn Batch.list_moves<n, m>(edit self, menu: Menu<m>, lines: [Line<n, m>]) {
   @effort = Effort { states: lines.size - waiting, made: count - waiting, skipped }
 }
 
-// Turns links into queries, from `first` up to one that the memo doesn't know or that wins or is an
-// obstacle. Returns where it stopped.
+// Turns links into queries, from `first` up to one that the memo doesn't know, or that wins, or
+// that doesn't lower the rank. Returns where it stopped.
 fn ask<n, m>(
   memo: Memo<n>,
   ledger: Ledger<n>,

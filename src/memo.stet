@@ -14,7 +14,7 @@ import ./rules { Move, Rules }
 import ./words { Words }
 import ./menu
 
-const entry_bits = 13
+const entry_bits = 14
 
 // A key has just this bit of an attack or a health that's only boosted.
 const high_stat = 16

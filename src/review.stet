@@ -1,4 +1,4 @@
-// One core's share of the way back up from a sweep's step, once any table is known to be alive.
+// One core's share of the way back up from a sweep's step, once sweeps go on past wins.
 //
 // On the way down, a sweep puts every earlier move to sleep, though the survey would do so only for
 // those that led to dead tables. That reaches the same tables by the same lines. But a sleeping
@@ -105,9 +105,8 @@ fn find_leads<n, m>(
   var count = count_before
   for i in first..links.size {
     result = memo.recall(lines[links[i].line].now, links[i].pick) else return (i, count)
-    hash = distances.hash(result.now)
-    leads[count] = Lead { now: result.now, hash, link: u32.wrap(i) }
-    count += Int(distances.may_have(hash) | is_won(result.now))
+    leads[count] = Lead { now: result.now, link: u32.wrap(i) }
+    count += Int(distances.may_have(distances.sign(result.now)) | is_won(result.now))
   }
 
   (links.size, count)
@@ -115,6 +114,7 @@ fn find_leads<n, m>(
 
 fn Review.follow_leads<n, m>(edit self, distances: Distances<n>, count: Size) {
   hint.no_inline()
+  for edit lead in @leads[..count] { lead.hash = distances.hash(lead.now) }
   for lead in @leads[..min(count, 16)] { distances.prefetch(lead.hash) }
   for i, lead in @leads[..count] {
     if i + 16 < count { distances.prefetch(@leads[i + 16].hash) }

@@ -8,6 +8,8 @@
 //
 // Tables that lead back to each other are dead or alive together, so they're settled together, by
 // Tarjan's algorithm.
+//
+// The walk here can handle any table, but it hands most of the work to sweeps, which find the same.
 import ./atlas { Atlas, Ledger, TableId }
 import ./sweep { Pace, Sweep }
 import ./distances { Distance, dead }
@@ -121,7 +123,7 @@ type Walk<n, m> {
   max_states: MaxStates,
   menu: read Menu<m>,
   sweep: Sweep<n, m>,
-  // How many tables to enter before the next sweep. It keeps failed sweepes to a part of the time.
+  // How many tables to enter before the next sweep. It keeps failed sweeps to a part of the time.
   rest: Int = 0,
   pending: Pending<n>,
   frames: List<Frame<n, m>> = [],

@@ -50,6 +50,22 @@ test "it does so when its steps are shared" {
   }
 }
 
+test "it does so when sweeps go on past wins, from the start or from part of the way" {
+  for seed in 0..300 {
+    compiled = Rules.new(sample(seed, 5 + seed % 4), max_triggers)
+    shared = if seed % 5 == 0 { 4 } else { 1024 }
+    _ = compare_with_plain(compiled, 500, Pace { ..hasty, shared, patience: seed % 3 * 20 })
+  }
+
+  for life in [6, 12, 20] {
+    text = siege.utf8_lossy().replace("life: 41", "life: {life}")
+    _ = compare_with_plain(Rules.new(parse(text), max_triggers), 10_000, Pace {
+      shared: 64,
+      patience: 0,
+    })
+  }
+}
+
 test "it does so at every width, and on a real puzzle" {
   _ = compare_with_plain(Rules.new(parse(fullest), max_triggers), 100)
   for (life, hand) in [(41, ""), (12, "hand: Fire Bolt"), (20, "hand: Knight, Archer, Archer")] {

@@ -6,12 +6,13 @@
 // move lowers the rank, so when a table's rank comes up, all of the lines to it are in the list,
 // and the first one has it. A list that's too long is taken a part at a time, each part to its end.
 //
-// Tables are settled as dead on the way down, and a review finds those that are alive on the way
-// back. A sweep gives up at a move that doesn't lower the rank, and at the limit on tables. What it
-// has finished stands, and the survey takes over the rest.
+// Tables are settled as dead on the way down. A sweep gives up at a move that doesn't lower the
+// rank, and at the limit on tables. What it has finished stands, and the survey takes over the
+// rest. At first it's wary, and gives up at any way to a win too. If those prove common, it goes on
+// past them, and a review finds the tables that are alive on the way back.
 import parallel
 import ./atlas { Ledger, shard_count }
-import ./batch { Answer, Batch, Line }
+import ./batch { Answer, Batch, Line, Obstacle }
 import ./distances { dead }
 import ./memo { Memo }
 import ./menu { Menu }
@@ -23,6 +24,9 @@ import ./words { Words }
 
 const batch_count = 4
 
+// Starting another sweep takes about as long as this many lines.
+const restart_cost = 16
+
 // About how many moves a step makes. It never changes what's found.
 pub data Pace {
   // Steps start small and grow with the sweep, so that little is lost if it gives up.
@@ -30,6 +34,8 @@ pub data Pace {
   most: Int = 131_072,
   // A step of at least this many is shared among the cores.
   shared: Int = 1024,
+  // How many lines may be lost by giving up at wins, before sweeps go on past them.
+  patience: Int = 200_000,
 }
 
 pub type Sweep<n, m> {
@@ -40,6 +46,8 @@ pub type Sweep<n, m> {
   pub effort: Effort = Effort {},
   // How many lines it had to leave unfinished when it last gave up.
   pub readonly wasted: Int = 0,
+  // How many more may be lost before it stops being wary.
+  patience: Int,
   // How many more tables it may enter.
   room: Int = 0,
   // How many moves it has made since it began.
@@ -61,8 +69,9 @@ pub fn Sweep.new<n, m>(rules: Rules, menu: Menu<m>, pace: Pace) -> Sweep<n, m> {
   Sweep {
     menu,
     pace,
+    patience: pace.patience,
     ledger: Ledger<n>.new(rules.can_win),
-    batches: [Batch<n, m>.new(Memo<n>.new(rules))],
+    batches: [Batch<n, m>.new(Memo<n>.new(rules), true)],
     reviews: List.filled_by(batch_count, _ => Review<n, m>.new()),
     answers: List.filled_by(shard_count, _ => List.filled_by(batch_count, _ => Answer.new())),
   }
@@ -70,13 +79,19 @@ pub fn Sweep.new<n, m>(rules: Rules, menu: Menu<m>, pace: Pace) -> Sweep<n, m> {
 
 pub inline fn Sweep.memo<n, m>(self) -> edit Memo<n> { @batches[0].memo }
 
+inline fn Sweep.is_wary<n, m>(self) -> Bool { @patience > 0 }
+
 // Returns false if it gave up. The table has to be new, and `room` at least 1.
 pub fn Sweep.run<n, m>(edit self, now: Words<n>, asleep: MoveSet<m>, room: Int) -> Bool {
   (@room, @move_count, @wasted) = (room - 1, 0, 0)
   @lines[0] = Line { now, asleep }
   @ledger.settle(now, dead)
   @doubts.clear()
-  @descend(0, 1, 1) == 1
+  is_wary = @is_wary()
+  for edit batch in @batches { batch.is_wary = is_wary }
+  if @descend(0, 1, 1) == 1 { return true }
+  if @batches.any(batch => batch.obstacle is some(:hope)) { @patience -= restart_cost + @wasted }
+  false
 }
 
 // Follows the lines of one rank to their ends. Returns the first that it couldn't finish, or else
@@ -127,7 +142,7 @@ fn Sweep.review<n, m>(
   first_doubt: Int,
   is_shared: Bool,
 ) {
-  if @ledger.distances.is_empty() and not @batches.any(batch => batch.has_won) { return }
+  if @is_wary() { return }
   count = if is_shared { batch_count } else { 1 }
   if is_shared {
     bounds = @share_out(first, last)
@@ -176,7 +191,7 @@ fn Sweep.review<n, m>(
 
 // Returns the bounds of each batch's lines.
 fn Sweep.share_out<n, m>(edit self, first: Int, last: Int) -> List<Int> {
-  while @batches.size < batch_count { @batches.push(Batch<n, m>.new(copy @memo())) }
+  while @batches.size < batch_count { @batches.push(Batch<n, m>.new(copy @memo(), @is_wary())) }
   List.filled_by(batch_count + 1, i => first + (last - first) * i / batch_count)
 }
 
@@ -189,7 +204,7 @@ inline fn Sweep.part_size<n, m>(self, line_count: Int, branching: Int) -> Int {
 
 inline fn Sweep.step_alone<n, m>(edit self, first: Int, last: Int, end: Int) -> Step {
   top = @batches[0].step_alone(@menu, edit @ledger, edit @lines, first, last, end)
-  if @batches[0].obstacle is some((before, after)) { @rerank(before, after) }
+  if @batches[0].obstacle is some(:rise(before, after)) { @rerank(before, after) }
   Step { top, is_blocked: @batches[0].obstacle is not none, effort: @batches[0].effort }
 }
 
@@ -200,8 +215,8 @@ fn Sweep.step_together<n, m>(edit self, first: Int, last: Int, end: Int) -> Step
     batch.make_moves(menu, ledger, lines[bounds[i]..bounds[i + 1]])
   })
 
-  if @batches.first_where(batch => batch.obstacle is not none)?.obstacle is some((before, after)) {
-    @rerank(before, after)
+  if @batches.first_where(batch => batch.obstacle is not none)?.obstacle is some(obstacle) {
+    if obstacle is :rise(before, after) { @rerank(before, after) }
     return Step { top: end, is_blocked: true }
   }
 
