@@ -35,6 +35,10 @@ pub inline fn MoveSet.is_empty<m>(self) -> Bool {
   any == 0
 }
 
+pub inline fn MoveSet.has<m>(self, pick: Pick) -> Bool {
+  (@words[pick / 64] >> (pick % 64)) & 1 == 1
+}
+
 pub inline fn MoveSet.add_if<m>(edit self, pick: Pick, is_added: Bool) {
   @words[pick / 64] |= u64(is_added) << (pick % 64)
 }

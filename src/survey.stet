@@ -88,6 +88,7 @@ fn survey_in<n, m>(
     menu: choices,
     sweep: Sweep<n, m>.new(rules, choices, pace),
     pending: Pending<n>.new(),
+    game: Game.new(rules.start),
   }
 
   walk.enter(Words<n>.of(rules.start), 0, MoveSet {})
@@ -126,9 +127,12 @@ type Walk<n, m> {
   // How many tables to enter before the next sweep. It keeps failed sweeps to a part of the time.
   rest: Int = 0,
   pending: Pending<n>,
+  game: Game,
   frames: List<Frame<n, m>> = [],
   stops: Stops = Stops {},
   cycle_moves: Map<Move, Table> = Map(),
+  // The same moves, in a set that's quicker to ask.
+  cycle_picks: MoveSet<m> = MoveSet {},
   unfinished: Map<Outcome, Move> = Map(),
 }
 
@@ -139,8 +143,9 @@ fn Walk.try_move<n, m>(edit self) {
   @top().untried.remove(pick)
   next = @sweep.memo().after(@top().now, pick)
   if is_won(next) { return @note_win(pick, 1) }
+  if next.is_same(@top().now) { return @note_standstill(pick) }
   if @sweep.ledger.look_up(next) is some(distance) { return @note_arrival(pick, distance) }
-  if @pending.find(next) is some(place) { return @note_return(pick, next, place) }
+  if @pending.find(next) is some(place) { return @note_cycle(pick, place, dead) }
 
   room = @max_states - @sweep.effort.states
   if room == 0 {
@@ -197,12 +202,12 @@ inline fn Walk.note_win<n, m>(edit self, pick: Pick, distance: Distance) {
   @top().distance = min(@top().distance, distance)
 }
 
-// The memo has said that a move leads to a pending table. If that's the current one, the move's
-// triggers may not have finished.
-fn Walk.note_return<n, m>(edit self, pick: Pick, next: Words<n>, place: u32) {
-  outcome: Outcome = if next == @top().now { @outcome_of(@menu.moves[pick]) } else { :done }
+// The memo has said that a move leads back to the current table, so its triggers may not have
+// finished.
+fn Walk.note_standstill<n, m>(edit self, pick: Pick) {
+  outcome = @outcome_of(@menu.moves[pick])
   match outcome {
-    :done => @note_cycle(pick, place, dead)
+    :done => @note_cycle(pick, @top().place, dead)
     :won => @note_win(pick, 1)
     :endless(_) | :stopped => {
       @top().doomed.remove(pick)
@@ -212,15 +217,19 @@ fn Walk.note_return<n, m>(edit self, pick: Pick, next: Words<n>, place: u32) {
   }
 }
 
-fn Walk.outcome_of<n, m>(self, move: Move) -> Outcome {
-  var game = Game.new(@top().now.whole())
-  game.make(@rules, move)
+fn Walk.outcome_of<n, m>(edit self, move: Move) -> Outcome {
+  @game.reset(@top().now.whole())
+  @game.make(@rules, move)
 }
 
 // A move leads to a table that leads back to this one, and `earliest` and `nearest_win` are what
 // that table's own visit found.
 fn Walk.note_cycle<n, m>(edit self, pick: Pick, earliest: u32, nearest_win: Distance) {
-  _ = @cycle_moves.get_or_insert(@menu.moves[pick], @top().now.whole())
+  if not @cycle_picks.has(pick) {
+    @cycle_picks.add_if(pick, true)
+    @cycle_moves[@menu.moves[pick]] = @top().now.whole()
+  }
+
   @top().earliest = min(@top().earliest, earliest)
   @note_win(pick, nearest_win)
 }
