@@ -70,7 +70,7 @@ pub fn Batch.step_alone<n, m>(
   for i, edit link in @links[..@link_count] {
     now = lines[first + link.line].now
     result = @memo.result(now, link.pick)
-    wait = result.drop +% link.wait
+    wait = result.drop + link.wait
     hash = ledger.hash(result.now)
     if is_won(result.now) and not @is_wary { continue }
     if is_won(result.now) or (@is_wary and ledger.distance(result.now, hash) != dead) {
@@ -80,9 +80,9 @@ pub fn Batch.step_alone<n, m>(
     }
 
     if @obstacle is not none { return end }
-    link.wait = i16.wrap(wait)
+    link.wait = i16(wait)
     ledger.prefetch(hash)
-    @queries[count] = Query { now: result.now, hash, link: u32.wrap(2 * i + Int(wait == 0)) }
+    @queries[count] = Query { now: result.now, hash, link: u32(2 * i + Int(wait == 0)) }
     count += 1
   }
 
@@ -106,7 +106,7 @@ inline fn Batch.longer_line<n, m>(
   link = @links[query.link / 2]
   parent = first + link.line
   asleep = menu.asleep_after(link.pick, lines[parent].asleep, @legal[link.line])
-  Line { now: query.now, asleep, parent: u32.wrap(parent), pick: link.pick, wait: link.wait }
+  Line { now: query.now, asleep, parent: u32(parent), pick: link.pick, wait: link.wait }
 }
 
 pub fn Batch.make_moves<n, m>(edit self, menu: Menu<m>, ledger: Ledger<n>, lines: [Line<n, m>]) {
@@ -150,13 +150,13 @@ pub fn Batch.list_moves<n, m>(edit self, menu: Menu<m>, lines: [Line<n, m>]) {
     legal = menu.legal(line.now)
     @legal[i] = legal
     if line.wait > 0 {
-      @links[count] = Link { line: u32.wrap(i), pick: menu.stay(), wait: line.wait - 1 }
+      @links[count] = Link { line: u32(i), pick: menu.stay(), wait: line.wait - 1 }
       count += 1
       waiting += 1
     } else {
       skipped += legal.both(line.asleep).size()
       legal.without(line.asleep).each(pick => {
-        @links[count] = Link { line: u32.wrap(i), pick, wait: -1 }
+        @links[count] = Link { line: u32(i), pick, wait: -1 }
         count += 1
       })
     }
@@ -180,14 +180,14 @@ fn ask<n, m>(
   hint.no_inline()
   for i in first..links.size {
     result = memo.recall(lines[links[i].line].now, links[i].pick) else return i
-    wait = result.drop +% links[i].wait
+    wait = result.drop + links[i].wait
     if wait < 0 or is_won(result.now) { return i }
-    links[i].wait = i16.wrap(wait)
+    links[i].wait = i16(wait)
     hash = ledger.hash(result.now)
     queries[ends[shard_of(hash)]] = Query {
       now: result.now,
       hash,
-      link: u32.wrap(2 * i + Int(wait == 0)),
+      link: u32(2 * i + Int(wait == 0)),
     }
 
     ends[shard_of(hash)] += 1
@@ -220,7 +220,7 @@ pub fn Batch.put_to<n, m>(self, index: Int, edit shard: Tiles<n>, edit answer: A
   var count = 0
   for i, query in queries {
     if i + lookahead < queries.size { shard.prefetch(queries[i + lookahead].hash) }
-    answer.places[count] = u32.wrap(i)
+    answer.places[count] = u32(i)
     count += Int(shard.mark(query.now, query.hash, query.link % 2 == 1))
   }
 

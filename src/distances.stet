@@ -58,7 +58,7 @@ pub fn Distances.put<n>(edit self, now: Words<n>, distance: Distance) {
 }
 
 inline fn Distances.filter_word<n>(self, sign: u32) -> Int {
-  Int((u64(sign) *% u64(@filter.size)) >> 32)
+  Int((u64(sign) * u64(@filter.size)) >> 32)
 }
 
 inline fn Distances.let_through<n>(edit self, sign: u32) {

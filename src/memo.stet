@@ -29,7 +29,7 @@ data Entry<n> {
   change: Words<n> = Words {},
   // The ready bits that aren't kept, and how much the rank falls apart from those.
   tired: u64 = 0,
-  drop: Int = 0,
+  drop: i32 = 0,
 }
 
 // The table after a move, and how much lower its rank is.
@@ -111,7 +111,7 @@ pub inline fn Memo.recall<n>(self, now: Words<n>, pick: Pick) -> Result<n>? {
   if not entry.key.is_same(key) { return none }
   Result {
     now: now.zip(entry.kept, (a, b) => a & b).zip(entry.change, (a, b) => a +% b),
-    drop: entry.drop +% (now.first & entry.tired).count_ones(),
+    drop: entry.drop + (now.first & entry.tired).count_ones(),
   }
 }
 
@@ -171,6 +171,6 @@ fn Memo.learn<n>(edit self, now: Words<n>, pick: Pick) -> Entry<n>? {
     kept,
     change: Words<n>.of(after).zip(base, (a, b) => a -% b),
     tired: reset.first & @ranking.ready_bits,
-    drop: @ranking.drop(base.whole(), after),
+    drop: i32(@ranking.drop(base.whole(), after)),
   }
 }

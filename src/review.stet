@@ -82,7 +82,7 @@ fn Review.list_moves<n, m>(edit self, menu: Menu<m>, lines: [Line<n, m>]) -> Siz
     legal = if line.wait > 0 { MoveSet<m> {} } else { menu.legal(line.now) }
     @verdicts[i] = Verdict { legal }
     legal.each(pick => {
-      @links[count] = Link { line: u32.wrap(i), pick }
+      @links[count] = Link { line: u32(i), pick }
       count += 1
     })
   }
@@ -105,7 +105,7 @@ fn find_leads<n, m>(
   var count = count_before
   for i in first..links.size {
     result = memo.recall(lines[links[i].line].now, links[i].pick) else return (i, count)
-    leads[count] = Lead { now: result.now, link: u32.wrap(i) }
+    leads[count] = Lead { now: result.now, link: u32(i) }
     count += Int(distances.may_have(distances.sign(result.now)) | is_won(result.now))
   }
 

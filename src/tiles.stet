@@ -43,7 +43,7 @@ pub fn Tiles.table_at<n>(self, at: Int, cell: Int) -> Words<n> {
 }
 
 // The first place to look. Homes are in the order of their hashes, which growing relies on.
-pub inline fn Tiles.home<n>(self, hash: u32) -> Int { Int((u64(hash) *% u64(@slots.size)) >> 32) }
+pub inline fn Tiles.home<n>(self, hash: u32) -> Int { Int((u64(hash) * u64(@slots.size)) >> 32) }
 
 pub inline fn Tiles.prefetch<n>(self, hash: u32) {
   home = @home(hash)
