@@ -238,7 +238,7 @@ inline fn Game.set_off(edit self, rules: Rules, event: Event, units: Pieces) {
 
 // The rule about undo, as one claim.
 pub fn is_undone_exactly(edit game: Game, rules: Rules, move: Move) -> Bool {
-  tested claim result
+  claim result
 
   (before, mark) = (game.now(), game.mark())
   _ = game.make(rules, move)
