@@ -1,6 +1,5 @@
 // One core's share of a sweep's step. It makes the moves from some lines, sorts the results by
 // shard, and then takes back those that the shards found new.
-import hint
 import ./atlas { Ledger, shard_count, shard_of }
 import ./distances { dead }
 import ./memo { Memo, is_won }
@@ -136,13 +135,11 @@ pub fn Batch.make_moves<n, m>(edit self, menu: Menu<m>, ledger: Ledger<n>, lines
 }
 
 fn meets_alive<n>(ledger: Ledger<n>, queries: [Query<n>]) -> Bool {
-  hint.no_inline()
   not ledger.distances.is_empty()
     and queries.any(query => ledger.distance(query.now, query.hash) != dead)
 }
 
 pub fn Batch.list_moves<n, m>(edit self, menu: Menu<m>, lines: [Line<n, m>]) {
-  hint.no_inline()
   @legal.grow_to(lines.size, MoveSet {})
   var count = 0, waiting = 0, skipped = 0
   for i, line in lines {
@@ -177,7 +174,6 @@ fn ask<n, m>(
   edit queries: [Query<n>],
   edit ends: [Int; shard_count],
 ) -> Size {
-  hint.no_inline()
   for i in first..links.size {
     result = memo.recall(lines[links[i].line].now, links[i].pick) else return i
     wait = result.drop + links[i].wait
@@ -213,7 +209,6 @@ pub fn Answer.new() -> Answer { Answer {} }
 
 // Marks the new tables whose rank has come up.
 pub fn Batch.put_to<n, m>(self, index: Int, edit shard: Tiles<n>, edit answer: Answer) {
-  hint.no_inline()
   queries = @queries_for(index)
   for query in queries.first_items(lookahead) { shard.prefetch(query.hash) }
   answer.places.grow_to(queries.size, 0)

@@ -2,7 +2,6 @@
 //
 // A move reads only a few fields, and those take few values. So it's made in the game, triggers and
 // all, just the first time that it meets those values, and is then unmade.
-import hint
 import ./footprint { boosted_units, deciding_bits }
 import ./game { Game }
 import ./layout { life_field }
@@ -117,7 +116,6 @@ pub inline fn Memo.recall<n>(self, now: Words<n>, pick: Pick) -> Result<n>? {
 
 // Puts a move's entry in its first place, or else gives the move a longer key.
 pub fn Memo.study<n>(edit self, now: Words<n>, pick: Pick) {
-  hint.no_inline()
   key = @key(now, pick)
   at = place_of(key)
   @entries.swap(at, at ^ 1)

@@ -5,7 +5,6 @@
 // move may then be the way to a win, so a review looks at all of a table's moves to find its
 // distance. And some moves were counted as skipped that the survey would have made, so it counts
 // those.
-import hint
 import ./batch { Line }
 import ./distances { Distance, Distances, dead }
 import ./memo { Memo, is_won }
@@ -74,7 +73,6 @@ pub fn Review.run<n, m>(
 }
 
 fn Review.list_moves<n, m>(edit self, menu: Menu<m>, lines: [Line<n, m>]) -> Size {
-  hint.no_inline()
   @verdicts.grow_to(lines.size, Verdict {})
   var count = 0
   for i, line in lines {
@@ -101,7 +99,6 @@ fn find_leads<n, m>(
   edit leads: [Lead<n>],
   count_before: Size,
 ) -> (Size, Size) {
-  hint.no_inline()
   var count = count_before
   for i in first..links.size {
     result = memo.recall(lines[links[i].line].now, links[i].pick) else return (i, count)
@@ -113,7 +110,6 @@ fn find_leads<n, m>(
 }
 
 fn Review.follow_leads<n, m>(edit self, distances: Distances<n>, count: Size) {
-  hint.no_inline()
   for edit lead in @leads[..count] { lead.hash = distances.hash(lead.now) }
   for lead in @leads[..min(count, 16)] { distances.prefetch(lead.hash) }
   for i, lead in @leads[..count] {
@@ -134,7 +130,6 @@ fn Review.answer<n, m>(
   first: Size,
   doubts: [Doubt<m>],
 ) {
-  hint.no_inline()
   var count = 0, woken = 0
   for doubt in doubts {
     i = doubt.line - first
@@ -150,7 +145,6 @@ fn Review.answer<n, m>(
 }
 
 fn Review.conclude<n, m>(edit self, lines: [Line<n, m>]) {
-  hint.no_inline()
   @alive.clear()
   var count = @doubt_count
   for i, line in lines {

@@ -1,6 +1,5 @@
 // A hash table with 128 bits for each tile of tables. The tables of a tile differ only in a few
 // ready bits and the low bits of the life, so a search tends to meet them together.
-import hint
 import ./words { Words }
 
 const first_size = 64
@@ -64,7 +63,6 @@ pub inline fn Tiles.locate<n>(self, now: Words<n>, hash: u32) -> Int {
 // Returns the slot of a table's tile, which is added if it's new. It trades places with the slot at
 // its home, since it will soon be wanted again.
 pub fn Tiles.occupy<n>(edit self, now: Words<n>, hash: u32) -> Int {
-  hint.no_inline()
   if @count >= @slots.size - @slots.size / 4 { @grow() }
   (home, at) = (@home(hash), @locate(now, hash))
   if @slots[at].is_empty() {
@@ -88,10 +86,7 @@ pub inline fn Tiles.is_set<n>(self, at: Int, now: Words<n>) -> Bool {
 pub inline fn Tiles.mark<n>(edit self, now: Words<n>, hash: u32, is_marked: Bool) -> Bool {
   (key, cell, home) = (@key(now), @cell(now), @home(hash))
   var at = home
-  if not @slots[home].key.is_same(key) {
-    hint.cold_path()
-    at = @occupy(now, hash)
-  }
+  if not @slots[home].key.is_same(key) { at = @occupy(now, hash) }
 
   bits = @slots[at].bits[cell / 64]
   @slots[at].bits[cell / 64] = bits | u64(is_marked) << (cell % 64)
@@ -108,7 +103,6 @@ pub inline fn Tiles.is_crowded<n>(self) -> Bool { 10 * @count >= 7 * @slots.size
 
 // Every home moves up, so going from the top down needs no second list.
 pub fn Tiles.grow<n>(edit self) {
-  hint.no_inline()
   before = @slots.size
   @slots.reserve_exact(before / 2)
   @slots.grow_by(before / 2, Slot<n> {})
