@@ -25,6 +25,20 @@ expect_exit 1 "$PROGRAM" "$puzzles/siege.txt"
 expect_text out 'Tables searched: 15,917,721.'
 expect_text out 'Verdict: not unique. There are 2 wins.'
 
+# These counts are the ones that a survey gave when it went one table at a time. With less life,
+# millions of tables are alive.
+sed 's/^life: 41/life: 20/' "$puzzles/siege.txt" > easy
+expect_exit 1 "$PROGRAM" easy
+expect_text out 'Tables searched: 15,662,021. Actions made: 68,733,964. Reorderings skipped: 21,588,504.'
+expect_text out 'Verdict: not unique. There are at least 11 wins.'
+
+# A card that returns an ally needs a second survey, and the limit stops both.
+cat "$puzzles/siege.txt" > retreat
+printf 'hand: Retreat\nspell Retreat: cost 1\nplay at ally: return target\n' >> retreat
+expect_exit 1 "$PROGRAM" retreat --max-states 3000000
+expect_text out 'Tables searched: 6,000,000. Actions made: 18,617,181. Reorderings skipped: 9,185,897.'
+expect_text out 'The search was stopped by --max-states 3000000.'
+
 # The largest puzzle that fits: 15 units, 17 spells, and the most mana and life. Its loops make the
 # search very deep.
 {
