@@ -15,12 +15,63 @@ pub type Referee {
   pub readonly life: Int,
   pub readonly pieces: List<Status>,
   waiting: Deque<(Size, Event)> = Deque(),
+  // The effects that the latest action and its triggers have had.
+  pub readonly applied: ProofOnly<List<Effect>> = proof_only([]),
+}
+  claim 0 <= @mana <= puzzle.max_stat
+  claim every method { identical(@puzzle, old @puzzle) }
+  // Apart from the payment in `act`, mana changes only by the effects that give it.
+  claim every method except [act] { @has_only_gained(old self) }
+  claim every method except [act, apply] {
+    if has_fixed_mana(@puzzle) { @mana == old @mana }
+  }
+
+spec fn Referee.has_only_gained(self, earlier: Referee) -> Bool {
+  gain = mana_from(@applied) - mana_from(earlier.applied)
+  gain >= 0 and @mana == min(earlier.mana + gain, puzzle.max_stat)
+}
+
+// What the card says that an action costs. The claims use this, and the code has its own `cost`.
+pub spec fn printed_cost(puzzle: Puzzle, action: Action) -> Int {
+  piece = puzzle.pieces.get(action.source) else return 0
+  card = puzzle.cards.get(piece.card) else return 0
+  if action.verb == :play { return card.play.cost }
+  if action.verb == :power and card.power is some(power) { power.cost } else { 0 }
+}
+
+pub spec fn mana_from(effects: [Effect]) -> Int {
+  claim result >= 0
+
+  effects.sum(effect => if effect is :mana(amount) { amount } else { 0 })
+}
+
+// Says that no card has an effect that gives mana.
+pub spec fn has_fixed_mana(puzzle: Puzzle) -> Bool {
+  every card in puzzle.cards {
+    gives_no_mana(card.play.effects)
+      and (if card.power is some(power) { gives_no_mana(power.effects) })
+      and (every _, effects in card.triggers { gives_no_mana(effects) })
+  }
+}
+
+spec fn gives_no_mana(effects: [Effect]) -> Bool {
+  every effect in effects { effect is not :mana(_) }
 }
 
 // Says whether every action of a line is legal, and its last one beats the foe.
 pub fn is_win(puzzle: Puzzle, line: [Action], max_triggers: Int) -> Bool {
+  // Unless a card gives mana, a win's costs add up to no more than the puzzle starts with.
+  claim if result and has_fixed_mana(puzzle) {
+    line.sum(action => printed_cost(puzzle, action)) <= puzzle.mana
+  }
+
   var referee = Referee.new(puzzle, max_triggers)
-  for action in line {
+  for at, action in line {
+    invariant identical(referee.puzzle, puzzle)
+    invariant if has_fixed_mana(puzzle) {
+      referee.mana == puzzle.mana - line[..at].sum(each => printed_cost(puzzle, each))
+    }
+
     referee.act(action) catch _ { return false }
   }
 
@@ -54,10 +105,23 @@ pub fn Referee.foul(self, action: Action) -> Foul? {
 
 pub fn Referee.act(edit self, action: Action) {
   // No action is taken without the mana to pay for it.
-  claim if succeeds { cost(old @puzzle, action) <= old @mana }
+  claim if succeeds { printed_cost(@puzzle, action) <= old @mana }
+
+  // The whole cost is taken, and only the action's effects give any back.
+  claim if succeeds {
+    @mana == min(old @mana - printed_cost(@puzzle, action) + mana_from(@applied), puzzle.max_stat)
+  }
+
+  claim if succeeds and has_fixed_mana(@puzzle) {
+    @mana == old @mana - printed_cost(@puzzle, action)
+  }
+
+  // An action that can be paid for is never refused for its cost.
+  claim if fails :too_costly { printed_cost(@puzzle, action) > old @mana }
 
   if @foul(action) is some(foul) { fail foul }
   @mana -= cost(@puzzle, action)
+  @applied = proof_only([])
   match action.verb {
     :play => @play(action.source, action.target)
     :power => @use_power(action.source, action.target)
@@ -152,6 +216,10 @@ fn Referee.fire_triggers(edit self) {
 }
 
 fn Referee.apply(edit self, effect: Effect, owner: Size, target: Target) {
+  claim @applied == old @applied + [effect]
+  claim @mana == min(old @mana + mana_from([effect]), puzzle.max_stat)
+
+  @applied = proof_only(@applied + [effect])
   match effect {
     :damage(who, amount) => {
       if who == :foe or (who == :target and target == :foe) { @life -= amount }

@@ -60,6 +60,25 @@ test "a card has to be paid for, and a unit can act at once only if it's swift" 
   expect after("hand: Zap", [play(0)]) fails :bad_target
 }
 
+test "a power has to be paid for too, and mana that an action gives can't pay for it" {
+  board = "board: Witch, Egg\nreserve: Scout\nhand: Zap, Zap, Zap, Zap"
+  expect after("board: Witch\nhand: Ogre", [play(0), power(1, :unit(0))]).starts_with("mana 0,")
+  expect after("board: Witch\nhand: Ogre, Zap", [
+    play(0),
+    play(2, :foe),
+    power(1, :unit(0)),
+  ]) fails :too_costly
+
+  // The Egg's death would give the Witch a mana.
+  expect after(board, [play(3, :foe), play(4, :foe), play(5, :unit(2))]).starts_with("mana 1,")
+  expect after(board, [
+    play(3, :foe),
+    play(4, :foe),
+    play(5, :foe),
+    play(6, :unit(2)),
+  ]) fails :too_costly
+}
+
 test "a guard has to be attacked first, and hits back" {
   board = "board: Scout, Ogre\nenemy board: Wall"
   expect after(board, [attack(0, :foe)]) fails :bad_target
