@@ -4,7 +4,7 @@ import ./packed { Body, Field, Piece, Pieces, Table, Unit, no_field, only }
 import ./puzzle { Aim, Effect, Puzzle, Side, Who, max_stat }
 
 // Above the life is one spare bit, so taking too much from it makes the first word negative.
-pub const life_field = Field { word: 0, shift: 53, mask: 0x3ff }
+pub const life_field = Field { word: 0, shift: 53, width: 10, mask: 0x3ff }
 
 // A unit that's off the board is all zeros, so equal tables have equal words.
 pub data UnitFields { attack: Field = no_field, health: Field = no_field, ready: Field = no_field }
@@ -15,6 +15,9 @@ pub fn UnitFields.bits(self) -> Table {
   all
 }
 
+// The numbers that a table is made of.
+pub type Number = life | mana | board | hand(Piece) | attack(Unit) | health(Unit) | ready(Unit)
+
 pub type Layout {
   // The later words of a table are always 0.
   pub readonly word_count: Int,
@@ -24,35 +27,64 @@ pub type Layout {
   pub readonly hand: [Field; puzzle.max_pieces],
   pub readonly units: [UnitFields; puzzle.max_units],
 }
+  // No two numbers share a bit.
+  claim every a: Number {
+    every b: Number {
+      first = field_of(a, @mana, @board, @hand, @units)
+      a == b or first.is_apart_from(field_of(b, @mana, @board, @hand, @units))
+    }
+  }
+  // None is in a word that the survey leaves out.
+  claim every number: Number {
+    field_of(number, @mana, @board, @hand, @units).word < @word_count
+  }
+
+pub spec fn Layout.field(self, number: Number) -> Field {
+  field_of(number, @mana, @board, @hand, @units)
+}
+
+// The claims on a layout can't pass it whole, so this takes its parts.
+spec fn field_of(
+  number: Number,
+  mana: Field,
+  board: Field,
+  hand: [Field; puzzle.max_pieces],
+  units: [UnitFields; puzzle.max_units],
+) -> Field {
+  match number {
+    :life => life_field
+    :mana => mana
+    :board => board
+    :hand(piece) => hand[piece]
+    :attack(unit) => units[unit].attack
+    :health(unit) => units[unit].health
+    :ready(unit) => units[unit].ready
+  }
+}
 
 // The ready bits come right below the life, and then the rest of what makes a move legal, which
 // ends with the attacks that may be 0.
 pub fn Layout.of(puzzle: Puzzle) -> Layout {
-  var space = Space {}, hand = [no_field; 32], units = [UnitFields {}; 15]
-  for unit in allies_by_toughness(puzzle) { units[unit].ready = space.claim_bits(1) }
-  board = space.claim_bits(puzzle.unit_count())
+  var space = Space {}
+  for unit in allies_by_toughness(puzzle) { space.allot(:ready(unit), 1) }
+  space.allot(:board, (1 << puzzle.unit_count()) - 1)
   for piece in 0..puzzle.pieces.size {
-    if may_be_in_hand(puzzle, piece) { hand[piece] = space.claim_bits(1) }
+    if may_be_in_hand(puzzle, piece) { space.allot(:hand(piece), 1) }
   }
 
-  mana = space.field_for(max_stat)
+  space.allot(:mana, max_stat)
   every_unit = List.filled_by(puzzle.unit_count(), unit => unit)
   for unit in every_unit.sorted_by(unit => puzzle.card_of(unit).attack) {
-    units[unit].attack = space.field_for(largest_stats(puzzle, unit).0)
+    space.allot(:attack(unit), largest_stats(puzzle, unit).0)
   }
 
-  for unit in every_unit {
-    units[unit].health = space.field_for(largest_stats(puzzle, unit).1)
-  }
-
-  Layout { word_count: space.free.count(bits => bits < 64), mana, board, hand, units }
+  for unit in every_unit { space.allot(:health(unit), largest_stats(puzzle, unit).1) }
+  space.layout()
 }
 
 pub inline fn Layout.board_of(self, now: Table) -> Pieces { u32(now.get(@board)) }
 
-pub fn Layout.place_of(self, unit: Unit) -> Field {
-  Field { word: @board.word, shift: @board.shift + unit, mask: 1 }
-}
+pub fn Layout.place_of(self, unit: Unit) -> Field { Field(@board.word, @board.shift + unit, 1) }
 
 // They're all in the first word.
 pub fn Layout.ready_bits(self) -> u64 {
@@ -74,16 +106,65 @@ pub inline fn Layout.body(self, now: Table, unit: Unit) -> Body {
   Body { attack: now.get(fields.attack), health: now.get(fields.health), is_ready }
 }
 
-// How many bits are left at the bottom of each word.
-type Space { free: [Int; 4] = [life_field.shift, 64, 64, 64] }
+type Space {
+  // How many bits are left at the bottom of each word.
+  free: [Int; 4] = [life_field.shift, 64, 64, 64],
+  fields: Map<Number, Field> = Map.of_pairs([(Number.life, life_field)]),
+}
+  claim every bits in @free { 0 <= bits <= 64 }
+  claim @fields.get(:life) == life_field and @free[0] < 64
+  claim every _, field in @fields {
+    0 <= field.word < 4 and @free[field.word] <= field.shift < 64
+  }
+  claim every a, first in @fields {
+    every b, second in @fields { a == b or first.is_apart_from(second) }
+  }
 
-fn Space.field_for(edit self, largest: Int) -> Field { @claim_bits(u64(largest).bit_width()) }
+// Gives a number just enough bits.
+fn Space.allot(edit self, number: Number, largest: Int) {
+  require not @fields.has(number)
+  claim @field(number).mask >= largest
+  claim every other: Number { other == number or @field(other) == (old self).field(other) }
 
-fn Space.claim_bits(edit self, width: Int) -> Field {
-  if width == 0 { return no_field }
+  width = u64(largest).bit_width()
+  if width == 0 { return }
   word = @free.find_where(bits => bits >= width) else panic("the fullest table needs 228 bits")
   @free[word] -= width
-  Field { word, shift: @free[word], mask: (u64(1) << width) - 1 }
+  @fields[number] = Field(word, @free[word], width)
+}
+
+fn Space.field(self, number: Number) -> Field { @fields.get(number) else no_field }
+
+fn Space.layout(self) -> Layout {
+  claim every number: Number { result.field(number) == @field(number) }
+
+  var hand = [no_field; 32], units = [UnitFields {}; 15]
+  for piece in 0..32 {
+    invariant every i in 0..piece { hand[i] == @field(:hand(i)) }
+
+    hand[piece] = @field(:hand(piece))
+  }
+
+  for unit in 0..15 {
+    invariant every i in 0..unit { units[i] == @unit_fields(i) }
+
+    units[unit] = @unit_fields(unit)
+  }
+
+  prove every a: Number {
+    every b: Number { a == b or @field(a).is_apart_from(@field(b)) }
+  }
+
+  word_count = 1 + (@free.find_last_where(bits => bits < 64) else 0)
+  Layout { word_count, mana: @field(:mana), board: @field(:board), hand, units }
+}
+
+fn Space.unit_fields(self, unit: Unit) -> UnitFields {
+  UnitFields {
+    attack: @field(:attack(unit)),
+    health: @field(:health(unit)),
+    ready: @field(:ready(unit)),
+  }
 }
 
 // The first of these are the likeliest to stay on the board and attack.

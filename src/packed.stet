@@ -1,5 +1,5 @@
 // The whole table in four words, and a log of changes that lets an action be undone.
-import ./puzzle
+import ./puzzle { Stat }
 
 pub type Piece = Int where 0 <= it < puzzle.max_pieces
 pub type Unit = Int where 0 <= it < puzzle.max_units
@@ -11,12 +11,28 @@ pub type Pieces = u32
 pub data Table { words: [u64; 4] = [0; 4] }
 
 // A number that's stored in some of the bits of one word.
-pub data Field { word: Int, shift: Int, mask: u64 } where 0 <= word < 4 and 0 <= shift < 64
+pub data Field { word: Int, shift: Int, width: Int, mask: u64 }
+  where 0 <= word < 4,
+    0 <= shift < 64,
+    0 <= width <= 32,
+    shift + width <= 64,
+    mask == (u64(1) << width) - 1
+
+pub fn Field.new(word: Int, shift: Int, width: Int) -> Field {
+  Field { word, shift, width, mask: (u64(1) << width) - 1 }
+}
+
+// The bits of its word that a field takes.
+pub inline fn Field.bits(self) -> u64 { @mask <<% @shift }
+
+pub spec fn Field.is_apart_from(self, other: Field) -> Bool {
+  @word != other.word or @shift + @width <= other.shift or other.shift + other.width <= @shift
+}
 
 // A number that's always 0 needs no bits.
-pub const no_field = Field { word: 0, shift: 0, mask: 0 }
+pub const no_field = Field { word: 0, shift: 0, width: 0, mask: 0 }
 
-pub data Body { attack: Int, health: Int, is_ready: Bool }
+pub data Body { attack: Stat, health: Stat, is_ready: Bool }
 
 pub const no_body = Body { attack: 0, health: 0, is_ready: false }
 
@@ -27,8 +43,48 @@ pub inline fn Table.get(self, field: Field) -> Int {
 pub inline fn Table.put(edit self, field: Field, value: Int) {
   require u64(value) <= field.mask
 
-  others = @words[field.word] & ~(field.mask <<% field.shift)
-  @words[field.word] = others | (u64(value) <<% field.shift)
+  // The number reads back, and the others are left alone.
+  claim @get(field) == value
+  claim every other: Field {
+    if other.is_apart_from(field) { @get(other) == (old self).get(other) }
+  }
+
+  @words[field.word] = with_field(@words[field.word], field, u64(value))
+}
+
+inline fn with_field(word: u64, field: Field, value: u64) -> u64 {
+  proved require value <= field.mask
+  claim (result >> field.shift) & field.mask == value
+  claim every other: Field {
+    if other.word == field.word and other.is_apart_from(field) {
+      (result >> other.shift) & other.mask == (word >> other.shift) & other.mask
+    }
+  }
+
+  changed = (word & ~field.bits()) | (value <<% field.shift)
+  prove (changed ^ word) & ~field.bits() == 0 by bits
+  prove every other: Field {
+    if other.word == field.word and other.is_apart_from(field) {
+      (changed >> other.shift) & other.mask == (word >> other.shift) & other.mask
+    }
+  } by {
+    shares_no_bit(other, field)
+    reads_only_its_bits(other, word, changed, field.bits())
+  }
+
+  changed
+}
+
+proof fn shares_no_bit(a: Field, b: Field) {
+  require a.word == b.word, a.is_apart_from(b)
+  claim a.bits() & b.bits() == 0
+}
+
+proof fn reads_only_its_bits(field: Field, a: u64, b: u64, differing: u64) {
+  require (a ^ b) & ~differing == 0, field.bits() & differing == 0
+  claim (a >> field.shift) & field.mask == (b >> field.shift) & field.mask
+
+  prove (a ^ b) & field.bits() == 0
 }
 
 // Sets all the bits of a field.

@@ -1,11 +1,11 @@
 // Some of these touch each other, or the end of a word.
 const fields = [
-  Field { word: 0, shift: 0, mask: 0xffff_ffff },
-  Field { word: 0, shift: 32, mask: 0x7fff_ffff },
-  Field { word: 0, shift: 63, mask: 1 },
-  Field { word: 1, shift: 5, mask: 0x1f },
-  Field { word: 1, shift: 10, mask: 0x3ff },
-  Field { word: 3, shift: 32, mask: 0xffff_ffff },
+  Field(0, 0, 32),
+  Field(0, 32, 31),
+  Field(0, 63, 1),
+  Field(1, 5, 5),
+  Field(1, 10, 10),
+  Field(3, 32, 32),
   no_field,
 ]
 
