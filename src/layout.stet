@@ -93,6 +93,16 @@ pub fn Layout.ready_bits(self) -> u64 {
   all.words[0]
 }
 
+pub fn Layout.fields_below_life(self) -> List<Field> {
+  claim every number: Number { number == :life or result.has(@field(number)) }
+
+  [@mana, @board]
+    + @hand[..]
+    + @units.map(unit => unit.attack)
+    + @units.map(unit => unit.health)
+    + @units.map(unit => unit.ready)
+}
+
 // Returns those of some pieces that are in the hand.
 pub inline fn Layout.in_hand(self, now: Table, pieces: Pieces) -> Pieces {
   var found: Pieces = 0

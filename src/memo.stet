@@ -2,6 +2,7 @@
 //
 // A move reads only a few fields, and those take few values. So it's made in the game, triggers and
 // all, just the first time that it meets those values, and is then unmade.
+import ./delta { Delta, edges_of }
 import ./footprint { boosted_units, deciding_bits }
 import ./game { Game }
 import ./layout { life_field }
@@ -23,11 +24,10 @@ const life_bits: u64 = life_field.mask << life_field.shift
 data Entry<n> {
   // The bits that decided what the move did, with its pick plus one in place of the life.
   key: Words<n> = Words {},
-  // A table loses its other bits, and then each word has its change added.
+  // A table loses its other bits, and then has the delta added.
   kept: Words<n> = Words {},
-  change: Words<n> = Words {},
-  // The ready bits that aren't kept, and how much the rank falls apart from those.
-  tired: u64 = 0,
+  delta: Delta<n> = Delta<n>.zero(),
+  // How much the rank falls, apart from the ready bits that aren't kept.
   drop: i32 = 0,
 }
 
@@ -45,6 +45,7 @@ pub type Memo<n> {
   capped: List<List<Field>>,
   // For each unit, the bits of its attack, health and readiness.
   unit_bits: List<Words<n>>,
+  edges: Words<n>,
   ranking: Ranking,
   // Between moves, it has the puzzle's start.
   game: Game,
@@ -72,6 +73,7 @@ pub fn Memo.new<n>(rules: Rules) -> Memo<n> {
     entries: List.filled(1 << entry_bits, Entry<n> {}),
     capped,
     unit_bits: rules.layout.units.map(unit => Words<n>.of(unit.bits())),
+    edges: Words<n>.of(edges_of(rules.layout)),
     ranking: Ranking.new(rules.layout),
     game: Game.new(rules.start),
   }
@@ -109,8 +111,8 @@ pub inline fn Memo.recall<n>(self, now: Words<n>, pick: Pick) -> Result<n>? {
   entry = @entries[place_of(key)]
   if not entry.key.is_same(key) { return none }
   Result {
-    now: now.zip(entry.kept, (a, b) => a & b).zip(entry.change, (a, b) => a +% b),
-    drop: entry.drop + (now.first & entry.tired).count_ones(),
+    now: entry.delta.added_to(now.zip(entry.kept, (a, b) => a & b), @edges),
+    drop: entry.drop + (now.first & ~entry.kept.first & @ranking.ready_bits).count_ones(),
   }
 }
 
@@ -167,8 +169,7 @@ fn Memo.learn<n>(edit self, now: Words<n>, pick: Pick) -> Entry<n>? {
   Entry {
     key: unchanged.key,
     kept,
-    change: Words<n>.of(after).zip(base, (a, b) => a -% b),
-    tired: reset.first & @ranking.ready_bits,
+    delta: Delta.between(base, Words<n>.of(after), @edges),
     drop: i32(@ranking.drop(base.whole(), after)),
   }
 }
