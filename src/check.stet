@@ -1,4 +1,5 @@
 // Runs the searches on a puzzle, and decides what can be said about it.
+import ./different
 import ./endless { Chain, Loop }
 import ./footprint { Independence }
 import ./puzzle { Action, Puzzle }
@@ -13,9 +14,8 @@ pub type MaxWins = Int where 1 <= it <= 1000
 pub data Limits { max_states: MaxStates, max_triggers: MaxTriggers, max_wins: MaxWins, skips: Bool }
 
 pub data Findings {
+  // There's one more than `max_wins` if the report can't list them all.
   wins: List<List<Action>>,
-  // There are more wins than `max_wins` lets it list.
-  has_more_wins: Bool,
   loops: List<Loop> = [],
   chains: List<Chain> = [],
   stops: Stops,
@@ -32,17 +32,23 @@ pub table Verdict | exit_code: u8 {
 pub fn Findings.verdict(self) -> Verdict {
   // A branch that was stopped may hold any number of wins.
   claim if @stops.states or @stops.triggers { result != :unique and result != :impossible }
-  claim (result == :unique)
-    == (@wins.size == 1 and not @has_more_wins and not @stops.states and not @stops.triggers)
+  claim (result == :unique) == (@wins.size == 1 and not @stops.states and not @stops.triggers)
+  claim (result == :several) == (@wins.size > 1)
   claim if result == :impossible { @wins.is_empty() }
 
-  if @wins.size > 1 or @has_more_wins { return :several }
+  if @wins.size > 1 { return :several }
   if @stops.any() { return :unknown }
   if @wins.is_empty() { :impossible } else { :unique }
 }
 
 pub fn check(puzzle: Puzzle, limits: Limits) -> Findings {
   claim every win in result.wins { referee.is_win(puzzle, win, limits.max_triggers) }
+  claim different.differ(puzzle, result.wins)
+
+  // No win that the search finds is left out.
+  claim any find_wins(_, _, _, wanted, _) returned found {
+    wanted >= 2 and result.wins.size == found.lines.size
+  }
 
   // Whichever search was stopped, the verdict hears of it.
   claim if survey returned Survey { stops: Stops { states: true, .. }, .. } { result.stops.states }
@@ -58,6 +64,8 @@ pub fn check(puzzle: Puzzle, limits: Limits) -> Findings {
   if not findings.wins.all(win => referee.is_win(puzzle, win, limits.max_triggers)) {
     panic("the referee refused a win that the search found")
   }
+
+  if not different.are_different(puzzle, findings.wins) { panic("the search found a win twice") }
 
   if endless.may_be_endless(puzzle) {
     deathless = Rules { ..rules, can_win: false }
@@ -82,8 +90,7 @@ fn look_for_wins(
   // Looking for one more than is listed tells whether the list is complete.
   found = find_wins(puzzle, rules, surveyed, limits.max_wins + 1, limits.max_states)
   Findings {
-    wins: found.lines.first_items(limits.max_wins).map(line => rules.actions(line)),
-    has_more_wins: found.lines.size > limits.max_wins,
+    wins: found.lines.map(line => rules.actions(line)),
     stops: surveyed.stops.with_those_of(Stops { states: found.is_stopped }),
     effort: surveyed.effort,
   }

@@ -8,13 +8,14 @@ import ./unused { unused_pieces }
 
 pub fn report(puzzle: Puzzle, limits: Limits, findings: Findings) -> Text {
   var sections = List<Text>()
-  for index, win in findings.wins { sections.push(win_section(puzzle, limits, index + 1, win)) }
-  if findings.has_more_wins {
+  listed = findings.wins.first_items(limits.max_wins)
+  for index, win in listed { sections.push(win_section(puzzle, limits, index + 1, win)) }
+  if findings.wins.size > listed.size {
     sections.push("There are more wins. To list them, raise --max-wins.\n")
   }
 
-  if findings.wins.size > 1 {
-    sections.push("Unused by every win above: {unused_cards(puzzle, limits, findings.wins)}\n")
+  if listed.size > 1 {
+    sections.push("Unused by every win above: {unused_cards(puzzle, limits, listed)}\n")
   }
 
   for found in findings.loops { sections.push(loop_section(puzzle, limits, found)) }
@@ -100,15 +101,15 @@ fn summary(limits: Limits, findings: Findings) -> Text {
     text += "A chain of triggers was stopped by --max-triggers {limits.max_triggers}.\n"
   }
 
-  text + "Verdict: {verdict(findings)}\n"
+  text + "Verdict: {verdict(limits, findings)}\n"
 }
 
-fn verdict(findings: Findings) -> Text {
+fn verdict(limits: Limits, findings: Findings) -> Text {
   count = findings.wins.size
   match findings.verdict() {
     :unique => "unique. There is exactly one win."
     :impossible => "impossible. There is no win."
-    :several if findings.has_more_wins => "not unique. There are at least {count + 1} wins."
+    :several if count > limits.max_wins => "not unique. There are at least {count} wins."
     :several if findings.stops.any() =>
       "not unique. The search found {count} wins, but didn't finish."
     :several => "not unique. There are {count} wins."
