@@ -2,6 +2,7 @@
 import ./different
 import ./endless { Chain, Loop }
 import ./footprint { Independence }
+import ./forever
 import ./puzzle { Action, Puzzle }
 import ./referee
 import ./rules { Rules }
@@ -44,6 +45,10 @@ pub fn Findings.verdict(self) -> Verdict {
 pub fn check(puzzle: Puzzle, limits: Limits) -> Findings {
   claim every win in result.wins { referee.is_win(puzzle, win, limits.max_triggers) }
   claim different.differ(puzzle, result.wins)
+  claim every found in result.loops { forever.is_endless_loop(puzzle, found, limits.max_triggers) }
+  claim every chain in result.chains {
+    chain.units is none or forever.is_endless_chain(puzzle, chain, limits.max_triggers)
+  }
 
   // No win that the search finds is left out.
   claim any find_wins(_, _, _, wanted, _) returned found {
@@ -72,11 +77,24 @@ pub fn check(puzzle: Puzzle, limits: Limits) -> Findings {
     surveyed = survey(deathless, independence, limits.max_states)
     findings.loops = endless.find_loops(puzzle, deathless, surveyed)
     findings.chains = endless.find_chains(deathless, surveyed)
+    confirm_endless(puzzle, findings, limits.max_triggers)
     findings.stops = findings.stops.with_those_of(surveyed.stops)
     findings.effort = findings.effort.plus(surveyed.effort)
   }
 
   findings
+}
+
+fn confirm_endless(puzzle: Puzzle, findings: Findings, max_triggers: Int) {
+  if not findings.loops.all(found => forever.confirms_loop(puzzle, found, max_triggers)) {
+    panic("the referee came to the end of a loop that the search found")
+  }
+
+  if not findings.chains.all(
+    chain => chain.units is none or forever.confirms_chain(puzzle, chain, max_triggers)
+  ) {
+    panic("the referee came to the end of a chain that the search found")
+  }
 }
 
 fn look_for_wins(

@@ -1,4 +1,5 @@
 import ./footprint { Independence }
+import ./forever
 import ./parse { parse }
 import ./referee { Referee, Status }
 import ./samples { max_triggers, sample }
@@ -25,6 +26,7 @@ test "the referee can play every loop forever" {
     for found in find_loops(start, compiled, surveyed) {
       expect may_be_endless(start) and not found.round.is_empty()
       play_until_it_repeats(start, found)
+      expect forever.confirms_loop(start, found, max_triggers)
       count += 1
     }
   }
@@ -42,7 +44,7 @@ test "the referee never gets to the end of a chain" {
       var plain = Referee.new(start, 10 * max_triggers, can_win: false)
       for action in chain.line[..chain.line.size - 1] { plain.act(action) }
       expect plain.act(chain.line[chain.line.size - 1]) fails :too_many_triggers
-      expect may_be_endless(start)
+      expect may_be_endless(start) and forever.confirms_chain(start, chain, max_triggers)
       count += 1
     }
   }

@@ -1,11 +1,14 @@
 // The game's rules, written plainly. The search has a packed version of its own, and the referee
 // replays what that finds. The two share no logic, so that a slip in one shows.
-import ./puzzle { Action, Aim, Effect, Event, Puzzle, Side, Target, Who, Zone }
+import ./puzzle { Action, Aim, Effect, Event, Puzzle, Side, Stat, Target, Who, Zone }
 
 pub type Foul = game_over | not_available | too_costly | bad_target | too_many_triggers
 
 // Only a unit on the board has an attack or a health.
 pub data Status { zone: Zone, attack: Int = 0, health: Int = 0, is_ready: Bool = false }
+
+// All that decides what can happen next, if the foe can't be beaten.
+pub data Snapshot { mana: Stat, pieces: List<Status>, waiting: List<(Size, Event)> }
 
 pub type Referee {
   puzzle: read Puzzle,
@@ -20,9 +23,9 @@ pub type Referee {
 }
   claim 0 <= @mana <= puzzle.max_stat
   claim every method { identical(@puzzle, old @puzzle) }
-  // Apart from the payment in `act`, mana changes only by the effects that give it.
-  claim every method except [act] { @has_only_gained(old self) }
-  claim every method except [act, apply] {
+  // Apart from the payment for an action, mana changes only by the effects that give it.
+  claim every method except [act, begin] { @has_only_gained(old self) }
+  claim every method except [act, begin, apply] {
     if has_fixed_mana(@puzzle) { @mana == old @mana }
   }
 
@@ -90,6 +93,27 @@ pub fn Referee.new(puzzle: Puzzle, max_triggers: Int, can_win: Bool = true) -> R
   Referee { puzzle, max_triggers, can_win, mana: puzzle.mana, life: puzzle.life, pieces }
 }
 
+// Goes on from a snapshot, against a foe that can't be beaten.
+pub fn Referee.resume(puzzle: Puzzle, max_triggers: Int, from: Snapshot) -> Referee {
+  claim result.snapshot() == from
+
+  var waiting = Deque<(Size, Event)>()
+  for trigger in from.waiting { waiting.push_back(trigger) }
+  Referee {
+    puzzle,
+    max_triggers,
+    can_win: false,
+    mana: from.mana,
+    life: puzzle.life,
+    pieces: from.pieces,
+    waiting,
+  }
+}
+
+pub fn Referee.snapshot(self) -> Snapshot {
+  Snapshot { mana: @mana, pieces: @pieces, waiting: @waiting.map(trigger => trigger) }
+}
+
 pub fn Referee.has_won(self) -> Bool { @can_win and @life <= 0 }
 
 // Returns why an action isn't allowed, or none if it is.
@@ -119,6 +143,12 @@ pub fn Referee.act(edit self, action: Action) {
   // An action that can be paid for is never refused for its cost.
   claim if fails :too_costly { printed_cost(@puzzle, action) > old @mana }
 
+  @begin(action)
+  @fire_triggers()
+}
+
+// Takes an action, but leaves the triggers that it sets off waiting.
+pub fn Referee.begin(edit self, action: Action) {
   if @foul(action) is some(foul) { fail foul }
   @mana -= cost(@puzzle, action)
   @applied = proof_only([])
@@ -127,8 +157,6 @@ pub fn Referee.act(edit self, action: Action) {
     :power => @use_power(action.source, action.target)
     :attack => @attack(action.source, action.target)
   }
-
-  @fire_triggers()
 }
 
 fn cost(puzzle: Puzzle, action: Action) -> Int {
@@ -208,11 +236,18 @@ fn Referee.attack(edit self, attacker: Size, target: Target) {
 
 fn Referee.fire_triggers(edit self) {
   var fired = 0
-  while not @has_won() and @waiting.pop_front() is some((piece, event)) {
+  while not @has_won() and not @waiting.is_empty() {
     if fired == @max_triggers { fail Foul.too_many_triggers }
     fired += 1
-    for effect in @puzzle.card_of(piece).triggers[event] { @apply(effect, piece, :nothing) }
+    _ = @fire_next()
   }
+}
+
+// Returns false if no trigger is waiting.
+pub fn Referee.fire_next(edit self) -> Bool {
+  (piece, event) = @waiting.pop_front() else return false
+  for effect in @puzzle.card_of(piece).triggers[event] { @apply(effect, piece, :nothing) }
+  true
 }
 
 fn Referee.apply(edit self, effect: Effect, owner: Size, target: Target) {
