@@ -1,4 +1,5 @@
 // Runs the searches on a puzzle, and decides what can be said about it.
+import ./audit { audit }
 import ./different
 import ./endless { Chain, Loop }
 import ./footprint { Independence }
@@ -11,6 +12,9 @@ import ./wins { Wins, find_wins }
 
 pub type MaxTriggers = Int where 1 <= it <= 1_000_000
 pub type MaxWins = Int where 1 <= it <= 1000
+
+// The audit gives up after this many moves, which take a few milliseconds.
+const audited_moves = 20_000
 
 pub data Limits { max_states: MaxStates, max_triggers: MaxTriggers, max_wins: MaxWins, skips: Bool }
 
@@ -42,6 +46,10 @@ pub fn Findings.verdict(self) -> Verdict {
   if @wins.is_empty() { :impossible } else { :unique }
 }
 
+fn Findings.is_complete(self, limits: Limits) -> Bool {
+  not @stops.any() and @wins.size <= limits.max_wins
+}
+
 pub fn check(puzzle: Puzzle, limits: Limits) -> Findings {
   claim every win in result.wins { referee.is_win(puzzle, win, limits.max_triggers) }
   claim different.differ(puzzle, result.wins)
@@ -53,6 +61,11 @@ pub fn check(puzzle: Puzzle, limits: Limits) -> Findings {
   // No win that the search finds is left out.
   claim any find_wins(_, _, _, wanted, _) returned found {
     wanted >= 2 and result.wins.size == found.lines.size
+  }
+
+  // A list that's said to be complete has been through the audit.
+  claim if result.is_complete(limits) {
+    any audit(_, _, wins, _) returned opinion { wins == result.wins and opinion != :refuted }
   }
 
   // Whichever search was stopped, the verdict hears of it.
@@ -80,6 +93,11 @@ pub fn check(puzzle: Puzzle, limits: Limits) -> Findings {
     confirm_endless(puzzle, findings, limits.max_triggers)
     findings.stops = findings.stops.with_those_of(surveyed.stops)
     findings.effort = findings.effort.plus(surveyed.effort)
+  }
+
+  if findings.is_complete(limits)
+      and audit(puzzle, rules, findings.wins, audited_moves) == :refuted {
+    panic("a plain search found a win or a stop that the survey missed")
   }
 
   findings

@@ -2,11 +2,11 @@
 import ./puzzle { Action, Puzzle, Side, Verb }
 
 // What a piece is called, if copies of a card can't be told apart.
-data Name { card: Size, side: Side }
+pub data Name { card: Size, side: Side }
 
-type Aimed = nothing | foe | unit(Name?)
+pub type Aimed = nothing | foe | unit(Name?)
 
-data Deed { verb: Verb, source: Name?, target: Aimed }
+pub data Deed { verb: Verb, source: Name?, target: Aimed }
 
 // Says that each line takes some action more often than each other line does. So none of them is
 // another in a new order, or with other copies of its cards, or with padding.
@@ -20,7 +20,7 @@ spec fn has_more(puzzle: Puzzle, line: [Action], other: [Action]) -> Bool {
   any deed: Deed { times(puzzle, line, deed) > times(puzzle, other, deed) }
 }
 
-spec fn times(puzzle: Puzzle, line: [Action], deed: Deed) -> Int {
+pub spec fn times(puzzle: Puzzle, line: [Action], deed: Deed) -> Int {
   line.count(action => deed_of(puzzle, action) == deed)
 }
 
@@ -37,7 +37,7 @@ fn exceeds(tally: Map<Deed, Int>, other: Map<Deed, Int>) -> Bool {
   tally.any((deed, count) => count > (other.get(deed) else 0))
 }
 
-fn tally(puzzle: Puzzle, line: [Action]) -> Map<Deed, Int> {
+pub fn tally(puzzle: Puzzle, line: [Action]) -> Map<Deed, Int> {
   claim every deed: Deed { (result.get(deed) else 0) == times(puzzle, line, deed) }
 
   var counts = Map<Deed, Int>()
@@ -50,7 +50,7 @@ fn tally(puzzle: Puzzle, line: [Action]) -> Map<Deed, Int> {
   counts
 }
 
-fn deed_of(puzzle: Puzzle, action: Action) -> Deed {
+pub fn deed_of(puzzle: Puzzle, action: Action) -> Deed {
   target: Aimed = match action.target {
     :nothing => :nothing
     :foe => :foe
