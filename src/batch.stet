@@ -2,7 +2,7 @@
 // shard, and then takes back those that the shards found new.
 import ./atlas { Ledger, shard_count, shard_of }
 import ./distances { dead }
-import ./memo { Memo, is_won }
+import ./memo { Memo, Result, is_won }
 import ./menu { Menu }
 import ./move_set { MoveSet, Pick }
 import ./survey { Effort }
@@ -61,12 +61,20 @@ pub fn Batch.step_alone<n, m>(
   last: Size,
   end: Size,
 ) -> Size {
+  claim @obstacle is not none
+    or every Memo<n>.result(_, _, pick) returned next { gets_on(menu.moves.size, pick, next) }
+
   @list_moves(menu, lines[first..last])
   @queries.grow_to(@link_count, Query {})
   lines.grow_to(end + @link_count, Line {})
   @obstacle = none
   var count = 0
   for i, edit link in @links[..@link_count] {
+    invariant @obstacle is none
+    invariant every Memo<n>.result(_, _, pick) returned next {
+      gets_on(menu.moves.size, pick, next)
+    }
+
     now = lines[first + link.line].now
     result = @memo.result(now, link.pick)
     wait = result.drop + link.wait
@@ -94,6 +102,18 @@ pub fn Batch.step_alone<n, m>(
   top
 }
 
+// A move whose triggers don't finish leaves its table as it was, so it never passes this test. It's
+// an obstacle, and the walk then makes it in the game.
+spec fn gets_on<n>(stay: Int, pick: Pick, next: Result<n>) -> Bool {
+  pick == stay or next.drop > 0 or is_won(next.now)
+}
+
+spec fn all_get_on<n>(stay: Int) -> Bool {
+  every Memo<n>.recall(_, _, pick) returned found {
+    if found is some(next) { gets_on(stay, pick, next) }
+  }
+}
+
 // The batch's lines start at `first`.
 inline fn Batch.longer_line<n, m>(
   self,
@@ -109,6 +129,8 @@ inline fn Batch.longer_line<n, m>(
 }
 
 pub fn Batch.make_moves<n, m>(edit self, menu: Menu<m>, ledger: Ledger<n>, lines: [Line<n, m>]) {
+  claim @obstacle is not none or all_get_on<n>(menu.moves.size)
+
   @list_moves(menu, lines)
   @queries.grow_to(shard_count * @link_count, Query {})
   for i in 0..shard_count { @ends[i] = @start(i) }
@@ -116,6 +138,13 @@ pub fn Batch.make_moves<n, m>(edit self, menu: Menu<m>, ledger: Ledger<n>, lines
 
   var done = 0
   loop {
+    invariant @obstacle is none
+      and all_get_on<n>(menu.moves.size)
+      and done <= @link_count <= @links.size
+    invariant every i in done..@link_count {
+      @links[i].pick == menu.moves.size or @links[i].wait == -1
+    }
+
     done = ask(@memo, ledger, lines, edit @links[..@link_count], done, edit @queries, edit @ends)
     if done == @link_count { break }
     (now, pick) = (lines[@links[done].line].now, @links[done].pick)
@@ -140,6 +169,10 @@ fn meets_alive<n>(ledger: Ledger<n>, queries: [Query<n>]) -> Bool {
 }
 
 pub fn Batch.list_moves<n, m>(edit self, menu: Menu<m>, lines: [Line<n, m>]) {
+  claim @effort.states <= lines.size
+  claim @link_count <= @links.size
+    and every link in @links[..@link_count] { link.pick == menu.moves.size or link.wait == -1 }
+
   @legal.grow_to(lines.size, MoveSet {})
   var count = 0, waiting = 0, skipped = 0
   for i, line in lines {

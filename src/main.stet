@@ -29,6 +29,12 @@ fn read_input(file: cli.File?) -> List<u8> {
 fn refuse(message: Str) -> u8 { io.report(2, "winturn: {system.unquoted_line(message)}") }
 
 fn main() -> u8 {
+  // The exit code says "unique" only of one win, from searches that no limit stopped.
+  claim every check(_, _) returned findings {
+    result != 0
+      or (findings.wins.size == 1 and not findings.stops.states and not findings.stops.triggers)
+  }
+
   options = cli.read<Options>("winturn") catch e { return cli.report(e) }
   bytes = read_input(options.file) catch e { return refuse("{e}") }
   text = bytes.utf8() else return refuse("the puzzle isn't UTF-8 text")

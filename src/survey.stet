@@ -62,6 +62,11 @@ pub fn survey(
   max_states: MaxStates,
   pace: Pace = Pace {},
 ) -> Survey {
+  // Each branch that a limit stops is reported, and so is no other.
+  claim result.stops.states == Walk.note_no_room called
+  claim result.stops.triggers == Walk.outcome_of returned :stopped
+  claim result.effort.states <= max_states
+
   move_count = menu.picks(rules).size
   if rules.layout.word_count <= 2 and move_count <= 64 {
     survey_in<0, 1>(rules, independence, max_states, pace, ledger => Atlas.narrow(ledger))
@@ -81,6 +86,10 @@ fn survey_in<n, m>(
   pace: Pace,
   to_atlas: fn(take Ledger<n>) -> Atlas,
 ) -> Survey {
+  claim result.stops.states == Walk.note_no_room called
+  claim result.stops.triggers == Walk.outcome_of returned :stopped
+  claim result.effort.states <= max_states
+
   choices = Menu<m>.new(rules, independence)
   var walk = Walk<n, m> {
     rules,
@@ -93,6 +102,10 @@ fn survey_in<n, m>(
 
   walk.enter(Words<n>.of(rules.start), 0, MoveSet {})
   while not walk.frames.is_empty() {
+    invariant walk.stops.states == Walk.note_no_room called
+    invariant walk.stops.triggers == Walk.outcome_of returned :stopped
+    invariant walk.sweep.effort.states <= max_states and walk.max_states == max_states
+
     if walk.top().untried.is_empty() { walk.leave() } else { walk.try_move() }
   }
 
@@ -139,6 +152,21 @@ type Walk<n, m> {
 inline fn Walk.top<n, m>(self) -> edit Frame<n, m> { @frames[@frames.size - 1] }
 
 fn Walk.try_move<n, m>(edit self) {
+  proved require @sweep.effort.states <= @max_states
+  claim @sweep.effort.states <= @max_states and @max_states == old @max_states
+  claim @stops.states == (old @stops.states or Walk.note_no_room called)
+  claim @stops.triggers == (old @stops.triggers or Walk.outcome_of returned :stopped)
+
+  // No move is dropped. It wins, the game makes it, its table is known or entered, or it's a stop.
+  claim Walk.note_win called
+    or Walk.outcome_of called
+    or Ledger.look_up returned some(_)
+    or Pending.find returned some(_)
+    or Walk.enter called
+    or Walk.note_no_room called
+
+  claim if Walk.note_no_room called { old @sweep.effort.states == @max_states }
+
   pick = @top().untried.first()
   @top().untried.remove(pick)
   next = @sweep.memo().after(@top().now, pick)
@@ -148,14 +176,12 @@ fn Walk.try_move<n, m>(edit self) {
   if @pending.find(next) is some(place) { return @note_cycle(pick, place, dead) }
 
   room = @max_states - @sweep.effort.states
-  if room == 0 {
-    @stops.states = true
-    return @top().doomed.remove(pick)
-  }
+  if room == 0 { return @note_no_room(pick) }
 
   asleep = @menu.asleep_after(pick, @top().asleep, @top().doomed)
   if @rest == 0 {
-    if @sweep.run(next, asleep, room) and @sweep.ledger.look_up(next) is some(distance) {
+    if @sweep.run(next, asleep, room) {
+      distance = @sweep.ledger.look_up(next) else panic("a sweep that finishes settles its table")
       return @note_arrival(pick, distance)
     }
 
@@ -167,6 +193,8 @@ fn Walk.try_move<n, m>(edit self) {
 }
 
 fn Walk.enter<n, m>(edit self, now: Words<n>, pick: Pick, asleep: MoveSet<m>) {
+  claim @sweep.effort.states == old @sweep.effort.states + 1
+
   legal = @menu.legal(now)
   untried = legal.without(asleep)
   visit = Effort { states: 1, made: untried.size(), skipped: legal.both(asleep).size() }
@@ -200,6 +228,11 @@ inline fn Walk.note_arrival<n, m>(edit self, pick: Pick, distance: Distance) {
 inline fn Walk.note_win<n, m>(edit self, pick: Pick, distance: Distance) {
   @top().doomed.remove(pick)
   @top().distance = min(@top().distance, distance)
+}
+
+fn Walk.note_no_room<n, m>(edit self, pick: Pick) {
+  @stops.states = true
+  @top().doomed.remove(pick)
 }
 
 // The memo has said that a move leads back to the current table, so its triggers may not have

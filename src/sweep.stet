@@ -83,6 +83,13 @@ inline fn Sweep.is_wary<n, m>(self) -> Bool { @patience > 0 }
 
 // Returns false if it gave up. The table has to be new, and `room` at least 1.
 pub fn Sweep.run<n, m>(edit self, now: Words<n>, asleep: MoveSet<m>, room: Int) -> Bool {
+  proved require room >= 1
+
+  // It has finished only if it left nothing out. If it hasn't, there's still room for the table.
+  claim result == Sweep.take_back never called
+  claim if result { no_step_is_blocked() }
+  claim @effort.states - old @effort.states <= if result { room } else { room - 1 }
+
   (@room, @move_count, @wasted) = (room - 1, 0, 0)
   @lines[0] = Line { now, asleep }
   @ledger.settle(now, dead)
@@ -97,13 +104,23 @@ pub fn Sweep.run<n, m>(edit self, now: Words<n>, asleep: MoveSet<m>, room: Int) 
 // Follows the lines of one rank to their ends. Returns the first that it couldn't finish, or else
 // `end`, and takes back those from there on. `branching` is a guess at how many moves each has.
 fn Sweep.descend<n, m>(edit self, first: Int, end: Int, branching: Int) -> Int {
+  proved require first <= end and @room >= 0
+  claim first <= result <= end
+  claim (result == end) == Sweep.take_back never called
+  claim if result == end { no_step_is_blocked() and @room >= 0 }
+  claim @effort.states + max(@room, 0) <= old @effort.states + old @room + result - first
+
   var done = first
   while done < end {
+    invariant first <= done <= end and @room >= 0
+    invariant @effort.states + @room <= old @effort.states + old @room + done - first
+    invariant Sweep.take_back never called and no_step_is_blocked()
+
     next = done + @part_size(end - done, branching)
     is_shared = (next - done) * branching >= @pace.shared
     step = if is_shared { @step_together(done, next, end) } else { @step_alone(done, next, end) }
     @move_count += step.effort.made
-    @room -= step.top - end
+    @room -= Size(step.top - end)
     if step.is_blocked or @room < 0 {
       @take_back(end, step.top)
       break
@@ -114,6 +131,7 @@ fn Sweep.descend<n, m>(edit self, first: Int, end: Int, branching: Int) -> Int {
     if reached < step.top {
       // The lines before the parent of the first unfinished one are finished too.
       stuck: Int = @lines[reached].parent
+      if stuck >= next { panic("a line goes on from one of its step's own") }
       @batches[0].list_moves(@menu, @lines[done..stuck])
       @effort = @effort.plus(@batches[0].effort)
       @review(done, stuck, stuck + 1, first_doubt, is_shared)
@@ -122,7 +140,7 @@ fn Sweep.descend<n, m>(edit self, first: Int, end: Int, branching: Int) -> Int {
     }
 
     // The lines that only waited have entered no table.
-    @room += next - done - step.effort.states
+    @room += Size(next - done - step.effort.states)
     @effort = @effort.plus(step.effort)
     @review(done, next, next, first_doubt, is_shared)
     done = next
@@ -130,6 +148,11 @@ fn Sweep.descend<n, m>(edit self, first: Int, end: Int, branching: Int) -> Int {
 
   if done < end { @take_back(done, end) }
   done
+}
+
+spec fn no_step_is_blocked() -> Bool {
+  Sweep.step_alone never returned Step { is_blocked: true, .. }
+    and Sweep.step_together never returned Step { is_blocked: true, .. }
 }
 
 // Finds which of the lines from `first` to `finished` are alive. Those from there to `last` only
@@ -142,6 +165,8 @@ fn Sweep.review<n, m>(
   first_doubt: Int,
   is_shared: Bool,
 ) {
+  claim @effort.states == old @effort.states and @room == old @room
+
   if @is_wary() { return }
   count = if is_shared { batch_count } else { 1 }
   if is_shared {
@@ -203,12 +228,18 @@ inline fn Sweep.part_size<n, m>(self, line_count: Int, branching: Int) -> Int {
 }
 
 inline fn Sweep.step_alone<n, m>(edit self, first: Int, last: Int, end: Int) -> Step {
+  claim @effort == old @effort and @room == old @room
+  claim result.is_blocked or @batches[0].obstacle is none
+
   top = @batches[0].step_alone(@menu, edit @ledger, edit @lines, first, last, end)
   if @batches[0].obstacle is some(:rise(before, after)) { @rerank(before, after) }
   Step { top, is_blocked: @batches[0].obstacle is not none, effort: @batches[0].effort }
 }
 
 fn Sweep.step_together<n, m>(edit self, first: Int, last: Int, end: Int) -> Step {
+  claim @effort == old @effort and @room == old @room
+  claim result.is_blocked or every batch in @batches { batch.obstacle is none }
+
   bounds = @share_out(first, last)
   (menu, ledger, lines) = (@menu, @ledger, @lines)
   @batches.parallel_each((i, edit batch) => {

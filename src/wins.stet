@@ -22,6 +22,10 @@ pub fn find_wins(
   max_wins: Int,
   max_states: MaxStates,
 ) -> Wins {
+  // A short list ends because a round found nothing more, or else says that it was stopped.
+  claim result.is_stopped == next_win returned :stopped
+  claim result.is_stopped or result.lines.size >= max_wins or last next_win returned :exhausted
+
   var lines = List<List<Move>>(), is_stopped = false
   while lines.size < max_wins and not is_stopped {
     var tallies = Tallies.new(puzzle, rules, lines)
@@ -81,6 +85,9 @@ fn is_better(a: Lead, b: Lead) -> Bool { (a.bound, b.length, a.node) < (b.bound,
 
 // An A* search, whose states are a table and a tally.
 fn next_win(rules: Rules, surveyed: Survey, edit tallies: Tallies, max_states: MaxStates) -> Round {
+  // It's stopped exactly when it needs another node and has no room for one.
+  claim (result == :stopped) == any Trail.size(_) returned size { size >= max_states }
+
   var game = Game.new(rules.start), trail = Trail.new(surveyed.start_id), leads = Heap<Lead>()
   var shortest = Map<(TableId, TallyId), u32>()
   shortest[(surveyed.start_id, no_deeds)] = 0
@@ -101,7 +108,7 @@ fn next_win(rules: Rules, surveyed: Survey, edit tallies: Tallies, max_states: M
       tally = tallies.after(lead.tally, move) else continue
       length = lead.length + 1
       if shortest.get((id, tally)) is some(best) and best <= length { continue }
-      if trail.size() == max_states { return :stopped }
+      if trail.size() >= max_states { return :stopped }
 
       shortest[(id, tally)] = length
       node = trail.extend(lead.node, move, id)
