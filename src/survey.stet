@@ -149,11 +149,17 @@ type Walk<n, m> {
   unfinished: Map<Outcome, Move> = Map(),
 }
 
+// Says that the tables on the line are unchanged, so going back to one finds it just as it was.
+spec fn Walk.keeps_line<n, m>(self, earlier: [Frame<n, m>]) -> Bool {
+  every i in 0..min(@frames.size, earlier.size) { @frames[i].now == earlier[i].now }
+}
+
 inline fn Walk.top<n, m>(self) -> edit Frame<n, m> { @frames[@frames.size - 1] }
 
 fn Walk.try_move<n, m>(edit self) {
   proved require @sweep.effort.states <= @max_states
   claim @sweep.effort.states <= @max_states and @max_states == old @max_states
+  claim @frames.size >= old @frames.size and @keeps_line(old @frames)
   claim @stops.states == (old @stops.states or Walk.note_no_room called)
   claim @stops.triggers == (old @stops.triggers or Walk.outcome_of returned :stopped)
 
@@ -194,6 +200,8 @@ fn Walk.try_move<n, m>(edit self) {
 
 fn Walk.enter<n, m>(edit self, now: Words<n>, pick: Pick, asleep: MoveSet<m>) {
   claim @sweep.effort.states == old @sweep.effort.states + 1
+  claim @frames.size == old @frames.size + 1 and @frames[old @frames.size].now == now
+  claim @keeps_line(old @frames)
 
   legal = @menu.legal(now)
   untried = legal.without(asleep)
@@ -208,6 +216,8 @@ fn Walk.enter<n, m>(edit self, now: Words<n>, pick: Pick, asleep: MoveSet<m>) {
 }
 
 fn Walk.leave<n, m>(edit self) {
+  claim @frames.size == old @frames.size - 1 and @keeps_line(old @frames)
+
   frame = @frames.pop() else panic("the walk ends with its last frame")
   if frame.earliest < frame.place {
     return @note_cycle(frame.pick, frame.earliest, frame.distance)

@@ -110,11 +110,15 @@ fn Sweep.descend<n, m>(edit self, first: Int, end: Int, branching: Int) -> Int {
   claim if result == end { no_step_is_blocked() and @room >= 0 }
   claim @effort.states + max(@room, 0) <= old @effort.states + old @room + result - first
 
+  // The lines above are left alone, so going back to one finds its table just as it was.
+  claim keeps(@lines, old @lines, end)
+
   var done = first
   while done < end {
     invariant first <= done <= end and @room >= 0
     invariant @effort.states + @room <= old @effort.states + old @room + done - first
     invariant Sweep.take_back never called and no_step_is_blocked()
+    invariant keeps(@lines, old @lines, end)
 
     next = done + @part_size(end - done, branching)
     is_shared = (next - done) * branching >= @pace.shared
@@ -148,6 +152,10 @@ fn Sweep.descend<n, m>(edit self, first: Int, end: Int, branching: Int) -> Int {
 
   if done < end { @take_back(done, end) }
   done
+}
+
+spec fn keeps<n, m>(lines: [Line<n, m>], before: [Line<n, m>], end: Int) -> Bool {
+  lines.size >= before.size and every i in 0..min(end, before.size) { lines[i] == before[i] }
 }
 
 spec fn no_step_is_blocked() -> Bool {
@@ -229,6 +237,7 @@ inline fn Sweep.part_size<n, m>(self, line_count: Int, branching: Int) -> Int {
 
 inline fn Sweep.step_alone<n, m>(edit self, first: Int, last: Int, end: Int) -> Step {
   claim @effort == old @effort and @room == old @room
+  claim keeps(@lines, old @lines, end)
   claim result.is_blocked or @batches[0].obstacle is none
 
   top = @batches[0].step_alone(@menu, edit @ledger, edit @lines, first, last, end)
@@ -238,6 +247,7 @@ inline fn Sweep.step_alone<n, m>(edit self, first: Int, last: Int, end: Int) -> 
 
 fn Sweep.step_together<n, m>(edit self, first: Int, last: Int, end: Int) -> Step {
   claim @effort == old @effort and @room == old @room
+  claim keeps(@lines, old @lines, end)
   claim result.is_blocked or every batch in @batches { batch.obstacle is none }
 
   bounds = @share_out(first, last)
