@@ -1,6 +1,7 @@
 // Makes and unmakes moves on the packed table.
-import ./layout { life_field }
-import ./packed { Body, Field, LoggedTable, Piece, Pieces, Table, Unit, each_piece, has, only }
+import ./layout { Number, life_field }
+import ./model { Edit, Position, position_of }
+import ./packed { Body, LoggedTable, Piece, Pieces, Table, Unit, has, is_in, members, only }
 import ./puzzle { Event, max_stat }
 import ./rules { Move, Reach, Rules, Step, Tactic, Trigger, aimed, foe, foe_lane, lanes, trigger }
 
@@ -15,14 +16,21 @@ pub type Outcome =
 
 pub type Game {
   state: LoggedTable,
+  // The latest move's triggers, and how many of them have fired.
   queue: List<Trigger> = [],
+  fired: Size = 0,
   // The units that entered or left the board in the latest move.
   pub readonly moved: Pieces = 0,
 }
+  claim @fired <= @queue.size
   // Whatever a move and its triggers do, each earlier table can still be restored.
   claim every method except [reset, unmake] { @state.continues(old @state) }
 
 pub fn Game.new(start: Table) -> Game { Game { state: LoggedTable.new(start) } }
+
+pub spec fn Game.position(self, rules: Rules) -> Position {
+  Position { ..position_of(rules.layout, @now()), queue: @queue[@fired..], moved: @moved }
+}
 
 pub inline fn Game.now(self) -> Table { @state.now }
 pub fn Game.reset(edit self, start: Table) { @state.reset(start) }
@@ -36,6 +44,13 @@ pub inline fn Game.unmake(edit self, mark: Size) { @state.undo_to(mark) }
 
 // Returns the lanes that a tactic can be aimed at. There are none if it can't be used now.
 pub inline fn legal_targets(rules: Rules, now: Table, tactic: Tactic) -> Pieces {
+  claim result == position_of(rules.layout, now).targets(rules, tactic)
+
+  proof packed.same_members(
+    rules.layout.in_hand(now, only(tactic.source) | tactic.earlier_copies),
+    position_of(rules.layout, now).held_among(only(tactic.source) | tactic.earlier_copies),
+  )
+
   if tactic.cost > now.get(rules.layout.mana) { return 0 }
   source = only(tactic.source)
   board = rules.layout.board_of(now)
@@ -54,6 +69,8 @@ pub inline fn legal_targets(rules: Rules, now: Table, tactic: Tactic) -> Pieces 
 }
 
 pub fn is_legal(rules: Rules, now: Table, move: Move) -> Bool {
+  claim result == position_of(rules.layout, now).allows(rules, move)
+
   has(legal_targets(rules, now, rules.tactics[move / lanes]), move % lanes)
 }
 
@@ -74,24 +91,43 @@ pub fn legal_moves(rules: Rules, now: Table) -> List<Move> {
 
 // The move has to be legal. Whatever the outcome, `unmake` takes it back.
 pub fn Game.make(edit self, rules: Rules, move: Move) -> Outcome {
+  claim @has_reached(rules, position_of(rules.layout, (old self).now()).after(rules, move), result)
+
   tactic = rules.tactics[move / lanes]
   lane = move % lanes
+  (@fired, @moved) = (0, 0)
   @queue.clear()
-  @moved = 0
+  @begin(rules, tactic, lane)
+  @run(rules, tactic.steps, only(lane))
+  if @has_won() { return :won }
+  if @queue.is_empty() { :done } else { @fire_triggers(rules) }
+}
+
+// Says that the game's outcome is the one for a position at the end of a move.
+pub spec fn Game.has_reached(self, rules: Rules, end: Position, outcome: Outcome) -> Bool {
+  match outcome {
+    :done => end.life > 0 and end.queue.is_empty() and @position(rules) == end
+    :won => end.life == 0
+    :stopped => end.life > 0 and not end.queue.is_empty()
+    :endless(_) => true
+  }
+}
+
+inline fn Game.begin(edit self, rules: Rules, tactic: Tactic, lane: Piece) {
+  claim @position(rules) == (old self).position(rules).begun(rules, tactic, lane)
+
   @add_mana(rules, -tactic.cost)
   match tactic.verb {
     :play => @play(rules, tactic.source)
     :power => @set_ready(rules, tactic.source, false)
     :attack => @attack(rules, tactic.source, lane)
   }
-
-  @run(rules, tactic.steps, only(lane))
-  if @has_won() { return :won }
-  if @queue.is_empty() { :done } else { @fire_triggers(rules) }
 }
 
 inline fn Game.play(edit self, rules: Rules, piece: Piece) {
-  @state.set(rules.layout.hand[piece], 0)
+  claim @position(rules) == (old self).position(rules).played(rules, piece)
+
+  @set_held(rules, piece, false)
   if has(rules.units, piece) {
     @enter(rules, piece)
   } else {
@@ -99,13 +135,15 @@ inline fn Game.play(edit self, rules: Rules, piece: Piece) {
   }
 }
 
-inline fn Game.attack(edit self, rules: Rules, attacker: Unit, lane: Int) {
+inline fn Game.attack(edit self, rules: Rules, attacker: Unit, lane: Piece) {
+  claim @position(rules) == (old self).position(rules).attacked(rules, attacker, lane)
+
   @set_ready(rules, attacker, false)
   @set_off(rules, :attacks, only(attacker))
-  blow = @now().get(rules.layout.units[attacker].attack)
+  blow = @get(rules, :attack(attacker))
   if lane == foe_lane { return @damage_foe(rules, blow) }
 
-  reply = @now().get(rules.layout.units[lane].attack)
+  reply = @get(rules, :attack(lane))
   @damage(rules, only(lane), blow)
   if reply > 0 { @damage(rules, only(attacker), reply) }
 }
@@ -113,52 +151,72 @@ inline fn Game.attack(edit self, rules: Rules, attacker: Unit, lane: Int) {
 // A chain is endless if it comes back to the same table with the same triggers waiting. Brent's
 // method finds that with one checkpoint, which moves each time that the count doubles.
 fn Game.fire_triggers(edit self, rules: Rules) -> Outcome {
-  var fired = 0, checkpoint = 0, seen = Table {}, seen_queue_size = 0
-  while fired < @queue.size {
+  proved require @fired == 0 and @position(rules).life > 0
+  claim @has_reached(rules, (old self).position(rules).fired(rules, rules.max_triggers), result)
+
+  spec end = @position(rules).fired(rules, rules.max_triggers)
+  var checkpoint = 0, seen = Table {}, seen_queue_size = 0
+  while @fired < @queue.size {
+    invariant @fired <= rules.max_triggers and @position(rules).life > 0
+    invariant @position(rules).fired(rules, rules.max_triggers - @fired) == end
+
     if checkpoint > 0
         and @now() == seen
-        and @queue[fired..] == @queue[checkpoint..seen_queue_size] {
-      return :endless(packed.set_of(@queue[checkpoint..fired].map(each => Int(each) % lanes)))
+        and @queue[@fired..] == @queue[checkpoint..seen_queue_size] {
+      return :endless(packed.set_of(@queue[checkpoint..@fired].map(each => Int(each) % lanes)))
     }
 
-    if fired == rules.max_triggers { return :stopped }
-    if fired == max(first_checkpoint, 2 * checkpoint) {
-      (checkpoint, seen, seen_queue_size) = (fired, @now(), @queue.size)
+    if @fired == rules.max_triggers { return :stopped }
+    if @fired == max(first_checkpoint, 2 * checkpoint) {
+      (checkpoint, seen, seen_queue_size) = (@fired, @now(), @queue.size)
     }
 
-    @run(rules, rules.triggers[@queue[fired]], 0)
+    @fire_next(rules)
     if @has_won() { return :won }
-    fired += 1
   }
 
   :done
 }
 
+inline fn Game.fire_next(edit self, rules: Rules) {
+  claim @position(rules) == (old self).position(rules).fired_once(rules)
+  claim @fired == old @fired + 1
+
+  next = @queue[@fired]
+  @fired += 1
+  @run(rules, rules.triggers[next], 0)
+}
+
 fn Game.run(edit self, rules: Rules, steps: [Step], target: Pieces) {
-  for step in steps {
-    match step {
-      :damage(reach, amount) => {
-        if aimed(reach, target) & foe != 0 { @damage_foe(rules, amount) }
-        units = @present(rules, reach, target)
-        if units != 0 { @damage(rules, units, amount) }
-      }
-      :boost(reach, attack, health) => {
-        each_piece(@present(rules, reach, target), unit => @boost(rules, unit, attack, health))
-      }
-      :ready(reach) => {
-        each_piece(
-          @present(rules, reach, target) & rules.friendly,
-          unit => @set_ready(rules, unit, true),
-        )
-      }
-      :recall(reach) => @recall(rules, @present(rules, reach, target))
-      :recall_self(piece) => @recall(rules, only(piece))
-      :summon(copies) => {
-        away = copies & ~(@board(rules) | rules.layout.in_hand(@now(), copies))
-        if away != 0 { @enter(rules, away.trailing_zeros()) }
-      }
-      :mana(amount) => @add_mana(rules, amount)
+  claim @position(rules) == (old self).position(rules).run(rules, steps, target)
+
+  for at, step in steps {
+    invariant @position(rules) == (old self).position(rules).run(rules, steps[..at], target)
+
+    @take_step(rules, step, target)
+  }
+}
+
+inline fn Game.take_step(edit self, rules: Rules, step: Step, target: Pieces) {
+  claim @position(rules) == (old self).position(rules).stepped(rules, step, target)
+
+  match step {
+    :damage(reach, amount) => {
+      if aimed(reach, target) & foe != 0 { @damage_foe(rules, amount) }
+      units = @present(rules, reach, target)
+      if units != 0 { @damage(rules, units, amount) }
     }
+    :boost(reach, attack, health) => @boost(rules, @present(rules, reach, target), attack, health)
+    :ready(reach) => @ready(rules, @present(rules, reach, target) & rules.friendly)
+    :recall(reach) => @recall(rules, @present(rules, reach, target))
+    :recall_self(piece) => @recall(rules, only(piece))
+    :summon(copies) => {
+      held = rules.layout.in_hand(@now(), copies)
+      proof packed.same_members(held, @position(rules).held_among(copies))
+      away = copies & ~(@board(rules) | held)
+      if away != 0 { @enter(rules, away.trailing_zeros()) }
+    }
+    :mana(amount) => @add_mana(rules, amount)
   }
 }
 
@@ -170,70 +228,178 @@ inline fn Game.present(self, rules: Rules, reach: Reach, target: Pieces) -> Piec
 }
 
 inline fn Game.damage_foe(edit self, rules: Rules, amount: Int) {
-  if rules.can_win {
-    @state.set(life_field, max(@now().get(life_field) - amount, 0))
-  }
+  claim @position(rules) == (old self).position(rules).struck(rules, amount)
+
+  if rules.can_win { @set(rules, :life, max(@get(rules, :life) - amount, 0)) }
 }
 
 fn Game.damage(edit self, rules: Rules, units: Pieces, amount: Int) {
-  var dead: Pieces = 0
-  each_piece(units, unit => {
-    health = rules.layout.units[unit].health
-    left = @now().get(health) - amount
-    if left > 0 { @state.set(health, left) } else { dead |= only(unit) }
-  })
+  claim @position(rules) == (old self).position(rules).damaged(rules, units, amount)
 
+  dead = @wound(rules, units, amount)
   if dead != 0 { @remove(rules, dead) }
-  each_piece(units, unit => {
-    if has(dead, unit) {
-      @set_off(rules, :dies, only(unit))
-      @set_off(rules, :ally_dies, @board(rules) & rules.allies_of(unit))
-    } else {
-      @set_off(rules, :hurt, only(unit))
+  spec end = @position(rules).mourned(rules, units, dead)
+  for unit in members(units) {
+    invariant @position(rules).mourned(rules, _rest.left, dead) == end
+
+    @mourn(rules, unit, dead)
+  }
+}
+
+inline fn Game.mourn(edit self, rules: Rules, unit: Piece, dead: Pieces) {
+  claim @position(rules) == (old self).position(rules).mourned_one(rules, unit, dead)
+
+  if has(dead, unit) {
+    @set_off(rules, :dies, only(unit))
+    @set_off(rules, :ally_dies, @board(rules) & rules.others_beside(unit))
+  } else {
+    @set_off(rules, :hurt, only(unit))
+  }
+}
+
+// Returns the units that the damage kills, which it leaves as they were.
+inline fn Game.wound(edit self, rules: Rules, units: Pieces, amount: Int) -> Pieces {
+  claim @position(rules) == (old self).position(rules).edited(units, :wound(amount))
+  claim result == (old self).position(rules).dying_among(units, amount)
+
+  spec start = @position(rules)
+  var dead: Pieces = 0
+  for unit in members(units) {
+    invariant @position(rules).is_partly_edited(start, units, _rest.left, :wound(amount))
+    invariant every p in 0..32 {
+      is_in(dead, p) == (is_in(start.dying_among(units, amount), p) and not is_in(_rest.left, p))
     }
-  })
+
+    left = @get(rules, :health(unit)) - amount
+    if left > 0 { @set(rules, :health(unit), left) } else { dead |= only(unit) }
+  }
+
+  proof packed.same_members(dead, start.dying_among(units, amount))
+  dead
 }
 
-inline fn Game.add_mana(edit self, rules: Rules, amount: Int) { @add(rules.layout.mana, amount) }
+inline fn Game.add_mana(edit self, rules: Rules, amount: Int) {
+  spec start = (old self).position(rules)
+  claim @position(rules) == Position { ..start, mana: model.added(start.mana, amount) }
 
-inline fn Game.boost(edit self, rules: Rules, unit: Unit, attack: Int, health: Int) {
-  @add(rules.layout.units[unit].attack, attack)
-  @add(rules.layout.units[unit].health, health)
+  @add(rules, :mana, amount)
 }
 
-inline fn Game.add(edit self, stat: Field, amount: Int) {
-  if amount != 0 { @state.set(stat, min(@now().get(stat) + amount, max_stat)) }
+inline fn Game.boost(edit self, rules: Rules, units: Pieces, attack: Int, health: Int) {
+  claim @position(rules) == (old self).position(rules).edited(units, :boost(attack, health))
+
+  spec start = @position(rules)
+  for unit in members(units) {
+    invariant @position(rules).is_partly_edited(start, units, _rest.left, :boost(attack, health))
+
+    @add(rules, :attack(unit), attack)
+    @add(rules, :health(unit), health)
+  }
 }
 
-inline fn Game.set_ready(edit self, rules: Rules, unit: Unit, is_ready: Bool) {
-  @state.set(rules.layout.units[unit].ready, Int(is_ready))
-}
+inline fn Game.ready(edit self, rules: Rules, units: Pieces) {
+  claim @position(rules) == (old self).position(rules).edited(units, :ready(1))
 
-inline fn Game.set_body(edit self, rules: Rules, unit: Unit, body: Body) {
-  @moved |= only(unit)
-  @state.set(rules.layout.units[unit].attack, body.attack)
-  @state.set(rules.layout.units[unit].health, body.health)
-  @set_ready(rules, unit, body.is_ready)
+  spec start = @position(rules)
+  for unit in members(units) {
+    invariant @position(rules).is_partly_edited(start, units, _rest.left, :ready(1))
+
+    @set_ready(rules, unit, true)
+  }
 }
 
 inline fn Game.enter(edit self, rules: Rules, unit: Unit) {
-  @set_off(rules, :ally_enters, @board(rules) & rules.allies_of(unit))
-  @state.set(rules.layout.board, @board(rules) | only(unit))
+  claim @position(rules) == (old self).position(rules).entered(rules, unit)
+
+  @set_off(rules, :ally_enters, @board(rules) & rules.others_beside(unit))
   @set_body(rules, unit, rules.bodies[unit])
+  @set_board(rules, @board(rules) | only(unit), only(unit))
 }
 
 inline fn Game.recall(edit self, rules: Rules, pieces: Pieces) {
+  claim @position(rules) == (old self).position(rules).recalled(rules, pieces)
+
   @remove(rules, pieces & @board(rules))
-  each_piece(pieces & rules.friendly, piece => @state.set(rules.layout.hand[piece], 1))
+  spec start = @position(rules)
+  for piece in members(pieces & rules.friendly) {
+    invariant @position(rules)
+      .is_partly_edited(start, pieces & rules.friendly, _rest.left, :hold(1))
+
+    @set_held(rules, piece, true)
+  }
 }
 
 inline fn Game.remove(edit self, rules: Rules, units: Pieces) {
-  each_piece(units, unit => @set_body(rules, unit, packed.no_body))
-  @state.set(rules.layout.board, @board(rules) & ~units)
+  claim @position(rules) == (old self).position(rules).removed(units)
+
+  spec start = @position(rules)
+  for unit in members(units) {
+    invariant @position(rules).is_partly_edited(start, units, _rest.left, :reset(packed.no_body))
+
+    @set_body(rules, unit, packed.no_body)
+  }
+
+  @set_board(rules, @board(rules) & ~units, units)
 }
 
 inline fn Game.set_off(edit self, rules: Rules, event: Event, units: Pieces) {
-  each_piece(units & rules.listeners[Int(event)], unit => @queue.push(trigger(event, unit)))
+  claim @position(rules) == (old self).position(rules).woken(rules, event, units)
+
+  listeners = units & rules.listeners[Int(event)]
+  for unit in members(listeners) {
+    invariant @queue + model.triggers_of(event, _rest.left)
+      == old @queue + model.triggers_of(event, listeners)
+    invariant @queue.size >= old @queue.size
+
+    @queue.push(trigger(event, unit))
+  }
+}
+
+inline fn Game.set_board(edit self, rules: Rules, board: Pieces, moved: Pieces) {
+  claim @position(rules)
+    == Position { ..(old self).position(rules), board, moved: old @moved | moved }
+
+  @moved |= moved
+  @set(rules, :board, board)
+}
+
+inline fn Game.set_body(edit self, rules: Rules, unit: Unit, body: Body) {
+  claim @position(rules) == (old self).position(rules).edited(only(unit), :reset(body))
+
+  @set(rules, :attack(unit), body.attack)
+  @set(rules, :health(unit), body.health)
+  @set(rules, :ready(unit), Int(body.is_ready))
+}
+
+inline fn Game.set_ready(edit self, rules: Rules, unit: Unit, is_ready: Bool) {
+  claim @position(rules) == (old self).position(rules).edited(only(unit), :ready(Int(is_ready)))
+
+  @set(rules, :ready(unit), Int(is_ready))
+}
+
+inline fn Game.set_held(edit self, rules: Rules, piece: Piece, is_held: Bool) {
+  claim @position(rules) == (old self).position(rules).edited(only(piece), :hold(Int(is_held)))
+
+  @set(rules, :hand(piece), Int(is_held))
+}
+
+inline fn Game.add(edit self, rules: Rules, stat: Number, amount: Int) {
+  if amount != 0 { @set(rules, stat, min(@get(rules, stat) + amount, max_stat)) }
+}
+
+inline fn Game.get(self, rules: Rules, number: Number) -> Int {
+  @now().get(rules.layout.field(number))
+}
+
+// Every write of a move comes here.
+inline fn Game.set(edit self, rules: Rules, number: Number, value: Int) {
+  // The number reads back, and all the others are left alone.
+  claim every other: Number {
+    rules.layout.value(@now(), other)
+      == if other == number { value } else { rules.layout.value((old self).now(), other) }
+  }
+
+  @state.set(rules.layout.field(number), value)
 }
 
 // The rule about undo, as one claim.

@@ -1,6 +1,6 @@
 // Decides where a puzzle keeps each number of its table. Each gets only the bits that it needs, so
 // most puzzles use just the first two words.
-import ./packed { Body, Field, Piece, Pieces, Table, Unit, no_field, only }
+import ./packed { Body, Field, Piece, Pieces, Table, Unit, is_in, members, no_field, only }
 import ./puzzle { Aim, Effect, Puzzle, Side, Who, max_stat }
 
 // Above the life is one spare bit, so taking too much from it makes the first word negative.
@@ -39,12 +39,14 @@ pub type Layout {
     field_of(number, @mana, @board, @hand, @units).word < @word_count
   }
 
-pub spec fn Layout.field(self, number: Number) -> Field {
+pub inline fn Layout.field(self, number: Number) -> Field {
   field_of(number, @mana, @board, @hand, @units)
 }
 
+pub spec fn Layout.value(self, now: Table, number: Number) -> Int { now.get(@field(number)) }
+
 // The claims on a layout can't pass it whole, so this takes its parts.
-spec fn field_of(
+inline fn field_of(
   number: Number,
   mana: Field,
   board: Field,
@@ -105,8 +107,21 @@ pub fn Layout.fields_below_life(self) -> List<Field> {
 
 // Returns those of some pieces that are in the hand.
 pub inline fn Layout.in_hand(self, now: Table, pieces: Pieces) -> Pieces {
+  claim every p in 0..32 {
+    is_in(result, p) == (is_in(pieces, p) and @value(now, :hand(p)) == 1)
+  }
+
   var found: Pieces = 0
-  packed.each_piece(pieces, piece => if now.get(@hand[piece]) == 1 { found |= only(piece) })
+  for piece in members(pieces) {
+    invariant every p in 0..32 {
+      (is_in(pieces, p) or not is_in(_rest.left, p))
+        and is_in(found, p)
+          == (is_in(pieces, p) and not is_in(_rest.left, p) and @value(now, :hand(p)) == 1)
+    }
+
+    if now.get(@hand[piece]) == 1 { found |= only(piece) }
+  }
+
   found
 }
 

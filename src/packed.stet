@@ -148,6 +148,33 @@ pub inline fn only(piece: Piece) -> Pieces { u32(1) << piece }
 
 pub inline fn has(pieces: Pieces, piece: Piece) -> Bool { pieces & only(piece) != 0 }
 
+pub spec fn is_in(pieces: Pieces, piece: Int) -> Bool { has_bit32(pieces, piece) }
+
+pub proof fn same_members(a: Pieces, b: Pieces) {
+  require every p in 0..32 { is_in(a, p) == is_in(b, p) }
+  claim a == b
+}
+
+// The pieces that a loop has yet to visit. It takes them from first to last.
+pub data Members { left: Pieces }
+
+pub inline fn members(pieces: Pieces) -> Members { Members { left: pieces } }
+
+pub Members is Iterator {
+  inline fn next(edit self) -> Piece? {
+    claim (result is none) == (old @left == 0)
+    claim if result is some(piece) {
+      is_in(old @left, piece)
+        and every p in 0..32 { is_in(@left, p) == (is_in(old @left, p) and p != piece) }
+    }
+
+    if @left == 0 { return none }
+    piece = @left.trailing_zeros()
+    @left &= @left - 1
+    piece
+  }
+}
+
 // Visits the pieces from first to last.
 pub inline fn each_piece(pieces: Pieces, visit: fn(Piece)) {
   var left = pieces

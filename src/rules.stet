@@ -50,7 +50,7 @@ pub data Rules {
   start: packed.Table,
   // If it's false, damage to the foe is ignored.
   can_win: Bool = true,
-  max_triggers: Int,
+  max_triggers: Size,
   units: Pieces,
   friendly: Pieces,
   guards: Pieces,
@@ -62,7 +62,7 @@ pub data Rules {
   triggers: List<List<Step>>,
 }
 
-pub fn Rules.new(puzzle: Puzzle, max_triggers: Int) -> Rules {
+pub fn Rules.new(puzzle: Puzzle, max_triggers: Size) -> Rules {
   fields = Layout.of(puzzle)
   var rules = Rules {
     layout: fields,
@@ -130,6 +130,8 @@ pub fn Rules.actions(self, line: [Move]) -> List<Action> { line.map(move => @act
 pub inline fn Rules.allies_of(self, piece: Piece) -> Pieces {
   @units & if packed.has(@friendly, piece) { @friendly } else { ~@friendly }
 }
+
+pub inline fn Rules.others_beside(self, piece: Piece) -> Pieces { @allies_of(piece) & ~only(piece) }
 
 fn Rules.tactic(self, puzzle: Puzzle, verb: Verb, source: Piece) -> Tactic? {
   card = puzzle.card_of(source)
