@@ -2,25 +2,36 @@
 //
 // If two moves are independent and can be made one after the other, then they can be made in the
 // other order too, and lead to the same table, unless the foe is beaten on the way.
-import ./packed { Pieces, Table, each_piece, has, only }
+import ./model { listeners, steps_of }
+import ./packed { Piece, Pieces, Table, each_piece, has, is_in, members, only }
 import ./puzzle { Event }
-import ./rules { Move, Rules, Step, Trigger, aimed, foe, lanes, trigger }
+import ./rules { Move, Rules, Step, Tactic, Trigger, foe, foe_lane, lanes, trigger, units_reached }
 
-// A set of the table's cells: where each piece is, each unit's attack and health, whether each unit
-// is ready, and the mana. The foe's life has no cell, since it only falls and nothing depends on
-// it.
-type Cells = u64
+// What a move may read and write. The foe's life isn't here, since it only falls and nothing
+// depends on it.
+pub data Footprint {
+  // The pieces that it only looks for, on the board or in the hand.
+  looks: Pieces = 0,
+  // Those that it may play, damage, summon or return. That may reset all of a unit's numbers.
+  places: Pieces = 0,
+  readies: Pieces = 0,
+  // Boosts give the same sum in any order, so they don't clash with each other, as writes would.
+  boosts: Pieces = 0,
+  // The units whose attack it reads.
+  fighters: Pieces = 0,
+  pays: Bool = false,
+  gains: Bool = false,
+  triggers: Set<Trigger> = Set(),
+}
 
-fn places(pieces: Pieces) -> Cells { pieces }
-fn stats(units: Pieces) -> Cells { u64(units) << 32 }
-fn readiness(units: Pieces) -> Cells { u64(units) << 47 }
-const mana: Cells = 1 << 62
+// Whatever touches a piece reads where it is.
+pub inline fn Footprint.sees(self) -> Pieces { @looks | @places | @readies | @boosts | @fighters }
 
-// Boosts give the same sum in any order, so they don't clash with each other, as writes would.
-data Footprint { reads: Cells = 0, writes: Cells = 0, boosts: Cells = 0 }
-
-fn disturbs(a: Footprint, b: Footprint) -> Bool {
-  (a.writes & (b.reads | b.writes | b.boosts)) | (a.boosts & b.reads) != 0
+// Two payments that are affordable in one order are affordable in the other, so paying only clashes
+// with gaining mana.
+pub fn disturbs(a: Footprint, b: Footprint) -> Bool {
+  (a.places & b.sees()) | (a.readies & b.readies) | (a.boosts & b.fighters) != 0
+    or (a.gains and (b.pays or b.gains))
 }
 
 // A set of moves is a row of words, with a bit for each move.
@@ -54,101 +65,258 @@ pub fn Independence.has(self, a: Move, b: Move) -> Bool {
 // cost, take life from the foe, add a boost, and reset a unit that enters or leaves.
 pub fn deciding_bits(rules: Rules, move: Move) -> Table {
   touched = footprint_of(rules, move)
-  cells = touched.reads | touched.writes
-  tactic = rules.tactics[move / lanes]
-  fighters = if tactic.verb == :attack { only(tactic.source) | only(move % lanes) } else { 0 }
   fields = rules.layout
   var mask = Table {}
-  if touched.writes & mana != 0 { mask.fill(fields.mana) }
-  each_piece(u32.wrap(cells), piece => mask.fill(fields.hand[piece]))
-  mask.put(fields.board, u32.wrap(cells) & rules.units)
+  if touched.gains { mask.fill(fields.mana) }
+  each_piece(touched.sees(), piece => mask.fill(fields.hand[piece]))
+  mask.put(fields.board, touched.sees() & rules.units)
   each_piece(rules.units, unit => {
-    if has(fighters, unit) { mask.fill(fields.units[unit].attack) }
-    if touched.writes & places(only(unit)) != 0 { mask.fill(fields.units[unit].health) }
-    if cells & readiness(only(unit)) != 0 { mask.fill(fields.units[unit].ready) }
+    if has(touched.fighters, unit) { mask.fill(fields.units[unit].attack) }
+    if has(touched.places, unit) { mask.fill(fields.units[unit].health) }
+    if has(touched.readies, unit) { mask.fill(fields.units[unit].ready) }
   })
 
   mask
 }
 
 // Returns the units that a move may boost.
-pub fn boosted_units(rules: Rules, move: Move) -> Pieces {
-  u32(footprint_of(rules, move).boosts >> 32)
-}
+pub fn boosted_units(rules: Rules, move: Move) -> Pieces { footprint_of(rules, move).boosts }
 
 // Follows all that a move could do on any table, through every trigger that it could set off.
-//
-// Whatever touches a unit reads its place. So a unit's coming or going is just a write of its
-// place, though it resets the unit's other cells too.
-type Tracer { rules: read Rules, touched: Footprint = Footprint {}, seen: Set<Trigger> = Set() }
+pub fn footprint_of(rules: Rules, move: Move) -> Footprint {
+  claim result.covers(rules, move)
 
-fn footprint_of(rules: Rules, move: Move) -> Footprint {
-  tactic = rules.tactics[move / lanes]
-  source = only(tactic.source)
-  target = only(move % lanes) & ~foe
-  var tracer = Tracer { rules }
-  tracer.touched.reads = places(source | target | tactic.earlier_copies)
+  (tactic, lane) = (rules.tactics[move / lanes], move % lanes)
+  var touched = footprint_of_use(rules, tactic, lane)
+  spec used = touched
+  touched.run(rules, tactic.steps, only(lane))
+  proof still_covers_use(touched, used, rules, tactic, lane)
+  touched
+}
 
-  // Two payments that are affordable in one order are affordable in the other, so paying only
-  // clashes with gaining mana.
-  if tactic.cost > 0 { tracer.touched.reads |= mana }
+// Follows a move as far as its steps.
+fn footprint_of_use(rules: Rules, tactic: Tactic, lane: Piece) -> Footprint {
+  claim result.covers_use(rules, tactic, lane) and result.covers_triggers(rules)
 
+  (source, target) = (only(tactic.source), only(lane) & ~foe)
+  var touched = Footprint { looks: source | target | tactic.earlier_copies, pays: tactic.cost > 0 }
   match tactic.verb {
-    :play if has(rules.units, tactic.source) => tracer.enter(source)
+    :play if has(rules.units, tactic.source) => touched.enter(rules, source)
     :play => {
-      tracer.touched.writes |= places(source)
-      tracer.set_off(:spell, rules.units)
+      touched.places = source
+      touched.set_off(rules, :spell, rules.units)
     }
-    :power => tracer.touched.writes |= readiness(source)
+    :power => touched.readies = source
     :attack => {
-      tracer.touched.reads |= stats(source) | places(rules.guards & tactic.targets)
-      tracer.touched.writes |= readiness(source)
-      tracer.set_off(:attacks, source)
-      if target != 0 { tracer.damage(source | target) }
+      touched.looks |= rules.guards & tactic.targets
+      (touched.readies, touched.fighters) = (source, source | target)
+      touched.set_off(rules, :attacks, source)
+      if target != 0 { touched.damage(rules, source | target) }
     }
   }
 
-  tracer.run(tactic.steps, target)
-  tracer.touched
+  touched
 }
 
-fn Tracer.run(edit self, steps: [Step], target: Pieces) {
-  for step in steps {
-    match step {
-      :damage(reach, _) => @damage(aimed(reach, target) & ~foe)
-      :boost(reach, _, _) => {
-        @touched.reads |= places(aimed(reach, target))
-        @touched.boosts |= stats(aimed(reach, target))
-      }
-      :ready(reach) => {
-        @touched.reads |= places(aimed(reach, target))
-        @touched.writes |= readiness(aimed(reach, target))
-      }
-      :recall(reach) => @touched.writes |= places(aimed(reach, target))
-      :recall_self(piece) => @touched.writes |= places(only(piece))
-      :summon(copies) => @enter(copies)
-      :mana(_) => @touched.writes |= mana
-    }
+fn Footprint.run(edit self, rules: Rules, steps: [Step], target: Pieces) {
+  claim @extends(old self, rules) and @covers_steps(rules, steps, target)
+
+  for at, step in steps {
+    invariant @extends(old self, rules) and @covers_steps(rules, steps[..at], target)
+
+    @take_step(rules, step, target)
+  }
+}
+
+fn Footprint.take_step(edit self, rules: Rules, step: Step, target: Pieces) {
+  claim @extends(old self, rules) and @covers_step(rules, step, target)
+
+  match step {
+    :damage(reach, _) => @damage(rules, units_reached(reach, target))
+    :boost(reach, _, _) => @boosts |= units_reached(reach, target)
+    :ready(reach) => @readies |= units_reached(reach, target)
+    :recall(reach) => @places |= units_reached(reach, target)
+    :recall_self(piece) => @places |= only(piece)
+    :summon(copies) => @enter(rules, copies)
+    :mana(_) => @gains = true
   }
 }
 
 // Any damage may kill.
-fn Tracer.damage(edit self, units: Pieces) {
-  @touched.writes |= places(units)
-  @set_off(:hurt, units)
-  @set_off(:dies, units)
-  each_piece(units, unit => @set_off(:ally_dies, @rules.allies_of(unit) & ~only(unit)))
+fn Footprint.damage(edit self, rules: Rules, units: Pieces) {
+  claim @extends(old self, rules) and @covers_damage(rules, units)
+
+  @places |= units
+  @set_off(rules, :hurt, units)
+  @set_off(rules, :dies, units)
+  @set_off(rules, :ally_dies, neighbors(rules, units))
 }
 
-fn Tracer.enter(edit self, units: Pieces) {
-  @touched.writes |= places(units)
-  each_piece(units, unit => @set_off(:ally_enters, @rules.allies_of(unit) & ~only(unit)))
+fn Footprint.enter(edit self, rules: Rules, units: Pieces) {
+  claim @extends(old self, rules) and @covers_entry(rules, units)
+
+  @places |= units
+  @set_off(rules, :ally_enters, neighbors(rules, units))
 }
 
-fn Tracer.set_off(edit self, event: Event, units: Pieces) {
-  listeners = units & @rules.listeners[Int(event)]
-  @touched.reads |= places(listeners)
-  each_piece(listeners, unit => {
-    if @seen.add(trigger(event, unit)) { @run(@rules.triggers[trigger(event, unit)], 0) }
-  })
+fn Footprint.set_off(edit self, rules: Rules, event: Event, units: Pieces) {
+  claim @extends(old self, rules) and @covers_event(rules, event, units)
+
+  hearers = units & rules.listeners[Int(event)]
+  @looks |= hearers
+  for unit in members(hearers) {
+    invariant @extends(old self, rules) and is_within(hearers, @looks)
+    invariant every p in 0..32 {
+      if is_in(hearers, p) { is_in(_rest.left, p) or @triggers.has(trigger(event, p)) }
+    }
+
+    @follow(rules, trigger(event, unit))
+  }
+}
+
+fn Footprint.follow(edit self, rules: Rules, fired: Trigger) {
+  claim @extends(old self, rules) and @triggers.has(fired)
+
+  if @triggers.add(fired) { @run(rules, rules.triggers[fired], 0) }
+}
+
+// Returns the units that are on the same side as one of these, and aren't that one.
+fn neighbors(rules: Rules, units: Pieces) -> Pieces {
+  claim every p in 0..32 {
+    if is_in(units, p) { is_within(rules.others_beside(p), result) }
+  }
+
+  var found: Pieces = 0
+  for unit in members(units) {
+    invariant every p in 0..32 {
+      if is_in(units, p) {
+        is_in(_rest.left, p) or is_within(rules.others_beside(p), found)
+      }
+    }
+
+    found |= rules.others_beside(unit)
+  }
+
+  found
+}
+
+// Says that a footprint has all that a move's own steps touch, and all that its triggers do.
+pub spec fn Footprint.covers(self, rules: Rules, move: Move) -> Bool {
+  tactic = rules.tactics.get(move / lanes) else return false
+  @covers_use(rules, tactic, move % lanes)
+    and @covers_steps(rules, tactic.steps, only(move % lanes))
+    and @covers_triggers(rules)
+}
+
+pub spec fn Footprint.covers_use(self, rules: Rules, tactic: Tactic, lane: Piece) -> Bool {
+  opaque
+
+  (source, target) = (only(tactic.source), only(lane) & ~foe)
+  is_within(source | target | tactic.earlier_copies, @looks)
+    and (tactic.cost == 0 or @pays)
+    and match tactic.verb {
+      :play if is_in(rules.units, tactic.source) => @covers_entry(rules, source)
+      :play => is_within(source, @places) and @covers_event(rules, :spell, rules.units)
+      :power => is_within(source, @readies)
+      :attack => is_within(rules.guards & tactic.targets, @looks)
+        and is_within(source, @readies)
+        and is_within(source | target, @fighters)
+        and @covers_event(rules, :attacks, source)
+        and (lane == foe_lane or @covers_damage(rules, source | target))
+    }
+}
+
+pub spec fn Footprint.covers_triggers(self, rules: Rules) -> Bool {
+  every fired in @triggers { @covers_steps(rules, steps_of(rules, fired), 0) }
+}
+
+pub spec fn Footprint.covers_steps(self, rules: Rules, steps: [Step], target: Pieces) -> Bool {
+  every step in steps { @covers_step(rules, step, target) }
+}
+
+pub spec fn Footprint.covers_step(self, rules: Rules, step: Step, target: Pieces) -> Bool {
+  opaque
+
+  match step {
+    :damage(reach, _) => @covers_damage(rules, units_reached(reach, target))
+    :boost(reach, _, _) => is_within(units_reached(reach, target), @boosts)
+    :ready(reach) => is_within(units_reached(reach, target), @readies)
+    :recall(reach) => is_within(units_reached(reach, target), @places)
+    :recall_self(piece) => is_within(only(piece), @places)
+    :summon(copies) => @covers_entry(rules, copies)
+    :mana(_) => @gains
+  }
+}
+
+pub spec fn Footprint.covers_damage(self, rules: Rules, units: Pieces) -> Bool {
+  is_within(units, @places)
+    and @covers_event(rules, :hurt, units)
+    and @covers_event(rules, :dies, units)
+    and every p in 0..32 {
+      if is_in(units, p) { @covers_event(rules, :ally_dies, rules.others_beside(p)) }
+    }
+}
+
+pub spec fn Footprint.covers_entry(self, rules: Rules, units: Pieces) -> Bool {
+  is_within(units, @places) and every p in 0..32 {
+    if is_in(units, p) { @covers_event(rules, :ally_enters, rules.others_beside(p)) }
+  }
+}
+
+pub spec fn Footprint.covers_event(self, rules: Rules, event: Event, units: Pieces) -> Bool {
+  every p in 0..32 {
+    if is_in(units, p) and is_in(listeners(rules, event), p) {
+      is_in(@looks, p) and @triggers.has(trigger(event, p))
+    }
+  }
+}
+
+pub spec fn is_within(part: Pieces, whole: Pieces) -> Bool {
+  every p in 0..32 {
+    if is_in(part, p) { is_in(whole, p) }
+  }
+}
+
+// Says that it has all of an earlier footprint, and covers the triggers that are new since then.
+spec fn Footprint.extends(self, earlier: Footprint, rules: Rules) -> Bool {
+  @includes(earlier) and every fired in @triggers {
+    earlier.triggers.has(fired) or @covers_steps(rules, steps_of(rules, fired), 0)
+  }
+}
+
+spec fn Footprint.includes(self, other: Footprint) -> Bool {
+  opaque
+
+  is_within(other.looks, @looks)
+    and is_within(other.places, @places)
+    and is_within(other.readies, @readies)
+    and is_within(other.boosts, @boosts)
+    and is_within(other.fighters, @fighters)
+    and (@pays or not other.pays)
+    and (@gains or not other.gains)
+    and every fired in other.triggers { @triggers.has(fired) }
+}
+
+proof fn still_covers(
+  larger: Footprint,
+  smaller: Footprint,
+  rules: Rules,
+  step: Step,
+  target: Pieces,
+) {
+  require larger.includes(smaller), smaller.covers_step(rules, step, target)
+
+  about larger.includes(smaller), smaller.covers_step(rules, step, target)
+  claim larger.covers_step(rules, step, target)
+}
+
+proof fn still_covers_use(
+  larger: Footprint,
+  smaller: Footprint,
+  rules: Rules,
+  tactic: Tactic,
+  lane: Piece,
+) {
+  require larger.includes(smaller), smaller.covers_use(rules, tactic, lane)
+  claim larger.covers_use(rules, tactic, lane)
 }

@@ -3,7 +3,9 @@ import ./layout { Number, life_field }
 import ./model { Edit, Position, position_of }
 import ./packed { Body, LoggedTable, Piece, Pieces, Table, Unit, has, is_in, members, only }
 import ./puzzle { Event, max_stat }
-import ./rules { Move, Reach, Rules, Step, Tactic, Trigger, aimed, foe, foe_lane, lanes, trigger }
+import ./rules {
+  Move, Reach, Rules, Step, Tactic, Trigger, aimed, foe, foe_lane, lanes, trigger, units_reached,
+}
 
 // Most chains of triggers are short, so those aren't watched for repeats.
 const first_checkpoint = 16
@@ -131,7 +133,7 @@ inline fn Game.play(edit self, rules: Rules, piece: Piece) {
   if has(rules.units, piece) {
     @enter(rules, piece)
   } else {
-    @set_off(rules, :spell, @board(rules))
+    @set_off(rules, :spell, @board(rules) & rules.units)
   }
 }
 
@@ -224,7 +226,7 @@ inline fn Game.board(self, rules: Rules) -> Pieces { rules.layout.board_of(@now(
 inline fn Game.has_won(self) -> Bool { @now().get(life_field) == 0 }
 
 inline fn Game.present(self, rules: Rules, reach: Reach, target: Pieces) -> Pieces {
-  aimed(reach, target) & @board(rules)
+  units_reached(reach, target) & @board(rules)
 }
 
 inline fn Game.damage_foe(edit self, rules: Rules, amount: Int) {

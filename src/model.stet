@@ -3,7 +3,9 @@
 import ./layout { Layout }
 import ./packed { Body, Piece, Pieces, Table, is_in, no_body, only }
 import ./puzzle { Event, max_stat }
-import ./rules { Move, Rules, Step, Tactic, Trigger, aimed, foe, foe_lane, lanes, trigger }
+import ./rules {
+  Move, Rules, Step, Tactic, Trigger, aimed, foe, foe_lane, lanes, trigger, units_reached,
+}
 
 // What a table says about one piece, apart from whether it's on the board.
 pub spec data Cell { held: Int = 0, attack: Int = 0, health: Int = 0, ready: Int = 0 }
@@ -91,7 +93,7 @@ pub spec fn Position.played(self, rules: Rules, piece: Piece) -> Position {
   if is_in(rules.units, piece) {
     spent.entered(rules, piece)
   } else {
-    spent.woken(rules, :spell, @board)
+    spent.woken(rules, :spell, @board & rules.units)
   }
 }
 
@@ -135,12 +137,13 @@ pub spec fn Position.stepped(self, rules: Rules, step: Step, target: Pieces) -> 
   match step {
     :damage(reach, amount) => {
       hit = if aimed(reach, target) & foe != 0 { @struck(rules, amount) } else { self }
-      units = aimed(reach, target) & @board
+      units = units_reached(reach, target) & @board
       if units != 0 { hit.damaged(rules, units, amount) } else { hit }
     }
-    :boost(reach, attack, health) => @edited(aimed(reach, target) & @board, :boost(attack, health))
-    :ready(reach) => @edited(aimed(reach, target) & @board & rules.friendly, :ready(1))
-    :recall(reach) => @recalled(rules, aimed(reach, target) & @board)
+    :boost(reach, attack, health) =>
+      @edited(units_reached(reach, target) & @board, :boost(attack, health))
+    :ready(reach) => @edited(units_reached(reach, target) & @board & rules.friendly, :ready(1))
+    :recall(reach) => @recalled(rules, units_reached(reach, target) & @board)
     :recall_self(piece) => @recalled(rules, only(piece))
     :summon(copies) => {
       away = copies & ~(@board | @held_among(copies))

@@ -17,6 +17,9 @@ pub inline fn aimed(reach: Reach, target: Pieces) -> Pieces {
   if reach == chosen { target } else { reach }
 }
 
+// The units that a step is for, whether or not they're on the board.
+pub inline fn units_reached(reach: Reach, target: Pieces) -> Pieces { aimed(reach, target) & ~foe }
+
 pub type Step =
   | damage(Reach, Life)
   | boost(Reach, attack: Stat, health: Stat)
