@@ -48,7 +48,7 @@ pub spec fn Position.at_rest(self) -> Position { Position { ..self, queue: [], m
 // Says that the mana and each attack and health are within the game's limit.
 pub spec fn Position.is_sound(self) -> Bool {
   0 <= @mana <= max_stat and @life >= 0 and every p in 0..32 {
-    @cells[p].attack <= max_stat and @cells[p].health <= max_stat
+    0 <= @cells[p].attack <= max_stat and @cells[p].health <= max_stat
   }
 }
 
@@ -160,7 +160,7 @@ pub spec fn Position.struck(self, rules: Rules, amount: Int) -> Position {
 pub spec fn Position.damaged(self, rules: Rules, units: Pieces, amount: Int) -> Position {
   opaque
 
-  claim result.life == @life
+  claim result.life == @life and result.mana == @mana
 
   dead = @dying_among(units, amount)
   wounded = @edited(units, :wound(amount))
@@ -189,17 +189,21 @@ pub spec fn Position.mourned_one(self, rules: Rules, unit: Piece, dead: Pieces) 
 pub spec fn Position.entered(self, rules: Rules, unit: Piece) -> Position {
   opaque
 
-  greeted = @woken(rules, :ally_enters, @board & rules.others_beside(unit))
-  placed = greeted.edited(only(unit), :reset(rules.bodies.get(unit) else no_body))
-  Position { ..placed, board: @board | only(unit), moved: @moved | only(unit) }
+  claim result.life == @life and result.mana == @mana
+
+  @woken(rules, :ally_enters, @board & rules.others_beside(unit))
+    .placed(only(unit), rules.bodies.get(unit) else no_body, true)
 }
 
 pub spec fn Position.recalled(self, rules: Rules, pieces: Pieces) -> Position {
   @removed(pieces & @board).edited(pieces & rules.friendly, :hold(1))
 }
 
-pub spec fn Position.removed(self, units: Pieces) -> Position {
-  Position { ..@edited(units, :reset(no_body)), board: @board & ~units, moved: @moved | units }
+pub spec fn Position.removed(self, units: Pieces) -> Position { @placed(units, no_body, false) }
+
+pub spec fn Position.placed(self, units: Pieces, body: Body, is_present: Bool) -> Position {
+  board = if is_present { @board | units } else { @board & ~units }
+  Position { ..@edited(units, :reset(body)), board, moved: @moved | units }
 }
 
 pub spec fn Position.woken(self, rules: Rules, event: Event, units: Pieces) -> Position {
