@@ -2,7 +2,8 @@
 //
 // If two moves are independent and can be made one after the other, then they can be made in the
 // other order too, and lead to the same table, unless the foe is beaten on the way.
-import ./model { listeners, steps_of }
+import ./swap { can_swap }
+import ./model { listeners, position_of, steps_of }
 import ./packed { Piece, Pieces, Table, each_piece, has, is_in, members, only }
 import ./puzzle { Event }
 import ./rules { Move, Rules, Step, Tactic, Trigger, foe, foe_lane, lanes, trigger, units_reached }
@@ -34,22 +35,38 @@ pub fn disturbs(a: Footprint, b: Footprint) -> Bool {
     or (a.gains and (b.pays or b.gains))
 }
 
-// A set of moves is a row of words, with a bit for each move.
-pub type Independence { row_size: Size, words: List<u64> }
+const row_size = 16
+
+// Each move has a row of words, with a bit for each move.
+pub type Independence { rows: List<[u64; row_size]> }
 
 // With this, no two moves are independent, so a search skips nothing.
 pub fn Independence.empty(rules: Rules) -> Independence {
-  row_size = rules.move_count().ceil_div(64)
-  Independence { row_size, words: List.filled(rules.move_count() * row_size, u64(0)) }
+  claim every a: Move {
+    every b: Move { not result.has(a, b) }
+  }
+
+  Independence { rows: List.filled(rules.move_count(), [u64(0); row_size]) }
 }
 
 pub fn Independence.of(rules: Rules) -> Independence {
+  // Moves that it calls independent can be swapped, on any table.
+  claim result.is_right_for(rules)
+
   footprints = rules.moves().map(move => (move, footprint_of(rules, move)))
   var found = Independence.empty(rules)
   for (a, first) in footprints {
+    invariant found.is_right_for(rules)
+
     for (b, second) in footprints {
+      invariant found.is_right_for(rules)
+
       if not disturbs(first, second) and not disturbs(second, first) {
-        found.words[a * found.row_size + b / 64] |= u64(1) << (b % 64)
+        prove every now: Table { can_swap(rules, position_of(rules.layout, now), a, b) } by {
+          swap.independent_moves_swap(rules, position_of(rules.layout, now), a, b, first, second)
+        }
+
+        found.add(a, b)
       }
     }
   }
@@ -58,7 +75,25 @@ pub fn Independence.of(rules: Rules) -> Independence {
 }
 
 pub fn Independence.has(self, a: Move, b: Move) -> Bool {
-  (@words[a * @row_size + b / 64] >> (b % 64)) & 1 == 1
+  a < @rows.size and (@rows[a][b / 64] >> (b % 64)) & 1 == 1
+}
+
+fn Independence.add(edit self, a: Move, b: Move) {
+  claim every x: Move {
+    every y: Move { @has(x, y) == ((old self).has(x, y) or (x == a and y == b)) }
+  }
+
+  @rows[a][b / 64] |= u64(1) << (b % 64)
+}
+
+pub spec fn Independence.is_right_for(self, rules: Rules) -> Bool {
+  every a: Move {
+    every b: Move {
+      if @has(a, b) {
+        every now: Table { can_swap(rules, position_of(rules.layout, now), a, b) }
+      }
+    }
+  }
 }
 
 // Returns a mask of the table's bits that a move may read. With the others it can only pay its
