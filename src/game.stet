@@ -2,6 +2,7 @@
 import ./layout { Number, life_field }
 import ./model { Edit, Position, position_of }
 import ./packed { Body, LoggedTable, Piece, Pieces, Table, Unit, has, is_in, members, only }
+import ./period
 import ./puzzle { Event, max_stat }
 import ./rules {
   Move, Reach, Rules, Step, Tactic, Trigger, aimed, foe, foe_lane, lanes, trigger, units_reached,
@@ -25,6 +26,7 @@ pub type Game {
   pub readonly moved: Pieces = 0,
 }
   claim @fired <= @queue.size
+  claim every method except [make] { (old @queue).is_prefix_of(@queue) }
   // Whatever a move and its triggers do, each earlier table can still be restored.
   claim every method except [reset, unmake] { @state.continues(old @state) }
 
@@ -111,7 +113,7 @@ pub spec fn Game.has_reached(self, rules: Rules, end: Position, outcome: Outcome
     :done => end.life > 0 and end.queue.is_empty() and @position(rules) == end
     :won => end.life == 0
     :stopped => end.life > 0 and not end.queue.is_empty()
-    :endless(_) => true
+    :endless(_) => end.life > 0 and not end.queue.is_empty() and period.never_finishes(rules, end)
   }
 }
 
@@ -158,21 +160,31 @@ fn Game.fire_triggers(edit self, rules: Rules) -> Outcome {
 
   spec end = @position(rules).fired(rules, rules.max_triggers)
   var checkpoint = 0, seen = Table {}, seen_queue_size = 0
+  spec var marked = @position(rules)
   while @fired < @queue.size {
     invariant @fired <= rules.max_triggers and @position(rules).life > 0
     invariant @position(rules).fired(rules, rules.max_triggers - @fired) == end
+    invariant 0 <= checkpoint and (checkpoint == 0 or checkpoint < @fired)
+    invariant marked.fired(rules, @fired - checkpoint) == @position(rules)
+    invariant checkpoint == 0
+      or (checkpoint < seen_queue_size <= @queue.size
+        and marked.at_rest() == position_of(rules.layout, seen)
+        and marked.queue == @queue[checkpoint..seen_queue_size])
 
     if checkpoint > 0
         and @now() == seen
         and @queue[@fired..] == @queue[checkpoint..seen_queue_size] {
+      proof period.goes_on_forever(rules, marked, @fired - checkpoint, rules.max_triggers - @fired)
       return :endless(packed.set_of(@queue[checkpoint..@fired].map(each => Int(each) % lanes)))
     }
 
     if @fired == rules.max_triggers { return :stopped }
     if @fired == max(first_checkpoint, 2 * checkpoint) {
       (checkpoint, seen, seen_queue_size) = (@fired, @now(), @queue.size)
+      spec marked = @position(rules)
     }
 
+    proof period.fires_in_turn(rules, marked, @fired - checkpoint, 1)
     @fire_next(rules)
     if @has_won() { return :won }
   }
