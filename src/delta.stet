@@ -3,7 +3,7 @@
 // An addition doesn't know where one number ends and the next begins. So a delta also keeps the
 // carries that crossed those edges when it was taken. If a later addition has other ones, a number
 // has outgrown its bits, and the program stops before it can go on from a wrong table.
-import ./layout { Layout, Number, life_field }
+import ./layout { Layout, Number, all_numbers, life_field }
 import ./packed { Field, Table }
 import ./words { Words }
 
@@ -73,7 +73,7 @@ pub fn edges_of(layout: Layout) -> Table {
   claim every number: Number { number == :life or is_fenced(result, layout.field(number)) }
 
   var edges = Table { words: [1 << (life_field.shift - 1), 0, 0, 0] }
-  fields = layout.fields_below_life()
+  fields = all_numbers().filter(number => number != :life).map(number => layout.field(number))
   for at, field in fields {
     invariant has_floor(edges, life_field)
     invariant every earlier in fields[..at] { is_fenced(edges, earlier) }

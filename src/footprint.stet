@@ -96,27 +96,6 @@ pub spec fn Independence.is_right_for(self, rules: Rules) -> Bool {
   }
 }
 
-// Returns a mask of the table's bits that a move may read. With the others it can only pay its
-// cost, take life from the foe, add a boost, and reset a unit that enters or leaves.
-pub fn deciding_bits(rules: Rules, move: Move) -> Table {
-  touched = footprint_of(rules, move)
-  fields = rules.layout
-  var mask = Table {}
-  if touched.gains { mask.fill(fields.mana) }
-  each_piece(touched.sees(), piece => mask.fill(fields.hand[piece]))
-  mask.put(fields.board, touched.sees() & rules.units)
-  each_piece(rules.units, unit => {
-    if has(touched.fighters, unit) { mask.fill(fields.units[unit].attack) }
-    if has(touched.places, unit) { mask.fill(fields.units[unit].health) }
-    if has(touched.readies, unit) { mask.fill(fields.units[unit].ready) }
-  })
-
-  mask
-}
-
-// Returns the units that a move may boost.
-pub fn boosted_units(rules: Rules, move: Move) -> Pieces { footprint_of(rules, move).boosts }
-
 // Follows all that a move could do on any table, through every trigger that it could set off.
 pub fn footprint_of(rules: Rules, move: Move) -> Footprint {
   claim result.covers(rules, move)

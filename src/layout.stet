@@ -3,20 +3,24 @@
 import ./packed { Body, Field, Piece, Pieces, Table, Unit, is_in, members, no_field, only }
 import ./puzzle { Aim, Effect, Puzzle, Side, Who, max_stat }
 
-// Above the life is one spare bit, so taking too much from it makes the first word negative.
-pub const life_field = Field { word: 0, shift: 53, width: 10, mask: 0x3ff }
+// The top bit is spare, so taking too much from the life makes the first word negative.
+pub const life_field = Field { word: 0, shift: 53, width: 11, mask: 0x7ff }
 
 // A unit that's off the board is all zeros, so equal tables have equal words.
 pub data UnitFields { attack: Field = no_field, health: Field = no_field, ready: Field = no_field }
 
-pub fn UnitFields.bits(self) -> Table {
-  var all = Table {}
-  for field in [@attack, @health, @ready] { all.fill(field) }
-  all
-}
-
 // The numbers that a table is made of.
 pub type Number = life | mana | board | hand(Piece) | attack(Unit) | health(Unit) | ready(Unit)
+
+pub fn all_numbers() -> List<Number> {
+  claim every number: Number { result.has(number) }
+
+  [Number.life, :mana, :board]
+    + List.filled_by(puzzle.max_pieces, piece => Number.hand(piece))
+    + List.filled_by(puzzle.max_units, unit => Number.attack(unit))
+    + List.filled_by(puzzle.max_units, unit => Number.health(unit))
+    + List.filled_by(puzzle.max_units, unit => Number.ready(unit))
+}
 
 pub type Layout {
   // The later words of a table are always 0.
@@ -44,6 +48,15 @@ pub inline fn Layout.field(self, number: Number) -> Field {
 }
 
 pub spec fn Layout.value(self, now: Table, number: Number) -> Int { now.get(@field(number)) }
+
+pub spec fn Layout.bits(self, now: Table, number: Number) -> u64 {
+  opaque
+
+  claim Int(result) == @value(now, number) and result & ~@field(number).mask == 0
+
+  field = @field(number)
+  (now.words[field.word] >> field.shift) & field.mask
+}
 
 // The claims on a layout can't pass it whole, so this takes its parts.
 inline fn field_of(
@@ -93,16 +106,6 @@ pub fn Layout.ready_bits(self) -> u64 {
   var all = Table {}
   for unit in @units { all.fill(unit.ready) }
   all.words[0]
-}
-
-pub fn Layout.fields_below_life(self) -> List<Field> {
-  claim every number: Number { number == :life or result.has(@field(number)) }
-
-  [@mana, @board]
-    + @hand[..]
-    + @units.map(unit => unit.attack)
-    + @units.map(unit => unit.health)
-    + @units.map(unit => unit.ready)
 }
 
 // Returns those of some pieces that are in the hand.

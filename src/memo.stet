@@ -3,21 +3,18 @@
 // A move reads only a few fields, and those take few values. So it's made in the game, triggers and
 // all, just the first time that it meets those values, and is then unmade.
 import ./delta { Delta, edges_of }
-import ./footprint { boosted_units, deciding_bits }
+import ./footprint { Footprint, footprint_of }
 import ./game { Game }
 import ./layout { life_field }
+import ./lesson { Lesson, deciding_bits }
 import ./move_set { Pick }
-import ./packed { Field, Table, each_piece }
-import ./puzzle { max_stat }
+import ./packed { Table }
 import ./rank { Ranking }
 import ./rules { Move, Rules }
 import ./words { Words }
 import ./menu
 
 const entry_bits = 14
-
-// A key has just this bit of an attack or a health that's only boosted.
-const high_stat = 16
 
 const life_bits: u64 = life_field.mask << life_field.shift
 
@@ -37,14 +34,11 @@ pub data Result<n> { now: Words<n>, drop: Int }
 pub type Memo<n> {
   rules: read Rules,
   moves: List<Move>,
+  footprints: List<Footprint>,
   // For each pick, a mask that makes its key from a table whose life bits are all set.
   masks: List<Words<n>>,
   // An entry's second place is next to its first, and holds the older of the two.
   entries: List<Entry<n>>,
-  // For each pick, the attacks and healths that it may boost to the limit, unless they're low.
-  capped: List<List<Field>>,
-  // For each unit, the bits of its attack, health and readiness.
-  unit_bits: List<Words<n>>,
   edges: Words<n>,
   ranking: Ranking,
   // Between moves, it has the puzzle's start.
@@ -54,12 +48,12 @@ pub type Memo<n> {
 // The pick after the last move's changes nothing.
 pub fn Memo.new<n>(rules: Rules) -> Memo<n> {
   moves = menu.picks(rules)
-  capped = moves.map(move => capped_stats(rules, move))
+  footprints = moves.map(move => footprint_of(rules, move))
   masks = List.filled_by(moves.size + 1, pick => {
-    var mask = Table {}
-    if pick < moves.size {
-      mask = deciding_bits(rules, moves[pick])
-      for stat in capped[pick] { mask.put(stat, mask.get(stat) | high_stat) }
+    var mask = if pick < moves.size {
+      deciding_bits(rules.layout, footprints[pick])
+    } else {
+      Table {}
     }
 
     mask.put(life_field, pick + 1)
@@ -69,24 +63,13 @@ pub fn Memo.new<n>(rules: Rules) -> Memo<n> {
   Memo {
     rules,
     moves,
+    footprints,
     masks,
     entries: List.filled(1 << entry_bits, Entry<n> {}),
-    capped,
-    unit_bits: rules.layout.units.map(unit => Words<n>.of(unit.bits())),
     edges: Words<n>.of(edges_of(rules.layout)),
     ranking: Ranking.new(rules.layout),
     game: Game.new(rules.start),
   }
-}
-
-// A narrower field never reaches the limit.
-fn capped_stats(rules: Rules, move: Move) -> List<Field> {
-  var stats = List<Field>()
-  each_piece(boosted_units(rules, move), unit => {
-    stats += [rules.layout.units[unit].attack, rules.layout.units[unit].health]
-  })
-
-  stats.filter(stat => stat.mask >= high_stat)
 }
 
 // Says whether the result of `after` has beaten the foe. If so, it's no longer a table.
@@ -140,36 +123,33 @@ fn Memo.learn<n>(edit self, now: Words<n>, pick: Pick) -> Entry<n>? {
   all = Words<n>.of(Table { words: [u64.max_value(); 4] })
   unchanged = Entry { key: @key(now, pick), kept: all }
   move = @moves.get(pick) else return unchanged
-
-  // With all of the foe's life, the move takes as much of it as it ever will.
-  var before = now.whole()
-  before.put(life_field, @rules.start.get(life_field))
-  mark = @game.mark()
-  for i, word in before.words[..2 + n] { @game.suppose(i, word) }
-  outcome = @game.make(@rules, move)
-  after = @game.now()
-  @game.unmake(mark)
-  if outcome is :endless(_) | :stopped { return unchanged }
-
-  var reset = Words<n> {}
-  each_piece(@game.moved, unit => reset = reset.zip(@unit_bits[unit], (a, b) => a | b))
-  for stat in @capped[pick] {
-    is_linear =
-      before.get(stat) < high_stat and high_stat + after.get(stat) - before.get(stat) <= max_stat
-    if not is_linear and reset.get(stat) == 0 and @masks[pick].get(stat) != stat.mask {
-      var mask = @masks[pick].whole()
-      mask.fill(stat)
-      @masks[pick] = Words<n>.of(mask)
-      return none
-    }
+  lesson = try_move(edit @game, @rules, now.whole(), move, @masks[pick].whole())
+  if lesson.outcome is :endless(_) | :stopped { return unchanged }
+  if lesson.unsteady_stat(@rules.layout, @footprints[pick]) is some(stat) {
+    var mask = @masks[pick].whole()
+    mask.fill(@rules.layout.field(stat))
+    @masks[pick] = Words<n>.of(mask)
+    return none
   }
 
-  kept = all.zip(reset, (a, b) => a & ~b)
-  base = Words<n>.of(before).zip(kept, (a, b) => a & b)
+  kept = Words<n>.of(lesson.kept_bits(@rules.layout))
+  base = Words<n>.of(lesson.before).zip(kept, (a, b) => a & b)
   Entry {
     key: unchanged.key,
     kept,
-    delta: Delta.between(base, Words<n>.of(after), @edges),
-    drop: i32(@ranking.drop(base.whole(), after)),
+    delta: Delta.between(base, Words<n>.of(lesson.after), @edges),
+    drop: i32(@ranking.drop(base.whole(), lesson.after)),
   }
+}
+
+// Makes a move and unmakes it. With all of the foe's life, it takes as much as it ever will.
+fn try_move(edit game: Game, rules: Rules, now: Table, move: Move, mask: Table) -> Lesson {
+  var before = now
+  before.put(life_field, rules.start.get(life_field))
+  mark = game.mark()
+  for i, word in before.words { game.suppose(i, word) }
+  outcome = game.make(rules, move)
+  lesson = Lesson { mask, before, after: game.now(), moved: game.moved, outcome }
+  game.unmake(mark)
+  lesson
 }

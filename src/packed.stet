@@ -87,6 +87,11 @@ proof fn reads_only_its_bits(field: Field, a: u64, b: u64, differing: u64) {
   prove (a ^ b) & field.bits() == 0
 }
 
+pub proof fn has_all_bits(full: Table, field: Field) {
+  require full.words[field.word] == u64.max_value()
+  claim (full.words[field.word] >> field.shift) & field.mask == field.mask
+}
+
 // Sets all the bits of a field.
 pub fn Table.fill(edit self, field: Field) { @put(field, Int(field.mask)) }
 

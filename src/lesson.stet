@@ -1,0 +1,390 @@
+// What a move did to one table, and the proof of which other tables it does the same to.
+import ./footprint { Footprint }
+import ./game { Outcome }
+import ./layout { Layout, Number, all_numbers }
+import ./locality { Twins, agree, cost_of, moves_alike }
+import ./model { Position, position_of }
+import ./packed { Field, Pieces, Table, Unit, has, is_in, members }
+import ./puzzle { max_life, max_stat, max_units }
+import ./rules { Move, Rules }
+
+// A mask has just this bit of an attack or a health that's only boosted. A narrower field never
+// reaches the limit, so it needs none.
+const high_stat = 16
+
+const all_units: Pieces = (1 << max_units) - 1
+
+// It's for the tables that have the same bits as `before` under the mask.
+pub data Lesson {
+  mask: Table = Table {},
+  before: Table = Table {},
+  after: Table = Table {},
+  moved: Pieces = 0,
+  outcome: Outcome = :done,
+}
+
+// Returns a mask of the table's bits that a move may read. With the others it can only pay its
+// cost, take life from the foe, add a boost, and reset a unit that enters or leaves.
+pub fn deciding_bits(layout: Layout, touched: Footprint) -> Table {
+  claim decides(layout, touched, result)
+
+  var mask = Table {}
+  numbers = all_numbers()
+  for at, number in numbers {
+    invariant every done in numbers[..at] {
+      layout.bits(mask, done) == needed_bits(touched, done, layout.field(done).mask)
+    }
+
+    field = layout.field(number)
+    mask.put(field, Int(needed_bits(touched, number, field.mask)))
+  }
+
+  prove every number: Number {
+    layout.bits(mask, number) == needed_bits(touched, number, layout.field(number).mask)
+  } by {
+    prove numbers.has(number)
+  }
+
+  mask
+}
+
+fn needed_bits(touched: Footprint, number: Number, all: u64) -> u64 {
+  match number {
+    :life => 0
+    :mana => if touched.gains { all } else { 0 }
+    :board => all & touched.sees()
+    :hand(piece) => if has(touched.sees(), piece) { all } else { 0 }
+    :attack(unit) if has(touched.fighters, unit) => all
+    :health(unit) if has(touched.places, unit) => all
+    :attack(unit) | :health(unit) => if has(touched.boosts, unit) { all & high_stat } else { 0 }
+    :ready(unit) => if has(touched.readies, unit) { all } else { 0 }
+  }
+}
+
+pub spec fn decides(layout: Layout, touched: Footprint, mask: Table) -> Bool {
+  every number: Number {
+    needed_bits(touched, number, layout.field(number).mask) & ~layout.bits(mask, number) == 0
+  }
+}
+
+// Returns a boosted number that may reach the limit on another table, so the mask needs all of it.
+pub fn Lesson.unsteady_stat(self, layout: Layout, touched: Footprint) -> Number? {
+  claim if result is none { @is_steady(layout, touched) }
+  claim result != :life
+
+  units = touched.boosts & ~@moved & all_units
+  for unit in members(units) {
+    invariant every u in 0..15 {
+      if is_in(units, u) and not is_in(_rest.left, u) {
+        @is_linear(layout, :attack(u)) and @is_linear(layout, :health(u))
+      }
+    }
+
+    if not @is_linear(layout, :attack(unit)) { return :attack(unit) }
+    if not @is_linear(layout, :health(unit)) { return :health(unit) }
+  }
+
+  none
+}
+
+inline fn Lesson.is_linear(self, layout: Layout, number: Number) -> Bool {
+  stat = layout.field(number)
+  (was, now) = (@before.get(stat), @after.get(stat))
+  stat.mask < high_stat
+    or @mask.get(stat) == stat.mask
+    or (was < high_stat and high_stat + now - was <= max_stat)
+}
+
+spec fn Lesson.is_steady(self, layout: Layout, touched: Footprint) -> Bool {
+  every u in 0..15 {
+    if is_in(touched.boosts, u) and not is_in(@moved, u) {
+      @is_linear(layout, :attack(u)) and @is_linear(layout, :health(u))
+    }
+  }
+}
+
+// Returns a mask of all the bits but those of the units that entered or left.
+pub fn Lesson.kept_bits(self, layout: Layout) -> Table {
+  claim @keeps(layout, result)
+
+  var kept = Table { words: [u64.max_value(); 4] }
+  prove every number: Number { layout.bits(kept, number) == layout.field(number).mask } by {
+    packed.has_all_bits(kept, layout.field(number))
+  }
+
+  for unit in members(@moved) {
+    invariant every p in 0..32 { is_in(@moved, p) or not is_in(_rest.left, p) }
+    invariant every number: Number {
+      layout.bits(kept, number)
+        == if is_of(number, @moved) and not is_of(number, _rest.left) {
+          0
+        } else {
+          layout.field(number).mask
+        }
+    }
+
+    kept.put(layout.field(:attack(unit)), 0)
+    kept.put(layout.field(:health(unit)), 0)
+    kept.put(layout.field(:ready(unit)), 0)
+  }
+
+  kept
+}
+
+pub spec fn Lesson.keeps(self, layout: Layout, kept: Table) -> Bool {
+  every number: Number {
+    layout.bits(kept, number) == if is_of(number, @moved) { 0 } else { layout.field(number).mask }
+  }
+}
+
+pub spec fn is_of(number: Number, units: Pieces) -> Bool {
+  match number {
+    :attack(unit) | :health(unit) | :ready(unit) => is_in(units, unit)
+    :life | :mana | :board | :hand(_) => false
+  }
+}
+
+// Says that a table's numbers are within the game's limits, and that it can pay for a move.
+pub spec fn can_pay(rules: Rules, now: Table, move: Move) -> Bool {
+  start = position_of(rules.layout, now)
+  start.is_sound()
+    and start.mana >= cost_of(rules, move)
+    and 1 <= start.life <= full_life(rules) <= max_life
+}
+
+pub spec fn full_life(rules: Rules) -> Int { rules.layout.value(rules.start, :life) }
+
+// Says that it's what the game did with all of the foe's life, and that its mask is long enough.
+pub spec fn Lesson.is_true(self, rules: Rules, move: Move, touched: Footprint) -> Bool {
+  opaque
+
+  end = position_of(rules.layout, @before).after(rules, move)
+  touched.covers(rules, move)
+    and decides(rules.layout, touched, @mask)
+    and can_pay(rules, @before, move)
+    and rules.layout.value(@before, :life) == full_life(rules)
+    and match @outcome {
+      :done => end.life > 0
+        and end.queue.is_empty()
+        and end.moved == @moved
+        and position_of(rules.layout, @after) == end.at_rest()
+        and @is_steady(rules.layout, touched)
+      :won => end.life == 0 and rules.layout.value(@after, :life) == 0
+      :endless(_) | :stopped => not end.queue.is_empty()
+    }
+}
+
+pub spec fn Lesson.is_for(self, layout: Layout, now: Table) -> Bool {
+  every number: Number {
+    number == :life
+      or (layout.bits(now, number) ^ layout.bits(@before, number)) & layout.bits(@mask, number) == 0
+  }
+}
+
+// How much a number is after the lesson's move, if that was made on another table.
+pub spec fn Lesson.predicts(self, layout: Layout, now: Table, number: Number) -> Int {
+  after = layout.value(@after, number)
+  if is_of(number, @moved) {
+    after
+  } else {
+    layout.value(now, number) + after - layout.value(@before, number)
+  }
+}
+
+// On any table that the lesson is for, the move ends in the same way, and changes each number as
+// the lesson predicts.
+pub proof fn carries_over(
+  lesson: Lesson,
+  rules: Rules,
+  move: Move,
+  touched: Footprint,
+  now: Table,
+  next: Table,
+) {
+  require lesson.is_true(rules, move, touched),
+    lesson.is_for(rules.layout, now),
+    can_pay(rules, now, move)
+
+  spec end = position_of(rules.layout, now).after(rules, move)
+  spec life = lesson.predicts(rules.layout, now, :life)
+  claim match lesson.outcome {
+    :done => end.queue.is_empty() and end.life == max(life, 0) and -max_life <= life <= max_life
+    :won => end.life == 0 and -max_life <= life <= 0
+    :endless(_) | :stopped => not end.queue.is_empty()
+  }
+
+  claim if lesson.outcome == :done
+      and life > 0
+      and (every number: Number {
+        rules.layout.value(next, number) == lesson.predicts(rules.layout, now, number)
+      }) {
+    position_of(rules.layout, next) == end.at_rest()
+  }
+
+  layout = rules.layout
+  twins = Twins {
+    rules,
+    touched,
+    first: position_of(layout, lesson.before),
+    second: position_of(layout, now),
+  }
+
+  have_same_reads(lesson, layout, touched, now)
+  moves_alike(twins, move)
+  taught = twins.first.after(rules, move)
+  if lesson.outcome == :done
+      and life > 0
+      and (every number: Number {
+        layout.value(next, number) == lesson.predicts(layout, now, number)
+      }) {
+    prove every p in 0..32 { position_of(layout, next).cells[p] == end.cells[p] } by {
+      predicts_cell(lesson, twins, now, next, taught, end, p)
+    }
+
+    prove agree(touched, taught, end)
+      and locality.is_confined(touched, twins.first, taught)
+      and locality.is_confined(touched, twins.second, end)
+    adds_board(touched.sees(), twins.first.board, taught.board, twins.second.board, end.board)
+    prove position_of(layout, next).board == end.board
+    prove position_of(layout, next).mana == end.mana
+  }
+}
+
+proof fn adds_board(seen: u32, before: u32, after: u32, other: u32, end: u32) {
+  require (before ^ other) & seen == 0, (after ^ end) & seen == 0
+  require (before ^ after) & ~seen == 0, (other ^ end) & ~seen == 0
+  claim Int(end) == Int(other) + Int(after) - Int(before)
+}
+
+proof fn have_same_reads(lesson: Lesson, layout: Layout, touched: Footprint, now: Table) {
+  require decides(layout, touched, lesson.mask), lesson.is_for(layout, now)
+  claim agree(touched, position_of(layout, lesson.before), position_of(layout, now))
+
+  has_same_bits(lesson, layout, touched, now, :mana)
+  has_same_bits(lesson, layout, touched, now, :board)
+  prove every p in 0..32 {
+    not is_in(touched.sees(), p)
+      or layout.value(now, :hand(p)) == layout.value(lesson.before, :hand(p))
+  } by {
+    has_same_bits(lesson, layout, touched, now, :hand(p))
+  }
+
+  prove every u in 0..15 {
+    (not is_in(touched.fighters, u)
+        or layout.value(now, :attack(u)) == layout.value(lesson.before, :attack(u)))
+      and (not is_in(touched.places, u)
+        or layout.value(now, :health(u)) == layout.value(lesson.before, :health(u)))
+      and (not is_in(touched.readies, u)
+        or layout.value(now, :ready(u)) == layout.value(lesson.before, :ready(u)))
+  } by {
+    has_same_bits(lesson, layout, touched, now, :attack(u))
+    has_same_bits(lesson, layout, touched, now, :health(u))
+    has_same_bits(lesson, layout, touched, now, :ready(u))
+  }
+}
+
+proof fn has_same_bits(
+  lesson: Lesson,
+  layout: Layout,
+  touched: Footprint,
+  now: Table,
+  number: Number,
+) {
+  require decides(layout, touched, lesson.mask), lesson.is_for(layout, now), number != :life
+
+  spec (all, differing) =
+    (layout.field(number).mask, layout.bits(now, number) ^ layout.bits(lesson.before, number))
+  claim differing & needed_bits(touched, number, all) == 0 and differing & ~all == 0
+  claim if needed_bits(touched, number, all) == all or layout.bits(lesson.mask, number) == all {
+    layout.value(now, number) == layout.value(lesson.before, number)
+  }
+
+  prove differing & layout.bits(lesson.mask, number) == 0
+  prove differing & ~all == 0
+  prove if differing & all == 0 {
+    layout.bits(now, number) == layout.bits(lesson.before, number)
+  }
+}
+
+proof fn predicts_cell(
+  lesson: Lesson,
+  twins: Twins,
+  now: Table,
+  next: Table,
+  taught: Position,
+  end: Position,
+  p: packed.Piece,
+) {
+  spec layout = twins.rules.layout
+
+  require twins.first == position_of(layout, lesson.before),
+    twins.second == position_of(layout, now)
+  require twins.first.is_sound(),
+    twins.second.is_sound(),
+    agree(twins.touched, twins.first, twins.second)
+  require twins.are_in_step(taught, end),
+    taught.moved == lesson.moved,
+    position_of(layout, lesson.after) == taught.at_rest()
+  require decides(layout, twins.touched, lesson.mask),
+    lesson.is_for(layout, now),
+    lesson.is_steady(layout, twins.touched)
+  require every number: Number {
+    layout.value(next, number) == lesson.predicts(layout, now, number)
+  }
+
+  claim position_of(layout, next).cells[p] == end.cells[p]
+
+  prove twins.change_alike(p, is_in(taught.moved, p), taught.cells[p], end.cells[p])
+  prove taught.cells[p] == model.cell_of(layout, lesson.after, p)
+  prove end.cells[p].held == layout.value(next, :hand(p))
+  if p < 15 {
+    predicts_stat(lesson, layout, twins.touched, now, :attack(p), p, end.cells[p].attack)
+    predicts_stat(lesson, layout, twins.touched, now, :health(p), p, end.cells[p].health)
+    has_same_bits(lesson, layout, twins.touched, now, :health(p))
+    prove end.cells[p].ready == layout.value(next, :ready(p))
+    prove end.cells[p].attack == layout.value(next, :attack(p))
+    prove end.cells[p].health == layout.value(next, :health(p))
+  }
+}
+
+// A boost that's linear adds the same amount on every table that the lesson is for.
+proof fn predicts_stat(
+  lesson: Lesson,
+  layout: Layout,
+  touched: Footprint,
+  now: Table,
+  number: Number,
+  unit: Unit,
+  end: Int,
+) {
+  spec (was, other) = (layout.value(lesson.before, number), layout.value(now, number))
+  spec after = layout.value(lesson.after, number)
+
+  require decides(layout, touched, lesson.mask), lesson.is_for(layout, now)
+  require number == :attack(unit) or number == :health(unit)
+  require was <= max_stat, other <= max_stat, after <= max_stat, end <= max_stat
+
+  claim if is_in(touched.boosts, unit)
+      and lesson.is_linear(layout, number)
+      and locality.rise_alike(was, after, other, end) {
+    end == other + after - was
+  }
+
+  has_same_bits(lesson, layout, touched, now, number)
+  all = layout.field(number).mask
+  prove after <= all and other <= all
+  if is_in(touched.boosts, unit) and all >= high_stat {
+    prove all & high_stat != 0
+    prove needed_bits(touched, number, all) & high_stat != 0
+    have_same_half(
+      layout.bits(lesson.before, number),
+      layout.bits(now, number),
+      needed_bits(touched, number, all),
+    )
+  }
+}
+
+proof fn have_same_half(a: u64, b: u64, needed: u64) {
+  require a <= max_stat, b <= max_stat, (b ^ a) & needed == 0, needed & high_stat != 0
+  claim (a < high_stat) == (b < high_stat)
+}
