@@ -2,7 +2,8 @@
 // shard, and then takes back those that the shards found new.
 import ./atlas { Ledger, shard_count, shard_of }
 import ./distances { dead }
-import ./memo { Memo, Result, is_won }
+import ./entry { Result, is_won }
+import ./memo { Memo }
 import ./menu { Menu }
 import ./move_set { MoveSet, Pick }
 import ./survey { Effort }

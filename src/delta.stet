@@ -11,6 +11,8 @@ pub type Delta<n> { change: Words<n> = Words {}, carries: Words<n> = Words {} }
 
 pub fn Delta.zero<n>() -> Delta<n> { Delta {} }
 
+pub spec fn Delta.is_zero<n>(self) -> Bool { @change == Words<n> {} }
+
 pub fn Delta.between<n>(before: Words<n>, after: Words<n>, edges: Words<n>) -> Delta<n> {
   claim result.leads(before.whole(), after.whole(), edges.whole())
 
@@ -20,18 +22,6 @@ pub fn Delta.between<n>(before: Words<n>, after: Words<n>, edges: Words<n>) -> D
 
 pub inline fn Delta.added_to<n>(self, base: Words<n>, edges: Words<n>) -> Words<n> {
   claim @leads(base.whole(), result.whole(), edges.whole())
-
-  // Each number changes by just as much as it did between the delta's own tables.
-  claim every before: Table {
-    every after: Table {
-      every field: Field {
-        if @leads(before, after, edges.whole()) and is_fenced(edges.whole(), field) {
-          result.whole().get(field) - base.whole().get(field)
-            == after.get(field) - before.get(field)
-        }
-      }
-    }
-  }
 
   if not carries_at(edges, base, @change).is_same(@carries) { panic("a number outgrew its bits") }
   base.zip(@change, (a, b) => a +% b)
@@ -46,6 +36,8 @@ pub spec fn Delta.leads<n>(self, from: Table, to: Table, edges: Table) -> Bool {
   }
 }
 
+// Wherever a delta is added, it changes each number by the same amount, so nothing spills. Only one
+// whose top bit isn't an edge can wrap around.
 pub proof fn changes_alike<n>(
   delta: Delta<n>,
   edges: Table,
@@ -55,10 +47,11 @@ pub proof fn changes_alike<n>(
   sum: Table,
   field: Field,
 ) {
-  require delta.leads(before, after, edges), delta.leads(base, sum, edges), is_fenced(edges, field)
+  require delta.leads(before, after, edges), delta.leads(base, sum, edges), has_floor(edges, field)
 
-  about delta.leads(before, after, edges), delta.leads(base, sum, edges), is_fenced(edges, field)
-  claim sum.get(field) - base.get(field) == after.get(field) - before.get(field)
+  spec error = sum.get(field) - base.get(field) - (after.get(field) - before.get(field))
+  claim if is_fenced(edges, field) { error == 0 }
+  claim error == 0 or error == field.mask + 1 or -error == field.mask + 1
 
   (i, change) = (field.word, delta.change.whole().words[field.word])
   adds_up(before.words[i], change, field)
@@ -69,8 +62,7 @@ pub proof fn changes_alike<n>(
 
 // Returns the bit below each number, and the top bit of each but the life, which may run out.
 pub fn edges_of(layout: Layout) -> Table {
-  claim has_floor(result, life_field)
-  claim every number: Number { number == :life or is_fenced(result, layout.field(number)) }
+  claim are_edges_of(result, layout)
 
   var edges = Table { words: [1 << (life_field.shift - 1), 0, 0, 0] }
   fields = all_numbers().filter(number => number != :life).map(number => layout.field(number))
@@ -85,6 +77,11 @@ pub fn edges_of(layout: Layout) -> Table {
   }
 
   edges
+}
+
+pub spec fn are_edges_of(edges: Table, layout: Layout) -> Bool {
+  has_floor(edges, life_field)
+    and every number: Number { number == :life or is_fenced(edges, layout.field(number)) }
 }
 
 fn set_bit(edit edges: Table, word: Int, bit: Int) {

@@ -40,8 +40,12 @@ pub inline fn Game.now(self) -> Table { @state.now }
 pub fn Game.reset(edit self, start: Table) { @state.reset(start) }
 pub inline fn Game.mark(self) -> Size { @state.mark() }
 
-// Writes a word of the table, in a way that `unmake` takes back.
-pub inline fn Game.suppose(edit self, word: Int, value: u64) { @state.set_word(word, value) }
+// Goes on from another table, in a way that `unmake` takes back.
+pub inline fn Game.suppose(edit self, other: Table) {
+  claim @now() == other
+
+  for i, word in other.words { @state.set_word(i, word) }
+}
 
 // Undoes all that has happened since a mark, including triggers.
 pub inline fn Game.unmake(edit self, mark: Size) { @state.undo_to(mark) }
@@ -111,7 +115,7 @@ pub fn Game.make(edit self, rules: Rules, move: Move) -> Outcome {
 pub spec fn Game.has_reached(self, rules: Rules, end: Position, outcome: Outcome) -> Bool {
   match outcome {
     :done => end.life > 0 and end.queue.is_empty() and @position(rules) == end
-    :won => end.life == 0
+    :won => end.life == 0 and @position(rules).life == 0
     :stopped => end.life > 0 and not end.queue.is_empty()
     :endless(_) => end.life > 0 and not end.queue.is_empty() and period.never_finishes(rules, end)
   }

@@ -1,12 +1,12 @@
 // What a move did to one table, and the proof of which other tables it does the same to.
 import ./footprint { Footprint }
-import ./game { Outcome }
-import ./layout { Layout, Number, all_numbers }
+import ./game { Game, Outcome }
+import ./layout { Layout, Number, all_numbers, life_field }
 import ./locality { Twins, agree, cost_of, moves_alike }
 import ./model { Position, position_of }
 import ./packed { Field, Pieces, Table, Unit, has, is_in, members }
 import ./puzzle { max_life, max_stat, max_units }
-import ./rules { Move, Rules }
+import ./rules { Move, Rules, lanes }
 
 // A mask has just this bit of an attack or a health that's only boosted. A narrower field never
 // reaches the limit, so it needs none.
@@ -21,6 +21,43 @@ pub data Lesson {
   after: Table = Table {},
   moved: Pieces = 0,
   outcome: Outcome = :done,
+}
+
+// Makes a move and unmakes it. With all of the foe's life, it takes as much as it ever will.
+pub fn Lesson.learn(edit game: Game, rules: Rules, now: Table, move: Move, mask: Table) -> Lesson {
+  claim result.mask == mask and result.was_seen(rules, move)
+  claim every number: Number {
+    number == :life or rules.layout.bits(result.before, number) == rules.layout.bits(now, number)
+  }
+
+  var before = now
+  before.put(rules.layout.field(:life), rules.start.get(life_field))
+  prove every number: Number {
+    number == :life or rules.layout.value(before, number) == rules.layout.value(now, number)
+  }
+
+  if not is_in_bounds(rules, before, move) {
+    panic("a table has a number beyond the game's limits")
+  }
+
+  mark = game.mark()
+  game.suppose(before)
+  outcome = game.make(rules, move)
+  lesson = Lesson { mask, before, after: game.now(), moved: game.moved, outcome }
+  game.unmake(mark)
+  lesson
+}
+
+fn is_in_bounds(rules: Rules, now: Table, move: Move) -> Bool {
+  claim if result and rules.layout.value(now, :life) == full_life(rules) {
+    can_pay(rules, now, move)
+  }
+
+  rules.tactics[move / lanes].cost <= now.get(rules.layout.mana) <= max_stat
+    and 1 <= now.get(life_field) <= max_life
+    and rules.layout.units.all(
+      unit => now.get(unit.attack) <= max_stat and now.get(unit.health) <= max_stat
+    )
 }
 
 // Returns a mask of the table's bits that a move may read. With the others it can only pay its
@@ -144,34 +181,41 @@ pub spec fn is_of(number: Number, units: Pieces) -> Bool {
   }
 }
 
-// Says that a table's numbers are within the game's limits, and that it can pay for a move.
+// Says that all the numbers are within the game's limits, and that the foe isn't beaten.
+pub spec fn is_in_play(rules: Rules, now: Position) -> Bool {
+  now.is_sound() and 1 <= now.life <= full_life(rules) <= max_life
+}
+
 pub spec fn can_pay(rules: Rules, now: Table, move: Move) -> Bool {
   start = position_of(rules.layout, now)
-  start.is_sound()
-    and start.mana >= cost_of(rules, move)
-    and 1 <= start.life <= full_life(rules) <= max_life
+  is_in_play(rules, start) and start.mana >= cost_of(rules, move)
 }
 
 pub spec fn full_life(rules: Rules) -> Int { rules.layout.value(rules.start, :life) }
 
-// Says that it's what the game did with all of the foe's life, and that its mask is long enough.
-pub spec fn Lesson.is_true(self, rules: Rules, move: Move, touched: Footprint) -> Bool {
-  opaque
-
+// Says that it's what the game did, with all of the foe's life.
+pub spec fn Lesson.was_seen(self, rules: Rules, move: Move) -> Bool {
   end = position_of(rules.layout, @before).after(rules, move)
-  touched.covers(rules, move)
-    and decides(rules.layout, touched, @mask)
-    and can_pay(rules, @before, move)
+  can_pay(rules, @before, move)
     and rules.layout.value(@before, :life) == full_life(rules)
     and match @outcome {
       :done => end.life > 0
         and end.queue.is_empty()
         and end.moved == @moved
         and position_of(rules.layout, @after) == end.at_rest()
-        and @is_steady(rules.layout, touched)
       :won => end.life == 0 and rules.layout.value(@after, :life) == 0
       :endless(_) | :stopped => not end.queue.is_empty()
     }
+}
+
+// Says that it was seen, and that its mask is long enough.
+pub spec fn Lesson.is_true(self, rules: Rules, move: Move, touched: Footprint) -> Bool {
+  opaque
+
+  @was_seen(rules, move)
+    and touched.covers(rules, move)
+    and decides(rules.layout, touched, @mask)
+    and (@outcome != :done or @is_steady(rules.layout, touched))
 }
 
 pub spec fn Lesson.is_for(self, layout: Layout, now: Table) -> Bool {
@@ -207,6 +251,7 @@ pub proof fn carries_over(
 
   spec end = position_of(rules.layout, now).after(rules, move)
   spec life = lesson.predicts(rules.layout, now, :life)
+  claim end.life == 0 or is_in_play(rules, end)
   claim match lesson.outcome {
     :done => end.queue.is_empty() and end.life == max(life, 0) and -max_life <= life <= max_life
     :won => end.life == 0 and -max_life <= life <= 0

@@ -2,38 +2,24 @@
 //
 // A move reads only a few fields, and those take few values. So it's made in the game, triggers and
 // all, just the first time that it meets those values, and is then unmade.
-import ./delta { Delta, edges_of }
+import ./delta { are_edges_of, edges_of }
+import ./entry { Entry, Result, gives_what_the_game_does }
 import ./footprint { Footprint, footprint_of }
 import ./game { Game }
-import ./layout { life_field }
-import ./lesson { Lesson, deciding_bits }
+import ./layout { Layout, Number, life_field }
+import ./lesson { Lesson, can_pay, decides, deciding_bits }
 import ./move_set { Pick }
 import ./packed { Table }
 import ./rank { Ranking }
 import ./rules { Move, Rules }
-import ./words { Words }
+import ./words { Words, loses_nothing, masks_each }
 import ./menu
 
 const entry_bits = 14
 
-const life_bits: u64 = life_field.mask << life_field.shift
-
-data Entry<n> {
-  // The bits that decided what the move did, with its pick plus one in place of the life.
-  key: Words<n> = Words {},
-  // A table loses its other bits, and then has the delta added.
-  kept: Words<n> = Words {},
-  delta: Delta<n> = Delta<n>.zero(),
-  // How much the rank falls, apart from the ready bits that aren't kept.
-  drop: i32 = 0,
-}
-
-// The table after a move, and how much lower its rank is.
-pub data Result<n> { now: Words<n>, drop: Int }
-
 pub type Memo<n> {
-  rules: read Rules,
-  moves: List<Move>,
+  pub readonly rules: read Rules,
+  pub readonly moves: List<Move>,
   footprints: List<Footprint>,
   // For each pick, a mask that makes its key from a table whose life bits are all set.
   masks: List<Words<n>>,
@@ -44,36 +30,53 @@ pub type Memo<n> {
   // Between moves, it has the puzzle's start.
   game: Game,
 } where entries.size == 1 << entry_bits
+  claim @rules.layout.word_count <= 2 + n and are_edges_of(@edges.whole(), @rules.layout)
+  claim @footprints.size == @moves.size and @masks.size == @moves.size + 1
+  claim every pick in 0..@masks.size { label_of(@masks[pick]) == pick + 1 }
+  claim every pick in 0..min(@moves.size, min(@footprints.size, @masks.size)) {
+    @footprints[pick].covers(@rules, @moves[pick])
+      and decides(@rules.layout, @footprints[pick], @masks[pick].whole())
+  }
+  // No entry is ever stale.
+  claim every entry in @entries { is_valid(entry, @rules, @moves, @footprints, @masks, @edges) }
 
 // The pick after the last move's changes nothing.
 pub fn Memo.new<n>(rules: Rules) -> Memo<n> {
+  require rules.layout.word_count <= 2 + n
+  claim identical(result.rules, rules)
+
   moves = menu.picks(rules)
   footprints = moves.map(move => footprint_of(rules, move))
-  masks = List.filled_by(moves.size + 1, pick => {
-    var mask = if pick < moves.size {
-      deciding_bits(rules.layout, footprints[pick])
-    } else {
-      Table {}
-    }
-
-    mask.put(life_field, pick + 1)
-    Words<n>.of(mask)
-  })
-
+  var masks =
+    List.filled_by(moves.size, pick => first_mask<n>(rules.layout, footprints[pick], pick))
+  masks.push(first_mask<n>(rules.layout, Footprint {}, moves.size))
+  edges = edges_of(rules.layout)
   Memo {
     rules,
     moves,
     footprints,
     masks,
     entries: List.filled(1 << entry_bits, Entry<n> {}),
-    edges: Words<n>.of(edges_of(rules.layout)),
+    edges: Words<n>.of(edges),
     ranking: Ranking.new(rules.layout),
     game: Game.new(rules.start),
   }
 }
 
-// Says whether the result of `after` has beaten the foe. If so, it's no longer a table.
-pub inline fn is_won<n>(now: Words<n>) -> Bool { Int.wrap(now.first) < 1 << life_field.shift }
+fn first_mask<n>(layout: Layout, touched: Footprint, pick: Int) -> Words<n> {
+  proved require layout.word_count <= 2 + n
+  claim label_of(result) == pick + 1 and decides(layout, touched, result.whole())
+
+  var mask = deciding_bits(layout, touched)
+  spec unlabeled = mask
+  mask.put(layout.field(:life), pick + 1)
+  prove every number: Number {
+    number == :life or layout.value(mask, number) == layout.value(unlabeled, number)
+  }
+
+  proof loses_nothing<n>(layout, mask)
+  Words<n>.of(mask)
+}
 
 // Returns the table after a legal move. If the move's triggers may not finish, that's the same
 // table again, and only the game can say what happens.
@@ -82,6 +85,8 @@ pub inline fn Memo.after<n>(edit self, now: Words<n>, pick: Pick) -> Words<n> {
 }
 
 pub inline fn Memo.result<n>(edit self, now: Words<n>, pick: Pick) -> Result<n> {
+  claim @answers(now, pick, result)
+
   loop {
     if @recall(now, pick) is some(result) { return result }
     @study(now, pick)
@@ -90,18 +95,25 @@ pub inline fn Memo.result<n>(edit self, now: Words<n>, pick: Pick) -> Result<n> 
 
 // Returns none if the move has to be studied first.
 pub inline fn Memo.recall<n>(self, now: Words<n>, pick: Pick) -> Result<n>? {
-  key = @key(now, pick)
+  // Whichever table it was learned on, a move gives just what the game would give on this one.
+  claim if result is some(next) { @answers(now, pick, next) }
+
+  key = key_of(now, @masks[pick])
   entry = @entries[place_of(key)]
   if not entry.key.is_same(key) { return none }
-  Result {
-    now: entry.delta.added_to(now.zip(entry.kept, (a, b) => a & b), @edges),
-    drop: entry.drop + (now.first & ~entry.kept.first & @ranking.ready_bits).count_ones(),
-  }
+  next = entry.result(now, @edges, @ranking.ready_bits)
+  proof recalls_rightly(self, entry, now, pick, next)
+  next
+}
+
+pub spec fn Memo.answers<n>(self, now: Words<n>, pick: Pick, next: Result<n>) -> Bool {
+  move = @moves.get(pick) else return next.stands_still(now)
+  not can_pay(@rules, now.whole(), move) or next.is_right(@rules, now, move)
 }
 
 // Puts a move's entry in its first place, or else gives the move a longer key.
 pub fn Memo.study<n>(edit self, now: Words<n>, pick: Pick) {
-  key = @key(now, pick)
+  key = key_of(now, @masks[pick])
   at = place_of(key)
   @entries.swap(at, at ^ 1)
   if not @entries[at].key.is_same(key) and @learn(now, pick) is some(entry) { @entries[at] = entry }
@@ -112,44 +124,159 @@ pub fn Memo.rerank<n>(edit self, before: Words<n>, after: Words<n>) {
   if @ranking.raise(before.whole(), after.whole()) { @entries.fill(Entry {}) }
 }
 
-inline fn Memo.key<n>(self, now: Words<n>, pick: Pick) -> Words<n> {
-  now.with_first(now.first | life_bits).zip(@masks[pick], (a, b) => a & b)
+inline fn key_of<n>(now: Words<n>, mask: Words<n>) -> Words<n> {
+  claim label_of(result) == label_of(mask)
+
+  now.with_first(now.first | life_field.bits()).both(mask)
 }
 
 inline fn place_of<n>(key: Words<n>) -> Int { Int(key.hash() >> (64 - entry_bits)) }
 
 // Returns none if it had to lengthen the key.
 fn Memo.learn<n>(edit self, now: Words<n>, pick: Pick) -> Entry<n>? {
-  all = Words<n>.of(Table { words: [u64.max_value(); 4] })
-  unchanged = Entry { key: @key(now, pick), kept: all }
-  move = @moves.get(pick) else return unchanged
-  lesson = try_move(edit @game, @rules, now.whole(), move, @masks[pick].whole())
-  if lesson.outcome is :endless(_) | :stopped { return unchanged }
-  if lesson.unsteady_stat(@rules.layout, @footprints[pick]) is some(stat) {
-    var mask = @masks[pick].whole()
-    mask.fill(@rules.layout.field(stat))
-    @masks[pick] = Words<n>.of(mask)
+  claim if result is some(entry) { is_valid(entry, @rules, @moves, @footprints, @masks, @edges) }
+
+  key = key_of(now, @masks[pick])
+  move = @moves.get(pick) else return Entry.standstill(key, Lesson {})
+  lesson = Lesson.learn(edit @game, @rules, now.whole(), move, @masks[pick].whole())
+  if lesson.outcome is :done | :won
+      and lesson.unsteady_stat(@rules.layout, @footprints[pick]) is some(stat) {
+    @lengthen_key(pick, stat)
     return none
   }
 
-  kept = Words<n>.of(lesson.kept_bits(@rules.layout))
-  base = Words<n>.of(lesson.before).zip(kept, (a, b) => a & b)
-  Entry {
-    key: unchanged.key,
-    kept,
-    delta: Delta.between(base, Words<n>.of(lesson.after), @edges),
-    drop: i32(@ranking.drop(base.whole(), lesson.after)),
+  prove every number: Number {
+    number == :life or has_key_bits(@rules.layout, key, lesson, number)
+  } by {
+    has_masked_bits(@rules.layout, now, @masks[pick], number)
+  }
+
+  prove lesson.is_true(@rules, move, @footprints[pick])
+  Entry.of(key, lesson, @rules.layout, @edges, @ranking)
+}
+
+fn Memo.lengthen_key<n>(edit self, pick: Pick, stat: Number) {
+  proved require stat != :life
+
+  spec masks = @masks
+  @masks[pick] = with_all_of(@rules.layout, @masks[pick], stat)
+  prove every entry in @entries {
+    is_valid(entry, @rules, @moves, @footprints, @masks, @edges)
+  } by {
+    prove is_valid(entry, @rules, @moves, @footprints, masks, @edges)
   }
 }
 
-// Makes a move and unmakes it. With all of the foe's life, it takes as much as it ever will.
-fn try_move(edit game: Game, rules: Rules, now: Table, move: Move, mask: Table) -> Lesson {
-  var before = now
-  before.put(life_field, rules.start.get(life_field))
-  mark = game.mark()
-  for i, word in before.words { game.suppose(i, word) }
-  outcome = game.make(rules, move)
-  lesson = Lesson { mask, before, after: game.now(), moved: game.moved, outcome }
-  game.unmake(mark)
-  lesson
+fn with_all_of<n>(layout: Layout, mask: Words<n>, stat: Number) -> Words<n> {
+  proved require layout.word_count <= 2 + n and stat != :life
+  claim label_of(result) == label_of(mask)
+  claim every number: Number {
+    layout.bits(result.whole(), number)
+      == if number == stat { layout.field(number).mask } else { layout.bits(mask.whole(), number) }
+  }
+
+  var longer = mask.whole()
+  longer.fill(layout.field(stat))
+  prove every number: Number {
+    number == stat or layout.value(longer, number) == layout.value(mask.whole(), number)
+  }
+
+  prove layout.value(longer, :life) == layout.value(mask.whole(), :life)
+  proof loses_nothing<n>(layout, longer)
+  Words<n>.of(longer)
+}
+
+// A key or a mask has its pick plus one in place of the life. An empty entry has 0.
+spec fn label_of<n>(key: Words<n>) -> Int { Int(key.first >> life_field.shift) }
+
+// Says that an entry is empty, or has a true lesson for all the tables that have its key.
+spec fn is_valid<n>(
+  entry: Entry<n>,
+  rules: Rules,
+  moves: [Move],
+  footprints: [Footprint],
+  masks: [Words<n>],
+  edges: Words<n>,
+) -> Bool {
+  pick = label_of(entry.key) - 1
+  if pick < 0 { return true }
+  if pick >= moves.size or pick >= footprints.size or pick >= masks.size {
+    return entry.is_standstill()
+  }
+
+  entry.lesson.is_true(rules, moves[pick], footprints[pick])
+    and entry.follows_lesson(rules.layout, edges)
+    and every number: Number {
+      number == :life
+        or (has_key_bits(rules.layout, entry.key, entry.lesson, number)
+          and rules.layout.bits(entry.lesson.mask, number)
+              & ~rules.layout.bits(masks[pick].whole(), number)
+            == 0)
+    }
+}
+
+spec fn has_key_bits<n>(layout: Layout, key: Words<n>, lesson: Lesson, number: Number) -> Bool {
+  layout.bits(key.whole(), number)
+    == layout.bits(lesson.before, number) & layout.bits(lesson.mask, number)
+}
+
+proof fn has_masked_bits<n>(layout: Layout, now: Words<n>, mask: Words<n>, number: Number) {
+  claim number == :life
+    or layout.bits(key_of(now, mask).whole(), number)
+      == layout.bits(now.whole(), number) & layout.bits(mask.whole(), number)
+
+  full = now.with_first(now.first | life_field.bits())
+  masks_each(layout, full, mask, number)
+  if number != :life {
+    field = layout.field(number)
+    prove field.is_apart_from(layout.field(:life))
+    if field.word == 0 {
+      packed.shares_no_bit(field, life_field)
+      packed.reads_only_its_bits(field, full.first, now.first, life_field.bits())
+    }
+
+    prove layout.value(full.whole(), number) == layout.value(now.whole(), number)
+  }
+}
+
+proof fn recalls_rightly<n>(
+  memo: Memo<n>,
+  entry: Entry<n>,
+  now: Words<n>,
+  pick: Pick,
+  next: Result<n>,
+) {
+  require pick < memo.masks.size,
+    entry.key == key_of(now, memo.masks[pick]),
+    entry.gives(now, memo.edges, next)
+  require is_valid(entry, memo.rules, memo.moves, memo.footprints, memo.masks, memo.edges)
+  claim memo.answers(now, pick, next)
+
+  layout = memo.rules.layout
+  if memo.moves.get(pick) is some(move) and can_pay(memo.rules, now.whole(), move) {
+    prove every number: Number {
+      number == :life
+        or (layout.bits(now.whole(), number) ^ layout.bits(entry.lesson.before, number))
+            & layout.bits(entry.lesson.mask, number)
+          == 0
+    } by {
+      if number != :life {
+        has_masked_bits(layout, now, memo.masks[pick], number)
+        matches_shorter_key(
+          layout.bits(now.whole(), number),
+          layout.bits(memo.masks[pick].whole(), number),
+          layout.bits(entry.lesson.before, number),
+          layout.bits(entry.lesson.mask, number),
+        )
+      }
+    }
+
+    gives_what_the_game_does(entry, memo.rules, move, memo.footprints[pick], memo.edges, now, next)
+  }
+}
+
+// An entry stays right when its move is given a longer key.
+proof fn matches_shorter_key(now: u64, mask: u64, before: u64, shorter: u64) {
+  require now & mask == before & shorter, shorter & ~mask == 0
+  claim (now ^ before) & shorter == 0
 }

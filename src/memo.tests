@@ -1,4 +1,5 @@
 import random
+import ./entry { is_won }
 import ./game { legal_moves }
 import ./parse { parse }
 import ./samples { fullest, max_triggers, sample }

@@ -75,12 +75,12 @@ inline fn with_field(word: u64, field: Field, value: u64) -> u64 {
   changed
 }
 
-proof fn shares_no_bit(a: Field, b: Field) {
+pub proof fn shares_no_bit(a: Field, b: Field) {
   require a.word == b.word, a.is_apart_from(b)
   claim a.bits() & b.bits() == 0
 }
 
-proof fn reads_only_its_bits(field: Field, a: u64, b: u64, differing: u64) {
+pub proof fn reads_only_its_bits(field: Field, a: u64, b: u64, differing: u64) {
   require (a ^ b) & ~differing == 0, field.bits() & differing == 0
   claim (a >> field.shift) & field.mask == (b >> field.shift) & field.mask
 

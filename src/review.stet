@@ -7,7 +7,8 @@
 // those.
 import ./batch { Line }
 import ./distances { Distance, Distances, dead }
-import ./memo { Memo, is_won }
+import ./entry { is_won }
+import ./memo { Memo }
 import ./menu { Menu }
 import ./move_set { MoveSet, Pick }
 import ./words { Words }

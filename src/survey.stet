@@ -13,9 +13,9 @@
 import ./atlas { Atlas, Ledger, TableId }
 import ./sweep { Pace, Sweep }
 import ./distances { Distance, dead }
+import ./entry { is_won }
 import ./footprint { Independence }
 import ./game { Game, Outcome }
-import ./memo { is_won }
 import ./menu { Menu }
 import ./move_set { MoveSet, Pick }
 import ./packed { Table }

@@ -1,4 +1,5 @@
 // A table as the survey holds it, without the words that its puzzle doesn't use.
+import ./layout { Layout, Number }
 import ./packed { Field, Table }
 
 // It has two words and `n` more, which is 0 or 2. The two are fields, since those stay in registers
@@ -34,8 +35,18 @@ pub inline fn Words.zip<n>(self, other: Words<n>, combine: fn(u64, u64) -> u64) 
   Words { first: combine(@first, other.first), second: combine(@second, other.second), rest }
 }
 
+pub inline fn Words.both<n>(self, other: Words<n>) -> Words<n> {
+  claim every i in 0..4 {
+    result.whole().words[i] == @whole().words[i] & other.whole().words[i]
+  }
+
+  @zip(other, (a, b) => a & b)
+}
+
 // Unlike `==`, this takes one branch.
 pub inline fn Words.is_same<n>(self, other: Words<n>) -> Bool {
+  claim result == (self == other)
+
   var differences = (@first ^ other.first) | (@second ^ other.second)
   for i in 0..n { differences |= @rest[i] ^ other.rest[i] }
   differences == 0
@@ -50,4 +61,17 @@ pub inline fn Words.hash<n>(self) -> u64 {
 inline fn mix(first: u64, second: u64) -> u64 {
   (a, b) = (first ^ 0xa076_1d64_78bd_642f, second ^ 0xe703_7ed1_a0b4_28db)
   (a *% b) ^ a.mul_high(b)
+}
+
+pub proof fn loses_nothing<n>(layout: Layout, whole: Table) {
+  require layout.word_count <= 2 + n
+  claim every number: Number {
+    layout.value(Words<n>.of(whole).whole(), number) == layout.value(whole, number)
+      and layout.bits(Words<n>.of(whole).whole(), number) == layout.bits(whole, number)
+  }
+}
+
+pub proof fn masks_each<n>(layout: Layout, a: Words<n>, b: Words<n>, number: Number) {
+  claim layout.bits(a.both(b).whole(), number)
+    == layout.bits(a.whole(), number) & layout.bits(b.whole(), number)
 }
