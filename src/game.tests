@@ -2,7 +2,7 @@ import random
 import ./parse { parse }
 import ./puzzle { Puzzle }
 import ./referee { Referee, Status }
-import ./samples { allowed_actions, fullest, max_triggers, sample }
+import ./samples { allowed_actions, fullest, max_triggers, sample, varied }
 
 fn unpack(puzzle: Puzzle, fields: layout.Layout, now: Table) -> List<Status> {
   List.filled_by(puzzle.pieces.size, piece => {
@@ -76,4 +76,15 @@ test "a chain of triggers may win, repeat itself or reach the limit" {
 
   // Each trigger sets off two more, so the queue never repeats.
   expect outcome_of_quake("{troll}, boost self 0/1, damage self 1", 1000) == :stopped
+}
+
+test "the same holds with large numbers, and on later pieces and words" {
+  var wide = 0
+  for seed in 0..1000 {
+    start = varied(seed, 3 + seed % 7)
+    play_beside_referee(start, seed)
+    wide += Int(layout.Layout.of(start).word_count > 2 and start.pieces.size > 17)
+  }
+
+  expect wide > 20
 }

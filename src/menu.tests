@@ -2,7 +2,7 @@ import random
 import ./game { Game, legal_moves }
 import ./parse { parse }
 import ./puzzle { Puzzle }
-import ./samples { fullest, max_triggers, sample }
+import ./samples { fullest, max_triggers, sample, varied }
 
 fn compare_along_a_game<m>(start: Puzzle, seed: Int) {
   compiled = Rules.new(start, max_triggers)
@@ -27,4 +27,8 @@ test "the menu has the game's legal moves, in the same order" {
 
 test "the same holds on the fullest table" {
   for seed in 0..4 { compare_along_a_game<16>(parse(fullest), seed) }
+}
+
+test "the same holds with large numbers, and on later pieces and words" {
+  for seed in 0..300 { compare_along_a_game<16>(varied(seed, 3 + seed % 7), seed) }
 }

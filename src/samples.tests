@@ -108,3 +108,48 @@ pub fn allowed_actions(puzzle: Puzzle, referee: Referee) -> List<Action> {
 
   actions
 }
+
+// A puzzle with all that `sample` leaves out: summons of any unit, boosts of every size, much mana
+// and life, and idle cards that push the others to later pieces and later words.
+pub fn varied(seed: Int, size: Int) -> Puzzle { parse(varied_text(seed, size)) }
+
+pub fn varied_text(seed: Int, size: Int) -> Text {
+  var rng = random.new(seed)
+  (mana, life) = (few_or_many(edit rng, 6, 31), 1 + few_or_many(edit rng, 9, 999))
+  var text = "mana: {mana}\nlife: {life}\n"
+
+  // These are never summoned or afforded, unless the mana reaches its limit.
+  text += "unit Ghost: cost 0, 30/30\nspell Wish: cost 30\n"
+  if rng.chance(0.4) {
+    text += "reserve: Ghost\n".repeat(rng.below(max(8 - size, 1)))
+  }
+
+  if rng.chance(0.4) { text += "hand: Wish\n".repeat(rng.below(12)) }
+
+  summoned = pick(edit rng, unit_names)
+  text += "reserve: {summoned}\nenemy reserve: {summoned}\n".repeat(1 + rng.below(2))
+  for line in sample_text(seed, size).lines()[4..] {
+    var changed = line.replace("summon Ant", "summon {summoned}")
+    if rng.chance(0.8) {
+      changed = changed.replace("29/29", "{rng.below(17)}/{rng.below(17)}")
+    }
+
+    if rng.chance(0.2) { changed = changed.replace("mana 2", "mana {rng.below(31)}") }
+    if rng.chance(0.2) {
+      changed = changed.replace("foe 2", "foe {1 + rng.below(999)}")
+    }
+
+    if rng.chance(0.2) { changed = changed.replace(", 2/", ", {rng.below(31)}/") }
+    if rng.chance(0.2) and line.starts_with("unit") {
+      changed = changed.replace("/3", "/{1 + rng.below(30)}")
+    }
+
+    text += "{changed}\n"
+  }
+
+  text
+}
+
+fn few_or_many(edit rng: Rng, few: Int, many: Int) -> Int {
+  rng.below(if rng.chance(0.8) { few } else { many })
+}

@@ -1,7 +1,7 @@
 import ./game { legal_moves }
 import ./parse { parse }
 import ./plain { Fate, PlainSurvey, plain_survey }
-import ./samples { fullest, max_triggers, sample }
+import ./samples { fullest, max_triggers, sample, varied }
 
 const siege: [u8] = embed "../puzzles/siege.txt"
 
@@ -64,6 +64,22 @@ test "it does so when sweeps go on past wins, from the start or from part of the
       patience: 0,
     })
   }
+}
+
+test "it does so at any pace and limit, on puzzles with large numbers and many cards" (
+  seed: u32,
+  limit: u8,
+  pacing: [u8; 4],
+  can_win: Bool,
+) {
+  compiled = Rules { ..Rules.new(varied(seed, 4 + seed % 5), max_triggers), can_win }
+  [least, extra, shared, patience] = pacing.map(number => Int(number) % 40) else return
+  _ = compare_with_plain(compiled, 1 + 8 * Int(limit), Pace {
+    least: 1 + least,
+    most: 1 + least + 4 * extra,
+    shared,
+    patience,
+  })
 }
 
 test "it does so at every width, and on a real puzzle" {

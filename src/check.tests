@@ -1,0 +1,23 @@
+import ./samples { max_triggers, varied }
+
+// `check` stops with a panic if the referee or the audit refuses anything that it found.
+test "whatever a limit cuts off is reported, and the rest is what a full search finds" (
+  seed: u32,
+  size: u8,
+  states: u8,
+  triggers: u8,
+) {
+  start = varied(seed, 3 + size % 4)
+  roomy = Limits { max_states: 1000, max_triggers, max_wins: 4, skips: true }
+  tight = Limits { ..roomy, max_states: 1 + Int(states), max_triggers: 1 + triggers % 20 }
+  (full, limited) = (check(start, roomy), check(start, tight))
+  if full.stops.any() { expect limited.stops.any() }
+  if not limited.stops.any() { expect limited == full }
+}
+
+test "skipping changes nothing but the counts" (seed: u32, size: u8) {
+  start = varied(seed, 3 + size % 5)
+  limits = Limits { max_states: 1000, max_triggers, max_wins: 4, skips: true }
+  (quick, slow) = (check(start, limits), check(start, Limits { ..limits, skips: false }))
+  expect Findings { ..quick, effort: slow.effort } == slow
+}
