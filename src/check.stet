@@ -60,12 +60,17 @@ pub fn check(puzzle: Puzzle, limits: Limits) -> Findings {
 
   // No win that the search finds is left out.
   claim any find_wins(_, _, _, wanted, _) returned found {
-    wanted >= 2 and result.wins.size == found.lines.size
+    wanted > limits.max_wins and result.wins.size == found.lines.size
   }
+
+  // A survey skips only by moves that can be swapped.
+  claim before survey(surveyed, independence, _, _) { independence.is_right_for(surveyed) }
 
   // A list that's said to be complete has been through the audit.
   claim if result.is_complete(limits) {
-    any audit(_, _, wins, _) returned opinion { wins == result.wins and opinion != :refuted }
+    any audit(_, audited, wins, _) returned opinion {
+      audited.can_win and wins == result.wins and opinion != :refuted
+    }
   }
 
   // Whichever search was stopped, the verdict hears of it.
@@ -77,8 +82,7 @@ pub fn check(puzzle: Puzzle, limits: Limits) -> Findings {
   claim if find_wins returned Wins { is_stopped: true, .. } { result.stops.states }
 
   rules = Rules.new(puzzle, limits.max_triggers)
-  independence = if limits.skips { Independence.of(rules) } else { Independence.empty(rules) }
-  var findings = look_for_wins(puzzle, rules, independence, limits)
+  var findings = look_for_wins(puzzle, rules, limits)
   if not findings.wins.all(win => referee.is_win(puzzle, win, limits.max_triggers)) {
     panic("the referee refused a win that the search found")
   }
@@ -87,7 +91,7 @@ pub fn check(puzzle: Puzzle, limits: Limits) -> Findings {
 
   if endless.may_be_endless(puzzle) {
     deathless = Rules { ..rules, can_win: false }
-    surveyed = survey(deathless, independence, limits.max_states)
+    surveyed = survey_within(deathless, limits)
     findings.loops = endless.find_loops(puzzle, deathless, surveyed)
     findings.chains = endless.find_chains(deathless, surveyed)
     confirm_endless(puzzle, findings, limits.max_triggers)
@@ -115,13 +119,13 @@ fn confirm_endless(puzzle: Puzzle, findings: Findings, max_triggers: Int) {
   }
 }
 
-fn look_for_wins(
-  puzzle: Puzzle,
-  rules: Rules,
-  independence: Independence,
-  limits: Limits,
-) -> Findings {
-  surveyed = survey(rules, independence, limits.max_states)
+fn survey_within(rules: Rules, limits: Limits) -> Survey {
+  independence = if limits.skips { Independence.of(rules) } else { Independence.empty(rules) }
+  survey(rules, independence, limits.max_states)
+}
+
+fn look_for_wins(puzzle: Puzzle, rules: Rules, limits: Limits) -> Findings {
+  surveyed = survey_within(rules, limits)
 
   // Looking for one more than is listed tells whether the list is complete.
   found = find_wins(puzzle, rules, surveyed, limits.max_wins + 1, limits.max_states)

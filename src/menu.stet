@@ -23,7 +23,11 @@ pub type Menu<m> {
   // The gates that aren't inside a window. Most puzzles have one or none.
   other_gates: List<Gate<m>>,
   neighbors: List<Neighbors<m>>,
+  pub readonly independence: ProofOnly<Independence>,
 }
+  claim every pick in 0..min(@moves.size, @neighbors.size) {
+    @neighbors[pick].are_of(pick, @moves, @independence)
+  }
 
 // Returns the moves in the order that they're tried, without those of cards that never reach the
 // hand. A `Pick` is a place in this list.
@@ -37,6 +41,8 @@ pub fn picks(rules: Rules) -> List<Move> {
 }
 
 pub fn Menu.new<m>(rules: Rules, independence: Independence) -> Menu<m> {
+  claim result.independence == independence
+
   moves = picks(rules)
   var every_move = MoveSet<m> {}
   for pick in 0..moves.size { every_move.add_if(u16(pick), true) }
@@ -45,7 +51,8 @@ pub fn Menu.new<m>(rules: Rules, independence: Independence) -> Menu<m> {
     moves,
     windows: Box.of([[every_move; 1 << window_bits]; window_count]),
     other_gates: [],
-    neighbors: moves.map(move => Neighbors<m>.of(move, moves, independence)),
+    neighbors: List.filled_by(moves.size, pick => Neighbors<m>.of(pick, moves, independence)),
+    independence: proof_only(independence),
   }
 
   menu.neighbors.push(Neighbors { independent: every_move })
@@ -74,6 +81,15 @@ pub inline fn Menu.asleep_after<m>(
   asleep: MoveSet<m>,
   doomed: MoveSet<m>,
 ) -> MoveSet<m> {
+  // A move sleeps only below an independent one, and only if it slept or was doomed before that.
+  claim every other in 0..64 * m {
+    if pick < @moves.size and result.holds(other) {
+      other < @moves.size
+        and @independence.has(@moves[pick], @moves[other])
+        and (asleep.holds(other) or (doomed.holds(other) and other < pick))
+    }
+  }
+
   asleep.both(@neighbors[pick].independent).either(doomed.both(@neighbors[pick].earlier))
 }
 
@@ -98,14 +114,28 @@ fn Menu.add<m>(edit self, take added: Gate<m>) {
   @other_gates.push(added)
 }
 
-fn Neighbors.of<m>(move: Move, moves: [Move], independence: Independence) -> Neighbors<m> {
+fn Neighbors.of<m>(own: Size, moves: [Move], independence: Independence) -> Neighbors<m> {
+  claim result.are_of(own, moves, independence)
+
   var found = Neighbors<m> {}
   for pick, other in moves {
-    if other == move { found.earlier = found.independent }
-    found.independent.add_if(u16(pick), independence.has(move, other))
+    invariant found.are_of(own, moves, independence)
+
+    is_independent = independence.has(moves[own], other)
+    found.independent.add_if(u16(pick), is_independent)
+    found.earlier.add_if(u16(pick), is_independent and pick < own)
   }
 
   found
+}
+
+spec fn Neighbors.are_of<m>(self, own: Int, moves: [Move], independence: Independence) -> Bool {
+  every other in 0..64 * m {
+    is_independent =
+      0 <= own < moves.size and other < moves.size and independence.has(moves[own], moves[other])
+    (is_independent or not @independent.holds(other))
+      and ((is_independent and other < own) or not @earlier.holds(other))
+  }
 }
 
 fn gates_of<m>(rules: Rules, moves: [Move]) -> List<Gate<m>> {

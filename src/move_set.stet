@@ -5,22 +5,30 @@ pub type Pick = u16
 
 pub data MoveSet<m> { words: [u64; m] = [0; m] }
 
+pub spec fn MoveSet.holds<m>(self, pick: Int) -> Bool {
+  0 <= pick < 64 * m and has_bit(@words[pick / 64], pick % 64)
+}
+
 pub inline fn MoveSet.both<m>(self, other: MoveSet<m>) -> MoveSet<m> {
-  var result = self
-  for i in 0..m { result.words[i] &= other.words[i] }
-  result
+  claim every pick in 0..64 * m { result.holds(pick) == (@holds(pick) and other.holds(pick)) }
+
+  var found = self
+  for i in 0..m { found.words[i] &= other.words[i] }
+  found
 }
 
 pub inline fn MoveSet.either<m>(self, other: MoveSet<m>) -> MoveSet<m> {
-  var result = self
-  for i in 0..m { result.words[i] |= other.words[i] }
-  result
+  claim every pick in 0..64 * m { result.holds(pick) == (@holds(pick) or other.holds(pick)) }
+
+  var found = self
+  for i in 0..m { found.words[i] |= other.words[i] }
+  found
 }
 
 pub inline fn MoveSet.without<m>(self, other: MoveSet<m>) -> MoveSet<m> {
-  var result = self
-  for i in 0..m { result.words[i] &= ~other.words[i] }
-  result
+  var found = self
+  for i in 0..m { found.words[i] &= ~other.words[i] }
+  found
 }
 
 pub inline fn MoveSet.size<m>(self) -> Int {
@@ -40,6 +48,10 @@ pub inline fn MoveSet.has<m>(self, pick: Pick) -> Bool {
 }
 
 pub inline fn MoveSet.add_if<m>(edit self, pick: Pick, is_added: Bool) {
+  claim every other in 0..64 * m {
+    @holds(other) == ((old self).holds(other) or (other == pick and is_added))
+  }
+
   @words[pick / 64] |= u64(is_added) << (pick % 64)
 }
 
