@@ -130,6 +130,17 @@ test "a chain that grows without repeating is stopped, and shown" with scenarios
   })
 }
 
+// The memo learns the Quake with the foe at 5 life, where its triggers reach the limit.
+test "a chain that's stopped at first can still win once the foe is weaker" with scenarios {
+  weakened = "{troll}, damage foe 1\nhand: Dart\nspell Dart: cost 0\nplay: damage foe 2"
+  with_tool(() => {
+    ran = run_command("--max-triggers 3", input: weakened)
+    expect ran.stdout.starts_with("Win 1, in 2 actions:\n  1. play Dart ")
+    expect ending("--max-triggers 3", weakened)
+      == "3: Verdict: unknown. The search found one win, but didn't finish."
+  })
+}
+
 test "a limit on the search for loops also leaves the verdict unknown" with scenarios {
   // The first attack wins. Only a foe that can't be beaten lets the Ogre grow.
   ogre = "mana: 0\nlife: 1\nboard: Ogre\nunit Ogre: cost 0, 1/1\nwhen attacks: boost self 1/0, ready self"
@@ -145,6 +156,8 @@ test "bad input is refused" with scenarios {
       == CommandResult { exit_code: 2, stderr: "winturn: \"x\": no such file or folder\n" }
     expect run_command("", input: "mana: 1\nhand: Ogre")
       == CommandResult { exit_code: 2, stderr: "winturn: line 2: no card is called Ogre\n" }
+    expect run_command("", input: "mana: 1").stderr
+      == "winturn: the puzzle needs a line such as 'life: 12'\n"
     scenarios.write_file("binary", [u8(0xff)])
     expect run_command("binary")
       == CommandResult { exit_code: 2, stderr: "winturn: the puzzle isn't UTF-8 text\n" }

@@ -85,6 +85,11 @@ test "a mistake in an ability is refused" {
   expect after_start("play:") == "5: expected an effect after the colon"
   expect after_start("play: draw 1") == "5: 'draw 1' isn't an effect"
   expect after_start("play: mana 1\nplay: mana 1") == "6: Imp already has that kind of ability"
+  expect after_start("power 1: mana 1\npower 2: mana 1")
+    == "6: Imp already has that kind of ability"
+  expect after_start("when hurt: mana 1\nwhen hurt: mana 2").starts_with("6: Imp already has")
+  expect after_start("play at foe: mana 1") == "5: expected any, unit, ally or enemy after 'at'"
+  expect after_start("play: ready Imp").starts_with("5: expected target, self, foe, allies")
   expect after_start("play: damage target 1") == "5: there's no target, as the line has no 'at'"
   expect after_start("play at any: ready target").starts_with("5: only damage can go to the foe")
   expect after_start("play: boost self 1") == "5: expected attack/health, as in 2/1, not '1'"

@@ -63,6 +63,12 @@ printf 'mana: 0\nlife: 999\nhand: Drip\nspell Drip: cost 0\nplay: damage foe 1, 
 expect_exit 0 "$PROGRAM" < drip
 expect_text out 'Win 1, in 999 actions:'
 
+# A verdict that nobody could read mustn't look like "unique".
+if [ -w /dev/full ]; then
+  expect_exit 4 sh -c '"$PROGRAM" drip > /dev/full'
+  expect_text err 'the report was lost'
+fi
+
 expect_exit 2 "$PROGRAM" missing
 expect_text err 'no such file or folder'
 
