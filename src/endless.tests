@@ -124,3 +124,19 @@ test "a swift unit that a power summons makes a loop" {
   (compiled, surveyed) = deathless(start)
   expect may_be_endless(start) and find_loops(start, compiled, surveyed).size == 1
 }
+
+test "a chain that runs on allies entering is endless" {
+  start = parse("""
+    mana: 0
+    life: 1
+    board: Totem
+    hand: Moth
+    unit Moth: cost 0, 0/1
+    unit Totem: cost 0, 0/2
+      when ally enters: damage allies 1, boost self 0/1, summon Moth
+    """)
+
+  (compiled, surveyed) = deathless(start)
+  expect may_be_endless(start)
+  expect find_chains(compiled, surveyed).map(chain => chain.units) == [u32(0b10)]
+}

@@ -48,6 +48,38 @@ test "a puzzle with two wins lists them both" with scenarios {
   })
 }
 
+const two_ways = """
+  mana: 1
+  life: 1
+  hand: Dart, Sling, Quake
+  spell Dart: cost 1
+    play: damage foe 1
+  spell Sling: cost 1
+    play: damage foe 1
+  spell Quake: cost 1
+    play: damage all 1
+  """
+
+test "the report says when it leaves a win out, and what all of its wins can spare" with scenarios {
+  more = "There are more wins. To list them, raise --max-wins.\n"
+  with_tool(() => {
+    expect run_command("--max-wins 1", input: two_ways).stdout.contains(more)
+    both = run_command("--max-wins 2", input: two_ways).stdout
+    expect not both.contains(more) and both.contains("Unused by every win above: Quake\n")
+  })
+}
+
+test "two wins are never called all of them if either limit stopped the search" with scenarios {
+  hurt = "{two_ways}\nboard: Imp, Imp\nunit Imp: cost 0, 0/2\nwhen hurt: boost self 0/1"
+  unfinished = "1: Verdict: not unique. The search found 2 wins, but didn't finish."
+  with_tool(() => {
+    expect ending("", hurt) == "1: Verdict: not unique. There are 2 wins."
+    expect ending("--max-triggers 1", hurt) == unfinished
+    expect ending("--max-states 1", two_ways.replace("Quake: cost 1", "Quake: cost 0"))
+      == unfinished
+  })
+}
+
 const archers = """
   mana: 1
   board: Archer, Archer

@@ -94,6 +94,29 @@ test "wins that only repeat their actions a different number of times are differ
   expect count_wins("{darts}\nlife: 3\nhand: Dart, Dart, Dart, Sling, Sling, Sling") == 4
 }
 
+// Moves inside a cycle don't count toward a distance, so a round reaches some tables by a detour
+// first. If it kept those lines, it would list a padded win.
+test "a shorter way to a table replaces one that was found earlier" {
+  start = parse("""
+    mana: 4
+    life: 7
+    hand: Imp, Wind, Rally
+    board: Imp
+    reserve: Drummer
+    spell Wind: cost 2
+      play at ally: return self, ready target
+    spell Rally: cost 2
+      play at unit: boost all 2/2
+    unit Drummer: cost 1, 0/7
+      power 0: ready allies
+    unit Imp: cost 0, 0/1, swift
+      power 0: damage foe 7, damage self 2
+      when spell played: summon Drummer
+    """)
+
+  expect wins_of(start, 10, 5000).1.map(line => line.size) == [1, 8, 9]
+}
+
 test "a round that reaches the limit says so" {
   start = parse("{darts}\nlife: 2\nhand: Dart, Sling")
   compiled = Rules.new(start, max_triggers)
