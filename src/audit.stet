@@ -211,23 +211,9 @@ proof fn accounts_for(
       prove plan.is_count_of(done, line)
       prove every i in 0..wins.size {
         if plan.covers(done, plan.tallies[i]) { includes(plan.puzzle, plan.rules, line, wins[i]) }
-      } by {
-        covered_is_included(plan, done, plan.tallies[i], wins[i], line)
       }
     }
   } else if not line.is_empty() {
     stays_inside(plan, seen, root, line[..line.size - 1])
   }
-}
-
-proof fn covered_is_included(
-  plan: Audit,
-  done: [Int],
-  counts: Map<Deed, Int>,
-  win: [Action],
-  line: [Move],
-) {
-  require plan.is_count_of(done, line), plan.covers(done, counts)
-  require every deed: Deed { (counts.get(deed) else 0) == times(plan.puzzle, win, deed) }
-  claim includes(plan.puzzle, plan.rules, line, win)
 }

@@ -71,11 +71,6 @@ pub fn Batch.step_alone<n, m>(
   @obstacle = none
   var count = 0
   for i, edit link in @links[..@link_count] {
-    invariant @obstacle is none
-    invariant every Memo<n>.result(_, _, pick) returned next {
-      gets_on(menu.moves.size, pick, next)
-    }
-
     now = lines[first + link.line].now
     result = @memo.result(now, link.pick)
     wait = result.drop + link.wait

@@ -140,8 +140,6 @@ proof fn adds_as_predicted<n>(
   claim error == 0 or (number == :life and (error == 2048 or error == -2048))
 
   (before, after) = (Words<n>.of(entry.lesson.before), Words<n>.of(entry.lesson.after))
-  loses_nothing<n>(layout, entry.lesson.before)
-  loses_nothing<n>(layout, entry.lesson.after)
   keeps_or_clears(entry, layout, before, number)
   keeps_or_clears(entry, layout, now, number)
   delta.changes_alike(

@@ -59,8 +59,6 @@ pub fn Independence.of(rules: Rules) -> Independence {
     invariant found.is_right_for(rules)
 
     for (b, second) in footprints {
-      invariant found.is_right_for(rules)
-
       if not disturbs(first, second) and not disturbs(second, first) {
         prove every now: Table { can_swap(rules, position_of(rules.layout, now), a, b) } by {
           swap.independent_moves_swap(rules, position_of(rules.layout, now), a, b, first, second)

@@ -87,7 +87,6 @@ fn comes_back(trial: Trial, start: Snapshot?, max_count: Int) -> Bool {
   var now = start else return false
   var seen = copy now, checkpoint = 0
   for count in 0..max_count {
-    invariant 0 <= checkpoint <= count
     invariant repeated(trial, start, count) == now and repeated(trial, start, checkpoint) == seen
 
     now = once(trial, now) else return false

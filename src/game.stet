@@ -168,7 +168,6 @@ fn Game.fire_triggers(edit self, rules: Rules) -> Outcome {
   while @fired < @queue.size {
     invariant @fired <= rules.max_triggers and @position(rules).life > 0
     invariant @position(rules).fired(rules, rules.max_triggers - @fired) == end
-    invariant 0 <= checkpoint and (checkpoint == 0 or checkpoint < @fired)
     invariant marked.fired(rules, @fired - checkpoint) == @position(rules)
     invariant checkpoint == 0
       or (checkpoint < seen_queue_size <= @queue.size
@@ -208,11 +207,7 @@ inline fn Game.fire_next(edit self, rules: Rules) {
 fn Game.run(edit self, rules: Rules, steps: [Step], target: Pieces) {
   claim @position(rules) == (old self).position(rules).run(rules, steps, target)
 
-  for at, step in steps {
-    invariant @position(rules) == (old self).position(rules).run(rules, steps[..at], target)
-
-    @take_step(rules, step, target)
-  }
+  for step in steps { @take_step(rules, step, target) }
 }
 
 inline fn Game.take_step(edit self, rules: Rules, step: Step, target: Pieces) {
@@ -367,7 +362,6 @@ inline fn Game.set_off(edit self, rules: Rules, event: Event, units: Pieces) {
   for unit in members(listeners) {
     invariant @queue + model.triggers_of(event, _rest.left)
       == old @queue + model.triggers_of(event, listeners)
-    invariant @queue.size >= old @queue.size
 
     @queue.push(trigger(event, unit))
   }

@@ -32,9 +32,6 @@ pub fn Lesson.learn(edit game: Game, rules: Rules, now: Table, move: Move, mask:
 
   var before = now
   before.put(rules.layout.field(:life), rules.start.get(life_field))
-  prove every number: Number {
-    number == :life or rules.layout.value(before, number) == rules.layout.value(now, number)
-  }
 
   if not is_in_bounds(rules, before, move) {
     panic("a table has a number beyond the game's limits")
@@ -78,8 +75,6 @@ pub fn deciding_bits(layout: Layout, touched: Footprint) -> Table {
 
   prove every number: Number {
     layout.bits(mask, number) == needed_bits(touched, number, layout.field(number).mask)
-  } by {
-    prove numbers.has(number)
   }
 
   mask
@@ -344,7 +339,6 @@ proof fn has_same_bits(
     layout.value(now, number) == layout.value(lesson.before, number)
   }
 
-  prove differing & layout.bits(lesson.mask, number) == 0
   prove differing & ~all == 0
   prove if differing & all == 0 {
     layout.bits(now, number) == layout.bits(lesson.before, number)
@@ -385,9 +379,7 @@ proof fn predicts_cell(
   if p < 15 {
     predicts_stat(lesson, layout, twins.touched, now, :attack(p), p, end.cells[p].attack)
     predicts_stat(lesson, layout, twins.touched, now, :health(p), p, end.cells[p].health)
-    has_same_bits(lesson, layout, twins.touched, now, :health(p))
     prove end.cells[p].ready == layout.value(next, :ready(p))
-    prove end.cells[p].attack == layout.value(next, :attack(p))
     prove end.cells[p].health == layout.value(next, :health(p))
   }
 }
@@ -417,10 +409,8 @@ proof fn predicts_stat(
 
   has_same_bits(lesson, layout, touched, now, number)
   all = layout.field(number).mask
-  prove after <= all and other <= all
   if is_in(touched.boosts, unit) and all >= high_stat {
     prove all & high_stat != 0
-    prove needed_bits(touched, number, all) & high_stat != 0
     have_same_half(
       layout.bits(lesson.before, number),
       layout.bits(now, number),

@@ -203,12 +203,9 @@ pub proof fn fires_alike(twins: Twins, a: Position, b: Position, count: Int) {
   claim twins.go_on(a, a.fired(twins.rules, count), b, b.fired(twins.rules, count))
   decreases count
 
-  prove a.queue == b.queue
-
   if count > 0 and a.queue.first() is some(first) {
     (rest_a, rest_b) =
       (Position { ..a, queue: a.queue[1..] }, Position { ..b, queue: b.queue[1..] })
-    prove twins.are_in_step(rest_a, rest_b) and twins.touched.triggers.has(first)
     runs_alike(twins, rest_a, rest_b, steps_of(twins.rules, first), 0)
     fires_alike(twins, a.fired_once(twins.rules), b.fired_once(twins.rules), count - 1)
   }
@@ -239,7 +236,6 @@ proof fn steps_alike(twins: Twins, a: Position, b: Position, step: Step, target:
     :damage(reach, amount) => {
       units = units_reached(reach, target)
       sees_alike(twins, a, b, units)
-      strikes_alike(twins, a, b, amount)
       damages_alike(twins, a, b, units & a.board, amount)
       damages_alike(
         twins,
@@ -268,12 +264,7 @@ proof fn steps_alike(twins: Twins, a: Position, b: Position, step: Step, target:
       prove away == copies & ~(b.board | b.held_among(copies))
       if away != 0 { enters_alike(twins, a, b, away.trailing_zeros()) }
     }
-    :mana(amount) => {
-      prove twins.are_in_step(
-        Position { ..a, mana: model.added(a.mana, amount) },
-        Position { ..b, mana: model.added(b.mana, amount) },
-      )
-    }
+    :mana(_) => {}
   }
 }
 
@@ -284,7 +275,6 @@ proof fn sees_alike(twins: Twins, a: Position, b: Position, pieces: Pieces) {
   prove agree(twins.touched, a, b)
 
   same_members(pieces & a.board, pieces & b.board)
-  same_members(a.held_among(pieces), b.held_among(pieces))
 }
 
 proof fn strikes_alike(twins: Twins, a: Position, b: Position, amount: Int) {
@@ -320,7 +310,6 @@ proof fn mourns_alike(twins: Twins, a: Position, b: Position, units: Pieces, dea
 
   if units != 0 {
     (rules, unit) = (twins.rules, units.trailing_zeros())
-    prove is_in(units, unit) and is_within(units & (units - 1), units)
     wakes_alike(twins, a, b, :hurt, only(unit))
     wakes_alike(twins, a, b, :dies, only(unit))
     wakes_board_alike(
@@ -440,8 +429,5 @@ proof fn are_followed(touched: Footprint, event: Event, units: Pieces) {
   claim every fired in triggers_of(event, units) { touched.triggers.has(fired) }
   decreases units
 
-  if units != 0 {
-    prove is_in(units, units.trailing_zeros()) and is_within(units & (units - 1), units)
-    are_followed(touched, event, units & (units - 1))
-  }
+  if units != 0 { are_followed(touched, event, units & (units - 1)) }
 }

@@ -30,9 +30,11 @@ pub type Memo<n> {
   // Between moves, it has the puzzle's start.
   game: Game,
 } where entries.size == 1 << entry_bits
+  // It leaves out no word that the puzzle uses.
   claim @rules.layout.word_count <= 2 + n and are_edges_of(@edges.whole(), @rules.layout)
   claim @footprints.size == @moves.size and @masks.size == @moves.size + 1
   claim every pick in 0..@masks.size { label_of(@masks[pick]) == pick + 1 }
+  // A move's key has every bit that the move may read.
   claim every pick in 0..min(@moves.size, min(@footprints.size, @masks.size)) {
     @footprints[pick].covers(@rules, @moves[pick])
       and decides(@rules.layout, @footprints[pick], @masks[pick].whole())
@@ -50,14 +52,14 @@ pub fn Memo.new<n>(rules: Rules) -> Memo<n> {
   var masks =
     List.filled_by(moves.size, pick => first_mask<n>(rules.layout, footprints[pick], pick))
   masks.push(first_mask<n>(rules.layout, Footprint {}, moves.size))
-  edges = edges_of(rules.layout)
+  prove every pick in 0..moves.size { decides(rules.layout, footprints[pick], masks[pick].whole()) }
   Memo {
     rules,
     moves,
     footprints,
     masks,
     entries: List.filled(1 << entry_bits, Entry<n> {}),
-    edges: Words<n>.of(edges),
+    edges: Words<n>.of(edges_of(rules.layout)),
     ranking: Ranking.new(rules.layout),
     game: Game.new(rules.start),
   }
@@ -151,20 +153,17 @@ fn Memo.learn<n>(edit self, now: Words<n>, pick: Pick) -> Entry<n>? {
     has_masked_bits(@rules.layout, now, @masks[pick], number)
   }
 
-  prove lesson.is_true(@rules, move, @footprints[pick])
   Entry.of(key, lesson, @rules.layout, @edges, @ranking)
 }
 
 fn Memo.lengthen_key<n>(edit self, pick: Pick, stat: Number) {
   proved require stat != :life
 
-  spec masks = @masks
   @masks[pick] = with_all_of(@rules.layout, @masks[pick], stat)
-  prove every entry in @entries {
-    is_valid(entry, @rules, @moves, @footprints, @masks, @edges)
-  } by {
-    prove is_valid(entry, @rules, @moves, @footprints, masks, @edges)
-  }
+
+  // A longer key still decides what the move does.
+  prove pick >= @moves.size or decides(@rules.layout, @footprints[pick], @masks[pick].whole())
+  prove every entry in @entries { is_valid(entry, @rules, @moves, @footprints, @masks, @edges) }
 }
 
 fn with_all_of<n>(layout: Layout, mask: Words<n>, stat: Number) -> Words<n> {
@@ -182,7 +181,6 @@ fn with_all_of<n>(layout: Layout, mask: Words<n>, stat: Number) -> Words<n> {
   }
 
   prove layout.value(longer, :life) == layout.value(mask.whole(), :life)
-  proof loses_nothing<n>(layout, longer)
   Words<n>.of(longer)
 }
 

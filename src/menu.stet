@@ -119,8 +119,6 @@ fn Neighbors.of<m>(own: Size, moves: [Move], independence: Independence) -> Neig
 
   var found = Neighbors<m> {}
   for pick, other in moves {
-    invariant found.are_of(own, moves, independence)
-
     is_independent = independence.has(moves[own], other)
     found.independent.add_if(u16(pick), is_independent)
     found.earlier.add_if(u16(pick), is_independent and pick < own)

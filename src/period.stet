@@ -22,6 +22,7 @@ pub proof fn goes_on_forever(rules: Rules, from: Position, period: Size, later: 
   claim from.fired(rules, period).fired(rules, later).life == from.life
   claim not from.fired(rules, period).fired(rules, later).queue.is_empty()
 
+  // Any later position is one that `from` leads to.
   fires_in_turn(rules, from, period, later)
   goes_on(rules, from, period, period + later)
   end = from.fired(rules, period + later)
@@ -52,6 +53,7 @@ proof fn goes_on(rules: Rules, from: Position, period: Int, count: Int) {
   if count < period {
     fires_in_turn(rules, from, count, period - count)
   } else {
+    // After one period, it does what it did from the start.
     fires_in_turn(rules, from, period, count - period)
     fires_the_same(rules, from.fired(rules, period), from, count - period)
     goes_on(rules, from, period, count - period)
@@ -104,7 +106,6 @@ proof fn damages_the_same(rules: Rules, a: Position, b: Position, units: Pieces,
   claim is_same(a.damaged(rules, units, amount), b.damaged(rules, units, amount))
 
   dead = a.dying_among(units, amount)
-  packed.same_members(dead, b.dying_among(units, amount))
   (hit_a, hit_b) = (a.edited(units, :wound(amount)), b.edited(units, :wound(amount)))
   mourns_the_same(rules, hit_a, hit_b, units, dead)
   mourns_the_same(rules, hit_a.removed(dead), hit_b.removed(dead), units, dead)

@@ -70,7 +70,6 @@ pub fn is_win(puzzle: Puzzle, line: [Action], max_triggers: Int) -> Bool {
 
   var referee = Referee.new(puzzle, max_triggers)
   for at, action in line {
-    invariant identical(referee.puzzle, puzzle)
     invariant if has_fixed_mana(puzzle) {
       referee.mana == puzzle.mana - line[..at].sum(each => printed_cost(puzzle, each))
     }

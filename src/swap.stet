@@ -83,10 +83,7 @@ proof fn allows_alike(rules: Rules, a: Position, b: Position, move: Move, touche
     prove touched.covers_use(rules, tactic, move % lanes)
     prove is_within(copies, touched.looks)
     prove move % lanes == foe_lane or is_in(touched.looks, move % lanes)
-    prove tactic.verb == :play or a.cells[tactic.source].ready == b.cells[tactic.source].ready
     prove tactic.verb != :attack or a.cells[tactic.source].attack == b.cells[tactic.source].attack
-    prove is_in(tactic.targets & (a.board | foe), move % lanes)
-      == is_in(tactic.targets & (b.board | foe), move % lanes)
     same_members(a.held_among(copies), b.held_among(copies))
     if tactic.verb == :attack {
       same_members(a.board & rules.guards & tactic.targets, b.board & rules.guards & tactic.targets)

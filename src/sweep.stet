@@ -115,10 +115,8 @@ fn Sweep.descend<n, m>(edit self, first: Int, end: Int, branching: Int) -> Int {
 
   var done = first
   while done < end {
-    invariant first <= done <= end and @room >= 0
+    // Each line takes a place from the room as it's made, and gives it up once it's counted.
     invariant @effort.states + @room <= old @effort.states + old @room + done - first
-    invariant Sweep.take_back never called and no_step_is_blocked()
-    invariant keeps(@lines, old @lines, end)
 
     next = done + @part_size(end - done, branching)
     is_shared = (next - done) * branching >= @pace.shared
