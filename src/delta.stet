@@ -3,6 +3,8 @@
 // An addition doesn't know where one number ends and the next begins. So a delta also keeps the
 // carries that crossed those edges when it was taken. If a later addition has other ones, a number
 // has outgrown its bits, and the program stops before it can go on from a wrong table.
+part proofs/delta
+
 import ./layout { Layout, Number, all_numbers, life_field }
 import ./packed { Field, Table }
 import ./words { Words }
@@ -34,30 +36,6 @@ pub spec fn Delta.leads<n>(self, from: Table, to: Table, edges: Table) -> Bool {
     to.words[i] == word +% change
       and carries(word, change) & edges.words[i] == @carries.whole().words[i]
   }
-}
-
-// Wherever a delta is added, it changes each number by the same amount, so nothing spills. Only one
-// whose top bit isn't an edge can wrap around.
-pub proof fn changes_alike<n>(
-  delta: Delta<n>,
-  edges: Table,
-  before: Table,
-  after: Table,
-  base: Table,
-  sum: Table,
-  field: Field,
-) {
-  require delta.leads(before, after, edges), delta.leads(base, sum, edges), has_floor(edges, field)
-
-  spec error = sum.get(field) - base.get(field) - (after.get(field) - before.get(field))
-  claim if is_fenced(edges, field) { error == 0 }
-  claim error == 0 or error == field.mask + 1 or -error == field.mask + 1
-
-  (i, change) = (field.word, delta.change.whole().words[field.word])
-  adds_up(before.words[i], change, field)
-  adds_up(base.words[i], change, field)
-  same_carry(before.words[i], base.words[i], change, edges.words[i], field.shift)
-  same_carry(before.words[i], base.words[i], change, edges.words[i], field.shift + field.width)
 }
 
 // Returns the bit below each number, and the top bit of each but the life, which may run out.
@@ -108,23 +86,4 @@ inline fn carries(a: u64, b: u64) -> u64 { (a & b) | ((a | b) & ~(a +% b)) }
 
 inline fn carries_at<n>(edges: Words<n>, base: Words<n>, change: Words<n>) -> Words<n> {
   base.zip(change, (a, b) => carries(a, b)).zip(edges, (a, b) => a & b)
-}
-
-spec fn part(word: u64, field: Field) -> Int { Int((word >> field.shift) & field.mask) }
-
-spec fn carry_into(bit: Int, a: u64, b: u64) -> Int {
-  if has_bit(carries(a, b), bit - 1) { 1 } else { 0 }
-}
-
-proof fn adds_up(a: u64, b: u64, field: Field) {
-  claim part(a, field) + part(b, field) + carry_into(field.shift, a, b)
-    == part(a +% b, field)
-      + if carry_into(field.shift + field.width, a, b) == 1 { field.mask + 1 } else { 0 }
-}
-
-proof fn same_carry(a: u64, b: u64, change: u64, edges: u64, bit: Int) {
-  require carries(a, change) & edges == carries(b, change) & edges
-  claim if bit == 0 or has_bit(edges, bit - 1) {
-    carry_into(bit, a, change) == carry_into(bit, b, change)
-  }
 }

@@ -2,7 +2,9 @@
 //
 // If two moves are independent and can be made one after the other, then they can be made in the
 // other order too, and lead to the same table, unless the foe is beaten on the way.
-import ./swap { can_swap }
+part proofs/footprint
+
+import ./proofs/swap { can_swap }
 import ./model { listeners, position_of, steps_of }
 import ./packed { Piece, Pieces, Table, each_piece, has, is_in, members, only }
 import ./puzzle { Event }
@@ -287,48 +289,4 @@ pub spec fn is_within(part: Pieces, whole: Pieces) -> Bool {
   every p in 0..32 {
     if is_in(part, p) { is_in(whole, p) }
   }
-}
-
-// Says that it has all of an earlier footprint, and covers the triggers that are new since then.
-spec fn Footprint.extends(self, earlier: Footprint, rules: Rules) -> Bool {
-  @includes(earlier) and every fired in @triggers {
-    earlier.triggers.has(fired) or @covers_steps(rules, steps_of(rules, fired), 0)
-  }
-}
-
-spec fn Footprint.includes(self, other: Footprint) -> Bool {
-  opaque
-
-  is_within(other.looks, @looks)
-    and is_within(other.places, @places)
-    and is_within(other.readies, @readies)
-    and is_within(other.boosts, @boosts)
-    and is_within(other.fighters, @fighters)
-    and (@pays or not other.pays)
-    and (@gains or not other.gains)
-    and every fired in other.triggers { @triggers.has(fired) }
-}
-
-proof fn still_covers(
-  larger: Footprint,
-  smaller: Footprint,
-  rules: Rules,
-  step: Step,
-  target: Pieces,
-) {
-  require larger.includes(smaller), smaller.covers_step(rules, step, target)
-
-  about larger.includes(smaller), smaller.covers_step(rules, step, target)
-  claim larger.covers_step(rules, step, target)
-}
-
-proof fn still_covers_use(
-  larger: Footprint,
-  smaller: Footprint,
-  rules: Rules,
-  tactic: Tactic,
-  lane: Piece,
-) {
-  require larger.includes(smaller), smaller.covers_use(rules, tactic, lane)
-  claim larger.covers_use(rules, tactic, lane)
 }

@@ -2,7 +2,7 @@
 import ./layout { Number, life_field }
 import ./model { Edit, Position, position_of }
 import ./packed { Body, LoggedTable, Piece, Pieces, Table, Unit, has, is_in, members, only }
-import ./period
+import ./proofs/period
 import ./puzzle { Event, max_stat }
 import ./rules {
   Move, Reach, Rules, Step, Tactic, Trigger, aimed, foe, foe_lane, lanes, trigger, units_reached,

@@ -1,7 +1,7 @@
 // Proves that triggers which come back to the same position never finish.
-import ./model { Position, steps_of }
-import ./packed { Pieces }
-import ./rules { Rules, Step, units_reached }
+import ../model { Position, steps_of }
+import ../packed { Pieces }
+import ../rules { Rules, Step, units_reached }
 
 // Says that however many triggers fire, another is waiting, and the foe loses no more life.
 pub spec fn never_finishes(rules: Rules, from: Position) -> Bool {

@@ -1,9 +1,9 @@
 // Proves that independent moves can be made in either order.
-import ./footprint { Footprint, disturbs, is_within }
+import ../footprint { Footprint, disturbs, is_within }
 import ./locality { Twins, agree, cost_of, is_confined, moves_alike }
-import ./model { Position }
-import ./packed { is_in, only, same_members }
-import ./rules { Move, Rules, foe, foe_lane, lanes }
+import ../model { Position }
+import ../packed { is_in, only, same_members }
+import ../rules { Move, Rules, foe, foe_lane, lanes }
 
 // Says that if `a` and then `b` can be made, so can `b` and then `a`. They lead to the same table,
 // with the same life, and each one's triggers finish in one order if they do in the other.

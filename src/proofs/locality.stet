@@ -2,11 +2,11 @@
 //
 // It makes the move on two tables that agree on what the footprint reads, and shows that they stay
 // in step through each of its effects and triggers.
-import ./footprint { Footprint, is_within }
-import ./model { Cell, Edit, Position, listeners, steps_of, triggers_of }
-import ./packed { Piece, Pieces, is_in, only, same_members }
-import ./puzzle { Event, max_stat }
-import ./rules { Move, Rules, Step, Tactic, Trigger, foe, foe_lane, lanes, trigger, units_reached }
+import ../footprint { Footprint, is_within }
+import ../model { Cell, Edit, Position, listeners, steps_of, triggers_of }
+import ../packed { Piece, Pieces, is_in, only, same_members }
+import ../puzzle { Event, max_stat }
+import ../rules { Move, Rules, Step, Tactic, Trigger, foe, foe_lane, lanes, trigger, units_reached }
 
 // Says that two positions are the same in all that a footprint reads.
 pub spec fn agree(touched: Footprint, a: Position, b: Position) -> Bool {
