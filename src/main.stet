@@ -30,6 +30,7 @@ fn refuse(message: Str) -> u8 { io.report(2, "winturn: {system.unquoted_line(mes
 
 fn main() -> u8 {
   // The exit code says "unique" only of one win, from searches that no limit stopped.
+  claim result != 0 or check called or cli.read failed _
   claim every check(_, _) returned findings {
     result != 0
       or (findings.wins.size == 1 and not findings.stops.states and not findings.stops.triggers)

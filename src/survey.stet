@@ -62,7 +62,7 @@ pub fn survey(
   max_states: MaxStates,
   pace: Pace = Pace {},
 ) -> Survey {
-  // Each branch that a limit stops is reported, and so is no other.
+  // It reports a stop exactly if the walk had no room for a table, or the game stopped a move.
   claim result.stops.states == Walk.note_no_room called
   claim result.stops.triggers == Walk.outcome_of returned :stopped
   claim result.effort.states <= max_states
@@ -170,6 +170,10 @@ fn Walk.try_move<n, m>(edit self) {
     or Pending.find returned some(_)
     or Walk.enter called
     or Walk.note_no_room called
+
+  // The memo leaves the table as it was if a move's triggers may not finish. That goes to the game.
+  claim before Ledger<n>.look_up(_, next) { next != (old @frames)[old @frames.size - 1].now }
+  claim Ledger.look_up called or Walk.outcome_of called or Walk.note_win called
 
   claim if Walk.note_no_room called { old @sweep.effort.states == @max_states }
 

@@ -87,7 +87,7 @@ pub fn Sweep.run<n, m>(edit self, now: Words<n>, asleep: MoveSet<m>, room: Int) 
 
   // It has finished only if it left nothing out. If it hasn't, there's still room for the table.
   claim result == Sweep.take_back never called
-  claim if result { no_step_is_blocked() }
+  claim if result { has_stepped() and no_step_is_blocked() }
   claim @effort.states - old @effort.states <= if result { room } else { room - 1 }
 
   (@room, @move_count, @wasted) = (room - 1, 0, 0)
@@ -106,6 +106,7 @@ pub fn Sweep.run<n, m>(edit self, now: Words<n>, asleep: MoveSet<m>, room: Int) 
 fn Sweep.descend<n, m>(edit self, first: Int, end: Int, branching: Int) -> Int {
   proved require first <= end and @room >= 0
   claim first <= result <= end
+  claim first == end or has_stepped()
   claim (result == end) == Sweep.take_back never called
   claim if result == end { no_step_is_blocked() and @room >= 0 }
   claim @effort.states + max(@room, 0) <= old @effort.states + old @room + result - first
@@ -155,6 +156,8 @@ fn Sweep.descend<n, m>(edit self, first: Int, end: Int, branching: Int) -> Int {
 spec fn keeps<n, m>(lines: [Line<n, m>], before: [Line<n, m>], end: Int) -> Bool {
   lines.size >= before.size and every i in 0..min(end, before.size) { lines[i] == before[i] }
 }
+
+spec fn has_stepped() -> Bool { Sweep.step_alone called or Sweep.step_together called }
 
 spec fn no_step_is_blocked() -> Bool {
   Sweep.step_alone never returned Step { is_blocked: true, .. }
