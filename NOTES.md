@@ -20,6 +20,7 @@ SPEC.md leaves these to the programmer. The owner may want other answers.
 4. My puzzle is never called unique, or impossible, if a limit stopped any branch of the search.
 5. If nothing stopped the search and my puzzle has a second win, I'm told.
 6. A combination that's called endless really can go on forever.
+7. The wins that are listed are different from each other.
 
 ## Other rules
 - A card or a power that asks for a target can't be used without one. A unit can't be the target of
