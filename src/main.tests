@@ -197,3 +197,53 @@ test "bad input is refused" with scenarios {
     expect run_command("--help").stdout.contains("usage")
   })
 }
+
+// The one win is to attack and then play the Bomb. If the Bomb comes first, the Knight needs armor.
+const bomb = """
+  mana: 1
+  life: 4
+  board: Knight
+  hand: Shield, Helmet, Bomb
+  unit Knight: cost 0, 3/1
+  spell Shield: cost 1
+    play: boost allies 0/1
+  spell Helmet: cost 1
+    play: boost allies 0/1
+  spell Bomb: cost 0
+    play: damage foe 1, damage allies 1
+  """
+
+test "two padded forms of a win don't make a stopped search say that there are two" with scenarios {
+  with_tool(() => {
+    expect ending("", bomb) == "0: Verdict: unique. There is exactly one win."
+    expect ending("--max-states 6", bomb)
+      == "3: Verdict: unknown. The search found one win, but didn't finish."
+    expect run_command("--max-states 6", input: bomb).stdout
+      .starts_with("Win 1, in 2 actions:\n  1. attack the foe with Knight ")
+  })
+}
+
+// The Dart wins by itself, on its third trigger. It takes two if the Imp or the Bat has left.
+const witch = """
+  mana: 0
+  life: 1
+  board: Imp, Bat, Witch
+  hand: Dart
+  spell Dart: cost 0
+  unit Imp: cost 9, 0/1
+    power 0: return self
+    when spell played: mana 1
+  unit Bat: cost 9, 0/1
+    power 0: return self
+    when spell played: mana 1
+  unit Witch: cost 9, 0/1
+    when spell played: damage foe 1
+  """
+
+test "two ways around the limit on triggers aren't called two wins" with scenarios {
+  with_tool(() => {
+    expect ending("--max-triggers 3", witch) == "0: Verdict: unique. There is exactly one win."
+    expect ending("--max-triggers 2", witch)
+      == "3: Verdict: unknown. The search didn't finish, and its 2 wins may be one win with padding."
+  })
+}
