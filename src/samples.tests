@@ -153,3 +153,33 @@ pub fn varied_text(seed: Int, size: Int) -> Text {
 fn few_or_many(edit rng: Rng, few: Int, many: Int) -> Int {
   rng.below(if rng.chance(0.8) { few } else { many })
 }
+
+// A puzzle in which the order matters. Its Bomb has a drawback, which the other cards may make up
+// for, so a line in the wrong order can win too, with more actions.
+pub fn orderly(seed: Int) -> Puzzle {
+  var rng = random.new(seed)
+  drawback = pick(edit rng, ["damage allies 1", "damage all 2", "return allies"])
+  var text = """
+    mana: {1 + rng.below(2)}
+    life: {3 + rng.below(3)}
+    board: Imp, Bat, Knight
+    hand: Xi, Yo, Bomb
+    spell Bomb: cost 0
+    play: damage foe 1, {drawback}
+
+    """
+
+  for name in ["Xi", "Yo"] {
+    help = pick(edit rng, ["boost allies 0/2", "boost allies 0/2", "boost allies 1/0", "mana 1"])
+    text += "spell {name}: cost {rng.below(2)}\nplay: {help}\n"
+  }
+
+  for name in ["Imp", "Bat"] {
+    text += "unit {name}: cost 9, 0/1\n"
+    if rng.chance(0.5) { text += "power 0: return self\nwhen spell played: mana 1\n" }
+  }
+
+  text += "unit Knight: cost {rng.below(2)}, 3/1{pick(edit rng, ["", ", swift"])}\n"
+  if rng.chance(0.5) { text += "when spell played: damage foe 1\n" }
+  parse(text)
+}
