@@ -21,6 +21,7 @@ SPEC.md leaves these to the programmer. The owner may want other answers.
 5. If nothing stopped the search and my puzzle has a second win, I'm told.
 6. A combination that's called endless really can go on forever.
 7. The wins that are listed are different from each other.
+8. A limit can make my puzzle's verdict unknown, but never changes it to another.
 
 ## Other rules
 - A card or a power that asks for a target can't be used without one. A unit can't be the target of
@@ -36,7 +37,8 @@ SPEC.md leaves these to the programmer. The owner may want other answers.
   doesn't count as a stopped branch. One whose triggers pass `--max-triggers` does.
 - `--max-states` applies to each search separately. A puzzle that may have an endless combination is
   surveyed twice, and the report's counts add up both. A limit on either rules out "unique".
-- A stopped search that has found two wins still says "not unique". Its wins may not be the
-  shortest, and it may miss endless combinations.
+- A stopped search may list wins that are padded, and may miss endless combinations. It says "not
+  unique" only if the actions that all its wins share can't win by themselves. If 3 million moves
+  don't settle that, or one of them passes `--max-triggers`, it lists the wins and says "unknown".
 - Each way of using a card is shown in a loop at least once, but not with each of its targets. A loop
   is listed even if it gains nothing, or if the foe would be beaten before it starts.

@@ -21,6 +21,8 @@ pub data Limits { max_states: MaxStates, max_triggers: MaxTriggers, max_wins: Ma
 pub data Findings {
   // There's one more than `max_wins` if the report can't list them all.
   wins: List<List<Action>>,
+  // They may all be padded forms of one win, which a limit hid.
+  may_be_one: Bool = false,
   loops: List<Loop> = [],
   chains: List<Chain> = [],
   stops: Stops,
@@ -38,10 +40,13 @@ pub fn Findings.verdict(self) -> Verdict {
   // A branch that was stopped may hold any number of wins.
   claim if @stops.states or @stops.triggers { result != :unique and result != :impossible }
   claim (result == :unique) == (@wins.size == 1 and not @stops.states and not @stops.triggers)
-  claim (result == :several) == (@wins.size > 1)
+  claim (result == :several) == (@wins.size > 1 and not @may_be_one)
   claim if result == :impossible { @wins.is_empty() }
 
-  if @wins.size > 1 { return :several }
+  if @wins.size > 1 {
+    return if @may_be_one { :unknown } else { :several }
+  }
+
   if @stops.any() { return :unknown }
   if @wins.is_empty() { :impossible } else { :unique }
 }
@@ -58,9 +63,11 @@ pub fn check(puzzle: Puzzle, limits: Limits) -> Findings {
     chain.units is none or forever.is_endless_chain(puzzle, chain, limits.max_triggers)
   }
 
-  // No win that the search finds is left out.
+  // No win that the search finds is left out, and nor is its doubt that they're several.
   claim any find_wins(_, _, _, wanted, _) returned found {
-    wanted > limits.max_wins and result.wins.size == found.lines.size
+    wanted > limits.max_wins
+      and result.wins.size == found.lines.size
+      and result.may_be_one == found.may_be_one
   }
 
   // A survey skips only by moves that can be swapped.
@@ -131,6 +138,7 @@ fn look_for_wins(puzzle: Puzzle, rules: Rules, limits: Limits) -> Findings {
   found = find_wins(puzzle, rules, surveyed, limits.max_wins + 1, limits.max_states)
   Findings {
     wins: found.lines.map(line => rules.actions(line)),
+    may_be_one: found.may_be_one,
     stops: surveyed.stops.with_those_of(Stops { states: found.is_stopped }),
     effort: surveyed.effort,
   }

@@ -109,10 +109,12 @@ fn verdict(limits: Limits, findings: Findings) -> Text {
   match findings.verdict() {
     :unique => "unique. There is exactly one win."
     :impossible => "impossible. There is no win."
-    :several if count > limits.max_wins => "not unique. There are at least {count} wins."
     :several if findings.stops.any() =>
       "not unique. The search found {count} wins, but didn't finish."
+    :several if count > limits.max_wins => "not unique. There are at least {count} wins."
     :several => "not unique. There are {count} wins."
+    :unknown if count > 1 =>
+      "unknown. The search didn't finish, and its {count} wins may be one win with padding."
     :unknown => {
       "unknown. The search found {if count == 0 { "no" } else { "one" }} win, but didn't finish."
     }

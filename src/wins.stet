@@ -5,13 +5,23 @@
 // win inside it would be shorter. When a round finds nothing, the list is complete.
 import ./atlas { TableId }
 import ./game { Game, is_legal, legal_moves }
+import ./overlap { overlap }
 import ./puzzle { Action, Puzzle }
 import ./rules { Move, Rules }
 import ./survey { MaxStates, Survey }
 import ./trail { Node, Trail, root }
 
-// The lines are shortest first. `is_stopped` says that a round reached the limit on states.
-pub data Wins { lines: List<List<Move>>, is_stopped: Bool }
+// The search of what several wins share gives up after this many moves, which take about a second.
+const overlap_moves = 3_000_000
+
+pub data Wins {
+  // They're shortest first.
+  lines: List<List<Move>> = [],
+  // A round reached the limit on states.
+  is_stopped: Bool = false,
+  // The lines may all be padded forms of one win, which a limit hid.
+  may_be_one: Bool = false,
+}
 
 type Round = found(List<Move>) | exhausted | stopped
 
@@ -26,18 +36,32 @@ pub fn find_wins(
   claim result.is_stopped == next_win returned :stopped
   claim result.is_stopped or result.lines.size >= max_wins or last next_win returned :exhausted
 
-  var lines = List<List<Move>>(), is_stopped = false
-  while lines.size < max_wins and not is_stopped {
-    var tallies = Tallies.new(puzzle, rules, lines)
-    match next_win(rules, surveyed, edit tallies, max_states) {
-      :found(line) if surveyed.stops.states => add_trimmed(puzzle, rules, edit lines, line)
-      :found(line) => lines.push(line)
-      :exhausted => break
-      :stopped => is_stopped = true
-    }
+  // The lines from a stopped survey count as several wins only if what they share has no win.
+  claim if surveyed.stops.any() and result.lines.size > 1 and not result.may_be_one {
+    any overlap(_, _, compared, _) returned :no_win { compared == result.lines }
   }
 
-  Wins { lines, is_stopped }
+  claim if result.may_be_one { surveyed.stops.any() }
+
+  var wins = Wins {}
+  loop {
+    while wins.lines.size < max_wins and not wins.is_stopped {
+      var tallies = Tallies.new(puzzle, rules, wins.lines)
+      match next_win(rules, surveyed, edit tallies, max_states) {
+        :found(line) if surveyed.stops.states => add_trimmed(puzzle, rules, edit wins.lines, line)
+        :found(line) => wins.lines.push(line)
+        :exhausted => break
+        :stopped => wins.is_stopped = true
+      }
+    }
+
+    if not surveyed.stops.any() or wins.lines.size < 2 { return wins }
+    match overlap(puzzle, rules, wins.lines, overlap_moves) {
+      :no_win => return wins
+      :undecided => return Wins { ..wins, may_be_one: true }
+      :win(line) => wins.lines = [line]
+    }
+  }
 }
 
 // A survey that was stopped knows only the lines that it tried first, which are full of needless
