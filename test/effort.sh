@@ -56,4 +56,34 @@ expect_promptly 'thousands of chains' 100000 'Verdict: impossible.'
 { start 999; bats; } > puzzle
 expect_promptly 'a win of thousands of moves' 12000 'Win 10, in '
 
+# Sets `drawn` to a number below $1. The numbers are the same in every run.
+seed=1
+draw() {
+  seed=$(((seed * 75 + 74) % 65537))
+  drawn=$((seed % $1))
+}
+
+# Puzzles with long cycles, many chains and long wins, in any mix, at any small limit.
+for number in $(seq 40); do
+  draw 999
+  start $((1 + drawn)) > puzzle
+  draw 2
+  free_units=$((15 - 6 * drawn))
+  if [ $drawn = 1 ]; then bats >> puzzle; fi
+
+  healths=
+  draw 9
+  for _ in $(seq $drawn); do
+    draw 30
+    healths="$healths $((1 + drawn))"
+    free_units=$((free_units - 1))
+  done
+
+  if [ -n "$healths" ]; then phoenixes $healths >> puzzle; fi
+  draw 2
+  if [ $drawn = 1 ]; then trolls $free_units >> puzzle; fi
+  draw 10000
+  expect_promptly "drawn puzzle $number" $((1 + drawn)) 'Verdict: '
+done
+
 [ "$failures" = 0 ]
