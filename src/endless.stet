@@ -9,6 +9,10 @@ import ./rules { Move, Rules, foe_lane, lanes }
 import ./survey { Survey }
 import ./trail { Trail, root }
 
+// Mana, attack and health stop growing within 30 rounds, so nearly every round that comes back to
+// the same table does so in fewer than this. One that takes longer just gets a longer setup.
+const max_rounds = 100
+
 // After the setup, the round can be played again and again.
 pub data Loop { setup: List<Action>, round: List<Action> }
 
@@ -89,7 +93,7 @@ pub fn find_loops(puzzle: Puzzle, rules: Rules, surveyed: Survey) -> List<Loop> 
 
   // A cycle is first seen deep in the survey, after moves that it doesn't need.
   setups = shortest_lines(rules, surveyed, surveyed.start_id, rounds.size, (index, now) => {
-    repeats_forever(rules, now, rounds[index])
+    is_seen_to_repeat(rules, now, rounds[index])
   })
 
   List.filled_by(rounds.size, index => {
@@ -110,17 +114,18 @@ fn shortest_cycle(rules: Rules, surveyed: Survey, home: Table, first: Move) -> L
 }
 
 // A round that gains mana or boosts a unit only comes back to the same table once those stop
-// growing.
-fn repeats_forever(rules: Rules, start: Table, round: [Move]) -> Bool {
+// growing. It may take far longer than any survey, so this gives up after a while.
+fn is_seen_to_repeat(rules: Rules, start: Table, round: [Move]) -> Bool {
   if not is_legal(rules, start, round[0]) { return false }
   var game = Game.new(start), seen = Set<Table>()
-  while seen.add(game.now()) {
+  for _ in 0..max_rounds {
+    if not seen.add(game.now()) { return true }
     for move in round {
       if not is_legal(rules, game.now(), move) or game.make(rules, move) != :done { return false }
     }
   }
 
-  true
+  false
 }
 
 // Returns the shortest line to each of several goals, which all have to be among the surveyed
