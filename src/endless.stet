@@ -64,18 +64,24 @@ fn renews_health(effect: Effect) -> Bool {
   }
 }
 
-// Returns a chain for each set of units that can keep one going.
+// Returns a chain for each set of units that can keep one going. There can be as many sets as
+// tables, so a table is asked which chains it has, and not about each one.
 pub fn find_chains(rules: Rules, surveyed: Survey) -> List<Chain> {
-  sightings = surveyed.unfinished.entry_list()
-  setups = shortest_lines(rules, surveyed, surveyed.start_id, sightings.size, (index, now) => {
+  sightings = surveyed.unfinished
+  moves = Set.of(sightings.values()).keys()
+  setups = shortest_lines(rules, surveyed, surveyed.start_id, sightings.size, (now, _) => {
     var game = Game.new(now)
-    move = sightings[index].value
-    is_legal(rules, now, move) and game.make(rules, move) == sightings[index].key
+    Set.of(moves.filter_map(move => {
+      if not is_legal(rules, now, move) { return none }
+      game.reset(now)
+      index = try sightings.position(game.make(rules, move))
+      if sightings.value_at(index) == move { index } else { none }
+    }))
   })
 
   List.filled_by(sightings.size, index => Chain {
-    line: rules.actions(setups[index] + [sightings[index].value]),
-    units: if sightings[index].key is :endless(units) { units } else { none },
+    line: rules.actions(setups[index] + [sightings.value_at(index)]),
+    units: if sightings.key_at(index) is :endless(units) { units } else { none },
   })
 }
 
@@ -92,8 +98,8 @@ pub fn find_loops(puzzle: Puzzle, rules: Rules, surveyed: Survey) -> List<Loop> 
   }
 
   // A cycle is first seen deep in the survey, after moves that it doesn't need.
-  setups = shortest_lines(rules, surveyed, surveyed.start_id, rounds.size, (index, now) => {
-    is_seen_to_repeat(rules, now, rounds[index])
+  setups = shortest_lines(rules, surveyed, surveyed.start_id, rounds.size, (now, open) => {
+    open.filter(index => is_seen_to_repeat(rules, now, rounds[index]))
   })
 
   List.filled_by(rounds.size, index => {
@@ -110,7 +116,8 @@ fn shortest_cycle(rules: Rules, surveyed: Survey, home: Table, first: Move) -> L
   var game = Game.new(home)
   _ = game.make(rules, first)
   next = surveyed.atlas.find(game.now()) else panic("the survey saw the whole cycle")
-  [first] + shortest_lines(rules, surveyed, next, 1, (_, now) => now == home)[0]
+  [first]
+    + shortest_lines(rules, surveyed, next, 1, (now, open) => open.filter(_ => now == home))[0]
 }
 
 // A round that gains mana or boosts a unit only comes back to the same table once those stop
@@ -129,24 +136,23 @@ fn is_seen_to_repeat(rules: Rules, start: Table, round: [Move]) -> Bool {
 }
 
 // Returns the shortest line to each of several goals, which all have to be among the surveyed
-// tables.
+// tables. `goals_at` says which of them a table meets, and is given those that are still open.
 fn shortest_lines(
   rules: Rules,
   surveyed: Survey,
   from: TableId,
   goal_count: Size,
-  is_goal: fn(Int, Table) -> Bool,
+  goals_at: fn(Table, Set<Int>) -> Set<Int>,
 ) -> List<List<Move>> {
   var lines = List.filled(goal_count, List<Move>())
-  var goals = List.filled_by(goal_count, goal => goal)
+  var open = Set.of(List.filled_by(goal_count, goal => goal))
   var trail = Trail.new(from), seen = BitSet.new()
   var game = Game.new(rules.start), node = root
   seen.add(from)
-  while not goals.is_empty() {
+  while not open.is_empty() {
     now = surveyed.atlas.table_at(trail.table_id(node))
-    for goal in goals.filter(goal => is_goal(goal, now)) {
-      lines[goal] = trail.line_to(node)
-      goals.retain(other => other != goal)
+    for goal in goals_at(now, open) {
+      if open.swap_remove(goal) { lines[goal] = trail.line_to(node) }
     }
 
     for move in legal_moves(rules, now) {
