@@ -68,7 +68,7 @@ pub fn find_wins(
 // moves. A win that's been cut down may show that earlier ones were padded.
 fn add_trimmed(puzzle: Puzzle, rules: Rules, edit wins: List<List<Move>>, line: [Move]) {
   var win = copy line
-  while shortened(rules, win) is some(shorter) { win = shorter }
+  while shorten(rules, edit win) {}
 
   var tallies = Tallies.new(puzzle, rules, [win])
   wins.retain(earlier => not tallies.includes_a_win(earlier))
@@ -76,18 +76,25 @@ fn add_trimmed(puzzle: Puzzle, rules: Rules, edit wins: List<List<Move>>, line: 
   wins.sort_by_int(each => each.size)
 }
 
-// Returns a win that's left when one move is dropped from this one.
-fn shortened(rules: Rules, win: [Move]) -> List<Move>? {
-  var game = Game.new(rules.start)
-  for dropped, move in win {
-    mark = game.mark()
-    rest = win[dropped + 1..]
-    if moves_to_win(rules, edit game, rest) is some(count) { return win[..dropped] + rest[..count] }
-    game.unmake(mark)
+// Drops each move that a win can do without, and says whether there was one. It goes backward, so
+// the moves that it replays for each try are only those that it has kept.
+fn shorten(rules: Rules, edit win: List<Move>) -> Bool {
+  size_before = win.size
+  var game = Game.new(rules.start), marks = List<Size>()
+  for move in win {
+    marks.push(game.mark())
     _ = game.make(rules, move)
   }
 
-  none
+  for at, mark in reverse marks {
+    game.unmake(mark)
+    if moves_to_win(rules, edit game, win[at + 1..]) is some(count) {
+      win.truncate(at + 1 + count)
+      _ = win.remove(at)
+    }
+  }
+
+  win.size < size_before
 }
 
 fn moves_to_win(rules: Rules, edit game: Game, line: [Move]) -> Size? {
