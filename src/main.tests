@@ -247,3 +247,23 @@ test "two ways around the limit on triggers aren't called two wins" with scenari
       == "3: Verdict: unknown. The search didn't finish, and its 2 wins may be one win with padding."
   })
 }
+
+test "a harmless loop doesn't hide one that aims the same card at the foe" with scenarios {
+  bolt = """
+    mana: 0
+    life: 3
+    hand: Imp, Bolt
+    unit Imp: cost 0, 0/1
+      when dies: return self
+    spell Bolt: cost 0
+      play at any: damage target 1, return self
+    """
+
+  with_tool(() => {
+    expect run_command("", input: bolt).stdout.contains("""
+      Endless combination:
+        1. play Bolt at the foe
+        Step 1 can be repeated forever. The first round deals 1 damage to the foe.
+      """)
+  })
+}
