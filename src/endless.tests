@@ -2,7 +2,7 @@ import ./footprint { Independence }
 import ./forever
 import ./parse { parse }
 import ./referee { Referee, Status }
-import ./samples { max_triggers, sample }
+import ./samples { loopy, max_triggers, sample }
 
 fn deathless(start: Puzzle) -> (Rules, Survey) {
   compiled = Rules { ..Rules.new(start, max_triggers), can_win: false }
@@ -86,6 +86,32 @@ test "the loops have every use of a card that can lead back to the same table" {
     actions = find_loops(start, compiled, surveyed).flat_map(found => found.round)
     expect Set.of(actions.map(each => (each.verb, start.pieces[each.source].card))) == expected
   }
+}
+
+test "each use of a card that can go on forever at the foe is in a loop at the foe" {
+  var count = 0
+  for seed in 0..200 {
+    start = loopy(seed)
+    (compiled, surveyed) = deathless(start)
+    expect not surveyed.stops.any()
+
+    var expected = Set<Action>()
+    for now in reachable(compiled, compiled.start) {
+      for (move, next) in successors(compiled, now) {
+        deed = start.deed(compiled.action(move))
+        if deed.target == :foe and not expected.has(deed) and reachable(compiled, next).has(now) {
+          expected.add(deed)
+        }
+      }
+    }
+
+    actions = find_loops(start, compiled, surveyed).flat_map(found => found.round)
+    expect Set.of(actions.filter(each => each.target == :foe).map(each => start.deed(each)))
+      == expected
+    count += expected.size
+  }
+
+  expect count > 100
 }
 
 fn loop_sizes(effects: Str) -> List<(Int, Int)> {

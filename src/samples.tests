@@ -183,3 +183,20 @@ pub fn orderly(seed: Int) -> Puzzle {
   if rng.chance(0.5) { text += "when spell played: damage foe 1\n" }
   parse(text)
 }
+
+// A puzzle whose cards mostly come back, so that it has several loops which share them.
+pub fn loopy(seed: Int) -> Puzzle {
+  var rng = random.new(seed)
+  var text = "mana: 0\nlife: 1\nhand: Ant, Xi, Yo\nboard: Bat\n"
+  for name in ["Ant", "Bat"] {
+    text += "unit {name}: cost 0, {rng.below(2)}/1{pick(edit rng, ["", ", swift"])}\n"
+    text += pick(edit rng, ["", "when dies: return self\n", "power 0 at any: damage target 1\n"])
+  }
+
+  for name in ["Xi", "Yo"] {
+    play = pick(edit rng, [" at any: damage target 1", " at ally: return target", ": ready allies"])
+    text += "spell {name}: cost 0\nplay{play}{if rng.chance(0.7) { ", return self" } else { "" }}\n"
+  }
+
+  parse(text)
+}
