@@ -40,6 +40,7 @@ SPEC.md leaves these to the programmer. The owner may want other answers.
 - A stopped search may list wins that are padded, and may miss endless combinations. It says "not
   unique" only if the actions that all its wins share can't win by themselves. If 3 million moves
   don't settle that, or one of them passes `--max-triggers`, it lists the wins and says "unknown".
-- Each way of using a card is shown in a loop at least once, but not with each of its targets. A loop
-  is listed even if it gains nothing, or if the foe would be beaten before it starts. Its setup is
-  the shortest after which the round comes back to the same table within 100 rounds.
+- Each way of using a card is shown in a loop at least once, and at the foe if it can go on there,
+  but not with each of its other targets. A loop is listed even if it gains nothing, or if the foe
+  would be beaten before it starts. Its setup is the shortest after which the round comes back to
+  the same table within 100 rounds.

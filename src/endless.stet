@@ -5,7 +5,7 @@ import ./atlas { TableId }
 import ./game { Game, is_legal, legal_moves }
 import ./packed { Pieces, Table }
 import ./puzzle { Action, Card, Effect, Event, Puzzle, Verb }
-import ./rules { Move, Rules, foe_lane, lanes }
+import ./rules { Move, Rules }
 import ./survey { Survey }
 import ./trail { Trail, root }
 
@@ -85,15 +85,20 @@ pub fn find_chains(rules: Rules, surveyed: Survey) -> List<Chain> {
   })
 }
 
-// Every way of using a card that can go on forever is in one of the loops.
+// Every way of using a card that can go on forever is in one of the loops. If it can go on at the
+// foe, it's shown at the foe, since that's the loop that a designer most needs to see.
 pub fn find_loops(puzzle: Puzzle, rules: Rules, surveyed: Survey) -> List<Loop> {
-  var rounds = List<List<Move>>(), covered = Set<(Verb, Size)>()
-
-  // A loop at the foe is the one that a designer most needs to see.
-  for move in surveyed.cycle_moves.keys().sorted_by(move => (move % lanes != foe_lane, move)) {
+  var rounds = List<List<Move>>()
+  var shown = Set<(Verb, Size)>(), shown_at_foe = Set<(Verb, Size)>()
+  for move in surveyed.cycle_moves.keys().sorted_by(move => (not is_at_foe(rules, move), move)) {
+    covered = if is_at_foe(rules, move) { shown_at_foe } else { shown }
     if covered.has(card_use(puzzle, rules, move)) { continue }
     round = shortest_cycle(rules, surveyed, surveyed.cycle_moves[move], move)
-    for each in round { covered.add(card_use(puzzle, rules, each)) }
+    for each in round {
+      shown.add(card_use(puzzle, rules, each))
+      if is_at_foe(rules, each) { shown_at_foe.add(card_use(puzzle, rules, each)) }
+    }
+
     rounds.push(round)
   }
 
@@ -106,6 +111,8 @@ pub fn find_loops(puzzle: Puzzle, rules: Rules, surveyed: Survey) -> List<Loop> 
     Loop { setup: rules.actions(setups[index]), round: rules.actions(rounds[index]) }
   })
 }
+
+fn is_at_foe(rules: Rules, move: Move) -> Bool { rules.action(move).target == :foe }
 
 fn card_use(puzzle: Puzzle, rules: Rules, move: Move) -> (Verb, Size) {
   action = rules.action(move)
