@@ -267,3 +267,20 @@ test "a harmless loop doesn't hide one that aims the same card at the foe" with 
       """)
   })
 }
+
+test "a spare copy is unused by every win, whichever copy each of them could use" with scenarios {
+  twins = """
+    mana: 0
+    life: 2
+    board: Imp, Imp
+    hand: Pact
+    unit Imp: cost 0, 0/1
+      power 0: damage foe 2
+    spell Pact: cost 0
+      play at ally: damage target 1, damage foe 2
+    """
+
+  with_tool(() => {
+    expect run_command("", input: twins).stdout.contains("Unused by every win above: Imp #2\n")
+  })
+}
