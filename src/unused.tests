@@ -1,4 +1,6 @@
+import ./check { Limits, check }
 import ./parse { parse }
+import ./samples { max_triggers, sample }
 
 const cards = """
   mana: 0
@@ -34,4 +36,24 @@ test "a card is needed if any of the wins needs it, and the enemy's and the rese
   attack = Action { verb: :attack, source: 2, target: :foe }
   expect unused_pieces(start, [[attack]], 99) == [0, 3, 5]
   expect unused_pieces(start, [[attack], [play(5)]], 99) == [3]
+}
+
+test "if each win can spare a copy of a card from the same place, they all can together" {
+  limits = Limits { max_states: 300, max_triggers, max_wins: 6, skips: true }
+  var lacking = List<Int>(), count = 0
+  for seed in 0..500 {
+    start = sample(seed, 5)
+    wins = check(start, limits).wins
+    if wins.size < 2 { continue }
+
+    together = unused_pieces(start, wins, max_triggers)
+    apart = wins.map(win => unused_pieces(start, [copy win], max_triggers))
+    for kind in Set.of(start.pieces) {
+      fewest = apart.map(unused => unused.count(piece => start.pieces[piece] == kind)).min() else 0
+      if together.count(piece => start.pieces[piece] == kind) < fewest { lacking.push(seed) }
+      count += fewest
+    }
+  }
+
+  expect lacking == [] and count > 100
 }
