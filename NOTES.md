@@ -27,7 +27,8 @@ SPEC.md leaves these to the programmer. The owner may want other answers.
 - A card or a power that asks for a target can't be used without one. A unit can't be the target of
   its own `play`, and a unit with no attack can't attack.
 - Of several copies in the hand, the first is the one that's played. A report numbers a card's
-  copies from the board, then the hand, then the reserve.
+  copies from the board, then the hand, then the reserve. A win uses the first of those on your
+  board, unless it matters which.
 - An effect on several units hits them all at once, so units that die together don't set off each
   other's `when ally dies`.
 - A trigger that's waiting still fires if its unit has left the board. Effects do nothing to a unit

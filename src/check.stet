@@ -8,6 +8,7 @@ import ./puzzle { Action, Puzzle }
 import ./referee
 import ./rules { Rules }
 import ./survey { Effort, MaxStates, Stops, Survey, survey }
+import ./unused { with_first_copies }
 import ./wins { Wins, find_wins }
 
 pub type MaxTriggers = Int where 1 <= it <= 1_000_000
@@ -137,7 +138,9 @@ fn look_for_wins(puzzle: Puzzle, rules: Rules, limits: Limits) -> Findings {
   // Looking for one more than is listed tells whether the list is complete.
   found = find_wins(puzzle, rules, surveyed, limits.max_wins + 1, limits.max_states)
   Findings {
-    wins: found.lines.map(line => rules.actions(line)),
+    wins: found.lines.map(
+      line => with_first_copies(puzzle, rules.actions(line), limits.max_triggers)
+    ),
     may_be_one: found.may_be_one,
     stops: surveyed.stops.with_those_of(Stops { states: found.is_stopped }),
     effort: surveyed.effort,

@@ -15,9 +15,9 @@ pub fn unused_pieces(puzzle: Puzzle, wins: [List<Action>], max_triggers: Int) ->
 
     var trial = copy smaller
     _ = trial.pieces.remove(piece)
-    renumbered = lines.map(line => line.map(action => without(action, piece)))
-    if renumbered.all(line => referee.is_win(trial, line, max_triggers)) {
-      (smaller, lines) = (trial, renumbered)
+    trial_lines = lines.map(line => line.map(action => without(action, piece)))
+    if trial_lines.all(line => referee.is_win(trial, line, max_triggers)) {
+      (smaller, lines) = (trial, trial_lines)
       unused.push(piece)
     }
   }
@@ -25,19 +25,37 @@ pub fn unused_pieces(puzzle: Puzzle, wins: [List<Action>], max_triggers: Int) ->
   unused.reversed()
 }
 
+// Returns the same win, made with the first of each card's copies on the player's board, so that
+// wins leave the same copies unused. It's unchanged if it matters which copy is which.
+pub fn with_first_copies(puzzle: Puzzle, win: [Action], max_triggers: Int) -> List<Action> {
+  named = List.filled_by(puzzle.pieces.size, piece => win.any(action => names(action, piece)))
+  line = win.map(action => {
+    renumbered(action, piece => {
+      start = puzzle.pieces[piece]
+      if start.side != :player or start.zone != :board { return piece }
+
+      // Such copies are next to each other.
+      first = puzzle.pieces.find(start) else panic("a piece is among the pieces")
+      first + named[first..piece].count(is_named => is_named)
+    })
+  })
+
+  if referee.is_win(puzzle, line, max_triggers) { line } else { win }
+}
+
 fn names(action: Action, piece: Size) -> Bool {
   action.source == piece or action.target == :unit(piece)
 }
 
 fn without(action: Action, removed: Size) -> Action {
+  renumbered(action, piece => if piece > removed { piece - 1 } else { piece })
+}
+
+fn renumbered(action: Action, new_number: fn(Size) -> Size) -> Action {
   target: Target = match action.target {
-    :unit(piece) => :unit(renumber(piece, removed))
+    :unit(piece) => :unit(new_number(piece))
     :nothing | :foe => action.target
   }
 
-  Action { verb: action.verb, source: renumber(action.source, removed), target }
-}
-
-fn renumber(piece: Size, removed: Size) -> Size {
-  if piece > removed { piece - 1 } else { piece }
+  Action { verb: action.verb, source: new_number(action.source), target }
 }

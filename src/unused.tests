@@ -57,3 +57,19 @@ test "if each win can spare a copy of a card from the same place, they all can t
 
   expect lacking == [] and count > 100
 }
+
+test "a win keeps a later copy if it matters which is which" {
+  // The first Imp dies of its trigger, and gives the second the health to live through its own.
+  start = parse("""
+    mana: 0
+    life: 2
+    board: Imp, Imp
+    hand: Cheer
+    spell Cheer: cost 0
+    unit Imp: cost 0, 0/1
+      when spell played: damage self 1, boost allies 1/1
+    """)
+
+  win: List<Action> = [play(2), Action { verb: :attack, source: 1, target: :foe }]
+  expect referee.is_win(start, win, 99) and with_first_copies(start, win, 99) == win
+}
