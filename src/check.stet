@@ -42,7 +42,7 @@ pub fn Findings.verdict(self) -> Verdict {
   claim if @stops.states or @stops.triggers { result != :unique and result != :impossible }
   claim (result == :unique) == (@wins.size == 1 and not @stops.states and not @stops.triggers)
   claim (result == :several) == (@wins.size > 1 and not @may_be_one)
-  claim if result == :impossible { @wins.is_empty() }
+  claim (result == :impossible) == (@wins.is_empty() and not @stops.states and not @stops.triggers)
 
   if @wins.size > 1 {
     return if @may_be_one { :unknown } else { :several }
@@ -76,8 +76,8 @@ pub fn check(puzzle: Puzzle, limits: Limits) -> Findings {
 
   // A list that's said to be complete has been through the audit.
   claim if result.is_complete(limits) {
-    any audit(_, audited, wins, _) returned opinion {
-      audited.can_win and wins == result.wins and opinion != :refuted
+    any audit(_, audited, wins, max_moves) returned opinion {
+      audited.can_win and max_moves >= 20_000 and wins == result.wins and opinion != :refuted
     }
   }
 

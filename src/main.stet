@@ -36,6 +36,13 @@ fn main() -> u8 {
       or (findings.wins.size == 1 and not findings.stops.states and not findings.stops.triggers)
   }
 
+  // Nor does it say "no win" or "several wins" where a limit may have made it look so.
+  claim every check(_, _) returned findings {
+    result != 1
+      or (findings.wins.size > 1 and not findings.may_be_one)
+      or (findings.wins.is_empty() and not findings.stops.states and not findings.stops.triggers)
+  }
+
   options = cli.read<Options>("winturn") catch e { return cli.report(e) }
   bytes = read_input(options.file) catch e { return refuse("{e}") }
   text = bytes.utf8() else return refuse("the puzzle isn't UTF-8 text")
