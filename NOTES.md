@@ -6,8 +6,18 @@ SPEC.md leaves these to the programmer. The owner may want other answers.
 - **When are two wins different?** Here a win is the actions that it takes, counted with their
   targets, in whatever order. Copies of a card count as the same card. A line that takes all the
   actions of a shorter win, and some more, is that win with padding. So if a shortcut only leaves
-  steps out of the intended solution, the puzzle is still unique, and what shows the shortcut is
-  the list of unused cards.
+  steps out of the intended solution, the puzzle is still unique, and the shortcut is the one win
+  that's listed. Its unused cards show that only if a whole card is left out: a unit that's played
+  but needn't attack isn't unused. Nor is a line a second win if it needs its extra actions only
+  because it takes the others in another order. The alternative is to let a puzzle name its intended
+  solution, and report any win that differs.
+- **Which endless combinations are listed?** Here it's one loop for each way of using a card, after
+  its shortest setup. So a loop may be shown as harmless, though it would hurt the foe through a
+  trigger after another setup, or at another unit. Chains are listed for each set of units, with
+  copies told apart, so ten copies of a card can give 1,023. The alternatives are a search for loops
+  that hurt the foe, and listing only the smallest sets.
+- **Should the report say whether the audit finished?** It doesn't, so "unique" reads the same for a
+  small puzzle that was audited and a large one that wasn't. The alternative is a line that says.
 - **How large can a puzzle be?** To fit in four words, a table has at most 32 cards, of which 15 are
   units, and the foe has at most 999 life. A larger puzzle is refused.
 - **Do numbers grow without end?** No. It's a rule of the invented game that mana, attack and health
@@ -33,6 +43,8 @@ SPEC.md leaves these to the programmer. The owner may want other answers.
   other's `when ally dies`.
 - A trigger that's waiting still fires if its unit has left the board. Effects do nothing to a unit
   that's off the board, except that `return self` also brings back a spent spell or a dead unit.
+- Unused cards are taken out one at a time, from the last described. One isn't listed if the line
+  would win sooner without it, and may not be if it only offsets another unused card.
 - A unit that enters again has its printed attack and health.
 - An action whose triggers repeat forever without beating the foe ends nothing and wins nothing. It
   doesn't count as a stopped branch. One whose triggers pass `--max-triggers` does.

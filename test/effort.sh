@@ -18,8 +18,9 @@ expect_promptly() {
 
 start() { printf 'mana: 0\nlife: %s\n' "$1"; }
 
-# Each Quake hurts the Phoenixes, which have these healths, and each is reborn when it dies. So while
-# they're there, the table comes back only after a multiple of them all. The Gust removes them.
+# Each Quake hurts the Phoenixes, which have these healths, and each is reborn when it dies. So
+# while they're there, the table comes back only after a multiple of them all. The Gust removes
+# them.
 phoenixes() {
   echo 'hand: Gust, Quake'
   printf 'spell Gust: cost 0\nplay: return enemies\n'
