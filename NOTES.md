@@ -1,27 +1,18 @@
 # Notes
 
 ## Open questions
-SPEC.md leaves these to the programmer. The owner may want other answers.
+The ticket on intended solutions leaves these to the programmer. The owner may want other answers.
 
-- **When are two wins different?** Here a win is the actions that it takes, counted with their
-  targets, in whatever order. Copies of a card count as the same card. A line that takes all the
-  actions of a shorter win, and some more, is that win with padding. So if a shortcut only leaves
-  steps out of the intended solution, the puzzle is still unique, and the shortcut is the one win
-  that's listed. Its unused cards show that only if a whole card is left out: a unit that's played
-  but needn't attack isn't unused. Nor is a line a second win if it needs its extra actions only
-  because it takes the others in another order. The alternative is to let a puzzle name its intended
-  solution, and report any win that differs.
-- **Which endless combinations are listed?** Here it's one loop for each way of using a card, after
-  its shortest setup. So a loop may be shown as harmless, though it would hurt the foe through a
-  trigger after another setup, or at another unit. Chains are listed for each set of units, with
-  copies told apart, so ten copies of a card can give 1,023. The alternatives are a search for loops
-  that hurt the foe, and listing only the smallest sets.
-- **Should the report say whether the audit finished?** It doesn't, so "unique" reads the same for a
-  small puzzle that was audited and a large one that wasn't. The alternative is a line that says.
-- **How large can a puzzle be?** To fit in four words, a table has at most 32 cards, of which 15 are
-  units, and the foe has at most 999 life. A larger puzzle is refused.
-- **Do numbers grow without end?** No. It's a rule of the invented game that mana, attack and health
-  stop at 30.
+- **May a solution play a later copy of a unit first?** Here `play Imp #2` fails while Imp #1 is in
+  the hand, and the reason says so, because the game plays the first copy. The alternative is to
+  renumber the copies for her.
+- **Does `--max-triggers` cap "wins against up to N life"?** No. Once a solution has won, its last
+  step's triggers are followed for up to 1,000,000, the most that the option allows. If they've
+  neither ended nor repeated by then, N is the damage so far.
+- **What if two cards' names make a listed win ambiguous?** With spells called Fire and Fire at
+  Will, and a unit called Will, the report can print one step for two actions. Pasted, it's refused
+  as ambiguous, and she has to rename a card. A reading that no table could allow, such as a target
+  for a card that takes none, doesn't make a step ambiguous.
 
 ## Rules that must always hold
 1. Every win that's listed can be played as it's written, and never spends mana that I don't have.
@@ -32,8 +23,17 @@ SPEC.md leaves these to the programmer. The owner may want other answers.
 6. A combination that's called endless really can go on forever.
 7. The wins that are listed are different from each other.
 8. A limit can make my puzzle's verdict unknown, but never changes it to another.
+9. My puzzle is called "as intended" only if every solution wins as written, there's no other win or
+   shortcut, listed or not, and no limit stopped anything.
+10. It's called "not as intended" only if a solution really fails or some win really isn't one of
+    mine, whatever the limits.
+11. A listed win, pasted as a solution, never fails.
 
 ## Other rules
+- A line that takes all the actions of a shorter win, and some more, is that win with padding, even
+  if it needs the extra ones because it takes the others in another order. So a puzzle that names no
+  solution is still unique if its one win is a shortcut, and a unit that's played but needn't attack
+  isn't listed as unused.
 - A card or a power that asks for a target can't be used without one. A unit can't be the target of
   its own `play`, and a unit with no attack can't attack.
 - Of several copies in the hand, the first is the one that's played. A report numbers a card's
@@ -57,3 +57,15 @@ SPEC.md leaves these to the programmer. The owner may want other answers.
   but not with each of its other targets. A loop is listed even if it gains nothing, or if the foe
   would be beaten before it starts. Its setup is the shortest after which the round comes back to
   the same table within 100 rounds.
+- A loop may be shown as harmless, though it would hurt the foe through a trigger after another
+  setup, or at another unit. Chains are listed for each set of units, with copies told apart, so ten
+  copies of a card can give 1,023.
+- Nothing but a comment may follow `solution:` on its line. A colon in a comment doesn't end a
+  solution.
+- A step may number a card that the report wouldn't, if there is such a copy. A spell's number makes
+  no difference, as whichever copy is in the hand is played.
+- A step that can be read but never played, such as one with a missing target or an attack on your
+  own unit, isn't refused. Its solution fails at that step.
+- A solution's triggers are called endless just when the search would call them so. If they reach
+  `--max-triggers` first, the solution is stopped.
+- The win that's found just past `--max-wins` isn't listed, but it counts toward the verdict.
