@@ -1,11 +1,14 @@
 // Reads a puzzle file. README.md describes the format.
-import ./puzzle { Ability, Aim, Card, Effect, Event, Life, Piece, Puzzle, Side, Stat, Who, Zone }
+import ./puzzle {
+  Ability, Action, Aim, Card, Effect, Event, Life, Piece, Puzzle, Side, Stat, Who, Zone,
+}
+import ./steps { read_step }
 
 // A mistake in the file as a whole has no line.
 pub data ParseError { line: Int?, message: Text }
 
 // A mistake whose line isn't known yet.
-data Mistake { message: Text }
+pub data Mistake { message: Text }
 
 table Place     | heading: Str    | side: Side | zone: Zone {
   board         | "board"         | :player    | :board
@@ -15,8 +18,13 @@ table Place     | heading: Str    | side: Side | zone: Zone {
   enemy_reserve | "enemy reserve" | :enemy     | :away
 }
 
-// Every line that isn't blank is `head: body`.
-data Line { number: Int, head: Text, body: Text }
+// Every line that isn't blank is `head: body`, or else a step of the solution above it.
+data Line { number: Int, head: Text, body: Text, steps: List<StepLine> = [] }
+
+// It still has its comment, since only the cards' names tell that from a copy's number.
+data StepLine { number: Int, text: Text }
+
+fn Line.is_solution(self) -> Bool { @head == "solution" }
 
 type Draft {
   // The names of all the cards, and whether each is a unit, so that a line can name a later card.
@@ -31,12 +39,38 @@ pub fn parse(text: Str) -> Puzzle {
   lines = split_lines(text)
   var draft = Draft { declared: lines.filter_map(line => declaration(line.head)) }
   for line in lines {
+    if line.is_solution() { continue }
     draft.read_line(line.head, line.body) catch mistake {
       fail ParseError { line: line.number, message: mistake.message }
     }
   }
 
-  draft.finish() catch mistake { fail ParseError { line: none, message: mistake.message } }
+  var whole = draft.finish() catch mistake {
+    fail ParseError { line: none, message: mistake.message }
+  }
+
+  for line in lines {
+    if line.is_solution() { whole.solutions.push(read_solution(whole, line)) }
+  }
+
+  whole
+}
+
+fn read_solution(whole: Puzzle, line: Line) -> List<Action> {
+  if not line.body.is_empty() or line.steps.is_empty() {
+    fail ParseError { line: line.number, message: "a solution needs steps below it, one to a line" }
+  }
+
+  var actions = List<Action>()
+  for step in line.steps {
+    action = read_step(whole, step.text) catch mistake {
+      fail ParseError { line: step.number, message: mistake.message }
+    }
+
+    actions.push(action)
+  }
+
+  actions
 }
 
 fn split_lines(text: Str) -> List<Line> {
@@ -44,6 +78,11 @@ fn split_lines(text: Str) -> List<Line> {
   for index, raw in text.trim_prefix("\u{feff}").lines() {
     line = raw.cut('#').0.words().list().join(" ")
     if line.is_empty() { continue }
+    if not line.has(':') and edit lines.last() is some(above) and above.is_solution() {
+      above.steps.push(StepLine { number: index + 1, text: raw })
+      continue
+    }
+
     (head, some(body)) = line.cut(':')
       else fail ParseError { line: index + 1, message: "expected a colon, as in 'mana: 5'" }
 

@@ -64,10 +64,28 @@ pub type Zone = board | hand | away
 // One copy of a card, and where it starts.
 pub data Piece { card: Size, side: Side, zone: Zone }
 
-// The pieces are in the order that triggers fire, with all the units before the spells.
-pub data Puzzle { mana: Stat, life: Life, cards: List<Card>, pieces: List<Piece> }
+pub data Puzzle {
+  mana: Stat,
+  life: Life,
+  cards: List<Card>,
+  // They're in the order that triggers fire, with all the units before the spells.
+  pieces: List<Piece>,
+  // The ways that the designer means it to be won. A spell's first copy stands for any of them.
+  solutions: List<List<Action>> = [],
+}
 
 pub fn Puzzle.card_of(self, piece: Size) -> read Card { @cards[@pieces[piece].card] }
+
+// Returns a piece's name without its copy's number.
+pub fn Puzzle.title_of(self, piece: Size) -> Text {
+  "{if @pieces[piece].side == :enemy { "enemy " } else { "" }}{@card_of(piece).name}"
+}
+
+pub fn Puzzle.name_of(self, piece: Size) -> Text {
+  copies = @copies_of(piece)
+  number = if copies.size > 1 { " #{copies.count(other => other <= piece)}" } else { "" }
+  @title_of(piece) + number
+}
 
 pub fn Puzzle.unit_count(self) -> Size { @pieces.count(piece => @cards[piece.card].is_unit) }
 

@@ -40,7 +40,7 @@ fn win_section(puzzle: Puzzle, limits: Limits, number: Int, win: [Action]) -> Te
 
 fn unused_cards(puzzle: Puzzle, limits: Limits, wins: [List<Action>]) -> Text {
   pieces = unused_pieces(puzzle, wins, limits.max_triggers)
-  if pieces.is_empty() { "none" } else { pieces.map(piece => name(puzzle, piece)).join(", ") }
+  if pieces.is_empty() { "none" } else { pieces.map(piece => puzzle.name_of(piece)).join(", ") }
 }
 
 fn loop_section(puzzle: Puzzle, limits: Limits, found: Loop) -> Text {
@@ -65,7 +65,7 @@ fn first_round(puzzle: Puzzle, limits: Limits, found: Loop) -> Text {
   for piece, now in referee.pieces {
     then = before.pieces[piece]
     if then.zone == :board and (now.attack > then.attack or now.health > then.health) {
-      gains.push("makes {name(puzzle, piece)} {now.attack}/{now.health}")
+      gains.push("makes {puzzle.name_of(piece)} {now.attack}/{now.health}")
     }
   }
 
@@ -78,7 +78,7 @@ fn chain_section(puzzle: Puzzle, chain: Chain) -> Text {
     else return "Perhaps endless:\n{steps}\n  The triggers were still firing at the limit.\n"
 
   var names = List<Text>()
-  packed.each_piece(units, unit => names.push(name(puzzle, unit)))
+  packed.each_piece(units, unit => names.push(puzzle.name_of(unit)))
   "Endless combination:\n{steps}\n  The triggers of {names.join(" and ")} then fire forever.\n"
 }
 
@@ -128,10 +128,10 @@ fn numbered(puzzle: Puzzle, line: [Action]) -> List<Text> {
   })
 }
 
-fn describe(puzzle: Puzzle, action: Action) -> Text {
+pub fn describe(puzzle: Puzzle, action: Action) -> Text {
   // Nobody needs to know which copy of a spell is played.
   source = if puzzle.card_of(action.source).is_unit {
-    name(puzzle, action.source)
+    puzzle.name_of(action.source)
   } else {
     puzzle.card_of(action.source).name
   }
@@ -139,7 +139,7 @@ fn describe(puzzle: Puzzle, action: Action) -> Text {
   target: Text? = match action.target {
     :nothing => none
     :foe => "the foe"
-    :unit(piece) => name(puzzle, piece)
+    :unit(piece) => puzzle.name_of(piece)
   }
 
   aim = if target is some(words) { " at {words}" } else { "" }
@@ -148,11 +148,4 @@ fn describe(puzzle: Puzzle, action: Action) -> Text {
     :power => "use the power of {source}{aim}"
     :attack => "attack {target else panic("an attack has a target")} with {source}"
   }
-}
-
-fn name(puzzle: Puzzle, piece: Size) -> Text {
-  side = if puzzle.pieces[piece].side == :enemy { "enemy " } else { "" }
-  copies = puzzle.copies_of(piece)
-  number = if copies.size > 1 { " #{copies.count(other => other <= piece)}" } else { "" }
-  "{side}{puzzle.card_of(piece).name}{number}"
 }

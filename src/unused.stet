@@ -6,7 +6,7 @@ import ./referee
 // Returns cards from the player's hand and board that can all be taken away, with every one of
 // these lines still a win.
 pub fn unused_pieces(puzzle: Puzzle, wins: [List<Action>], max_triggers: Int) -> List<Int> {
-  var unused = List<Int>(), smaller = copy puzzle, lines = copy wins
+  var unused = List<Int>(), smaller = Puzzle { ..puzzle, solutions: [] }, lines = copy wins
 
   // Going backward, taking a piece out doesn't renumber those that are still to be tried.
   for piece, start in reverse puzzle.pieces {
