@@ -6,12 +6,13 @@ import ./footprint { Independence }
 import ./forever
 import ./puzzle { Action, Puzzle }
 import ./referee
-import ./rules { Rules }
+import ./replay { Replay, replay }
+import ./rules { Rules, highest_trigger_limit }
 import ./survey { Effort, MaxStates, Stops, Survey, survey }
 import ./unused { with_first_copies }
 import ./wins { Wins, find_wins }
 
-pub type MaxTriggers = Int where 1 <= it <= 1_000_000
+pub type MaxTriggers = Int where 1 <= it <= highest_trigger_limit
 pub type MaxWins = Int where 1 <= it <= 1000
 
 // The audit gives up after this many moves, which take a few milliseconds.
@@ -24,6 +25,8 @@ pub data Findings {
   wins: List<List<Action>>,
   // They may all be padded forms of one win, which a limit hid.
   may_be_one: Bool = false,
+  // There's one for each of the puzzle's solutions.
+  replays: List<Replay> = [],
   loops: List<Loop> = [],
   chains: List<Chain> = [],
   stops: Stops,
@@ -142,6 +145,7 @@ fn look_for_wins(puzzle: Puzzle, rules: Rules, limits: Limits) -> Findings {
       line => with_first_copies(puzzle, rules.actions(line), limits.max_triggers)
     ),
     may_be_one: found.may_be_one,
+    replays: puzzle.solutions.map(solution => replay(puzzle, solution, limits.max_triggers)),
     stops: surveyed.stops.with_those_of(Stops { states: found.is_stopped }),
     effort: surveyed.effort,
   }

@@ -87,6 +87,11 @@ pub fn Puzzle.name_of(self, piece: Size) -> Text {
   @title_of(piece) + number
 }
 
+// Nobody needs to know which copy of a spell is played.
+pub fn Puzzle.name_in_step(self, piece: Size) -> Text {
+  if @card_of(piece).is_unit { @name_of(piece) } else { @title_of(piece) }
+}
+
 pub fn Puzzle.unit_count(self) -> Size { @pieces.count(piece => @cards[piece.card].is_unit) }
 
 // Returns the pieces that are the same card on the same side as this one, including itself.

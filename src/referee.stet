@@ -158,7 +158,7 @@ pub fn Referee.begin(edit self, action: Action) {
   }
 }
 
-fn cost(puzzle: Puzzle, action: Action) -> Int {
+pub fn cost(puzzle: Puzzle, action: Action) -> Int {
   card = puzzle.card_of(action.source)
   match action.verb {
     :play => card.play.cost
@@ -182,11 +182,15 @@ fn Referee.is_good_target(self, action: Action) -> Bool {
     :play => @fits(card.play.aim, action.target)
     :power => card.power is some(power) and @fits(power.aim, action.target)
     :attack => {
-      guards = @on_board(:enemy).filter(piece => @puzzle.card_of(piece).is_guard)
+      guards = @guards()
       if guards.is_empty() { return action.target == :foe or @fits(:enemy, action.target) }
       action.target is :unit(piece) and guards.has(piece)
     }
   }
+}
+
+pub fn Referee.guards(self) -> List<Size> {
+  @on_board(:enemy).filter(piece => @puzzle.card_of(piece).is_guard)
 }
 
 fn Referee.fits(self, aim: Aim, target: Target) -> Bool {
@@ -323,7 +327,7 @@ fn Referee.units(self, who: Who, owner: Size, target: Target) -> List<Size> {
 
 fn Referee.side(self, piece: Size) -> Side { @puzzle.pieces[piece].side }
 
-fn Referee.first_in(self, zone: Zone, pieces: [Int]) -> Size? {
+pub fn Referee.first_in(self, zone: Zone, pieces: [Int]) -> Size? {
   pieces.first_where(piece => @pieces[piece].zone == zone)
 }
 

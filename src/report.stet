@@ -4,6 +4,7 @@ import ./endless { Chain, Loop }
 import ./packed
 import ./puzzle { Action, Puzzle }
 import ./referee { Referee }
+import ./replay { Replay }
 import ./unused { unused_pieces }
 
 pub fn report(puzzle: Puzzle, limits: Limits, findings: Findings) -> Text {
@@ -20,6 +21,7 @@ pub fn report(puzzle: Puzzle, limits: Limits, findings: Findings) -> Text {
 
   for found in findings.loops { sections.push(loop_section(puzzle, limits, found)) }
   for chain in findings.chains { sections.push(chain_section(puzzle, chain)) }
+  if not findings.replays.is_empty() { sections.push(solutions_section(findings.replays)) }
   sections.push(summary(limits, findings))
   sections.join("\n")
 }
@@ -30,7 +32,7 @@ fn win_section(puzzle: Puzzle, limits: Limits, number: Int, win: [Action]) -> Te
   var text = "Win {number}, in {win.size.with_noun("action", "actions")}:\n"
   var referee = Referee.new(puzzle, limits.max_triggers)
   for index, action in win {
-    replay(edit referee, [action])
+    play_out(edit referee, [action])
     gap = " ".repeat(width - steps[index].char_count())
     text += "{steps[index]}{gap}   mana {referee.mana}, life {max(referee.life, 0)}\n"
   }
@@ -52,9 +54,9 @@ fn loop_section(puzzle: Puzzle, limits: Limits, found: Loop) -> Text {
 
 fn first_round(puzzle: Puzzle, limits: Limits, found: Loop) -> Text {
   var referee = Referee.new(puzzle, limits.max_triggers, can_win: false)
-  replay(edit referee, found.setup)
+  play_out(edit referee, found.setup)
   before = copy referee
-  replay(edit referee, found.round)
+  play_out(edit referee, found.round)
 
   var gains = List<Text>()
   if referee.life < before.life {
@@ -82,9 +84,25 @@ fn chain_section(puzzle: Puzzle, chain: Chain) -> Text {
   "Endless combination:\n{steps}\n  The triggers of {names.join(" and ")} then fire forever.\n"
 }
 
-fn replay(edit referee: Referee, line: [Action]) {
+fn play_out(edit referee: Referee, line: [Action]) {
   for action in line {
     referee.act(action) catch _ { panic("the referee refused a line that the search found") }
+  }
+}
+
+fn solutions_section(replays: [Replay]) -> Text {
+  var text = ""
+  for index, replayed in replays { text += "Solution {index + 1} {ending(replayed)}.\n" }
+  text
+}
+
+pub fn ending(replayed: Replay) -> Text {
+  match replayed {
+    :won(most_life) => "wins against up to {most_life} life"
+    :short(life_left) => "fails: the foe is left with {life_left} life"
+    :refused(step, reason) => "fails at step {step}: {reason}"
+    :endless(step) => "fails at step {step}: it sets off endless triggers"
+    :stopped(step) => "is stopped at step {step} by --max-triggers"
   }
 }
 
@@ -129,13 +147,7 @@ fn numbered(puzzle: Puzzle, line: [Action]) -> List<Text> {
 }
 
 pub fn describe(puzzle: Puzzle, action: Action) -> Text {
-  // Nobody needs to know which copy of a spell is played.
-  source = if puzzle.card_of(action.source).is_unit {
-    puzzle.name_of(action.source)
-  } else {
-    puzzle.card_of(action.source).name
-  }
-
+  source = puzzle.name_in_step(action.source)
   target: Text? = match action.target {
     :nothing => none
     :foe => "the foe"

@@ -48,6 +48,8 @@ pub type Move = Int where 0 <= it < (puzzle.max_pieces + 2 * puzzle.max_units) *
 // An event and the unit that it sets off, as `event * lanes + unit`.
 pub type Trigger = u8
 
+pub const highest_trigger_limit = 1_000_000
+
 pub data Rules {
   layout: Layout,
   start: packed.Table,

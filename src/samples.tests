@@ -109,6 +109,18 @@ pub fn allowed_actions(puzzle: Puzzle, referee: Referee) -> List<Action> {
   actions
 }
 
+// Plays at random until the foe is beaten, nothing is allowed or the line is long. Its last action
+// may have reached the limit on triggers.
+pub fn random_line(puzzle: Puzzle, edit rng: Rng) -> List<Action> {
+  var referee = Referee.new(puzzle, max_triggers), line = List<Action>()
+  while line.size < 12 and rng.choice(allowed_actions(puzzle, referee)) is some(action) {
+    line.push(action)
+    referee.act(action) catch _ { break }
+  }
+
+  line
+}
+
 // A puzzle with all that `sample` leaves out: summons of any unit, boosts of every size, much mana
 // and life, and idle cards that push the others to later pieces and later words.
 pub fn varied(seed: Int, size: Int) -> Puzzle { parse(varied_text(seed, size)) }
