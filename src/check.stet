@@ -1,5 +1,6 @@
 // Runs the searches on a puzzle, and decides what can be said about it.
 import ./audit { audit }
+import ./compare { Comparison, compare }
 import ./different
 import ./endless { Chain, Loop }
 import ./footprint { Independence }
@@ -27,6 +28,8 @@ pub data Findings {
   may_be_one: Bool = false,
   // There's one for each of the puzzle's solutions.
   replays: List<Replay> = [],
+  // There's one for each win, if the puzzle has solutions.
+  comparisons: List<Comparison> = [],
   loops: List<Loop> = [],
   chains: List<Chain> = [],
   stops: Stops,
@@ -140,12 +143,18 @@ fn look_for_wins(puzzle: Puzzle, rules: Rules, limits: Limits) -> Findings {
 
   // Looking for one more than is listed tells whether the list is complete.
   found = find_wins(puzzle, rules, surveyed, limits.max_wins + 1, limits.max_states)
+  wins =
+    found.lines.map(line => with_first_copies(puzzle, rules.actions(line), limits.max_triggers))
+  replays = puzzle.solutions.map(solution => replay(puzzle, solution, limits.max_triggers))
   Findings {
-    wins: found.lines.map(
-      line => with_first_copies(puzzle, rules.actions(line), limits.max_triggers)
-    ),
+    wins,
     may_be_one: found.may_be_one,
-    replays: puzzle.solutions.map(solution => replay(puzzle, solution, limits.max_triggers)),
+    replays,
+    comparisons: if replays.is_empty() {
+      []
+    } else {
+      wins.map(win => compare(puzzle, replays, win))
+    },
     stops: surveyed.stops.with_those_of(Stops { states: found.is_stopped }),
     effort: surveyed.effort,
   }

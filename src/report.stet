@@ -1,5 +1,6 @@
 // Puts the findings into words.
 import ./check { Findings, Limits }
+import ./compare { Comparison }
 import ./endless { Chain, Loop }
 import ./packed
 import ./puzzle { Action, Puzzle }
@@ -10,7 +11,12 @@ import ./unused { unused_pieces }
 pub fn report(puzzle: Puzzle, limits: Limits, findings: Findings) -> Text {
   var sections = List<Text>()
   listed = findings.wins.first_items(limits.max_wins)
-  for index, win in listed { sections.push(win_section(puzzle, limits, index + 1, win)) }
+  for index, win in listed {
+    var section = win_section(puzzle, limits, index + 1, win)
+    if findings.comparisons.get(index) is some(compared) { section += "  {label(compared)}\n" }
+    sections.push(section)
+  }
+
   if findings.wins.size > listed.size {
     sections.push("There are more wins. To list them, raise --max-wins.\n")
   }
@@ -38,6 +44,22 @@ fn win_section(puzzle: Puzzle, limits: Limits, number: Int, win: [Action]) -> Te
   }
 
   text + "  Unused: {unused_cards(puzzle, limits, [copy win])}\n"
+}
+
+pub fn label(compared: Comparison) -> Text {
+  solution = "solution {compared.solution}"
+  new_steps = "New steps: {step_numbers(compared.new_steps)}"
+  left_out = "Steps left out: {step_numbers(compared.left_out)}"
+  match compared.fit {
+    :intended => "Intended: {solution}"
+    :padded => "Padded form of {solution}"
+    :shortcut => "Shortcut of {solution}. {left_out}"
+    :unintended => "Unintended, nearest to {solution}. {new_steps}. {left_out}"
+  }
+}
+
+fn step_numbers(steps: [Int]) -> Text {
+  if steps.is_empty() { "none" } else { steps.map(step => "{step}").join(", ") }
 }
 
 fn unused_cards(puzzle: Puzzle, limits: Limits, wins: [List<Action>]) -> Text {
