@@ -22,7 +22,8 @@ const audited_moves = 20_000
 pub data Limits { max_states: MaxStates, max_triggers: MaxTriggers, max_wins: MaxWins, skips: Bool }
 
 pub data Findings {
-  // There's one more than `max_wins` if the report can't list them all.
+  // Apart from those that are intended, there's one more than `max_wins` if the report can't list
+  // them all.
   wins: List<List<Action>>,
   // They may all be padded forms of one win, which a limit hid.
   may_be_one: Bool = false,
@@ -58,8 +59,24 @@ pub fn Findings.verdict(self) -> Verdict {
   if @wins.is_empty() { :impossible } else { :unique }
 }
 
+// Counts the wins that aren't one of the puzzle's solutions.
+fn Findings.other_count(self) -> Int {
+  @wins.size - @comparisons.count(compared => compared.fit == :intended)
+}
+
+// The list ends just before the first win past the limit, which intended wins don't count toward.
+pub fn Findings.listed(self, limits: Limits) -> [List<Action>] {
+  var others = 0
+  for index in 0..@wins.size {
+    if @comparisons.get(index)?.fit != :intended { others += 1 }
+    if others > limits.max_wins { return @wins[..index] }
+  }
+
+  @wins
+}
+
 fn Findings.is_complete(self, limits: Limits) -> Bool {
-  not @stops.any() and @wins.size <= limits.max_wins
+  not @stops.any() and @other_count() <= limits.max_wins
 }
 
 pub fn check(puzzle: Puzzle, limits: Limits) -> Findings {
@@ -74,6 +91,7 @@ pub fn check(puzzle: Puzzle, limits: Limits) -> Findings {
   claim any find_wins(_, _, _, wanted, _) returned found {
     wanted > limits.max_wins
       and result.wins.size == found.lines.size
+      and result.other_count() == found.other_count
       and result.may_be_one == found.may_be_one
   }
 
@@ -146,7 +164,7 @@ fn look_for_wins(puzzle: Puzzle, rules: Rules, limits: Limits) -> Findings {
   wins =
     found.lines.map(line => with_first_copies(puzzle, rules.actions(line), limits.max_triggers))
   replays = puzzle.solutions.map(solution => replay(puzzle, solution, limits.max_triggers))
-  Findings {
+  findings = Findings {
     wins,
     may_be_one: found.may_be_one,
     replays,
@@ -158,4 +176,10 @@ fn look_for_wins(puzzle: Puzzle, rules: Rules, limits: Limits) -> Findings {
     stops: surveyed.stops.with_those_of(Stops { states: found.is_stopped }),
     effort: surveyed.effort,
   }
+
+  if findings.other_count() != found.other_count {
+    panic("the search and the comparison disagree on which wins are intended")
+  }
+
+  findings
 }

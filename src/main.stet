@@ -13,7 +13,7 @@ import ./survey { MaxStates }
 // win, 1 if it has none or several, 2 if it can't be read, and 3 if a limit left that unknown.
 data Options {
   file: cli.File?,                     // the puzzle, or else standard input
-  max_wins: MaxWins = 10,              // list at most N wins
+  max_wins: MaxWins = 10,              // list at most N wins, besides the intended ones
   max_states: MaxStates = 20_000_000,  // stop a search at N tables
   max_triggers: MaxTriggers = 1000,    // stop an action that sets off more than N triggers
   no_skip: Bool,                       // try independent actions in every order

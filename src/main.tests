@@ -284,3 +284,29 @@ test "a spare copy is unused by every win, whichever copy each of them could use
     expect run_command("", input: twins).stdout.contains("Unused by every win above: Imp #2\n")
   })
 }
+
+// Each of its spells wins by itself, and the search finds them in this order.
+fn four_ways(solutions: List<Text>) -> Text {
+  spells = ["A", "B", "C", "D"].map(name => "spell {name}: cost 1\nplay: damage foe 1\n").join("")
+  written = solutions.map(name => "solution:\nplay {name}\n").join("")
+  "mana: 1\nlife: 1\nhand: A, B, C, D\n{spells}{written}"
+}
+
+// Returns the spells of the listed wins, a + if there are more, and the verdict's last sentence.
+fn listing(max_wins: Int, solutions: List<Text>) -> Text {
+  report = run_command("--max-wins {max_wins}", input: four_ways(solutions)).stdout
+  spells = report.lines().filter_map(line => line.strip_prefix("  1. play ")?.first_bytes(1))
+  more = if report.contains("There are more wins.") { "+" } else { "" }
+  "{spells.join("")}{more}{report.trim().trim_suffix(".").cut_last('.').1 else ""}"
+}
+
+test "intended wins don't count toward the limit on wins" with scenarios {
+  with_tool(() => {
+    expect listing(1, []) == "A+ There are at least 2 wins"
+    expect listing(1, ["A", "A"]) == "AB+ There are at least 3 wins"
+    expect listing(1, ["B", "C"]) == "ABC+ There are at least 4 wins"
+    expect listing(1, ["D"]) == "A+ There are at least 2 wins"
+    expect listing(1, ["D", "B", "C"]) == "ABCD There are 4 wins"
+    expect listing(2, ["A", "D"]) == "ABCD There are 4 wins"
+  })
+}

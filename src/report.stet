@@ -10,7 +10,7 @@ import ./unused { unused_pieces }
 
 pub fn report(puzzle: Puzzle, limits: Limits, findings: Findings) -> Text {
   var sections = List<Text>()
-  listed = findings.wins.first_items(limits.max_wins)
+  listed = findings.listed(limits)
   for index, win in listed {
     var section = win_section(puzzle, limits, index + 1, win)
     if findings.comparisons.get(index) is some(compared) { section += "  {label(compared)}\n" }
@@ -151,7 +151,8 @@ fn verdict(limits: Limits, findings: Findings) -> Text {
     :impossible => "impossible. There is no win."
     :several if findings.stops.any() =>
       "not unique. The search found {count} wins, but didn't finish."
-    :several if count > limits.max_wins => "not unique. There are at least {count} wins."
+    :several if count > findings.listed(limits).size =>
+      "not unique. There are at least {count} wins."
     :several => "not unique. There are {count} wins."
     :unknown if count > 1 =>
       "unknown. The search didn't finish, and its {count} wins may be one win with padding."

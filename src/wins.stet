@@ -17,6 +17,8 @@ const overlap_moves = 3_000_000
 pub data Wins {
   // They're shortest first.
   lines: List<List<Move>> = [],
+  // How many of them aren't one of the puzzle's solutions. Only those count toward `max_wins`.
+  other_count: Int = 0,
   // A round reached the limit on states.
   is_stopped: Bool = false,
   // The lines may all be padded forms of one win, which a limit hid.
@@ -34,7 +36,8 @@ pub fn find_wins(
 ) -> Wins {
   // A short list ends because a round found nothing more, or else says that it was stopped.
   claim result.is_stopped == next_win returned :stopped
-  claim result.is_stopped or result.lines.size >= max_wins or last next_win returned :exhausted
+  claim result.is_stopped or result.other_count >= max_wins or last next_win returned :exhausted
+  claim if puzzle.solutions.is_empty() { result.other_count == result.lines.size }
 
   // The lines from a stopped survey count as several wins only if what they share has no win.
   claim if surveyed.stops.any() and result.lines.size > 1 and not result.may_be_one {
@@ -43,9 +46,13 @@ pub fn find_wins(
 
   claim if result.may_be_one { surveyed.stops.any() }
 
+  intended = Set.of(puzzle.solutions.map(solution => sorted_deeds(puzzle, solution)))
   var wins = Wins {}
   loop {
-    while wins.lines.size < max_wins and not wins.is_stopped {
+    loop {
+      wins.other_count = count_others(puzzle, rules, intended, wins.lines)
+      if wins.other_count >= max_wins or wins.is_stopped { break }
+
       var tallies = Tallies.new(puzzle, rules, wins.lines)
       match next_win(rules, surveyed, edit tallies, max_states) {
         :found(line) if surveyed.stops.states => add_trimmed(puzzle, rules, edit wins.lines, line)
@@ -62,6 +69,29 @@ pub fn find_wins(
       :win(line) => wins.lines = [line]
     }
   }
+}
+
+fn count_others(
+  puzzle: Puzzle,
+  rules: Rules,
+  intended: Set<List<Action>>,
+  wins: [List<Move>],
+) -> Int {
+  if intended.is_empty() { return wins.size }
+  wins.count(win => not intended.has(sorted_deeds(puzzle, rules.actions(win))))
+}
+
+// Two lines take the same actions if these are equal.
+fn sorted_deeds(puzzle: Puzzle, line: [Action]) -> List<Action> {
+  line.map(action => puzzle.deed(action)).sorted_by(deed => {
+    target = match deed.target {
+      :nothing => -2
+      :foe => -1
+      :unit(piece) => piece
+    }
+
+    (Int(deed.verb), deed.source, target)
+  })
 }
 
 // A survey that was stopped knows only the lines that it tried first, which are full of needless
