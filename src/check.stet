@@ -1,13 +1,13 @@
 // Runs the searches on a puzzle, and decides what can be said about it.
 import ./audit { audit }
-import ./compare { Comparison, compare }
+import ./compare { Comparison, compare, holds_no_solution, is_intended }
 import ./different
 import ./endless { Chain, Loop }
 import ./footprint { Independence }
 import ./forever
 import ./puzzle { Action, Puzzle }
 import ./referee
-import ./replay { Replay, replay }
+import ./replay { Replay, replay, wins_as_written }
 import ./rules { Rules, highest_trigger_limit }
 import ./survey { Effort, MaxStates, Stops, Survey, survey }
 import ./unused { with_first_copies }
@@ -37,26 +37,58 @@ pub data Findings {
   effort: Effort,
 }
 
-pub table Verdict | exit_code: u8 {
-  unique          | 0
-  several         | 1
-  impossible      | 1
-  unknown         | 3
+pub table Verdict | exit_code: u8 | words: Str {
+  unique          | 0             | "unique"
+  several         | 1             | "not unique"
+  impossible      | 1             | "impossible"
+  as_intended     | 0             | "as intended"
+  not_as_intended | 1             | "not as intended"
+  unknown         | 3             | "unknown"
 }
 
 pub fn Findings.verdict(self) -> Verdict {
-  // A branch that was stopped may hold any number of wins.
-  claim if @stops.states or @stops.triggers { result != :unique and result != :impossible }
-  claim (result == :unique) == (@wins.size == 1 and not @stops.states and not @stops.triggers)
-  claim (result == :several) == (@wins.size > 1 and not @may_be_one)
-  claim (result == :impossible) == (@wins.is_empty() and not @stops.states and not @stops.triggers)
+  spec is_finished = not @stops.states and not @stops.triggers
+  spec has_solutions = not @replays.is_empty()
 
+  // A branch that was stopped may hold any number of wins.
+  claim is_finished or (result != :unique and result != :impossible and result != :as_intended)
+  claim (result == :unique) == (not has_solutions and @wins.size == 1 and is_finished)
+  claim (result == :several) == (not has_solutions and @wins.size > 1 and not @may_be_one)
+  claim (result == :impossible) == (not has_solutions and @wins.is_empty() and is_finished)
+  claim (result == :as_intended) == (has_solutions and @is_all_intended() and is_finished)
+  claim (result == :not_as_intended) == (has_solutions and @has_a_fault())
+
+  if not @replays.is_empty() { return @verdict_on_solutions() }
   if @wins.size > 1 {
     return if @may_be_one { :unknown } else { :several }
   }
 
   if @stops.any() { return :unknown }
   if @wins.is_empty() { :impossible } else { :unique }
+}
+
+fn Findings.verdict_on_solutions(self) -> Verdict {
+  if @replays.any(replayed => replayed.has_failed())
+      or @comparisons.any(compared => compared.fit.is_stray()) {
+    return :not_as_intended
+  }
+
+  // A solution's stop and a padded win are signs of a stopped search, but neither relies on that.
+  is_stopped = @stops.any()
+    or @replays.any(replayed => replayed is :stopped(_))
+    or @comparisons.any(compared => compared.fit == :padded)
+
+  if is_stopped { :unknown } else { :as_intended }
+}
+
+pub spec fn Findings.is_all_intended(self) -> Bool {
+  (every replayed in @replays { replayed is :won(_) })
+    and every compared in @comparisons { compared.fit == :intended }
+}
+
+pub spec fn Findings.has_a_fault(self) -> Bool {
+  (any replayed in @replays { replayed is not :won(_) and replayed is not :stopped(_) })
+    or any compared in @comparisons { compared.fit == :shortcut or compared.fit == :unintended }
 }
 
 // Counts the wins that aren't one of the puzzle's solutions.
@@ -93,6 +125,21 @@ pub fn check(puzzle: Puzzle, limits: Limits) -> Findings {
       and result.wins.size == found.lines.size
       and result.other_count() == found.other_count
       and result.may_be_one == found.may_be_one
+  }
+
+  // Each solution is played, and "as intended" means that it wins and that each win is a solution.
+  claim result.replays.size == puzzle.solutions.size
+  claim if result.verdict() == :as_intended {
+    (every solution in puzzle.solutions { wins_as_written(puzzle, solution, limits.max_triggers) })
+      and (every win in result.wins { is_intended(puzzle, win) })
+      and result.other_count() == 0
+  }
+
+  // Unless a solution fails, "not as intended" takes a win that can't be a solution with padding.
+  claim if result.verdict() == :not_as_intended {
+    (any i in 0..puzzle.solutions.size {
+      replay(puzzle, puzzle.solutions[i], limits.max_triggers).has_failed()
+    }) or any win in result.wins { holds_no_solution(puzzle, win) }
   }
 
   // A survey skips only by moves that can be swapped.

@@ -310,3 +310,35 @@ test "intended wins don't count toward the limit on wins" with scenarios {
     expect listing(2, ["A", "D"]) == "ABCD There are 4 wins"
   })
 }
+
+test "a stop leaves a puzzle with solutions unknown, unless something is really wrong"
+    with scenarios {
+  (attack, blast) = ("attack the foe with Knight", "play Bomb")
+  right = "{bomb}\nsolution:\n{attack}\n{blast}"
+  with_tool(() => {
+    expect ending("", right) == "0: Verdict: as intended. There is exactly one win."
+    expect ending("--max-states 6", right)
+      == "3: Verdict: unknown. The search found one win, but didn't finish."
+    expect ending("--max-states 1", "{right}\nsolution:\n{blast}\n{attack}")
+      == "1: Verdict: not as intended. The search found no win, but didn't finish."
+    expect ending("--max-states 6", "{bomb}\nsolution:\nplay Shield\n{blast}\n{attack}")
+      == "1: Verdict: not as intended. The search found one win, but didn't finish."
+    expect ending("--max-triggers 2", "{witch}\nsolution:\nplay Dart")
+      == "3: Verdict: unknown. The search didn't finish, and its 2 wins may be one win with padding."
+  })
+}
+
+test "the solutions come after the endless combinations" with scenarios {
+  with_tool(() => {
+    expect ending("", "{troll}\nsolution:\nplay Quake", 6) == """
+      1:   The triggers of Troll then fire forever.
+
+      Solution 1 fails at step 1: it sets off endless triggers.
+
+      Tables searched: 2. Actions made: 2. Reorderings skipped: 0.
+      Verdict: not as intended. There is no win.
+      """
+
+    expect run_command("--help").stdout.contains("solution:")
+  })
+}

@@ -22,9 +22,12 @@ pub fn Replay.has_failed(self) -> Bool {
   }
 }
 
+pub spec fn wins_as_written(puzzle: Puzzle, solution: [Action], max_triggers: Size) -> Bool {
+  referee.is_win(puzzle, as_played(puzzle, solution, max_triggers), max_triggers)
+}
+
 pub fn replay(puzzle: Puzzle, solution: [Action], max_triggers: Size) -> Replay {
-  claim (result is :won(_))
-    == referee.is_win(puzzle, as_played(puzzle, solution, max_triggers), max_triggers)
+  claim (result is :won(_)) == wins_as_written(puzzle, solution, max_triggers)
 
   // Reaching the limit on triggers is a failure only if the game has seen that they never end.
   claim if result is :endless(_) { last_outcome returned (:endless(_), _) }
@@ -51,7 +54,7 @@ pub fn replay(puzzle: Puzzle, solution: [Action], max_triggers: Size) -> Replay 
 }
 
 // A step doesn't say which copy of a spell it plays. It's the first that's in the hand by then.
-pub fn as_played(puzzle: Puzzle, solution: [Action], max_triggers: Size) -> List<Action> {
+fn as_played(puzzle: Puzzle, solution: [Action], max_triggers: Size) -> List<Action> {
   var line = copy solution, judge = Referee.new(puzzle, max_triggers)
   for edit action in line {
     if not puzzle.card_of(action.source).is_unit

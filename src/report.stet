@@ -141,24 +141,23 @@ fn summary(limits: Limits, findings: Findings) -> Text {
     text += "A chain of triggers was stopped by --max-triggers {limits.max_triggers}.\n"
   }
 
-  text + "Verdict: {verdict(limits, findings)}\n"
+  text + "Verdict: {findings.verdict().words}. {win_count(limits, findings)}\n"
 }
 
-fn verdict(limits: Limits, findings: Findings) -> Text {
+fn win_count(limits: Limits, findings: Findings) -> Text {
   count = findings.wins.size
-  match findings.verdict() {
-    :unique => "unique. There is exactly one win."
-    :impossible => "impossible. There is no win."
-    :several if findings.stops.any() =>
-      "not unique. The search found {count} wins, but didn't finish."
-    :several if count > findings.listed(limits).size =>
-      "not unique. There are at least {count} wins."
-    :several => "not unique. There are {count} wins."
-    :unknown if count > 1 =>
-      "unknown. The search didn't finish, and its {count} wins may be one win with padding."
-    :unknown => {
-      "unknown. The search found {if count == 0 { "no" } else { "one" }} win, but didn't finish."
-    }
+  if findings.may_be_one {
+    return "The search didn't finish, and its {count} wins may be one win with padding."
+  }
+
+  match (count, findings.stops.any()) {
+    (0, true) => "The search found no win, but didn't finish."
+    (1, true) => "The search found one win, but didn't finish."
+    (_, true) => "The search found {count} wins, but didn't finish."
+    (0, false) => "There is no win."
+    (1, false) => "There is exactly one win."
+    (_, false) if count > findings.listed(limits).size => "There are at least {count} wins."
+    (_, false) => "There are {count} wins."
   }
 }
 
