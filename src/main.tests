@@ -342,3 +342,328 @@ test "the solutions come after the endless combinations" with scenarios {
     expect run_command("--help").stdout.contains("solution:")
   })
 }
+
+test "a win that skips some of a solution's steps is a shortcut" with scenarios {
+  input = """
+    mana: 4
+    life: 8
+    hand: Blood Pact, Second Wind
+    board: Berserker
+
+    unit Berserker: cost 3, 3/5
+      when hurt: boost self +2/+0
+    spell Blood Pact: cost 1
+      play at ally: damage target 1, boost target +3/+0
+    spell Second Wind: cost 2
+      play at ally: ready target
+
+    solution:
+      attack the foe with Berserker
+      play Second Wind at Berserker
+      play Blood Pact at Berserker
+      attack the foe with Berserker
+    """
+
+  stdout = """
+    Win 1, in 2 actions:
+      1. play Blood Pact at Berserker    mana 3, life 8
+      2. attack the foe with Berserker   mana 3, life 0
+      Unused: Second Wind
+      Shortcut of solution 1. Steps left out: 2, 4
+
+    Solution 1 wins against up to 11 life.
+
+    Tables searched: 12. Actions made: 16. Reorderings skipped: 0.
+    Verdict: not as intended. There is exactly one win.
+
+    """
+
+  with_tool(() => {
+    expect run_command("", input: input) == CommandResult { exit_code: 1, stdout }
+  })
+}
+
+test "a pasted solution is matched in any order, and another win is unintended" with scenarios {
+  input = """
+    {egg.utf8_lossy()}
+    solution:
+      1. play Blood Pact at Egg         mana 3, life 7
+      2. play Fire Bolt at enemy Wall   mana 0, life 7
+      3. attack enemy Wall with Egg     mana 0, life 7
+      4. attack the foe with Drake      mana 0, life 3
+      5. attack the foe with Knight     mana 0, life 0
+    """
+
+  stdout = """
+    Win 1, in 5 actions:
+      1. play Blood Pact at Egg          mana 3, life 7
+      2. play Fire Bolt at the foe       mana 0, life 4
+      3. attack enemy Wall with Knight   mana 0, life 4
+      4. attack enemy Wall with Egg      mana 0, life 4
+      5. attack the foe with Drake       mana 0, life 0
+      Unused: Rally
+      Unintended, nearest to solution 1. New steps: 2, 3. Steps left out: 2, 5
+
+    Win 2, in 5 actions:
+      1. play Blood Pact at Egg         mana 3, life 7
+      2. play Fire Bolt at enemy Wall   mana 0, life 7
+      3. attack enemy Wall with Egg     mana 0, life 7
+      4. attack the foe with Knight     mana 0, life 4
+      5. attack the foe with Drake      mana 0, life 0
+      Unused: Rally
+      Intended: solution 1
+
+    Unused by every win above: Rally
+
+    Solution 1 wins against up to 7 life.
+
+    Tables searched: 73. Actions made: 109. Reorderings skipped: 18.
+    Verdict: not as intended. There are 2 wins.
+
+    """
+
+  with_tool(() => {
+    expect run_command("", input: input) == CommandResult { exit_code: 1, stdout }
+  })
+}
+
+test "a puzzle whose wins are all solutions is as intended, whatever the limit on wins"
+    with scenarios {
+  input = """
+    solution:
+      1. play Blood Pact at Egg         mana 3, life 7
+      2. play Fire Bolt at enemy Wall   mana 0, life 7
+      3. attack enemy Wall with Egg     mana 0, life 7
+      4. attack the foe with Drake      mana 0, life 3
+      5. attack the foe with Knight     mana 0, life 0
+    solution:
+      attack enemy Wall with Knight
+      play Blood Pact at Egg
+      attack enemy Wall with Egg
+      attack the foe with Drake
+      play Fire Bolt at the foe
+
+    {egg.utf8_lossy()}
+    """
+
+  stdout = """
+    Win 1, in 5 actions:
+      1. play Blood Pact at Egg          mana 3, life 7
+      2. play Fire Bolt at the foe       mana 0, life 4
+      3. attack enemy Wall with Knight   mana 0, life 4
+      4. attack enemy Wall with Egg      mana 0, life 4
+      5. attack the foe with Drake       mana 0, life 0
+      Unused: Rally
+      Intended: solution 2
+
+    Win 2, in 5 actions:
+      1. play Blood Pact at Egg         mana 3, life 7
+      2. play Fire Bolt at enemy Wall   mana 0, life 7
+      3. attack enemy Wall with Egg     mana 0, life 7
+      4. attack the foe with Knight     mana 0, life 4
+      5. attack the foe with Drake      mana 0, life 0
+      Unused: Rally
+      Intended: solution 1
+
+    Unused by every win above: Rally
+
+    Solution 1 wins against up to 7 life.
+    Solution 2 wins against up to 7 life.
+
+    Tables searched: 73. Actions made: 109. Reorderings skipped: 18.
+    Verdict: as intended. There are 2 wins.
+
+    """
+
+  with_tool(() => {
+    expect run_command("--max-wins 1", input: input) == CommandResult { exit_code: 0, stdout }
+  })
+}
+
+test "a solution that fails says why, and a win can still have its actions" with scenarios {
+  input = """
+    mana: 3
+    life: 7
+    hand: Fire Bolt, Ritual
+    board: Knight
+
+    unit Knight: cost 3, 3/4
+    spell Fire Bolt: cost 4
+      play at any: damage target 4
+    spell Ritual: cost 0
+      play at ally: damage target 2, mana 2
+
+    solution:
+      attack the foe with Knight
+      play Fire Bolt at the foe
+      play Ritual at Knight
+    solution:
+      play Ritual at Knight
+      play Fire Bolt at the foe
+    """
+
+  stdout = """
+    Win 1, in 3 actions:
+      1. play Ritual at Knight        mana 5, life 7
+      2. play Fire Bolt at the foe    mana 1, life 3
+      3. attack the foe with Knight   mana 1, life 0
+      Unused: none
+      Intended: solution 1
+
+    Solution 1 fails at step 2: it costs 4 mana, and you have 3.
+    Solution 2 fails: the foe is left with 3 life.
+
+    Tables searched: 7. Actions made: 9. Reorderings skipped: 0.
+    Verdict: not as intended. There is exactly one win.
+
+    """
+
+  with_tool(() => {
+    expect run_command("", input: input) == CommandResult { exit_code: 1, stdout }
+  })
+}
+
+test "a solution can have comments, and use the copies in either order" with scenarios {
+  input = """
+    mana: 2
+    life: 6
+    hand: Rally
+    board: Imp, Imp
+
+    solution:  # Rally first: both Imps gain
+      play Rally
+      # Either Imp can go first.
+      attack the foe with Imp #2
+      attack the foe with Imp #1  # the last blow
+
+    unit Imp: cost 1, 2/1
+    spell Rally: cost 2
+      play: boost allies +2/+0
+    """
+
+  stdout = """
+    Win 1, in 3 actions:
+      1. play Rally                   mana 0, life 6
+      2. attack the foe with Imp #1   mana 0, life 2
+      3. attack the foe with Imp #2   mana 0, life 0
+      Unused: none
+      Intended: solution 1
+
+    Solution 1 wins against up to 8 life.
+
+    Tables searched: 10. Actions made: 14. Reorderings skipped: 0.
+    Verdict: as intended. There is exactly one win.
+
+    """
+
+  with_tool(() => {
+    expect run_command("", input: input) == CommandResult { exit_code: 0, stdout }
+  })
+}
+
+test "the list ends just before the first unintended win past the limit" with scenarios {
+  input = """
+    mana: 4
+    life: 6
+    hand: Meteor, Fire Bolt, Spark, Spark
+    board: Knight
+
+    unit Knight: cost 3, 4/4
+    spell Meteor: cost 4
+      play: damage foe 6
+    spell Fire Bolt: cost 3
+      play at any: damage target 3
+    spell Spark: cost 1
+      play at any: damage target 1
+
+    solution:
+      play Meteor
+    """
+
+  stdout = """
+    Win 1, in 1 action:
+      1. play Meteor   mana 0, life 0
+      Unused: Knight, Fire Bolt, Spark #1, Spark #2
+      Intended: solution 1
+
+    Win 2, in 2 actions:
+      1. play Fire Bolt at the foe    mana 1, life 3
+      2. attack the foe with Knight   mana 1, life 0
+      Unused: Meteor, Spark #1, Spark #2
+      Unintended, nearest to solution 1. New steps: 1, 2. Steps left out: 1
+
+    There are more wins. To list them, raise --max-wins.
+
+    Unused by every win above: Spark #1, Spark #2
+
+    Solution 1 wins against up to 6 life.
+
+    Tables searched: 20. Actions made: 40. Reorderings skipped: 3.
+    Verdict: not as intended. There are at least 3 wins.
+
+    """
+
+  with_tool(() => {
+    expect run_command("--max-wins 1", input: input) == CommandResult { exit_code: 1, stdout }
+  })
+}
+
+test "a solution that's stopped hasn't failed, and a win can be its padded form" with scenarios {
+  input = """
+    mana: 1
+    life: 2
+    hand: Dart
+    board: Imp, Witch
+
+    unit Imp: cost 2, 0/1
+      power 0: return self
+      when spell played: boost self +0/+1
+    unit Witch: cost 2, 0/1
+      when spell played: damage foe 1
+    spell Dart: cost 1
+      play: damage foe 1
+
+    solution:
+      play Dart
+    """
+
+  stdout = """
+    Win 1, in 2 actions:
+      1. use the power of Imp   mana 1, life 2
+      2. play Dart              mana 0, life 0
+      Unused: none
+      Padded form of solution 1
+
+    Perhaps endless:
+      1. play Dart
+      The triggers were still firing at the limit.
+
+    Solution 1 is stopped at step 1 by --max-triggers.
+
+    Tables searched: 5. Actions made: 6. Reorderings skipped: 0.
+    A chain of triggers was stopped by --max-triggers 1.
+    Verdict: unknown. The search found one win, but didn't finish.
+
+    """
+
+  with_tool(() => {
+    expect run_command("--max-triggers 1", input: input) == CommandResult { exit_code: 3, stdout }
+  })
+}
+
+test "a step has to say which copy of a unit it means" with scenarios {
+  input = """
+    mana: 0
+    life: 4
+    board: Imp, Imp
+    unit Imp: cost 1, 2/1
+    solution:
+      attack the foe with Imp #1
+      attack the foe with Imp
+    """
+
+  refusal = "winturn: line 7: say which copy of Imp it is, as in 'Imp #1'\n"
+  with_tool(() => {
+    expect run_command("", input: input) == CommandResult { exit_code: 2, stderr: refusal }
+  })
+}
