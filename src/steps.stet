@@ -5,7 +5,7 @@ import ./puzzle { Action, Puzzle, Target, Verb }
 import ./rules { Rules }
 
 // One way to divide a step, before its names are looked up.
-data Phrase { verb: Verb, source: Text, target: Text? = none }
+data Phrase { verb: Verb, source: Str, target: Str? = none }
 
 // A spell is given as its first copy, since the hand decides which one is played.
 pub fn read_step(puzzle: Puzzle, line: Str) -> Action {
@@ -70,22 +70,19 @@ fn phrases_of(step: Str) -> List<Phrase> {
   if step.strip_prefix("play ") is some(rest) { return aimed_phrases(:play, rest) }
   if step.strip_prefix("use the power of ") is some(rest) { return aimed_phrases(:power, rest) }
   rest = step.strip_prefix("attack ") else return []
-  divisions(rest, "with").map(((target, source)) => Phrase { verb: :attack, source, target })
+  divisions(rest, " with ").map(((target, source)) => Phrase { verb: :attack, source, target })
 }
 
 fn aimed_phrases(verb: Verb, text: Str) -> List<Phrase> {
-  divisions(text, "at").map(((source, target)) => Phrase { verb, source, target })
+  divisions(text, " at ").map(((source, target)) => Phrase { verb, source, target })
     + [Phrase { verb, source: text }]
 }
 
-// Returns the words before and after each use of a word.
-fn divisions(text: Str, joiner: Str) -> List<(Text, Text)> {
-  words = text.words().list()
-  var found = List<(Text, Text)>()
-  for at in 1..words.size - 1 {
-    if words[at] == joiner {
-      found.push((words[..at].join(" "), words[at + 1..].join(" ")))
-    }
+// Returns the text before and after each place where the joiner is. Those may overlap.
+fn divisions(text: Str, joiner: Str) -> List<(Str, Str)> {
+  var found = List<(Str, Str)>()
+  for at in 0..text.size {
+    if text.bytes[at..].starts_with(joiner) { found.push((text[..at], text[at + joiner.size..])) }
   }
 
   found
@@ -98,7 +95,7 @@ fn readings_of(puzzle: Puzzle, phrase: Phrase) -> List<Action> {
   })
 }
 
-fn targets_called(puzzle: Puzzle, name: Text?) -> List<Target> {
+fn targets_called(puzzle: Puzzle, name: Str?) -> List<Target> {
   words = name else return [:nothing]
   units = pieces_called(puzzle, words).map(piece => Target.unit(piece))
   if words == "the foe" { units + [Target.foe] } else { units }
