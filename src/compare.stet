@@ -69,6 +69,13 @@ fn unmatched(puzzle: Puzzle, line: [Action], other: [Action]) -> List<Int> {
 
   var spare = tally(puzzle, other), steps = List<Int>()
   for index, action in line {
+    invariant every deed: Deed {
+      (spare.get(deed) else 0)
+        == max(times(puzzle, other, deed) - times(puzzle, line[..index], deed), 0)
+    }
+
+    invariant steps.is_empty() == includes(puzzle, other, line[..index])
+
     edit count = spare.get_or_insert(deed_of(puzzle, action), 0)
     if count > 0 { count -= 1 } else { steps.push(index + 1) }
   }

@@ -29,13 +29,18 @@ pub spec fn wins_as_written(puzzle: Puzzle, solution: [Action], max_triggers: Si
 pub fn replay(puzzle: Puzzle, solution: [Action], max_triggers: Size) -> Replay {
   claim (result is :won(_)) == wins_as_written(puzzle, solution, max_triggers)
 
+  line = as_played(puzzle, solution, max_triggers)
+  if referee.is_win(puzzle, line, max_triggers) { return :won(most_life(puzzle, line)) }
+  why_not_won(puzzle, line, max_triggers)
+}
+
+fn why_not_won(puzzle: Puzzle, line: [Action], max_triggers: Size) -> Replay {
+  claim result is not :won(_)
+
   // Reaching the limit on triggers is a failure only if the game has seen that they never end.
   claim if result is :endless(_) { last_outcome returned (:endless(_), _) }
   claim if result is :short(_) { Referee.act never failed _ }
   claim if result is :refused(_, _) { Referee.foul returned some(_) }
-
-  line = as_played(puzzle, solution, max_triggers)
-  if referee.is_win(puzzle, line, max_triggers) { return :won(most_life(puzzle, line)) }
 
   var judge = Referee.new(puzzle, max_triggers)
   for index, action in line {

@@ -68,6 +68,8 @@ pub data Rules {
 }
 
 pub fn Rules.new(puzzle: Puzzle, max_triggers: Size) -> Rules {
+  claim result.can_win
+
   fields = Layout.of(puzzle)
   var rules = Rules {
     layout: fields,
