@@ -18,12 +18,23 @@ expect_text() {
   grep -qF -- "$2" "$1" || { echo "expected '$2' in $1, but got: $(cat "$1")"; exit 1; }
 }
 
+# Prints a puzzle, and then the wins in the file out as its solutions.
+with_listed_wins() {
+  cat "$1"
+  sed -n 's/^Win .*/solution:/p; /, life [0-9]*$/p' out
+}
+
 puzzles=$(dirname "$0")/../puzzles
 
 # Millions of tables, searched to the end.
 expect_exit 1 "$PROGRAM" "$puzzles/siege.txt"
 expect_text out 'Tables searched: 15,917,721.'
 expect_text out 'Verdict: not unique. There are 2 wins.'
+
+with_listed_wins "$puzzles/siege.txt" > solved
+expect_exit 0 "$PROGRAM" solved --max-wins 1
+expect_text out 'Tables searched: 15,917,721.'
+expect_text out 'Verdict: as intended. There are 2 wins.'
 
 # These counts are the ones that a survey gave when it went one table at a time. With less life,
 # millions of tables are alive.
@@ -62,6 +73,14 @@ expect_text out 'The search was stopped by --max-states 50000.'
 printf 'mana: 0\nlife: 999\nhand: Drip\nspell Drip: cost 0\nplay: damage foe 1, return self\n' > drip
 expect_exit 0 "$PROGRAM" < drip
 expect_text out 'Win 1, in 999 actions:'
+
+with_listed_wins drip > solved
+expect_exit 0 "$PROGRAM" solved
+expect_text out 'Solution 1 wins against up to 999 life.'
+
+# README.md's example.
+expect_exit 1 "$PROGRAM" "$puzzles/berserker.txt"
+expect_text out 'Shortcut of solution 1. Steps left out: 2, 4'
 
 # A verdict that nobody could read mustn't look like "unique".
 if [ -w /dev/full ]; then
