@@ -1,18 +1,14 @@
 # Notes
 
 ## Open questions
-The ticket on intended solutions leaves these to the programmer. The owner may want other answers.
+The ticket on damage equal to the mana leaves this to the programmer. The owner may want another
+answer.
 
-- **May a solution play a later copy of a unit first?** Here `play Imp #2` fails while Imp #1 is in
-  the hand, and the reason says so, because the game plays the first copy. The alternative is to
-  renumber the copies for her.
-- **Does `--max-triggers` cap "wins against up to N life"?** No. Once a solution has won, its last
-  step's triggers are followed for up to 1,000,000, the most that the option allows. If they've
-  neither ended nor repeated by then, N is the damage so far.
-- **What if two cards' names make a listed win ambiguous?** With spells called Fire and Fire at
-  Will, and a unit called Will, the report can print one step for two actions. Pasted, it's refused
-  as ambiguous, and she has to rename a card. A reading that no table could allow, such as a target
-  for a card that takes none, doesn't make a step ambiguous.
+- **Should a loop be shown with the mana that makes it hurt?** Here it isn't: a loop still gets its
+  shortest setup, and the report still describes its first round. So a free spell with `damage foe
+  mana, return self` is shown as a loop that deals nothing if you start with no mana, even if another
+  card would give you some. The wins that use it are listed as usual. The alternative is to search
+  for a setup after which the loop hurts the foe.
 
 ## Rules that must always hold
 1. Every win that's listed can be played as it's written, and never spends mana that I don't have.
@@ -28,6 +24,10 @@ The ticket on intended solutions leaves these to the programmer. The owner may w
 10. It's called "not as intended" only if a solution really fails or some win really isn't one of
     mine, whatever the limits.
 11. A listed win, pasted as a solution, never fails.
+12. `damage WHO mana` deals exactly the mana that I have at that moment, and leaves my mana as it
+    was.
+13. A puzzle that doesn't use `damage WHO mana` gets the report that it would if there were no such
+    effect, as fast.
 
 ## Other rules
 - A line that takes all the actions of a shorter win, and some more, is that win with padding, even
@@ -58,8 +58,8 @@ The ticket on intended solutions leaves these to the programmer. The owner may w
   would be beaten before it starts. Its setup is the shortest after which the round comes back to
   the same table within 100 rounds.
 - A loop may be shown as harmless, though it would hurt the foe through a trigger after another
-  setup, or at another unit. Chains are listed for each set of units, with copies told apart, so ten
-  copies of a card can give 1,023.
+  setup, or at another unit, or once you have mana. Chains are listed for each set of units, with
+  copies told apart, so ten copies of a card can give 1,023.
 - Nothing but a comment may follow `solution:` on its line. A colon in a comment doesn't end a
   solution.
 - A step may number a card that the report wouldn't, if there is such a copy. A spell's number makes
@@ -69,3 +69,11 @@ The ticket on intended solutions leaves these to the programmer. The owner may w
 - A solution's triggers are called endless just when the search would call them so. If they reach
   `--max-triggers` first, the solution is stopped.
 - The win that's found just past `--max-wins` isn't listed, but it counts toward the verdict.
+- A solution can't play a later copy of a unit first. `play Imp #2` fails while Imp #1 is in the
+  hand, and the reason says so.
+- `--max-triggers` doesn't cap "wins against up to N life". Once a solution has won, its last step's
+  triggers are followed for up to 1,000,000, the most that the option allows. If they've neither
+  ended nor repeated by then, N is the damage so far.
+- Names such as Fire, Will and Fire at Will can make the report print one step for two actions.
+  Pasted, it's refused as ambiguous, and a card has to be renamed. A reading that no table could
+  allow, such as a target for a card that takes none, doesn't make a step ambiguous.
