@@ -24,17 +24,22 @@ pub data Footprint {
   fighters: Pieces = 0,
   pays: Bool = false,
   gains: Bool = false,
+  // It may deal damage equal to the mana.
+  measures: Bool = false,
   triggers: Set<Trigger> = Set(),
 }
 
 // Whatever touches a piece reads where it is.
 pub inline fn Footprint.sees(self) -> Pieces { @looks | @places | @readies | @boosts | @fighters }
 
+// A gain reads the mana too, since it stops at the limit.
+pub inline fn Footprint.reads_mana(self) -> Bool { @gains or @measures }
+
 // Two payments that are affordable in one order are affordable in the other, so paying only clashes
-// with gaining mana.
+// with reading the mana.
 pub fn disturbs(a: Footprint, b: Footprint) -> Bool {
   (a.places & b.sees()) | (a.readies & b.readies) | (a.boosts & b.fighters) != 0
-    or (a.gains and (b.pays or b.gains))
+    or (a.reads_mana() and (b.pays or b.gains))
 }
 
 const row_size = 16
@@ -146,7 +151,10 @@ fn Footprint.take_step(edit self, rules: Rules, step: Step, target: Pieces) {
   claim @extends(old self, rules) and @covers_step(rules, step, target)
 
   match step {
-    :damage(reach, _) => @damage(rules, units_reached(reach, target))
+    :damage(reach, amount) => {
+      if amount == :mana { @measures = true }
+      @damage(rules, units_reached(reach, target))
+    }
     :boost(reach, _, _) => @boosts |= units_reached(reach, target)
     :ready(reach) => @readies |= units_reached(reach, target)
     :recall(reach) => @places |= units_reached(reach, target)
@@ -252,7 +260,8 @@ pub spec fn Footprint.covers_step(self, rules: Rules, step: Step, target: Pieces
   opaque
 
   match step {
-    :damage(reach, _) => @covers_damage(rules, units_reached(reach, target))
+    :damage(reach, amount) =>
+      (amount != :mana or @measures) and @covers_damage(rules, units_reached(reach, target))
     :boost(reach, _, _) => is_within(units_reached(reach, target), @boosts)
     :ready(reach) => is_within(units_reached(reach, target), @readies)
     :recall(reach) => is_within(units_reached(reach, target), @places)

@@ -39,7 +39,7 @@ test "independent moves can be swapped, wherever a random game leads" {
 }
 
 // Says whether the first two cards that can be played are independent.
-fn are_independent(first: Str, second: Str, trigger_line: Str = "") -> Bool {
+fn are_independent(first: Str, second: Str, trigger_line: Str = "", cost: Int = 1) -> Bool {
   text = """
     mana: 2
     life: 9
@@ -47,9 +47,9 @@ fn are_independent(first: Str, second: Str, trigger_line: Str = "") -> Bool {
     board: Imp
     unit Imp: cost 1, 1/3
     {trigger_line}
-    spell A: cost 1
+    spell A: cost {cost}
     play: {first}
-    spell B: cost 1
+    spell B: cost {cost}
     play: {second}
     """
 
@@ -69,4 +69,14 @@ test "moves clash over mana and units, even through a trigger" {
   expect not are_independent("damage foe 1", "mana 1")
   expect not are_independent("boost all 1/1", "damage all 1")
   expect not are_independent("damage foe 1", "damage all 1", "when hurt: mana 1")
+}
+
+test "damage equal to the mana clashes with a payment or a gain, even through a trigger" {
+  expect not are_independent("damage foe mana", "damage foe 1")
+  expect not are_independent("damage foe 1", "damage all 1", "when hurt: damage foe mana")
+  expect not are_independent("damage foe mana", "mana 1", cost: 0)
+}
+
+test "it doesn't clash with a move that leaves the mana alone" {
+  expect are_independent("damage foe mana", each("damage foe 1", "damage foe mana"), cost: 0)
 }

@@ -215,9 +215,11 @@ inline fn Game.take_step(edit self, rules: Rules, step: Step, target: Pieces) {
 
   match step {
     :damage(reach, amount) => {
-      if aimed(reach, target) & foe != 0 { @damage_foe(rules, amount) }
+      points = if amount is :fixed(number) { number } else { @get(rules, :mana) }
+      if points == 0 { return }
+      if aimed(reach, target) & foe != 0 { @damage_foe(rules, points) }
       units = @present(rules, reach, target)
-      if units != 0 { @damage(rules, units, amount) }
+      if units != 0 { @damage(rules, units, points) }
     }
     :boost(reach, attack, health) => @boost(rules, @present(rules, reach, target), attack, health)
     :ready(reach) => @ready(rules, @present(rules, reach, target) & rules.friendly)

@@ -85,7 +85,7 @@ pub fn deciding_bits(layout: Layout, touched: Footprint) -> Table {
 fn needed_bits(touched: Footprint, number: Number, all: u64) -> u64 {
   match number {
     :life => 0
-    :mana => if touched.gains { all } else { 0 }
+    :mana => if touched.reads_mana() { all } else { 0 }
     :board => all & touched.sees()
     :hand(piece) => if has(touched.sees(), piece) { all } else { 0 }
     :attack(unit) if has(touched.fighters, unit) => all

@@ -76,3 +76,23 @@ test "a boost stops at the limit, whatever it was first seen to add to" {
     expect compare_with_the_game<0>(compiled, amount, 50) > 500
   }
 }
+
+test "damage equal to the mana follows the mana, whatever it was first seen to be" {
+  compiled = Rules.new(
+    parse("""
+      mana: 8
+      life: 99
+      hand: Nova, Toll
+      enemy board: Wall
+      unit Wall: cost 0, 0/30
+        when hurt: damage foe mana
+      spell Nova: cost 0
+        play at any: damage target mana, return self
+      spell Toll: cost 2
+        play: return self
+      """),
+    max_triggers,
+  )
+
+  expect compare_with_the_game<0>(compiled, 0, 50) > 500
+}

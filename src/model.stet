@@ -2,7 +2,7 @@
 // is proved to follow it, so what's proved of it holds for the game.
 import ./layout { Layout }
 import ./packed { Body, Piece, Pieces, Table, is_in, no_body, only }
-import ./puzzle { Event, max_stat }
+import ./puzzle { Amount, Event, max_stat }
 import ./rules {
   Move, Rules, Step, Tactic, Trigger, aimed, foe, foe_lane, lanes, trigger, units_reached,
 }
@@ -136,9 +136,11 @@ pub spec fn Position.stepped(self, rules: Rules, step: Step, target: Pieces) -> 
 
   match step {
     :damage(reach, amount) => {
-      hit = if aimed(reach, target) & foe != 0 { @struck(rules, amount) } else { self }
+      points = @points(amount)
+      if points <= 0 { return self }
+      hit = if aimed(reach, target) & foe != 0 { @struck(rules, points) } else { self }
       units = units_reached(reach, target) & @board
-      if units != 0 { hit.damaged(rules, units, amount) } else { hit }
+      if units != 0 { hit.damaged(rules, units, points) } else { hit }
     }
     :boost(reach, attack, health) =>
       @edited(units_reached(reach, target) & @board, :boost(attack, health))
@@ -150,6 +152,14 @@ pub spec fn Position.stepped(self, rules: Rules, step: Step, target: Pieces) -> 
       if away != 0 { @entered(rules, away.trailing_zeros()) } else { self }
     }
     :mana(amount) => Position { ..self, mana: added(@mana, amount) }
+  }
+}
+
+// How much damage an effect deals if it happens now.
+pub spec fn Position.points(self, amount: Amount) -> Int {
+  match amount {
+    :fixed(number) => number
+    :mana => @mana
   }
 }
 

@@ -1,6 +1,6 @@
 // Reads a puzzle file. README.md describes the format.
 import ./puzzle {
-  Ability, Action, Aim, Card, Effect, Event, Life, Piece, Puzzle, Side, Stat, Who, Zone,
+  Ability, Action, Aim, Amount, Card, Effect, Event, Life, Piece, Puzzle, Side, Stat, Who, Zone,
 }
 import ./steps { read_step }
 
@@ -209,11 +209,9 @@ fn parse_effect(text: Str, aim: Aim, is_unit: Bool, declared: [(Text, Bool)]) ->
   }
 
   match text.words().list() {
-    ["damage", "foe", amount] => :damage(:foe, number(amount, 1, puzzle.max_life))
-    ["damage", "target", amount] if aim == :anything => {
-      :damage(:target, number(amount, 1, puzzle.max_life))
-    }
-    ["damage", who, amount] => :damage(units(who, aim, is_unit), number(amount, 1, puzzle.max_life))
+    ["damage", "foe", amount] => :damage(:foe, parse_amount(amount))
+    ["damage", "target", amount] if aim == :anything => :damage(:target, parse_amount(amount))
+    ["damage", who, amount] => :damage(units(who, aim, is_unit), parse_amount(amount))
     ["boost", who, amounts] => {
       (attack, health) = stat_pair(amounts)
       :boost(units(who, aim, is_unit), attack, health)
@@ -224,6 +222,10 @@ fn parse_effect(text: Str, aim: Aim, is_unit: Bool, declared: [(Text, Bool)]) ->
     ["mana", amount] => :mana(stat(amount))
     else => fail Mistake { message: "'{text}' isn't an effect" }
   }
+}
+
+fn parse_amount(word: Str) -> Amount {
+  if word == "mana" { :mana } else { :fixed(number(word, 1, puzzle.max_life)) }
 }
 
 // Reads a word that has to stand for units, and not for the foe or a spell.

@@ -25,7 +25,7 @@ test "every part of the format is read" {
     play: Ability {
       cost: 1,
       aim: :anything,
-      effects: [:damage(:target, 2), :mana(1), :recall(:itself)],
+      effects: [:damage(:target, :fixed(2)), :mana(1), :recall(:itself)],
     },
   }
 
@@ -34,7 +34,7 @@ test "every part of the format is read" {
   expect witch.power
     == Ability { cost: 1, aim: :ally, effects: [:boost(:target, 2, 0), :ready(:allies)] }
 
-  expect witch.triggers[:ally_dies] == [:summon(2), :damage(:foe, 1)]
+  expect witch.triggers[:ally_dies] == [:summon(2), :damage(:foe, :fixed(1))]
   expect read_back.cards[2].is_guard
 }
 
@@ -100,6 +100,29 @@ test "a mistake in an ability is refused" {
     == "6: a spell can only have a 'play' line"
   expect after_start("spell A: cost 1\nplay: summon Imp\nhand: A\nenemy reserve: Imp")
     == "0: A summons Imp, so put one in its side's reserve"
+}
+
+test "damage to anyone can be equal to the mana, in any kind of ability" {
+  who = each(Who.all)
+  lines = ["play at unit", "power 1 at unit", "when hurt"]
+    .filter(head => who != :target or head != "when hurt")
+    .map(head => "{head}: damage {who.word} mana")
+
+  imp = parse("mana: 1\nlife: 1\nunit Imp: cost 1, 1/1\n{lines.join("\n")}").cards[0]
+  expect imp.effects() == List.filled(lines.size, Effect.damage(who, :mana))
+}
+
+test "only damage takes the word, and only for those that a number could hurt" {
+  expect after_start("play at any: damage target mana") == "accepted"
+  expect after_start("play: mana mana") == "5: expected a number from 0 to 30, not 'mana'"
+  expect after_start("play: boost self +mana/+0")
+    == "5: expected a number from 0 to 30, not '+mana'"
+  expect after_start("power mana: mana 1") == "5: expected a number from 0 to 30, not 'mana'"
+  expect after_start("play: damage foe 0") == "5: expected a number from 1 to 999, not '0'"
+  expect after_start("play: damage foe +mana") == "5: expected a number from 1 to 999, not '+mana'"
+  expect after_start("play: damage target mana") == "5: there's no target, as the line has no 'at'"
+  expect after_start("spell A: cost 1\nplay: damage self mana")
+    == "6: a spell can only return itself"
 }
 
 test "a puzzle has to fit in the packed table" {

@@ -21,8 +21,11 @@ pub table Who | word: Str {
   everyone    | "all"
 }
 
+// How much damage an effect deals. `mana` is as much as the player has when the effect happens.
+pub type Amount = fixed(Life) | mana
+
 pub type Effect =
-  | damage(Who, Life)
+  | damage(Who, Amount)
   | boost(Who, attack: Stat, health: Stat)
   | ready(Who)
   | recall(Who)

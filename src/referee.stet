@@ -260,8 +260,10 @@ fn Referee.apply(edit self, effect: Effect, owner: Size, target: Target) {
   @applied = proof_only(@applied + [effect])
   match effect {
     :damage(who, amount) => {
-      if who == :foe or (who == :target and target == :foe) { @life -= amount }
-      @damage(@units(who, owner, target), amount)
+      points = if amount is :fixed(number) { number } else { @mana }
+      if points == 0 { return }
+      if who == :foe or (who == :target and target == :foe) { @life -= points }
+      @damage(@units(who, owner, target), points)
     }
     :boost(who, attack, health) => for piece in @units(who, owner, target) {
       edit status = @pieces[piece]

@@ -112,6 +112,31 @@ test "a returned card goes to the hand, and an enemy's leaves without dying" {
     == "mana 3, life 9: away, hand, away, hand"
 }
 
+// A spell with these effects, which is the last piece.
+fn nova(cost: Int, effects: Str) -> Text { "hand: Nova\nspell Nova: cost {cost}\nplay: {effects}" }
+
+test "damage equal to the mana takes what's left after the cost, deals it to each and spends none" {
+  board = "board: Scout, Ogre\nenemy board: Wall"
+  expect after("{board}\n{nova(1, "damage all mana")}", [play(3)])
+    == "mana 2, life 9: away, 3/2 ready, 1/1, away"
+  expect after(nova(2, "damage foe mana, mana 3, damage foe mana"), [play(0)])
+    == "mana 4, life 4: away"
+}
+
+test "with no mana it hurts nobody and sets off nothing, but the other effects happen" {
+  // The Drummer gains health from the spell, and would gain attack if it were hurt.
+  expect after("board: Drummer\n{nova(3, "damage all mana, damage foe 1")}", [play(1)])
+    == "mana 0, life 8: 1/6 ready, away"
+}
+
+test "a trigger takes the player's mana as it fires, even on the enemy's side" {
+  mine = "enemy board: Mine\nunit Mine: cost 0, 0/1\nwhen dies: damage foe mana"
+  board = "board: Witch, Egg\nreserve: Scout\n{mine}"
+
+  // The Witch's trigger gives a mana after the Mine has died, and before the Mine's fires.
+  expect after("{board}\n{nova(1, "damage all 1")}", [play(4)]).starts_with("mana 3, life 6:")
+}
+
 test "a chain of triggers ends when the foe is beaten, or at the limit" {
   start = setting("board: Phoenix, Phoenix\nhand: Quake")
   expect is_win(start, [play(2)], 100)

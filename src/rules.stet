@@ -1,7 +1,9 @@
 // A puzzle's cards, compiled into bit masks and numbered moves for the packed game.
 import ./layout { Layout, life_field }
 import ./packed { Body, Piece, Pieces, only, set_of }
-import ./puzzle { Ability, Action, Aim, Effect, Event, Life, Puzzle, Side, Stat, Target, Verb, Who }
+import ./puzzle {
+  Ability, Action, Aim, Amount, Effect, Event, Puzzle, Side, Stat, Target, Verb, Who,
+}
 
 // A set of targets has a lane for each unit, and a last one for the foe. A move that needs no
 // target takes the last lane too.
@@ -21,7 +23,7 @@ pub inline fn aimed(reach: Reach, target: Pieces) -> Pieces {
 pub inline fn units_reached(reach: Reach, target: Pieces) -> Pieces { aimed(reach, target) & ~foe }
 
 pub type Step =
-  | damage(Reach, Life)
+  | damage(Reach, Amount)
   | boost(Reach, attack: Stat, health: Stat)
   | ready(Reach)
   | recall(Reach)

@@ -18,6 +18,7 @@ spec fn Footprint.includes(self, other: Footprint) -> Bool {
     and is_within(other.fighters, @fighters)
     and (@pays or not other.pays)
     and (@gains or not other.gains)
+    and (@measures or not other.measures)
     and every fired in other.triggers { @triggers.has(fired) }
 }
 

@@ -11,7 +11,7 @@ import ../rules { Move, Rules, Step, Tactic, Trigger, foe, foe_lane, lanes, trig
 // Says that two positions are the same in all that a footprint reads.
 pub spec fn agree(touched: Footprint, a: Position, b: Position) -> Bool {
   (a.board ^ b.board) & touched.sees() == 0
-    and (not touched.gains or a.mana == b.mana)
+    and (not touched.reads_mana() or a.mana == b.mana)
     and every p in 0..32 {
       (not is_in(touched.sees(), p) or a.cells[p].held == b.cells[p].held)
         and (not is_in(touched.readies, p) or a.cells[p].ready == b.cells[p].ready)
@@ -234,15 +234,15 @@ proof fn steps_alike(twins: Twins, a: Position, b: Position, step: Step, target:
   rules = twins.rules
   match step {
     :damage(reach, amount) => {
-      units = units_reached(reach, target)
+      (units, points) = (units_reached(reach, target), a.points(amount))
       sees_alike(twins, a, b, units)
-      damages_alike(twins, a, b, units & a.board, amount)
+      damages_alike(twins, a, b, units & a.board, points)
       damages_alike(
         twins,
-        a.struck(rules, amount),
-        b.struck(rules, amount),
+        a.struck(rules, points),
+        b.struck(rules, points),
         units & a.board,
-        amount,
+        points,
       )
     }
     :boost(reach, attack, health) => {

@@ -95,9 +95,9 @@ proof fn steps_the_same(rules: Rules, a: Position, b: Position, step: Step, targ
   claim is_same(a.stepped(rules, step, target), b.stepped(rules, step, target))
 
   if step is :damage(reach, amount) {
-    units = units_reached(reach, target) & a.board
-    damages_the_same(rules, a, b, units, amount)
-    damages_the_same(rules, a.struck(rules, amount), b.struck(rules, amount), units, amount)
+    (units, points) = (units_reached(reach, target) & a.board, a.points(amount))
+    damages_the_same(rules, a, b, units, points)
+    damages_the_same(rules, a.struck(rules, points), b.struck(rules, points), units, points)
   }
 }
 
