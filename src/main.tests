@@ -667,3 +667,214 @@ test "a step has to say which copy of a unit it means" with scenarios {
     expect run_command("", input: input) == CommandResult { exit_code: 2, stderr: refusal }
   })
 }
+
+test "damage equal to the mana is dealt after the spell is paid for" with scenarios {
+  input = """
+    mana: 6
+    life: 3
+    hand: Fireball
+    spell Fireball: cost 2
+      play at any: damage target mana
+    solution:
+      play Fireball at the foe
+    """
+
+  stdout = """
+    Win 1, in 1 action:
+      1. play Fireball at the foe   mana 4, life 0
+      Unused: none
+      Intended: solution 1
+
+    Solution 1 wins against up to 4 life.
+
+    Tables searched: 1. Actions made: 1. Reorderings skipped: 0.
+    Verdict: as intended. There is exactly one win.
+
+    """
+
+  with_tool(() => {
+    expect run_command("", input: input) == CommandResult { exit_code: 0, stdout }
+  })
+}
+
+test "a power's cost is paid first too, so a solution can fall short" with scenarios {
+  input = """
+    mana: 5
+    life: 5
+    board: Mage
+    unit Mage: cost 2, 0/2
+      power 1: damage foe mana
+    solution:
+      use the power of Mage
+    """
+
+  stdout = """
+    Solution 1 fails: the foe is left with 1 life.
+
+    Tables searched: 2. Actions made: 1. Reorderings skipped: 0.
+    Verdict: not as intended. There is no win.
+
+    """
+
+  with_tool(() => {
+    expect run_command("", input: input) == CommandResult { exit_code: 1, stdout }
+  })
+}
+
+test "each effect takes the mana as it is by then, up to 30" with scenarios {
+  input = """
+    mana: 29
+    life: 50
+    hand: Surge
+    spell Surge: cost 1
+      play: damage foe mana, mana 3, damage foe mana
+    solution:
+      play Surge
+    """
+
+  stdout = """
+    Win 1, in 1 action:
+      1. play Surge   mana 30, life 0
+      Unused: none
+      Intended: solution 1
+
+    Solution 1 wins against up to 58 life.
+
+    Tables searched: 1. Actions made: 1. Reorderings skipped: 0.
+    Verdict: as intended. There is exactly one win.
+
+    """
+
+  with_tool(() => {
+    expect run_command("", input: input) == CommandResult { exit_code: 0, stdout }
+  })
+}
+
+test "a trigger's damage counts the mana that an earlier trigger gave" with scenarios {
+  input = """
+    mana: 3
+    life: 6
+    hand: Spark
+    board: Well, Totem
+    unit Well: cost 1, 0/1
+      when spell played: mana 2
+    unit Totem: cost 1, 0/1
+      when spell played: damage foe mana
+    spell Spark: cost 1
+      play: damage foe mana
+    solution:
+      play Spark
+    """
+
+  stdout = """
+    Win 1, in 1 action:
+      1. play Spark   mana 4, life 0
+      Unused: none
+      Intended: solution 1
+
+    Solution 1 wins against up to 6 life.
+
+    Tables searched: 1. Actions made: 1. Reorderings skipped: 0.
+    Verdict: as intended. There is exactly one win.
+
+    """
+
+  with_tool(() => {
+    expect run_command("", input: input) == CommandResult { exit_code: 0, stdout }
+  })
+}
+
+test "damage with no mana sets off no trigger" with scenarios {
+  input = """
+    mana: 1
+    life: 3
+    hand: Quake
+    board: Bell
+    unit Bell: cost 1, 0/3
+      when hurt: damage foe 3
+    spell Quake: cost 1
+      play: damage all mana
+    """
+
+  stdout = """
+    Tables searched: 2. Actions made: 1. Reorderings skipped: 0.
+    Verdict: impossible. There is no win.
+
+    """
+
+  with_tool(() => {
+    expect run_command("", input: input) == CommandResult { exit_code: 1, stdout }
+  })
+}
+
+test "an enemy's damage is equal to the player's mana" with scenarios {
+  input = """
+    mana: 3
+    life: 4
+    board: Knight, Egg
+    enemy board: Bomb
+    unit Knight: cost 3, 2/5
+    unit Egg: cost 1, 0/3
+      when dies: damage foe 4
+    unit Bomb: cost 2, 0/2, guard
+      when dies: damage enemies mana
+    """
+
+  stdout = """
+    Win 1, in 1 action:
+      1. attack enemy Bomb with Knight   mana 3, life 0
+      Unused: none
+
+    Tables searched: 1. Actions made: 1. Reorderings skipped: 0.
+    Verdict: unique. There is exactly one win.
+
+    """
+
+  with_tool(() => {
+    expect run_command("", input: input) == CommandResult { exit_code: 0, stdout }
+  })
+}
+
+test "a win can gain mana first, to deal more" with scenarios {
+  input = """
+    mana: 1
+    life: 2
+    hand: Ritual, Fireball
+    spell Ritual: cost 0
+      play: mana 3
+    spell Fireball: cost 2
+      play at any: damage target mana
+    """
+
+  stdout = """
+    Win 1, in 2 actions:
+      1. play Ritual                mana 4, life 2
+      2. play Fireball at the foe   mana 2, life 0
+      Unused: none
+
+    Tables searched: 2. Actions made: 2. Reorderings skipped: 0.
+    Verdict: unique. There is exactly one win.
+
+    """
+
+  with_tool(() => {
+    expect run_command("", input: input) == CommandResult { exit_code: 0, stdout }
+  })
+}
+
+test "only damage can be equal to the mana" with scenarios {
+  input = """
+    mana: 2
+    life: 4
+    hand: Mirror, Prism
+    spell Mirror: cost 0
+      play: damage foe mana
+    spell Prism: cost 0
+      play: mana mana
+    """
+
+  refusal = "winturn: line 7: expected a number from 0 to 30, not 'mana'\n"
+  with_tool(() => {
+    expect run_command("", input: input) == CommandResult { exit_code: 2, stderr: refusal }
+  })
+}
