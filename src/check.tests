@@ -48,6 +48,21 @@ test "a limit can make a verdict unknown, but can't change it to another" {
   expect verdicts[(:unique, :unknown)] > 100 and verdicts[(:several, :several)] > 100
 }
 
+test "skipping doesn't hide a win that has to deal its damage before it pays for another card" {
+  start = parse("""
+    mana: 3
+    life: 4
+    hand: Dart, Nova
+    spell Dart: cost 2
+      play: damage foe 1
+    spell Nova: cost 0
+      play: damage foe mana
+    """)
+
+  limits = Limits { max_states: 1000, max_triggers, max_wins: 4, skips: true }
+  expect check(start, limits).wins.map(win => win.map(action => action.source)) == [[1, 0]]
+}
+
 // Mostly a puzzle's wins, with one sometimes left out or reordered, or another line added.
 fn drawn_solutions(start: Puzzle, wins: [List<Action>], edit rng: Rng) -> List<List<Action>> {
   var solutions = copy wins

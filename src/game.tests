@@ -88,3 +88,12 @@ test "the same holds with large numbers, and on later pieces and words" {
 
   expect wide > 20
 }
+
+test "a chain of damage equal to the mana goes on only while there's some" {
+  troll = "board: Troll\nunit Troll: cost 0, 0/2\nwhen hurt: boost self 0/30"
+  expect outcome_of_quake("{troll}, damage self mana", 1000) == :done
+
+  // The 30th trigger has enough mana to kill it.
+  expect outcome_of_quake("{troll}, mana 1, damage self mana", 29) == :stopped
+  expect outcome_of_quake("{troll}, mana 1, damage self mana", 30) == :done
+}

@@ -134,6 +134,19 @@ test "loops are listed with their setup and what they gain" with scenarios {
   })
 }
 
+test "a loop whose damage is equal to the mana is described by its first round" with scenarios {
+  echo = "life: 9\nhand: Echo\nspell Echo: cost 0\nplay: damage foe mana, return self"
+  with_tool(() => {
+    expect run_command("", input: "mana: 2\n{echo}").stdout
+      .contains("Step 1 can be repeated forever. The first round deals 2 damage to the foe.")
+
+    // It starts out harmless, and still wins.
+    growing = run_command("", input: "mana: 0\n{echo}, mana 1").stdout
+    expect growing.contains("Step 1 can be repeated forever. The first round gains 1 mana.")
+    expect growing.starts_with("Win 1, in 5 actions:")
+  })
+}
+
 const troll = """
   mana: 0
   life: 5

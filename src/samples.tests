@@ -73,12 +73,12 @@ fn effects(edit rng: Rng, aim: Str, is_unit: Bool) -> Text {
   if aim != "" and aim != " at any" { units += List.filled(6, "target") }
 
   var chosen = List<Text>()
-  if aim == " at any" { chosen.push("damage target {1 + rng.below(2)}") }
+  if aim == " at any" { chosen.push("damage target {amount(edit rng)}") }
   for _ in chosen.size..1 + rng.below(2) {
     who = pick(edit rng, units)
     chosen.push(match rng.below(13) {
-      0..=2 => "damage {who} {1 + rng.below(2)}"
-      3..=4 => "damage foe {1 + rng.below(2)}"
+      0..=2 => "damage {who} {amount(edit rng)}"
+      3..=4 => "damage foe {amount(edit rng)}"
       5..=6 => "boost {who} {rng.below(3)}/{rng.below(2)}"
       7 => "boost {who} 29/29"
       8 => "ready {who}"
@@ -90,6 +90,8 @@ fn effects(edit rng: Rng, aim: Str, is_unit: Bool) -> Text {
 
   chosen.join(", ")
 }
+
+fn amount(edit rng: Rng) -> Text { pick(edit rng, ["1", "1", "2", "2", "mana"]) }
 
 fn pick(edit rng: Rng, words: [Text]) -> Text { words[rng.below(words.size)] }
 
