@@ -4,7 +4,7 @@ import ./layout { Layout }
 import ./packed { Body, Piece, Pieces, Table, is_in, no_body, only }
 import ./puzzle { Amount, Event, max_stat }
 import ./rules {
-  Move, Rules, Step, Tactic, Trigger, aimed, foe, foe_lane, lanes, trigger, units_reached,
+  Move, Reach, Rules, Step, Tactic, Trigger, aimed, foe, foe_lane, lanes, trigger, units_reached,
 }
 
 // What a table says about one piece, apart from whether it's on the board.
@@ -152,6 +152,42 @@ pub spec fn Position.stepped(self, rules: Rules, step: Step, target: Pieces) -> 
       if away != 0 { @entered(rules, away.trailing_zeros()) } else { self }
     }
     :mana(amount) => Position { ..self, mana: added(@mana, amount) }
+  }
+}
+
+// Damage equal to the mana takes just that much from each that it reaches, and spends nothing.
+pub proof fn deals_the_mana(rules: Rules, now: Position, reach: Reach, target: Pieces) {
+  require now.is_sound()
+
+  spec next = now.stepped(rules, :damage(reach, :mana), target)
+  spec is_at_foe = rules.can_win and aimed(reach, target) & foe != 0
+  claim next.mana == now.mana
+  claim next.life == if is_at_foe { max(now.life - now.mana, 0) } else { now.life }
+  claim if now.mana == 0 { next == now }
+  claim every p in 0..32 {
+    (health, is_present) = (now.cells[p].health, is_in(now.board, p))
+    if now.mana > 0 and is_present and is_in(units_reached(reach, target), p) {
+      next.cells[p].health == max(health - now.mana, 0)
+        and is_in(next.board, p) == (health > now.mana)
+    } else {
+      next.cells[p] == now.cells[p] and is_in(next.board, p) == is_present
+    }
+  }
+
+  units = units_reached(reach, target) & now.board
+  hits_each(rules, if is_at_foe { now.struck(rules, now.mana) } else { now }, units, now.mana)
+}
+
+proof fn hits_each(rules: Rules, now: Position, units: Pieces, amount: Int) {
+  spec next = now.damaged(rules, units, amount)
+  claim every p in 0..32 {
+    (health, is_present) = (now.cells[p].health, is_in(now.board, p))
+    if is_in(units, p) {
+      next.cells[p].health == max(health - amount, 0)
+        and is_in(next.board, p) == (is_present and health > amount)
+    } else {
+      next.cells[p] == now.cells[p] and is_in(next.board, p) == is_present
+    }
   }
 }
 

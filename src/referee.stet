@@ -61,6 +61,21 @@ spec fn gives_no_mana(effects: [Effect]) -> Bool {
   every effect in effects { effect is not :mana(_) }
 }
 
+// Says that each of some units has lost an amount of health, or has died if it had no more than
+// that, and that the other pieces are as they were.
+spec fn are_hit(before: [Status], after: [Status], units: [Size], amount: Int) -> Bool {
+  after.size == before.size and every piece in 0..before.size {
+    (was, now) = (before[piece], after[piece])
+    if not units.has(piece) {
+      now == was
+    } else if was.health > amount {
+      now.health == was.health - amount and now.zone == was.zone
+    } else {
+      now.zone == :away
+    }
+  }
+}
+
 // Says whether every action of a line is legal, and its last one beats the foe.
 pub fn is_win(puzzle: Puzzle, line: [Action], max_triggers: Int) -> Bool {
   // Unless a card gives mana, a win's costs add up to no more than the puzzle starts with.
@@ -257,6 +272,18 @@ fn Referee.apply(edit self, effect: Effect, owner: Size, target: Target) {
   claim @applied == old @applied + [effect]
   claim @mana == min(old @mana + mana_from([effect]), puzzle.max_stat)
 
+  // Damage equal to the mana takes just that much from each that it's for, and spends nothing.
+  claim if effect is :damage(who, :mana) {
+    is_at_foe = who == :foe or (who == :target and target == :foe)
+    @mana == old @mana
+      and @life == old @life - (if is_at_foe { old @mana } else { 0 })
+      and if old @mana == 0 {
+        @pieces == old @pieces and @waiting == old @waiting
+      } else {
+        are_hit(old @pieces, @pieces, (old self).units(who, owner, target), old @mana)
+      }
+  }
+
   @applied = proof_only(@applied + [effect])
   match effect {
     :damage(who, amount) => {
@@ -284,7 +311,12 @@ fn Referee.apply(edit self, effect: Effect, owner: Size, target: Target) {
 
 // The units are all hit at once, so those that die don't see each other's deaths.
 fn Referee.damage(edit self, units: [Size], amount: Int) {
-  for piece in units {
+  proved require units.all_distinct(piece => piece)
+  claim are_hit(old @pieces, @pieces, units, amount)
+
+  for at, piece in units {
+    invariant are_hit(old @pieces, @pieces, units[..at], amount)
+
     @pieces[piece].health -= amount
     if @pieces[piece].health <= 0 { @pieces[piece] = Status { zone: :away } }
   }
@@ -317,6 +349,8 @@ fn Referee.set_off(edit self, piece: Size, event: Event) {
 
 // Returns the units on the board that an effect is for.
 fn Referee.units(self, who: Who, owner: Size, target: Target) -> List<Size> {
+  claim result.all_distinct(piece => piece)
+
   @whole_board().filter(piece => match who {
     :target => target == :unit(piece)
     :itself => piece == owner
@@ -338,8 +372,12 @@ fn Referee.on_board(self, side: Side) -> List<Size> {
 }
 
 fn Referee.whole_board(self) -> List<Size> {
+  claim result.all_distinct(piece => piece)
+
   var units = List<Size>()
   for piece, status in @pieces {
+    invariant units.all_distinct(unit => unit) and every unit in units { unit < piece }
+
     if status.zone == :board { units.push(piece) }
   }
 
