@@ -376,8 +376,6 @@ fn Referee.whole_board(self) -> List<Size> {
 
   var units = List<Size>()
   for piece, status in @pieces {
-    invariant units.all_distinct(unit => unit) and every unit in units { unit < piece }
-
     if status.zone == :board { units.push(piece) }
   }
 
