@@ -69,6 +69,26 @@ expect_exit 3 "$PROGRAM" largest --max-states 50000
 expect_text out 'Endless combination:'
 expect_text out 'The search was stopped by --max-states 50000.'
 
+# If the Charms that dealt 1 deal the mana instead, they loop with 1 mana. With 30 they can't, since
+# the Imps can spend only 10 of it.
+sed 's/damage target 1/damage target mana/' largest > measured
+expect_exit 3 "$PROGRAM" measured --max-states 50000
+expect_text out 'The search was stopped by --max-states 50000.'
+if grep -F 'Endless combination:' out; then exit 1; fi
+
+sed 's/^mana: 30/mana: 1/' measured > frugal
+expect_exit 3 "$PROGRAM" frugal --max-states 50000
+expect_text out 'Endless combination:'
+expect_text out 'The search was stopped by --max-states 50000.'
+
+# With damage equal to the mana, skipping changes nothing but the counts of actions.
+sed 's/damage target 3/damage target mana/' "$puzzles/siege.txt" > measured
+expect_exit 1 "$PROGRAM" measured --max-states 30000000 --no-skip
+sed 's/ Actions made: .*//' out > unskipped
+expect_exit 1 "$PROGRAM" measured --max-states 30000000
+expect_text out 'Tables searched: 25,720,450.'
+sed 's/ Actions made: .*//' out | diff unskipped -
+
 # The longest win.
 printf 'mana: 0\nlife: 999\nhand: Drip\nspell Drip: cost 0\nplay: damage foe 1, return self\n' > drip
 expect_exit 0 "$PROGRAM" < drip
