@@ -90,3 +90,78 @@ stopped by --max-states 20000000` and `not unique. The search found 6 wins, but 
   Imps is called impossible.
 - **Should a loop that can hurt the foe be shown doing so?** This is NOTES.md's open question. I saw
   it with `damage foe mana` and with a trigger, and both times the win that uses the loop was listed.
+
+## 2027-01-09, a second review: two slow puzzles, and no new wrong answer
+
+The code hasn't changed since the review above, so its bugs and questions stand.
+
+**What I tried.** I looked where that review didn't. I wrote a referee of my own, which keeps
+today's rules in bugs 1 and 2, and checked the report's details on 75,000 random puzzles, some with
+names such as `Man at Arms`. It agreed on each step's mana and life, the unused cards, each loop's
+first round, the labels, and where 140,000 solutions fail or how much life they beat. On 79 puzzles
+of 270,000 to 5 million tables, too large for the audit, a plain solver agreed on the tables, the
+shortest win, and whether any win was left unlisted. It couldn't count the second survey of two of
+them. siege.txt gives the same report on 1, 3 and 4 cores, and stops just when `--max-states` is one
+too few. Links, pipes, folders, closed streams and bad options were read or refused properly. Timing
+large puzzles that have no loop of actions found bugs 4 and 5.
+
+### Bug 4. One card that wins outright turns a search of a second into two minutes and 2.2 GB
+
+    mana: 4
+    life: 60
+    hand: Doom, Spark, Spark, Spark, Spark
+    board: Imp, Imp, Imp, Imp, Imp, Imp, Imp
+    enemy board: Ox, Ox, Ox, Ox
+    unit Imp: cost 1, 1/3
+    unit Ox: cost 1, 1/3
+    spell Spark: cost 1
+      play at any: damage target 1
+    spell Doom: cost 0
+      play: damage foe 60
+
+**Right answer:** unique, by `play Doom`, within seconds. Without Doom in the hand, as many tables
+(17,480,554) take 0.8 s and 332 MB. README.md says that a late-game puzzle of 20 million tables
+"takes 120 to 650 MB", and warns of minutes only for loops or 1,000 wins. A shortcut that needs none
+of the other cards is just what the designer runs this to find.
+
+**It says** "unique", but after 109 s and 2,199 MB, with no options. siege.txt with Doom and 60 life
+takes 53 s and 1,224 MB, where it took 1.6 s and 214 MB. About one in ten of 149 large random
+puzzles with no `ready` or `return` passed 650 MB too, and took up to 1.7 GB.
+
+### Bug 5. Two units whose triggers set each other off make a million tables take four minutes
+
+    mana: 3
+    life: 9
+    hand: Spark, Spark, Spark
+    board: Imp, Imp, Imp, Imp, Imp, Imp
+    enemy board: Ox, Ox, Ox, Troll, Troll
+    unit Imp: cost 1, 1/3
+    unit Ox: cost 1, 1/3
+    unit Troll: cost 1, 1/3
+      when hurt: boost allies +0/+1, damage allies 1
+    spell Spark: cost 1
+      play at any: damage target 1
+
+**Right answer:** the one win and the Trolls' chain, within seconds. With one Troll, whose chain is
+endless too, as many tables (1,175,731) take 1.7 s. That's a twentieth of the size at which
+README.md warns of minutes, and finding such a chain is one of the program's jobs.
+
+**It says** "Perhaps endless" and "unknown", which NOTES.md allows, but after 221 s, with no
+options. With `--max-triggers 20` it gives the same counts and verdict in 5 s. With a seventh Imp
+and 10 life, I stopped it after 280 s.
+
+### For the owner to decide
+
+- **In what order should an attack's triggers fire?** Today it's `when attacks`, then those of the
+  defender's wound or death, then the attacker's, however the cards are described. No page says so.
+  Describe a 1/5 Raider with `when hurt: mana 3`, and then an enemy 1/5 guard with `when hurt: damage
+  foe mana`. With no mana and 3 life that's "impossible", but if the fight is one event, it's a win.
+- **Is a unit that's summoned back still the target?** `play at ally: damage target 1, summon Egg,
+  boost target +2/+0`, played at a swift 0/1 Egg, kills it and boosts the Egg that comes in. So with
+  2 life the puzzle is "unique". If that Egg is a new unit, there's no win.
+- **Should an unused card always be safe to take out?** With a Knight that has `when dies: summon
+  Imp`, and an Imp on the board, the report can say `Unused: Imp`. Take it out, as README.md says you
+  can, and the puzzle is refused until an Imp is put in the reserve.
+- **Should `attack the foe with Knight #3 damage` be read as having a comment?** It's refused with
+  "the puzzle has no Knight #3 damage", though there's one Knight, and README.md says that "any other
+  `#` starts a comment".
