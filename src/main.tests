@@ -891,3 +891,66 @@ test "only damage can be equal to the mana" with scenarios {
     expect run_command("", input: input) == CommandResult { exit_code: 2, stderr: refusal }
   })
 }
+
+test "an enemy that's been removed isn't summoned back" with scenarios {
+  input = """
+    mana: 0
+    life: 3
+    hand: Banish
+    board: Knight
+    enemy board: Wall, Mason
+    unit Knight: cost 3, 3/4
+    unit Wall: cost 3, 0/9, guard
+    unit Mason: cost 2, 0/9
+      when spell played: summon Wall
+    spell Banish: cost 0
+      play at enemy: return target
+    """
+
+  stdout = """
+    Win 1, in 2 actions:
+      1. play Banish at enemy Wall    mana 0, life 3
+      2. attack the foe with Knight   mana 0, life 0
+      Unused: none
+
+    Tables searched: 14. Actions made: 16. Reorderings skipped: 0.
+    Verdict: unique. There is exactly one win.
+
+    """
+
+  with_tool(() => {
+    expect run_command("--no-skip", input: input) == CommandResult { exit_code: 0, stdout }
+  })
+}
+
+test "a removed enemy's copy in reserve is summoned in its place" with scenarios {
+  input = """
+    mana: 0
+    life: 3
+    hand: Banish
+    board: Knight
+    enemy board: Wall, Mason
+    enemy reserve: Wall
+    unit Knight: cost 3, 3/4
+    unit Wall: cost 3, 0/9, guard
+    unit Mason: cost 2, 0/9
+      when spell played: summon Wall
+    spell Banish: cost 0
+      play at enemy: return target
+    solution:
+      play Banish at enemy Wall #1
+      attack the foe with Knight
+    """
+
+  stdout = """
+    Solution 1 fails at step 2: enemy Wall #2 is a guard, so the attack has to go to a guard.
+
+    Tables searched: 16. Actions made: 16. Reorderings skipped: 0.
+    Verdict: not as intended. There is no win.
+
+    """
+
+  with_tool(() => {
+    expect run_command("--no-skip", input: input) == CommandResult { exit_code: 1, stdout }
+  })
+}
