@@ -284,6 +284,19 @@ fn Referee.apply(edit self, effect: Effect, owner: Size, target: Target) {
       }
   }
 
+  // An effect brings in only a unit that's away, and puts one there only by killing it. So `summon`
+  // takes a copy that's in reserve or has died, and never one that has been returned since.
+  claim @pieces.size == old @pieces.size and every piece in 0..@pieces.size {
+    (was, now) = ((old @pieces)[piece].zone, @pieces[piece].zone)
+    was == now or match now {
+      :board => was == :away and effect is :summon(_)
+      :away => was == :board and effect is :damage(_, _)
+      else => effect is :recall(_)
+    }
+  }
+
+  claim if effect == :recall(:itself) { @pieces[owner].zone != :away }
+
   @applied = proof_only(@applied + [effect])
   match effect {
     :damage(who, amount) => {

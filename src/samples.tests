@@ -214,3 +214,30 @@ pub fn loopy(seed: Int) -> Puzzle {
 
   parse(text)
 }
+
+// A puzzle in which units on both sides are killed, returned and summoned, in any order.
+pub fn revolving(seed: Int) -> Puzzle {
+  var rng = random.new(seed)
+  var text = "mana: 0\nlife: 3\nhand: Xi, Yo, Yo\nboard: Ant\nreserve: Bat\n"
+  for name in ["Ant", "Bat", "Bat"] {
+    text += "enemy {pick(edit rng, ["board", "reserve"])}: {name}\n"
+  }
+
+  for name in ["Ant", "Bat"] {
+    text += "unit {name}: cost 0, 1/1{pick(edit rng, ["", ", guard"])}\n"
+    for event in ["dies", "ally dies", "spell played"] {
+      summon = "summon {pick(edit rng, ["Ant", "Bat"])}"
+      chosen = pick(edit rng, [copy summon, copy summon, "return self", "return self, {summon}"])
+      if rng.chance(0.35) { text += "when {event}: {chosen}\n" }
+    }
+  }
+
+  removal = pick(edit rng, [
+    " at enemy: return target",
+    " at unit: return target, return self",
+    " at ally: return target",
+    ": return enemies",
+  ])
+
+  parse("{text}spell Xi: cost 0\nplay{removal}\nspell Yo: cost 0\nplay at any: damage target 1")
+}
