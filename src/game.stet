@@ -336,9 +336,9 @@ inline fn Game.recall(edit self, rules: Rules, pieces: Pieces) {
 
   @remove(rules, pieces & @board(rules))
   spec start = @position(rules)
-  for piece in members(pieces & rules.friendly) {
+  for piece in members(pieces & rules.holdable) {
     invariant @position(rules)
-      .is_partly_edited(start, pieces & rules.friendly, _rest.left, :hold(1))
+      .is_partly_edited(start, pieces & rules.holdable, _rest.left, :hold(1))
 
     @set_held(rules, piece, true)
   }

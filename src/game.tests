@@ -11,7 +11,7 @@ fn unpack(puzzle: Puzzle, fields: layout.Layout, now: Table) -> List<Status> {
       zone: if has(fields.board_of(now), piece) {
         :board
       } else if now.get(fields.hand[piece]) == 1 {
-        :hand
+        if puzzle.pieces[piece].side == :player { :hand } else { :gone }
       } else {
         :away
       },
@@ -19,6 +19,14 @@ fn unpack(puzzle: Puzzle, fields: layout.Layout, now: Table) -> List<Status> {
       health: body.health,
       is_ready: body.is_ready,
     }
+  })
+}
+
+// An enemy that no summon can miss has no bit to say that it's gone.
+fn as_packed(fields: layout.Layout, pieces: [Status]) -> List<Status> {
+  List.filled_by(pieces.size, piece => {
+    is_unmarked = pieces[piece].zone == :gone and fields.hand[piece].mask == 0
+    if is_unmarked { Status { zone: :away } } else { pieces[piece] }
   })
 }
 
@@ -42,7 +50,7 @@ fn play_beside_referee(start: Puzzle, seed: Int) {
     expect (outcome == :won) == plain.has_won()
     expect game.now().get(compiled.layout.mana) == plain.mana
     expect game.now().get(life_field) == max(plain.life, 0)
-    expect unpack(start, compiled.layout, game.now()) == plain.pieces
+    expect unpack(start, compiled.layout, game.now()) == as_packed(compiled.layout, plain.pieces)
     if outcome == :won { break }
   }
 

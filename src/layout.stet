@@ -1,7 +1,7 @@
 // Decides where a puzzle keeps each number of its table. Each gets only the bits that it needs, so
 // most puzzles use just the first two words.
 import ./packed { Body, Field, Piece, Pieces, Table, Unit, is_in, members, no_field, only }
-import ./puzzle { Aim, Effect, Puzzle, Side, Who, max_stat }
+import ./puzzle { Aim, Effect, Event, Puzzle, Side, Who, max_stat }
 
 // The top bit is spare, so taking too much from the life makes the first word negative.
 pub const life_field = Field { word: 0, shift: 53, width: 11, mask: 0x7ff }
@@ -27,7 +27,8 @@ pub type Layout {
   pub readonly word_count: Int,
   pub readonly mana: Field,
   pub readonly board: Field,
-  // For each piece, whether it's in the hand.
+  // For each piece, whether it's in the hand. An enemy that's gone counts as in the enemy's hand,
+  // from which nothing is played or summoned.
   pub readonly hand: [Field; puzzle.max_pieces],
   pub readonly units: [UnitFields; puzzle.max_units],
 }
@@ -84,7 +85,9 @@ pub fn Layout.of(puzzle: Puzzle) -> Layout {
   for unit in allies_by_toughness(puzzle) { space.allot(:ready(unit), 1) }
   space.allot(:board, (1 << puzzle.unit_count()) - 1)
   for piece in 0..puzzle.pieces.size {
-    if may_be_in_hand(puzzle, piece) { space.allot(:hand(piece), 1) }
+    if may_be_in_hand(puzzle, piece) or may_be_missed(puzzle, piece) {
+      space.allot(:hand(piece), 1)
+    }
   }
 
   space.allot(:mana, max_stat)
@@ -218,6 +221,41 @@ fn may_be_returned(puzzle: Puzzle, piece: Piece) -> Bool {
   card.is_unit and puzzle.cards.any(other => {
     other.effects().any(effect => effect is :recall(who) and who != :itself)
   })
+}
+
+// Says whether a summon may look for an enemy after it's gone. If none can, a table doesn't tell
+// gone from dead, which would only make more tables.
+fn may_be_missed(puzzle: Puzzle, piece: Piece) -> Bool {
+  start = puzzle.pieces[piece]
+  if start.side != :enemy or not may_be_removed(puzzle, piece) { return false }
+  match enemy_summons_of(puzzle, start.card) {
+    [] => false
+    // A unit that dies only once can bring this one in, or miss it, but not both.
+    [(card, :dies)] if enemy_summons_of(puzzle, card).is_empty() => start.zone == :board
+    else => true
+  }
+}
+
+fn may_be_removed(puzzle: Puzzle, unit: Unit) -> Bool {
+  any owner in 0..puzzle.pieces.size {
+    uses(puzzle, owner).any(((aim, effect, _)) => {
+      effect is :recall(who) and may_reach(puzzle, owner, who, aim, unit)
+    })
+  }
+}
+
+// Returns the card and the event for each of the enemy's effects that summon a card.
+fn enemy_summons_of(puzzle: Puzzle, card: Size) -> List<(Size, Event)> {
+  var found = List<(Size, Event)>()
+  for owner in puzzle.pieces {
+    for event, effects in puzzle.cards[owner.card].triggers {
+      if owner.side == :enemy and event != :attacks {
+        found.grow_by(effects.count(effect => effect == :summon(card)), (owner.card, event))
+      }
+    }
+  }
+
+  found
 }
 
 // Returns an attack and a health that a unit can never go above.

@@ -242,7 +242,7 @@ pub spec fn Position.entered(self, rules: Rules, unit: Piece) -> Position {
 }
 
 pub spec fn Position.recalled(self, rules: Rules, pieces: Pieces) -> Position {
-  @removed(pieces & @board).edited(pieces & rules.friendly, :hold(1))
+  @removed(pieces & @board).edited(pieces & rules.holdable, :hold(1))
 }
 
 pub spec fn Position.removed(self, units: Pieces) -> Position { @placed(units, no_body, false) }

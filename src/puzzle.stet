@@ -61,8 +61,8 @@ pub data Card {
 
 pub type Side = player | enemy
 
-// A card that's `away` is in reserve, spent or destroyed.
-pub type Zone = board | hand | away
+// A card that's `away` is in reserve, spent or destroyed. An enemy that's been returned is `gone`.
+pub type Zone = board | hand | away | gone
 
 // One copy of a card, and where it starts.
 pub data Piece { card: Size, side: Side, zone: Zone }

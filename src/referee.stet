@@ -291,7 +291,7 @@ fn Referee.apply(edit self, effect: Effect, owner: Size, target: Target) {
     was == now or match now {
       :board => was == :away and effect is :summon(_)
       :away => was == :board and effect is :damage(_, _)
-      else => effect is :recall(_)
+      :hand | :gone => effect is :recall(_)
     }
   }
 
@@ -353,7 +353,7 @@ fn Referee.enter(edit self, piece: Size) {
 
 // The enemy has no hand.
 fn Referee.recall(edit self, piece: Size) {
-  @pieces[piece] = Status { zone: if @side(piece) == :player { :hand } else { :away } }
+  @pieces[piece] = Status { zone: if @side(piece) == :player { :hand } else { :gone } }
 }
 
 fn Referee.set_off(edit self, piece: Size, event: Event) {

@@ -109,7 +109,7 @@ test "each kind of event sets off its trigger" {
 test "a returned card goes to the hand, and an enemy's leaves without dying" {
   board = "board: Ogre\nenemy board: Egg\nenemy reserve: Scout\nhand: Gust"
   expect after(board, [play(3, :unit(1)), play(3, :unit(2))])
-    == "mana 3, life 9: away, hand, away, hand"
+    == "mana 3, life 9: away, hand, gone, hand"
 }
 
 // A spell with these effects, which is the last piece.
@@ -150,4 +150,14 @@ test "a line is a win only if it's legal and ends as the foe is beaten" {
   expect not is_win(start, line[..2], 100)
   expect not is_win(start, [line[0], line[0], line[0]], 100)
   expect not is_win(start, line + [play(3, :foe)], 100)
+}
+
+test "an enemy is gone even if it was dead when it returned itself, but its dead copy isn't" {
+  ghost = "unit Ghost: cost 0, 0/1\nwhen dies: return self, summon Ghost"
+  expect after("enemy board: Ghost\nhand: Zap\n{ghost}", [play(1, :unit(0))])
+    == "mana 2, life 9: gone, away"
+
+  nest = "enemy board: Scout, Scout, Egg\nhand: Zap, Zap, Gust"
+  expect after(nest, [play(5, :unit(0)), play(3, :unit(1)), play(4, :unit(2))])
+    == "mana 1, life 9: gone, 2/1, away, away, away, hand"
 }

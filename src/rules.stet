@@ -60,6 +60,8 @@ pub data Rules {
   max_triggers: Size,
   units: Pieces,
   friendly: Pieces,
+  // The pieces that `return` puts in a hand: the player's, and enemies that a summon may miss.
+  holdable: Pieces,
   guards: Pieces,
   // What each unit is like as it enters.
   bodies: List<Body>,
@@ -79,6 +81,9 @@ pub fn Rules.new(puzzle: Puzzle, max_triggers: Size) -> Rules {
     max_triggers,
     units: pieces_where(puzzle, piece => puzzle.card_of(piece).is_unit),
     friendly: pieces_where(puzzle, piece => puzzle.pieces[piece].side == :player),
+    holdable: pieces_where(puzzle, piece => {
+      puzzle.pieces[piece].side == :player or fields.hand[piece].mask != 0
+    }),
     guards: pieces_where(puzzle, piece => puzzle.card_of(piece).is_guard),
     bodies: List.filled_by(puzzle.unit_count(), unit => {
       body_of(puzzle, unit, puzzle.card_of(unit).is_swift)

@@ -1,7 +1,7 @@
 import ./game { legal_moves }
 import ./parse { parse }
 import ./plain { Fate, PlainSurvey, plain_survey }
-import ./samples { fullest, max_triggers, sample, varied }
+import ./samples { fullest, max_triggers, revolving, sample, varied }
 
 const siege: [u8] = embed "../puzzles/siege.txt"
 
@@ -34,6 +34,12 @@ fn compare_with_plain(compiled: Rules, max_states: MaxStates, pace: Pace = Pace 
 test "a survey agrees with the plain one" (seed: u32, size: u8, limit: u8, can_win: Bool) {
   compiled = Rules { ..Rules.new(sample(seed, 3 + size % 8), max_triggers), can_win }
   _ = compare_with_plain(compiled, 1 + 4 * Int(limit))
+}
+
+test "it does so where units are killed, returned and summoned" {
+  for seed in 0..200 {
+    _ = compare_with_plain(Rules.new(revolving(seed), max_triggers), 500)
+  }
 }
 
 // At this pace even a small puzzle is swept in parts, and its steps are shared.

@@ -359,7 +359,7 @@ proof fn recalls_alike(twins: Twins, a: Position, b: Position, pieces: Pieces) {
     twins,
     a.removed(present),
     b.removed(present),
-    pieces & twins.rules.friendly,
+    pieces & twins.rules.holdable,
     :hold(1),
   )
 }
