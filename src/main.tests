@@ -954,3 +954,85 @@ test "a removed enemy's copy in reserve is summoned in its place" with scenarios
     expect run_command("--no-skip", input: input) == CommandResult { exit_code: 1, stdout }
   })
 }
+
+test "a death's triggers fire in the order that their cards are described" with scenarios {
+  input = """
+    mana: 0
+    life: 3
+    hand: Stab
+    board: Priest, Bomb
+    unit Priest: cost 1, 0/5
+      when ally dies: mana 3
+    unit Bomb: cost 1, 0/1
+      when dies: damage foe mana
+    spell Stab: cost 0
+      play at ally: damage target 1
+    """
+
+  stdout = """
+    Win 1, in 1 action:
+      1. play Stab at Bomb   mana 3, life 0
+      Unused: none
+
+    Tables searched: 2. Actions made: 2. Reorderings skipped: 0.
+    Verdict: unique. There is exactly one win.
+
+    """
+
+  with_tool(() => {
+    expect run_command("", input: input) == CommandResult { exit_code: 0, stdout }
+  })
+}
+
+test "each of one effect's deaths is its own event" with scenarios {
+  input = """
+    mana: 0
+    life: 9
+    hand: Quake
+    board: Priest, Bomb, Bomb
+    unit Priest: cost 1, 0/5
+      when ally dies: mana 3
+    unit Bomb: cost 1, 0/1
+      when dies: damage foe mana
+    spell Quake: cost 0
+      play: damage all 1
+    solution:
+      play Quake
+    """
+
+  stdout = """
+    Win 1, in 1 action:
+      1. play Quake   mana 6, life 0
+      Unused: none
+      Intended: solution 1
+
+    Solution 1 wins against up to 9 life.
+
+    Tables searched: 1. Actions made: 1. Reorderings skipped: 0.
+    Verdict: as intended. There is exactly one win.
+
+    """
+
+  with_tool(() => {
+    expect run_command("", input: input) == CommandResult { exit_code: 0, stdout }
+  })
+}
+
+test "a win that needs a death's triggers out of order isn't one" with scenarios {
+  input = """
+    mana: 0
+    life: 3
+    hand: Stab
+    board: Priest, Bomb
+    unit Priest: cost 1, 0/5
+      when ally dies: damage foe mana
+    unit Bomb: cost 1, 0/1
+      when dies: mana 3
+    spell Stab: cost 0
+      play at ally: damage target 1
+    """
+
+  with_tool(() => {
+    expect ending("", input) == "1: Verdict: impossible. There is no win."
+  })
+}
