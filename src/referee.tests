@@ -1,4 +1,6 @@
+import random
 import ./parse { parse }
+import ./samples { allowed_actions }
 
 const cards = """
   unit Scout: cost 1, 2/1, swift
@@ -160,4 +162,76 @@ test "an enemy is gone even if it was dead when it returned itself, but its dead
   nest = "enemy board: Scout, Scout, Egg\nhand: Zap, Zap, Gust"
   expect after(nest, [play(5, :unit(0)), play(3, :unit(1)), play(4, :unit(2))])
     == "mana 1, life 9: gone, 2/1, away, away, away, hand"
+}
+
+// Its units have every trigger, and are listed in another order than they're described.
+fn listening(edit rng: random.Rng) -> Puzzle {
+  var text = """
+    mana: 0
+    life: 9
+    hand: Quake, Ant, Cat
+    spell Quake: cost 0
+      play: damage all 1
+
+    """
+
+  names: List<Text> = ["Ant", "Bat", "Cat"]
+  for name in names {
+    text += "unit {name}: cost 0, 1/{1 + rng.below(2)}\n"
+    for event in Event.all { text += "when {event.words}: mana 1\n" }
+  }
+
+  for _ in 0..2 + rng.below(6) {
+    text += "{if rng.chance(0.5) { "enemy " } else { "" }}board: {names[rng.below(3)]}\n"
+  }
+
+  parse(text)
+}
+
+fn in_card_order(start: Puzzle, triggers: [(Size, Event)]) -> List<(Size, Event)> {
+  triggers.sorted_by(
+    ((piece, _)) => (
+      start.pieces[piece].card,
+      start.name_of(piece).starts_with("enemy"),
+      start.name_of(piece),
+    )
+  )
+}
+
+// The triggers for a unit's wound or death. `present` are the units on the board after the blow.
+fn of_blow(start: Puzzle, unit: Size, present: [Size]) -> List<(Size, Event)> {
+  if present.has(unit) { return [(unit, :hurt)] }
+  in_card_order(start, [(unit, Event.dies)] + of_allies(start, unit, present, :ally_dies))
+}
+
+fn of_allies(start: Puzzle, unit: Size, present: [Size], event: Event) -> List<(Size, Event)> {
+  allies = present.filter(other => start.pieces[other].side == start.pieces[unit].side)
+  in_card_order(start, allies.map(ally => (ally, event)))
+}
+
+test "an action's events come in README.md's order, and each one's triggers in the cards'" {
+  for seed in 0..300 {
+    var rng = random.new(seed)
+    start = listening(edit rng)
+    before = Referee.new(start, 100).whole_board()
+    for action in allowed_actions(start, Referee.new(start, 100)) {
+      var judge = Referee.new(start, 100)
+      judge.begin(action)
+      (source, present) = (action.source, judge.whole_board())
+      var expected = List<(Size, Event)>()
+      if action.verb == :attack {
+        expected.push((source, :attacks))
+        if action.target is :unit(defender) {
+          expected += of_blow(start, defender, present) + of_blow(start, source, present)
+        }
+      } else if start.card_of(source).is_unit {
+        expected = of_allies(start, source, before, :ally_enters)
+      } else {
+        expected = in_card_order(start, before.map(unit => (unit, Event.spell)))
+        for (unit, _) in copy expected { expected += of_blow(start, unit, present) }
+      }
+
+      expect judge.snapshot().waiting == expected
+    }
+  }
 }
