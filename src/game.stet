@@ -265,8 +265,10 @@ inline fn Game.mourn(edit self, rules: Rules, unit: Piece, dead: Pieces) {
   claim @position(rules) == (old self).position(rules).mourned_one(rules, unit, dead)
 
   if has(dead, unit) {
+    (earlier, later) = rules.others_around(unit)
+    @set_off(rules, :ally_dies, @board(rules) & earlier)
     @set_off(rules, :dies, only(unit))
-    @set_off(rules, :ally_dies, @board(rules) & rules.others_beside(unit))
+    @set_off(rules, :ally_dies, @board(rules) & later)
   } else {
     @set_off(rules, :hurt, only(unit))
   }

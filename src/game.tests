@@ -2,7 +2,7 @@ import random
 import ./parse { parse }
 import ./puzzle { Puzzle }
 import ./referee { Referee, Status }
-import ./samples { allowed_actions, fullest, max_triggers, revolving, sample, varied }
+import ./samples { allowed_actions, fullest, listening, max_triggers, revolving, sample, varied }
 
 fn unpack(puzzle: Puzzle, fields: layout.Layout, now: Table) -> List<Status> {
   List.filled_by(puzzle.pieces.size, piece => {
@@ -66,6 +66,10 @@ test "the packed game agrees with the referee, and every move can be undone" {
 
 test "the same holds where units are killed, returned and summoned" {
   for seed in 0..1500 { play_beside_referee(revolving(seed), seed) }
+}
+
+test "the same holds where an event sets off many triggers" {
+  for seed in 0..300 { play_beside_referee(listening(seed), seed) }
 }
 
 test "the same holds on the fullest table" {

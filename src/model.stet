@@ -229,7 +229,10 @@ pub spec fn Position.mourned_one(self, rules: Rules, unit: Piece, dead: Pieces) 
   claim result == Position { ..self, queue: result.queue }
 
   if not is_in(dead, unit) { return @woken(rules, :hurt, only(unit)) }
-  @woken(rules, :dies, only(unit)).woken(rules, :ally_dies, @board & rules.others_beside(unit))
+  (earlier, later) = rules.others_around(unit)
+  @woken(rules, :ally_dies, @board & earlier)
+    .woken(rules, :dies, only(unit))
+    .woken(rules, :ally_dies, @board & later)
 }
 
 pub spec fn Position.entered(self, rules: Rules, unit: Piece) -> Position {

@@ -338,8 +338,11 @@ fn Referee.damage(edit self, units: [Size], amount: Int) {
     if @pieces[piece].zone == :board {
       @set_off(piece, :hurt)
     } else {
-      @set_off(piece, :dies)
-      for ally in @on_board(@side(piece)) { @set_off(ally, :ally_dies) }
+      allies = @on_board(@side(piece))
+      for listener in 0..@pieces.size {
+        if listener == piece { @set_off(piece, :dies) }
+        if allies.has(listener) { @set_off(listener, :ally_dies) }
+      }
     }
   }
 }
@@ -363,6 +366,7 @@ fn Referee.set_off(edit self, piece: Size, event: Event) {
 // Returns the units on the board that an effect is for.
 fn Referee.units(self, who: Who, owner: Size, target: Target) -> List<Size> {
   claim result.all_distinct(piece => piece)
+  claim every piece in result { piece < @pieces.size and @pieces[piece].zone == :board }
 
   @whole_board().filter(piece => match who {
     :target => target == :unit(piece)
@@ -386,6 +390,7 @@ fn Referee.on_board(self, side: Side) -> List<Size> {
 
 fn Referee.whole_board(self) -> List<Size> {
   claim result.all_distinct(piece => piece)
+  claim every piece in result { piece < @pieces.size and @pieces[piece].zone == :board }
 
   var units = List<Size>()
   for piece, status in @pieces {

@@ -1,6 +1,5 @@
-import random
 import ./parse { parse }
-import ./samples { allowed_actions }
+import ./samples { allowed_actions, listening }
 
 const cards = """
   unit Scout: cost 1, 2/1, swift
@@ -164,30 +163,6 @@ test "an enemy is gone even if it was dead when it returned itself, but its dead
     == "mana 1, life 9: gone, 2/1, away, away, away, hand"
 }
 
-// Its units have every trigger, and are listed in another order than they're described.
-fn listening(edit rng: random.Rng) -> Puzzle {
-  var text = """
-    mana: 0
-    life: 9
-    hand: Quake, Ant, Cat
-    spell Quake: cost 0
-      play: damage all 1
-
-    """
-
-  names: List<Text> = ["Ant", "Bat", "Cat"]
-  for name in names {
-    text += "unit {name}: cost 0, 1/{1 + rng.below(2)}\n"
-    for event in Event.all { text += "when {event.words}: mana 1\n" }
-  }
-
-  for _ in 0..2 + rng.below(6) {
-    text += "{if rng.chance(0.5) { "enemy " } else { "" }}board: {names[rng.below(3)]}\n"
-  }
-
-  parse(text)
-}
-
 fn in_card_order(start: Puzzle, triggers: [(Size, Event)]) -> List<(Size, Event)> {
   triggers.sorted_by(
     ((piece, _)) => (
@@ -211,8 +186,7 @@ fn of_allies(start: Puzzle, unit: Size, present: [Size], event: Event) -> List<(
 
 test "an action's events come in README.md's order, and each one's triggers in the cards'" {
   for seed in 0..300 {
-    var rng = random.new(seed)
-    start = listening(edit rng)
+    start = listening(seed)
     before = Referee.new(start, 100).whole_board()
     for action in allowed_actions(start, Referee.new(start, 100)) {
       var judge = Referee.new(start, 100)

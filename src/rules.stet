@@ -147,6 +147,12 @@ pub inline fn Rules.allies_of(self, piece: Piece) -> Pieces {
 
 pub inline fn Rules.others_beside(self, piece: Piece) -> Pieces { @allies_of(piece) & ~only(piece) }
 
+// Returns those of them that are described before it, and those after.
+pub inline fn Rules.others_around(self, piece: Piece) -> (Pieces, Pieces) {
+  before = only(piece) - 1
+  (@others_beside(piece) & before, @others_beside(piece) & ~before)
+}
+
 fn Rules.tactic(self, puzzle: Puzzle, verb: Verb, source: Piece) -> Tactic? {
   card = puzzle.card_of(source)
   match verb {

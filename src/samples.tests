@@ -241,3 +241,31 @@ pub fn revolving(seed: Int) -> Puzzle {
 
   parse("{text}spell Xi: cost 0\nplay{removal}\nspell Yo: cost 0\nplay at any: damage target 1")
 }
+
+// A puzzle whose units have every trigger, and are listed in another order than they're described.
+// The damage to the foe shows the order that they fired in.
+pub fn listening(seed: Int) -> Puzzle {
+  var rng = random.new(seed)
+  var text = """
+    mana: 0
+    life: 999
+    hand: Quake, Ant, Cat
+    spell Quake: cost 0
+      play: damage all 1
+
+    """
+
+  names: List<Text> = ["Ant", "Bat", "Cat"]
+  for name in names {
+    text += "unit {name}: cost 0, 1/{1 + rng.below(2)}\n"
+    for event in Event.all {
+      text += "when {event.words}: {pick(edit rng, ["mana 1", "damage foe mana"])}\n"
+    }
+  }
+
+  for _ in 0..2 + rng.below(6) {
+    text += "{if rng.chance(0.5) { "enemy " } else { "" }}board: {pick(edit rng, names)}\n"
+  }
+
+  parse(text)
+}

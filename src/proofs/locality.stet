@@ -311,13 +311,17 @@ proof fn mourns_alike(twins: Twins, a: Position, b: Position, units: Pieces, dea
   if units != 0 {
     (rules, unit) = (twins.rules, units.trailing_zeros())
     wakes_alike(twins, a, b, :hurt, only(unit))
-    wakes_alike(twins, a, b, :dies, only(unit))
+    (earlier, later) = rules.others_around(unit)
+    wakes_board_alike(twins, a, b, :ally_dies, earlier)
+    (next_a, next_b) =
+      (a.woken(rules, :ally_dies, a.board & earlier), b.woken(rules, :ally_dies, b.board & earlier))
+    wakes_alike(twins, next_a, next_b, :dies, only(unit))
     wakes_board_alike(
       twins,
-      a.woken(rules, :dies, only(unit)),
-      b.woken(rules, :dies, only(unit)),
+      next_a.woken(rules, :dies, only(unit)),
+      next_b.woken(rules, :dies, only(unit)),
       :ally_dies,
-      rules.others_beside(unit),
+      later,
     )
     mourns_alike(
       twins,
