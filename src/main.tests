@@ -1036,3 +1036,37 @@ test "a win that needs a death's triggers out of order isn't one" with scenarios
     expect ending("", input) == "1: Verdict: impossible. There is no win."
   })
 }
+
+const numbered_copy = "copies aren't numbered here, and a comment needs a space after its '#'"
+
+test "a list of cards with numbered copies is refused" with scenarios {
+  input = """
+    mana: 0
+    life: 4
+    board: Imp #1, Imp #2
+    unit Imp: cost 1, 2/1
+    """
+
+  stderr = "winturn: line 3: {numbered_copy}\n"
+  with_tool(() => {
+    expect run_command("", input: input) == CommandResult { exit_code: 2, stderr }
+  })
+}
+
+test "so is a list of effects, though other comments are still read" with scenarios {
+  input = """
+    #1 in the set
+    mana: 0
+    life: 3
+    hand: Call # 1 copy, and Imp #2 stays out
+    reserve: Imp, Imp
+    unit Imp: cost 1, 1/1
+    spell Call: cost 0
+      play: summon Imp #2, damage foe 3
+    """
+
+  stderr = "winturn: line 8: {numbered_copy}\n"
+  with_tool(() => {
+    expect run_command("", input: input) == CommandResult { exit_code: 2, stderr }
+  })
+}
