@@ -1,3 +1,5 @@
+import ./samples { varied_text }
+
 const every_part = """
   # A comment
   mana: 3
@@ -130,4 +132,25 @@ test "a puzzle has to fit in the packed table" {
   expect after_start("board: Imp\n".repeat(15) + "hand: Zap\n".repeat(17)) == "accepted"
   expect after_start("board: Imp\n".repeat(16)) == too_many
   expect after_start("hand: Zap\n".repeat(33)) == too_many
+}
+
+test "a '#' and a digit never cut a list short, and any other comment changes nothing" {
+  for seed in 0..12 {
+    lines = "{varied_text(seed, 5)}\nenemy board:\nhand: Xi, Yo, Zap".lines()
+    whole = parse(lines.join("\n"))
+    for index, line in lines {
+      is_list = not line.is_empty()
+        and not ["mana:", "life:", "unit ", "spell "].any(start => line.starts_with(start))
+
+      for comment in [" #{seed % 10}", "#12, Ant # two", " # 1", " #one #2", "##3", " #"] {
+        (before, after) = (lines[..index].join("\n"), lines[index + 1..].join("\n"))
+        text = "{before}{if index > 0 { "\n" } else { "" }}{line}{comment}\n{after}"
+        if is_list and comment.trim().get(1) is some('0'..='9') {
+          expect complaint(text).starts_with("{index + 1}: copies aren't numbered here")
+        } else {
+          expect parse(text) == whole
+        }
+      }
+    }
+  }
 }
