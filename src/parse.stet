@@ -19,12 +19,31 @@ table Place     | heading: Str    | side: Side | zone: Zone {
 }
 
 // Every line that isn't blank is `head: body`, or else a step of the solution above it.
-data Line { number: Int, head: Text, body: Text, steps: List<StepLine> = [] }
+data Line {
+  number: Int,
+  head: Text,
+  body: Text,
+  // Its comment starts with a digit, as a copy's number does.
+  is_cut_at_number: Bool,
+  steps: List<StepLine> = [],
+}
 
 // It still has its comment, since only the cards' names tell that from a copy's number.
 data StepLine { number: Int, text: Text }
 
 fn Line.is_solution(self) -> Bool { @head == "solution" }
+
+// Returns the body of a line that lists cards or effects. The rest of such a list would be lost
+// after a copy's number.
+fn Line.list(self) -> Str {
+  if @is_cut_at_number {
+    fail Mistake {
+      message: "copies aren't numbered here, and a comment needs a space after its '#'",
+    }
+  }
+
+  @body
+}
 
 type Draft {
   // The names of all the cards, and whether each is a unit, so that a line can name a later card.
@@ -40,7 +59,7 @@ pub fn parse(text: Str) -> Puzzle {
   var draft = Draft { declared: lines.filter_map(line => declaration(line.head)) }
   for line in lines {
     if line.is_solution() { continue }
-    draft.read_line(line.head, line.body) catch mistake {
+    draft.read_line(line) catch mistake {
       fail ParseError { line: line.number, message: mistake.message }
     }
   }
@@ -76,7 +95,8 @@ fn read_solution(whole: Puzzle, line: Line) -> List<Action> {
 fn split_lines(text: Str) -> List<Line> {
   var lines = List<Line>()
   for index, raw in text.trim_prefix("\u{feff}").lines() {
-    line = raw.cut('#').0.words().list().join(" ")
+    (kept, comment) = raw.cut('#')
+    line = kept.words().list().join(" ")
     if line.is_empty() { continue }
     if not line.has(':') and edit lines.last() is some(above) and above.is_solution() {
       above.steps.push(StepLine { number: index + 1, text: raw })
@@ -86,7 +106,8 @@ fn split_lines(text: Str) -> List<Line> {
     (head, some(body)) = line.cut(':')
       else fail ParseError { line: index + 1, message: "expected a colon, as in 'mana: 5'" }
 
-    lines.push(Line { number: index + 1, head: head.trim(), body: body.trim() })
+    is_cut_at_number = comment?.get(0) is some('0'..='9')
+    lines.push(Line { number: index + 1, head: head.trim(), body: body.trim(), is_cut_at_number })
   }
 
   lines
@@ -97,10 +118,11 @@ fn declaration(head: Str) -> (Text, Bool)? {
   if kind == "unit" or kind == "spell" { (name, kind == "unit") } else { none }
 }
 
-fn Draft.read_line(edit self, head: Str, body: Str) {
+fn Draft.read_line(edit self, line: Line) {
+  (head, body) = (line.head, line.body)
   if declaration(head) is some((name, is_unit)) { return @add_card(name, is_unit, body) }
   if Place.all.first_where(place => place.heading == head) is some(place) {
-    return @add_pieces(place, body)
+    return @add_pieces(place, line.list())
   }
 
   match head.words().list() {
@@ -112,7 +134,7 @@ fn Draft.read_line(edit self, head: Str, body: Str) {
       if @life is not none { fail Mistake { message: "the life is given twice" } }
       @life = number(body, 1, puzzle.max_life)
     }
-    ["play", ..] | ["power", ..] | ["when", ..] => @add_ability(head, body)
+    ["play", ..] | ["power", ..] | ["when", ..] => @add_ability(head, line.list())
     else => fail Mistake { message: "'{head}' isn't a kind of line" }
   }
 }
