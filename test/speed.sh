@@ -1,0 +1,53 @@
+#!/bin/sh
+# Checks that one card doesn't turn a search of seconds into one of minutes. The limits are on the
+# processors' time, which other work on the machine doesn't add to.
+set -eu
+
+failures=0
+
+# Runs the file `puzzle` for at most $2 seconds, and checks that its report ends with the input.
+expect_within() {
+  cat > expected
+  (ulimit -t "$2"; "$PROGRAM" puzzle > out) 2> err || true
+  if ! tail -n "$(wc -l < expected)" out | diff expected -; then
+    echo "$1: the report was wrong, or took over $2 seconds"
+    failures=$((failures + 1))
+  fi
+}
+
+cat > puzzle <<END
+mana: 3
+life: 9
+hand: Spark, Spark, Spark
+board: Imp, Imp, Imp, Imp, Imp, Imp
+enemy board: Ox, Ox, Ox, Troll, Troll
+unit Imp: cost 1, 1/3
+unit Ox: cost 1, 1/3
+unit Troll: cost 1, 1/3
+  when hurt: boost allies +0/+1, damage allies 1
+spell Spark: cost 1
+  play at any: damage target 1
+END
+expect_within 'two Trolls' 10 <<END
+Win 1, in 9 actions:
+  1. play Spark at the foe        mana 2, life 8
+  2. play Spark at the foe        mana 1, life 7
+  3. play Spark at the foe        mana 0, life 6
+  4. attack the foe with Imp #1   mana 0, life 5
+  5. attack the foe with Imp #2   mana 0, life 4
+  6. attack the foe with Imp #3   mana 0, life 3
+  7. attack the foe with Imp #4   mana 0, life 2
+  8. attack the foe with Imp #5   mana 0, life 1
+  9. attack the foe with Imp #6   mana 0, life 0
+  Unused: none
+
+Perhaps endless:
+  1. attack enemy Troll #2 with Imp #6
+  The triggers were still firing at the limit.
+
+Tables searched: 1,175,731. Actions made: 8,533,616. Reorderings skipped: 8,523,928.
+A chain of triggers was stopped by --max-triggers 1000.
+Verdict: unknown. The search found one win, but didn't finish.
+END
+
+[ "$failures" = 0 ]
