@@ -50,4 +50,31 @@ A chain of triggers was stopped by --max-triggers 1000.
 Verdict: unknown. The search found one win, but didn't finish.
 END
 
+# Any number of Trolls on either side, whoever they help and hurt. Each chain reaches the limit.
+for trolls in 'enemy board: Troll, Troll, Troll' 'board: Troll, Troll'; do
+  for effects in \
+    'boost allies +1/+2, damage allies 1' \
+    'boost self +0/+3, damage allies 1' \
+    'boost all +0/+1, damage all 1'
+  do
+    cat > puzzle <<END
+mana: 3
+life: 99
+hand: Spark, Spark, Spark
+board: Imp, Imp, Imp, Imp
+enemy board: Imp, Imp, Imp
+$trolls
+unit Imp: cost 1, 1/3
+unit Troll: cost 1, 1/3
+  when hurt: $effects
+spell Spark: cost 1
+  play at any: damage target 1
+END
+    expect_within "$trolls, $effects" 10 <<END
+A chain of triggers was stopped by --max-triggers 1000.
+Verdict: unknown. The search found no win, but didn't finish.
+END
+  done
+done
+
 [ "$failures" = 0 ]
