@@ -6,6 +6,7 @@ import ./game { Game, is_legal, legal_moves }
 import ./packed { Pieces, Table }
 import ./puzzle { Action, Card, Effect, Event, Puzzle, Verb }
 import ./rules { Move, Rules }
+import ./stalls { Stalls }
 import ./survey { Survey }
 import ./trail { Trail, root }
 
@@ -69,12 +70,13 @@ fn renews_health(effect: Effect) -> Bool {
 pub fn find_chains(rules: Rules, surveyed: Survey) -> List<Chain> {
   sightings = surveyed.unfinished
   moves = Set.of(sightings.values()).keys()
+  var stalls = Stalls.new(rules)
   setups = shortest_lines(rules, surveyed, surveyed.start_id, sightings.size, (now, _) => {
     var game = Game.new(now)
     Set.of(moves.filter_map(move => {
       if not is_legal(rules, now, move) { return none }
       game.reset(now)
-      index = try sightings.position(game.make(rules, move))
+      index = try sightings.position(stalls.make(edit game, move))
       if sightings.value_at(index) == move { index } else { none }
     }))
   })
@@ -154,7 +156,7 @@ fn shortest_lines(
   var lines = List.filled(goal_count, List<Move>())
   var open = Set.of(List.filled_by(goal_count, goal => goal))
   var trail = Trail.new(from), seen = BitSet.new()
-  var game = Game.new(rules.start), node = root
+  var game = Game.new(rules.start), stalls = Stalls.new(rules), node = root
   seen.add(from)
   while not open.is_empty() {
     now = surveyed.atlas.table_at(trail.table_id(node))
@@ -164,7 +166,7 @@ fn shortest_lines(
 
     for move in legal_moves(rules, now) {
       game.reset(now)
-      if game.make(rules, move) == :done and surveyed.atlas.find(game.now()) is some(id) {
+      if stalls.make(edit game, move) == :done and surveyed.atlas.find(game.now()) is some(id) {
         if seen.add(id) { _ = trail.extend(node, move, id) }
       }
     }

@@ -113,9 +113,15 @@ pub fn Game.make(edit self, rules: Rules, move: Move) -> Outcome {
 
 // Says that the game's outcome is the one for a position at the end of a move.
 pub spec fn Game.has_reached(self, rules: Rules, end: Position, outcome: Outcome) -> Bool {
-  match outcome {
-    :done => end.life > 0 and end.queue.is_empty() and @position(rules) == end
-    :won => end.life == 0 and @position(rules).life == 0
+  outcome.is_true_of(rules, end)
+    and @position(rules).life == end.life
+    and (outcome != :done or @position(rules) == end)
+}
+
+pub spec fn Outcome.is_true_of(self, rules: Rules, end: Position) -> Bool {
+  match self {
+    :done => end.life > 0 and end.queue.is_empty()
+    :won => end.life == 0
     :stopped => end.life > 0 and not end.queue.is_empty()
     :endless(_) => end.life > 0 and not end.queue.is_empty() and period.never_finishes(rules, end)
   }

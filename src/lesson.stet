@@ -9,6 +9,7 @@ import ./model { Position, position_of }
 import ./packed { Field, Pieces, Table, Unit, has, is_in, members }
 import ./puzzle { max_life, max_stat, max_units }
 import ./rules { Move, Rules, lanes }
+import ./stalls { Stalls }
 
 // A mask has just this bit of an attack or a health that's only boosted. A narrower field never
 // reaches the limit, so it needs none.
@@ -26,7 +27,16 @@ pub data Lesson {
 }
 
 // Makes a move and unmakes it. With all of the foe's life, it takes as much as it ever will.
-pub fn Lesson.learn(edit game: Game, rules: Rules, now: Table, move: Move, mask: Table) -> Lesson {
+pub fn Lesson.learn(
+  edit game: Game,
+  edit stalls: Stalls,
+  rules: Rules,
+  now: Table,
+  move: Move,
+  mask: Table,
+) -> Lesson {
+  proved require identical(stalls.rules, rules)
+  claim identical(stalls.rules, rules)
   claim result.mask == mask and result.was_seen(rules, move)
   claim every number: Number {
     number == :life or rules.layout.bits(result.before, number) == rules.layout.bits(now, number)
@@ -41,13 +51,18 @@ pub fn Lesson.learn(edit game: Game, rules: Rules, now: Table, move: Move, mask:
 
   mark = game.mark()
   game.suppose(before)
-  outcome = game.make(rules, move)
+  outcome = stalls.make(edit game, move)
   lesson = Lesson { mask, before, after: game.now(), moved: game.moved, outcome }
   game.unmake(mark)
   lesson
 }
 
-fn is_in_bounds(rules: Rules, now: Table, move: Move) -> Bool {
+pub fn is_in_bounds(rules: Rules, now: Table, move: Move) -> Bool {
+  claim if result {
+    position_of(rules.layout, now).is_sound()
+      and rules.layout.value(now, :mana) >= cost_of(rules, move)
+  }
+
   claim if result and rules.layout.value(now, :life) == full_life(rules) {
     can_pay(rules, now, move)
   }
@@ -82,7 +97,7 @@ pub fn deciding_bits(layout: Layout, touched: Footprint) -> Table {
   mask
 }
 
-fn needed_bits(touched: Footprint, number: Number, all: u64) -> u64 {
+pub fn needed_bits(touched: Footprint, number: Number, all: u64) -> u64 {
   match number {
     :life => 0
     :mana => if touched.reads_mana() { all } else { 0 }

@@ -7,13 +7,15 @@ part proofs/memo
 import ./delta { are_edges_of, edges_of }
 import ./entry { Entry, Result, gives_what_the_game_does }
 import ./footprint { Footprint, footprint_of }
-import ./game { Game }
+import ./game { Game, Outcome }
 import ./layout { Layout, Number, life_field }
 import ./lesson { Lesson, can_pay, decides, deciding_bits }
+import ./model { position_of }
 import ./move_set { Pick }
 import ./packed { Table }
 import ./rank { Ranking }
 import ./rules { Move, Rules }
+import ./stalls { Stalls }
 import ./words { Words, loses_nothing, masks_each }
 import ./menu
 
@@ -31,7 +33,9 @@ pub type Memo<n> {
   ranking: Ranking,
   // Between moves, it has the puzzle's start.
   game: Game,
+  stalls: Stalls,
 } where entries.size == 1 << entry_bits
+  claim identical(@stalls.rules, @rules)
   // It leaves out no word that the puzzle uses.
   claim @rules.layout.word_count <= 2 + n and are_edges_of(@edges.whole(), @rules.layout)
   claim @footprints.size == @moves.size and @masks.size == @moves.size + 1
@@ -64,6 +68,7 @@ pub fn Memo.new<n>(rules: Rules) -> Memo<n> {
     edges: Words<n>.of(edges_of(rules.layout)),
     ranking: Ranking.new(rules.layout, rules.friendly),
     game: Game.new(rules.start),
+    stalls: Stalls.new(rules),
   }
 }
 
@@ -115,6 +120,19 @@ pub spec fn Memo.answers<n>(self, now: Words<n>, pick: Pick, next: Result<n>) ->
   not can_pay(@rules, now.whole(), move) or next.is_right(@rules, now, move)
 }
 
+// Says how a legal move ends, for one that `after` has left on the same table.
+pub fn Memo.outcome<n>(edit self, now: Words<n>, pick: Pick) -> Outcome {
+  claim if @moves.get(pick) is some(move) and can_pay(@rules, now.whole(), move) {
+    result.is_true_of(@rules, position_of(@rules.layout, now.whole()).after(@rules, move))
+  }
+
+  mark = @game.mark()
+  @game.suppose(now.whole())
+  outcome = @stalls.make(edit @game, @moves[pick])
+  @game.unmake(mark)
+  outcome
+}
+
 // Puts a move's entry in its first place, or else gives the move a longer key.
 pub fn Memo.study<n>(edit self, now: Words<n>, pick: Pick) {
   key = key_of(now, @masks[pick])
@@ -142,7 +160,7 @@ fn Memo.learn<n>(edit self, now: Words<n>, pick: Pick) -> Entry<n>? {
 
   key = key_of(now, @masks[pick])
   move = @moves.get(pick) else return Entry.standstill(key, Lesson {})
-  lesson = Lesson.learn(edit @game, @rules, now.whole(), move, @masks[pick].whole())
+  lesson = Lesson.learn(edit @game, edit @stalls, @rules, now.whole(), move, @masks[pick].whole())
   if lesson.outcome is :done | :won
       and lesson.unsteady_stat(@rules.layout, @footprints[pick]) is some(stat) {
     @lengthen_key(pick, stat)

@@ -269,3 +269,28 @@ pub fn listening(seed: Int) -> Puzzle {
 
   parse(text)
 }
+
+// A puzzle whose Trolls set each other off. Whether their chain wins, repeats in time or reaches
+// the limit depends on what was played before it.
+pub fn stalling(seed: Int) -> Puzzle {
+  var rng = random.new(seed)
+  (helped, hit) =
+    (pick(edit rng, ["self", "allies", "all"]), pick(edit rng, ["self", "allies", "all"]))
+  extra = pick(edit rng, ["", "", ", damage foe 1", ", mana 1", ", ready self", ", summon Imp"])
+  side = pick(edit rng, ["", "enemy "])
+  parse("""
+    mana: {rng.below(3)}
+    life: {1 + few_or_many(edit rng, 6, 90)}
+    board: Imp, Imp
+    enemy board: Imp
+    hand: Dart, Cheer
+    {"{side}board: Troll\n".repeat(1 + rng.below(3))}
+    unit Imp: cost 0, 1/2{pick(edit rng, ["", ", swift"])}
+    unit Troll: cost 0, {rng.below(2)}/3
+      when hurt: boost {helped} {rng.below(2)}/{1 + rng.below(2)}, damage {hit} 1{extra}
+    spell Dart: cost 0
+      play at any: damage target 1
+    spell Cheer: cost {rng.below(2)}
+      play at unit: boost target {rng.below(30)}/{rng.below(2)}
+    """)
+}

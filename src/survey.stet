@@ -15,7 +15,7 @@ import ./sweep { Pace, Sweep }
 import ./distances { Distance, dead }
 import ./entry { is_won }
 import ./footprint { Independence }
-import ./game { Game, Outcome }
+import ./game { Outcome }
 import ./menu { Menu }
 import ./move_set { MoveSet, Pick }
 import ./packed { Table }
@@ -92,12 +92,10 @@ fn survey_in<n, m>(
 
   choices = Menu<m>.new(rules, independence)
   var walk = Walk<n, m> {
-    rules,
     max_states,
     menu: choices,
     sweep: Sweep<n, m>.new(rules, choices, pace),
     pending: Pending<n>.new(),
-    game: Game.new(rules.start),
   }
 
   walk.enter(Words<n>.of(rules.start), 0, MoveSet {})
@@ -133,14 +131,12 @@ data Frame<n, m> {
 }
 
 type Walk<n, m> {
-  rules: read Rules,
   max_states: MaxStates,
   menu: read Menu<m>,
   sweep: Sweep<n, m>,
   // How many tables to enter before the next sweep. It keeps failed sweeps to a part of the time.
   rest: Int = 0,
   pending: Pending<n>,
-  game: Game,
   frames: List<Frame<n, m>> = [],
   stops: Stops = Stops {},
   cycle_moves: Map<Move, Table> = Map(),
@@ -252,7 +248,7 @@ fn Walk.note_no_room<n, m>(edit self, pick: Pick) {
 // The memo has said that a move leads back to the current table, so its triggers may not have
 // finished.
 fn Walk.note_standstill<n, m>(edit self, pick: Pick) {
-  outcome = @outcome_of(@menu.moves[pick])
+  outcome = @outcome_of(pick)
   match outcome {
     :done => @note_cycle(pick, @top().place, dead)
     :won => @note_win(pick, 1)
@@ -264,9 +260,8 @@ fn Walk.note_standstill<n, m>(edit self, pick: Pick) {
   }
 }
 
-fn Walk.outcome_of<n, m>(edit self, move: Move) -> Outcome {
-  @game.reset(@top().now.whole())
-  @game.make(@rules, move)
+fn Walk.outcome_of<n, m>(edit self, pick: Pick) -> Outcome {
+  @sweep.memo().outcome(@top().now, pick)
 }
 
 // A move leads to a table that leads back to this one, and `earliest` and `nearest_win` are what

@@ -1,7 +1,7 @@
-import ./game { legal_moves }
+import ./game { Game, legal_moves }
 import ./parse { parse }
 import ./plain { Fate, PlainSurvey, plain_survey }
-import ./samples { fullest, max_triggers, revolving, sample, varied }
+import ./samples { fullest, max_triggers, revolving, sample, stalling, varied }
 
 const siege: [u8] = embed "../puzzles/siege.txt"
 
@@ -39,6 +39,12 @@ test "a survey agrees with the plain one" (seed: u32, size: u8, limit: u8, can_w
 test "it does so where units are killed, returned and summoned" {
   for seed in 0..200 {
     _ = compare_with_plain(Rules.new(revolving(seed), max_triggers), 500)
+  }
+}
+
+test "it does so where many moves' triggers don't finish" {
+  for seed in 0..100 {
+    _ = compare_with_plain(Rules.new(stalling(seed), max_triggers), 200)
   }
 }
 

@@ -8,6 +8,7 @@ import ./game { Game, is_legal, legal_moves }
 import ./overlap { overlap }
 import ./puzzle { Action, Puzzle }
 import ./rules { Move, Rules }
+import ./stalls { Stalls }
 import ./survey { MaxStates, Survey }
 import ./trail { Node, Trail, root }
 
@@ -150,7 +151,7 @@ fn next_win(rules: Rules, surveyed: Survey, edit tallies: Tallies, max_states: M
   claim (result == :stopped) == any Trail.size(_) returned size { size >= max_states }
 
   var game = Game.new(rules.start), trail = Trail.new(surveyed.start_id), leads = Heap<Lead>()
-  var shortest = Map<(TableId, TallyId), u32>()
+  var stalls = Stalls.new(rules), shortest = Map<(TableId, TallyId), u32>()
   shortest[(surveyed.start_id, no_deeds)] = 0
   leads.push(Lead { bound: 0, length: 0, node: root, tally: no_deeds }, is_better)
   while leads.pop(is_better) is some(lead) {
@@ -158,7 +159,7 @@ fn next_win(rules: Rules, surveyed: Survey, edit tallies: Tallies, max_states: M
     if shortest[(from, lead.tally)] < lead.length { continue }
     for move in legal_moves(rules, surveyed.atlas.table_at(from)) {
       game.reset(surveyed.atlas.table_at(from))
-      outcome = game.make(rules, move)
+      outcome = stalls.make(edit game, move)
       if outcome == :won and tallies.after(lead.tally, move) is not none {
         return :found(trail.line_to(lead.node) + [move])
       }

@@ -67,7 +67,7 @@ proof fn adds_board(seen: u32, before: u32, after: u32, other: u32, end: u32) {
   claim Int(end) == Int(other) + Int(after) - Int(before)
 }
 
-proof fn have_same_reads(lesson: Lesson, layout: Layout, touched: Footprint, now: Table) {
+pub proof fn have_same_reads(lesson: Lesson, layout: Layout, touched: Footprint, now: Table) {
   require decides(layout, touched, lesson.mask), lesson.is_for(layout, now)
   claim agree(touched, position_of(layout, lesson.before), position_of(layout, now))
 
