@@ -163,7 +163,8 @@ inline fn Game.attack(edit self, rules: Rules, attacker: Unit, lane: Piece) {
 }
 
 // A chain is endless if it comes back to the same table with the same triggers waiting. Brent's
-// method finds that with one checkpoint, which moves each time that the count doubles.
+// method finds that with one checkpoint, which moves each time that the count doubles. If the same
+// triggers only pile up, the chain is sure to reach the limit, so it's stopped at once.
 fn Game.fire_triggers(edit self, rules: Rules) -> Outcome {
   proved require @fired == 0 and @position(rules).life > 0
   claim @has_reached(rules, (old self).position(rules).fired(rules, rules.max_triggers), result)
@@ -180,11 +181,27 @@ fn Game.fire_triggers(edit self, rules: Rules) -> Outcome {
         and marked.at_rest() == position_of(rules.layout, seen)
         and marked.queue == @queue[checkpoint..seen_queue_size])
 
-    if checkpoint > 0
-        and @now() == seen
-        and @queue[@fired..] == @queue[checkpoint..seen_queue_size] {
-      proof period.goes_on_forever(rules, marked, @fired - checkpoint, rules.max_triggers - @fired)
-      return :endless(packed.set_of(@queue[checkpoint..@fired].map(each => Int(each) % lanes)))
+    if checkpoint > 0 and @now() == seen {
+      (waited, waiting) = (@queue[checkpoint..seen_queue_size], @queue[@fired..])
+      if waiting == waited {
+        proof period.goes_on_forever(
+          rules,
+          marked,
+          @fired - checkpoint,
+          rules.max_triggers - @fired,
+        )
+        return :endless(packed.set_of(@queue[checkpoint..@fired].map(each => Int(each) % lanes)))
+      }
+
+      if piles_up(waited, waiting, @fired - checkpoint) {
+        proof period.piles_up_forever(
+          rules,
+          marked,
+          @fired - checkpoint,
+          rules.max_triggers - @fired,
+        )
+        return :stopped
+      }
     }
 
     if @fired == rules.max_triggers { return :stopped }
@@ -199,6 +216,17 @@ fn Game.fire_triggers(edit self, rules: Rules) -> Outcome {
   }
 
   :done
+}
+
+// Says that two queues take the same turns, in rounds of `size`, and that the later one is longer.
+// If firing a round led from one to the other on the same table, each later round adds as many.
+fn piles_up(earlier: [Trigger], later: [Trigger], size: Size) -> Bool {
+  claim if result { period.has_grown(earlier, later, size) }
+
+  0 < size <= earlier.size < later.size
+    and later[..earlier.size] == earlier
+    and later[later.size - size..] == earlier[earlier.size - size..]
+    and every i in size..later.size { later[i] == later[i - size] }
 }
 
 inline fn Game.fire_next(edit self, rules: Rules) {

@@ -2,7 +2,9 @@ import random
 import ./parse { parse }
 import ./puzzle { Puzzle }
 import ./referee { Referee, Status }
-import ./samples { allowed_actions, fullest, listening, max_triggers, revolving, sample, varied }
+import ./samples {
+  allowed_actions, fullest, listening, max_triggers, revolving, sample, stalling, varied,
+}
 
 fn unpack(puzzle: Puzzle, fields: layout.Layout, now: Table) -> List<Status> {
   List.filled_by(puzzle.pieces.size, piece => {
@@ -72,6 +74,11 @@ test "the same holds where an event sets off many triggers" {
   for seed in 0..300 { play_beside_referee(listening(seed), seed) }
 }
 
+// The referee fires every trigger up to the limit, where the game sees them pile up and stops.
+test "the same holds where triggers go on and on" {
+  for seed in 0..1000 { play_beside_referee(stalling(seed), seed) }
+}
+
 test "the same holds on the fullest table" {
   full = parse(fullest)
   for seed in 0..30 { play_beside_referee(full, seed) }
@@ -112,4 +119,13 @@ test "a chain of damage equal to the mana goes on only while there's some" {
   // The 30th trigger has enough mana to kill it.
   expect outcome_of_quake("{troll}, mana 1, damage self mana", 29) == :stopped
   expect outcome_of_quake("{troll}, mana 1, damage self mana", 30) == :done
+}
+
+test "triggers that only pile up are stopped long before the limit" {
+  troll = "unit Troll: cost 0, 0/3\nwhen hurt: boost self 0/2, damage allies 1"
+  quake = "spell Quake: cost 0\nplay: damage all 1\nhand: Quake"
+  compiled = Rules.new(parse("mana: 0\nlife: 9\nenemy board: Troll, Troll\n{troll}\n{quake}"), 1000)
+  var game = Game.new(compiled.start)
+  expect game.make(compiled, legal_moves(compiled, game.now())[0]) == :stopped
+  expect game.fired == first_checkpoint + 2
 }
