@@ -77,4 +77,50 @@ END
   done
 done
 
+# A card that wins outright leaves a win open on every table. Ten seconds on four cores is 40.
+cat > doom <<END
+mana: 4
+life: 60
+hand: Doom, Spark, Spark, Spark, Spark
+board: Imp, Imp, Imp, Imp, Imp, Imp, Imp
+enemy board: Ox, Ox, Ox, Ox
+unit Imp: cost 1, 1/3
+unit Ox: cost 1, 1/3
+spell Spark: cost 1
+  play at any: damage target 1
+spell Doom: cost 0
+  play: damage foe 60
+END
+cp doom puzzle
+expect_within 'Doom' 40 <<END
+Win 1, in 1 action:
+  1. play Doom   mana 4, life 0
+  Unused: Imp #1, Imp #2, Imp #3, Imp #4, Imp #5, Imp #6, Imp #7, Spark #1, Spark #2, Spark #3, Spark #4
+
+Tables searched: 17,480,554. Actions made: 262,428,409. Reorderings skipped: 0.
+Verdict: unique. There is exactly one win.
+END
+
+sed 's/Doom, Spark/Doom, Doom/; s/damage foe 60/damage foe 30/' doom > puzzle
+expect_within 'two Dooms' 40 <<END
+Win 1, in 2 actions:
+  1. play Doom   mana 4, life 30
+  2. play Doom   mana 4, life 0
+  Unused: Imp #1, Imp #2, Imp #3, Imp #4, Imp #5, Imp #6, Imp #7, Spark #1, Spark #2, Spark #3
+
+Tables searched: 11,626,274. Actions made: 163,877,976. Reorderings skipped: 0.
+Verdict: unique. There is exactly one win.
+END
+
+siege=$(dirname "$0")/../puzzles/siege.txt
+{ sed 's/^life: 41/life: 60/' "$siege"; echo 'hand: Doom'; tail -n 2 doom; } > puzzle
+expect_within 'the siege with Doom' 40 <<END
+Win 1, in 1 action:
+  1. play Doom   mana 8, life 0
+  Unused: Knight, Berserker, Egg, Acolyte, Archer, Fire Bolt, Rally, Second Wind, Blood Pact, Whirlwind, Ritual
+
+Tables searched: 15,917,725. Actions made: 106,749,475. Reorderings skipped: 0.
+Verdict: unique. There is exactly one win.
+END
+
 [ "$failures" = 0 ]
