@@ -123,4 +123,22 @@ Tables searched: 15,917,725. Actions made: 106,749,475. Reorderings skipped: 0.
 Verdict: unique. There is exactly one win.
 END
 
+# Other kinds of shortcut, with one Imp fewer. The counts are those of a search that made one move
+# at a time.
+sed 's/^board: Imp, /board: /' doom > smaller
+{
+  sed 's/Doom, Spark/Doom, Gloom/; s/damage foe 60/damage foe 30/' smaller
+  printf 'spell Gloom: cost 0\nplay: damage foe 30\n'
+} > puzzle
+expect_within 'a shortcut of two different cards' 20 <<END
+Tables searched: 3,934,608. Actions made: 50,297,435. Reorderings skipped: 0.
+Verdict: unique. There is exactly one win.
+END
+
+sed 's/^life: 60/life: 10/' smaller > puzzle
+expect_within 'a shortcut beside a win that takes every other card' 20 <<END
+Tables searched: 3,742,534. Actions made: 49,832,450. Reorderings skipped: 0.
+Verdict: not unique. There are 2 wins.
+END
+
 [ "$failures" = 0 ]
