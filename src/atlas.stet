@@ -56,7 +56,7 @@ pub inline fn Ledger.settle<n>(edit self, now: Words<n>, distance: Distance) {
 
 // A table that's unsettled counts as dead here.
 pub inline fn Ledger.distance<n>(self, now: Words<n>, hash: u32) -> Distance {
-  if @distances.may_have(hash) { @distances.get(now, @distances.hash(now)) } else { dead }
+  if @distances.may_have(hash) { @distances.get(now) } else { dead }
 }
 
 // A finished ledger, of either width. It gives each of its tables a number.

@@ -1,6 +1,8 @@
-// How far each table that's alive is from a win. Most tables are dead, and a filter turns those
-// away quickly.
-import ./tiles { Tiles }
+// How far each table that's alive is from a win. Usually most tables are dead, and a filter turns
+// those away quickly. But one shortcut can leave them all alive.
+import ./atlas { shard_count, shard_of }
+import ./groups { Groups }
+import ./tiles
 import ./words { Words }
 
 // How many moves a win needs, or else `dead`.
@@ -10,65 +12,158 @@ pub const dead: Distance = 0xffff_ffff
 // A distance of this or more doesn't fit in its byte.
 const far: Distance = 255
 
-const filter_bits_per_slot = 16
+// The filter has a word for each few tables, until it would outgrow the cache. It then fills up,
+// and at last is traded for one word that lets everything through.
+const tables_per_word = 4
+const first_filter_size = 1024
+const last_filter_size = 1 << 18
+const most_filtered = 16 * last_filter_size
+
+// Lookups are made in parts of this many, and each stage loads what the next one will read.
+const part_size = 32
+
+// Adding at least this many tables is shared among the cores.
+const shared_size = 256
+
+// Where a table is kept. It stays there until another is added.
+pub data Spot { shard: u8 = 0, slot: u32 = 0, entry: u32 = 0 }
+
+// No two tables have the same.
+pub inline fn Spot.number(self) -> Size { Int(@entry) * shard_count + @shard }
+
+// A table, and what's known of it. `link` is the caller's.
+pub data Probe<n> {
+  now: Words<n> = Words {},
+  distance: Distance = dead,
+  spot: Spot = Spot {},
+  link: u32 = 0,
+}
 
 pub type Distances<n> {
-  // A byte for each table, which is 0 if it's dead.
-  tiles: Tiles<n>,
+  shards: List<Groups<n>> = List.filled_by(shard_count, _ => Groups<n>.new()),
   far: Map<Words<n>, Distance> = Map(),
-  // The sign of each tile sets a bit. It's empty while every table is dead.
+  count: Size = 0,
+  pub readonly greatest: Distance = 0,
+  // The sign of each table sets a bit. It's empty while every table is dead.
   filter: List<u64> = [],
-  filtered_slots: Size = 0,
   // The bits that a tile of the ledger spans.
   span: u64,
 }
 
-// A tile of the ledger spans `width` bits from `shift` up, and one of these spans the top four.
+// A tile of the ledger spans `width` bits from `shift` up.
 pub fn Distances.new<n>(shift: Int, width: Int) -> Distances<n> {
-  Distances { span: ((u64(1) << width) - 1) << shift, tiles: Tiles<n>.new(shift + width - 4, 4) }
+  Distances { span: ((u64(1) << width) - 1) << shift }
 }
 
 pub inline fn Distances.is_empty<n>(self) -> Bool { @filter.is_empty() }
-pub inline fn Distances.hash<n>(self, now: Words<n>) -> u32 { @tiles.hash(now) }
-pub inline fn Distances.prefetch<n>(self, hash: u32) { @tiles.prefetch(hash) }
+
+// Every spot's number is less than this.
+pub fn Distances.spot_count<n>(self) -> Size {
+  shard_count * (@shards.map(shard => shard.entry_count()).max() else 0)
+}
 
 // It's the same as the ledger's hash, which a sweep has at hand.
 pub inline fn Distances.sign<n>(self, now: Words<n>) -> u32 {
-  @tiles.hash(now.with_first(now.first | @span))
+  tiles.hash_of(now.with_first(now.first | @span))
 }
 
 // If this is false, the tables with this sign are dead.
 pub inline fn Distances.may_have<n>(self, sign: u32) -> Bool {
-  not @is_empty() and (@filter[@filter_word(sign)] >> (sign % 64)) & 1 == 1
+  not @is_empty() and (@filter[filter_word(@filter, sign)] >> (sign % 64)) & 1 == 1
 }
 
-pub inline fn Distances.get<n>(self, now: Words<n>, hash: u32) -> Distance {
-  cell = @tiles.cell(now)
-  bytes = @tiles.slot(@tiles.locate(now, hash)).bits[cell / 8]
-  distance: Distance = u8.wrap(bytes >> (8 * (cell % 8)))
-  if distance == 0 { dead } else if distance == far { @far[now] } else { distance }
+pub fn Distances.get<n>(self, now: Words<n>) -> Distance {
+  hash = groups.hash_of(now)
+  shard = @shards[shard_of(hash)]
+  @decoded(now, shard.byte(shard.find_entry(now, shard.find_slot(now, hash))))
 }
 
-pub fn Distances.put<n>(edit self, now: Words<n>, distance: Distance) {
-  (hash, cell) = (@hash(now), @tiles.cell(now))
-  at = @tiles.occupy(now, hash)
-  @tiles.slot(at).bits[cell / 8] |= u64(min(distance, far)) << (8 * (cell % 8))
-  if distance >= far { @far[now] = distance }
-  if @filtered_slots == @tiles.slot_count() { @let_through(@sign(now)) } else { @rebuild_filter() }
-}
+// Fills in each probe's distance, and its spot if it's alive.
+pub fn Distances.look_up<n>(self, edit probes: [Probe<n>]) {
+  var hashes = [u32(0); part_size]
+  for first in 0..probes.size by part_size {
+    edit part = probes[first..min(first + part_size, probes.size)]
+    for i, probe in part {
+      hashes[i] = groups.hash_of(probe.now)
+      @shards[shard_of(hashes[i])].prefetch_slot(hashes[i])
+    }
 
-inline fn Distances.filter_word<n>(self, sign: u32) -> Int {
-  Int((u64(sign) * u64(@filter.size)) >> 32)
-}
+    for i, edit probe in part {
+      probe.spot.shard = u8(shard_of(hashes[i]))
+      probe.spot.slot = @shards[probe.spot.shard].find_slot(probe.now, hashes[i])
+    }
 
-inline fn Distances.let_through<n>(edit self, sign: u32) {
-  @filter[@filter_word(sign)] |= u64(1) << (sign % 64)
-}
-
-fn Distances.rebuild_filter<n>(edit self) {
-  @filtered_slots = @tiles.slot_count()
-  @filter = List.filled(max(@filtered_slots * filter_bits_per_slot / 64, 1024), u64(0))
-  for at in 0..@filtered_slots {
-    if not @tiles.slot(at).is_empty() { @let_through(@sign(@tiles.slot(at).key)) }
+    for edit probe in part {
+      shard = @shards[probe.spot.shard]
+      probe.spot.entry = shard.find_entry(probe.now, probe.spot.slot)
+      probe.distance = @decoded(probe.now, shard.byte(probe.spot.entry))
+    }
   }
+}
+
+pub inline fn Distances.table_at<n>(self, spot: Spot) -> Words<n> {
+  @shards[spot.shard].table_at(spot.slot, spot.entry)
+}
+
+inline fn Distances.decoded<n>(self, now: Words<n>, byte: u8) -> Distance {
+  if byte == 0 { dead } else if byte == far { @far[now] } else { byte }
+}
+
+// The table has to be new.
+pub fn Distances.put<n>(edit self, now: Words<n>, distance: Distance) {
+  @note(now, distance)
+  hash = groups.hash_of(now)
+  @shards[shard_of(hash)].put(now, hash, u8(min(distance, far)))
+  @fit_filter()
+}
+
+// Adds the probes' tables, which have to be new, with their distances.
+pub fn Distances.put_all<n>(edit self, probes: [Probe<n>]) {
+  if probes.size < shared_size {
+    for probe in probes { @put(probe.now, probe.distance) }
+    return
+  }
+
+  for probe in probes { @note(probe.now, probe.distance) }
+  @shards.parallel_each((index, edit shard) => {
+    own = probes.filter(probe => shard_of(groups.hash_of(probe.now)) == index)
+    for part in own.chunks(part_size) {
+      for probe in part { shard.prefetch_slot(groups.hash_of(probe.now)) }
+      for probe in part { _ = shard.find_slot(probe.now, groups.hash_of(probe.now)) }
+      for probe in part {
+        shard.put(probe.now, groups.hash_of(probe.now), u8(min(probe.distance, far)))
+      }
+    }
+  })
+
+  @fit_filter()
+}
+
+// Does all that adding a table takes, apart from its byte.
+inline fn Distances.note<n>(edit self, now: Words<n>, distance: Distance) {
+  @count += 1
+  @greatest = max(@greatest, distance)
+  if distance >= far { @far[now] = distance }
+  if not @is_empty() { let_through(edit @filter, @sign(now)) }
+}
+
+fn Distances.fit_filter<n>(edit self) {
+  if @count > most_filtered {
+    if @filter.size != 1 { @filter = [u64.max_value()] }
+    return
+  }
+
+  if @count <= tables_per_word * @filter.size or @filter.size == last_filter_size { return }
+  var filter = List.filled(max(2 * @filter.size, first_filter_size), u64(0))
+  for shard in @shards {
+    shard.each_table(now => let_through(edit filter, @sign(now)))
+  }
+
+  @filter = filter
+}
+
+inline fn filter_word(filter: [u64], sign: u32) -> Int { Int((u64(sign) * u64(filter.size)) >> 32) }
+
+inline fn let_through(edit filter: [u64], sign: u32) {
+  filter[filter_word(filter, sign)] |= u64(1) << (sign % 64)
 }

@@ -6,12 +6,11 @@
 // distance. And some moves were counted as skipped that the survey would have made, so it counts
 // those.
 import ./batch { Line }
-import ./distances { Distance, Distances, dead }
+import ./distances { Distance, Distances, Probe, dead }
 import ./entry { is_won }
 import ./memo { Memo }
 import ./menu { Menu }
 import ./move_set { MoveSet, Pick }
-import ./words { Words }
 
 // Moves that one table skipped, somewhere below a line's move `pick`. Each was put to sleep at the
 // last table above it where it was an earlier move, and rightly so if it led to a dead table there.
@@ -19,25 +18,27 @@ pub data Doubt<m> { line: u32 = 0, pick: Pick = 0, moves: MoveSet<m> = MoveSet {
 
 data Verdict<m> {
   legal: MoveSet<m> = MoveSet {},
+  // The moves that the doubts about its longer lines name.
+  doubted: MoveSet<m> = MoveSet {},
   // The moves that win, or lead to a table that's alive.
   hopeful: MoveSet<m> = MoveSet {},
   distance: Distance = dead,
 }
 
-// A move whose table may be alive.
-data Lead<n> { now: Words<n> = Words {}, hash: u32 = 0, link: u32 = 0 }
-
 data Link { line: u32 = 0, pick: Pick = 0 }
 
 pub type Review<n, m> {
-  pub readonly alive: List<(Words<n>, Distance)> = [],
+  pub readonly alive: List<Probe<n>> = [],
   // How many skipped moves shouldn't have been asleep.
   pub readonly woken: Int = 0,
+  // The latest move that was seen to win.
+  finisher: Pick? = none,
   doubts: List<Doubt<m>> = [],
   doubt_count: Size = 0,
   verdicts: List<Verdict<m>> = [],
   links: List<Link> = [],
-  leads: List<Lead<n>> = [],
+  // The moves whose tables may be alive.
+  leads: List<Probe<n>> = [],
 }
 
 pub fn Review.new<n, m>() -> Review<n, m> { Review {} }
@@ -57,8 +58,9 @@ pub fn Review.run<n, m>(
   finished: Size,
   doubts: [Doubt<m>],
 ) {
-  link_count = @list_moves(menu, lines)
-  @leads.grow_to(link_count, Lead {})
+  @note_doubts(menu, lines, first, doubts)
+  link_count = @list_moves(edit memo, lines)
+  @leads.grow_to(link_count, Probe {})
   var done = 0, lead_count = 0
   loop {
     (done, lead_count) =
@@ -73,14 +75,41 @@ pub fn Review.run<n, m>(
   @conclude(lines.first_items(max(finished - first, 0)))
 }
 
-fn Review.list_moves<n, m>(edit self, menu: Menu<m>, lines: [Line<n, m>]) -> Size {
+fn Review.note_doubts<n, m>(
+  edit self,
+  menu: Menu<m>,
+  lines: [Line<n, m>],
+  first: Size,
+  doubts: [Doubt<m>],
+) {
   @verdicts.grow_to(lines.size, Verdict {})
+  for i, line in lines {
+    @verdicts[i] = Verdict {
+      legal: if line.wait > 0 { MoveSet<m> {} } else { menu.legal(line.now) },
+    }
+  }
+
+  for doubt in doubts {
+    i = doubt.line - first
+    if 0 <= i < lines.size {
+      @verdicts[i].doubted = @verdicts[i].doubted.either(doubt.moves)
+    }
+  }
+}
+
+// No table is nearer than one move from a win. So if the finisher wins here too, as a shortcut will
+// on nearly every table, only the moves that are in doubt are listed.
+fn Review.list_moves<n, m>(edit self, edit memo: Memo<n>, lines: [Line<n, m>]) -> Size {
   var count = 0
   for i, line in lines {
     if @links.size - count < 64 * m { @links.grow_by(@links.size + 64 * m, Link {}) }
-    legal = if line.wait > 0 { MoveSet<m> {} } else { menu.legal(line.now) }
-    @verdicts[i] = Verdict { legal }
-    legal.each(pick => {
+    var moves = @verdicts[i].legal
+    if @finisher is some(pick) and moves.has(pick) and is_won(memo.after(line.now, pick)) {
+      @verdicts[i].distance = 1
+      moves = moves.both(@verdicts[i].doubted)
+    }
+
+    moves.each(pick => {
       @links[count] = Link { line: u32(i), pick }
       count += 1
     })
@@ -97,13 +126,13 @@ fn find_leads<n, m>(
   lines: [Line<n, m>],
   links: [Link],
   first: Size,
-  edit leads: [Lead<n>],
+  edit leads: [Probe<n>],
   count_before: Size,
 ) -> (Size, Size) {
   var count = count_before
   for i in first..links.size {
     result = memo.recall(lines[links[i].line].now, links[i].pick) else return (i, count)
-    leads[count] = Lead { now: result.now, link: u32(i) }
+    leads[count] = Probe { now: result.now, link: u32(i) }
     count += Int(distances.may_have(distances.sign(result.now)) | is_won(result.now))
   }
 
@@ -111,12 +140,11 @@ fn find_leads<n, m>(
 }
 
 fn Review.follow_leads<n, m>(edit self, distances: Distances<n>, count: Size) {
-  for edit lead in @leads[..count] { lead.hash = distances.hash(lead.now) }
-  for lead in @leads[..min(count, 16)] { distances.prefetch(lead.hash) }
-  for i, lead in @leads[..count] {
-    if i + 16 < count { distances.prefetch(@leads[i + 16].hash) }
-    distance = if is_won(lead.now) { 0 } else { distances.get(lead.now, lead.hash) }
+  distances.look_up(edit @leads[..count])
+  for lead in @leads[..count] {
+    distance = if is_won(lead.now) { 0 } else { lead.distance }
     link = @links[lead.link]
+    if distance == 0 { @finisher = link.pick }
     edit verdict = @verdicts[link.line]
     verdict.hopeful.add_if(link.pick, distance != dead)
     verdict.distance = min(verdict.distance, distance.saturating_add(1))
@@ -152,7 +180,9 @@ fn Review.conclude<n, m>(edit self, lines: [Line<n, m>]) {
     moves = line.asleep.both(@verdicts[i].legal)
     @doubts[count] = Doubt { line: line.parent, pick: line.pick, moves }
     count += Int(not moves.is_empty())
-    if @verdicts[i].distance != dead { @alive.push((line.now, @verdicts[i].distance)) }
+    if @verdicts[i].distance != dead {
+      @alive.push(Probe { now: line.now, distance: @verdicts[i].distance })
+    }
   }
 
   @doubt_count = count

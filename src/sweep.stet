@@ -213,13 +213,7 @@ fn Sweep.review<n, m>(
     @doubts.extend(each.passed_up())
     @effort.made += each.woken
     @effort.skipped -= each.woken
-    for i, (now, distance) in each.alive {
-      if each.alive.get(i + 8) is some((later, _)) {
-        @ledger.distances.prefetch(@ledger.distances.hash(later))
-      }
-
-      @ledger.distances.put(now, distance)
-    }
+    @ledger.distances.put_all(each.alive)
   }
 }
 

@@ -13,9 +13,10 @@ pub inline fn Slot.is_empty<n>(self) -> Bool { @key.first == 0 }
 pub type Tiles<n> { shift: Int, span: u64, slots: List<Slot<n>>, count: Int = 0 }
   where 0 <= shift < 64
 
-// A tile spans `width` bits of the first word, from `shift` up.
+// A tile spans `width` bits of the first word, from `shift` up. If that's more than 7, its tables
+// don't get a bit each, and its slot's words are the caller's to use.
 pub fn Tiles.new<n>(shift: Int, width: Int) -> Tiles<n> {
-  require 1 <= width <= 7
+  require 1 <= width < 64
 
   Tiles {
     shift,
@@ -28,7 +29,7 @@ pub inline fn Tiles.slot<n>(self, at: Int) -> edit Slot<n> { @slots[at] }
 pub inline fn Tiles.slot_count<n>(self) -> Size { @slots.size }
 pub inline fn Tiles.key<n>(self, now: Words<n>) -> Words<n> { now.with_first(now.first | @span) }
 pub inline fn Tiles.hash<n>(self, now: Words<n>) -> u32 { hash_of(@key(now)) }
-inline fn hash_of<n>(key: Words<n>) -> u32 { u32(key.hash() >> 32) }
+pub inline fn hash_of<n>(key: Words<n>) -> u32 { u32(key.hash() >> 32) }
 
 // Returns which of its tile's cells a table is.
 pub inline fn Tiles.cell<n>(self, now: Words<n>) -> Int {
