@@ -23,6 +23,7 @@ pub type Menu<m> {
   // The gates that aren't inside a window. Most puzzles have one or none.
   other_gates: List<Gate<m>>,
   neighbors: List<Neighbors<m>>,
+  costless: MoveSet<m> = MoveSet {},
   pub readonly independence: ProofOnly<Independence>,
 }
   claim every pick in 0..min(@moves.size, @neighbors.size) {
@@ -53,6 +54,10 @@ pub fn Menu.new<m>(rules: Rules, independence: Independence) -> Menu<m> {
     other_gates: [],
     neighbors: List.filled_by(moves.size, pick => Neighbors<m>.of(pick, moves, independence)),
     independence: proof_only(independence),
+  }
+
+  for pick, move in moves {
+    menu.costless.add_if(u16(pick), rules.tactics[move / lanes].cost == 0)
   }
 
   menu.neighbors.push(Neighbors { independent: every_move })
@@ -95,6 +100,12 @@ pub inline fn Menu.asleep_after<m>(
 
 // Returns the moves that are independent of this one, and are tried before it.
 pub inline fn Menu.earlier<m>(self, pick: Pick) -> MoveSet<m> { @neighbors[pick].earlier }
+
+// Returns moves after which this one is still legal, and does the same.
+pub inline fn Menu.harmless_to<m>(self, pick: Pick) -> MoveSet<m> {
+  independent = @neighbors[pick].independent
+  if @costless.has(pick) { independent } else { independent.both(@costless) }
+}
 
 inline fn window_shift(window: Int) -> Int { life_field.shift - window_bits * (window + 1) }
 

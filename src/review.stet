@@ -59,7 +59,7 @@ pub fn Review.run<n, m>(
   doubts: [Doubt<m>],
 ) {
   @note_doubts(menu, lines, first, doubts)
-  link_count = @list_moves(edit memo, lines)
+  link_count = @list_moves(edit memo, menu, lines)
   @leads.grow_to(link_count, Probe {})
   var done = 0, lead_count = 0
   loop {
@@ -98,15 +98,21 @@ fn Review.note_doubts<n, m>(
 }
 
 // No table is nearer than one move from a win. So if the finisher wins here too, as a shortcut will
-// on nearly every table, only the moves that are in doubt are listed.
-fn Review.list_moves<n, m>(edit self, edit memo: Memo<n>, lines: [Line<n, m>]) -> Size {
+// on nearly every table, only the moves that are in doubt and could spoil it are listed.
+fn Review.list_moves<n, m>(
+  edit self,
+  edit memo: Memo<n>,
+  menu: Menu<m>,
+  lines: [Line<n, m>],
+) -> Size {
   var count = 0
   for i, line in lines {
     if @links.size - count < 64 * m { @links.grow_by(@links.size + 64 * m, Link {}) }
     var moves = @verdicts[i].legal
     if @finisher is some(pick) and moves.has(pick) and is_won(memo.after(line.now, pick)) {
       @verdicts[i].distance = 1
-      moves = moves.both(@verdicts[i].doubted)
+      @verdicts[i].hopeful = moves.both(menu.harmless_to(pick))
+      moves = moves.both(@verdicts[i].doubted).without(@verdicts[i].hopeful)
     }
 
     moves.each(pick => {
