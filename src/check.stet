@@ -120,7 +120,7 @@ pub fn check(puzzle: Puzzle, limits: Limits) -> Findings {
   }
 
   // No win that the search finds is left out, and nor is its doubt that they're several.
-  claim any find_wins(_, _, _, wanted, _) returned found {
+  claim any find_wins(_, _, _, _, wanted, _) returned found {
     wanted > limits.max_wins
       and result.wins.size == found.lines.size
       and result.other_count() == found.other_count
@@ -170,7 +170,7 @@ pub fn check(puzzle: Puzzle, limits: Limits) -> Findings {
 
   if endless.may_be_endless(puzzle) {
     deathless = Rules { ..rules, can_win: false }
-    surveyed = survey_within(deathless, limits)
+    surveyed = survey(deathless, independence_of(deathless, limits), limits.max_states)
     findings.loops = endless.find_loops(puzzle, deathless, surveyed)
     findings.chains = endless.find_chains(deathless, surveyed)
     confirm_endless(puzzle, findings, limits.max_triggers)
@@ -198,16 +198,17 @@ fn confirm_endless(puzzle: Puzzle, findings: Findings, max_triggers: Int) {
   }
 }
 
-fn survey_within(rules: Rules, limits: Limits) -> Survey {
-  independence = if limits.skips { Independence.of(rules) } else { Independence.empty(rules) }
-  survey(rules, independence, limits.max_states)
+fn independence_of(rules: Rules, limits: Limits) -> Independence {
+  if limits.skips { Independence.of(rules) } else { Independence.empty(rules) }
 }
 
 fn look_for_wins(puzzle: Puzzle, rules: Rules, limits: Limits) -> Findings {
-  surveyed = survey_within(rules, limits)
+  independence = independence_of(rules, limits)
+  surveyed = survey(rules, independence, limits.max_states)
+  (stops, effort) = (surveyed.stops, surveyed.effort)
 
   // Looking for one more than is listed tells whether the list is complete.
-  found = find_wins(puzzle, rules, surveyed, limits.max_wins + 1, limits.max_states)
+  found = find_wins(puzzle, rules, independence, surveyed, limits.max_wins + 1, limits.max_states)
   wins =
     found.lines.map(line => with_first_copies(puzzle, rules.actions(line), limits.max_triggers))
   replays = puzzle.solutions.map(solution => replay(puzzle, solution, limits.max_triggers))
@@ -220,8 +221,8 @@ fn look_for_wins(puzzle: Puzzle, rules: Rules, limits: Limits) -> Findings {
     } else {
       wins.map(win => compare(puzzle, replays, win))
     },
-    stops: surveyed.stops.with_those_of(Stops { states: found.is_stopped }),
-    effort: surveyed.effort,
+    stops: stops.with_those_of(Stops { states: found.is_stopped }),
+    effort,
   }
 
   if findings.other_count() != found.other_count {

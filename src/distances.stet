@@ -28,9 +28,6 @@ const shared_size = 256
 // Where a table is kept. It stays there until another is added.
 pub data Spot { shard: u8 = 0, slot: u32 = 0, entry: u32 = 0 }
 
-// No two tables have the same.
-pub inline fn Spot.number(self) -> Size { Int(@entry) * shard_count + @shard }
-
 // A table, and what's known of it. `link` is the caller's.
 pub data Probe<n> {
   now: Words<n> = Words {},
@@ -57,10 +54,8 @@ pub fn Distances.new<n>(shift: Int, width: Int) -> Distances<n> {
 
 pub inline fn Distances.is_empty<n>(self) -> Bool { @filter.is_empty() }
 
-// Every spot's number is less than this.
-pub fn Distances.spot_count<n>(self) -> Size {
-  shard_count * (@shards.map(shard => shard.entry_count()).max() else 0)
-}
+// For each shard, a number that its spots' entries are all less than.
+pub fn Distances.entry_counts<n>(self) -> List<Size> { @shards.map(shard => shard.entry_count()) }
 
 // It's the same as the ledger's hash, which a sweep has at hand.
 pub inline fn Distances.sign<n>(self, now: Words<n>) -> u32 {
@@ -85,7 +80,7 @@ pub fn Distances.look_up<n>(self, edit probes: [Probe<n>]) {
     edit part = probes[first..min(first + part_size, probes.size)]
     for i, probe in part {
       hashes[i] = groups.hash_of(probe.now)
-      @shards[shard_of(hashes[i])].prefetch_slot(hashes[i])
+      @shards[shard_of(hashes[i])].prefetch_home(hashes[i])
     }
 
     for i, edit probe in part {
@@ -99,6 +94,10 @@ pub fn Distances.look_up<n>(self, edit probes: [Probe<n>]) {
       probe.distance = @decoded(probe.now, shard.byte(probe.spot.entry))
     }
   }
+}
+
+pub inline fn Distances.prefetch<n>(self, spot: Spot) {
+  @shards[spot.shard].prefetch(spot.slot, spot.entry)
 }
 
 pub inline fn Distances.table_at<n>(self, spot: Spot) -> Words<n> {
@@ -128,7 +127,7 @@ pub fn Distances.put_all<n>(edit self, probes: [Probe<n>]) {
   @shards.parallel_each((index, edit shard) => {
     own = probes.filter(probe => shard_of(groups.hash_of(probe.now)) == index)
     for part in own.chunks(part_size) {
-      for probe in part { shard.prefetch_slot(groups.hash_of(probe.now)) }
+      for probe in part { shard.prefetch_home(groups.hash_of(probe.now)) }
       for probe in part { _ = shard.find_slot(probe.now, groups.hash_of(probe.now)) }
       for probe in part {
         shard.put(probe.now, groups.hash_of(probe.now), u8(min(probe.distance, far)))

@@ -21,13 +21,14 @@ test "tables that are added together are found together, while the filter lasts 
   }
 
   var probes = List.filled_by(3 * count / 100, i => Probe { now: numbered(100 * i) })
-  var numbers = Set<Int>()
+  var entries = Set<(u8, u32)>()
   distances.look_up(edit probes)
   for i, probe in probes {
     expect probe.distance == if i % 3 == 0 { u32(1 + 100 * i / 3 % 260) } else { dead }
     if probe.distance == dead { continue }
     expect distances.table_at(probe.spot) == probe.now
-    expect numbers.add(probe.spot.number()) and probe.spot.number() < distances.spot_count()
+    (shard, entry) = (probe.spot.shard, probe.spot.entry)
+    expect entries.add((shard, entry)) and entry < distances.entry_counts()[shard]
   }
 
   expect distances.greatest == 260 and distances.filter.size == 1

@@ -155,11 +155,11 @@ fn shortest_lines(
 ) -> List<List<Move>> {
   var lines = List.filled(goal_count, List<Move>())
   var open = Set.of(List.filled_by(goal_count, goal => goal))
-  var trail = Trail.new(from), seen = BitSet.new()
+  var trail = Trail.new(), ids: List<TableId> = [from], seen = BitSet.new()
   var game = Game.new(rules.start), stalls = Stalls.new(rules), node = root
   seen.add(from)
   while not open.is_empty() {
-    now = surveyed.atlas.table_at(trail.table_id(node))
+    now = surveyed.atlas.table_at(ids[node])
     for goal in goals_at(now, open) {
       if open.swap_remove(goal) { lines[goal] = trail.line_to(node) }
     }
@@ -167,7 +167,10 @@ fn shortest_lines(
     for move in legal_moves(rules, now) {
       game.reset(now)
       if stalls.make(edit game, move) == :done and surveyed.atlas.find(game.now()) is some(id) {
-        if seen.add(id) { _ = trail.extend(node, move, id) }
+        if seen.add(id) {
+          _ = trail.extend(node, move)
+          ids.push(id)
+        }
       }
     }
 

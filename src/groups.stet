@@ -42,7 +42,7 @@ inline fn cell_of<n>(now: Words<n>) -> u32 { u32((now.first >> cell_shift) % (1 
 
 pub fn Groups.entry_count<n>(self) -> Size { @entries.size }
 
-pub inline fn Groups.prefetch_slot<n>(self, hash: u32) { @tiles.prefetch(hash) }
+pub inline fn Groups.prefetch_home<n>(self, hash: u32) { @tiles.prefetch(hash) }
 
 // Returns the slot of a table's group, or else an empty one, and starts loading the table's entry.
 pub inline fn Groups.find_slot<n>(self, now: Words<n>, hash: u32) -> u32 {
@@ -57,6 +57,11 @@ pub inline fn Groups.find_entry<n>(self, now: Words<n>, slot: u32) -> u32 {
 
 // It's 0 for a table that's missing.
 pub inline fn Groups.byte<n>(self, entry: u32) -> u8 { u8.wrap(@entries[entry]) }
+
+pub inline fn Groups.prefetch<n>(self, slot: u32, entry: u32) {
+  @tiles.prefetch_slot(slot)
+  @entries.prefetch(entry)
+}
 
 pub inline fn Groups.table_at<n>(self, slot: u32, entry: u32) -> Words<n> {
   @tiles.table_at(slot, @entries[entry] >> 8)

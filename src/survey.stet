@@ -55,6 +55,8 @@ pub type Survey {
   pub readonly unfinished: Map<Outcome, Move>,
 }
 
+pub fn Survey.into_atlas(take self) -> Atlas { take @atlas }
+
 // The walk is built for a few sizes: tables of `2 + n` words, and sets of moves of `m`.
 pub fn survey(
   rules: Rules,

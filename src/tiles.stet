@@ -51,6 +51,8 @@ pub inline fn Tiles.prefetch<n>(self, hash: u32) {
   @slots.prefetch(home + 2)
 }
 
+pub inline fn Tiles.prefetch_slot<n>(self, at: Int) { @slots.prefetch(at) }
+
 // Returns the slot of a table's tile, or else the empty slot that it would take.
 pub inline fn Tiles.locate<n>(self, now: Words<n>, hash: u32) -> Int {
   var at = @home(hash)

@@ -1,23 +1,19 @@
 // Remembers how a search reached each of its nodes.
-import ./atlas { TableId }
 import ./rules { Move }
 
 pub type Node = u32
 pub const root: Node = 0
 
-data Link { table_id: TableId, parent: Node, move: u16 }
+data Link { parent: Node, move: u16 }
 
 pub type Trail { links: List<Link> }
 
-pub fn Trail.new(start: TableId) -> Trail {
-  Trail { links: [Link { table_id: start, parent: root, move: 0 }] }
-}
+pub fn Trail.new() -> Trail { Trail { links: [Link { parent: root, move: 0 }] } }
 
 pub fn Trail.size(self) -> Size { @links.size }
-pub fn Trail.table_id(self, node: Node) -> TableId { @links[node].table_id }
 
-pub fn Trail.extend(edit self, parent: Node, move: Move, table_id: TableId) -> Node {
-  @links.push(Link { table_id, parent, move: u16(move) })
+pub fn Trail.extend(edit self, parent: Node, move: Move) -> Node {
+  @links.push(Link { parent, move: u16(move) })
   u32(@links.size - 1)
 }
 

@@ -1,4 +1,3 @@
-import ./footprint { Independence }
 import ./parse { parse }
 import ./referee { Referee }
 import ./samples { allowed_actions, max_triggers, sample }
@@ -10,7 +9,7 @@ fn wins_of(
 ) -> (Survey, List<List<Action>>, Bool) {
   compiled = Rules.new(start, max_triggers)
   surveyed = survey.survey(compiled, Independence.of(compiled), max_states)
-  wins = find_wins(start, compiled, surveyed, max_wins, max_states)
+  wins = find_wins(start, compiled, Independence.of(compiled), surveyed, max_wins, max_states)
   (surveyed, wins.lines.map(line => compiled.actions(line)), wins.is_stopped)
 }
 
@@ -121,7 +120,8 @@ test "a round that reaches the limit says so" {
   start = parse("{darts}\nlife: 2\nhand: Dart, Sling")
   compiled = Rules.new(start, max_triggers)
   surveyed = survey.survey(compiled, Independence.of(compiled), 99)
-  expect find_wins(start, compiled, surveyed, 9, 2) == Wins { lines: [], is_stopped: true }
+  expect find_wins(start, compiled, Independence.of(compiled), surveyed, 9, 2)
+    == Wins { lines: [], is_stopped: true }
 }
 
 test "a win from a stopped survey is cut down to the moves that it needs" {

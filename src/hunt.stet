@@ -1,0 +1,174 @@
+// Finds the shortest win that includes none of the known ones, by an A* search whose states are a
+// table and a tally.
+//
+// After a shortcut that can be millions of tables, so scouts make the moves from thousands of them
+// at once, on all cores. The search then follows those in the order that it would have made them.
+import ./distances { Distances, Probe }
+import ./footprint { Independence }
+import ./frontier { Arrival, Bundle, Frontier, Grade, Lead, is_better }
+import ./memo { Memo }
+import ./menu { Menu }
+import ./move_set { MoveSet }
+import ./rules { Move, Rules }
+import ./scout { Lengths, Scout, View }
+import ./survey { MaxStates, Survey }
+import ./tallies { Tallies, no_deeds }
+import ./trail { Trail, root }
+import ./words { Words }
+
+const scout_count = 4
+
+// How many arrivals ahead their lengths are loaded.
+const lookahead = 16
+
+pub type Round = found(List<Move>) | exhausted | stopped
+
+// It never changes what's found.
+pub data Stride {
+  // The most leads that are opened at once.
+  most: Size = 8192,
+  // At least this many are shared among the cores.
+  shared: Size = 512,
+}
+
+// A hunt in one of the survey's sizes, or none if no table is alive.
+pub type Hunter = idle | narrow(Hunt<0, 2>) | wide(Hunt<2, 4>) | widest(Hunt<2, 16>)
+
+// It drops the survey's dead tables, which leaves room for the search.
+pub fn Hunter.new(
+  rules: Rules,
+  independence: Independence,
+  take surveyed: Survey,
+  stride: Stride = Stride {},
+) -> Hunter {
+  if surveyed.atlas.distance(surveyed.start_id) is none { return :idle }
+
+  // A move can sleep only if making it sooner is sure to lead to a table that the survey has.
+  may_skip = not surveyed.stops.states and surveyed.unfinished.is_empty()
+  match surveyed.into_atlas() {
+    :narrow(ledger) =>
+      :narrow(Hunt<0, 2>.new(rules, independence, take ledger.distances, may_skip, stride))
+    :wide(ledger) => if menu.picks(rules).size <= 256 {
+      :wide(Hunt<2, 4>.new(rules, independence, take ledger.distances, may_skip, stride))
+    } else {
+      :widest(Hunt<2, 16>.new(rules, independence, take ledger.distances, may_skip, stride))
+    }
+  }
+}
+
+pub fn Hunter.next_win(edit self, edit tallies: Tallies, max_states: MaxStates) -> Round {
+  // It's stopped exactly when it needs another node and has no room for one.
+  claim (result == :stopped) == any Trail.size(_) returned size { size >= max_states }
+
+  match edit self {
+    :idle => :exhausted
+    :narrow(hunt) => hunt.next_win(edit tallies, max_states)
+    :wide(hunt) => hunt.next_win(edit tallies, max_states)
+    :widest(hunt) => hunt.next_win(edit tallies, max_states)
+  }
+}
+
+pub type Hunt<n, m> {
+  start: Words<n>,
+  menu: Menu<m>,
+  distances: Distances<n>,
+  may_skip: Bool,
+  stride: Stride,
+  scouts: List<Scout<n>>,
+}
+
+fn Hunt.new<n, m>(
+  rules: Rules,
+  independence: Independence,
+  take distances: Distances<n>,
+  may_skip: Bool,
+  stride: Stride,
+) -> Hunt<n, m> {
+  Hunt {
+    start: Words<n>.of(rules.start),
+    menu: Menu<m>.new(rules, independence),
+    distances,
+    may_skip,
+    stride,
+    scouts: [Scout<n>.new(Memo<n>.new(rules))],
+  }
+}
+
+fn Hunt.next_win<n, m>(edit self, edit tallies: Tallies, max_states: MaxStates) -> Round {
+  claim (result == :stopped) == any Trail.size(_) returned size { size >= max_states }
+
+  var start = [Probe { now: @start }]
+  @distances.look_up(edit start)
+  var trail = Trail.new(), frontier = Frontier<m>.new(@stride.most)
+  var lengths = Lengths.new(@distances.entry_counts())
+  lengths.put(start[0].spot, no_deeds, 0)
+  frontier.push(
+    Grade { bound: 0, length: 0 },
+    Lead { node: root, tally: no_deeds, spot: start[0].spot, asleep: MoveSet {} },
+  )
+  while frontier.pop() is some((grade, bundle)) {
+    Bundle { leads, arrivals: scouted, followed } = take bundle
+    arrivals = scouted else @scout(tallies, lengths, leads, grade.length)
+    var is_overtaken = false
+    for at in followed..arrivals.size {
+      arrival = arrivals[at]
+      if is_overtaken and arrival.lead != arrivals[at - 1].lead {
+        frontier.put_back(grade, Bundle { leads, arrivals, followed: at })
+        break
+      }
+
+      if at + lookahead < arrivals.size { lengths.prefetch(arrivals[at + lookahead].spot) }
+      (lead, move) = (leads[arrival.lead], @menu.moves[arrival.pick])
+      tally = tallies.after(lead.tally, move) else continue
+      if arrival.distance == 0 { return :found(trail.line_to(lead.node) + [move]) }
+      length = grade.length + 1
+      if lengths.is_under(arrival.spot, tally, length + 1) { continue }
+      if trail.size() >= max_states { return :stopped }
+
+      lengths.put(arrival.spot, tally, length)
+      next = Grade { bound: length + arrival.distance, length }
+      asleep = @asleep_after(lead, arrival)
+      frontier.push(next, Lead {
+        node: trail.extend(lead.node, move),
+        tally,
+        spot: arrival.spot,
+        asleep,
+      })
+
+      is_overtaken = is_overtaken or is_better(next, grade)
+    }
+  }
+
+  :exhausted
+}
+
+// A move can sleep if making it first leads to a table that's opened sooner, since the table that
+// both lead to is then already known. That's sure only if none is farther from a win than this one.
+inline fn Hunt.asleep_after<n, m>(self, lead: Lead<m>, arrival: Arrival) -> MoveSet<m> {
+  if not @may_skip or arrival.distance < @distances.greatest { return MoveSet {} }
+  @menu.asleep_after(arrival.pick, lead.asleep, @menu.earlier(arrival.pick))
+}
+
+fn Hunt.scout<n, m>(
+  edit self,
+  tallies: Tallies,
+  lengths: Lengths,
+  leads: [Lead<m>],
+  length: u32,
+) -> List<Arrival> {
+  view = View { menu: @menu, distances: @distances, tallies, lengths }
+  if leads.size < @stride.shared {
+    @scouts[0].run(view, leads, 0, length)
+    return @scouts[0].arrivals
+  }
+
+  while @scouts.size < scout_count { @scouts.push(Scout<n>.new(copy @scouts[0].memo)) }
+  @scouts.parallel_each((i, edit scout) => {
+    (first, last) = (leads.size * i / scout_count, leads.size * (i + 1) / scout_count)
+    scout.run(view, leads[first..last], first, length)
+  })
+
+  var arrivals = List<Arrival>()
+  for scout in @scouts { arrivals.extend(scout.arrivals) }
+  arrivals
+}
