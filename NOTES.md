@@ -1,14 +1,11 @@
 # Notes
 
 ## Open questions
-The ticket on damage equal to the mana leaves this to the programmer. The owner may want another
-answer.
-
-- **Should a loop be shown with the mana that makes it hurt?** Here it isn't: a loop still gets its
-  shortest setup, and the report still describes its first round. So a free spell with `damage foe
-  mana, return self` is shown as a loop that deals nothing if you start with no mana, even if another
-  card would give you some. The wins that use it are listed as usual. The alternative is to search
-  for a setup after which the loop hurts the foe.
+- **May a puzzle's counts change, where a removed enemy only could have been summoned back?** A
+  table says that an enemy is gone, and not just dead, if the cards allow a `summon` after its
+  removal. If no line of play gets that far, the wins and the verdict are as if it didn't say so,
+  but "Tables searched" and the other counts can be higher, and so reach `--max-states` sooner.
+  Keeping the lower counts there would take a second search.
 
 ## Rules that must always hold
 1. Every win that's listed can be played as it's written, and never spends mana that I don't have.
@@ -28,6 +25,10 @@ answer.
     was.
 13. A puzzle that doesn't use `damage WHO mana` gets the report that it would if there were no such
     effect, as fast.
+14. `summon` brings in only a copy that's in reserve or has died.
+15. One event's triggers fire in the order that their cards are described.
+16. A rule changes only the reports of the puzzles that it touches, and slows no others. Making the
+    search faster changes no report.
 
 ## Other rules
 - A line that takes all the actions of a shorter win, and some more, is that win with padding, even
@@ -56,7 +57,7 @@ answer.
 - Each way of using a card is shown in a loop at least once, and at the foe if it can go on there,
   but not with each of its other targets. A loop is listed even if it gains nothing, or if the foe
   would be beaten before it starts. Its setup is the shortest after which the round comes back to
-  the same table within 100 rounds.
+  the same table within 100 rounds, even if the round then deals nothing.
 - A loop may be shown as harmless, though it would hurt the foe through a trigger after another
   setup, or at another unit, or once you have mana. Chains are listed for each set of units, with
   copies told apart, so ten copies of a card can give 1,023.
