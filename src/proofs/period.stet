@@ -189,7 +189,6 @@ pub proof fn piles_up_forever(rules: Rules, from: Position, period: Size, later:
 
   claim next.fired(rules, later).life == from.life and not next.fired(rules, later).queue.is_empty()
 
-  fires_in_turn(rules, from, period, later)
   keeps_piling(rules, from, from, period, period + later)
 }
 
@@ -214,7 +213,6 @@ proof fn keeps_piling(rules: Rules, from: Position, now: Position, period: Size,
   if count < period {
     fires_in_turn(rules, now, count, period - count)
   } else {
-    fires_in_turn(rules, now, period, count - period)
     keeps_piling(rules, from, now.fired(rules, period), period, count - period)
   }
 }
@@ -239,6 +237,7 @@ proof fn still_repeats(first: [Trigger], second: [Trigger], added: [Trigger], pe
   require take_same_turns(first, second, period), has_grown(first, first[period..] + added, period)
   claim take_same_turns(first, second[period..] + added, period)
 
+  // What's added goes on from the end of the first queue, and the second ends in the same way.
   prove repeats(first + added, period)
   prove repeats(second + added, period)
 }

@@ -75,8 +75,6 @@ proof fn have_same_key(layout: Layout, a: Table, b: Table, mask: Words<2>, numbe
   require Words<2>.of(a).both(mask) == Words<2>.of(b).both(mask)
   claim (layout.bits(a, number) ^ layout.bits(b, number)) & layout.bits(mask.whole(), number) == 0
 
-  prove Words<2>.of(a).whole() == a and Words<2>.of(b).whole() == b
-
   masks_each(layout, Words<2>.of(a), mask, number)
   masks_each(layout, Words<2>.of(b), mask, number)
   kept = layout.bits(mask.whole(), number)
