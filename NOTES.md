@@ -1,11 +1,11 @@
 # Notes
 
 ## Open questions
-- **May a puzzle's counts change, where a removed enemy only could have been summoned back?** A
-  table says that an enemy is gone, and not just dead, if the cards allow a `summon` after its
-  removal. If no line of play gets that far, the wins and the verdict are as if it didn't say so,
-  but "Tables searched" and the other counts can be higher, and so reach `--max-states` sooner.
-  Keeping the lower counts there would take a second search.
+- **May a large puzzle's counts change, where a removed enemy only could have been summoned back?**
+  If the cards allow that, a short search checks whether any line gets so far, and if none does, the
+  report is as if removal were death. That search gives up after 200,000 moves. A larger puzzle then
+  keeps its wins, but tells a gone enemy from a dead one, so its counts can be higher and reach
+  `--max-states` sooner. Keeping the lower counts there would double its time.
 
 ## Rules that must always hold
 1. Every win that's listed can be played as it's written, and never spends mana that I don't have.
