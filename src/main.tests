@@ -1070,3 +1070,231 @@ test "so is a list of effects, though other comments are still read" with scenar
     expect run_command("", input: input) == CommandResult { exit_code: 2, stderr }
   })
 }
+
+// Checks all that the tool prints for a puzzle. The report is given without its last newline.
+fn expect_report(puzzle: Str, exit_code: u8, report: Str, options: Str = "") {
+  with_tool(() => {
+    expect run_command(options, input: puzzle) == CommandResult { exit_code, stdout: "{report}\n" }
+  })
+}
+
+fn expect_refusal(puzzle: Str, reason: Str) {
+  with_tool(() => {
+    expect run_command("", input: puzzle)
+      == CommandResult { exit_code: 2, stderr: "winturn: {reason}\n" }
+  })
+}
+
+test "a win can go around a loop that deals damage and gains mana" with scenarios {
+  puzzle = """
+    mana: 2
+    life: 3
+    hand: Well, Echo
+    unit Well: cost 1, 0/1
+      when spell played: mana 2
+    spell Echo: cost 1
+      play: damage foe 1, return self
+    """
+
+  report = """
+    Win 1, in 4 actions:
+      1. play Well   mana 1, life 3
+      2. play Echo   mana 2, life 2
+      3. play Echo   mana 3, life 1
+      4. play Echo   mana 2, life 0
+      Unused: none
+
+    Endless combination:
+      1. play Well
+      2. play Echo
+      Step 2 can be repeated forever. The first round deals 1 damage to the foe and gains 1 mana.
+
+    Tables searched: 41. Actions made: 41. Reorderings skipped: 0.
+    Verdict: unique. There is exactly one win.
+    """
+
+  expect_report(puzzle, 0, report, options: "--no-skip")
+}
+
+test "an endless chain names an enemy's unit as the enemy's" with scenarios {
+  puzzle = """
+    mana: 0
+    life: 5
+    hand: Quake
+    enemy board: Troll
+    unit Troll: cost 0, 0/2
+      when hurt: boost self +0/+1, damage self 1
+    spell Quake: cost 0
+      play: damage all 1
+    """
+
+  report = """
+    Endless combination:
+      1. play Quake
+      The triggers of enemy Troll then fire forever.
+
+    Tables searched: 2. Actions made: 2. Reorderings skipped: 0.
+    Verdict: impossible. There is no win.
+    """
+
+  expect_report(puzzle, 1, report)
+}
+
+test "a stopped search still lists the win that it found" with scenarios {
+  puzzle = """
+    mana: 1
+    life: 2
+    board: Archer, Archer
+    unit Archer: cost 2, 0/1
+      power 1 at any: damage target 2
+    """
+
+  report = """
+    Win 1, in 1 action:
+      1. use the power of Archer #1 at the foe   mana 0, life 0
+      Unused: Archer #2
+
+    Tables searched: 2. Actions made: 6. Reorderings skipped: 0.
+    The search was stopped by --max-states 2.
+    Verdict: unknown. The search found one win, but didn't finish.
+    """
+
+  expect_report(puzzle, 3, report, options: "--max-states 2")
+}
+
+test "wins that may be one with padding are still listed, with the chain that was stopped"
+    with scenarios {
+  puzzle = """
+    mana: 0
+    life: 1
+    board: Imp, Bat, Witch
+    hand: Dart
+    unit Imp: cost 9, 0/1
+      power 0: return self
+      when spell played: mana 1
+    unit Bat: cost 9, 0/1
+      power 0: return self
+      when spell played: mana 1
+    unit Witch: cost 9, 0/1
+      when spell played: damage foe 1
+    spell Dart: cost 0
+    """
+
+  report = """
+    Win 1, in 2 actions:
+      1. use the power of Imp   mana 0, life 1
+      2. play Dart              mana 1, life 0
+      Unused: Bat
+
+    Win 2, in 2 actions:
+      1. use the power of Bat   mana 0, life 1
+      2. play Dart              mana 1, life 0
+      Unused: Imp
+
+    Unused by every win above: none
+
+    Perhaps endless:
+      1. play Dart
+      The triggers were still firing at the limit.
+
+    Tables searched: 12. Actions made: 18. Reorderings skipped: 0.
+    A chain of triggers was stopped by --max-triggers 2.
+    Verdict: unknown. The search didn't finish, and its 2 wins may be one win with padding.
+    """
+
+  expect_report(puzzle, 3, report, options: "--no-skip --max-triggers 2")
+}
+
+test "a gone enemy adds no tables if no line has a summon miss it" with scenarios {
+  puzzle = """
+    mana: 0
+    life: 9
+    hand: Banish, Quake
+    enemy board: Wall, Wall, Mason
+    unit Wall: cost 0, 0/1
+    unit Mason: cost 0, 0/9
+      when dies: summon Wall
+    spell Banish: cost 0
+      play at enemy: return target
+    spell Quake: cost 0
+      play: damage all 1
+    """
+
+  report = """
+    Tables searched: 14. Actions made: 16. Reorderings skipped: 0.
+    Verdict: impossible. There is no win.
+    """
+
+  expect_report(puzzle, 1, report, options: "--no-skip")
+}
+
+test "a summon takes a dead copy before a later one in reserve, so a solution can name the wrong one"
+    with scenarios {
+  puzzle = """
+    mana: 0
+    life: 4
+    hand: Pact
+    board: Drake
+    reserve: Drake
+    unit Drake: cost 5, 2/1, swift
+    spell Pact: cost 0
+      play at ally: damage target 1, summon Drake
+    solution:
+      attack the foe with Drake #1
+      play Pact at Drake #1
+      attack the foe with Drake #2
+    """
+
+  report = """
+    Win 1, in 3 actions:
+      1. attack the foe with Drake #1   mana 0, life 2
+      2. play Pact at Drake #1          mana 0, life 2
+      3. attack the foe with Drake #1   mana 0, life 0
+      Unused: none
+      Intended: solution 1
+
+    Solution 1 fails at step 3: Drake #2 isn't on the board.
+
+    Tables searched: 5. Actions made: 5. Reorderings skipped: 0.
+    Verdict: not as intended. There is exactly one win.
+    """
+
+  expect_report(puzzle, 1, report, options: "--no-skip")
+}
+
+test "an attack's defender is hurt before the attacker, however they're described" with scenarios {
+  puzzle = """
+    mana: 0
+    life: 3
+    board: Raider
+    enemy board: Wall
+    unit Raider: cost 2, 1/5
+      when hurt: damage foe mana
+    unit Wall: cost 2, 1/5, guard
+      when hurt: mana 3
+    """
+
+  report = """
+    Win 1, in 1 action:
+      1. attack enemy Wall with Raider   mana 3, life 0
+      Unused: none
+
+    Tables searched: 1. Actions made: 1. Reorderings skipped: 0.
+    Verdict: unique. There is exactly one win.
+    """
+
+  expect_report(puzzle, 0, report)
+}
+
+test "a summon needs a copy of its unit somewhere in the puzzle" with scenarios {
+  puzzle = """
+    mana: 0
+    life: 2
+    board: Knight
+    unit Knight: cost 3, 3/4
+      when dies: summon Imp
+    unit Imp: cost 1, 1/1
+    """
+
+  expect_refusal(puzzle, "Knight summons Imp, so put one in its side's reserve")
+}
