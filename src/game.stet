@@ -262,7 +262,9 @@ inline fn Game.take_step(edit self, rules: Rules, step: Step, target: Pieces) {
     :summon(copies) => {
       held = rules.layout.in_hand(@now(), copies)
       proof packed.same_members(held, @position(rules).held_among(copies))
-      away = copies & ~(@board(rules) | held)
+      gone = rules.layout.gone_among(@now(), copies & rules.gone_tracked)
+      proof packed.same_members(gone, @position(rules).gone_among(copies & rules.gone_tracked))
+      away = copies & ~(@board(rules) | held | gone)
       if away != 0 { @enter(rules, away.trailing_zeros()) }
     }
     :mana(amount) => @add_mana(rules, amount)
@@ -371,12 +373,29 @@ inline fn Game.recall(edit self, rules: Rules, pieces: Pieces) {
   claim @position(rules) == (old self).position(rules).recalled(rules, pieces)
 
   @remove(rules, pieces & @board(rules))
+  @put_in_hand(rules, pieces & rules.friendly)
+  @note_gone(rules, pieces & rules.gone_tracked)
+}
+
+inline fn Game.put_in_hand(edit self, rules: Rules, pieces: Pieces) {
+  claim @position(rules) == (old self).position(rules).edited(pieces, :hold(1))
+
   spec start = @position(rules)
-  for piece in members(pieces & rules.holdable) {
-    invariant @position(rules)
-      .is_partly_edited(start, pieces & rules.holdable, _rest.left, :hold(1))
+  for piece in members(pieces) {
+    invariant @position(rules).is_partly_edited(start, pieces, _rest.left, :hold(1))
 
     @set_held(rules, piece, true)
+  }
+}
+
+inline fn Game.note_gone(edit self, rules: Rules, enemies: Pieces) {
+  claim @position(rules) == (old self).position(rules).edited(enemies, :gone)
+
+  spec start = @position(rules)
+  for enemy in members(enemies) {
+    invariant @position(rules).is_partly_edited(start, enemies, _rest.left, :gone)
+
+    @set(rules, :gone(enemy), 1)
   }
 }
 

@@ -8,12 +8,15 @@ import ./samples {
 
 fn unpack(puzzle: Puzzle, fields: layout.Layout, now: Table) -> List<Status> {
   List.filled_by(puzzle.pieces.size, piece => {
-    body = if piece < puzzle.unit_count() { fields.body(now, piece) } else { packed.no_body }
+    is_unit = piece < puzzle.unit_count()
+    body = if is_unit { fields.body(now, piece) } else { packed.no_body }
     Status {
       zone: if has(fields.board_of(now), piece) {
         :board
       } else if now.get(fields.hand[piece]) == 1 {
-        if puzzle.pieces[piece].side == :player { :hand } else { :gone }
+        :hand
+      } else if is_unit and now.get(fields.units[piece].gone) == 1 {
+        :gone
       } else {
         :away
       },
@@ -27,8 +30,8 @@ fn unpack(puzzle: Puzzle, fields: layout.Layout, now: Table) -> List<Status> {
 // An enemy that no summon can miss has no bit to say that it's gone.
 fn as_packed(fields: layout.Layout, pieces: [Status]) -> List<Status> {
   List.filled_by(pieces.size, piece => {
-    is_unmarked = pieces[piece].zone == :gone and fields.hand[piece].mask == 0
-    if is_unmarked { Status { zone: :away } } else { pieces[piece] }
+    is_untracked = pieces[piece].zone == :gone and fields.units[piece].gone.mask == 0
+    if is_untracked { Status { zone: :away } } else { pieces[piece] }
   })
 }
 

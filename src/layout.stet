@@ -6,11 +6,25 @@ import ./puzzle { Aim, Effect, Event, Puzzle, Side, Who, max_stat }
 // The top bit is spare, so taking too much from the life makes the first word negative.
 pub const life_field = Field { word: 0, shift: 53, width: 11, mask: 0x7ff }
 
-// A unit that's off the board is all zeros, so equal tables have equal words.
-pub data UnitFields { attack: Field = no_field, health: Field = no_field, ready: Field = no_field }
+// A unit that's off the board has no attack or health and isn't ready, so equal tables have equal
+// words.
+pub data UnitFields {
+  attack: Field = no_field,
+  health: Field = no_field,
+  ready: Field = no_field,
+  gone: Field = no_field,
+}
 
 // The numbers that a table is made of.
-pub type Number = life | mana | board | hand(Piece) | attack(Unit) | health(Unit) | ready(Unit)
+pub type Number =
+  | life
+  | mana
+  | board
+  | hand(Piece)
+  | attack(Unit)
+  | health(Unit)
+  | ready(Unit)
+  | gone(Unit)
 
 pub fn all_numbers() -> List<Number> {
   claim every number: Number { result.has(number) }
@@ -20,6 +34,7 @@ pub fn all_numbers() -> List<Number> {
     + List.filled_by(puzzle.max_units, unit => Number.attack(unit))
     + List.filled_by(puzzle.max_units, unit => Number.health(unit))
     + List.filled_by(puzzle.max_units, unit => Number.ready(unit))
+    + List.filled_by(puzzle.max_units, unit => Number.gone(unit))
 }
 
 pub type Layout {
@@ -27,8 +42,7 @@ pub type Layout {
   pub readonly word_count: Int,
   pub readonly mana: Field,
   pub readonly board: Field,
-  // For each piece, whether it's in the hand. An enemy that's gone counts as in the enemy's hand,
-  // from which nothing is played or summoned.
+  // For each piece, whether it's in the hand.
   pub readonly hand: [Field; puzzle.max_pieces],
   pub readonly units: [UnitFields; puzzle.max_units],
 }
@@ -75,6 +89,7 @@ inline fn field_of(
     :attack(unit) => units[unit].attack
     :health(unit) => units[unit].health
     :ready(unit) => units[unit].ready
+    :gone(unit) => units[unit].gone
   }
 }
 
@@ -85,9 +100,8 @@ pub fn Layout.of(puzzle: Puzzle) -> Layout {
   for unit in allies_by_toughness(puzzle) { space.allot(:ready(unit), 1) }
   space.allot(:board, (1 << puzzle.unit_count()) - 1)
   for piece in 0..puzzle.pieces.size {
-    if may_be_in_hand(puzzle, piece) or may_be_missed(puzzle, piece) {
-      space.allot(:hand(piece), 1)
-    }
+    if may_be_in_hand(puzzle, piece) { space.allot(:hand(piece), 1) }
+    if may_be_missed(puzzle, piece) { space.allot(:gone(piece), 1) }
   }
 
   space.allot(:mana, max_stat)
@@ -126,6 +140,29 @@ pub inline fn Layout.in_hand(self, now: Table, pieces: Pieces) -> Pieces {
     }
 
     if now.get(@hand[piece]) == 1 { found |= only(piece) }
+  }
+
+  found
+}
+
+// Returns those of some units that are gone.
+pub inline fn Layout.gone_among(self, now: Table, units: Pieces) -> Pieces {
+  claim every p in 0..32 {
+    is_in(result, p) == (is_in(units, p) and p < 15 and @value(now, :gone(p)) == 1)
+  }
+
+  var found: Pieces = 0
+  for unit in members(units) {
+    invariant every p in 0..32 {
+      (is_in(units, p) or not is_in(_rest.left, p))
+        and is_in(found, p)
+          == (is_in(units, p)
+            and not is_in(_rest.left, p)
+            and p < 15
+            and @value(now, :gone(p)) == 1)
+    }
+
+    if now.get(@units[unit].gone) == 1 { found |= only(unit) }
   }
 
   found
@@ -195,6 +232,7 @@ fn Space.unit_fields(self, unit: Unit) -> UnitFields {
     attack: @field(:attack(unit)),
     health: @field(:health(unit)),
     ready: @field(:ready(unit)),
+    gone: @field(:gone(unit)),
   }
 }
 

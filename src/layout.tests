@@ -2,8 +2,9 @@ import ./parse { parse }
 import ./samples { sample }
 
 fn Layout.fields(self) -> List<Field> {
-  bodies =
-    @units.flat_map(unit => List.filled_by(3, i => [unit.attack, unit.health, unit.ready][i]))
+  bodies = @units.flat_map(
+    unit => List.filled_by(4, i => [unit.attack, unit.health, unit.ready, unit.gone][i])
+  )
   bodies + @hand[..] + [life_field, @mana, @board]
 }
 
@@ -63,7 +64,7 @@ fn tells_gone_from_dead(place: Str, lines: Str, aim: Str = "enemy") -> Bool {
     {lines}
     """)
 
-  Layout.of(start).hand[0].mask != 0
+  Layout.of(start).units[0].gone.mask != 0
 }
 
 test "a table says that an enemy is gone only if a summon may look for it afterward" {

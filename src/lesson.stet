@@ -103,6 +103,7 @@ pub fn needed_bits(touched: Footprint, number: Number, all: u64) -> u64 {
     :mana => if touched.reads_mana() { all } else { 0 }
     :board => all & touched.sees()
     :hand(piece) => if has(touched.sees(), piece) { all } else { 0 }
+    :gone(unit) => if has(touched.sees(), unit) { all } else { 0 }
     :attack(unit) if has(touched.fighters, unit) => all
     :health(unit) if has(touched.places, unit) => all
     :attack(unit) | :health(unit) => if has(touched.boosts, unit) { all & high_stat } else { 0 }
@@ -189,7 +190,7 @@ pub spec fn Lesson.keeps(self, layout: Layout, kept: Table) -> Bool {
 pub spec fn is_of(number: Number, units: Pieces) -> Bool {
   match number {
     :attack(unit) | :health(unit) | :ready(unit) => is_in(units, unit)
-    :life | :mana | :board | :hand(_) => false
+    :life | :mana | :board | :hand(_) | :gone(_) => false
   }
 }
 

@@ -12,8 +12,8 @@ const max_moves = 200_000
 pub fn without_needless_marks(rules: Rules) -> Rules {
   claim result.can_win == rules.can_win
 
-  unmarked = Rules { ..rules, holdable: rules.friendly }
-  if rules.holdable == rules.friendly or plays_alike(rules, unmarked) { unmarked } else { rules }
+  unmarked = Rules { ..rules, gone_tracked: 0 }
+  if rules.gone_tracked == 0 or plays_alike(rules, unmarked) { unmarked } else { rules }
 }
 
 fn plays_alike(rules: Rules, unmarked: Rules) -> Bool {
@@ -40,9 +40,7 @@ fn plays_alike(rules: Rules, unmarked: Rules) -> Bool {
 
 fn without_marks(rules: Rules, now: Table) -> Table {
   var cleared = now
-  for enemy in members(rules.holdable & ~rules.friendly) {
-    cleared.put(rules.layout.hand[enemy], 0)
-  }
+  for enemy in members(rules.gone_tracked) { cleared.put(rules.layout.units[enemy].gone, 0) }
 
   cleared
 }

@@ -36,7 +36,7 @@ test "the marks are dropped only where the wins are the same without them" {
   for seed in 0..400 {
     start = revolving(seed)
     marked = Rules.new(start, max_triggers)
-    if marked.holdable == marked.friendly { continue }
+    if marked.gone_tracked == 0 { continue }
     if without_needless_marks(marked) == marked { kept += 1 } else { dropped += 1 }
 
     found = check(start, limits)

@@ -66,7 +66,7 @@ pub fn Memo.new<n>(rules: Rules) -> Memo<n> {
     masks,
     entries: List.filled(1 << entry_bits, Entry<n> {}),
     edges: Words<n>.of(edges_of(rules.layout)),
-    ranking: Ranking.new(rules.layout, rules.friendly),
+    ranking: Ranking.new(rules.layout),
     game: Game.new(rules.start),
     stalls: Stalls.new(rules),
   }

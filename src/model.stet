@@ -8,7 +8,13 @@ import ./rules {
 }
 
 // What a table says about one piece, apart from whether it's on the board.
-pub spec data Cell { held: Int = 0, attack: Int = 0, health: Int = 0, ready: Int = 0 }
+pub spec data Cell {
+  held: Int = 0,
+  gone: Int = 0,
+  attack: Int = 0,
+  health: Int = 0,
+  ready: Int = 0,
+}
 
 // A table, the triggers that are waiting, and the units that have entered or left in this move.
 pub spec data Position {
@@ -36,6 +42,7 @@ pub spec fn cell_of(layout: Layout, now: Table, piece: Int) -> Cell {
   if piece >= 15 { return Cell { held: layout.value(now, :hand(piece)) } }
   Cell {
     held: layout.value(now, :hand(piece)),
+    gone: layout.value(now, :gone(piece)),
     attack: layout.value(now, :attack(piece)),
     health: layout.value(now, :health(piece)),
     ready: layout.value(now, :ready(piece)),
@@ -148,7 +155,7 @@ pub spec fn Position.stepped(self, rules: Rules, step: Step, target: Pieces) -> 
     :recall(reach) => @recalled(rules, units_reached(reach, target) & @board)
     :recall_self(piece) => @recalled(rules, only(piece))
     :summon(copies) => {
-      away = copies & ~(@board | @held_among(copies))
+      away = copies & ~(@board | @held_among(copies) | @gone_among(copies & rules.gone_tracked))
       if away != 0 { @entered(rules, away.trailing_zeros()) } else { self }
     }
     :mana(amount) => Position { ..self, mana: added(@mana, amount) }
@@ -245,7 +252,9 @@ pub spec fn Position.entered(self, rules: Rules, unit: Piece) -> Position {
 }
 
 pub spec fn Position.recalled(self, rules: Rules, pieces: Pieces) -> Position {
-  @removed(pieces & @board).edited(pieces & rules.holdable, :hold(1))
+  @removed(pieces & @board)
+    .edited(pieces & rules.friendly, :hold(1))
+    .edited(pieces & rules.gone_tracked, :gone)
 }
 
 pub spec fn Position.removed(self, units: Pieces) -> Position { @placed(units, no_body, false) }
@@ -271,7 +280,7 @@ pub spec fn triggers_of(event: Event, units: Pieces) -> [Trigger] {
 }
 
 // A wound that would kill a unit leaves it for `removed`.
-pub spec type Edit = hold(Int) | ready(Int) | boost(Int, Int) | wound(Int) | reset(Body)
+pub spec type Edit = hold(Int) | gone | ready(Int) | boost(Int, Int) | wound(Int) | reset(Body)
 
 pub spec fn Position.edited(self, pieces: Pieces, change: Edit) -> Position {
   cells =
@@ -282,6 +291,7 @@ pub spec fn Position.edited(self, pieces: Pieces, change: Edit) -> Position {
 pub spec fn Cell.edited(self, change: Edit) -> Cell {
   match change {
     :hold(held) => Cell { ..self, held }
+    :gone => Cell { ..self, gone: 1 }
     :ready(ready) => Cell { ..self, ready }
     :boost(attack, health) => Cell {
       ..self,
@@ -314,6 +324,16 @@ pub spec fn Position.held_among(self, pieces: Pieces) -> Pieces {
   }
 
   pieces & set_where(@cells.map(cell => cell.held == 1))
+}
+
+pub spec fn Position.gone_among(self, units: Pieces) -> Pieces {
+  opaque
+
+  claim every p in 0..32 {
+    is_in(result, p) == (is_in(units, p) and @cells[p].gone == 1)
+  }
+
+  units & set_where(@cells.map(cell => cell.gone == 1))
 }
 
 pub spec fn Position.dying_among(self, units: Pieces, amount: Int) -> Pieces {

@@ -4,7 +4,7 @@
 // board and each point of mana. Those weights start as low as they could be, and are raised as
 // moves turn up that need it.
 import ./layout { Layout }
-import ./packed { Field, Pieces, Table, has }
+import ./packed { Field, Table }
 
 const max_weight = 15
 
@@ -15,12 +15,10 @@ data Term { kind: Kind, field: Field, weight: Int }
 
 pub type Ranking { pub readonly ready_bits: u64, terms: List<Term> }
 
-pub fn Ranking.new(layout: Layout, friendly: Pieces) -> Ranking {
+pub fn Ranking.new(layout: Layout) -> Ranking {
   var terms = List<Term>()
-  for piece, field in layout.hand {
-    if field.mask != 0 and has(friendly, piece) {
-      terms.push(Term { kind: :card, field, weight: 1 })
-    }
+  for field in layout.hand {
+    if field.mask != 0 { terms.push(Term { kind: :card, field, weight: 1 }) }
   }
 
   terms.push(Term { kind: :mana, field: layout.mana, weight: 0 })

@@ -22,7 +22,7 @@ fn all_moves(compiled: Rules) -> List<(Table, Table)> {
 fn can_be_ranked(cards: Str) -> Bool {
   compiled = Rules.new(parse("mana: 3\nlife: 99\n{cards}"), 99)
   moves = all_moves(compiled)
-  var ranking = Ranking.new(compiled.layout, compiled.friendly)
+  var ranking = Ranking.new(compiled.layout)
   while moves.first_where(((before, after)) => ranking.drop(before, after) < 1) is some(move) {
     if not ranking.raise(move.0, move.1) { return false }
   }

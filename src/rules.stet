@@ -60,8 +60,8 @@ pub data Rules {
   max_triggers: Size,
   units: Pieces,
   friendly: Pieces,
-  // The pieces that `return` puts in a hand: the player's, and enemies that a summon may miss.
-  holdable: Pieces,
+  // The enemies for which a table says whether they're gone.
+  gone_tracked: Pieces,
   guards: Pieces,
   // What each unit is like as it enters.
   bodies: List<Body>,
@@ -81,8 +81,8 @@ pub fn Rules.new(puzzle: Puzzle, max_triggers: Size) -> Rules {
     max_triggers,
     units: pieces_where(puzzle, piece => puzzle.card_of(piece).is_unit),
     friendly: pieces_where(puzzle, piece => puzzle.pieces[piece].side == :player),
-    holdable: pieces_where(puzzle, piece => {
-      puzzle.pieces[piece].side == :player or fields.hand[piece].mask != 0
+    gone_tracked: pieces_where(puzzle, piece => {
+      puzzle.card_of(piece).is_unit and fields.units[piece].gone.mask != 0
     }),
     guards: pieces_where(puzzle, piece => puzzle.card_of(piece).is_guard),
     bodies: List.filled_by(puzzle.unit_count(), unit => {

@@ -81,6 +81,13 @@ pub proof fn have_same_reads(lesson: Lesson, layout: Layout, touched: Footprint,
   }
 
   prove every u in 0..15 {
+    not is_in(touched.sees(), u)
+      or layout.value(now, :gone(u)) == layout.value(lesson.before, :gone(u))
+  } by {
+    has_same_bits(lesson, layout, touched, now, :gone(u))
+  }
+
+  prove every u in 0..15 {
     (not is_in(touched.fighters, u)
         or layout.value(now, :attack(u)) == layout.value(lesson.before, :attack(u)))
       and (not is_in(touched.places, u)
@@ -150,6 +157,7 @@ proof fn predicts_cell(
   if p < 15 {
     predicts_stat(lesson, layout, twins.touched, now, :attack(p), p, end.cells[p].attack)
     predicts_stat(lesson, layout, twins.touched, now, :health(p), p, end.cells[p].health)
+    prove end.cells[p].gone == layout.value(next, :gone(p))
     prove end.cells[p].ready == layout.value(next, :ready(p))
     prove end.cells[p].health == layout.value(next, :health(p))
   }

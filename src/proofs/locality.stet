@@ -14,6 +14,7 @@ pub spec fn agree(touched: Footprint, a: Position, b: Position) -> Bool {
     and (not touched.reads_mana() or a.mana == b.mana)
     and every p in 0..32 {
       (not is_in(touched.sees(), p) or a.cells[p].held == b.cells[p].held)
+        and (not is_in(touched.sees(), p) or a.cells[p].gone == b.cells[p].gone)
         and (not is_in(touched.readies, p) or a.cells[p].ready == b.cells[p].ready)
         and (not is_in(touched.places, p) or a.cells[p].health == b.cells[p].health)
         and (not is_in(touched.fighters, p) or a.cells[p].attack == b.cells[p].attack)
@@ -28,6 +29,7 @@ pub spec fn is_confined(touched: Footprint, start: Position, now: Position) -> B
     and every p in 0..32 {
       is_in(touched.places, p)
         or (now.cells[p].held == start.cells[p].held
+          and now.cells[p].gone == start.cells[p].gone
           and (is_in(touched.readies, p) or now.cells[p].ready == start.cells[p].ready)
           and (is_in(touched.boosts, p)
             or (now.cells[p].attack == start.cells[p].attack
@@ -260,8 +262,10 @@ proof fn steps_alike(twins: Twins, a: Position, b: Position, step: Step, target:
     :recall_self(piece) => recalls_alike(twins, a, b, only(piece))
     :summon(copies) => {
       sees_alike(twins, a, b, copies)
-      away = copies & ~(a.board | a.held_among(copies))
-      prove away == copies & ~(b.board | b.held_among(copies))
+      tracked = copies & rules.gone_tracked
+      sees_alike(twins, a, b, tracked)
+      away = copies & ~(a.board | a.held_among(copies) | a.gone_among(tracked))
+      prove away == copies & ~(b.board | b.held_among(copies) | b.gone_among(tracked))
       if away != 0 { enters_alike(twins, a, b, away.trailing_zeros()) }
     }
     :mana(_) => {}
@@ -271,6 +275,7 @@ proof fn steps_alike(twins: Twins, a: Position, b: Position, step: Step, target:
 proof fn sees_alike(twins: Twins, a: Position, b: Position, pieces: Pieces) {
   require twins.are_in_step(a, b), is_within(pieces, twins.touched.sees())
   claim pieces & a.board == pieces & b.board and a.held_among(pieces) == b.held_among(pieces)
+  claim a.gone_among(pieces) == b.gone_among(pieces)
 
   prove agree(twins.touched, a, b)
 
@@ -359,12 +364,14 @@ proof fn recalls_alike(twins: Twins, a: Position, b: Position, pieces: Pieces) {
   sees_alike(twins, a, b, pieces)
   present = pieces & a.board
   removes_alike(twins, a, b, present)
+  (left_a, left_b, own) = (a.removed(present), b.removed(present), pieces & twins.rules.friendly)
+  edits_alike(twins, left_a, left_b, own, :hold(1))
   edits_alike(
     twins,
-    a.removed(present),
-    b.removed(present),
-    pieces & twins.rules.holdable,
-    :hold(1),
+    left_a.edited(own, :hold(1)),
+    left_b.edited(own, :hold(1)),
+    pieces & twins.rules.gone_tracked,
+    :gone,
   )
 }
 
@@ -392,7 +399,7 @@ proof fn places_alike(
 proof fn edits_alike(twins: Twins, a: Position, b: Position, pieces: Pieces, change: Edit) {
   require twins.are_in_step(a, b)
   require match change {
-    :hold(_) => is_within(pieces, twins.touched.places)
+    :hold(_) | :gone => is_within(pieces, twins.touched.places)
     :wound(amount) => amount >= 0 and is_within(pieces, twins.touched.places)
     :ready(_) => is_within(pieces, twins.touched.readies)
     :boost(attack, health) =>
