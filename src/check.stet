@@ -5,7 +5,7 @@ import ./different
 import ./endless { Chain, Loop }
 import ./footprint { Independence }
 import ./forever
-import ./marks { without_needless_marks }
+import ./gone_trial { without_needless_tracking }
 import ./puzzle { Action, Puzzle }
 import ./referee
 import ./replay { Replay, replay, wins_as_written }
@@ -162,7 +162,7 @@ pub fn check(puzzle: Puzzle, limits: Limits) -> Findings {
   claim if find_wins returned Wins { is_stopped: true, .. } { result.stops.states }
 
   compiled = Rules.new(puzzle, limits.max_triggers)
-  rules = without_needless_marks(compiled)
+  rules = without_needless_tracking(compiled)
   var findings = look_for_wins(puzzle, rules, limits)
   if not findings.wins.all(win => referee.is_win(puzzle, win, limits.max_triggers)) {
     panic("the referee refused a win that the search found")
@@ -171,7 +171,7 @@ pub fn check(puzzle: Puzzle, limits: Limits) -> Findings {
   if not different.are_different(puzzle, findings.wins) { panic("the search found a win twice") }
 
   if endless.may_be_endless(puzzle) {
-    deathless = without_needless_marks(Rules { ..compiled, can_win: false })
+    deathless = without_needless_tracking(Rules { ..compiled, can_win: false })
     surveyed = survey(deathless, independence_of(deathless, limits), limits.max_states)
     findings.loops = endless.find_loops(puzzle, deathless, surveyed)
     findings.chains = endless.find_chains(deathless, surveyed)

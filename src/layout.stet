@@ -1,7 +1,9 @@
 // Decides where a puzzle keeps each number of its table. Each gets only the bits that it needs, so
 // most puzzles use just the first two words.
+import ./gone
 import ./packed { Body, Field, Piece, Pieces, Table, Unit, is_in, members, no_field, only }
-import ./puzzle { Aim, Effect, Event, Puzzle, Side, Who, max_stat }
+import ./potential { largest_stats, may_be_in_hand }
+import ./puzzle { Puzzle, Side, max_stat }
 
 // The top bit is spare, so taking too much from the life makes the first word negative.
 pub const life_field = Field { word: 0, shift: 53, width: 11, mask: 0x7ff }
@@ -12,6 +14,7 @@ pub data UnitFields {
   attack: Field = no_field,
   health: Field = no_field,
   ready: Field = no_field,
+  // Only some enemies have this bit. gone.stet says which.
   gone: Field = no_field,
 }
 
@@ -101,7 +104,7 @@ pub fn Layout.of(puzzle: Puzzle) -> Layout {
   space.allot(:board, (1 << puzzle.unit_count()) - 1)
   for piece in 0..puzzle.pieces.size {
     if may_be_in_hand(puzzle, piece) { space.allot(:hand(piece), 1) }
-    if may_be_missed(puzzle, piece) { space.allot(:gone(piece), 1) }
+    if gone.may_need_tracking(puzzle, piece) { space.allot(:gone(piece), 1) }
   }
 
   space.allot(:mana, max_stat)
@@ -246,97 +249,4 @@ fn allies_by_toughness(puzzle: Puzzle) -> List<Int> {
     card = puzzle.card_of(unit)
     (puzzle.pieces[unit].zone != :board, card.attack == 0, -card.health)
   })
-}
-
-fn may_be_in_hand(puzzle: Puzzle, piece: Piece) -> Bool {
-  puzzle.pieces[piece].zone == :hand or may_be_returned(puzzle, piece)
-}
-
-fn may_be_returned(puzzle: Puzzle, piece: Piece) -> Bool {
-  card = puzzle.card_of(piece)
-  if puzzle.pieces[piece].side == :enemy { return false }
-  if card.effects().has(:recall(:itself)) { return true }
-  card.is_unit and puzzle.cards.any(other => {
-    other.effects().any(effect => effect is :recall(who) and who != :itself)
-  })
-}
-
-// Says whether a summon may look for an enemy after it's gone. If none can, a table doesn't tell
-// gone from dead, which would only make more tables.
-fn may_be_missed(puzzle: Puzzle, piece: Piece) -> Bool {
-  start = puzzle.pieces[piece]
-  if start.side != :enemy or not may_be_removed(puzzle, piece) { return false }
-  match enemy_summons_of(puzzle, start.card) {
-    [] => false
-    // A unit that dies only once can bring this one in, or miss it, but not both.
-    [(card, :dies)] if enemy_summons_of(puzzle, card).is_empty() => start.zone == :board
-    else => true
-  }
-}
-
-fn may_be_removed(puzzle: Puzzle, unit: Unit) -> Bool {
-  any owner in 0..puzzle.pieces.size {
-    uses(puzzle, owner).any(((aim, effect, _)) => {
-      effect is :recall(who) and may_reach(puzzle, owner, who, aim, unit)
-    })
-  }
-}
-
-// Returns the card and the event for each of the enemy's effects that summon a card.
-fn enemy_summons_of(puzzle: Puzzle, card: Size) -> List<(Size, Event)> {
-  var found = List<(Size, Event)>()
-  for owner in puzzle.pieces {
-    for event, effects in puzzle.cards[owner.card].triggers {
-      if owner.side == :enemy and event != :attacks {
-        found.grow_by(effects.count(effect => effect == :summon(card)), (owner.card, event))
-      }
-    }
-  }
-
-  found
-}
-
-// Returns an attack and a health that a unit can never go above.
-fn largest_stats(puzzle: Puzzle, unit: Unit) -> (Int, Int) {
-  var attack: Int = puzzle.card_of(unit).attack, health: Int = puzzle.card_of(unit).health
-  for owner in 0..puzzle.pieces.size {
-    for (aim, effect, times) in uses(puzzle, owner) {
-      if effect is :boost(who, more_attack, more_health)
-          and may_reach(puzzle, owner, who, aim, unit) {
-        attack += times * more_attack
-        health += times * more_health
-      }
-    }
-  }
-
-  (min(attack, max_stat), min(health, max_stat))
-}
-
-// Returns each of a piece's effects, what it's aimed at, and how often it can happen. Any boost
-// reaches the limit in `max_stat` times, so that stands for no end.
-fn uses(puzzle: Puzzle, piece: Piece) -> List<(Aim, Effect, Int)> {
-  card = puzzle.card_of(piece)
-  plays = if may_be_returned(puzzle, piece) { max_stat } else { Int(may_be_in_hand(puzzle, piece)) }
-  var found = card.play.effects.map(effect => (card.play.aim, effect, plays))
-  if card.power is some(power) {
-    for effect in power.effects { found.push((power.aim, effect, max_stat)) }
-  }
-
-  for _, effects in card.triggers {
-    for effect in effects { found.push((Aim.nothing, effect, max_stat)) }
-  }
-
-  found
-}
-
-fn may_reach(puzzle: Puzzle, owner: Piece, who: Who, aim: Aim, unit: Unit) -> Bool {
-  side = puzzle.pieces[unit].side
-  match who {
-    :target => aim != if side == :player { Aim.enemy } else { Aim.ally }
-    :itself => unit == owner
-    :foe => false
-    :allies => side == puzzle.pieces[owner].side
-    :enemies => side != puzzle.pieces[owner].side
-    :everyone => true
-  }
 }

@@ -60,7 +60,7 @@ pub data Rules {
   max_triggers: Size,
   units: Pieces,
   friendly: Pieces,
-  // The enemies for which a table says whether they're gone.
+  // The enemies for which a table says whether they're gone, as gone.stet explains.
   gone_tracked: Pieces,
   guards: Pieces,
   // What each unit is like as it enters.
