@@ -2,13 +2,10 @@
 import ./distances { Distance, Distances, dead }
 import ./layout { life_field }
 import ./packed { Table }
-import ./tiles { Tiles }
+import ./tiles { Tiles, tile_bits }
 import ./words { Words }
 
 pub const shard_count = 4
-
-const tile_bits = 7
-const cells = 1 << tile_bits
 
 pub data Ledger<n> {
   // A bit for each table. Its hash says which shard has it, so cores can work on them side by side.
@@ -21,7 +18,7 @@ pub data Ledger<n> {
 pub fn Ledger.new<n>(can_win: Bool) -> Ledger<n> {
   shift = life_field.shift - if can_win { 3 } else { tile_bits }
   Ledger {
-    shards: List.filled_by(shard_count, _ => Tiles<n>.new(shift, tile_bits)),
+    shards: List.filled_by(shard_count, _ => Tiles<n>.new(shift)),
     distances: Distances<n>.new(shift, tile_bits),
   }
 }
@@ -89,13 +86,11 @@ pub fn Atlas.distance(self, id: TableId) -> Int? {
   if distance == dead { none } else { Int(distance) }
 }
 
-// An id is made of a slot, a cell and a shard.
+// An id is made of a table's number in its shard, and that shard.
 fn Ledger.find<n>(self, wanted: Words<n>) -> TableId? {
   hash = @hash(wanted)
-  owner = @shards[shard_of(hash)]
-  at = owner.locate(wanted, hash)
-  if not owner.is_set(at, wanted) { return none }
-  (at * cells + owner.cell(wanted)) * shard_count + shard_of(hash)
+  number = try @shards[shard_of(hash)].find(wanted, hash)
+  number * shard_count + shard_of(hash)
 }
 
 fn Ledger.distance_at<n>(self, id: TableId) -> Distance {
@@ -104,5 +99,5 @@ fn Ledger.distance_at<n>(self, id: TableId) -> Distance {
 }
 
 fn Ledger.table_at<n>(self, id: TableId) -> Words<n> {
-  @shards[id % shard_count].table_at(id / shard_count / cells, id / shard_count % cells)
+  @shards[id % shard_count].table_at(id / shard_count)
 }

@@ -2,7 +2,7 @@
 // those away quickly. But one shortcut can leave them all alive.
 import ./atlas { shard_count, shard_of }
 import ./groups { Groups }
-import ./tiles
+import ./span { Span }
 import ./words { Words }
 
 // How many moves a win needs, or else `dead`.
@@ -44,12 +44,12 @@ pub type Distances<n> {
   // The sign of each table sets a bit. It's empty while every table is dead.
   filter: List<u64> = [],
   // The bits that a tile of the ledger spans.
-  span: u64,
+  span: Span,
 }
 
 // A tile of the ledger spans `width` bits from `shift` up.
 pub fn Distances.new<n>(shift: Int, width: Int) -> Distances<n> {
-  Distances { span: ((u64(1) << width) - 1) << shift }
+  Distances { span: Span.new(shift, width) }
 }
 
 pub inline fn Distances.is_empty<n>(self) -> Bool { @filter.is_empty() }
@@ -58,9 +58,7 @@ pub inline fn Distances.is_empty<n>(self) -> Bool { @filter.is_empty() }
 pub fn Distances.entry_counts<n>(self) -> List<Size> { @shards.map(shard => shard.entry_count()) }
 
 // It's the same as the ledger's hash, which a sweep has at hand.
-pub inline fn Distances.sign<n>(self, now: Words<n>) -> u32 {
-  tiles.hash_of(now.with_first(now.first | @span))
-}
+pub inline fn Distances.sign<n>(self, now: Words<n>) -> u32 { @span.hash(now) }
 
 // If this is false, the tables with this sign are dead.
 pub inline fn Distances.may_have<n>(self, sign: u32) -> Bool {

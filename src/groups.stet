@@ -2,21 +2,16 @@
 //
 // Tables that differ only in the life and the bits just below it are a group, which has one slot.
 // The slot points to a run of entries, which is a small hash table of those bits and the bytes.
-import ./tiles { Slot, Tiles }
+import ./slots { Slots }
+import ./span { Span }
 import ./words { Words }
 
-// These end just below the life's spare bit.
+// A group's span ends just below the life's spare bit.
 const cell_bits = 24
-const cell_shift = 63 - cell_bits
+const group_span = Span.new(63 - cell_bits, cell_bits)
 
-// A slot's two words have these. Its size is a power of two, and it's never full.
-data Run { start: u32, size: u32, count: Int }
-
-inline fn Run.of<n>(slot: Slot<n>) -> Run {
-  Run { start: u32.wrap(slot.bits[0]), size: u32(slot.bits[0] >> 32), count: Int(slot.bits[1]) }
-}
-
-inline fn Run.words(self) -> [u64; 2] { [u64(@size) << 32 | u64(@start), u64(@count)] }
+// A group's entries. Its size is a power of two, and it's never full.
+data Run { start: u32 = 0, size: u32 = 0, count: Int = 0 }
 
 // The first place to look.
 inline fn Run.home(self, cell: u32) -> u32 {
@@ -24,7 +19,7 @@ inline fn Run.home(self, cell: u32) -> u32 {
 }
 
 pub type Groups<n> {
-  tiles: Tiles<n> = Tiles<n>.new(cell_shift, cell_bits),
+  runs: Slots<n, Run> = Slots<n, Run>.new(Run {}),
   // Each is a table's cell and then its byte, or else 0. The first is in no run, and is where a
   // lookup ends up if its group is missing.
   entries: List<u32> = [0],
@@ -34,42 +29,40 @@ pub type Groups<n> {
 
 pub fn Groups.new<n>() -> Groups<n> { Groups {} }
 
-pub inline fn hash_of<n>(now: Words<n>) -> u32 {
-  tiles.hash_of(now.with_first(now.first | ((u64(1) << cell_bits) - 1) << cell_shift))
-}
+pub inline fn hash_of<n>(now: Words<n>) -> u32 { group_span.hash(now) }
 
-inline fn cell_of<n>(now: Words<n>) -> u32 { u32((now.first >> cell_shift) % (1 << cell_bits)) }
+inline fn cell_of<n>(now: Words<n>) -> u32 { u32(group_span.cell(now) % (1 << cell_bits)) }
 
 pub fn Groups.entry_count<n>(self) -> Size { @entries.size }
 
-pub inline fn Groups.prefetch_home<n>(self, hash: u32) { @tiles.prefetch(hash) }
+pub inline fn Groups.prefetch_home<n>(self, hash: u32) { @runs.prefetch(hash) }
 
 // Returns the slot of a table's group, or else an empty one, and starts loading the table's entry.
 pub inline fn Groups.find_slot<n>(self, now: Words<n>, hash: u32) -> u32 {
-  slot = @tiles.locate(now, hash)
-  @entries.prefetch(Run.of(@tiles.slot(slot)).home(cell_of(now)))
+  slot = @runs.locate(group_span.key(now), hash)
+  @entries.prefetch(@runs.value_at(slot).home(cell_of(now)))
   u32(slot)
 }
 
 pub inline fn Groups.find_entry<n>(self, now: Words<n>, slot: u32) -> u32 {
-  @locate(Run.of(@tiles.slot(slot)), cell_of(now))
+  @locate(@runs.value_at(slot), cell_of(now))
 }
 
 // It's 0 for a table that's missing.
 pub inline fn Groups.byte<n>(self, entry: u32) -> u8 { u8.wrap(@entries[entry]) }
 
 pub inline fn Groups.prefetch<n>(self, slot: u32, entry: u32) {
-  @tiles.prefetch_slot(slot)
+  @runs.prefetch_at(slot)
   @entries.prefetch(entry)
 }
 
 pub inline fn Groups.table_at<n>(self, slot: u32, entry: u32) -> Words<n> {
-  @tiles.table_at(slot, @entries[entry] >> 8)
+  group_span.table_at(@runs.key_at(slot), @entries[entry] >> 8)
 }
 
 pub fn Groups.each_table<n>(self, visit: fn(Words<n>)) {
-  for slot in 0..@tiles.slot_count() {
-    run = Run.of(@tiles.slot(slot))
+  for slot in 0..@runs.size() {
+    run = @runs.value_at(slot)
     for entry in run.start..run.start + run.size {
       if @entries[entry] != 0 { visit(@table_at(u32(slot), entry)) }
     }
@@ -80,12 +73,12 @@ pub fn Groups.each_table<n>(self, visit: fn(Words<n>)) {
 pub fn Groups.put<n>(edit self, now: Words<n>, hash: u32, byte: u8) {
   require byte != 0
 
-  slot = @tiles.occupy(now, hash)
-  var run = Run.of(@tiles.slot(slot))
+  slot = @runs.occupy(group_span.key(now), hash)
+  var run = @runs.value_at(slot)
   if 8 * (run.count + 1) > 7 * Int(run.size) { run = @doubled(run) }
   @entries[@locate(run, cell_of(now))] = cell_of(now) << 8 | u32(byte)
   run.count += 1
-  @tiles.slot(slot).bits = run.words()
+  @runs.value_at(slot) = run
 }
 
 // Returns a cell's entry, or else the empty one that it would take.
