@@ -1,30 +1,28 @@
 // The tables that a survey has settled, and how far each is from a win.
-import ./distances { Distance, Distances, dead }
+import ./distances { Distance, Distances, Probe, dead }
+import ./filter { Filter }
 import ./layout { life_field }
 import ./packed { Table }
+import ./shards { shard_count, shard_of }
 import ./tiles { Tiles, tile_bits }
 import ./words { Words }
 
-pub const shard_count = 4
-
-pub data Ledger<n> {
-  // A bit for each table. Its hash says which shard has it, so cores can work on them side by side.
-  shards: List<Tiles<n>>,
-  distances: Distances<n>,
+pub type Ledger<n> {
+  // A bit for each table.
+  pub shards: List<Tiles<n>>,
+  pub readonly distances: Distances<n> = Distances<n>.new(),
+  // It has the hashes of the tables that are alive, and so turns most dead ones away quickly.
+  filter: Filter = Filter.new(),
 }
 
 // A tile spans three ready bits and four of the life. If the life can't change, it spans more ready
 // bits instead.
 pub fn Ledger.new<n>(can_win: Bool) -> Ledger<n> {
   shift = life_field.shift - if can_win { 3 } else { tile_bits }
-  Ledger {
-    shards: List.filled_by(shard_count, _ => Tiles<n>.new(shift)),
-    distances: Distances<n>.new(shift, tile_bits),
-  }
+  Ledger { shards: List.filled_by(shard_count, _ => Tiles<n>.new(shift)) }
 }
 
-pub inline fn shard_of(hash: u32) -> Int { hash % shard_count }
-
+// It picks a table's shard, its slot there and its bit in the filter. The shards all hash alike.
 pub inline fn Ledger.hash<n>(self, now: Words<n>) -> u32 { @shards[0].hash(now) }
 
 // Starts loading what a lookup will read.
@@ -48,13 +46,33 @@ pub inline fn Ledger.look_up<n>(edit self, now: Words<n>) -> Distance? {
 
 pub inline fn Ledger.settle<n>(edit self, now: Words<n>, distance: Distance) {
   _ = @mark(now, @hash(now), true)
-  if distance != dead { @distances.put(now, distance) }
+  if distance != dead { @note_alive([Probe { now, distance }]) }
 }
+
+// Gives their distances to some tables that have been settled as dead.
+pub fn Ledger.note_alive<n>(edit self, probes: [Probe<n>]) {
+  if @filter.make_room(probes.size) { @refill_filter() }
+  for probe in probes { @filter.add(@hash(probe.now)) }
+  @distances.put_all(probes)
+}
+
+fn Ledger.refill_filter<n>(edit self) {
+  var filter = replace(edit @filter, Filter.new())
+  @distances.each_table(now => filter.add(@hash(now)))
+  @filter = filter
+}
+
+pub inline fn Ledger.is_all_dead<n>(self) -> Bool { @filter.is_empty() }
+
+// If this is false, the tables with this hash are dead.
+pub inline fn Ledger.may_be_alive<n>(self, hash: u32) -> Bool { @filter.may_have(hash) }
 
 // A table that's unsettled counts as dead here.
 pub inline fn Ledger.distance<n>(self, now: Words<n>, hash: u32) -> Distance {
-  if @distances.may_have(hash) { @distances.get(now) } else { dead }
+  if @may_be_alive(hash) { @distances.get(now) } else { dead }
 }
+
+pub fn Ledger.into_distances<n>(take self) -> Distances<n> { take @distances }
 
 // A finished ledger, of either width. It gives each of its tables a number.
 pub type Atlas = narrow(Ledger<0>) | wide(Ledger<2>)

@@ -1,11 +1,12 @@
 // One core's share of a sweep's step. It makes the moves from some lines, sorts the results by
 // shard, and then takes back those that the shards found new.
-import ./atlas { Ledger, shard_count, shard_of }
+import ./atlas { Ledger }
 import ./distances { dead }
 import ./entry { Result, is_won }
 import ./memo { Memo }
 import ./menu { Menu }
 import ./move_set { MoveSet, Pick }
+import ./shards { shard_count, shard_of }
 import ./survey { Effort }
 import ./tiles { Tiles }
 import ./words { Words }
@@ -160,8 +161,7 @@ pub fn Batch.make_moves<n, m>(edit self, menu: Menu<m>, ledger: Ledger<n>, lines
 }
 
 fn meets_alive<n>(ledger: Ledger<n>, queries: [Query<n>]) -> Bool {
-  not ledger.distances.is_empty()
-    and queries.any(query => ledger.distance(query.now, query.hash) != dead)
+  not ledger.is_all_dead() and queries.any(query => ledger.distance(query.now, query.hash) != dead)
 }
 
 pub fn Batch.list_moves<n, m>(edit self, menu: Menu<m>, lines: [Line<n, m>]) {

@@ -1,8 +1,7 @@
-// How far each table that's alive is from a win. Usually most tables are dead, and a filter turns
-// those away quickly. But one shortcut can leave them all alive.
-import ./atlas { shard_count, shard_of }
+// How far each table that's alive is from a win. Usually most tables are dead, but one shortcut can
+// leave them all alive.
 import ./groups { Groups }
-import ./span { Span }
+import ./shards { shard_count, shard_of }
 import ./words { Words }
 
 // How many moves a win needs, or else `dead`.
@@ -11,13 +10,6 @@ pub const dead: Distance = 0xffff_ffff
 
 // A distance of this or more doesn't fit in its byte.
 const far: Distance = 255
-
-// The filter has a word for each few tables, until it would outgrow the cache. It then fills up,
-// and at last is traded for one word that lets everything through.
-const tables_per_word = 4
-const first_filter_size = 1024
-const last_filter_size = 1 << 18
-const most_filtered = 16 * last_filter_size
 
 // Lookups are made in parts of this many, and each stage loads what the next one will read.
 const part_size = 32
@@ -39,31 +31,13 @@ pub data Probe<n> {
 pub type Distances<n> {
   shards: List<Groups<n>> = List.filled_by(shard_count, _ => Groups<n>.new()),
   far: Map<Words<n>, Distance> = Map(),
-  count: Size = 0,
   pub readonly greatest: Distance = 0,
-  // The sign of each table sets a bit. It's empty while every table is dead.
-  filter: List<u64> = [],
-  // The bits that a tile of the ledger spans.
-  span: Span,
 }
 
-// A tile of the ledger spans `width` bits from `shift` up.
-pub fn Distances.new<n>(shift: Int, width: Int) -> Distances<n> {
-  Distances { span: Span.new(shift, width) }
-}
-
-pub inline fn Distances.is_empty<n>(self) -> Bool { @filter.is_empty() }
+pub fn Distances.new<n>() -> Distances<n> { Distances {} }
 
 // For each shard, a number that its spots' entries are all less than.
 pub fn Distances.entry_counts<n>(self) -> List<Size> { @shards.map(shard => shard.entry_count()) }
-
-// It's the same as the ledger's hash, which a sweep has at hand.
-pub inline fn Distances.sign<n>(self, now: Words<n>) -> u32 { @span.hash(now) }
-
-// If this is false, the tables with this sign are dead.
-pub inline fn Distances.may_have<n>(self, sign: u32) -> Bool {
-  not @is_empty() and (@filter[filter_word(@filter, sign)] >> (sign % 64)) & 1 == 1
-}
 
 pub fn Distances.get<n>(self, now: Words<n>) -> Distance {
   hash = groups.hash_of(now)
@@ -102,16 +76,19 @@ pub inline fn Distances.table_at<n>(self, spot: Spot) -> Words<n> {
   @shards[spot.shard].table_at(spot.slot, spot.entry)
 }
 
+pub inline fn Distances.each_table<n>(self, visit: fn(Words<n>)) {
+  for shard in @shards { shard.each_table(visit) }
+}
+
 inline fn Distances.decoded<n>(self, now: Words<n>, byte: u8) -> Distance {
   if byte == 0 { dead } else if byte == far { @far[now] } else { byte }
 }
 
 // The table has to be new.
-pub fn Distances.put<n>(edit self, now: Words<n>, distance: Distance) {
+fn Distances.put<n>(edit self, now: Words<n>, distance: Distance) {
   @note(now, distance)
   hash = groups.hash_of(now)
   @shards[shard_of(hash)].put(now, hash, u8(min(distance, far)))
-  @fit_filter()
 }
 
 // Adds the probes' tables, which have to be new, with their distances.
@@ -132,35 +109,10 @@ pub fn Distances.put_all<n>(edit self, probes: [Probe<n>]) {
       }
     }
   })
-
-  @fit_filter()
 }
 
 // Does all that adding a table takes, apart from its byte.
 inline fn Distances.note<n>(edit self, now: Words<n>, distance: Distance) {
-  @count += 1
   @greatest = max(@greatest, distance)
   if distance >= far { @far[now] = distance }
-  if not @is_empty() { let_through(edit @filter, @sign(now)) }
-}
-
-fn Distances.fit_filter<n>(edit self) {
-  if @count > most_filtered {
-    if @filter.size != 1 { @filter = [u64.max_value()] }
-    return
-  }
-
-  if @count <= tables_per_word * @filter.size or @filter.size == last_filter_size { return }
-  var filter = List.filled(max(2 * @filter.size, first_filter_size), u64(0))
-  for shard in @shards {
-    shard.each_table(now => let_through(edit filter, @sign(now)))
-  }
-
-  @filter = filter
-}
-
-inline fn filter_word(filter: [u64], sign: u32) -> Int { Int((u64(sign) * u64(filter.size)) >> 32) }
-
-inline fn let_through(edit filter: [u64], sign: u32) {
-  filter[filter_word(filter, sign)] |= u64(1) << (sign % 64)
 }

@@ -1,3 +1,6 @@
+import ./atlas { Ledger }
+import ./filter { most_filtered }
+
 // Groups of a few tables and of hundreds, with all of a cell's bits in use.
 fn numbered(number: Int) -> Words<0> {
   size = if number % 2 == 0 { 7 } else { 900 }
@@ -7,19 +10,20 @@ fn numbered(number: Int) -> Words<0> {
 
 test "tables that are added together are found together, while the filter lasts and after it" {
   count = most_filtered + 20_000
-  var distances = Distances<0>.new(50, 7), added = 0
+  var ledger = Ledger<0>.new(true), added = 0
   while added < count {
     size = min(1 + added / 3, count - added)
-    distances.put_all(List.filled_by(size, i => {
+    ledger.note_alive(List.filled_by(size, i => {
       Probe { now: numbered(3 * (added + i)), distance: u32(1 + (added + i) % 260) }
     }))
 
     added += size
     for i in 0..added by 1 + added / 100 {
-      expect distances.may_have(distances.sign(numbered(3 * i)))
+      expect ledger.may_be_alive(ledger.hash(numbered(3 * i)))
     }
   }
 
+  distances = ledger.distances
   var probes = List.filled_by(3 * count / 100, i => Probe { now: numbered(100 * i) })
   var entries = Set<(u8, u32)>()
   distances.look_up(edit probes)
@@ -31,5 +35,5 @@ test "tables that are added together are found together, while the filter lasts 
     expect entries.add((shard, entry)) and entry < distances.entry_counts()[shard]
   }
 
-  expect distances.greatest == 260 and distances.filter.size == 1
+  expect distances.greatest == 260
 }

@@ -47,11 +47,11 @@ pub fn Hunter.new(
   may_skip = not surveyed.stops.states and surveyed.unfinished.is_empty()
   match surveyed.into_atlas() {
     :narrow(ledger) =>
-      :narrow(Hunt<0, 2>.new(rules, independence, take ledger.distances, may_skip, stride))
+      :narrow(Hunt<0, 2>.new(rules, independence, ledger.into_distances(), may_skip, stride))
     :wide(ledger) => if menu.picks(rules).size <= 256 {
-      :wide(Hunt<2, 4>.new(rules, independence, take ledger.distances, may_skip, stride))
+      :wide(Hunt<2, 4>.new(rules, independence, ledger.into_distances(), may_skip, stride))
     } else {
-      :widest(Hunt<2, 16>.new(rules, independence, take ledger.distances, may_skip, stride))
+      :widest(Hunt<2, 16>.new(rules, independence, ledger.into_distances(), may_skip, stride))
     }
   }
 }

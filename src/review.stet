@@ -5,6 +5,7 @@
 // move may then be the way to a win, so a review looks at all of a table's moves to find its
 // distance. And some moves were counted as skipped that the survey would have made, so it counts
 // those.
+import ./atlas { Ledger }
 import ./batch { Line }
 import ./distances { Distance, Distances, Probe, dead }
 import ./entry { is_won }
@@ -52,7 +53,7 @@ pub fn Review.run<n, m>(
   edit self,
   edit memo: Memo<n>,
   menu: Menu<m>,
-  distances: Distances<n>,
+  ledger: Ledger<n>,
   lines: [Line<n, m>],
   first: Size,
   finished: Size,
@@ -64,12 +65,12 @@ pub fn Review.run<n, m>(
   var done = 0, lead_count = 0
   loop {
     (done, lead_count) =
-      find_leads(memo, distances, lines, @links[..link_count], done, edit @leads, lead_count)
+      find_leads(memo, ledger, lines, @links[..link_count], done, edit @leads, lead_count)
     if done == link_count { break }
     memo.study(lines[@links[done].line].now, @links[done].pick)
   }
 
-  @follow_leads(distances, lead_count)
+  @follow_leads(ledger.distances, lead_count)
   @doubts.grow_to(doubts.size + lines.size, Doubt {})
   @answer(menu, lines, first, doubts)
   @conclude(lines.first_items(max(finished - first, 0)))
@@ -128,7 +129,7 @@ fn Review.list_moves<n, m>(
 // leads there are by then.
 fn find_leads<n, m>(
   memo: Memo<n>,
-  distances: Distances<n>,
+  ledger: Ledger<n>,
   lines: [Line<n, m>],
   links: [Link],
   first: Size,
@@ -139,7 +140,7 @@ fn find_leads<n, m>(
   for i in first..links.size {
     result = memo.recall(lines[links[i].line].now, links[i].pick) else return (i, count)
     leads[count] = Probe { now: result.now, link: u32(i) }
-    count += Int(distances.may_have(distances.sign(result.now)) | is_won(result.now))
+    count += Int(ledger.may_be_alive(ledger.hash(result.now)) | is_won(result.now))
   }
 
   (links.size, count)

@@ -11,7 +11,7 @@
 // rest. At first it's wary, and gives up at any way to a win too. If those prove common, it goes on
 // past them, and a review finds the tables that are alive on the way back.
 import parallel
-import ./atlas { Ledger, shard_count }
+import ./atlas { Ledger }
 import ./batch { Answer, Batch, Line, Obstacle }
 import ./distances { dead }
 import ./memo { Memo }
@@ -19,6 +19,7 @@ import ./menu { Menu }
 import ./move_set { MoveSet }
 import ./review { Doubt, Review }
 import ./rules { Rules }
+import ./shards { shard_count }
 import ./survey { Effort }
 import ./words { Words }
 
@@ -180,7 +181,7 @@ fn Sweep.review<n, m>(
   count = if is_shared { batch_count } else { 1 }
   if is_shared {
     bounds = @share_out(first, last)
-    (menu, distances, lines, doubts) = (@menu, @ledger.distances, @lines, @doubts[first_doubt..])
+    (menu, ledger, lines, doubts) = (@menu, @ledger, @lines, @doubts[first_doubt..])
     edit batches = @batches
     edit reviews = @reviews
     parallel.each_index(batch_count, i => {
@@ -189,7 +190,7 @@ fn Sweep.review<n, m>(
       own.run(
         edit batch.memo,
         menu,
-        distances,
+        ledger,
         lines[bounds[i]..bounds[i + 1]],
         bounds[i],
         finished,
@@ -200,7 +201,7 @@ fn Sweep.review<n, m>(
     @reviews[0].run(
       edit @batches[0].memo,
       @menu,
-      @ledger.distances,
+      @ledger,
       @lines[first..last],
       first,
       finished,
@@ -213,7 +214,7 @@ fn Sweep.review<n, m>(
     @doubts.extend(each.passed_up())
     @effort.made += each.woken
     @effort.skipped -= each.woken
-    @ledger.distances.put_all(each.alive)
+    @ledger.note_alive(each.alive)
   }
 }
 
