@@ -74,22 +74,28 @@ pub inline fn Ledger.distance<n>(self, now: Words<n>, hash: u32) -> Distance {
 
 pub fn Ledger.into_distances<n>(take self) -> Distances<n> { take @distances }
 
-// A finished ledger, of either width. It gives each of its tables a number.
-pub type Atlas = narrow(Ledger<0>) | wide(Ledger<2>)
+// A finished ledger, which gives each of its tables a number. Its case is the size that the survey
+// chose for the puzzle, and later searches follow that.
+pub type Atlas = narrow(Ledger<0>) | wide(Ledger<2>) | widest(Ledger<2>)
+
+// For each size, how many words hold any set of the puzzle's moves.
+pub const narrow_set = 2
+pub const wide_set = 4
+pub const widest_set = 16
 
 pub type TableId = Size
 
 pub fn Atlas.find(self, wanted: Table) -> TableId? {
   match self {
     :narrow(ledger) => ledger.find(Words<0>.of(wanted))
-    :wide(ledger) => ledger.find(Words<2>.of(wanted))
+    :wide(ledger) | :widest(ledger) => ledger.find(Words<2>.of(wanted))
   }
 }
 
 pub fn Atlas.table_at(self, id: TableId) -> Table {
   match self {
     :narrow(ledger) => ledger.table_at(id).whole()
-    :wide(ledger) => ledger.table_at(id).whole()
+    :wide(ledger) | :widest(ledger) => ledger.table_at(id).whole()
   }
 }
 
@@ -98,7 +104,7 @@ pub fn Atlas.table_at(self, id: TableId) -> Table {
 pub fn Atlas.distance(self, id: TableId) -> Int? {
   distance = match self {
     :narrow(ledger) => ledger.distance_at(id)
-    :wide(ledger) => ledger.distance_at(id)
+    :wide(ledger) | :widest(ledger) => ledger.distance_at(id)
   }
 
   if distance == dead { none } else { Int(distance) }

@@ -3,6 +3,7 @@
 //
 // After a shortcut that can be millions of tables, so scouts make the moves from thousands of them
 // at once, on all cores. The search then follows those in the order that it would have made them.
+import ./atlas { Ledger, narrow_set, wide_set, widest_set }
 import ./distances { Distances, Probe }
 import ./footprint { Independence }
 import ./frontier { Arrival, Bundle, Frontier, Grade, Lead, is_better }
@@ -31,8 +32,12 @@ pub data Stride {
   shared: Size = 512,
 }
 
-// A hunt in one of the survey's sizes, or none if no table is alive.
-pub type Hunter = idle | narrow(Hunt<0, 2>) | wide(Hunt<2, 4>) | widest(Hunt<2, 16>)
+// A hunt in the size that the survey chose, or none if no table is alive.
+pub type Hunter =
+  | idle
+  | narrow(Hunt<0, narrow_set>)
+  | wide(Hunt<2, wide_set>)
+  | widest(Hunt<2, widest_set>)
 
 // It drops the survey's dead tables, which leaves room for the search.
 pub fn Hunter.new(
@@ -46,13 +51,9 @@ pub fn Hunter.new(
   // A move can sleep only if making it sooner is sure to lead to a table that the survey has.
   may_skip = not surveyed.stops.states and surveyed.unfinished.is_empty()
   match surveyed.into_atlas() {
-    :narrow(ledger) =>
-      :narrow(Hunt<0, 2>.new(rules, independence, ledger.into_distances(), may_skip, stride))
-    :wide(ledger) => if menu.picks(rules).size <= 256 {
-      :wide(Hunt<2, 4>.new(rules, independence, ledger.into_distances(), may_skip, stride))
-    } else {
-      :widest(Hunt<2, 16>.new(rules, independence, ledger.into_distances(), may_skip, stride))
-    }
+    :narrow(ledger) => :narrow(Hunt.new(rules, independence, ledger, may_skip, stride))
+    :wide(ledger) => :wide(Hunt.new(rules, independence, ledger, may_skip, stride))
+    :widest(ledger) => :widest(Hunt.new(rules, independence, ledger, may_skip, stride))
   }
 }
 
@@ -80,14 +81,14 @@ pub type Hunt<n, m> {
 fn Hunt.new<n, m>(
   rules: Rules,
   independence: Independence,
-  take distances: Distances<n>,
+  take ledger: Ledger<n>,
   may_skip: Bool,
   stride: Stride,
 ) -> Hunt<n, m> {
   Hunt {
     start: Words<n>.of(rules.start),
     menu: Menu<m>.new(rules, independence),
-    distances,
+    distances: ledger.into_distances(),
     may_skip,
     stride,
     scouts: [Scout<n>.new(Memo<n>.new(rules))],

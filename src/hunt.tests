@@ -2,7 +2,7 @@ import ./atlas { TableId }
 import ./game { Game, legal_moves }
 import ./parse { parse }
 import ./puzzle { Puzzle }
-import ./samples { loopy, max_triggers, orderly, sample, sample_text, stalling, varied }
+import ./samples { loopy, max_triggers, orderly, sample, sample_text, stalling, varied, with_moves }
 import ./survey { survey }
 import ./tallies { TallyId }
 import ./trail { Node }
@@ -117,6 +117,12 @@ test "it does so after a shortcut, whatever that costs and however many cards it
   }
 
   expect total > 30_000
+}
+
+test "a round agrees with the plain one on both sides of each limit on the number of moves" {
+  for count in [64, 65, 128, 129, 256, 257] {
+    expect compare_with_plain(with_moves(count), 200, Stride {}) > 1
+  }
 }
 
 // The Quake's triggers reach the limit one short of a win, unless the Dart is played first.

@@ -294,3 +294,18 @@ pub fn stalling(seed: Int) -> Puzzle {
       play at unit: boost target {rng.below(30)}/{rng.below(2)}
     """)
 }
+
+// A puzzle that has exactly this many moves. Each of 15 Imps can only attack the foe. Each Dart has
+// 16 targets, and each Cheer needs none.
+pub fn with_moves(count: Int) -> Puzzle {
+  (darts, cheers) = ((count - 15) / 16, (count - 15) % 16)
+  parse("""
+    mana: 1
+    life: 9
+    unit Imp: cost 0, 1/1
+    spell Dart: cost 1
+      play at any: damage target 1
+    spell Cheer: cost 1
+    {"board: Imp\n".repeat(15)}{"hand: Dart\n".repeat(darts)}{"hand: Cheer\n".repeat(cheers)}
+    """)
+}

@@ -10,7 +10,7 @@
 // Tarjan's algorithm.
 //
 // The walk here can handle any table, but it hands most of the work to sweeps, which find the same.
-import ./atlas { Atlas, Ledger, TableId }
+import ./atlas { Atlas, Ledger, TableId, narrow_set, wide_set, widest_set }
 import ./sweep { Pace, Sweep }
 import ./distances { Distance, dead }
 import ./entry { is_won }
@@ -69,15 +69,16 @@ pub fn survey(
   claim result.stops.triggers == Walk.outcome_of returned :stopped
   claim result.effort.states <= max_states
 
-  move_count = menu.picks(rules).size
-  if rules.layout.word_count <= 2 and move_count <= 64 {
+  is_narrow = rules.layout.word_count <= 2
+  set_words = menu.picks(rules).size.ceil_div(64)
+  if is_narrow and set_words <= 1 {
     survey_in<0, 1>(rules, independence, max_states, pace, ledger => Atlas.narrow(ledger))
-  } else if rules.layout.word_count <= 2 and move_count <= 128 {
-    survey_in<0, 2>(rules, independence, max_states, pace, ledger => Atlas.narrow(ledger))
-  } else if move_count <= 256 {
-    survey_in<2, 4>(rules, independence, max_states, pace, ledger => Atlas.wide(ledger))
+  } else if is_narrow and set_words <= narrow_set {
+    survey_in<0, narrow_set>(rules, independence, max_states, pace, ledger => Atlas.narrow(ledger))
+  } else if set_words <= wide_set {
+    survey_in<2, wide_set>(rules, independence, max_states, pace, ledger => Atlas.wide(ledger))
   } else {
-    survey_in<2, 16>(rules, independence, max_states, pace, ledger => Atlas.wide(ledger))
+    survey_in<2, widest_set>(rules, independence, max_states, pace, ledger => Atlas.widest(ledger))
   }
 }
 

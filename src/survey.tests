@@ -1,7 +1,7 @@
 import ./game { Game, legal_moves }
 import ./parse { parse }
 import ./plain { Fate, PlainSurvey, plain_survey }
-import ./samples { fullest, max_triggers, revolving, sample, stalling, varied }
+import ./samples { fullest, max_triggers, revolving, sample, stalling, varied, with_moves }
 
 const siege: [u8] = embed "../puzzles/siege.txt"
 
@@ -104,19 +104,7 @@ test "it does so at every width, and on a real puzzle" {
 
 test "it does so on both sides of each limit on the number of moves" {
   for count in [64, 65, 128, 129, 256, 257] {
-    // Each of 15 Imps can only attack the foe. Each Dart has 16 targets, and each Cheer needs none.
-    (darts, cheers) = ((count - 15) / 16, (count - 15) % 16)
-    text = """
-      mana: 1
-      life: 9
-      unit Imp: cost 0, 1/1
-      spell Dart: cost 1
-        play at any: damage target 1
-      spell Cheer: cost 1
-      {"board: Imp\n".repeat(15)}{"hand: Dart\n".repeat(darts)}{"hand: Cheer\n".repeat(cheers)}
-      """
-
-    compiled = Rules.new(parse(text), max_triggers)
+    compiled = Rules.new(with_moves(count), max_triggers)
     expect menu.picks(compiled).size == count
     _ = compare_with_plain(compiled, 2000)
   }
