@@ -7,7 +7,8 @@ import ./trail { Node }
 // A node that's waiting its turn.
 pub data Lead<m> { node: Node, tally: TallyId, spot: Spot, asleep: MoveSet<m> }
 
-// A move from one of some leads, and the table that it comes to. Its distance is 0 if it wins.
+// A move from one of some leads, and the table that it comes to. If it wins, its distance is 0 and
+// its spot means nothing.
 pub data Arrival { lead: u32, pick: Pick, distance: u32, spot: Spot }
 
 // The least that a win through a lead could take, and the length of the line to it.

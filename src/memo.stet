@@ -5,7 +5,7 @@
 part proofs/memo
 
 import ./delta { are_edges_of, edges_of }
-import ./entry { Entry, Result, gives_what_the_game_does }
+import ./entry { Entry, Result, gives_what_the_game_does, is_won }
 import ./footprint { Footprint, footprint_of }
 import ./game { Game, Outcome }
 import ./layout { Layout, Number, life_field }
@@ -85,6 +85,27 @@ fn first_mask<n>(layout: Layout, touched: Footprint, pick: Int) -> Words<n> {
 
   proof loses_nothing<n>(layout, mask)
   Words<n>.of(mask)
+}
+
+// How a move ends: on another table, on the same one, in a win, or with triggers that don't finish.
+pub type Landing<n> = moved(Words<n>) | stayed | won | unfinished(Outcome)
+
+// The move has to be legal.
+pub inline fn Memo.landing<n>(edit self, now: Words<n>, pick: Pick) -> Landing<n> {
+  claim if result is :moved(next) { next != now }
+  claim (result == :unfinished(:stopped)) == Memo<n>.outcome returned :stopped
+  claim if result is :stayed | :unfinished(_) { Memo<n>.outcome called }
+
+  next = @after(now, pick)
+  if is_won(next) { return :won }
+  if not next.is_same(now) { return :moved(next) }
+
+  outcome = @outcome(now, pick)
+  match outcome {
+    :done => :stayed
+    :won => :won
+    :endless(_) | :stopped => :unfinished(outcome)
+  }
 }
 
 // Returns the table after a legal move. If the move's triggers may not finish, that's the same

@@ -1,7 +1,6 @@
 // One core's share of a search for a win. It makes the moves from some leads, and keeps those that
 // may get the search any further.
 import ./distances { Distances, Probe, Spot, dead }
-import ./entry { is_won }
 import ./frontier { Arrival, Lead }
 import ./memo { Memo }
 import ./menu { Menu }
@@ -54,13 +53,14 @@ pub data View<n, m> {
   lengths: read Lengths,
 }
 
-// A move from one of the leads, and the tally after it if that's known yet.
-data Link { lead: u32, pick: Pick, tally: TallyId? }
+// A move from one of the leads, and the tally after it if that's known yet. A win leads to no
+// table, so only the other moves have a probe, in the same order.
+data Attempt { lead: u32, pick: Pick, is_win: Bool, tally: TallyId? }
 
 pub type Scout<n> {
   pub readonly memo: Memo<n>,
   pub readonly arrivals: List<Arrival> = [],
-  links: List<Link> = [],
+  attempts: List<Attempt> = [],
   probes: List<Probe<n>> = [],
 }
 
@@ -76,7 +76,7 @@ pub fn Scout.run<n, m>(edit self, view: View<n, m>, leads: [Lead<m>], first: Siz
       view.lengths.prefetch(lead.spot)
     }
 
-    @links.clear()
+    @attempts.clear()
     @probes.clear()
     for i, lead in part {
       is_outdone = view.lengths.is_under(lead.spot, lead.tally, length)
@@ -85,40 +85,46 @@ pub fn Scout.run<n, m>(edit self, view: View<n, m>, leads: [Lead<m>], first: Siz
 
     view.distances.look_up(edit @probes)
     for probe in @probes { view.lengths.prefetch(probe.spot) }
-    for i, probe in @probes {
-      link = @links[i]
-      distance = if is_won(probe.now) { 0 } else { probe.distance }
-      if distance == dead { continue }
-      if distance > 0
-          and link.tally is some(tally)
-          and view.lengths.is_under(probe.spot, tally, length + 2) {
-        continue
-      }
-
-      @arrivals.push(Arrival { lead: link.lead, pick: link.pick, distance, spot: probe.spot })
-    }
+    @keep_arrivals(view.lengths, length + 1)
   }
 }
 
 inline fn Scout.make_moves<n, m>(edit self, view: View<n, m>, lead: Lead<m>, index: u32) {
   now = view.distances.table_at(lead.spot)
   view.menu.legal(now).without(lead.asleep).each(pick => {
-    tally = match view.tallies.recall(lead.tally, view.menu.moves[pick]) {
-      some(none) => return
-      some(after) => after
-      none => none
+    tally: TallyId? = match view.tallies.recall(lead.tally, view.menu.moves[pick]) {
+      :tally(after) => after
+      :unknown => none
+      :padded => return
     }
 
-    var next = @memo.after(now, pick)
-    if next.is_same(now) {
-      match @memo.outcome(now, pick) {
-        :done => {}
-        :won => next = Words {}
-        :endless(_) | :stopped => return
-      }
+    landing = @memo.landing(now, pick)
+    match landing {
+      :moved(next) => @probes.push(Probe { now: next })
+      :stayed => @probes.push(Probe { now })
+      :won => {}
+      :unfinished(_) => return
     }
 
-    @links.push(Link { lead: index, pick, tally })
-    @probes.push(Probe { now: next })
+    @attempts.push(Attempt { lead: index, pick, is_win: landing is :won, tally })
   })
+}
+
+// Keeps the attempts that win, or that may be the shortest way yet to a table that's alive. Their
+// lines have this length.
+inline fn Scout.keep_arrivals<n>(edit self, lengths: Lengths, length: u32) {
+  var probed = 0
+  for attempt in @attempts {
+    (lead, pick) = (attempt.lead, attempt.pick)
+    if attempt.is_win {
+      @arrivals.push(Arrival { lead, pick, distance: 0, spot: Spot {} })
+      continue
+    }
+
+    probe = @probes[probed]
+    probed += 1
+    if probe.distance == dead { continue }
+    if attempt.tally is some(tally) and lengths.is_under(probe.spot, tally, length + 1) { continue }
+    @arrivals.push(Arrival { lead, pick, distance: probe.distance, spot: probe.spot })
+  }
 }

@@ -13,9 +13,9 @@
 import ./atlas { Atlas, Ledger, TableId, narrow_set, wide_set, widest_set }
 import ./sweep { Pace, Sweep }
 import ./distances { Distance, dead }
-import ./entry { is_won }
 import ./footprint { Independence }
 import ./game { Outcome }
+import ./memo { Memo }
 import ./menu { Menu }
 import ./move_set { MoveSet, Pick }
 import ./packed { Table }
@@ -66,7 +66,7 @@ pub fn survey(
 ) -> Survey {
   // It reports a stop exactly if the walk had no room for a table, or the game stopped a move.
   claim result.stops.states == Walk.note_no_room called
-  claim result.stops.triggers == Walk.outcome_of returned :stopped
+  claim result.stops.triggers == Memo.outcome returned :stopped
   claim result.effort.states <= max_states
 
   is_narrow = rules.layout.word_count <= 2
@@ -90,7 +90,7 @@ fn survey_in<n, m>(
   to_atlas: fn(take Ledger<n>) -> Atlas,
 ) -> Survey {
   claim result.stops.states == Walk.note_no_room called
-  claim result.stops.triggers == Walk.outcome_of returned :stopped
+  claim result.stops.triggers == Memo.outcome returned :stopped
   claim result.effort.states <= max_states
 
   choices = Menu<m>.new(rules, independence)
@@ -104,7 +104,7 @@ fn survey_in<n, m>(
   walk.enter(Words<n>.of(rules.start), 0, MoveSet {})
   while not walk.frames.is_empty() {
     invariant walk.stops.states == Walk.note_no_room called
-    invariant walk.stops.triggers == Walk.outcome_of returned :stopped
+    invariant walk.stops.triggers == Memo.outcome returned :stopped
     invariant walk.sweep.effort.states <= max_states and walk.max_states == max_states
 
     if walk.top().untried.is_empty() { walk.leave() } else { walk.try_move() }
@@ -160,11 +160,11 @@ fn Walk.try_move<n, m>(edit self) {
   claim @sweep.effort.states <= @max_states and @max_states == old @max_states
   claim @frames.size >= old @frames.size and @keeps_line(old @frames)
   claim @stops.states == (old @stops.states or Walk.note_no_room called)
-  claim @stops.triggers == (old @stops.triggers or Walk.outcome_of returned :stopped)
+  claim @stops.triggers == (old @stops.triggers or Memo.outcome returned :stopped)
 
   // No move is dropped. It wins, the game makes it, its table is known or entered, or it's a stop.
   claim Walk.note_win called
-    or Walk.outcome_of called
+    or Memo.outcome called
     or Ledger.look_up returned some(_)
     or Pending.find returned some(_)
     or Walk.enter called
@@ -172,15 +172,19 @@ fn Walk.try_move<n, m>(edit self) {
 
   // The memo leaves the table as it was if a move's triggers may not finish. That goes to the game.
   claim before Ledger<n>.look_up(_, next) { next != (old @frames)[old @frames.size - 1].now }
-  claim Ledger.look_up called or Walk.outcome_of called or Walk.note_win called
+  claim Ledger.look_up called or Memo.outcome called or Walk.note_win called
 
   claim if Walk.note_no_room called { old @sweep.effort.states == @max_states }
 
   pick = @top().untried.first()
   @top().untried.remove(pick)
-  next = @sweep.memo().after(@top().now, pick)
-  if is_won(next) { return @note_win(pick, 1) }
-  if next.is_same(@top().now) { return @note_standstill(pick) }
+  next = match @sweep.memo().landing(@top().now, pick) {
+    :moved(words) => words
+    :stayed => return @note_cycle(pick, @top().place, dead)
+    :won => return @note_win(pick, 1)
+    :unfinished(outcome) => return @note_unfinished(pick, outcome)
+  }
+
   if @sweep.ledger.look_up(next) is some(distance) { return @note_arrival(pick, distance) }
   if @pending.find(next) is some(place) { return @note_cycle(pick, place, dead) }
 
@@ -248,23 +252,10 @@ fn Walk.note_no_room<n, m>(edit self, pick: Pick) {
   @top().doomed.remove(pick)
 }
 
-// The memo has said that a move leads back to the current table, so its triggers may not have
-// finished.
-fn Walk.note_standstill<n, m>(edit self, pick: Pick) {
-  outcome = @outcome_of(pick)
-  match outcome {
-    :done => @note_cycle(pick, @top().place, dead)
-    :won => @note_win(pick, 1)
-    :endless(_) | :stopped => {
-      @top().doomed.remove(pick)
-      _ = @unfinished.get_or_insert(outcome, @menu.moves[pick])
-      if outcome == :stopped { @stops.triggers = true }
-    }
-  }
-}
-
-fn Walk.outcome_of<n, m>(edit self, pick: Pick) -> Outcome {
-  @sweep.memo().outcome(@top().now, pick)
+fn Walk.note_unfinished<n, m>(edit self, pick: Pick, outcome: Outcome) {
+  @top().doomed.remove(pick)
+  _ = @unfinished.get_or_insert(outcome, @menu.moves[pick])
+  if outcome == :stopped { @stops.triggers = true }
 }
 
 // A move leads to a table that leads back to this one, and `earliest` and `nearest_win` are what

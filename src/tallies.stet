@@ -56,11 +56,14 @@ pub inline fn Tallies.after(edit self, id: TallyId, move: Move) -> TallyId? {
   if @steps[at] == padded { none } else { @steps[at] }
 }
 
-// Returns what `after` would, or none if that has yet to work it out.
-pub inline fn Tallies.recall(self, id: TallyId, move: Move) -> TallyId?? {
-  place = @places[move] else return some(some(id))
+// What a move makes of a tally. A line that's `padded` includes a known win.
+pub type Recalled = tally(TallyId) | padded | unknown
+
+// It's `unknown` until `after` has worked it out.
+pub inline fn Tallies.recall(self, id: TallyId, move: Move) -> Recalled {
+  place = @places[move] else return :tally(id)
   next = @steps[Int(id) * @place_count + place]
-  if next == unknown { none } else if next == padded { some(none) } else { some(some(next)) }
+  if next == unknown { :unknown } else if next == padded { :padded } else { :tally(next) }
 }
 
 fn Tallies.counted(edit self, id: TallyId, place: Int) -> TallyId {
