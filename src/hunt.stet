@@ -95,52 +95,99 @@ fn Hunt.new<n, m>(
   }
 }
 
+// What one round has reached, and what it has yet to open.
+type Search<m> { trail: Trail, frontier: Frontier<m>, lengths: Lengths }
+
 fn Hunt.next_win<n, m>(edit self, edit tallies: Tallies, max_states: MaxStates) -> Round {
   claim (result == :stopped) == any Trail.size(_) returned size { size >= max_states }
 
+  var search = @begin()
+  while search.frontier.pop() is some((grade, bundle)) {
+    if @open(edit search, edit tallies, grade, bundle, max_states) is some(end) { return end }
+  }
+
+  :exhausted
+}
+
+// Returns a search whose one lead is the puzzle's start.
+fn Hunt.begin<n, m>(self) -> Search<m> {
   var start = [Probe { now: @start }]
   @distances.look_up(edit start)
-  var trail = Trail.new(), frontier = Frontier<m>.new(@stride.most)
-  var lengths = Lengths.new(@distances.entry_counts())
+  var lengths = Lengths.new(@distances.entry_counts()), frontier = Frontier<m>.new(@stride.most)
   lengths.put(start[0].spot, no_deeds, 0)
   frontier.push(
     Grade { bound: 0, length: 0 },
     Lead { node: root, tally: no_deeds, spot: start[0].spot, asleep: MoveSet {} },
   )
-  while frontier.pop() is some((grade, bundle)) {
-    Bundle { leads, arrivals: scouted, followed } = take bundle
-    arrivals = scouted else @scout(tallies, lengths, leads, grade.length)
-    var is_overtaken = false
-    for at in followed..arrivals.size {
-      arrival = arrivals[at]
-      if is_overtaken and arrival.lead != arrivals[at - 1].lead {
-        frontier.put_back(grade, Bundle { leads, arrivals, followed: at })
-        break
-      }
 
-      if at + lookahead < arrivals.size { lengths.prefetch(arrivals[at + lookahead].spot) }
-      (lead, move) = (leads[arrival.lead], @menu.moves[arrival.pick])
-      tally = tallies.after(lead.tally, move) else continue
-      if arrival.distance == 0 { return :found(trail.line_to(lead.node) + [move]) }
-      length = grade.length + 1
-      if lengths.is_under(arrival.spot, tally, length + 1) { continue }
-      if trail.size() >= max_states { return :stopped }
+  Search { trail: Trail.new(), frontier, lengths }
+}
 
-      lengths.put(arrival.spot, tally, length)
-      next = Grade { bound: length + arrival.distance, length }
-      asleep = @asleep_after(lead, arrival)
-      frontier.push(next, Lead {
-        node: trail.extend(lead.node, move),
-        tally,
-        spot: arrival.spot,
-        asleep,
-      })
+// Follows the moves from a bundle's leads, and returns the round's end if one of them is that. Once
+// a lead has led to a better grade, that has to be opened next, so the other leads are put back.
+fn Hunt.open<n, m>(
+  edit self,
+  edit search: Search<m>,
+  edit tallies: Tallies,
+  grade: Grade,
+  take bundle: Bundle<m>,
+  max_states: MaxStates,
+) -> Round? {
+  claim (result == :stopped) == any Trail.size(_) returned size { size >= max_states }
 
-      is_overtaken = is_overtaken or is_better(next, grade)
+  Bundle { leads, arrivals: scouted, followed } = take bundle
+  arrivals = scouted else @scout(tallies, search.lengths, leads, grade.length)
+  var is_overtaken = false
+  for at in followed..arrivals.size {
+    arrival = arrivals[at]
+    if is_overtaken and arrival.lead != arrivals[at - 1].lead {
+      search.frontier.put_back(grade, Bundle { leads, arrivals, followed: at })
+      break
+    }
+
+    if at + lookahead < arrivals.size { search.lengths.prefetch(arrivals[at + lookahead].spot) }
+    lead = leads[arrival.lead]
+    match @follow(edit search, edit tallies, lead, arrival, grade.length + 1, max_states) {
+      :dropped => {}
+      :queued(next) => is_overtaken = is_overtaken or is_better(next, grade)
+      :ended(end) => return end
     }
   }
 
-  :exhausted
+  none
+}
+
+// What came of one move from a lead.
+type Followed = dropped | queued(Grade) | ended(Round)
+
+// The move makes a line of this length. It's dropped if that line includes a known win, or if one
+// that's as short has come to the same table with the same tally.
+inline fn Hunt.follow<n, m>(
+  self,
+  edit search: Search<m>,
+  edit tallies: Tallies,
+  lead: Lead<m>,
+  arrival: Arrival,
+  length: u32,
+  max_states: MaxStates,
+) -> Followed {
+  claim (result == :ended(:stopped)) == any Trail.size(_) returned size { size >= max_states }
+
+  move = @menu.moves[arrival.pick]
+  tally = tallies.after(lead.tally, move) else return :dropped
+  if arrival.distance == 0 {
+    return :ended(:found(search.trail.line_to(lead.node) + [move]))
+  }
+
+  if search.lengths.is_under(arrival.spot, tally, length + 1) { return :dropped }
+  if search.trail.size() >= max_states { return :ended(:stopped) }
+
+  search.lengths.put(arrival.spot, tally, length)
+  node = search.trail.extend(lead.node, move)
+  asleep = @asleep_after(lead, arrival)
+  grade = Grade { bound: length + arrival.distance, length }
+  search.frontier.push(grade, Lead { node, tally, spot: arrival.spot, asleep })
+  :queued(grade)
 }
 
 // A move can sleep if making it first leads to a table that's opened sooner, since the table that
