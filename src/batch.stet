@@ -29,8 +29,19 @@ pub data Line<n, m> {
 // A move from one of the lines, and the `wait` after it.
 data Link { line: u32 = 0, pick: Pick = 0, wait: i16 = 0 }
 
-// A question for a shard. `link` is doubled, with 1 added if the table's rank has come up.
-data Query<n> { now: Words<n> = Words {}, hash: u32 = 0, link: u32 = 0 }
+// A question for a shard, about the table that one of the links leads to. Two facts share its last
+// field, since a separate flag would make most queries a third larger.
+data Query<n> { now: Words<n> = Words {}, hash: u32 = 0, link_and_due: u32 = 0 }
+
+inline fn Query.new<n>(now: Words<n>, hash: u32, link: Size, is_due: Bool) -> Query<n> {
+  Query { now, hash, link_and_due: u32(2 * link + Int(is_due)) }
+}
+
+// The place of its link in the batch.
+inline fn Query.link<n>(self) -> u32 { @link_and_due / 2 }
+
+// Says whether the table's rank has come up.
+inline fn Query.is_due<n>(self) -> Bool { @link_and_due % 2 == 1 }
 
 // A move that doesn't lower the rank, or one that wins or leads to a table that's alive.
 pub type Obstacle<n> = rise(before: Words<n>, after: Words<n>) | hope
@@ -86,14 +97,14 @@ pub fn Batch.step_alone<n, m>(
     if @obstacle is not none { return end }
     link.wait = i16(wait)
     ledger.prefetch(hash)
-    @queries[count] = Query { now: result.now, hash, link: u32(2 * i + Int(wait == 0)) }
+    @queries[count] = Query.new(result.now, hash, i, is_due: wait == 0)
     count += 1
   }
 
   var top = end
   for query in @queries[..count] {
     lines[top] = @longer_line(menu, lines, first, query)
-    top += Int(ledger.mark(query.now, query.hash, query.link % 2 == 1))
+    top += Int(ledger.mark(query.now, query.hash, query.is_due()))
   }
 
   top
@@ -119,7 +130,7 @@ inline fn Batch.longer_line<n, m>(
   first: Size,
   query: Query<n>,
 ) -> Line<n, m> {
-  link = @links[query.link / 2]
+  link = @links[query.link()]
   parent = first + link.line
   asleep = menu.asleep_after(link.pick, lines[parent].asleep, @legal[link.line])
   Line { now: query.now, asleep, parent: u32(parent), pick: link.pick, wait: link.wait }
@@ -209,12 +220,7 @@ fn ask<n, m>(
     if wait < 0 or is_won(result.now) { return i }
     links[i].wait = i16(wait)
     hash = ledger.hash(result.now)
-    queries[ends[shard_of(hash)]] = Query {
-      now: result.now,
-      hash,
-      link: u32(2 * i + Int(wait == 0)),
-    }
-
+    queries[ends[shard_of(hash)]] = Query.new(result.now, hash, i, is_due: wait == 0)
     ends[shard_of(hash)] += 1
   }
 
@@ -245,7 +251,7 @@ pub fn Batch.put_to<n, m>(self, index: Int, edit shard: Tiles<n>, edit answer: A
   for i, query in queries {
     if i + lookahead < queries.size { shard.prefetch(queries[i + lookahead].hash) }
     answer.places[count] = u32(i)
-    count += Int(shard.mark(query.now, query.hash, query.link % 2 == 1))
+    count += Int(shard.mark(query.now, query.hash, query.is_due()))
   }
 
   answer.count = count
@@ -266,7 +272,7 @@ pub fn Batch.extend_lines<n, m>(
   for index, row in answers {
     queries = @queries_for(index)
     for place in row[own].places[..row[own].count] {
-      link = queries[place].link / 2
+      link = queries[place].link()
       is_new[link / 64] |= u64(1) << (link % 64)
     }
   }
@@ -276,7 +282,7 @@ pub fn Batch.extend_lines<n, m>(
   for index, row in answers {
     queries = @queries_for(index)
     for place in row[own].places[..row[own].count] {
-      at = queries[place].link / 2
+      at = queries[place].link()
       earlier = is_new[at / 64] & ((u64(1) << (at % 64)) - 1)
       longer[new_before[at / 64] + earlier.count_ones()] =
         @longer_line(menu, lines, first, queries[place])
