@@ -6,14 +6,13 @@ import ./game { Game, legal_moves }
 import ./packed { Table }
 import ./puzzle { Action, Puzzle }
 import ./rules { Move, Rules }
+import ./tallies { places_among }
+import ./trail { Trail, root }
 
 pub type Overlap = no_win | win(List<Move>) | undecided
 
 // A table, and how many more times the line to it may do each of the shared deeds.
-data Node { now: Table, left: List<Int> }
-
-// The place of the node before, and the move from there.
-data Link { parent: Size, move: Move }
+data State { now: Table, left: List<Int> }
 
 // Looks for the shortest win that each of these includes. It's undecided after `max_moves` moves,
 // or if one reaches the limit on triggers.
@@ -21,35 +20,33 @@ pub fn overlap(puzzle: Puzzle, rules: Rules, wins: [List<Move>], max_moves: Int)
   require not wins.is_empty()
 
   shared = shared_deeds(puzzle, rules, wins)
-  var places: List<Int?> = List.filled(rules.move_count(), none)
-  for move in rules.moves() {
-    places[move] = shared.position(puzzle.deed(rules.action(move)))
-  }
+  places = places_among(puzzle, rules, shared.keys())
 
-  var links = Map<Node, Link?>(), game = Game.new(rules.start), at = 0, move_count = 0
-  links[Node { now: rules.start, left: shared.values() }] = none
-  while at < links.size {
-    node = copy links.key_at(at)
-    for move in legal_moves(rules, node.now) {
+  // The states are in the order of their nodes in the trail.
+  var states = Set.of([State { now: rules.start, left: shared.values() }])
+  var trail = Trail.new(), node = root, game = Game.new(rules.start), move_count = 0
+  while node < states.size {
+    state = copy states.key_at(node)
+    for move in legal_moves(rules, state.now) {
       place = places[move] else continue
-      if node.left[place] == 0 { continue }
+      if state.left[place] == 0 { continue }
       if move_count == max_moves { return :undecided }
 
       move_count += 1
-      game.reset(node.now)
+      game.reset(state.now)
       match game.make(rules, move) {
-        :won => return :win(line_to(links, at) + [move])
+        :won => return :win(trail.line_to(node) + [move])
         :stopped => return :undecided
         :endless(_) => {}
         :done => {
-          var left = copy node.left
+          var left = copy state.left
           left[place] -= 1
-          _ = links.get_or_insert(Node { now: game.now(), left }, Link { parent: at, move })
+          if states.put(State { now: game.now(), left }) { _ = trail.extend(node, move) }
         }
       }
     }
 
-    at += 1
+    node += 1
   }
 
   :no_win
@@ -65,14 +62,4 @@ fn shared_deeds(puzzle: Puzzle, rules: Rules, lines: [List<Move>]) -> Map<Action
   }
 
   shared
-}
-
-fn line_to(links: Map<Node, Link?>, end: Size) -> List<Move> {
-  var line = List<Move>(), at = end
-  while links.value_at(at) is some(link) {
-    line.push(link.move)
-    at = link.parent
-  }
-
-  line.reversed()
 }

@@ -28,8 +28,7 @@ pub fn Tallies.new(puzzle: Puzzle, rules: Rules, wins: [List<Move>]) -> Tallies 
     for move in line { deeds.push_unique(puzzle.deed(rules.action(move))) }
   }
 
-  var places: List<Int?> = List.filled(rules.move_count(), none)
-  for move in rules.moves() { places[move] = deeds.find(puzzle.deed(rules.action(move))) }
+  places = places_among(puzzle, rules, deeds)
   known_wins = wins.map(line => {
     List.filled_by(deeds.size, place => u32(line.count(move => places[move] == place)))
   })
@@ -41,6 +40,13 @@ pub fn Tallies.new(puzzle: Puzzle, rules: Rules, wins: [List<Move>]) -> Tallies 
     steps: List.filled(deeds.size, unknown),
     place_count: deeds.size,
   }
+}
+
+// Returns, for each move, the place of its deed among these, or none if it isn't one of them.
+pub fn places_among(puzzle: Puzzle, rules: Rules, deeds: [Action]) -> List<Int?> {
+  var places: List<Int?> = List.filled(rules.move_count(), none)
+  for move in rules.moves() { places[move] = deeds.find(puzzle.deed(rules.action(move))) }
+  places
 }
 
 // Returns none if the move makes the line include a known win.
