@@ -6,7 +6,7 @@ part proofs/footprint
 
 import ./proofs/swap { can_swap }
 import ./model { listeners, position_of, steps_of }
-import ./packed { Piece, Pieces, Table, each_piece, has, is_in, members, only }
+import ./packed { Piece, Pieces, Table, has, is_in, members, only }
 import ./puzzle { Event }
 import ./rules { Move, Rules, Step, Tactic, Trigger, foe, foe_lane, lanes, trigger, units_reached }
 

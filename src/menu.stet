@@ -3,7 +3,7 @@
 import ./footprint { Independence }
 import ./layout { life_field }
 import ./move_set { MoveSet, Pick }
-import ./packed { Field, has, only }
+import ./packed { Field, has, members, only }
 import ./rules { Move, Rules, Tactic, lanes }
 import ./words { Words }
 
@@ -152,22 +152,22 @@ fn gates_of<m>(rules: Rules, moves: [Move]) -> List<Gate<m>> {
   fields = rules.layout
   gates.push(gate(rules, moves, fields.mana, (mana, tactic, _) => tactic.cost <= mana))
 
-  packed.each_piece(rules.friendly, piece => {
+  for piece in members(rules.friendly) {
     gates.push(gate(rules, moves, fields.hand[piece], (held, tactic, _) => {
       is_barred = if held == 0 { tactic.source == piece } else { has(tactic.earlier_copies, piece) }
       tactic.verb != :play or not is_barred
     }))
-  })
+  }
 
-  packed.each_piece(rules.units, unit => {
+  for unit in members(rules.units) {
     guards = rules.guards & ~rules.friendly
     gates.push(gate(rules, moves, fields.place_of(unit), (present, tactic, lane) => {
       if present == 0 { return lane != unit }
       tactic.verb != :attack or only(unit) & guards == 0 or has(guards & rules.units, lane)
     }))
-  })
+  }
 
-  packed.each_piece(rules.units & rules.friendly, unit => {
+  for unit in members(rules.units & rules.friendly) {
     gates.push(gate(rules, moves, fields.units[unit].ready, (ready, tactic, _) => {
       ready == 1 or tactic.verb == :play or tactic.source != unit
     }))
@@ -178,7 +178,7 @@ fn gates_of<m>(rules: Rules, moves: [Move]) -> List<Gate<m>> {
         attack > 0 or tactic.verb != :attack or tactic.source != unit
       }))
     }
-  })
+  }
 
   gates
 }

@@ -180,15 +180,6 @@ pub Members is Iterator {
   }
 }
 
-// Visits the pieces from first to last.
-pub inline fn each_piece(pieces: Pieces, visit: fn(Piece)) {
-  var left = pieces
-  while left != 0 {
-    visit(left.trailing_zeros())
-    left &= left - 1
-  }
-}
-
 pub fn set_of(pieces: [Int]) -> Pieces {
   var set: Pieces = 0
   for piece in pieces { set |= only(piece) }

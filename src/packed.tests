@@ -38,6 +38,6 @@ test "undoing goes back through every mark" (start: Table, batches: List<List<Wr
 
 test "a set of pieces is visited in order" {
   var seen = List<Int>()
-  each_piece(set_of([31, 0, 7]), piece => seen.push(piece))
+  for piece in members(set_of([31, 0, 7])) { seen.push(piece) }
   expect seen == [0, 7, 31]
 }

@@ -2,7 +2,7 @@
 import ./check { Findings, Limits }
 import ./compare { Comparison }
 import ./endless { Chain, Loop }
-import ./packed
+import ./packed { members }
 import ./puzzle { Action, Puzzle }
 import ./referee { Referee }
 import ./replay { Replay }
@@ -102,7 +102,7 @@ fn chain_section(puzzle: Puzzle, chain: Chain) -> Text {
     else return "Perhaps endless:\n{steps}\n  The triggers were still firing at the limit.\n"
 
   var names = List<Text>()
-  packed.each_piece(units, unit => names.push(puzzle.name_of(unit)))
+  for unit in members(units) { names.push(puzzle.name_of(unit)) }
   "Endless combination:\n{steps}\n  The triggers of {names.join(" and ")} then fire forever.\n"
 }
 

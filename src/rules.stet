@@ -1,6 +1,6 @@
 // A puzzle's cards, compiled into bit masks and numbered moves for the packed game.
 import ./layout { Layout, life_field }
-import ./packed { Body, Piece, Pieces, only, set_of }
+import ./packed { Body, Piece, Pieces, members, only, set_of }
 import ./puzzle {
   Ability, Action, Aim, Amount, Effect, Event, Puzzle, Side, Stat, Target, Verb, Who,
 }
@@ -101,9 +101,9 @@ pub fn Rules.new(puzzle: Puzzle, max_triggers: Size) -> Rules {
   }
 
   for verb in Verb.all {
-    packed.each_piece(rules.friendly, source => {
+    for source in members(rules.friendly) {
       if rules.tactic(puzzle, verb, source) is some(tactic) { rules.tactics.push(tactic) }
-    })
+    }
   }
 
   rules
@@ -118,7 +118,7 @@ pub fn Rules.move_count(self) -> Size { @tactics.size * lanes }
 pub fn Rules.moves(self) -> List<Move> {
   var moves = List<Move>()
   for index, tactic in @tactics {
-    packed.each_piece(tactic.targets, lane => moves.push(index * lanes + lane))
+    for lane in members(tactic.targets) { moves.push(index * lanes + lane) }
   }
 
   moves
@@ -220,12 +220,12 @@ fn start_of(puzzle: Puzzle, fields: Layout) -> packed.Table {
 
   board = pieces_where(puzzle, piece => puzzle.pieces[piece].zone == :board)
   start.put(fields.board, board)
-  packed.each_piece(board, unit => {
+  for unit in members(board) {
     body = body_of(puzzle, unit, true)
     start.put(fields.units[unit].attack, body.attack)
     start.put(fields.units[unit].health, body.health)
     start.put(fields.units[unit].ready, Int(body.is_ready))
-  })
+  }
 
   start
 }
