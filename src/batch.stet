@@ -27,21 +27,21 @@ pub data Line<n, m> {
 }
 
 // A move from one of the lines, and the `wait` after it.
-data Link { line: u32 = 0, pick: Pick = 0, wait: i16 = 0 }
+data Branch { line: u32 = 0, pick: Pick = 0, wait: i16 = 0 }
 
-// A question for a shard, about the table that one of the links leads to. Two facts share its last
-// field, since a separate flag would make most queries a third larger.
-data Query<n> { now: Words<n> = Words {}, hash: u32 = 0, link_and_due: u32 = 0 }
+// A question for a shard, about the table that one of the branches leads to. Two facts share its
+// last field, since a separate flag would make most queries a third larger.
+data Query<n> { now: Words<n> = Words {}, hash: u32 = 0, branch_and_due: u32 = 0 }
 
-inline fn Query.new<n>(now: Words<n>, hash: u32, link: Size, is_due: Bool) -> Query<n> {
-  Query { now, hash, link_and_due: u32(2 * link + Int(is_due)) }
+inline fn Query.new<n>(now: Words<n>, hash: u32, branch: Size, is_due: Bool) -> Query<n> {
+  Query { now, hash, branch_and_due: u32(2 * branch + Int(is_due)) }
 }
 
-// The place of its link in the batch.
-inline fn Query.link<n>(self) -> u32 { @link_and_due / 2 }
+// The place of its branch in the batch.
+inline fn Query.branch<n>(self) -> u32 { @branch_and_due / 2 }
 
 // Says whether the table's rank has come up.
-inline fn Query.is_due<n>(self) -> Bool { @link_and_due % 2 == 1 }
+inline fn Query.is_due<n>(self) -> Bool { @branch_and_due % 2 == 1 }
 
 // A move that doesn't lower the rank, or one that wins or leads to a table that's alive.
 pub type Obstacle<n> = rise(before: Words<n>, after: Words<n>) | hope
@@ -54,8 +54,8 @@ pub type Batch<n, m> {
   // A win, or a table that's alive, is an obstacle too.
   pub is_wary: Bool,
   legal: List<MoveSet<m>> = [],
-  links: List<Link> = [],
-  link_count: Size = 0,
+  branches: List<Branch> = [],
+  branch_count: Size = 0,
   // Each shard has an equal part of this, and uses them up to its end.
   queries: List<Query<n>> = [],
   ends: [Int; shard_count] = [0; shard_count],
@@ -78,14 +78,14 @@ pub fn Batch.step_alone<n, m>(
     or every Memo<n>.result(_, _, pick) returned next { gets_on(menu.moves.size, pick, next) }
 
   @list_moves(menu, lines[first..last])
-  @queries.grow_to(@link_count, Query {})
-  lines.grow_to(end + @link_count, Line {})
+  @queries.grow_to(@branch_count, Query {})
+  lines.grow_to(end + @branch_count, Line {})
   @obstacle = none
   var count = 0
-  for i, edit link in @links[..@link_count] {
-    now = lines[first + link.line].now
-    result = @memo.result(now, link.pick)
-    wait = result.drop + link.wait
+  for i, edit branch in @branches[..@branch_count] {
+    now = lines[first + branch.line].now
+    result = @memo.result(now, branch.pick)
+    wait = result.drop + branch.wait
     hash = ledger.hash(result.now)
     if is_won(result.now) and not @is_wary { continue }
     if is_won(result.now) or (@is_wary and ledger.distance(result.now, hash) != dead) {
@@ -95,7 +95,7 @@ pub fn Batch.step_alone<n, m>(
     }
 
     if @obstacle is not none { return end }
-    link.wait = i16(wait)
+    branch.wait = i16(wait)
     ledger.prefetch(hash)
     @queries[count] = Query.new(result.now, hash, i, is_due: wait == 0)
     count += 1
@@ -130,17 +130,17 @@ inline fn Batch.longer_line<n, m>(
   first: Size,
   query: Query<n>,
 ) -> Line<n, m> {
-  link = @links[query.link()]
-  parent = first + link.line
-  asleep = menu.asleep_after(link.pick, lines[parent].asleep, @legal[link.line])
-  Line { now: query.now, asleep, parent: u32(parent), pick: link.pick, wait: link.wait }
+  branch = @branches[query.branch()]
+  parent = first + branch.line
+  asleep = menu.asleep_after(branch.pick, lines[parent].asleep, @legal[branch.line])
+  Line { now: query.now, asleep, parent: u32(parent), pick: branch.pick, wait: branch.wait }
 }
 
 pub fn Batch.make_moves<n, m>(edit self, menu: Menu<m>, ledger: Ledger<n>, lines: [Line<n, m>]) {
   claim @obstacle is not none or all_get_on<n>(menu.moves.size)
 
   @list_moves(menu, lines)
-  @queries.grow_to(shard_count * @link_count, Query {})
+  @queries.grow_to(shard_count * @branch_count, Query {})
   for i in 0..shard_count { @ends[i] = @start(i) }
   @obstacle = none
 
@@ -148,14 +148,15 @@ pub fn Batch.make_moves<n, m>(edit self, menu: Menu<m>, ledger: Ledger<n>, lines
   loop {
     invariant @obstacle is none
       and all_get_on<n>(menu.moves.size)
-      and done <= @link_count <= @links.size
-    invariant every i in done..@link_count {
-      @links[i].pick == menu.moves.size or @links[i].wait == -1
+      and done <= @branch_count <= @branches.size
+    invariant every i in done..@branch_count {
+      @branches[i].pick == menu.moves.size or @branches[i].wait == -1
     }
 
-    done = ask(@memo, ledger, lines, edit @links[..@link_count], done, edit @queries, edit @ends)
-    if done == @link_count { break }
-    (now, pick) = (lines[@links[done].line].now, @links[done].pick)
+    done =
+      ask(@memo, ledger, lines, edit @branches[..@branch_count], done, edit @queries, edit @ends)
+    if done == @branch_count { break }
+    (now, pick) = (lines[@branches[done].line].now, @branches[done].pick)
     match @memo.recall(now, pick) {
       none => @memo.study(now, pick)
       some(result) if is_won(result.now) and not @is_wary => done += 1
@@ -177,54 +178,55 @@ fn meets_alive<n>(ledger: Ledger<n>, queries: [Query<n>]) -> Bool {
 
 pub fn Batch.list_moves<n, m>(edit self, menu: Menu<m>, lines: [Line<n, m>]) {
   claim @effort.states <= lines.size
-  claim @link_count <= @links.size
-    and every link in @links[..@link_count] { link.pick == menu.moves.size or link.wait == -1 }
+  claim @branch_count <= @branches.size and every branch in @branches[..@branch_count] {
+    branch.pick == menu.moves.size or branch.wait == -1
+  }
 
   @legal.grow_to(lines.size, MoveSet {})
   var count = 0, waiting = 0, skipped = 0
   for i, line in lines {
-    if @links.size - count < 64 * m { @links.grow_by(@links.size + 64 * m, Link {}) }
+    if @branches.size - count < 64 * m { @branches.grow_by(@branches.size + 64 * m, Branch {}) }
     legal = menu.legal(line.now)
     @legal[i] = legal
     if line.wait > 0 {
-      @links[count] = Link { line: u32(i), pick: menu.stay(), wait: line.wait - 1 }
+      @branches[count] = Branch { line: u32(i), pick: menu.stay(), wait: line.wait - 1 }
       count += 1
       waiting += 1
     } else {
       skipped += legal.both(line.asleep).size()
       legal.without(line.asleep).each(pick => {
-        @links[count] = Link { line: u32(i), pick, wait: -1 }
+        @branches[count] = Branch { line: u32(i), pick, wait: -1 }
         count += 1
       })
     }
   }
 
-  @link_count = count
+  @branch_count = count
   @effort = Effort { states: lines.size - waiting, made: count - waiting, skipped }
 }
 
-// Turns links into queries, from `first` up to one that the memo doesn't know, or that wins, or
+// Turns branches into queries, from `first` up to one that the memo doesn't know, or that wins, or
 // that doesn't lower the rank. Returns where it stopped.
 fn ask<n, m>(
   memo: Memo<n>,
   ledger: Ledger<n>,
   lines: [Line<n, m>],
-  edit links: [Link],
+  edit branches: [Branch],
   first: Size,
   edit queries: [Query<n>],
   edit ends: [Int; shard_count],
 ) -> Size {
-  for i in first..links.size {
-    result = memo.recall(lines[links[i].line].now, links[i].pick) else return i
-    wait = result.drop + links[i].wait
+  for i in first..branches.size {
+    result = memo.recall(lines[branches[i].line].now, branches[i].pick) else return i
+    wait = result.drop + branches[i].wait
     if wait < 0 or is_won(result.now) { return i }
-    links[i].wait = i16(wait)
+    branches[i].wait = i16(wait)
     hash = ledger.hash(result.now)
     queries[ends[shard_of(hash)]] = Query.new(result.now, hash, i, is_due: wait == 0)
     ends[shard_of(hash)] += 1
   }
 
-  links.size
+  branches.size
 }
 
 inline fn Batch.start<n, m>(self, shard: Int) -> Int { @queries.size / shard_count * shard }
@@ -268,12 +270,12 @@ pub fn Batch.extend_lines<n, m>(
   own: Int,
   edit longer: [Line<n, m>],
 ) {
-  var is_new = List.filled(@link_count / 64 + 1, u64(0))
+  var is_new = List.filled(@branch_count / 64 + 1, u64(0))
   for index, row in answers {
     queries = @queries_for(index)
     for place in row[own].places[..row[own].count] {
-      link = queries[place].link()
-      is_new[link / 64] |= u64(1) << (link % 64)
+      branch = queries[place].branch()
+      is_new[branch / 64] |= u64(1) << (branch % 64)
     }
   }
 
@@ -282,7 +284,7 @@ pub fn Batch.extend_lines<n, m>(
   for index, row in answers {
     queries = @queries_for(index)
     for place in row[own].places[..row[own].count] {
-      at = queries[place].link()
+      at = queries[place].branch()
       earlier = is_new[at / 64] & ((u64(1) << (at % 64)) - 1)
       longer[new_before[at / 64] + earlier.count_ones()] =
         @longer_line(menu, lines, first, queries[place])

@@ -20,12 +20,12 @@ const shared_size = 256
 // Where a table is kept. It stays there until another is added.
 pub data Spot { shard: u8 = 0, slot: u32 = 0, entry: u32 = 0 }
 
-// A table, and what's known of it. `link` is the caller's.
+// A table, and what's known of it. `tag` is the caller's.
 pub data Probe<n> {
   now: Words<n> = Words {},
   distance: Distance = dead,
   spot: Spot = Spot {},
-  link: u32 = 0,
+  tag: u32 = 0,
 }
 
 pub type Distances<n> {

@@ -4,7 +4,7 @@ part proofs/entry
 import ./delta { Delta, are_edges_of }
 import ./footprint { Footprint }
 import ./layout { Layout, Number, life_field }
-import ./lesson { Lesson, can_pay, carries_over, is_in_play, is_of }
+import ./lesson { Lesson, is_in_play_and_can_pay, carries_over, is_in_play, is_of }
 import ./model { position_of }
 import ./packed { Table }
 import ./rank { Ranking }

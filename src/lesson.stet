@@ -64,7 +64,7 @@ pub fn is_in_bounds(rules: Rules, now: Table, move: Move) -> Bool {
   }
 
   claim if result and rules.layout.value(now, :life) == full_life(rules) {
-    can_pay(rules, now, move)
+    is_in_play_and_can_pay(rules, now, move)
   }
 
   rules.tactics[move / lanes].cost <= now.get(rules.layout.mana) <= max_stat
@@ -199,7 +199,7 @@ pub spec fn is_in_play(rules: Rules, now: Position) -> Bool {
   now.is_sound() and 1 <= now.life <= full_life(rules) <= max_life
 }
 
-pub spec fn can_pay(rules: Rules, now: Table, move: Move) -> Bool {
+pub spec fn is_in_play_and_can_pay(rules: Rules, now: Table, move: Move) -> Bool {
   start = position_of(rules.layout, now)
   is_in_play(rules, start) and start.mana >= cost_of(rules, move)
 }
@@ -209,7 +209,7 @@ pub spec fn full_life(rules: Rules) -> Int { rules.layout.value(rules.start, :li
 // Says that it's what the game did, with all of the foe's life.
 pub spec fn Lesson.was_seen(self, rules: Rules, move: Move) -> Bool {
   end = position_of(rules.layout, @before).after(rules, move)
-  can_pay(rules, @before, move)
+  is_in_play_and_can_pay(rules, @before, move)
     and rules.layout.value(@before, :life) == full_life(rules)
     and match @outcome {
       :done => end.life > 0

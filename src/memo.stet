@@ -9,7 +9,7 @@ import ./entry { Entry, Result, gives_what_the_game_does, is_won }
 import ./footprint { Footprint, footprint_of }
 import ./game { Game, Outcome }
 import ./layout { Layout, Number, life_field }
-import ./lesson { Lesson, can_pay, decides, deciding_bits }
+import ./lesson { Lesson, is_in_play_and_can_pay, decides, deciding_bits }
 import ./model { position_of }
 import ./move_set { Pick }
 import ./packed { Table }
@@ -138,12 +138,12 @@ pub inline fn Memo.recall<n>(self, now: Words<n>, pick: Pick) -> Result<n>? {
 
 pub spec fn Memo.answers<n>(self, now: Words<n>, pick: Pick, next: Result<n>) -> Bool {
   move = @moves.get(pick) else return next.stands_still(now)
-  not can_pay(@rules, now.whole(), move) or next.is_right(@rules, now, move)
+  not is_in_play_and_can_pay(@rules, now.whole(), move) or next.is_right(@rules, now, move)
 }
 
 // Says how a legal move ends, for one that `after` has left on the same table.
 pub fn Memo.outcome<n>(edit self, now: Words<n>, pick: Pick) -> Outcome {
-  claim if @moves.get(pick) is some(move) and can_pay(@rules, now.whole(), move) {
+  claim if @moves.get(pick) is some(move) and is_in_play_and_can_pay(@rules, now.whole(), move) {
     result.is_true_of(@rules, position_of(@rules.layout, now.whole()).after(@rules, move))
   }
 

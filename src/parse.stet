@@ -1,6 +1,6 @@
 // Reads a puzzle file. README.md describes the format.
 import ./puzzle {
-  Ability, Action, Aim, Amount, Card, Effect, Event, Life, Piece, Puzzle, Side, Stat, Who, Zone,
+  Ability, Action, Aim, Amount, Card, Effect, Event, Life, Placement, Puzzle, Side, Stat, Who, Zone,
 }
 import ./steps { read_step }
 
@@ -51,7 +51,7 @@ type Draft {
   mana: Stat? = none,
   life: Life? = none,
   cards: List<Card> = [],
-  pieces: List<Piece> = [],
+  pieces: List<Placement> = [],
 }
 
 pub fn parse(text: Str) -> Puzzle {
@@ -146,7 +146,7 @@ fn Draft.add_pieces(edit self, place: Place, names: Str) {
       fail Mistake { message: "{name} is a spell, so it can only start in the hand" }
     }
 
-    @pieces.push(Piece { card, side: place.side, zone: place.zone })
+    @pieces.push(Placement { card, side: place.side, zone: place.zone })
   }
 }
 

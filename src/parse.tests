@@ -42,11 +42,11 @@ test "every part of the format is read" {
 
 test "units come first, in the order that their cards are described" {
   expect parse(every_part).pieces == [
-    Piece { card: 1, side: :player, zone: :board },
-    Piece { card: 1, side: :player, zone: :hand },
-    Piece { card: 2, side: :player, zone: :away },
-    Piece { card: 2, side: :enemy, zone: :board },
-    Piece { card: 0, side: :player, zone: :hand },
+    Placement { card: 1, side: :player, zone: :board },
+    Placement { card: 1, side: :player, zone: :hand },
+    Placement { card: 2, side: :player, zone: :away },
+    Placement { card: 2, side: :enemy, zone: :board },
+    Placement { card: 0, side: :player, zone: :hand },
   ]
 }
 

@@ -65,14 +65,14 @@ pub type Side = player | enemy
 pub type Zone = board | hand | away | gone
 
 // One copy of a card, and where it starts.
-pub data Piece { card: Size, side: Side, zone: Zone }
+pub data Placement { card: Size, side: Side, zone: Zone }
 
 pub data Puzzle {
   mana: Stat,
   life: Life,
   cards: List<Card>,
   // They're in the order that triggers fire, with all the units before the spells.
-  pieces: List<Piece>,
+  pieces: List<Placement>,
   // The ways that the designer means it to be won. A spell's first copy stands for any of them.
   solutions: List<List<Action>> = [],
 }

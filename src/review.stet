@@ -17,7 +17,8 @@ import ./move_set { MoveSet, Pick }
 // last table above it where it was an earlier move, and rightly so if it led to a dead table there.
 pub data Doubt<m> { line: u32 = 0, pick: Pick = 0, moves: MoveSet<m> = MoveSet {} }
 
-data Verdict<m> {
+// What the review has found out about one line's table.
+data Outlook<m> {
   legal: MoveSet<m> = MoveSet {},
   // The moves that the doubts about its longer lines name.
   doubted: MoveSet<m> = MoveSet {},
@@ -26,7 +27,8 @@ data Verdict<m> {
   distance: Distance = dead,
 }
 
-data Link { line: u32 = 0, pick: Pick = 0 }
+// A move from one of the lines.
+data Choice { line: u32 = 0, pick: Pick = 0 }
 
 pub type Review<n, m> {
   pub readonly alive: List<Probe<n>> = [],
@@ -36,10 +38,10 @@ pub type Review<n, m> {
   finisher: Pick? = none,
   doubts: List<Doubt<m>> = [],
   doubt_count: Size = 0,
-  verdicts: List<Verdict<m>> = [],
-  links: List<Link> = [],
-  // The moves whose tables may be alive.
-  leads: List<Probe<n>> = [],
+  outlooks: List<Outlook<m>> = [],
+  choices: List<Choice> = [],
+  // The choices that win, or whose tables may be alive. Each is tagged with its place in `choices`.
+  prospects: List<Probe<n>> = [],
 }
 
 pub fn Review.new<n, m>() -> Review<n, m> { Review {} }
@@ -60,17 +62,24 @@ pub fn Review.run<n, m>(
   doubts: [Doubt<m>],
 ) {
   @note_doubts(menu, lines, first, doubts)
-  link_count = @list_moves(edit memo, menu, lines)
-  @leads.grow_to(link_count, Probe {})
-  var done = 0, lead_count = 0
+  choice_count = @list_moves(edit memo, menu, lines)
+  @prospects.grow_to(choice_count, Probe {})
+  var done = 0, prospect_count = 0
   loop {
-    (done, lead_count) =
-      find_leads(memo, ledger, lines, @links[..link_count], done, edit @leads, lead_count)
-    if done == link_count { break }
-    memo.study(lines[@links[done].line].now, @links[done].pick)
+    (done, prospect_count) = find_prospects(
+      memo,
+      ledger,
+      lines,
+      @choices[..choice_count],
+      done,
+      edit @prospects,
+      prospect_count,
+    )
+    if done == choice_count { break }
+    memo.study(lines[@choices[done].line].now, @choices[done].pick)
   }
 
-  @follow_leads(ledger.distances, lead_count)
+  @follow_prospects(ledger.distances, prospect_count)
   @doubts.grow_to(doubts.size + lines.size, Doubt {})
   @answer(menu, lines, first, doubts)
   @conclude(lines.first_items(max(finished - first, 0)))
@@ -83,9 +92,9 @@ fn Review.note_doubts<n, m>(
   first: Size,
   doubts: [Doubt<m>],
 ) {
-  @verdicts.grow_to(lines.size, Verdict {})
+  @outlooks.grow_to(lines.size, Outlook {})
   for i, line in lines {
-    @verdicts[i] = Verdict {
+    @outlooks[i] = Outlook {
       legal: if line.wait > 0 { MoveSet<m> {} } else { menu.legal(line.now) },
     }
   }
@@ -93,7 +102,7 @@ fn Review.note_doubts<n, m>(
   for doubt in doubts {
     i = doubt.line - first
     if 0 <= i < lines.size {
-      @verdicts[i].doubted = @verdicts[i].doubted.either(doubt.moves)
+      @outlooks[i].doubted = @outlooks[i].doubted.either(doubt.moves)
     }
   }
 }
@@ -108,16 +117,16 @@ fn Review.list_moves<n, m>(
 ) -> Size {
   var count = 0
   for i, line in lines {
-    if @links.size - count < 64 * m { @links.grow_by(@links.size + 64 * m, Link {}) }
-    var moves = @verdicts[i].legal
+    if @choices.size - count < 64 * m { @choices.grow_by(@choices.size + 64 * m, Choice {}) }
+    var moves = @outlooks[i].legal
     if @finisher is some(pick) and moves.has(pick) and is_won(memo.after(line.now, pick)) {
-      @verdicts[i].distance = 1
-      @verdicts[i].hopeful = moves.both(menu.harmless_to(pick))
-      moves = moves.both(@verdicts[i].doubted).without(@verdicts[i].hopeful)
+      @outlooks[i].distance = 1
+      @outlooks[i].hopeful = moves.both(menu.harmless_to(pick))
+      moves = moves.both(@outlooks[i].doubted).without(@outlooks[i].hopeful)
     }
 
     moves.each(pick => {
-      @links[count] = Link { line: u32(i), pick }
+      @choices[count] = Choice { line: u32(i), pick }
       count += 1
     })
   }
@@ -125,36 +134,36 @@ fn Review.list_moves<n, m>(
   count
 }
 
-// Goes from `first` up to a link that the memo doesn't know. Returns where it stopped, and how many
-// leads there are by then.
-fn find_leads<n, m>(
+// Goes from `first` up to a choice that the memo doesn't know. Returns where it stopped, and how
+// many prospects there are by then.
+fn find_prospects<n, m>(
   memo: Memo<n>,
   ledger: Ledger<n>,
   lines: [Line<n, m>],
-  links: [Link],
+  choices: [Choice],
   first: Size,
-  edit leads: [Probe<n>],
+  edit prospects: [Probe<n>],
   count_before: Size,
 ) -> (Size, Size) {
   var count = count_before
-  for i in first..links.size {
-    result = memo.recall(lines[links[i].line].now, links[i].pick) else return (i, count)
-    leads[count] = Probe { now: result.now, link: u32(i) }
+  for i in first..choices.size {
+    result = memo.recall(lines[choices[i].line].now, choices[i].pick) else return (i, count)
+    prospects[count] = Probe { now: result.now, tag: u32(i) }
     count += Int(ledger.may_be_alive(ledger.hash(result.now)) | is_won(result.now))
   }
 
-  (links.size, count)
+  (choices.size, count)
 }
 
-fn Review.follow_leads<n, m>(edit self, distances: Distances<n>, count: Size) {
-  distances.look_up(edit @leads[..count])
-  for lead in @leads[..count] {
-    distance = if is_won(lead.now) { 0 } else { lead.distance }
-    link = @links[lead.link]
-    if distance == 0 { @finisher = link.pick }
-    edit verdict = @verdicts[link.line]
-    verdict.hopeful.add_if(link.pick, distance != dead)
-    verdict.distance = min(verdict.distance, distance.saturating_add(1))
+fn Review.follow_prospects<n, m>(edit self, distances: Distances<n>, count: Size) {
+  distances.look_up(edit @prospects[..count])
+  for prospect in @prospects[..count] {
+    distance = if is_won(prospect.now) { 0 } else { prospect.distance }
+    choice = @choices[prospect.tag]
+    if distance == 0 { @finisher = choice.pick }
+    edit outlook = @outlooks[choice.line]
+    outlook.hopeful.add_if(choice.pick, distance != dead)
+    outlook.distance = min(outlook.distance, distance.saturating_add(1))
   }
 }
 
@@ -170,8 +179,8 @@ fn Review.answer<n, m>(
   for doubt in doubts {
     i = doubt.line - first
     if i < 0 or i >= lines.size { continue }
-    here = doubt.moves.both(menu.earlier(doubt.pick)).both(@verdicts[i].legal)
-    woken += here.both(@verdicts[i].hopeful).size()
+    here = doubt.moves.both(menu.earlier(doubt.pick)).both(@outlooks[i].legal)
+    woken += here.both(@outlooks[i].hopeful).size()
     moves = doubt.moves.without(here)
     @doubts[count] = Doubt { line: lines[i].parent, pick: lines[i].pick, moves }
     count += Int(not moves.is_empty())
@@ -184,11 +193,11 @@ fn Review.conclude<n, m>(edit self, lines: [Line<n, m>]) {
   @alive.clear()
   var count = @doubt_count
   for i, line in lines {
-    moves = line.asleep.both(@verdicts[i].legal)
+    moves = line.asleep.both(@outlooks[i].legal)
     @doubts[count] = Doubt { line: line.parent, pick: line.pick, moves }
     count += Int(not moves.is_empty())
-    if @verdicts[i].distance != dead {
-      @alive.push(Probe { now: line.now, distance: @verdicts[i].distance })
+    if @outlooks[i].distance != dead {
+      @alive.push(Probe { now: line.now, distance: @outlooks[i].distance })
     }
   }
 

@@ -22,6 +22,7 @@ pub inline fn aimed(reach: Reach, target: Pieces) -> Pieces {
 // The units that a step is for, whether or not they're on the board.
 pub inline fn units_reached(reach: Reach, target: Pieces) -> Pieces { aimed(reach, target) & ~foe }
 
+// An effect, with whom it's for worked out.
 pub type Step =
   | damage(Reach, Amount)
   | boost(Reach, attack: Stat, health: Stat)

@@ -6,7 +6,8 @@ import ./footprint { Footprint, footprint_of }
 import ./game { Game, Outcome }
 import ./layout { Layout, Number, life_field }
 import ./lesson {
-  Lesson, can_pay, deciding_bits, decides, have_same_reads, is_in_bounds, needed_bits,
+  Lesson, is_in_play_and_can_pay, deciding_bits, decides, have_same_reads, is_in_bounds,
+  needed_bits,
 }
 import ./model { Position, position_of }
 import ./packed { Table }
@@ -46,7 +47,7 @@ pub fn Stalls.new(rules: Rules) -> Stalls {
 pub inline fn Stalls.make(edit self, edit game: Game, move: Move) -> Outcome {
   spec end = position_of((old @rules).layout, (old game).now()).after(old @rules, move)
   claim identical(@rules, old @rules)
-  claim if can_pay(@rules, (old game).now(), move) { result.is_true_of(@rules, end) }
+  claim if is_in_play_and_can_pay(@rules, (old game).now(), move) { result.is_true_of(@rules, end) }
   claim if result is :done | :won { game.has_reached(@rules, end, result) }
 
   before = game.now()
@@ -60,7 +61,7 @@ fn Stalls.recall(self, now: Table, move: Move) -> Outcome? {
   // Whichever table it was seen on, what it says is true of this one.
   claim if result is some(outcome) {
     outcome is :endless(_) | :stopped
-      and if can_pay(@rules, now, move) {
+      and if is_in_play_and_can_pay(@rules, now, move) {
         outcome.is_true_of(@rules, position_of(@rules.layout, now).after(@rules, move))
       }
   }

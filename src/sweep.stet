@@ -64,7 +64,7 @@ pub type Sweep<n, m> {
 }
 
 // What came of a step. Its longer lines end at `top`, and have to be taken back if it `is_blocked`.
-data Step { top: Int, is_blocked: Bool, effort: Effort = Effort {} }
+data StepResult { top: Int, is_blocked: Bool, effort: Effort = Effort {} }
 
 pub fn Sweep.new<n, m>(rules: Rules, menu: Menu<m>, pace: Pace) -> Sweep<n, m> {
   Sweep {
@@ -161,8 +161,8 @@ spec fn keeps<n, m>(lines: [Line<n, m>], before: [Line<n, m>], end: Int) -> Bool
 spec fn has_stepped() -> Bool { Sweep.step_alone called or Sweep.step_together called }
 
 spec fn no_step_is_blocked() -> Bool {
-  Sweep.step_alone never returned Step { is_blocked: true, .. }
-    and Sweep.step_together never returned Step { is_blocked: true, .. }
+  Sweep.step_alone never returned StepResult { is_blocked: true, .. }
+    and Sweep.step_together never returned StepResult { is_blocked: true, .. }
 }
 
 // Finds which of the lines from `first` to `finished` are alive. Those from there to `last` only
@@ -231,17 +231,17 @@ inline fn Sweep.part_size<n, m>(self, line_count: Int, branching: Int) -> Int {
   line_count.ceil_div((line_count * branching).ceil_div(moves))
 }
 
-inline fn Sweep.step_alone<n, m>(edit self, first: Int, last: Int, end: Int) -> Step {
+inline fn Sweep.step_alone<n, m>(edit self, first: Int, last: Int, end: Int) -> StepResult {
   claim @effort == old @effort and @room == old @room
   claim keeps(@lines, old @lines, end)
   claim result.is_blocked or @batches[0].obstacle is none
 
   top = @batches[0].step_alone(@menu, edit @ledger, edit @lines, first, last, end)
   if @batches[0].obstacle is some(:rise(before, after)) { @rerank(before, after) }
-  Step { top, is_blocked: @batches[0].obstacle is not none, effort: @batches[0].effort }
+  StepResult { top, is_blocked: @batches[0].obstacle is not none, effort: @batches[0].effort }
 }
 
-fn Sweep.step_together<n, m>(edit self, first: Int, last: Int, end: Int) -> Step {
+fn Sweep.step_together<n, m>(edit self, first: Int, last: Int, end: Int) -> StepResult {
   claim @effort == old @effort and @room == old @room
   claim keeps(@lines, old @lines, end)
   claim result.is_blocked or every batch in @batches { batch.obstacle is none }
@@ -254,7 +254,7 @@ fn Sweep.step_together<n, m>(edit self, first: Int, last: Int, end: Int) -> Step
 
   if @batches.first_where(batch => batch.obstacle is not none)?.obstacle is some(obstacle) {
     if obstacle is :rise(before, after) { @rerank(before, after) }
-    return Step { top: end, is_blocked: true }
+    return StepResult { top: end, is_blocked: true }
   }
 
   @look_up()
@@ -267,7 +267,7 @@ fn Sweep.step_together<n, m>(edit self, first: Int, last: Int, end: Int) -> Step
   top = end + starts[batch_count]
   @lines.grow_to(top, Line {})
   extend_lines(@menu, @batches, @answers, bounds, starts, @lines[..end], edit @lines[end..])
-  Step { top, is_blocked: false, effort }
+  StepResult { top, is_blocked: false, effort }
 }
 
 // Each batch has the lines between two `bounds`, and writes between two `starts`.

@@ -12,7 +12,8 @@ pub proof fn gives_what_the_game_does<n>(
 ) {
   require rules.layout.word_count <= 2 + n, are_edges_of(edges.whole(), rules.layout)
   require entry.lesson.is_true(rules, move, touched), entry.follows_lesson(rules.layout, edges)
-  require entry.lesson.is_for(rules.layout, now.whole()), can_pay(rules, now.whole(), move)
+  require entry.lesson.is_for(rules.layout, now.whole()),
+    is_in_play_and_can_pay(rules, now.whole(), move)
   require entry.gives(now, edges, next)
   claim next.is_right(rules, now, move)
 

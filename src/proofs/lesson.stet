@@ -13,7 +13,7 @@ pub proof fn carries_over(
 ) {
   require lesson.is_true(rules, move, touched),
     lesson.is_for(rules.layout, now),
-    can_pay(rules, now, move)
+    is_in_play_and_can_pay(rules, now, move)
 
   spec end = position_of(rules.layout, now).after(rules, move)
   spec life = lesson.predicts(rules.layout, now, :life)

@@ -68,7 +68,7 @@ proof fn recalls_rightly<n>(
   claim memo.answers(now, pick, next)
 
   layout = memo.rules.layout
-  if memo.moves.get(pick) is some(move) and can_pay(memo.rules, now.whole(), move) {
+  if memo.moves.get(pick) is some(move) and is_in_play_and_can_pay(memo.rules, now.whole(), move) {
     prove every number: Number {
       number == :life
         or (layout.bits(now.whole(), number) ^ layout.bits(entry.lesson.before, number))

@@ -21,9 +21,9 @@ proof fn stalls_again(stall: Stall, scope: Scope, rules: Rules, move: Move, now:
 
   spec (layout, mask, touched) = (rules.layout, scope.mask, scope.touched)
   spec end = position_of(layout, now).after(rules, move)
-  claim if can_pay(rules, now, move) { stall.outcome.is_true_of(rules, end) }
+  claim if is_in_play_and_can_pay(rules, now, move) { stall.outcome.is_true_of(rules, end) }
 
-  if can_pay(rules, now, move) {
+  if is_in_play_and_can_pay(rules, now, move) {
     lesson = Lesson { mask: mask.whole(), before: stall.before }
     prove every number: Number {
       (layout.bits(now, number) ^ layout.bits(stall.before, number))
