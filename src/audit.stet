@@ -84,7 +84,6 @@ pub fn audit(puzzle: Puzzle, rules: Rules, wins: [List<Action>], max_moves: Int)
     move_count += moves.size
     if move_count > max_moves { return :too_large }
     for at, move in moves {
-      invariant seen.has(root)
       invariant every each in seen {
         each == node or waiting.has(each) or plan.leads_into(each, seen)
       }

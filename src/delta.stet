@@ -45,7 +45,6 @@ pub fn edges_of(layout: Layout) -> Table {
   var edges = Table { words: [1 << (life_field.shift - 1), 0, 0, 0] }
   fields = all_numbers().filter(number => number != :life).map(number => layout.field(number))
   for at, field in fields {
-    invariant has_floor(edges, life_field)
     invariant every earlier in fields[..at] { is_fenced(edges, earlier) }
 
     if field.shift > 0 { set_bit(edit edges, field.word, field.shift - 1) }

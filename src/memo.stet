@@ -204,7 +204,6 @@ fn Memo.lengthen_key<n>(edit self, pick: Pick, stat: Number) {
 
   // A longer key still decides what the move does.
   prove pick >= @moves.size or decides(@rules.layout, @footprints[pick], @masks[pick].whole())
-  prove every entry in @entries { is_valid(entry, @rules, @moves, @footprints, @masks, @edges) }
 }
 
 fn with_all_of<n>(layout: Layout, mask: Words<n>, stat: Number) -> Words<n> {

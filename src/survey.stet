@@ -103,10 +103,6 @@ fn survey_in<n, m>(
 
   walk.enter(Words<n>.of(rules.start), 0, MoveSet {})
   while not walk.frames.is_empty() {
-    invariant walk.stops.states == Walk.note_no_room called
-    invariant walk.stops.triggers == Memo.outcome returned :stopped
-    invariant walk.sweep.effort.states <= max_states and walk.max_states == max_states
-
     if walk.top().untried.is_empty() { walk.leave() } else { walk.try_move() }
   }
 

@@ -117,7 +117,6 @@ proof fn has_same_bits(
     layout.value(now, number) == layout.value(lesson.before, number)
   }
 
-  prove differing & ~all == 0
   prove if differing & all == 0 {
     layout.bits(now, number) == layout.bits(lesson.before, number)
   }

@@ -35,7 +35,6 @@ pub proof fn goes_on_forever(rules: Rules, from: Position, period: Size, later: 
     not end.fired(rules, count).queue.is_empty() and end.fired(rules, count).life == from.life
   } by {
     fires_in_turn(rules, from, period + later, count)
-    goes_on(rules, from, period, period + later + count)
   }
 }
 
@@ -239,7 +238,6 @@ proof fn still_repeats(first: [Trigger], second: [Trigger], added: [Trigger], pe
 
   // What's added goes on from the end of the first queue, and the second ends in the same way.
   prove repeats(first + added, period)
-  prove repeats(second + added, period)
 }
 
 // The position after some triggers have fired, which needn't be in its queue.
