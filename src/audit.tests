@@ -1,8 +1,8 @@
 import ./check { Limits, check }
 import ./parse { parse }
-import ./samples { max_triggers, sample }
+import ./samples { max_triggers, roomy, sample, troll_and_quake }
 
-const limits = Limits { max_states: 300, max_triggers, max_wins: 8, skips: true }
+const limits = Limits { ..roomy, max_states: 300, max_wins: 8 }
 
 test "it confirms a complete list, and refutes one that lacks any of its wins" {
   var refuted = 0
@@ -23,17 +23,7 @@ test "it confirms a complete list, and refutes one that lacks any of its wins" {
 }
 
 test "it refutes a list if a move reaches the limit on triggers, and gives up at its own limit" {
-  start = parse("""
-    mana: 0
-    life: 9
-    hand: Quake
-    board: Troll, Troll
-    spell Quake: cost 0
-      play: damage all 1
-    unit Troll: cost 0, 0/2
-      when hurt: mana 1
-    """)
-
+  start = parse(troll_and_quake(9, "mana 1", "board: Troll, Troll"))
   expect audit(start, Rules.new(start, 2), [], 1) == :confirmed
   expect audit(start, Rules.new(start, 1), [], 1) == :refuted
   expect audit(start, Rules.new(start, 2), [], 0) == :too_large

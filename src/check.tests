@@ -1,7 +1,7 @@
 import random { Rng }
 import ./parse { parse }
 import ./report { report }
-import ./samples { max_triggers, orderly, random_line, sample, varied, varied_text }
+import ./samples { max_triggers, orderly, random_line, roomy, sample, varied, varied_text }
 
 // `check` stops with a panic if the referee or the audit refuses anything that it found.
 test "whatever a limit cuts off is reported, and the rest is what a full search finds" (
@@ -11,7 +11,6 @@ test "whatever a limit cuts off is reported, and the rest is what a full search 
   triggers: u8,
 ) {
   start = varied(seed, 3 + size % 4)
-  roomy = Limits { max_states: 1000, max_triggers, max_wins: 4, skips: true }
   tight = Limits { ..roomy, max_states: 1 + Int(states), max_triggers: 1 + triggers % 20 }
   (full, limited) = (check(start, roomy), check(start, tight))
   if full.stops.any() { expect limited.stops.any() }
@@ -20,14 +19,12 @@ test "whatever a limit cuts off is reported, and the rest is what a full search 
 
 test "skipping changes nothing but the counts" (seed: u32, size: u8) {
   start = varied(seed, 3 + size % 5)
-  limits = Limits { max_states: 1000, max_triggers, max_wins: 4, skips: true }
-  (quick, slow) = (check(start, limits), check(start, Limits { ..limits, skips: false }))
+  (quick, slow) = (check(start, roomy), check(start, Limits { ..roomy, skips: false }))
   expect Findings { ..quick, effort: slow.effort } == slow
 }
 
 test "a limit can make a verdict unknown, but can't change it to another" {
   set_time_limit(120s)
-  roomy = Limits { max_states: 1000, max_triggers, max_wins: 4, skips: true }
   var wrong = List<(Int, Limits)>(), verdicts = Map<(Verdict, Verdict), Int>()
   for seed in 0..150 {
     start = orderly(seed)
@@ -59,8 +56,7 @@ test "skipping doesn't hide a win that has to deal its damage before it pays for
       play: damage foe mana
     """)
 
-  limits = Limits { max_states: 1000, max_triggers, max_wins: 4, skips: true }
-  expect check(start, limits).wins.map(win => win.map(action => action.source)) == [[1, 0]]
+  expect check(start, roomy).wins.map(win => win.map(action => action.source)) == [[1, 0]]
 }
 
 // Mostly a puzzle's wins, with one sometimes left out or reordered, or another line added.
@@ -101,7 +97,7 @@ fn model_verdict(start: Puzzle, wins: [List<Action>]) -> Verdict {
 
 test "the verdict on solutions is the model's, or unknown after a stop, whatever the limits" {
   set_time_limit(120s)
-  roomy = Limits { max_states: 1000, max_triggers, max_wins: 30, skips: true }
+  all_wins = Limits { ..roomy, max_wins: 30 }
   tight = [2, 6, 13, 30].map(max_states => Limits { ..roomy, max_states, max_wins: 2 })
     + [1, 2, max_triggers].map(limit => Limits { ..roomy, max_triggers: limit, max_wins: 1 })
 
@@ -109,9 +105,9 @@ test "the verdict on solutions is the model's, or unknown after a stop, whatever
   for seed in 0..400 {
     var rng = random.new(seed)
     plain = if seed % 3 == 0 { orderly(seed) } else { sample(seed, 5) }
-    full = check(plain, roomy)
+    full = check(plain, all_wins)
     start = Puzzle { ..plain, solutions: drawn_solutions(plain, full.wins, edit rng) }
-    if not full.is_complete(roomy) or start.solutions.is_empty() { continue }
+    if not full.is_complete(all_wins) or start.solutions.is_empty() { continue }
 
     expected = model_verdict(start, full.wins)
     for limits in tight {
@@ -144,10 +140,10 @@ test "listed wins, pasted as solutions, win and leave the counts and the combina
 ) {
   text = varied_text(seed, 3 + size % 5)
   limits = Limits {
+    ..roomy,
     max_states: 1 + 2 * Int(states),
     max_triggers: 1 + triggers % 40,
     max_wins: 3,
-    skips: true,
   }
 
   plain = check(parse(text), limits)

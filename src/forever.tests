@@ -1,4 +1,5 @@
 import ./parse { parse }
+import ./samples { troll_and_quake }
 
 const cast = Action { verb: :play, source: 0, target: :nothing }
 
@@ -25,9 +26,7 @@ test "a round that runs out at last, an illegal setup and an empty round aren't"
 }
 
 fn is_chain(effects: Str) -> Bool {
-  quake = "hand: Quake\nspell Quake: cost 0\nplay: damage all 1"
-  start =
-    parse("mana: 0\nlife: 1\n{quake}\nboard: Troll\nunit Troll: cost 0, 0/29\nwhen hurt: {effects}")
+  start = parse(troll_and_quake(1, effects, health: 29))
   confirms_chain(start, Chain { line: [Action { ..cast, source: 1 }], units: 1 }, 200)
 }
 

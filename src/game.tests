@@ -3,7 +3,8 @@ import ./parse { parse }
 import ./puzzle { Puzzle }
 import ./referee { Referee, Status }
 import ./samples {
-  allowed_actions, fullest, listening, max_triggers, revolving, sample, stalling, varied,
+  allowed_actions, fullest, listening, max_triggers, revolving, sample, stalling, troll_and_quake,
+  varied,
 }
 
 fn unpack(puzzle: Puzzle, fields: layout.Layout, now: Table) -> List<Status> {
@@ -87,21 +88,20 @@ test "the same holds on the fullest table" {
   for seed in 0..30 { play_beside_referee(full, seed) }
 }
 
-fn outcome_of_quake(unit: Str, limit: Int) -> Outcome {
-  quake = "spell Quake: cost 0\nplay: damage all 1\nhand: Quake"
-  compiled = Rules.new(parse("mana: 0\nlife: 99\n{quake}\n{unit}"), limit)
+fn outcome_of_quake(effects: Str, limit: Int) -> Outcome {
+  compiled = Rules.new(parse(troll_and_quake(99, effects)), limit)
   var game = Game.new(compiled.start)
   game.make(compiled, legal_moves(compiled, game.now())[0])
 }
 
 test "a chain of triggers may win, repeat itself or reach the limit" {
-  troll = "board: Troll\nunit Troll: cost 0, 0/2\nwhen hurt: boost self 1/1, damage self 1"
-  expect outcome_of_quake(troll, 1000) == :endless(1)
-  expect outcome_of_quake("{troll}, damage foe 1", 99) == :won
-  expect outcome_of_quake("{troll}, damage foe 1", 98) == :stopped
+  growth = "boost self 1/1, damage self 1"
+  expect outcome_of_quake(growth, 1000) == :endless(1)
+  expect outcome_of_quake("{growth}, damage foe 1", 99) == :won
+  expect outcome_of_quake("{growth}, damage foe 1", 98) == :stopped
 
   // Each trigger sets off two more, so the queue never repeats.
-  expect outcome_of_quake("{troll}, boost self 0/1, damage self 1", 1000) == :stopped
+  expect outcome_of_quake("{growth}, boost self 0/1, damage self 1", 1000) == :stopped
 }
 
 test "the same holds with large numbers, and on later pieces and words" {
@@ -116,18 +116,18 @@ test "the same holds with large numbers, and on later pieces and words" {
 }
 
 test "a chain of damage equal to the mana goes on only while there's some" {
-  troll = "board: Troll\nunit Troll: cost 0, 0/2\nwhen hurt: boost self 0/30"
-  expect outcome_of_quake("{troll}, damage self mana", 1000) == :done
+  growth = "boost self 0/30"
+  expect outcome_of_quake("{growth}, damage self mana", 1000) == :done
 
   // The 30th trigger has enough mana to kill it.
-  expect outcome_of_quake("{troll}, mana 1, damage self mana", 29) == :stopped
-  expect outcome_of_quake("{troll}, mana 1, damage self mana", 30) == :done
+  expect outcome_of_quake("{growth}, mana 1, damage self mana", 29) == :stopped
+  expect outcome_of_quake("{growth}, mana 1, damage self mana", 30) == :done
 }
 
 test "triggers that only pile up are stopped long before the limit" {
-  troll = "unit Troll: cost 0, 0/3\nwhen hurt: boost self 0/2, damage allies 1"
-  quake = "spell Quake: cost 0\nplay: damage all 1\nhand: Quake"
-  compiled = Rules.new(parse("mana: 0\nlife: 9\nenemy board: Troll, Troll\n{troll}\n{quake}"), 1000)
+  text =
+    troll_and_quake(9, "boost self 0/2, damage allies 1", "enemy board: Troll, Troll", health: 3)
+  compiled = Rules.new(parse(text), 1000)
   var game = Game.new(compiled.start)
   expect game.make(compiled, legal_moves(compiled, game.now())[0]) == :stopped
   expect game.fired == first_checkpoint + 2

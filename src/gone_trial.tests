@@ -2,11 +2,11 @@ import ./check { Limits, check }
 import ./footprint { Independence }
 import ./parse { parse }
 import ./puzzle { Puzzle }
-import ./samples { max_triggers, revolving }
+import ./samples { max_triggers, revolving, roomy }
 import ./survey { survey }
 import ./wins
 
-const limits = Limits { max_states: 2000, max_triggers, max_wins: 9, skips: true }
+const limits = Limits { ..roomy, max_states: 2000, max_wins: 9 }
 
 // The Wall can be killed or removed, and the Mason never dies.
 fn with_mason(trigger: Str) -> Puzzle {

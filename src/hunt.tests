@@ -2,7 +2,10 @@ import ./atlas { TableId }
 import ./game { Game, legal_moves }
 import ./parse { parse }
 import ./puzzle { Puzzle }
-import ./samples { loopy, max_triggers, orderly, sample, sample_text, stalling, varied, with_moves }
+import ./samples {
+  loopy, max_triggers, orderly, regrowth, sample, sample_text, stalling, troll_and_quake, varied,
+  with_moves,
+}
 import ./survey { survey }
 import ./tallies { TallyId }
 import ./trail { Node }
@@ -128,14 +131,8 @@ test "a round agrees with the plain one on both sides of each limit on the numbe
 // The Quake's triggers reach the limit one short of a win, unless the Dart is played first.
 test "a move that stalled doesn't sleep, since it may win once the foe is weaker" {
   start = parse("""
-    mana: 0
-    life: {max_triggers + 1}
-    hand: Quake, Dart, Doom
-    enemy board: Troll
-    unit Troll: cost 0, 0/2
-      when hurt: boost self 0/1, damage self 1, damage foe 1
-    spell Quake: cost 0
-      play: damage all 1
+    {troll_and_quake(max_triggers + 1, "{regrowth}, damage foe 1", "enemy board: Troll")}
+    hand: Dart, Doom
     spell Dart: cost 0
       play: damage foe 1
     spell Doom: cost 0

@@ -1,5 +1,6 @@
 // These tests run the real main on a simulated machine.
 import server/scenarios { CommandResult, run_command }
+import ./samples { regrowth, troll_and_quake }
 
 const egg: [u8] = embed "../puzzles/egg.txt"
 const ferry: [u8] = embed "../puzzles/ferry.txt"
@@ -147,37 +148,27 @@ test "a loop whose damage is equal to the mana is described by its first round" 
   })
 }
 
-const troll = """
-  mana: 0
-  life: 5
-  hand: Quake
-  board: Troll
-  spell Quake: cost 0
-    play: damage all 1
-  unit Troll: cost 0, 0/2
-    when hurt: boost self 0/1, damage self 1
-  """
-
 test "an endless chain of triggers wins only if it beats the foe" with scenarios {
   chain = "Endless combination:\n  1. play Quake\n  The triggers of Troll then fire forever.\n"
   with_tool(() => {
-    harmless = run_command("", input: troll).stdout
+    harmless = run_command("", input: troll_and_quake(5, regrowth)).stdout
     expect harmless.contains(chain) and harmless.contains("Verdict: impossible.")
-    deadly = run_command("", input: "{troll}, damage foe 1").stdout
+    deadly = run_command("", input: troll_and_quake(5, "{regrowth}, damage foe 1")).stdout
     expect deadly.contains(chain) and deadly.contains("Verdict: unique.")
   })
 }
 
 test "a chain that grows without repeating is stopped, and shown" with scenarios {
   with_tool(() => {
-    ran = run_command("", input: "{troll}, boost self 0/1, damage self 1")
+    ran = run_command("", input: troll_and_quake(5, "{regrowth}, {regrowth}"))
     expect ran.exit_code == 3 and ran.stdout.starts_with("Perhaps endless:\n  1. play Quake\n")
   })
 }
 
 // The memo learns the Quake with the foe at 5 life, where its triggers reach the limit.
 test "a chain that's stopped at first can still win once the foe is weaker" with scenarios {
-  weakened = "{troll}, damage foe 1\nhand: Dart\nspell Dart: cost 0\nplay: damage foe 2"
+  troll = troll_and_quake(5, "{regrowth}, damage foe 1")
+  weakened = "{troll}\nhand: Dart\nspell Dart: cost 0\nplay: damage foe 2"
   with_tool(() => {
     ran = run_command("--max-triggers 3", input: weakened)
     expect ran.stdout.starts_with("Win 1, in 2 actions:\n  1. play Dart ")
@@ -343,7 +334,7 @@ test "a stop leaves a puzzle with solutions unknown, unless something is really 
 
 test "the solutions come after the endless combinations" with scenarios {
   with_tool(() => {
-    expect ending("", "{troll}\nsolution:\nplay Quake", 6) == """
+    expect ending("", "{troll_and_quake(5, regrowth)}\nsolution:\nplay Quake", 6) == """
       1:   The triggers of Troll then fire forever.
 
       Solution 1 fails at step 1: it sets off endless triggers.
@@ -1117,17 +1108,7 @@ test "a win can go around a loop that deals damage and gains mana" with scenario
 }
 
 test "an endless chain names an enemy's unit as the enemy's" with scenarios {
-  puzzle = """
-    mana: 0
-    life: 5
-    hand: Quake
-    enemy board: Troll
-    unit Troll: cost 0, 0/2
-      when hurt: boost self +0/+1, damage self 1
-    spell Quake: cost 0
-      play: damage all 1
-    """
-
+  puzzle = troll_and_quake(5, "boost self +0/+1, damage self 1", "enemy board: Troll")
   report = """
     Endless combination:
       1. play Quake

@@ -1,37 +1,24 @@
-import random
 import ./entry { is_won }
-import ./game { legal_moves }
 import ./parse { parse }
-import ./samples { fullest, max_triggers, sample }
+import ./samples { fullest, max_triggers, sample, walk_games }
 
 const siege: [u8] = embed "../puzzles/siege.txt"
 
 // Plays several games with one memo, and tries every legal move on the way. Returns how many there
 // were.
 fn compare_with_the_game<n>(compiled: Rules, seed: Int, game_count: Int) -> Int {
-  var memo = Memo<n>.new(compiled), rng = random.new(seed), count = 0
-  for _ in 0..game_count {
-    var now = compiled.start
-    for _ in 0..8 {
-      var choices = List<Table>()
-      for move in legal_moves(compiled, now) {
-        pick = memo.moves.find(move) else panic("a legal move has a pick")
-        next = memo.after(Words<n>.of(now), u16(pick))
-        var playing = Game.new(now)
-        outcome = playing.make(compiled, move)
-        if outcome == :done {
-          expect next.whole() == playing.now() and not is_won(next)
-          choices.push(playing.now())
-        } else {
-          expect (is_won(next) and outcome == :won) or next.whole() == now
-        }
-
-        count += 1
-      }
-
-      now = rng.choice(choices) else break
+  var memo = Memo<n>.new(compiled), count = 0
+  walk_games(compiled, seed, game_count, length: 8, made => {
+    pick = memo.moves.find(made.move) else panic("a legal move has a pick")
+    next = memo.after(Words<n>.of(made.before), u16(pick))
+    if made.outcome == :done {
+      expect next.whole() == made.after and not is_won(next)
+    } else {
+      expect (is_won(next) and made.outcome == :won) or next.whole() == made.before
     }
-  }
+
+    count += 1
+  })
 
   count
 }

@@ -2,7 +2,9 @@ import random
 import ./parse { parse }
 import ./puzzle { Target, Verb }
 import ./report { ending }
-import ./samples { max_triggers, random_line, sample }
+import ./samples { max_triggers, random_line, regrowth, sample, troll_and_quake }
+
+const witch = "unit Witch: cost 0, 0/9\nwhen spell played: damage foe 1"
 
 const cards = """
   unit Knight: cost 3, 3/4
@@ -10,8 +12,7 @@ const cards = """
   unit Medic: cost 0, 0/1
     power 4 at ally: ready target
   unit Wall: cost 0, 0/3, guard
-  unit Witch: cost 0, 0/9
-    when spell played: damage foe 1
+  {witch}
   spell Dart: cost 0
     play at any: damage target 2
   spell Yoyo: cost 1
@@ -76,26 +77,31 @@ test "a bad target says why" {
   expect reason("play Quake at {each("Witch", "Knight", "the foe")}") == "1: it takes no target"
 }
 
-const troll =
-  "board: Troll\nhand: Quake\nunit Troll: cost 0, 0/2\nwhen hurt: boost self 0/1, damage self 1"
+// The solution is to play the Quake.
+fn end_of_quake(text: Str, limit: Size = 1000) -> Text {
+  start = parse("{text}\nsolution:\nplay Quake")
+  ending(replay(start, start.solutions[0], limit))
+}
 
 test "triggers that never end are a failure, and ones that may yet win are a stop" {
-  expect end_of("life: 5\n{troll}", "play Quake") == "fails at step 1: it sets off endless triggers"
+  expect end_of_quake(troll_and_quake(5, regrowth))
+    == "fails at step 1: it sets off endless triggers"
 
   stopped = "is stopped at step 1 by --max-triggers"
-  expect end_of("life: 5\n{troll}", "play Quake", 3) == stopped
-  expect end_of("life: 5\n{troll}, boost self 0/1, damage self 1", "play Quake") == stopped
-  expect end_of("life: 500\n{troll}, damage foe 1", "play Quake", 499) == stopped
+  expect end_of_quake(troll_and_quake(5, regrowth), 3) == stopped
+  expect end_of_quake(troll_and_quake(5, "{regrowth}, {regrowth}")) == stopped
+  expect end_of_quake(troll_and_quake(500, "{regrowth}, damage foe 1"), 499) == stopped
 }
 
 test "the most life counts the triggers that the win didn't wait for, whatever the limit" {
   witches = "life: 1\nhand: Dart\nboard: Witch, Witch, Witch"
   expect end_of(witches, "play Dart at the foe", each(1, 1000)) == "wins against up to 5 life"
-  expect end_of("life: 5\n{troll}, damage foe 1", "play Quake", 5) == "wins against up to 999 life"
+  expect end_of_quake(troll_and_quake(5, "{regrowth}, damage foe 1"), 5)
+    == "wins against up to 999 life"
 
   // These never end, and do no more damage.
-  growth = each("", ", boost self 0/1, damage self 1")
-  expect end_of("life: 1\nboard: Witch\n{troll}{growth}", "play Quake")
+  effects = regrowth + each("", ", {regrowth}")
+  expect end_of_quake("board: Witch\n{witch}\n{troll_and_quake(1, effects)}")
     == "wins against up to 1 life"
 }
 

@@ -1,11 +1,18 @@
-// Random puzzles for the tests. They're small and crowded, so that their cards get in each other's
-// way.
+// Puzzles and games for the tests. The random puzzles are small and crowded, so that their cards
+// get in each other's way.
 import random { Rng }
+import ./check { Limits }
+import ./game { Game, Outcome, legal_moves }
+import ./packed { Table }
 import ./parse { parse }
 import ./puzzle { Action, Event, Puzzle, Target, Verb }
 import ./referee { Referee }
+import ./rules { Move, Rules }
 
 pub const max_triggers = 70
+
+// Most of the random puzzles are searched to the end within these.
+pub const roomy = Limits { max_states: 1000, max_triggers, max_wins: 4, skips: true }
 
 const unit_names: List<Text> = ["Ant", "Bat", "Cat", "Dog"]
 const spell_names: List<Text> = ["Xi", "Yo", "Zap"]
@@ -24,6 +31,28 @@ pub const fullest: Text = """
   {"board: Imp\n".repeat(10)}{"enemy board: Imp\n".repeat(5)}
   hand: Gust{", Zap".repeat(16)}
   """
+
+// With these effects, a Troll that's been hurt goes on hurting itself forever.
+pub const regrowth: Text = "boost self 0/1, damage self 1"
+
+// A puzzle whose one spell, the Quake, hurts its Trolls, and so sets off these effects.
+pub fn troll_and_quake(
+  life: Int,
+  effects: Str,
+  board: Str = "board: Troll",
+  health: Int = 2,
+) -> Text {
+  """
+    mana: 0
+    life: {life}
+    hand: Quake
+    {board}
+    unit Troll: cost 0, 0/{health}
+      when hurt: {effects}
+    spell Quake: cost 0
+      play: damage all 1
+    """
+}
 
 // The player starts with `size` cards.
 pub fn sample(seed: Int, size: Int = 4) -> Puzzle { parse(sample_text(seed, size)) }
@@ -121,6 +150,28 @@ pub fn random_line(puzzle: Puzzle, edit rng: Rng) -> List<Action> {
   }
 
   line
+}
+
+// What the game did with one move.
+pub data Made { before: Table, move: Move, outcome: Outcome, after: Table }
+
+// Plays some random games of up to `length` moves, and visits every legal move on the way.
+pub fn walk_games(rules: Rules, seed: Int, game_count: Int, length: Int, visit: fn(Made)) {
+  var rng = random.new(seed)
+  for _ in 0..game_count {
+    var now = rules.start
+    for _ in 0..length {
+      var choices = List<Table>()
+      for move in legal_moves(rules, now) {
+        var game = Game.new(now)
+        outcome = game.make(rules, move)
+        visit(Made { before: now, move, outcome, after: game.now() })
+        if outcome == :done { choices.push(game.now()) }
+      }
+
+      now = rng.choice(choices) else break
+    }
+  }
 }
 
 // A puzzle with all that `sample` leaves out: summons of any unit, boosts of every size, much mana

@@ -1,6 +1,6 @@
 import ./check { Limits, check }
 import ./parse { parse }
-import ./samples { max_triggers, sample }
+import ./samples { max_triggers, roomy, sample }
 
 const cards = """
   mana: 0
@@ -39,7 +39,7 @@ test "a card is needed if any of the wins needs it, and the enemy's and the rese
 }
 
 test "if each win can spare a copy of a card from the same place, they all can together" {
-  limits = Limits { max_states: 300, max_triggers, max_wins: 6, skips: true }
+  limits = Limits { ..roomy, max_states: 300, max_wins: 6 }
   var lacking = List<Int>(), count = 0
   for seed in 0..500 {
     start = sample(seed, 5)
