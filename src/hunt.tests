@@ -106,13 +106,11 @@ test "it does so after a shortcut, whatever that costs and however many cards it
   for seed in 0..300 {
     cards = ["Doom", "Doom", "Doom, Doom"][seed % 3]
     damage = [60, 57, 30][seed % 3]
-    lines = sample_text(seed, 4 + seed % 4).lines()
     start = parse("""
-      life: 60
       spell Doom: cost {seed / 3 % 3 / 2}
         play: damage foe {damage}
       hand: {cards}
-      {lines.filter(line => not line.starts_with("life:")).join("\n")}
+      {sample_text(seed, 4 + seed % 4, life: 60)}
       """)
 
     total += compare_with_plain(start, 1000, if seed % 4 == 0 { short } else { Stride {} })

@@ -57,70 +57,106 @@ pub fn troll_and_quake(
 // The player starts with `size` cards.
 pub fn sample(seed: Int, size: Int = 4) -> Puzzle { parse(sample_text(seed, size)) }
 
-pub fn sample_text(seed: Int, size: Int) -> Text {
-  var rng = random.new(seed)
-  var text = "mana: {rng.below(6)}\nlife: {1 + rng.below(7)}\nreserve: Ant\nenemy reserve: Ant\n"
+// It has the given life, if there is one.
+pub fn sample_text(seed: Int, size: Int, life: Int? = none) -> Text {
+  var dealer = Dealer { rng: random.new(seed) }
+  (mana, drawn_life) = (dealer.rng.below(6), 1 + dealer.rng.below(7))
+  "mana: {mana}\nlife: {life else drawn_life}\n{dealer.reserves()}{dealer.cards(size)}"
+}
+
+// It draws the cards of `sample` and `varied`.
+data Dealer {
+  rng: Rng,
+  // The unit that every summon names.
+  summoned: Text = "Ant",
+  // Some of its numbers are far larger than usual.
+  is_varied: Bool = false,
+}
+
+fn Dealer.reserves(self) -> Text { "reserve: {@summoned}\nenemy reserve: {@summoned}\n" }
+
+fn Dealer.cards(edit self, size: Int) -> Text {
+  var text = ""
   for _ in 0..size {
-    text += match rng.below(3) {
-      0 => "board: {pick(edit rng, unit_names)}\n"
-      1 => "hand: {pick(edit rng, unit_names)}\n"
-      else => "hand: {pick(edit rng, spell_names)}\n"
+    text += match @rng.below(3) {
+      0 => "board: {pick(edit @rng, unit_names)}\n"
+      1 => "hand: {pick(edit @rng, unit_names)}\n"
+      else => "hand: {pick(edit @rng, spell_names)}\n"
     }
   }
 
-  for _ in 0..rng.below(3) { text += "enemy board: {pick(edit rng, unit_names)}\n" }
+  for _ in 0..@rng.below(3) { text += "enemy board: {pick(edit @rng, unit_names)}\n" }
   for name in spell_names {
-    text += "spell {name}: cost {rng.below(3)}\n{ability(edit rng, "play", false)}"
+    text += "spell {name}: cost {@rng.below(3)}\n{@ability("play", false)}"
   }
 
-  for name in unit_names { text += unit(edit rng, name) }
+  for name in unit_names { text += @unit(name) }
   text
 }
 
-fn unit(edit rng: Rng, name: Str) -> Text {
-  var text = "unit {name}: cost {rng.below(3)}, {rng.below(3)}/{1 + rng.below(3)}"
-  text += pick(edit rng, ["\n", "\n", ", guard\n", ", swift\n"])
-  if rng.chance(0.3) { text += ability(edit rng, "play", true) }
-  if rng.chance(0.3) { text += ability(edit rng, "power {rng.below(2)}", true) }
+fn Dealer.unit(edit self, name: Str) -> Text {
+  (cost, attack, health) = (@rng.below(3), @rng.below(3), 1 + @rng.below(3))
+  var text = "unit {name}: cost {cost}, "
+  text += "{if attack == 2 { @vary(2, 0, 30) } else { attack }}/"
+  text += "{if health == 3 { @vary(3, 1, 30) } else { health }}"
+  text += pick(edit @rng, ["\n", "\n", ", guard\n", ", swift\n"])
+  if @rng.chance(0.3) { text += @ability("play", true) }
+  if @rng.chance(0.3) {
+    timing = "power {@rng.below(2)}"
+    text += @ability(timing, true)
+  }
+
   for event in Event.all {
-    if rng.chance(0.15) {
-      text += "when {event.words}: {effects(edit rng, "", true)}\n"
-    }
+    if @rng.chance(0.15) { text += "when {event.words}: {@effects("", true)}\n" }
   }
 
   text
 }
 
-fn ability(edit rng: Rng, timing: Str, is_unit: Bool) -> Text {
-  aim = pick(edit rng, ["", "", " at any", " at unit", " at ally", " at enemy"])
-  "{timing}{aim}: {effects(edit rng, aim, is_unit)}\n"
+fn Dealer.ability(edit self, timing: Str, is_unit: Bool) -> Text {
+  aim = pick(edit @rng, ["", "", " at any", " at unit", " at ally", " at enemy"])
+  "{timing}{aim}: {@effects(aim, is_unit)}\n"
 }
 
-fn effects(edit rng: Rng, aim: Str, is_unit: Bool) -> Text {
+fn Dealer.effects(edit self, aim: Str, is_unit: Bool) -> Text {
   var units: List<Text> = ["allies", "enemies", "all"]
   if is_unit { units += ["self", "self", "self"] }
   if aim != "" and aim != " at any" { units += List.filled(6, "target") }
 
   var chosen = List<Text>()
-  if aim == " at any" { chosen.push("damage target {amount(edit rng)}") }
-  for _ in chosen.size..1 + rng.below(2) {
-    who = pick(edit rng, units)
-    chosen.push(match rng.below(13) {
-      0..=2 => "damage {who} {amount(edit rng)}"
-      3..=4 => "damage foe {amount(edit rng)}"
-      5..=6 => "boost {who} {rng.below(3)}/{rng.below(2)}"
-      7 => "boost {who} 29/29"
+  if aim == " at any" { chosen.push("damage target {@amount(2)}") }
+  for _ in chosen.size..1 + @rng.below(2) {
+    who = pick(edit @rng, units)
+    chosen.push(match @rng.below(13) {
+      0..=2 => "damage {who} {@amount(2)}"
+      3..=4 => {
+        heavy = @vary(2, 1, 999)
+        "damage foe {@amount(heavy)}"
+      }
+      5..=6 => "boost {who} {@rng.below(3)}/{@rng.below(2)}"
+      7 => "boost {who} {@large_boost()}"
       8 => "ready {who}"
-      9 => "return {if rng.chance(0.3) { "self" } else { who }}"
-      10 => "summon Ant"
-      else => "mana {1 + rng.below(2)}"
+      9 => "return {if @rng.chance(0.3) { "self" } else { who }}"
+      10 => "summon {@summoned}"
+      else => "mana {if @rng.below(2) == 0 { 1 } else { @vary(2, 0, 30) }}"
     })
   }
 
   chosen.join(", ")
 }
 
-fn amount(edit rng: Rng) -> Text { pick(edit rng, ["1", "1", "2", "2", "mana"]) }
+fn Dealer.amount(edit self, heavy: Int) -> Text {
+  pick(edit @rng, ["1", "1", "{heavy}", "{heavy}", "mana"])
+}
+
+fn Dealer.large_boost(edit self) -> Text {
+  if @is_varied and @rng.chance(0.8) { "{@rng.below(17)}/{@rng.below(17)}" } else { "29/29" }
+}
+
+// In a varied puzzle, it sometimes returns any number from `least` to `most`.
+fn Dealer.vary(edit self, usual: Int, least: Int, most: Int) -> Int {
+  if @is_varied and @rng.chance(0.2) { least + @rng.below(most - least + 1) } else { usual }
+}
 
 fn pick(edit rng: Rng, words: [Text]) -> Text { words[rng.below(words.size)] }
 
@@ -192,27 +228,28 @@ pub fn varied_text(seed: Int, size: Int) -> Text {
   if rng.chance(0.4) { text += "hand: Wish\n".repeat(rng.below(12)) }
 
   summoned = pick(edit rng, unit_names)
-  text += "reserve: {summoned}\nenemy reserve: {summoned}\n".repeat(1 + rng.below(2))
-  for line in sample_text(seed, size).lines()[4..] {
-    var changed = line.replace("summon Ant", "summon {summoned}")
-    if rng.chance(0.8) {
-      changed = changed.replace("29/29", "{rng.below(17)}/{rng.below(17)}")
-    }
+  reserve_count = 1 + rng.below(2)
+  var dealer = Dealer { rng, summoned, is_varied: true }
+  text + dealer.reserves().repeat(reserve_count) + dealer.cards(size)
+}
 
-    if rng.chance(0.2) { changed = changed.replace("mana 2", "mana {rng.below(31)}") }
-    if rng.chance(0.2) {
-      changed = changed.replace("foe 2", "foe {1 + rng.below(999)}")
+test "varied puzzles have each kind of large number, and summons of every unit" {
+  var kinds = Set<Text>()
+  for seed in 0..100 {
+    start = varied(seed, 4)
+    for card in start.cards.filter(card => card.name != "Ghost") {
+      if card.attack > 16 { kinds.add("attack") }
+      if card.health > 16 { kinds.add("health") }
+      for effect in card.effects() {
+        if effect is :boost(_, 3..=16, 3..=16) { kinds.add("boost") }
+        if effect is :mana(16..=30) { kinds.add("mana") }
+        if effect is :damage(:foe, :fixed(500..=999)) { kinds.add("damage") }
+        if effect is :summon(unit) { kinds.add(start.cards[unit].name) }
+      }
     }
-
-    if rng.chance(0.2) { changed = changed.replace(", 2/", ", {rng.below(31)}/") }
-    if rng.chance(0.2) and line.starts_with("unit") {
-      changed = changed.replace("/3", "/{1 + rng.below(30)}")
-    }
-
-    text += "{changed}\n"
   }
 
-  text
+  expect kinds == Set.of(unit_names + ["attack", "health", "boost", "mana", "damage"])
 }
 
 fn few_or_many(edit rng: Rng, few: Int, many: Int) -> Int {
