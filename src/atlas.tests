@@ -5,7 +5,7 @@ fn numbered(number: Int) -> Words<0> {
   Words { first: u64(number % 256) << (life_field.shift - 4), second: u64(number / 256) }
 }
 
-test "it keeps each table's distance as a plain map does" (
+test "a ledger keeps each table's distance as a plain map does" (
   steps: List<(u16, u32?)>,
   can_win: Bool,
 ) {
@@ -28,7 +28,7 @@ test "it keeps each table's distance as a plain map does" (
   }
 }
 
-test "growing loses nothing, and distances on both sides of a byte are kept" {
+test "a growing ledger loses nothing, and keeps distances on both sides of a byte" {
   var ledger = Ledger<0>.new(true)
   count = 100_000
   for number in 0..count {

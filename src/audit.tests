@@ -4,7 +4,7 @@ import ./samples { max_triggers, roomy, sample, troll_and_quake }
 
 const limits = Limits { ..roomy, max_states: 300, max_wins: 8 }
 
-test "it confirms a complete list, and refutes one that lacks any of its wins" {
+test "the audit confirms a complete list, and refutes one that lacks any of its wins" {
   var refuted = 0
   for seed in 0..400 {
     start = sample(seed, 4 + seed % 2)
@@ -22,7 +22,7 @@ test "it confirms a complete list, and refutes one that lacks any of its wins" {
   expect refuted > 200
 }
 
-test "it refutes a list if a move reaches the limit on triggers, and gives up at its own limit" {
+test "the audit refutes a list if a move passes the limit on triggers, and gives up at its own" {
   start = parse(troll_and_quake(9, "mana 1", "board: Troll, Troll"))
   expect audit(start, Rules.new(start, 2), [], 1) == :confirmed
   expect audit(start, Rules.new(start, 1), [], 1) == :refuted

@@ -26,7 +26,7 @@ test "another order, another copy or padding makes no new win" {
   expect not are_different(parse(setting), [[hit], [throw], [hit]])
 }
 
-test "another verb, target, side or count makes one" {
+test "another verb, target, side or count makes a new win" {
   (throw, hit) = (dart(3, :foe), imp(:attack, 0))
   expect are_two([hit], [imp(:power, 0)])
   expect are_two([throw], [dart(3, :unit(0))])

@@ -1,4 +1,4 @@
-test "it turns most other hashes away, until it's too full and becomes one word" {
+test "a filter turns most other hashes away, until it's too full and becomes one word" {
   var filter = Filter.new()
   expect not filter.may_have(7)
   expect filter.make_room(1)

@@ -77,6 +77,6 @@ test "damage equal to the mana clashes with a payment or a gain, even through a 
   expect not are_independent("damage foe mana", "mana 1", cost: 0)
 }
 
-test "it doesn't clash with a move that leaves the mana alone" {
+test "damage equal to the mana doesn't clash with a move that leaves the mana alone" {
   expect are_independent("damage foe mana", each("damage foe 1", "damage foe mana"), cost: 0)
 }

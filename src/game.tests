@@ -70,22 +70,33 @@ test "the packed game agrees with the referee, and every move can be undone" {
   for seed in 0..1500 { play_beside_referee(sample(seed, 3 + seed % 8), seed) }
 }
 
-test "the same holds where units are killed, returned and summoned" {
+test "the game agrees with the referee where units are killed, returned and summoned" {
   for seed in 0..1500 { play_beside_referee(revolving(seed), seed) }
 }
 
-test "the same holds where an event sets off many triggers" {
+test "the game agrees with the referee where an event sets off many triggers" {
   for seed in 0..300 { play_beside_referee(listening(seed), seed) }
 }
 
 // The referee fires every trigger up to the limit, where the game sees them pile up and stops.
-test "the same holds where triggers go on and on" {
+test "the game agrees with the referee where triggers go on and on" {
   for seed in 0..1000 { play_beside_referee(stalling(seed), seed) }
 }
 
-test "the same holds on the fullest table" {
+test "the game agrees with the referee on the fullest table" {
   full = parse(fullest)
   for seed in 0..30 { play_beside_referee(full, seed) }
+}
+
+test "the game agrees with the referee on large numbers, and on later pieces and words" {
+  var wide = 0
+  for seed in 0..1000 {
+    start = varied(seed, 3 + seed % 7)
+    play_beside_referee(start, seed)
+    wide += Int(layout.Layout.of(start).word_count > 2 and start.pieces.size > 17)
+  }
+
+  expect wide > 20
 }
 
 fn outcome_of_quake(effects: Str, limit: Int) -> Outcome {
@@ -102,17 +113,6 @@ test "a chain of triggers may win, repeat itself or reach the limit" {
 
   // Each trigger sets off two more, so the queue never repeats.
   expect outcome_of_quake("{growth}, boost self 0/1, damage self 1", 1000) == :stopped
-}
-
-test "the same holds with large numbers, and on later pieces and words" {
-  var wide = 0
-  for seed in 0..1000 {
-    start = varied(seed, 3 + seed % 7)
-    play_beside_referee(start, seed)
-    wide += Int(layout.Layout.of(start).word_count > 2 and start.pieces.size > 17)
-  }
-
-  expect wide > 20
 }
 
 test "a chain of damage equal to the mana goes on only while there's some" {

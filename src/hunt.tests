@@ -101,7 +101,7 @@ test "a round finds what the plain one does, and is stopped by the same limits" 
   expect total > 10_000
 }
 
-test "it does so after a shortcut, whatever that costs and however many cards it takes" {
+test "a round agrees with the plain one after a shortcut, of any cost and any number of cards" {
   var total = 0
   for seed in 0..300 {
     cards = ["Doom", "Doom", "Doom, Doom"][seed % 3]

@@ -1044,7 +1044,8 @@ test "a list of cards with numbered copies is refused" with scenarios {
   })
 }
 
-test "so is a list of effects, though other comments are still read" with scenarios {
+test "a list of effects with a numbered copy is refused, though other comments are still read"
+    with scenarios {
   input = """
     #1 in the set
     mana: 0

@@ -37,7 +37,7 @@ test "a remembered move does what the game does, on any table that shares its ke
   expect count > 30_000
 }
 
-test "the same holds on the fullest table, and on a real one in two words" {
+test "the memo agrees with the game on the fullest table, and on a real one in two words" {
   late_game = Rules.new(parse(siege.utf8_lossy()), max_triggers)
   expect late_game.layout.word_count == 2
   expect compare_with_the_game<0>(late_game, 0, 100) > 10_000

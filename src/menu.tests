@@ -25,10 +25,10 @@ test "the menu has the game's legal moves, in the same order" {
   for seed in 0..500 { compare_along_a_game<4>(sample(seed, 3 + seed % 8), seed) }
 }
 
-test "the same holds on the fullest table" {
+test "the menu has the legal moves on the fullest table" {
   for seed in 0..4 { compare_along_a_game<16>(parse(fullest), seed) }
 }
 
-test "the same holds with large numbers, and on later pieces and words" {
+test "the menu has the legal moves with large numbers, and on later pieces and words" {
   for seed in 0..300 { compare_along_a_game<16>(varied(seed, 3 + seed % 7), seed) }
 }

@@ -34,7 +34,7 @@ test "a shared win does each deed no more often than any of the lines" {
   expect overlap_of(["CDDDS", "SSCDDD"]) == "Dart Dart Dart"
 }
 
-test "it's undecided if it runs out of moves" {
+test "an overlap is undecided if its search runs out of moves" {
   expect overlap_of(["DDS", "SSD"], 4) == "no win"
   expect overlap_of(["DDS", "SSD"], 3) == "undecided"
 }

@@ -114,7 +114,7 @@ test "damage to anyone can be equal to the mana, in any kind of ability" {
   expect imp.effects() == List.filled(lines.size, Effect.damage(who, :mana))
 }
 
-test "only damage takes the word, and only for those that a number could hurt" {
+test "only damage can be equal to the mana, and only for those that a number could hurt" {
   expect after_start("play at any: damage target mana") == "accepted"
   expect after_start("play: mana mana") == "5: expected a number from 0 to 30, not 'mana'"
   expect after_start("play: boost self +mana/+0")

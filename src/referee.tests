@@ -61,7 +61,7 @@ test "a card has to be paid for, and a unit can act at once only if it's swift" 
   expect after("hand: Zap", [play(0)]) fails :bad_target
 }
 
-test "a power has to be paid for too, and mana that an action gives can't pay for it" {
+test "a power has to be paid for, and mana that an action gives can't pay for it" {
   board = "board: Witch, Egg\nreserve: Scout\nhand: Zap, Zap, Zap, Zap"
   expect after("board: Witch\nhand: Ogre", [play(0), power(1, :unit(0))]).starts_with("mana 0,")
   expect after("board: Witch\nhand: Ogre, Zap", [
@@ -124,7 +124,7 @@ test "damage equal to the mana takes what's left after the cost, deals it to eac
     == "mana 4, life 4: away"
 }
 
-test "with no mana it hurts nobody and sets off nothing, but the other effects happen" {
+test "damage equal to no mana hurts nobody and sets off nothing, but the other effects happen" {
   // The Drummer gains health from the spell, and would gain attack if it were hurt.
   expect after("board: Drummer\n{nova(3, "damage all mana, damage foe 1")}", [play(1)])
     == "mana 0, life 8: 1/6 ready, away"

@@ -36,13 +36,13 @@ test "a survey agrees with the plain one" (seed: u32, size: u8, limit: u8, can_w
   _ = compare_with_plain(compiled, 1 + 4 * Int(limit))
 }
 
-test "it does so where units are killed, returned and summoned" {
+test "a survey agrees with the plain one where units are killed, returned and summoned" {
   for seed in 0..200 {
     _ = compare_with_plain(Rules.new(revolving(seed), max_triggers), 500)
   }
 }
 
-test "it does so where many moves' triggers don't finish" {
+test "a survey agrees with the plain one where many moves' triggers don't finish" {
   for seed in 0..100 {
     _ = compare_with_plain(Rules.new(stalling(seed), max_triggers), 200)
   }
@@ -51,7 +51,7 @@ test "it does so where many moves' triggers don't finish" {
 // At this pace even a small puzzle is swept in parts, and its steps are shared.
 const hasty = Pace { least: 6, most: 24, shared: 4 }
 
-test "it does so when its steps are shared" {
+test "a survey agrees with the plain one when its steps are shared" {
   for seed in 0..400 {
     compiled = Rules {
       ..Rules.new(sample(seed, 5 + seed % 4), max_triggers),
@@ -62,7 +62,7 @@ test "it does so when its steps are shared" {
   }
 }
 
-test "it does so when sweeps go on past wins, from the start or from part of the way" {
+test "a survey agrees with the plain one when sweeps go on past wins, from the start or later" {
   for seed in 0..300 {
     compiled = Rules.new(sample(seed, 5 + seed % 4), max_triggers)
     shared = if seed % 5 == 0 { 4 } else { 1024 }
@@ -78,7 +78,7 @@ test "it does so when sweeps go on past wins, from the start or from part of the
   }
 }
 
-test "it does so at any pace and limit, on puzzles with large numbers and many cards" (
+test "a survey agrees with the plain one at any pace and limit, with large numbers and many cards" (
   seed: u32,
   limit: u8,
   pacing: [u8; 4],
@@ -94,7 +94,7 @@ test "it does so at any pace and limit, on puzzles with large numbers and many c
   })
 }
 
-test "it does so at every width, and on a real puzzle" {
+test "a survey agrees with the plain one at every width, and on a real puzzle" {
   _ = compare_with_plain(Rules.new(parse(fullest), max_triggers), 100)
   for (life, hand) in [(41, ""), (12, "hand: Fire Bolt"), (20, "hand: Knight, Archer, Archer")] {
     text = siege.utf8_lossy().replace("life: 41", "life: {life}\n{hand}")
@@ -102,7 +102,7 @@ test "it does so at every width, and on a real puzzle" {
   }
 }
 
-test "it does so on both sides of each limit on the number of moves" {
+test "a survey agrees with the plain one on both sides of each limit on the number of moves" {
   for count in [64, 65, 128, 129, 256, 257] {
     compiled = Rules.new(with_moves(count), max_triggers)
     expect menu.picks(compiled).size == count

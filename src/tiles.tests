@@ -7,7 +7,7 @@ fn Tiles.has<n>(self, now: Words<n>) -> Bool {
   @find(now, @hash(now)) is some(number) and @table_at(number) == now
 }
 
-test "it holds what a plain set does" (steps: List<(u8, Bool?)>) {
+test "tiles hold what a plain set does" (steps: List<(u8, Bool?)>) {
   var tiles = Tiles<0>.new(50), model = Set<u8>()
   for (number, is_added) in steps {
     wanted = numbered(number)
@@ -24,7 +24,7 @@ test "it holds what a plain set does" (steps: List<(u8, Bool?)>) {
   for number in model { expect tiles.has(numbered(number)) }
 }
 
-test "growing loses nothing, and stores no tile twice" {
+test "growing the tiles loses nothing, and stores no tile twice" {
   var tiles = Tiles<0>.new(50)
   count = 300_000
   for number in 0..count {
