@@ -15,6 +15,20 @@ fn ending(arguments: Str, input: Str, line_count: Int = 1) -> Text {
   "{ran.exit_code}: {ran.stdout.lines().last_items(line_count).join("\n")}"
 }
 
+// Checks all that the tool prints for a puzzle. The report is given without its last newline.
+fn expect_report(puzzle: Str, exit_code: u8, report: Str, options: Str = "") {
+  with_tool(() => {
+    expect run_command(options, input: puzzle) == CommandResult { exit_code, stdout: "{report}\n" }
+  })
+}
+
+fn expect_refusal(puzzle: Str, reason: Str) {
+  with_tool(() => {
+    expect run_command("", input: puzzle)
+      == CommandResult { exit_code: 2, stderr: "winturn: {reason}\n" }
+  })
+}
+
 test "a puzzle with two wins lists them both" with scenarios {
   expected = """
     Win 1, in 5 actions:
@@ -348,7 +362,7 @@ test "the solutions come after the endless combinations" with scenarios {
 }
 
 test "a win that skips some of a solution's steps is a shortcut" with scenarios {
-  input = """
+  puzzle = """
     mana: 4
     life: 8
     hand: Blood Pact, Second Wind
@@ -368,7 +382,7 @@ test "a win that skips some of a solution's steps is a shortcut" with scenarios 
       attack the foe with Berserker
     """
 
-  stdout = """
+  report = """
     Win 1, in 2 actions:
       1. play Blood Pact at Berserker    mana 3, life 8
       2. attack the foe with Berserker   mana 3, life 0
@@ -379,16 +393,13 @@ test "a win that skips some of a solution's steps is a shortcut" with scenarios 
 
     Tables searched: 12. Actions made: 16. Reorderings skipped: 0.
     Verdict: not as intended. There is exactly one win.
-
     """
 
-  with_tool(() => {
-    expect run_command("", input: input) == CommandResult { exit_code: 1, stdout }
-  })
+  expect_report(puzzle, 1, report)
 }
 
 test "a pasted solution is matched in any order, and another win is unintended" with scenarios {
-  input = """
+  puzzle = """
     {egg.utf8_lossy()}
     solution:
       1. play Blood Pact at Egg         mana 3, life 7
@@ -398,7 +409,7 @@ test "a pasted solution is matched in any order, and another win is unintended" 
       5. attack the foe with Knight     mana 0, life 0
     """
 
-  stdout = """
+  report = """
     Win 1, in 5 actions:
       1. play Blood Pact at Egg          mana 3, life 7
       2. play Fire Bolt at the foe       mana 0, life 4
@@ -423,17 +434,14 @@ test "a pasted solution is matched in any order, and another win is unintended" 
 
     Tables searched: 73. Actions made: 109. Reorderings skipped: 18.
     Verdict: not as intended. There are 2 wins.
-
     """
 
-  with_tool(() => {
-    expect run_command("", input: input) == CommandResult { exit_code: 1, stdout }
-  })
+  expect_report(puzzle, 1, report)
 }
 
 test "a puzzle whose wins are all solutions is as intended, whatever the limit on wins"
     with scenarios {
-  input = """
+  puzzle = """
     solution:
       1. play Blood Pact at Egg         mana 3, life 7
       2. play Fire Bolt at enemy Wall   mana 0, life 7
@@ -450,7 +458,7 @@ test "a puzzle whose wins are all solutions is as intended, whatever the limit o
     {egg.utf8_lossy()}
     """
 
-  stdout = """
+  report = """
     Win 1, in 5 actions:
       1. play Blood Pact at Egg          mana 3, life 7
       2. play Fire Bolt at the foe       mana 0, life 4
@@ -476,16 +484,13 @@ test "a puzzle whose wins are all solutions is as intended, whatever the limit o
 
     Tables searched: 73. Actions made: 109. Reorderings skipped: 18.
     Verdict: as intended. There are 2 wins.
-
     """
 
-  with_tool(() => {
-    expect run_command("--max-wins 1", input: input) == CommandResult { exit_code: 0, stdout }
-  })
+  expect_report(puzzle, 0, report, options: "--max-wins 1")
 }
 
 test "a solution that fails says why, and a win can still have its actions" with scenarios {
-  input = """
+  puzzle = """
     mana: 3
     life: 7
     hand: Fire Bolt, Ritual
@@ -506,7 +511,7 @@ test "a solution that fails says why, and a win can still have its actions" with
       play Fire Bolt at the foe
     """
 
-  stdout = """
+  report = """
     Win 1, in 3 actions:
       1. play Ritual at Knight        mana 5, life 7
       2. play Fire Bolt at the foe    mana 1, life 3
@@ -519,16 +524,13 @@ test "a solution that fails says why, and a win can still have its actions" with
 
     Tables searched: 7. Actions made: 9. Reorderings skipped: 0.
     Verdict: not as intended. There is exactly one win.
-
     """
 
-  with_tool(() => {
-    expect run_command("", input: input) == CommandResult { exit_code: 1, stdout }
-  })
+  expect_report(puzzle, 1, report)
 }
 
 test "a solution can have comments, and use the copies in either order" with scenarios {
-  input = """
+  puzzle = """
     mana: 2
     life: 6
     hand: Rally
@@ -545,7 +547,7 @@ test "a solution can have comments, and use the copies in either order" with sce
       play: boost allies +2/+0
     """
 
-  stdout = """
+  report = """
     Win 1, in 3 actions:
       1. play Rally                   mana 0, life 6
       2. attack the foe with Imp #1   mana 0, life 2
@@ -557,16 +559,13 @@ test "a solution can have comments, and use the copies in either order" with sce
 
     Tables searched: 10. Actions made: 14. Reorderings skipped: 0.
     Verdict: as intended. There is exactly one win.
-
     """
 
-  with_tool(() => {
-    expect run_command("", input: input) == CommandResult { exit_code: 0, stdout }
-  })
+  expect_report(puzzle, 0, report)
 }
 
 test "the list ends just before the first unintended win past the limit" with scenarios {
-  input = """
+  puzzle = """
     mana: 4
     life: 6
     hand: Meteor, Fire Bolt, Spark, Spark
@@ -584,7 +583,7 @@ test "the list ends just before the first unintended win past the limit" with sc
       play Meteor
     """
 
-  stdout = """
+  report = """
     Win 1, in 1 action:
       1. play Meteor   mana 0, life 0
       Unused: Knight, Fire Bolt, Spark #1, Spark #2
@@ -604,16 +603,13 @@ test "the list ends just before the first unintended win past the limit" with sc
 
     Tables searched: 20. Actions made: 40. Reorderings skipped: 3.
     Verdict: not as intended. There are at least 3 wins.
-
     """
 
-  with_tool(() => {
-    expect run_command("--max-wins 1", input: input) == CommandResult { exit_code: 1, stdout }
-  })
+  expect_report(puzzle, 1, report, options: "--max-wins 1")
 }
 
 test "a solution that's stopped hasn't failed, and a win can be its padded form" with scenarios {
-  input = """
+  puzzle = """
     mana: 1
     life: 2
     hand: Dart
@@ -631,7 +627,7 @@ test "a solution that's stopped hasn't failed, and a win can be its padded form"
       play Dart
     """
 
-  stdout = """
+  report = """
     Win 1, in 2 actions:
       1. use the power of Imp   mana 1, life 2
       2. play Dart              mana 0, life 0
@@ -647,16 +643,13 @@ test "a solution that's stopped hasn't failed, and a win can be its padded form"
     Tables searched: 5. Actions made: 6. Reorderings skipped: 0.
     A chain of triggers was stopped by --max-triggers 1.
     Verdict: unknown. The search found one win, but didn't finish.
-
     """
 
-  with_tool(() => {
-    expect run_command("--max-triggers 1", input: input) == CommandResult { exit_code: 3, stdout }
-  })
+  expect_report(puzzle, 3, report, options: "--max-triggers 1")
 }
 
 test "a step has to say which copy of a unit it means" with scenarios {
-  input = """
+  puzzle = """
     mana: 0
     life: 4
     board: Imp, Imp
@@ -666,14 +659,11 @@ test "a step has to say which copy of a unit it means" with scenarios {
       attack the foe with Imp
     """
 
-  refusal = "winturn: line 7: say which copy of Imp it is, as in 'Imp #1'\n"
-  with_tool(() => {
-    expect run_command("", input: input) == CommandResult { exit_code: 2, stderr: refusal }
-  })
+  expect_refusal(puzzle, "line 7: say which copy of Imp it is, as in 'Imp #1'")
 }
 
 test "damage equal to the mana is dealt after the spell is paid for" with scenarios {
-  input = """
+  puzzle = """
     mana: 6
     life: 3
     hand: Fireball
@@ -683,7 +673,7 @@ test "damage equal to the mana is dealt after the spell is paid for" with scenar
       play Fireball at the foe
     """
 
-  stdout = """
+  report = """
     Win 1, in 1 action:
       1. play Fireball at the foe   mana 4, life 0
       Unused: none
@@ -693,16 +683,13 @@ test "damage equal to the mana is dealt after the spell is paid for" with scenar
 
     Tables searched: 1. Actions made: 1. Reorderings skipped: 0.
     Verdict: as intended. There is exactly one win.
-
     """
 
-  with_tool(() => {
-    expect run_command("", input: input) == CommandResult { exit_code: 0, stdout }
-  })
+  expect_report(puzzle, 0, report)
 }
 
 test "a power's cost is paid first too, so a solution can fall short" with scenarios {
-  input = """
+  puzzle = """
     mana: 5
     life: 5
     board: Mage
@@ -712,21 +699,18 @@ test "a power's cost is paid first too, so a solution can fall short" with scena
       use the power of Mage
     """
 
-  stdout = """
+  report = """
     Solution 1 fails: the foe is left with 1 life.
 
     Tables searched: 2. Actions made: 1. Reorderings skipped: 0.
     Verdict: not as intended. There is no win.
-
     """
 
-  with_tool(() => {
-    expect run_command("", input: input) == CommandResult { exit_code: 1, stdout }
-  })
+  expect_report(puzzle, 1, report)
 }
 
 test "each effect takes the mana as it is by then, up to 30" with scenarios {
-  input = """
+  puzzle = """
     mana: 29
     life: 50
     hand: Surge
@@ -736,7 +720,7 @@ test "each effect takes the mana as it is by then, up to 30" with scenarios {
       play Surge
     """
 
-  stdout = """
+  report = """
     Win 1, in 1 action:
       1. play Surge   mana 30, life 0
       Unused: none
@@ -746,16 +730,13 @@ test "each effect takes the mana as it is by then, up to 30" with scenarios {
 
     Tables searched: 1. Actions made: 1. Reorderings skipped: 0.
     Verdict: as intended. There is exactly one win.
-
     """
 
-  with_tool(() => {
-    expect run_command("", input: input) == CommandResult { exit_code: 0, stdout }
-  })
+  expect_report(puzzle, 0, report)
 }
 
 test "a trigger's damage counts the mana that an earlier trigger gave" with scenarios {
-  input = """
+  puzzle = """
     mana: 3
     life: 6
     hand: Spark
@@ -770,7 +751,7 @@ test "a trigger's damage counts the mana that an earlier trigger gave" with scen
       play Spark
     """
 
-  stdout = """
+  report = """
     Win 1, in 1 action:
       1. play Spark   mana 4, life 0
       Unused: none
@@ -780,16 +761,13 @@ test "a trigger's damage counts the mana that an earlier trigger gave" with scen
 
     Tables searched: 1. Actions made: 1. Reorderings skipped: 0.
     Verdict: as intended. There is exactly one win.
-
     """
 
-  with_tool(() => {
-    expect run_command("", input: input) == CommandResult { exit_code: 0, stdout }
-  })
+  expect_report(puzzle, 0, report)
 }
 
 test "damage with no mana sets off no trigger" with scenarios {
-  input = """
+  puzzle = """
     mana: 1
     life: 3
     hand: Quake
@@ -800,19 +778,16 @@ test "damage with no mana sets off no trigger" with scenarios {
       play: damage all mana
     """
 
-  stdout = """
+  report = """
     Tables searched: 2. Actions made: 1. Reorderings skipped: 0.
     Verdict: impossible. There is no win.
-
     """
 
-  with_tool(() => {
-    expect run_command("", input: input) == CommandResult { exit_code: 1, stdout }
-  })
+  expect_report(puzzle, 1, report)
 }
 
 test "an enemy's damage is equal to the player's mana" with scenarios {
-  input = """
+  puzzle = """
     mana: 3
     life: 4
     board: Knight, Egg
@@ -824,23 +799,20 @@ test "an enemy's damage is equal to the player's mana" with scenarios {
       when dies: damage enemies mana
     """
 
-  stdout = """
+  report = """
     Win 1, in 1 action:
       1. attack enemy Bomb with Knight   mana 3, life 0
       Unused: none
 
     Tables searched: 1. Actions made: 1. Reorderings skipped: 0.
     Verdict: unique. There is exactly one win.
-
     """
 
-  with_tool(() => {
-    expect run_command("", input: input) == CommandResult { exit_code: 0, stdout }
-  })
+  expect_report(puzzle, 0, report)
 }
 
 test "a win can gain mana first, to deal more" with scenarios {
-  input = """
+  puzzle = """
     mana: 1
     life: 2
     hand: Ritual, Fireball
@@ -850,7 +822,7 @@ test "a win can gain mana first, to deal more" with scenarios {
       play at any: damage target mana
     """
 
-  stdout = """
+  report = """
     Win 1, in 2 actions:
       1. play Ritual                mana 4, life 2
       2. play Fireball at the foe   mana 2, life 0
@@ -858,16 +830,13 @@ test "a win can gain mana first, to deal more" with scenarios {
 
     Tables searched: 2. Actions made: 2. Reorderings skipped: 0.
     Verdict: unique. There is exactly one win.
-
     """
 
-  with_tool(() => {
-    expect run_command("", input: input) == CommandResult { exit_code: 0, stdout }
-  })
+  expect_report(puzzle, 0, report)
 }
 
 test "only damage can be equal to the mana" with scenarios {
-  input = """
+  puzzle = """
     mana: 2
     life: 4
     hand: Mirror, Prism
@@ -877,14 +846,11 @@ test "only damage can be equal to the mana" with scenarios {
       play: mana mana
     """
 
-  refusal = "winturn: line 7: expected a number from 0 to 30, not 'mana'\n"
-  with_tool(() => {
-    expect run_command("", input: input) == CommandResult { exit_code: 2, stderr: refusal }
-  })
+  expect_refusal(puzzle, "line 7: expected a number from 0 to 30, not 'mana'")
 }
 
 test "an enemy that's been removed isn't summoned back" with scenarios {
-  input = """
+  puzzle = """
     mana: 0
     life: 3
     hand: Banish
@@ -898,7 +864,7 @@ test "an enemy that's been removed isn't summoned back" with scenarios {
       play at enemy: return target
     """
 
-  stdout = """
+  report = """
     Win 1, in 2 actions:
       1. play Banish at enemy Wall    mana 0, life 3
       2. attack the foe with Knight   mana 0, life 0
@@ -906,16 +872,13 @@ test "an enemy that's been removed isn't summoned back" with scenarios {
 
     Tables searched: 14. Actions made: 16. Reorderings skipped: 0.
     Verdict: unique. There is exactly one win.
-
     """
 
-  with_tool(() => {
-    expect run_command("--no-skip", input: input) == CommandResult { exit_code: 0, stdout }
-  })
+  expect_report(puzzle, 0, report, options: "--no-skip")
 }
 
 test "a removed enemy's copy in reserve is summoned in its place" with scenarios {
-  input = """
+  puzzle = """
     mana: 0
     life: 3
     hand: Banish
@@ -933,21 +896,18 @@ test "a removed enemy's copy in reserve is summoned in its place" with scenarios
       attack the foe with Knight
     """
 
-  stdout = """
+  report = """
     Solution 1 fails at step 2: enemy Wall #2 is a guard, so the attack has to go to a guard.
 
     Tables searched: 16. Actions made: 16. Reorderings skipped: 0.
     Verdict: not as intended. There is no win.
-
     """
 
-  with_tool(() => {
-    expect run_command("--no-skip", input: input) == CommandResult { exit_code: 1, stdout }
-  })
+  expect_report(puzzle, 1, report, options: "--no-skip")
 }
 
 test "a death's triggers fire in the order that their cards are described" with scenarios {
-  input = """
+  puzzle = """
     mana: 0
     life: 3
     hand: Stab
@@ -960,23 +920,20 @@ test "a death's triggers fire in the order that their cards are described" with 
       play at ally: damage target 1
     """
 
-  stdout = """
+  report = """
     Win 1, in 1 action:
       1. play Stab at Bomb   mana 3, life 0
       Unused: none
 
     Tables searched: 2. Actions made: 2. Reorderings skipped: 0.
     Verdict: unique. There is exactly one win.
-
     """
 
-  with_tool(() => {
-    expect run_command("", input: input) == CommandResult { exit_code: 0, stdout }
-  })
+  expect_report(puzzle, 0, report)
 }
 
 test "each of one effect's deaths is its own event" with scenarios {
-  input = """
+  puzzle = """
     mana: 0
     life: 9
     hand: Quake
@@ -991,7 +948,7 @@ test "each of one effect's deaths is its own event" with scenarios {
       play Quake
     """
 
-  stdout = """
+  report = """
     Win 1, in 1 action:
       1. play Quake   mana 6, life 0
       Unused: none
@@ -1001,12 +958,9 @@ test "each of one effect's deaths is its own event" with scenarios {
 
     Tables searched: 1. Actions made: 1. Reorderings skipped: 0.
     Verdict: as intended. There is exactly one win.
-
     """
 
-  with_tool(() => {
-    expect run_command("", input: input) == CommandResult { exit_code: 0, stdout }
-  })
+  expect_report(puzzle, 0, report)
 }
 
 test "a win that needs a death's triggers out of order isn't one" with scenarios {
@@ -1031,22 +985,19 @@ test "a win that needs a death's triggers out of order isn't one" with scenarios
 const numbered_copy = "copies aren't numbered here, and a comment needs a space after its '#'"
 
 test "a list of cards with numbered copies is refused" with scenarios {
-  input = """
+  puzzle = """
     mana: 0
     life: 4
     board: Imp #1, Imp #2
     unit Imp: cost 1, 2/1
     """
 
-  stderr = "winturn: line 3: {numbered_copy}\n"
-  with_tool(() => {
-    expect run_command("", input: input) == CommandResult { exit_code: 2, stderr }
-  })
+  expect_refusal(puzzle, "line 3: {numbered_copy}")
 }
 
 test "a list of effects with a numbered copy is refused, though other comments are still read"
     with scenarios {
-  input = """
+  puzzle = """
     #1 in the set
     mana: 0
     life: 3
@@ -1057,24 +1008,7 @@ test "a list of effects with a numbered copy is refused, though other comments a
       play: summon Imp #2, damage foe 3
     """
 
-  stderr = "winturn: line 8: {numbered_copy}\n"
-  with_tool(() => {
-    expect run_command("", input: input) == CommandResult { exit_code: 2, stderr }
-  })
-}
-
-// Checks all that the tool prints for a puzzle. The report is given without its last newline.
-fn expect_report(puzzle: Str, exit_code: u8, report: Str, options: Str = "") {
-  with_tool(() => {
-    expect run_command(options, input: puzzle) == CommandResult { exit_code, stdout: "{report}\n" }
-  })
-}
-
-fn expect_refusal(puzzle: Str, reason: Str) {
-  with_tool(() => {
-    expect run_command("", input: puzzle)
-      == CommandResult { exit_code: 2, stderr: "winturn: {reason}\n" }
-  })
+  expect_refusal(puzzle, "line 8: {numbered_copy}")
 }
 
 test "a win can go around a loop that deals damage and gains mana" with scenarios {
