@@ -40,8 +40,6 @@
 - An action whose triggers repeat forever without beating the foe ends nothing and wins nothing. It
   doesn't count as a stopped branch. One whose triggers pass `--max-triggers` first does. A
   solution's triggers are called endless or stopped just when the search would call them so.
-- `--max-states` applies to each search separately. A puzzle that may have an endless combination is
-  surveyed twice, and the report's counts add up both. A limit on either rules out "unique".
 - A large puzzle in which a removed enemy could be summoned may count more tables, and so reach
   `--max-states` sooner.
 - A stopped search may list wins that are padded, and may miss endless combinations. It says "not

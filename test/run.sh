@@ -18,6 +18,11 @@ expect_text() {
   grep -qF -- "$2" "$1" || { echo "expected '$2' in $1, but got: $(cat "$1")"; exit 1; }
 }
 
+# Prints the indented block of README.md that starts with some text.
+shown() {
+  sed -n "/^    $1/,/^[A-Z]/p" "$(dirname "$0")/../README.md" | sed '$d' | sed '$d; s/^    //'
+}
+
 # Prints a puzzle, and then the wins in the file out as its solutions.
 with_listed_wins() {
   cat "$1"
@@ -98,7 +103,12 @@ with_listed_wins drip > solved
 expect_exit 0 "$PROGRAM" solved
 expect_text out 'Solution 1 wins against up to 999 life.'
 
-# README.md's example.
+# README.md shows this puzzle and its whole report.
+shown '# The player has to hatch' | diff "$puzzles/egg.txt" -
+expect_exit 1 "$PROGRAM" "$puzzles/egg.txt"
+shown 'Win 1, in 5 actions' | diff out -
+
+# README.md's example of a solution.
 expect_exit 1 "$PROGRAM" "$puzzles/berserker.txt"
 expect_text out 'Shortcut of solution 1. Steps left out: 2, 4'
 
