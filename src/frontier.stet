@@ -33,7 +33,8 @@ pub type Frontier<m> {
 
 pub fn Frontier.new<m>(bundle_size: Size) -> Frontier<m> { Frontier { bundle_size } }
 
-pub fn Frontier.push<m>(edit self, grade: Grade, lead: Lead<m>) {
+// A search with many tallies takes 5% longer if this is a call.
+pub inline fn Frontier.push<m>(edit self, grade: Grade, lead: Lead<m>) {
   edit row = @row(grade)
   if edit row.last() is some(last) and last.arrivals is none and last.leads.size < @bundle_size {
     last.leads.push(lead)
